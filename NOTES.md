@@ -1,0 +1,15 @@
+# Notes
+
+## Open questions
+- **What should a link that's too short look like?** The spec only says that it's reported and never inside out. Here the call succeeds, and the link keeps a small band between its junctions. The two junctions aren't merged.
+- **Should links that lie on top of each other be refused?** Two that leave a node in the same direction have no order around it, so the call fails and names them. Links that cross without sharing a node aren't looked for, and just overlap, as a bridge does.
+- **What is "the limit"?** It's taken to be SVG's miter limit: the distance from the node to the corner, divided by the wider of the two sides that meet there. It's 4 by default.
+
+## Rules that must always hold
+1. Every link gets one band, with its label, and with its own widths unless it's reported as too short.
+2. There are no cracks: a band's end corners are exactly those of its junction, or of the next band where a line runs straight on.
+3. No polygon is inside out, and the bands and the junction at a node never overlap.
+4. A link is reported exactly when it's too short for its junctions.
+5. No corner spikes past the limit.
+6. The outlines are closed, they are exactly the border of the polygons, and every edge names the link or node that it borders.
+7. A network that can't be drawn is refused with the node or link at fault, and never crashes the caller.
