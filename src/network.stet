@@ -1,0 +1,116 @@
+// The network that a caller gives, and the checks that it has to pass.
+
+import vectors { Vec2 }
+
+// Left, right and counterclockwise all suppose that y points up.
+pub type Point = Vec2<F64>
+
+// A straight centerline between two nodes, which are given by their positions in the list of nodes.
+// Each width is measured from the centerline, looking from `from` to `to`. One of them may be 0.
+pub data Link { from: Int, to: Int, left: F64, right: F64, label: Text = "" }
+
+// Why a network can't be drawn. Each number is a position in the list of nodes or of links.
+pub type Problem =
+  | bad_miter_limit
+  | bad_position(node: Int)
+  | unknown_node(link: Int, node: Int)
+  | bad_width(link: Int)
+  | no_width(link: Int)
+  | no_length(link: Int)
+
+pub Problem is Shown {
+  fn text(self) -> Text {
+    match self {
+      :bad_miter_limit => "the miter limit has to be at least 1"
+      :bad_position(node) => "node {node} needs coordinates from -1e100 to 1e100"
+      :unknown_node(link, node) => "link {link} names node {node}, which doesn't exist"
+      :bad_width(link) => "link {link} needs widths from 0 to 1e100"
+      :no_width(link) => "link {link} has no width on either side"
+      :no_length(link) => "link {link} starts and ends at the same place"
+    }
+  }
+}
+
+// Areas multiply two lengths, and would overflow with numbers much larger than this.
+const largest_number = 1e100
+
+// Points count as the same if they differ by less than this share of the numbers that they were
+// worked out from. It's a few hundred times an F64's rounding error.
+const precision = 1e-13
+
+// A link as it's seen from one of its nodes, looking along it.
+pub data Arm {
+  node: Size,
+  origin: Point,
+  direction: Point,  // Its length is 1.
+  length: F64,
+  left: F64,
+  right: F64,
+  tolerance: F64,  // Points of this link that are no farther apart than this count as the same.
+}
+
+// Returns the point that's `distance` along the arm, and `offset` to the left of its centerline.
+pub fn Arm.point(self, distance: F64, offset: F64) -> Point {
+  @origin + (@direction * distance + @direction.perpendicular() * offset)
+}
+
+// Whether a length is so near the tolerance that a polygon of that size could lose its shape.
+pub fn Arm.is_negligible(self, length: F64) -> Bool { length <= 10.0 * @tolerance }
+
+// Link n has arm 2n at its `from` node, and arm 2n + 1 at its `to` node.
+pub fn link_of(arm: Size) -> Size { arm / 2 }
+
+pub fn opposite(arm: Size) -> Int {
+  if arm % 2 == 0 { arm + 1 } else { arm - 1 }
+}
+
+// Checks a network, and returns the two arms of each link.
+pub fn arms_of(nodes: [Point], links: [Link]) -> List<Arm> fails Problem {
+  claim if succeeds { result.size == 2 * links.size }
+
+  if nodes.find_where(node => not is_in_range(node)) is some(node) { fail :bad_position(node) }
+
+  var arms = List<Arm>()
+  for id, link in links {
+    forward = forward_arm(nodes, id, link)
+    arms.push(forward)
+    arms.push(Arm {
+      ..forward,
+      node: link.to,
+      origin: nodes[link.to],
+      direction: -forward.direction,
+      left: link.right,
+      right: link.left,
+    })
+  }
+
+  arms
+}
+
+fn is_in_range(node: Point) -> Bool {
+  node.x.abs() <= largest_number and node.y.abs() <= largest_number
+}
+
+fn is_width(width: F64) -> Bool { 0.0 <= width <= largest_number }
+
+fn forward_arm(nodes: [Point], id: Int, link: Link) -> Arm fails Problem {
+  from = nodes.get(link.from) else fail :unknown_node(id, link.from)
+  to = nodes.get(link.to) else fail :unknown_node(id, link.to)
+  if not (is_width(link.left) and is_width(link.right)) { fail :bad_width(id) }
+
+  width = link.left + link.right
+  length = (to.x - from.x).hypot(to.y - from.y)
+  arm = Arm {
+    node: link.from,
+    origin: from,
+    direction: (to - from) / length,
+    length,
+    left: link.left,
+    right: link.right,
+    tolerance: precision * max(width, max(from.max_abs_component(), to.max_abs_component())),
+  }
+
+  if arm.is_negligible(length) { fail :no_length(id) }
+  if arm.is_negligible(width) { fail :no_width(id) }
+  arm
+}
