@@ -17,6 +17,7 @@ pub type Problem =
   | bad_width(link: Int)
   | no_width(link: Int)
   | no_length(link: Int)
+  | same_direction(node: Int, link: Int, other_link: Int)
 
 pub Problem is Shown {
   fn text(self) -> Text {
@@ -27,6 +28,8 @@ pub Problem is Shown {
       :bad_width(link) => "link {link} needs widths from 0 to 1e100"
       :no_width(link) => "link {link} has no width on either side"
       :no_length(link) => "link {link} starts and ends at the same place"
+      :same_direction(node, link, other_link) =>
+        "links {link} and {other_link} leave node {node} in the same direction"
     }
   }
 }

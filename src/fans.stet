@@ -1,0 +1,38 @@
+// Sorts the links around each node.
+
+import ./network { Arm, Problem, link_of }
+
+// The arms at one node, counterclockwise, as positions in the list of all arms.
+pub type Fan = List<Size>
+
+// Returns the fan of each node.
+pub fn fans_of(node_count: Size, arms: [Arm]) -> List<Fan> fails Problem {
+  var fans = List.filled(node_count, Fan())
+  for id, arm in arms { fans[arm.node].push(id) }
+
+  angles = arms.map(arm => arm.direction.y.atan2(arm.direction.x))
+  for node, edit fan in fans {
+    fan.sort_by(id => angles[id])
+    for at, id in fan {
+      next = next_in(fan, at)
+      if id != next and have_same_direction(arms[id], arms[next]) {
+        fail :same_direction(node, link_of(min(id, next)), link_of(max(id, next)))
+      }
+    }
+  }
+
+  fans
+}
+
+// Returns the arm to the left of `fan[at]`. At a dead end, that's the arm itself.
+pub fn next_in(fan: [Size], at: Size) -> Size {
+  require at < fan.size
+
+  fan[(at + 1) % fan.size]
+}
+
+// Whether two arms are so close that rounding could have put them in either order.
+fn have_same_direction(a: Arm, b: Arm) -> Bool {
+  uncertainty = a.tolerance / a.length + b.tolerance / b.length
+  a.direction.dot(b.direction) > 0.0 and a.direction.cross(b.direction).abs() <= uncertainty
+}
