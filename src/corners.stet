@@ -1,0 +1,114 @@
+// Joins the left side of each arm to the right side of its neighbor.
+
+import ./fans { Fan, next_in }
+import ./network { Arm, Point }
+
+// Sides count as parallel if the sine of the angle between them is below this. Where they cross is
+// then mostly a matter of rounding.
+const parallel_sine = 1e-9
+
+// Widths count as equal if they differ by less than this share, as 0.1 + 0.2 and 0.3 do.
+const width_precision = 1e-14
+
+// Where a side stops running straight toward its node. The distance is measured along the arm, and
+// is negative if the side runs on past the node.
+pub data Stop { distance: F64, point: Point }
+
+// Where the two sides of one arm stop.
+pub data Stops { left: Stop, right: Stop }
+
+// Where the two sides that make a corner stop. A miter has them at one point, and a bevel at two.
+data Corner { first: Stop, second: Stop }
+
+// Returns the stops of each arm.
+pub fn stops_of(arms: [Arm], fans: [Fan], miter_limit: F64) -> List<Stops> {
+  // A dead end keeps these, and so is cut off square at its node.
+  var stops = arms.map(arm => Stops { left: left_stop(arm, 0.0), right: right_stop(arm, 0.0) })
+  for fan in fans {
+    if fan.size < 2 { continue }
+    for at, id in fan {
+      next = next_in(fan, at)
+      corner = corner_between(arms[id], arms[next], miter_limit)
+      stops[id].left = corner.first
+      stops[next].right = corner.second
+    }
+  }
+
+  stops
+}
+
+fn left_stop(arm: Arm, distance: F64) -> Stop {
+  Stop { distance, point: arm.point(distance, arm.left) }
+}
+
+fn right_stop(arm: Arm, distance: F64) -> Stop {
+  Stop { distance, point: arm.point(distance, -arm.right) }
+}
+
+// `second` is the next arm counterclockwise from `first`.
+fn corner_between(first: Arm, second: Arm, miter_limit: F64) -> Corner {
+  // No side runs past the node to a point that's beyond the limit.
+  claim if result.first.distance < 0.0 or result.second.distance < 0.0 {
+    result.first.distance.hypot(first.left) <= miter_limit * max(first.left, second.right)
+  }
+
+  corner = miter(first, second) else return bevel(first, second)
+
+  // The inside of a fork is a notch and not a spike. A bevel there would make the bands overlap.
+  is_notch = corner.first.distance >= 0.0 and corner.second.distance >= 0.0
+  reach = corner.first.distance.hypot(first.left)
+  if is_notch or reach <= miter_limit * max(first.left, second.right) {
+    corner
+  } else {
+    bevel(first, second)
+  }
+}
+
+// Returns the corner where the two sides cross, or none if they run side by side.
+fn miter(first: Arm, second: Arm) -> Corner? {
+  (along_first, along_second) = try crossing(first, second)
+  stop = left_stop(first, along_first)
+  Corner { first: stop, second: Stop { distance: along_second, point: stop.point } }
+}
+
+// Returns how far along each arm the two sides cross.
+fn crossing(first: Arm, second: Arm) -> (F64, F64)? {
+  (a, b) = (first.left, second.right)
+  sine = first.direction.cross(second.direction)
+  cosine = first.direction.dot(second.direction)
+  if cosine >= 0.0 { return ((b + a * cosine) / sine, (a + b * cosine) / sine) }
+
+  // On a straight line that formula tends to 0 / 0, so it's split into the part that's due to the
+  // bend and the part that's due to the change of width.
+  bend = sine / (1.0 - cosine)
+  if (a - b).abs() <= width_precision * a { return (a * bend, b * bend) }
+  if sine.abs() < parallel_sine { return none }
+  shift = (b - a) / sine
+  (a * bend + shift, b * bend - shift)
+}
+
+// Ends the wider side square at the node, and runs straight from there to the narrower one.
+fn bevel(first: Arm, second: Arm) -> Corner {
+  sine = first.direction.cross(second.direction)
+  cosine = first.direction.dot(second.direction)
+  (along_first, along_second) = if first.left >= second.right {
+    (0.0, taper_length(first.left, second.right, sine, cosine))
+  } else {
+    (taper_length(second.right, first.left, sine, cosine), 0.0)
+  }
+
+  Corner { first: left_stop(first, along_first), second: right_stop(second, along_second) }
+}
+
+// Returns how far along the narrower side a bevel lands. Where the end of the wider side stands out
+// from it, the bevel slopes in at 45 degrees, so that a change of width has a junction with an
+// area.
+fn taper_length(wide: F64, narrow: F64, sine: F64, cosine: F64) -> F64 {
+  claim not (result < 0.0)
+
+  overhang = -wide * cosine - narrow
+
+  // If the wider side already slopes in more steeply than that, the bevel follows it.
+  run = if sine > -cosine { overhang * -cosine / sine } else { overhang }
+  max(0.0, wide * sine + run)
+}
