@@ -1,0 +1,36 @@
+import vectors { vec2 }
+import ./corners { Stop }
+import ./network { Link, arms_of }
+
+// How far from its node each end's side stops, on the left and the right of a link that runs east.
+data Reaches { left: (F64, F64) = (0.0, 0.0), right: (F64, F64) = (0.0, 0.0) }
+
+// Returns the ends of a link that runs east from the origin, with a left width of 1.
+fn ends(length: F64, reaches: Reaches, right: F64 = 2.0) -> (End, End) {
+  link = Link { from: 0, to: 1, left: 1.0, right }
+  arms = arms_of([vec2(0.0, 0.0), vec2(length, 0.0)], [link])
+  (end(arms[0], reaches.left.0, reaches.right.0), end(arms[1], reaches.right.1, reaches.left.1))
+}
+
+fn end(arm: Arm, to_left: F64, to_right: F64) -> End {
+  left = Stop { distance: to_left, point: arm.point(to_left, arm.left) }
+  right = Stop { distance: to_right, point: arm.point(to_right, -arm.right) }
+  End { arm, stops: Stops { left, right } }
+}
+
+// Whether the flank's four points are at these x coordinates, and all at this y.
+fn Flank.is_at(self, xs: [F64; 4], y: F64) -> Bool {
+  points = [@entry, @start, @end, @exit]
+  every at in 0..4 { (points[at] - vec2(xs[at], y)).length() < 1e-12 }
+}
+
+test "a band is cut square at the farther of its two corners" {
+  (near, far) = ends(10.0, Reaches { left: (3.0, 1.0), right: (1.0, 2.0) })
+  expect flank_of(near, far).is_at([1.0, 3.0, 8.0, 8.0], -2.0)
+  expect flank_of(far, near).is_at([9.0, 8.0, 3.0, 3.0], 1.0)
+}
+
+test "a band never runs past its node" {
+  (near, far) = ends(10.0, Reaches { left: (-1.0, 0.0), right: (-2.0, 0.0) })
+  expect flank_of(near, far).is_at([-2.0, 0.0, 10.0, 10.0], -2.0)
+}
