@@ -15,7 +15,7 @@ fn ends(length: F64, reaches: Reaches, right: F64 = 2.0) -> (End, End) {
 fn end(arm: Arm, to_left: F64, to_right: F64) -> End {
   left = Stop { distance: to_left, point: arm.point(to_left, arm.left) }
   right = Stop { distance: to_right, point: arm.point(to_right, -arm.right) }
-  End { arm, stops: Stops { left, right } }
+  End { arm, stops: Stops { left, right }, is_dead_end: false }
 }
 
 // Whether the flank's four points are at these x coordinates, and all at this y.
@@ -33,4 +33,37 @@ test "a band is cut square at the farther of its two corners" {
 test "a band never runs past its node" {
   (near, far) = ends(10.0, Reaches { left: (-1.0, 0.0), right: (-2.0, 0.0) })
   expect flank_of(near, far).is_at([-2.0, 0.0, 10.0, 10.0], -2.0)
+}
+
+test "a link is too short unless some of it is left between its cuts" {
+  (length, is_short) = each((4.0, true), (5.0, true), (5.000001, false))
+  (near, far) = ends(length, Reaches { left: (3.0, 1.0), right: (1.0, 2.0) })
+  expect needed_length(near, far) == 5.0
+  expect is_too_short(near, far) == is_short and is_too_short(far, near) == is_short
+  expect (bend_of(near, far) is not none) == is_short
+}
+
+test "a short link keeps the middle third of each side that has room" {
+  (near, far) = ends(3.0, Reaches { left: (4.0, -4.0), right: (-4.0, 4.0) })
+  expect flank_of(near, far).is_at([-4.0, -3.0, -2.0, -1.0], -2.0)
+  expect flank_of(far, near).is_at([7.0, 6.0, 5.0, 4.0], 1.0)
+  expect bend_of(near, far) == vec2(1.0, 0.0) and bend_of(far, near) == vec2(2.0, 0.0)
+}
+
+test "a side whose corners have passed each other shrinks to a point" {
+  (near, far) = ends(4.0, Reaches { right: (6.0, 2.0) })
+  expect flank_of(near, far).is_at([3.0, 3.0, 3.0, 3.0], -1.0)
+}
+
+test "a short link still reaches its dead end" {
+  (near, far) = ends(3.0, Reaches { left: (4.0, 0.0) })
+  dead_end = End { ..far, is_dead_end: true }
+  expect flank_of(near, dead_end).is_at([0.0, 1.0, 3.0, 3.0], -2.0)
+  expect bend_of(dead_end, near) is none
+}
+
+test "a side with no width never shrinks to a point" {
+  (near, far) = ends(3.0, Reaches { right: (5.0, 0.0) }, right: 0.0)
+  expect flank_of(near, far).is_at([1.0, 1.0, 2.0, 3.0], 0.0)
+  expect bend_of(near, far) is none
 }
