@@ -14,6 +14,8 @@ pub data End { arm: Arm, stops: Stops, is_dead_end: Bool }
 // Before that, from `entry`, and after it, up to `exit`, it borders the two junctions.
 pub data Flank { entry: Point, start: Point, end: Point, exit: Point }
 
+pub fn Flank.points(self) -> [Point; 4] { [@entry, @start, @end, @exit] }
+
 // Returns how much of a link the junction at this end takes up.
 fn End.setback(self) -> F64 { max(0.0, max(@stops.left.distance, @stops.right.distance)) }
 

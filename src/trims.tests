@@ -20,7 +20,7 @@ fn end(arm: Arm, to_left: F64, to_right: F64) -> End {
 
 // Whether the flank's four points are at these x coordinates, and all at this y.
 fn Flank.is_at(self, xs: [F64; 4], y: F64) -> Bool {
-  points = [@entry, @start, @end, @exit]
+  points = @points()
   every at in 0..4 { (points[at] - vec2(xs[at], y)).length() < 1e-12 }
 }
 

@@ -1,0 +1,64 @@
+// Works out every point of a layout once. The bands, junctions and outlines only copy these points,
+// which is why they share them exactly.
+
+import ./corners { stops_of }
+import ./cycles { cycles_of }
+import ./fans { Fan, fans_of, next_in }
+import ./network { Arm, Point, Problem, opposite }
+import ./rings
+import ./trims { End, Flank, bend_of, flank_of }
+
+// There's a fan for each node, and an end and a flank for each arm.
+pub data Frame {
+  fans: List<Fan>,
+  ends: List<End>,
+  flanks: List<Flank>,
+  loops: List<List<Size>>,  // The arms whose flanks make up each outline, in order.
+}
+
+pub fn Frame.new(node_count: Size, arms: [Arm], miter_limit: F64) -> Frame fails Problem {
+  arms_at = fans_of(node_count, arms)
+  stops = stops_of(arms, arms_at, miter_limit)
+  ends = List.filled_by(arms.size, id => End {
+    arm: arms[id],
+    stops: stops[id],
+    is_dead_end: arms_at[arms[id].node].size == 1,
+  })
+
+  var flanks = List.filled_by(arms.size, id => flank_of(ends[id], ends[opposite(id)]))
+  loops = cycles_of(next_flanks(arms_at, arms.size))
+  for ids in loops { weld_loop(edit flanks, ids, arms) }
+  Frame { fans: arms_at, ends, flanks, loops }
+}
+
+// Returns the line between an arm's band and its junction, from the arm's right to its left.
+pub fn Frame.cut(self, arm: Size) -> List<Point> {
+  (right, left) = (@flanks[arm].start, @flanks[opposite(arm)].end)
+  if bend_of(@ends[arm], @ends[opposite(arm)]) is some(bend) {
+    [right, bend, left]
+  } else {
+    [right, left]
+  }
+}
+
+// An outline comes in to a node on one arm's left, and goes out on the right of the next arm.
+fn next_flanks(arms_at: [Fan], arm_count: Size) -> List<Size> {
+  var next = List.filled(arm_count, Size(0))
+  for fan in arms_at {
+    for at, arm in fan { next[opposite(arm)] = next_in(fan, at) }
+  }
+
+  next
+}
+
+// Without this, a slanted line that runs straight through a node would get a sliver of a junction,
+// which rounding could turn inside out.
+fn weld_loop(edit flanks: [Flank], ids: [Size], arms: [Arm]) {
+  var ring = List<Point>()
+  for id in ids { ring.extend(flanks[id].points()) }
+  rings.weld(edit ring, at => arms[ids[at / 4]].tolerance)
+  for at, id in ids {
+    points = ring[4 * at..]
+    flanks[id] = Flank { entry: points[0], start: points[1], end: points[2], exit: points[3] }
+  }
+}

@@ -1,0 +1,40 @@
+// A ring is a closed loop of points. Its first point isn't repeated at its end.
+
+import ./network { Point }
+
+// Returns the area inside a ring, which is negative if the ring runs clockwise.
+pub fn signed_area(ring: [Point]) -> F64 {
+  // Measuring from the first point keeps the digits of a small ring that's far from the origin.
+  var twice = 0.0
+  for at in 2..ring.size { twice += (ring[at - 1] - ring[0]).cross(ring[at] - ring[0]) }
+  twice / 2.0
+}
+
+// Returns the ring without its edges of no length.
+pub fn without_repeats(ring: [Point]) -> List<Point> {
+  var kept = List<Point>()
+  for point in ring {
+    if kept.last() != point { kept.push(point) }
+  }
+
+  if kept.size > 1 and kept.last() == kept[0] { _ = kept.pop() }
+  kept
+}
+
+// Makes each run of neighbors that differ only by rounding exactly equal. `tolerance` says how far
+// the point at a position may move.
+pub fn weld(edit ring: [Point], tolerance: fn(Size) -> F64) {
+  for at in 1..ring.size {
+    if are_near(ring[at], ring[at - 1], tolerance(at)) { ring[at] = ring[at - 1] }
+  }
+
+  // The last run may continue into the first.
+  last = ring.last() else return
+  if not are_near(last, ring[0], tolerance(ring.size - 1)) { return }
+  for at in reverse 1..ring.size {
+    if ring[at] != last { break }
+    ring[at] = ring[0]
+  }
+}
+
+fn are_near(a: Point, b: Point, tolerance: F64) -> Bool { (a - b).max_abs_component() <= tolerance }

@@ -1,0 +1,28 @@
+import vectors { vec2 }
+
+fn on_line(xs: [F64]) -> List<Point> { xs.map(x => vec2(x, 0.0)) }
+
+test "an area has the sign of its ring's direction, even far from the origin" {
+  far = each(0.0, 1e15)
+  triangle = [vec2(far, far), vec2(far + 3.0, far), vec2(far, far + 1.0)]
+  expect signed_area(triangle) == 1.5 and signed_area(triangle.reversed()) == -1.5
+}
+
+expect signed_area([]) == 0.0
+
+expect without_repeats(on_line([1.0, 2.0, 2.0, 1.0, 3.0, 1.0, 1.0]))
+  == on_line([1.0, 2.0, 1.0, 3.0])
+
+expect without_repeats(on_line([1.0, 1.0])) == on_line([1.0])
+
+test "near neighbors are welded, even where the ring closes" {
+  var ring = on_line([1.0, 2.0, 2.01, 1.99, 3.0, 1.01, 1.02])
+  weld(edit ring, _ => 0.1)
+  expect ring == on_line([1.0, 2.0, 2.0, 2.0, 3.0, 1.0, 1.0])
+}
+
+test "a long run of small steps isn't welded into one point" {
+  var ring = on_line([0.0, 0.06, 0.12, 0.18, 0.24])
+  weld(edit ring, _ => 0.1)
+  expect ring == on_line([0.0, 0.0, 0.12, 0.12, 0.24])
+}
