@@ -1,9 +1,78 @@
 // Turns a network of centerlines into bands, junctions and outlines that meet cleanly.
+//
+// Left, right and counterclockwise all suppose that y points up. Nodes and links are named by their
+// positions in the lists that you pass in.
 
 pub module
 
+import ./src/frame { Frame }
 import ./src/network
+import ./src/polygons
+import ./src/rings
+import ./src/trims
 
 pub type Point = network.Point
 pub type Link = network.Link
 pub type Problem = network.Problem
+pub type Band = polygons.Band
+pub type Corners = polygons.Corners
+pub type Junction = polygons.Junction
+
+// A link that would have to be longer than `needed` to fit between its junctions.
+pub data ShortLink { link: Int, length: F64, needed: F64 }
+
+pub data Layout {
+  bands: List<Band>,          // There's one for each link, in the same order.
+  junctions: List<Junction>,  // These are in the order of their nodes.
+  short_links: List<ShortLink>,
+}
+
+pub fn point(x: F64, y: F64) -> Point { Point { x, y } }
+
+// Returns the area of a polygon, which is negative if it runs clockwise.
+pub fn signed_area(polygon: [Point]) -> F64 { rings.signed_area(polygon) }
+
+// Thickens a network. A corner is beveled if it would be farther from its node than `miter_limit`
+// times the wider of the two sides that meet there.
+pub fn lay_out(nodes: [Point], links: [Link], miter_limit: F64 = 4.0) -> Layout fails Problem {
+  claim if succeeds {
+    result.bands.size == links.size
+      and every id, link in links { result.bands[id].label == link.label }
+  }
+
+  // No polygon is inside out.
+  claim if succeeds {
+    every band in result.bands { signed_area(band.polygon) > 0.0 }
+  }
+
+  claim if succeeds {
+    every junction in result.junctions { signed_area(junction.polygon) > 0.0 }
+  }
+
+  if not (miter_limit >= 1.0) { fail :bad_miter_limit }
+  frame = Frame(nodes.size, network.arms_of(nodes, links), miter_limit)
+
+  var bands = List<Band>(), junctions = List<Junction>()
+  for id, link in links { bands.push(polygons.band_of(frame, id, link.label)) }
+  for node in 0..nodes.size {
+    if polygons.junction_at(frame, node) is some(junction) { junctions.push(junction) }
+  }
+
+  Layout { bands, junctions, short_links: short_links_of(frame) }
+}
+
+fn short_links_of(frame: Frame) -> List<ShortLink> {
+  var short_links = List<ShortLink>()
+  for link in 0..frame.ends.size / 2 {
+    (from, to) = (frame.ends[2 * link], frame.ends[2 * link + 1])
+    if trims.is_too_short(from, to) {
+      short_links.push(ShortLink {
+        link,
+        length: from.arm.length,
+        needed: trims.needed_length(from, to),
+      })
+    }
+  }
+
+  short_links
+}

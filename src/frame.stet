@@ -27,7 +27,11 @@ pub fn Frame.new(node_count: Size, arms: [Arm], miter_limit: F64) -> Frame fails
 
   var flanks = List.filled_by(arms.size, id => flank_of(ends[id], ends[opposite(id)]))
   loops = cycles_of(next_flanks(arms_at, arms.size))
-  for ids in loops { weld_loop(edit flanks, ids, arms) }
+  for ids in loops {
+    weld_loop(edit flanks, ids, arms)
+    drop_flat_corners(edit flanks, ids, arms)
+  }
+
   Frame { fans: arms_at, ends, flanks, loops }
 }
 
@@ -60,5 +64,19 @@ fn weld_loop(edit flanks: [Flank], ids: [Size], arms: [Arm]) {
   for at, id in ids {
     points = ring[4 * at..]
     flanks[id] = Flank { entry: points[0], start: points[1], end: points[2], exit: points[3] }
+  }
+}
+
+// A side that runs straight past a node, such as the back of a T, needs no corner there.
+fn drop_flat_corners(edit flanks: [Flank], ids: [Size], arms: [Arm]) {
+  for at, id in ids {
+    next = ids[(at + 1) % ids.size]
+    (before, after) = (flanks[id], flanks[next])
+    is_flat = before.exit == after.entry
+      and rings.is_between(before.end, before.exit, after.start, arms[id].tolerance)
+    if is_flat {
+      flanks[id].exit = before.end
+      flanks[next].entry = after.start
+    }
   }
 }

@@ -18,6 +18,8 @@ pub type Problem =
   | no_width(link: Int)
   | no_length(link: Int)
   | same_direction(node: Int, link: Int, other_link: Int)
+  | band_too_thin(link: Int)
+  | junction_too_thin(node: Int)
 
 pub Problem is Shown {
   fn text(self) -> Text {
@@ -30,6 +32,8 @@ pub Problem is Shown {
       :no_length(link) => "link {link} starts and ends at the same place"
       :same_direction(node, link, other_link) =>
         "links {link} and {other_link} leave node {node} in the same direction"
+      :band_too_thin(link) => "rounding leaves the band of link {link} with no area"
+      :junction_too_thin(node) => "rounding leaves the junction at node {node} with no area"
     }
   }
 }

@@ -38,3 +38,9 @@ pub fn weld(edit ring: [Point], tolerance: fn(Size) -> F64) {
 }
 
 fn are_near(a: Point, b: Point, tolerance: F64) -> Bool { (a - b).max_abs_component() <= tolerance }
+
+// Whether `middle` is on the straight line from `from` to `to`, and isn't at either end.
+pub fn is_between(from: Point, middle: Point, to: Point, tolerance: F64) -> Bool {
+  (middle - from).dot(to - middle) > 0.0
+    and (to - from).cross(middle - from).abs() <= tolerance * (to - from).length()
+}

@@ -26,3 +26,9 @@ test "a long run of small steps isn't welded into one point" {
   weld(edit ring, _ => 0.1)
   expect ring == on_line([0.0, 0.0, 0.12, 0.12, 0.24])
 }
+
+test "a point is between two others only if it's on the line and inside their ends" {
+  (from, to) = (vec2(0.0, 0.0), vec2(4.0, 0.0))
+  expect is_between(from, vec2(1.0, 0.05), to, 0.1)
+  expect not is_between(from, each(vec2(1.0, 0.2), vec2(5.0, 0.0), from, to), to, 0.1)
+}

@@ -1,0 +1,47 @@
+// Builds the polygon of each link and each junction.
+
+import ./frame { Frame }
+import ./network { Point, Problem, link_of, opposite }
+import ./rings { signed_area, without_repeats }
+
+// The corners at one end of a band. Left and right are the link's own, at both ends.
+pub data Corners { left: Point, right: Point }
+
+// The body of a link, counterclockwise. It's a rectangle, unless the link is too short.
+pub data Band { label: Text, polygon: List<Point>, from: Corners, to: Corners }
+
+// What fills the space between the bands at a node. Its links and its polygon run counterclockwise.
+pub data Junction { node: Int, links: List<Int>, polygon: List<Point> }
+
+pub fn band_of(frame: Frame, link: Size, label: Str) -> Band fails Problem {
+  claim if succeeds { result.label == label and signed_area(result.polygon) > 0.0 }
+
+  (forward, backward) = (2 * link, 2 * link + 1)
+  polygon = without_repeats(frame.cut(forward).reversed() + frame.cut(backward).reversed())
+  if not (signed_area(polygon) > 0.0) { fail :band_too_thin(link) }
+
+  (right, left) = (frame.flanks[forward], frame.flanks[backward])
+  Band {
+    label,
+    polygon,
+    from: Corners { left: left.end, right: right.start },
+    to: Corners { left: left.start, right: right.end },
+  }
+}
+
+// Returns none if there's no space to fill, as at a dead end or where a band runs straight on.
+pub fn junction_at(frame: Frame, node: Size) -> Junction? fails Problem {
+  claim if succeeds and result is some(junction) { signed_area(junction.polygon) > 0.0 }
+
+  var ring = List<Point>()
+  for arm in frame.fans[node] {
+    ring.push(frame.flanks[arm].entry)
+    ring.append(frame.cut(arm))
+    ring.push(frame.flanks[opposite(arm)].exit)
+  }
+
+  polygon = without_repeats(ring)
+  if polygon.size < 3 { return none }
+  if not (signed_area(polygon) > 0.0) { fail :junction_too_thin(node) }
+  Junction { node, links: frame.fans[node].map(arm => Int(link_of(arm))), polygon }
+}

@@ -1,0 +1,81 @@
+// Small networks whose polygons were worked out by hand.
+
+import thicken { Corners, ShortLink, lay_out, point }
+import ./helpers { is_ring, link, points }
+
+test "nodes without links draw nothing" {
+  layout = lay_out(each(points([]), points([(1, 2)])), [])
+  expect layout.bands.is_empty() and layout.junctions.is_empty()
+}
+
+test "a lone link is a rectangle with its own widths and label" {
+  layout = lay_out(points([(0, 0), (10, 0)]), [link(0, 1, left: 1.0, right: 2.0)])
+  band = layout.bands[0]
+  expect band.label == "0 to 1"
+  expect is_ring(band.polygon, [(0, -2), (10, -2), (10, 1), (0, 1)])
+  expect band.from == Corners { left: point(0, 1), right: point(0, -2) }
+  expect band.to == Corners { left: point(10, 1), right: point(10, -2) }
+  expect layout.junctions.is_empty() and layout.short_links.is_empty()
+}
+
+test "a thin wall meets a thick one in a T" {
+  nodes = points([(-10, 0), (0, 0), (10, 0), (0, 10)])
+  layout = lay_out(nodes, [link(0, 1, 2.0, 3.0), link(1, 2, 2.0, 3.0), link(3, 1)])
+  expect layout.junctions.map(junction => junction.node) == [1]
+  expect layout.junctions[0].links == [0, 1, 2]
+  expect is_ring(layout.junctions[0].polygon, [(-1, -3), (1, -3), (1, 2), (-1, 2)])
+  expect is_ring(layout.bands[0].polygon, [(-10, -3), (-1, -3), (-1, 2), (-10, 2)])
+  expect is_ring(layout.bands[2].polygon, [(-1, 2), (1, 2), (1, 10), (-1, 10)])
+}
+
+test "a right angle is mitered or beveled, depending on the limit" {
+  (nodes, links) = (points([(10, 0), (0, 0), (0, 10)]), [link(0, 1), link(1, 2)])
+  mitered = lay_out(nodes, links, miter_limit: 1.42)
+  expect is_ring(mitered.junctions[0].polygon, [(-1, -1), (1, -1), (1, 1), (-1, 1)])
+  beveled = lay_out(nodes, links, miter_limit: 1.41)
+  expect is_ring(beveled.junctions[0].polygon, [(-1, 0), (0, -1), (1, -1), (1, 1), (-1, 1)])
+}
+
+test "a wall can be drawn along either of its faces" {
+  nodes = points([(10, 0), (0, 0), (0, 10)])
+  outside = lay_out(nodes, [link(0, 1, 2.0, 0.0), link(1, 2, 2.0, 0.0)])
+  expect is_ring(outside.junctions[0].polygon, [(-2, -2), (0, -2), (0, 0), (-2, 0)])
+  inside = lay_out(nodes, [link(0, 1, 0.0, 2.0), link(1, 2, 0.0, 2.0)])
+  expect is_ring(inside.junctions[0].polygon, [(0, 0), (2, 0), (2, 2), (0, 2)])
+}
+
+test "bands that run straight on meet each other, with no junction" {
+  layout = lay_out(points([(0.1, 0.3), (0.2, 0.6), (0.9, 2.7)]), [link(0, 1), link(1, 2)])
+  expect layout.bands[0].to == layout.bands[1].from
+  expect layout.junctions.is_empty() and layout.short_links.is_empty()
+}
+
+test "a channel that narrows has a tapered junction" {
+  layout = lay_out(points([(-10, 0), (0, 0), (10, 0)]), [link(0, 1, 3.0, 1.0), link(1, 2)])
+  expect is_ring(layout.junctions[0].polygon, [(0, -1), (2, -1), (2, 1), (0, 3)])
+}
+
+test "a link between two turns that are too close is reported, and keeps a band" {
+  nodes = points([(0, 20), (0, 0), (3, 0), (3, 20)])
+  layout = lay_out(nodes, [link(0, 1, 3.0, 3.0), link(1, 2, 3.0, 3.0), link(2, 3, 3.0, 3.0)])
+  expect layout.short_links == [ShortLink { link: 1, length: 3.0, needed: 6.0 }]
+  expect is_ring(layout.bands[1].polygon, [(0, -3), (3, -3), (2, 0), (1.5, 1.5), (1, 0)])
+}
+
+test "a very sharp fork doesn't reach beyond its links" {
+  layout = lay_out(points([(0, 0), (10, 0), (10, 1e-6)]), [link(0, 1), link(0, 2)])
+  expect layout.short_links.map(short => short.link) == [0, 1]
+  expect layout.junctions[0].polygon.all(corner => corner.length() < 10.1)
+}
+
+test "the miter limit has to be at least 1" {
+  expect lay_out([], [], miter_limit: each(0.99, -4.0, F64.nan())) fails :bad_miter_limit
+}
+
+test "a polygon whose area an F64 can't hold is refused" {
+  expect lay_out(points([(0, 0), (1e-200, 0)]), [link(0, 1, 1e-200, 0.0)]) fails :band_too_thin(0)
+
+  nodes = points([(1e-155, 0), (0, 0), (0, 1e-155)])
+  links = [link(0, 1, 1e-164, 0.0), link(1, 2, 1e-164, 0.0)]
+  expect lay_out(nodes, links) fails :junction_too_thin(1)
+}
