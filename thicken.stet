@@ -7,6 +7,7 @@ pub module
 
 import ./src/frame { Frame }
 import ./src/network
+import ./src/outlines
 import ./src/polygons
 import ./src/rings
 import ./src/trims
@@ -17,6 +18,10 @@ pub type Problem = network.Problem
 pub type Band = polygons.Band
 pub type Corners = polygons.Corners
 pub type Junction = polygons.Junction
+pub type Outline = outlines.Outline
+pub type Edge = outlines.Edge
+pub type Source = outlines.Source
+pub type Side = outlines.Side
 
 // A link that would have to be longer than `needed` to fit between its junctions.
 pub data ShortLink { link: Int, length: F64, needed: F64 }
@@ -24,6 +29,7 @@ pub data ShortLink { link: Int, length: F64, needed: F64 }
 pub data Layout {
   bands: List<Band>,          // There's one for each link, in the same order.
   junctions: List<Junction>,  // These are in the order of their nodes.
+  outlines: List<Outline>,
   short_links: List<ShortLink>,
 }
 
@@ -49,6 +55,10 @@ pub fn lay_out(nodes: [Point], links: [Link], miter_limit: F64 = 4.0) -> Layout 
     every junction in result.junctions { signed_area(junction.polygon) > 0.0 }
   }
 
+  claim if succeeds {
+    every outline in result.outlines { outline.is_closed() }
+  }
+
   if not (miter_limit >= 1.0) { fail :bad_miter_limit }
   frame = Frame(nodes.size, network.arms_of(nodes, links), miter_limit)
 
@@ -58,7 +68,12 @@ pub fn lay_out(nodes: [Point], links: [Link], miter_limit: F64 = 4.0) -> Layout 
     if polygons.junction_at(frame, node) is some(junction) { junctions.push(junction) }
   }
 
-  Layout { bands, junctions, short_links: short_links_of(frame) }
+  Layout {
+    bands,
+    junctions,
+    outlines: outlines.outlines_of(frame),
+    short_links: short_links_of(frame),
+  }
 }
 
 fn short_links_of(frame: Frame) -> List<ShortLink> {
