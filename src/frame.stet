@@ -27,9 +27,11 @@ pub fn Frame.new(node_count: Size, arms: [Arm], miter_limit: F64) -> Frame fails
 
   var flanks = List.filled_by(arms.size, id => flank_of(ends[id], ends[opposite(id)]))
   loops = cycles_of(next_flanks(arms_at, arms.size))
+  tolerances =
+    List.filled_by(arms.size, id => tolerance_of(arms[id], flanks[id], flanks[opposite(id)]))
   for ids in loops {
-    weld_loop(edit flanks, ids, arms)
-    drop_flat_corners(edit flanks, ids, arms)
+    weld_loop(edit flanks, ids, tolerances)
+    drop_flat_corners(edit flanks, ids, tolerances)
   }
 
   Frame { fans: arms_at, ends, flanks, loops }
@@ -55,12 +57,19 @@ fn next_flanks(arms_at: [Fan], arm_count: Size) -> List<Size> {
   next
 }
 
+// Returns how far a flank's points may be moved. A sharp fork can leave a band so thin that the
+// arm's own tolerance would flatten it.
+fn tolerance_of(arm: Arm, right: Flank, left: Flank) -> F64 {
+  thickness = arm.direction.cross(left.end - right.start)
+  min(arm.tolerance, thickness / 4.0)
+}
+
 // Without this, a slanted line that runs straight through a node would get a sliver of a junction,
 // which rounding could turn inside out.
-fn weld_loop(edit flanks: [Flank], ids: [Size], arms: [Arm]) {
+fn weld_loop(edit flanks: [Flank], ids: [Size], tolerances: [F64]) {
   var ring = List<Point>()
   for id in ids { ring.extend(flanks[id].points()) }
-  rings.weld(edit ring, at => arms[ids[at / 4]].tolerance)
+  rings.weld(edit ring, at => tolerances[ids[at / 4]])
   for at, id in ids {
     points = ring[4 * at..]
     flanks[id] = Flank { entry: points[0], start: points[1], end: points[2], exit: points[3] }
@@ -68,12 +77,12 @@ fn weld_loop(edit flanks: [Flank], ids: [Size], arms: [Arm]) {
 }
 
 // A side that runs straight past a node, such as the back of a T, needs no corner there.
-fn drop_flat_corners(edit flanks: [Flank], ids: [Size], arms: [Arm]) {
+fn drop_flat_corners(edit flanks: [Flank], ids: [Size], tolerances: [F64]) {
   for at, id in ids {
     next = ids[(at + 1) % ids.size]
     (before, after) = (flanks[id], flanks[next])
     is_flat = before.exit == after.entry
-      and rings.is_between(before.end, before.exit, after.start, arms[id].tolerance)
+      and rings.is_between(before.end, before.exit, after.start, tolerances[id])
     if is_flat {
       flanks[id].exit = before.end
       flanks[next].entry = after.start

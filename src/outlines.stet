@@ -33,8 +33,8 @@ pub fn outlines_of(frame: Frame) -> List<Outline> {
   for arms in frame.loops {
     vertices = without_empty_edges(vertices_along(frame, arms))
 
-    // Wide bands can close a small space up to a single point.
-    if not vertices.is_empty() { outlines.push(outline_through(vertices)) }
+    // Wide bands can close a small space up to a point or a line.
+    if vertices.size >= 3 { outlines.push(outline_through(vertices)) }
   }
 
   outlines

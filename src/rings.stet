@@ -21,8 +21,8 @@ pub fn without_repeats(ring: [Point]) -> List<Point> {
   kept
 }
 
-// Makes each run of neighbors that differ only by rounding exactly equal. `tolerance` says how far
-// the point at a position may move.
+// Makes each run of neighbors that differ only by rounding exactly equal. `tolerance` says how near
+// the point at a position has to be to the one before it.
 pub fn weld(edit ring: [Point], tolerance: fn(Size) -> F64) {
   for at in 1..ring.size {
     if are_near(ring[at], ring[at - 1], tolerance(at)) { ring[at] = ring[at - 1] }
@@ -30,7 +30,7 @@ pub fn weld(edit ring: [Point], tolerance: fn(Size) -> F64) {
 
   // The last run may continue into the first.
   last = ring.last() else return
-  if not are_near(last, ring[0], tolerance(ring.size - 1)) { return }
+  if not are_near(last, ring[0], tolerance(0)) { return }
   for at in reverse 1..ring.size {
     if ring[at] != last { break }
     ring[at] = ring[0]

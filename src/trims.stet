@@ -60,10 +60,13 @@ fn End.share(self) -> F64 {
   if @is_dead_end { 0.0 } else { 1.0 / 3.0 }
 }
 
+// Returns how much of the right side its two corners take up.
+fn taken_length(near: End, far: End) -> F64 { near.stops.right.distance + far.stops.left.distance }
+
 // A short link's band gets the middle of what's left of the side between its two corners.
 fn short_flank(near: End, far: End) -> Flank {
   (entry, exit) = (near.stops.right.point, far.stops.left.point)
-  taken = near.stops.right.distance + far.stops.left.distance
+  taken = taken_length(near, far)
   if taken <= near.arm.length {
     return Flank {
       entry,
@@ -78,13 +81,14 @@ fn short_flank(near: End, far: End) -> Flank {
   Flank { entry: tip, start: tip, end: tip, exit: tip }
 }
 
-// A side with no width lies on the centerline. It can't shrink to a point, as the band would then
-// have no area if the other side did too.
+// A side with no width lies on the centerline. It ignores its corners if they leave no room, or if
+// the other side has shrunk to a point, since the band's area then depends on this side's length.
 fn short_centerline_flank(near: End, far: End) -> Flank {
   (entry, exit) = (near.stops.right, far.stops.left)
   (from, to) = (max(0.0, entry.distance), max(0.0, exit.distance))
   left_over = near.arm.length - from - to
-  (near_cut, far_cut) = if near.arm.is_negligible(left_over) {
+  is_cramped = near.arm.is_negligible(left_over) or taken_length(far, near) > near.arm.length
+  (near_cut, far_cut) = if is_cramped {
     (near.arm.length * near.share(), near.arm.length * far.share())
   } else {
     (from + left_over * near.share(), to + left_over * far.share())

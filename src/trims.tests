@@ -67,3 +67,8 @@ test "a side with no width never shrinks to a point" {
   expect flank_of(near, far).is_at([1.0, 1.0, 2.0, 3.0], 0.0)
   expect bend_of(near, far) is none
 }
+
+test "a side with no width keeps its length when the other side shrinks to a point" {
+  (near, far) = ends(3.0, Reaches { left: (0.0, 7e8), right: (2.999999995, 0.0) }, right: 0.0)
+  expect flank_of(near, far).is_at([1.0, 1.0, 2.0, 3.0], 0.0)
+}

@@ -39,6 +39,12 @@ test "a room that its walls fill has no inner outline" {
   expect layout.short_links.size == 3 and layout.outlines.size == 1
 }
 
+test "a corridor whose walls just touch has no inner outline" {
+  nodes = points([(0, 0), (10, 0), (10, 2), (0, 2)])
+  layout = lay_out(nodes, [link(0, 1), link(1, 2), link(2, 3), link(3, 0)])
+  expect layout.outlines.size == 1
+}
+
 test "a small jog in a thick wall leaves its faces unbroken" {
   nodes = points([(0, 10), (0, 0), (0.25, 0), (0.25, -10)])
   layout = lay_out(nodes, [link(0, 1), link(1, 2), link(2, 3)])

@@ -68,6 +68,29 @@ test "a very sharp fork doesn't reach beyond its links" {
   expect layout.junctions[0].polygon.all(corner => corner.length() < 10.1)
 }
 
+test "a one-sided link that almost lies on its neighbor keeps a thin band" {
+  nodes = points([
+    (499996.84762742656, 5000000.25010462),
+    (499997.8183492304, 5000000.490311062),
+    (499999.75979344535, 5000000.970721894),
+  ])
+
+  layout = lay_out(nodes, [link(2, 0, 1.0, 0.5), link(1, 0, 0.3863955504578397, 0.0)])
+  expect layout.bands[1].polygon.size == 3
+}
+
+test "such a link also keeps its band if another one follows it" {
+  nodes = points([
+    (500011.11106393137, 4999989.923082086),
+    (500004.393117384, 4999982.515705071),
+    (500001.03414663207, 4999978.812016992),
+    (500004.0484024874, 4999989.57836606),
+  ])
+
+  layout = lay_out(nodes, [link(0, 1, 0.33, 0.0), link(2, 0), link(3, 1, 0.33, 0.0)], 1.0)
+  expect layout.bands[0].polygon.size == 3
+}
+
 test "the miter limit has to be at least 1" {
   expect lay_out([], [], miter_limit: each(0.99, -4.0, F64.nan())) fails :bad_miter_limit
 }

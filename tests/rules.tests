@@ -1,0 +1,176 @@
+// Checks a layout against the rules in NOTES.md, using only what a caller can see.
+
+import thicken { Band, Edge, Junction, Layout, Link, Point }
+
+pub data Case { nodes: List<Point>, links: List<Link>, limit: F64, layout: Layout }
+
+pub fn Case.expect_rules(self) {
+  @expect_own_widths()
+  @expect_outlines_on_border()
+  for node in 0..@nodes.size {
+    @expect_shared_corners(node)
+    @expect_no_overlap(node)
+    @expect_no_spike(node)
+  }
+}
+
+// Returns how far rounding may move a point.
+pub fn Case.slack(self) -> F64 {
+  sizes = @nodes.map(node => node.length()) + @links.map(link => link.left + link.right)
+  1e-12 * (sizes.max() else 0.0)
+}
+
+// Returns a point's distance along a link as x, and its distance to the left as y.
+pub fn Case.relative_to(self, link: Link, point: Point) -> Point {
+  direction = (@nodes[link.to] - @nodes[link.from]) / @length_of(link)
+  offset = point - @nodes[link.from]
+  Point { x: direction.dot(offset), y: direction.cross(offset) }
+}
+
+pub fn Case.length_of(self, link: Link) -> F64 { (@nodes[link.to] - @nodes[link.from]).length() }
+
+pub fn Case.is_short(self, id: Int) -> Bool { @layout.short_links.any(short => short.link == id) }
+
+pub fn Case.links_at(self, node: Int) -> List<Int> {
+  ids = List.filled_by(@links.size, id => Int(id))
+  ids.filter(id => @links[id].from == node or @links[id].to == node)
+}
+
+fn Case.junction_at(self, node: Int) -> read Junction? {
+  @layout.junctions.first_where(junction => junction.node == node)
+}
+
+fn edges_of(polygon: [Point]) -> List<(Point, Point)> {
+  List.filled_by(polygon.size, at => (polygon[at], polygon[(at + 1) % polygon.size]))
+}
+
+fn Case.expect_own_widths(self) {
+  expect @layout.bands.map(band => band.label) == @links.map(link => link.label)
+  slack = @slack()
+  for id, link in @links {
+    band = @layout.bands[id]
+    corners = [band.from.left, band.from.right, band.to.right, band.to.left]
+    expect corners.all(corner => band.polygon.has(corner))
+    if @is_short(id) { continue }
+
+    expect band.polygon == corners
+    found = corners.map(corner => @relative_to(link, corner))
+    (start, end) = (found[0].x, found[3].x)
+    expect -slack <= start < end <= @length_of(link) + slack
+    for at, (x, y) in [
+      (start, link.left),
+      (start, -link.right),
+      (end, -link.right),
+      (end, link.left),
+    ] {
+      expect (found[at] - Point { x, y }).length() <= slack
+    }
+  }
+}
+
+// Returns a band's corners at a node, from right to left as they're seen from there.
+fn Case.corners_at(self, node: Int, id: Int) -> List<Point> {
+  Band { from, to, .. } = @layout.bands[id]
+  if @links[id].from == node { [from.right, from.left] } else { [to.left, to.right] }
+}
+
+fn Case.expect_shared_corners(self, node: Int) {
+  ids = @links_at(node)
+  if @junction_at(node) is some(junction) {
+    expect ids.size >= 2 and junction.links.sorted() == ids
+    expect ids.all(id => @corners_at(node, id).all(corner => junction.polygon.has(corner)))
+  } else if ids is [a, b] {
+    expect @corners_at(node, a) == @corners_at(node, b).reversed()
+  } else {
+    expect ids.size < 2
+  }
+}
+
+// Returns how many times a polygon winds counterclockwise around a point.
+fn winding(polygon: [Point], point: Point) -> Int {
+  var turns = 0
+  for at, from in polygon {
+    to = polygon[(at + 1) % polygon.size]
+    side = (to - from).cross(point - from)
+    if from.y <= point.y < to.y and side > 0.0 { turns += 1 }
+    if to.y <= point.y < from.y and side < 0.0 { turns -= 1 }
+  }
+
+  turns
+}
+
+// Any overlap or twist is bordered by some edge, so this probes just beside each one.
+fn Case.expect_no_overlap(self, node: Int) {
+  var polygons = @links_at(node).map(id => @layout.bands[id].polygon)
+  if @junction_at(node) is some(junction) { polygons.push(junction.polygon) }
+
+  (edges, slack) = (polygons.flat_map(polygon => edges_of(polygon)), @slack())
+  for (from, to) in edges {
+    for (along, across) in [(0.013, 1e-4), (0.013, -1e-4), (0.983, 1e-4), (0.983, -1e-4)] {
+      probe = from.mix(to, along) + (to - from).perpendicular() * across
+      windings = polygons.map(polygon => winding(polygon, probe))
+      is_clean = windings.all(turns => turns >= 0) and windings.sum() <= 1
+      expect is_clean or edges.any(((a, b)) => distance_to(a, b, probe) <= slack)
+    }
+  }
+}
+
+fn distance_to(from: Point, to: Point, point: Point) -> F64 {
+  along = ((point - from).dot(to - from) / (to - from).length_squared()).clamp(0.0, 1.0)
+  (point - from.mix(to, along)).length()
+}
+
+// Every corner is in the untrimmed band of a link at the node, or else within the limit of the
+// node. A short link may also run into the corner at its other node.
+fn Case.expect_no_spike(self, node: Int) {
+  junction = @junction_at(node) else return
+  slack = @slack()
+  for corner in junction.polygon {
+    expect @is_within_limit(node, corner) or junction.links.any(id => {
+      link = @links[id]
+      Point { x, y } = @relative_to(link, corner)
+      is_in_band =
+        -slack <= x <= @length_of(link) + slack and -link.right - slack <= y <= link.left + slack
+      is_in_band or (@is_short(id) and @is_within_limit(link.from + link.to - node, corner))
+    })
+  }
+}
+
+fn Case.is_within_limit(self, node: Int, point: Point) -> Bool {
+  distance = (point - @nodes[node]).length() - @slack()
+  @links_at(node).any(id => distance <= @limit * max(@links[id].left, @links[id].right))
+}
+
+// Each edge of a polygon is either shared exactly with another polygon or is in an outline.
+fn Case.expect_outlines_on_border(self) {
+  polygons =
+    @layout.bands.map(band => band.polygon) + @layout.junctions.map(junction => junction.polygon)
+  var inner = polygons.flat_map(polygon => edges_of(polygon))
+  for outline in @layout.outlines {
+    expect outline.edges.size >= 3
+    expect outline.edges.map(edge => (edge.from, edge.to)) == edges_of(outline.polygon())
+    for edge in outline.edges {
+      expect edge.from != edge.to and @borders_its_source(edge)
+      _ = inner.swap_remove(
+        inner.find((edge.from, edge.to)) else panic("an edge is outlined twice")
+      )
+    }
+  }
+
+  for (from, to) in inner {
+    expect inner.count(edge => edge == (from, to)) == inner.count(edge => edge == (to, from))
+  }
+}
+
+fn Case.borders_its_source(self, edge: Edge) -> Bool {
+  ends = (edge.from, edge.to)
+  match edge.source {
+    :link(id, :right) => ends == (@layout.bands[id].from.right, @layout.bands[id].to.right)
+    :link(id, :left) => ends == (@layout.bands[id].to.left, @layout.bands[id].from.left)
+    :node(node) => if @junction_at(node) is some(junction) {
+      edges_of(junction.polygon).has(ends)
+    } else {
+      @links_at(node) is [id] and @corners_at(node, id) == [edge.to, edge.from]
+    }
+  }
+}
