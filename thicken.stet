@@ -46,6 +46,17 @@ pub fn lay_out(nodes: [Point], links: [Link], miter_limit: F64 = 4.0) -> Layout 
       and every id, link in links { result.bands[id].label == link.label }
   }
 
+  // A band's end corners are corners both of its own polygon and of its junctions'.
+  claim if succeeds {
+    every band in result.bands {
+      band.from.are_in(band.polygon) and band.to.are_in(band.polygon)
+    }
+  }
+
+  claim if succeeds {
+    every junction in result.junctions { meets_its_bands(junction, links, result.bands) }
+  }
+
   // No polygon is inside out.
   claim if succeeds {
     every band in result.bands { signed_area(band.polygon) > 0.0 }
@@ -60,11 +71,20 @@ pub fn lay_out(nodes: [Point], links: [Link], miter_limit: F64 = 4.0) -> Layout 
   }
 
   if not (miter_limit >= 1.0) { fail :bad_miter_limit }
-  frame = Frame(nodes.size, network.arms_of(nodes, links), miter_limit)
+  arms = network.arms_of(nodes, links)
+  frame = Frame(nodes.size, arms, miter_limit)
 
   var bands = List<Band>(), junctions = List<Junction>()
-  for id, link in links { bands.push(polygons.band_of(frame, id, link.label)) }
+  for id, link in links {
+    invariant bands.size == id
+      and every done, band in bands { polygons.has_flanks(band, frame, done) }
+
+    bands.push(polygons.band_of(frame, id, link.label))
+  }
+
   for node in 0..nodes.size {
+    invariant every junction in junctions { meets_its_bands(junction, links, bands) }
+
     if polygons.junction_at(frame, node) is some(junction) { junctions.push(junction) }
   }
 
@@ -90,4 +110,11 @@ fn short_links_of(frame: Frame) -> List<ShortLink> {
   }
 
   short_links
+}
+
+spec fn meets_its_bands(junction: Junction, links: [Link], bands: [Band]) -> Bool {
+  bands.size == links.size and every id, link in links {
+    (link.from != junction.node or bands[id].from.are_in(junction.polygon))
+      and (link.to != junction.node or bands[id].to.are_in(junction.polygon))
+  }
 }

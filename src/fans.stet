@@ -7,6 +7,8 @@ pub type Fan = List<Size>
 
 // Returns the fan of each node.
 pub fn fans_of(node_count: Size, arms: [Arm]) -> List<Fan> fails Problem {
+  claim if succeeds { has_every_arm(result, arms) }
+
   var fans = List.filled(node_count, Fan())
   for id, arm in arms { fans[arm.node].push(id) }
 
@@ -22,6 +24,10 @@ pub fn fans_of(node_count: Size, arms: [Arm]) -> List<Fan> fails Problem {
   }
 
   fans
+}
+
+pub spec fn has_every_arm(fans: [Fan], arms: [Arm]) -> Bool {
+  every id, arm in arms { arm.node < fans.size and fans[arm.node].has(id) }
 }
 
 // Returns the arm to the left of `fan[at]`. At a dead end, that's the arm itself.

@@ -3,7 +3,7 @@
 
 import ./corners { stops_of }
 import ./cycles { cycles_of }
-import ./fans { Fan, fans_of, next_in }
+import ./fans { Fan, fans_of, has_every_arm, next_in }
 import ./network { Arm, Point, Problem, opposite }
 import ./rings
 import ./trims { End, Flank, bend_of, flank_of }
@@ -17,6 +17,8 @@ pub data Frame {
 }
 
 pub fn Frame.new(node_count: Size, arms: [Arm], miter_limit: F64) -> Frame fails Problem {
+  claim if succeeds { has_every_arm(result.fans, arms) }
+
   arms_at = fans_of(node_count, arms)
   stops = stops_of(arms, arms_at, miter_limit)
   ends = List.filled_by(arms.size, id => End {

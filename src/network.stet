@@ -74,6 +74,11 @@ pub fn opposite(arm: Size) -> Int {
 // Checks a network, and returns the two arms of each link.
 pub fn arms_of(nodes: [Point], links: [Link]) -> List<Arm> fails Problem {
   claim if succeeds { result.size == 2 * links.size }
+  claim if succeeds {
+    every id, link in links {
+      result[2 * id].node == link.from and result[2 * id + 1].node == link.to
+    }
+  }
 
   if nodes.find_where(node => not is_in_range(node)) is some(node) { fail :bad_position(node) }
 

@@ -2,10 +2,14 @@
 
 import ./frame { Frame }
 import ./network { Point, Problem, link_of, opposite }
-import ./rings { signed_area, without_repeats }
+import ./rings { has_corner, signed_area, without_repeats }
 
 // The corners at one end of a band. Left and right are the link's own, at both ends.
 pub data Corners { left: Point, right: Point }
+
+pub spec fn Corners.are_in(self, polygon: [Point]) -> Bool {
+  has_corner(polygon, @left) and has_corner(polygon, @right)
+}
 
 // The body of a link, counterclockwise. It's a rectangle, unless the link is too short.
 pub data Band { label: Text, polygon: List<Point>, from: Corners, to: Corners }
@@ -15,6 +19,10 @@ pub data Junction { node: Int, links: List<Int>, polygon: List<Point> }
 
 pub fn band_of(frame: Frame, link: Size, label: Str) -> Band fails Problem {
   claim if succeeds { result.label == label and signed_area(result.polygon) > 0.0 }
+  claim if succeeds { has_flanks(result, frame, link) }
+  claim if succeeds {
+    result.from.are_in(result.polygon) and result.to.are_in(result.polygon)
+  }
 
   (forward, backward) = (2 * link, 2 * link + 1)
   polygon = without_repeats(frame.cut(forward).reversed() + frame.cut(backward).reversed())
@@ -32,6 +40,7 @@ pub fn band_of(frame: Frame, link: Size, label: Str) -> Band fails Problem {
 // Returns none if there's no space to fill, as at a dead end or where a band runs straight on.
 pub fn junction_at(frame: Frame, node: Size) -> Junction? fails Problem {
   claim if succeeds and result is some(junction) { signed_area(junction.polygon) > 0.0 }
+  claim if succeeds and result is some(junction) { has_cuts(junction, frame) }
 
   var ring = List<Point>()
   for arm in frame.fans[node] {
@@ -44,4 +53,27 @@ pub fn junction_at(frame: Frame, node: Size) -> Junction? fails Problem {
   if polygon.size < 3 { return none }
   if not (signed_area(polygon) > 0.0) { fail :junction_too_thin(node) }
   Junction { node, links: frame.fans[node].map(arm => Int(link_of(arm))), polygon }
+}
+
+// The band's corners are the ends of the link's two flanks.
+pub spec fn has_flanks(band: Band, frame: Frame, link: Int) -> Bool {
+  0 <= link
+    and 2 * link + 1 < frame.flanks.size
+    and identical(band.from.right, frame.flanks[2 * link].start)
+    and identical(band.to.right, frame.flanks[2 * link].end)
+    and identical(band.to.left, frame.flanks[2 * link + 1].start)
+    and identical(band.from.left, frame.flanks[2 * link + 1].end)
+}
+
+// The junction has both ends of the cut of each arm at its node.
+pub spec fn has_cuts(junction: Junction, frame: Frame) -> Bool {
+  0 <= junction.node < frame.fans.size
+    and every arm in frame.fans[junction.node] { has_cut(junction.polygon, frame, arm) }
+}
+
+spec fn has_cut(ring: [Point], frame: Frame, arm: Size) -> Bool {
+  arm < frame.flanks.size
+    and opposite(arm) < frame.flanks.size
+    and has_corner(ring, frame.flanks[arm].start)
+    and has_corner(ring, frame.flanks[opposite(arm)].end)
 }

@@ -10,8 +10,16 @@ pub fn signed_area(ring: [Point]) -> F64 {
   twice / 2.0
 }
 
+// Whether a point is exactly one of a ring's. Only `==` matches 0 with -0, and only `identical`
+// matches a NaN with itself.
+pub spec fn has_corner(ring: [Point], point: Point) -> Bool {
+  any corner in ring { corner == point or identical(corner, point) }
+}
+
 // Returns the ring without its edges of no length.
 pub fn without_repeats(ring: [Point]) -> List<Point> {
+  claim every point in ring { has_corner(result, point) }
+
   var kept = List<Point>()
   for point in ring {
     if kept.last() != point { kept.push(point) }
