@@ -75,6 +75,10 @@ pub fn opposite(arm: Size) -> Int {
 pub fn arms_of(nodes: [Point], links: [Link]) -> List<Arm> fails Problem {
   claim if succeeds { result.size == 2 * links.size }
   claim if succeeds {
+    every link in links { is_well_formed(link, nodes.size) }
+  }
+
+  claim if succeeds {
     every id, link in links {
       result[2 * id].node == link.from and result[2 * id + 1].node == link.to
     }
@@ -97,6 +101,15 @@ pub fn arms_of(nodes: [Point], links: [Link]) -> List<Arm> fails Problem {
   }
 
   arms
+}
+
+pub spec fn is_well_formed(link: Link, node_count: Int) -> Bool {
+  0 <= link.from < node_count
+    and 0 <= link.to < node_count
+    and link.left.is_finite()
+    and link.right.is_finite()
+    and link.left >= 0.0
+    and link.right >= 0.0
 }
 
 fn is_in_range(node: Point) -> Bool {
