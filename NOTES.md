@@ -13,3 +13,14 @@
 5. No corner spikes past the limit.
 6. The outlines are closed, they are exactly the border of the polygons, and every edge names the link or node that it borders.
 7. A network that can't be drawn is refused with the node or link at fault, and never crashes the caller.
+
+## Other rules that a user would notice
+- A dead end is cut off square at its node, and that edge of the outline names the node. So does every edge of a junction, even one that continues a band's side.
+- A node with no links draws nothing, but its coordinates are still checked.
+- The inside of a fork is never beveled, however far from the node it is, since the bands would overlap.
+- Only neighboring sides are intersected. A narrow link that leaves a wide one at a sharp angle can therefore bring a corner nearer to the node than the wide link's side.
+- A side of a short link whose two corners have passed each other shrinks to a point. A stub that ends inside a wider band leaves a notch in it.
+- Where sides have no width, a junction may touch itself at its node, or have a spur with no area.
+- A space that its bands close up to a point or a single line has no outline.
+- Coordinates and widths may be up to 1e100, so that areas can't overflow. The miter limit may be infinite.
+- Neighboring points are merged if they differ by under 1e-13 of their link's largest coordinate or its width. A length or a total width under 1e-12 of that counts as none.
