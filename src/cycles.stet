@@ -13,14 +13,8 @@ pub fn cycles_of(next: [Size]) -> List<List<Size>> {
 
   var cycles = List<List<Size>>(), is_done = List.filled(next.size, false)
   for first in 0..next.size {
-    invariant is_done.size == next.size
-    invariant every item in 0..first { is_done[item] }
     invariant every item in 0..next.size {
       times_in(cycles, item) == if is_done[item] { 1 } else { 0 }
-    }
-
-    invariant every cycle in cycles {
-      is_path(next, cycle) and next[cycle[cycle.size - 1]] == cycle[0]
     }
 
     if not is_done[first] { cycles.push(cycle_from(next, first, edit is_done)) }
@@ -40,7 +34,6 @@ fn cycle_from(next: [Size], first: Size, edit is_done: [Bool]) -> List<Size> {
   is_done[first] = true
   while item != first {
     invariant is_path(next, cycle) and cycle[0] == first and item == next[cycle[cycle.size - 1]]
-    invariant is_done[first] and marks(cycle, old is_done, is_done)
     decreases is_done.count(done => not done)
 
     if is_done[item] { panic("no two items have the same successor") }
