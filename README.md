@@ -30,7 +30,7 @@ fn main() {
 wall: 2.90625
 wall: 3.65625
 partition: 0.6875
-node 1: [(4.125, -0.5), (4.125, 0.25), (3.875, 0.25), (3.875, -0.5)]
+node 1: [(3.875, 0.25), (3.875, -0.5), (4.125, -0.5), (4.125, 0.25)]
 ```
 
 demo/main.stet draws a floor plan, a street map and some awkward corners: `stet run demo/main.stet > demo.svg`.
