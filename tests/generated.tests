@@ -3,6 +3,7 @@
 import math { pi, tau }
 import random { Rng }
 import thicken { Link, Point, lay_out, point }
+import ./helpers { angle_between }
 import ./rules { Case }
 
 const cases_per_seed = 25
@@ -75,13 +76,6 @@ fn mixed_case(edit rng: Rng) -> Case {
     3.0 * rng.float(),
     1.0 + F64(10).pow(-16.0 * rng.float()),
   ])
-}
-
-// Returns the counterclockwise angle from one link to another at a node, from 0 up to a whole turn.
-fn angle_between(nodes: [Point], node: Int, from: Link, to: Link) -> F64 {
-  a = nodes[from.from + from.to - node] - nodes[node]
-  b = nodes[to.from + to.to - node] - nodes[node]
-  (b.y.atan2(b.x) - a.y.atan2(a.x)).floor_mod(tau)
 }
 
 test "a random network keeps the rules" (seed: u64) {

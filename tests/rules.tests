@@ -1,11 +1,13 @@
 // Checks a layout against the rules in NOTES.md, using only what a caller can see.
 
 import thicken { Band, Edge, Junction, Layout, Link, Point }
+import ./helpers { angle_between, is_rotation }
 
 pub data Case { nodes: List<Point>, links: List<Link>, limit: F64, layout: Layout }
 
 pub fn Case.expect_rules(self) {
   @expect_own_widths()
+  @expect_listed_in_order()
   @expect_outlines_on_border()
   for node in 0..@nodes.size {
     @expect_shared_corners(node)
@@ -34,6 +36,12 @@ pub fn Case.is_short(self, id: Int) -> Bool { @layout.short_links.any(short => s
 pub fn Case.links_at(self, node: Int) -> List<Int> {
   ids = List.filled_by(@links.size, id => Int(id))
   ids.filter(id => @links[id].from == node or @links[id].to == node)
+}
+
+// Returns the links at a node counterclockwise, starting from the lowest numbered one.
+pub fn Case.links_around(self, node: Int) -> List<Int> {
+  ids = @links_at(node)
+  ids.sorted_by(id => angle_between(@nodes, node, @links[ids[0]], @links[id]))
 }
 
 fn Case.junction_at(self, node: Int) -> read Junction? {
@@ -68,6 +76,14 @@ fn Case.expect_own_widths(self) {
   }
 }
 
+// No node has two junctions, and no link is reported twice.
+fn Case.expect_listed_in_order(self) {
+  nodes = @layout.junctions.map(junction => junction.node)
+  expect nodes == List.filled_by(@nodes.size, node => Int(node)).filter(node => nodes.has(node))
+  ids = @layout.short_links.map(short => short.link)
+  expect ids == List.filled_by(@links.size, id => Int(id)).filter(id => ids.has(id))
+}
+
 // Returns a band's corners at a node, from right to left as they're seen from there.
 fn Case.corners_at(self, node: Int, id: Int) -> List<Point> {
   Band { from, to, .. } = @layout.bands[id]
@@ -78,6 +94,7 @@ fn Case.expect_shared_corners(self, node: Int) {
   ids = @links_at(node)
   if @junction_at(node) is some(junction) {
     expect ids.size >= 2 and junction.links.sorted() == ids
+    expect is_rotation(junction.links, @links_around(node))
     expect ids.all(id => @corners_at(node, id).all(corner => junction.polygon.has(corner)))
   } else if ids is [a, b] {
     expect @corners_at(node, a) == @corners_at(node, b).reversed()

@@ -1,7 +1,7 @@
 // Small networks whose polygons were worked out by hand.
 
-import thicken { Corners, ShortLink, lay_out, point }
-import ./helpers { is_ring, link, points }
+import thicken { Corners, Layout, Link, Point, ShortLink, lay_out, point }
+import ./helpers { is_ring, is_rotation, link, points }
 
 test "nodes without links draw nothing" {
   layout = lay_out(each(points([]), points([(1, 2)])), [])
@@ -28,12 +28,52 @@ test "a thin wall meets a thick one in a T" {
   expect is_ring(layout.bands[2].polygon, [(-1, 2), (1, 2), (1, 10), (-1, 10)])
 }
 
+test "a junction lists its links counterclockwise, whatever their numbers and directions" {
+  // The links lead north, south, west and east.
+  nodes = points([(0, 0), (0, 10), (0, -10), (-10, 0), (10, 0)])
+  layout = lay_out(nodes, [link(0, 1), link(2, 0), link(0, 3), link(4, 0)])
+  expect is_rotation(layout.junctions[0].links, [3, 0, 2, 1])
+}
+
 test "a right angle is mitered or beveled, depending on the limit" {
   (nodes, links) = (points([(10, 0), (0, 0), (0, 10)]), [link(0, 1), link(1, 2)])
   mitered = lay_out(nodes, links, miter_limit: 1.42)
   expect is_ring(mitered.junctions[0].polygon, [(-1, -1), (1, -1), (1, 1), (-1, 1)])
   beveled = lay_out(nodes, links, miter_limit: 1.41)
   expect is_ring(beveled.junctions[0].polygon, [(-1, 0), (0, -1), (1, -1), (1, 1), (-1, 1)])
+}
+
+// Returns a V whose sides are 1 wide, and whose miter would be at `reach` to the west of its node.
+fn v_with_miter_at(reach: F64) -> (List<Point>, List<Link>) {
+  run = (reach * reach - 1.0).sqrt()
+  (points([(10.0 * run, 10), (0, 0), (10.0 * run, -10)]), [link(0, 1), link(1, 2)])
+}
+
+fn reach_to_west(layout: Layout) -> F64 {
+  layout.junctions[0].polygon.map(corner => -corner.x).max() else panic("it has no corners")
+}
+
+test "the limit is 4 unless the caller gives one" {
+  (nodes, links) = v_with_miter_at(3.999)
+  expect reach_to_west(lay_out(nodes, links)).is_near(3.999, 1e-9)
+  (sharper_nodes, _) = v_with_miter_at(4.001)
+  expect reach_to_west(lay_out(sharper_nodes, links)).is_near(1.0 / 4.001, 1e-9)
+}
+
+test "a corner is mitered right up to the caller's limit, however high that is" {
+  reach = each(1.5, 4.5, 10.0, 1e3, 1e6)
+  (nodes, links) = v_with_miter_at(reach)
+  mitered = lay_out(nodes, links, each(reach * 1.001, F64.infinity()))
+  expect reach_to_west(mitered).is_near(reach, 1e-9 * reach)
+  expect reach_to_west(lay_out(nodes, links, reach * 0.999)).is_near(1.0 / reach, 1e-9)
+}
+
+test "wide sides on the inside of a turn don't raise the limit on its outside" {
+  nodes = points([(20, 0), (0, 0), (0, 20)])
+  (first, second) = each((5.0, 1.0), (1.0, 5.0), (5.0, 5.0))
+  layout = lay_out(nodes, [link(0, 1, 1.0, first), link(1, 2, 1.0, second)], miter_limit: 1.41)
+  outside = layout.junctions[0].polygon.filter(corner => corner.x <= 0.0 and corner.y <= 0.0)
+  expect is_ring(outside, [(-1, 0), (0, -1)])
 }
 
 test "a wall can be drawn along either of its faces" {
