@@ -4,9 +4,15 @@ import ./network { Point }
 
 // Returns the area inside a ring, which is negative if the ring runs clockwise.
 pub fn signed_area(ring: [Point]) -> F64 {
-  // Measuring from the first point keeps the digits of a small ring that's far from the origin.
-  var twice = 0.0
-  for at in 2..ring.size { twice += (ring[at - 1] - ring[0]).cross(ring[at] - ring[0]) }
+  // Measuring from one of its points keeps the digits of a small ring that's far from the origin.
+  // It's the point with the smallest coordinates, since the tip of a long miter would lose them.
+  anchor = ring.min_by(point => point.max_abs_component()) else return 0.0
+  var twice = 0.0, previous = ring[ring.size - 1] - anchor
+  for point in ring {
+    twice += previous.cross(point - anchor)
+    previous = point - anchor
+  }
+
   twice / 2.0
 }
 

@@ -8,6 +8,11 @@ test "an area has the sign of its ring's direction, even far from the origin" {
   expect signed_area(triangle) == 1.5 and signed_area(triangle.reversed()) == -1.5
 }
 
+test "a long spike keeps its area, wherever the ring starts" {
+  (spike, at) = ([vec2(3e9, 3e9), vec2(0.0, 0.25), vec2(0.25, 0.5 - 0.25e-9)], each(0..3))
+  expect signed_area(spike[at..] + spike[..at]).is_near(0.34375, 1e-6)
+}
+
 expect signed_area([]) == 0.0
 
 expect without_repeats(on_line([1.0, 2.0, 2.0, 1.0, 3.0, 1.0, 1.0]))

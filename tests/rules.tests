@@ -48,7 +48,7 @@ fn Case.junction_at(self, node: Int) -> read Junction? {
   @layout.junctions.first_where(junction => junction.node == node)
 }
 
-fn edges_of(polygon: [Point]) -> List<(Point, Point)> {
+pub fn edges_of(polygon: [Point]) -> List<(Point, Point)> {
   List.filled_by(polygon.size, at => (polygon[at], polygon[(at + 1) % polygon.size]))
 }
 
@@ -132,30 +132,82 @@ fn Case.expect_no_overlap(self, node: Int) {
   }
 }
 
-fn distance_to(from: Point, to: Point, point: Point) -> F64 {
+pub fn distance_to(from: Point, to: Point, point: Point) -> F64 {
   along = ((point - from).dot(to - from) / (to - from).length_squared()).clamp(0.0, 1.0)
   (point - from.mix(to, along)).length()
 }
 
-// Every corner is in the untrimmed band of a link at the node, or else within the limit of the
-// node. A short link may also run into the corner at its other node.
+// Returns a link as it's seen from one of its nodes, which is then its `from` node.
+pub fn Case.seen_from(self, node: Int, id: Int) -> Link {
+  link = @links[id]
+  if link.from == node { return link }
+  Link { from: node, to: link.from, left: link.right, right: link.left }
+}
+
+// Returns the link that's so many places counterclockwise from another at a node.
+pub fn Case.neighbor(self, node: Int, id: Int, places: Int) -> Int {
+  ids = @links_around(node)
+  at = ids.find(id) else panic("the link isn't at the node")
+  ids[(at + places).floor_mod(ids.size)]
+}
+
+// Returns a junction's corners from a band's left corner to the right corner of the next band.
+pub fn Case.rim_after(self, junction: Junction, id: Int) -> List<Point> {
+  next = @neighbor(junction.node, id, 1)
+  (from, to) = (@cut_in(junction, id).1, @cut_in(junction, next).0)
+  size = junction.polygon.size
+  List.filled_by((to - from).floor_mod(size) + 1, step => junction.polygon[(from + step) % size])
+}
+
+// Returns the positions of a band's right and left corners in a junction. They're next to each
+// other, except that a short link's cut may bend between them.
+fn Case.cut_in(self, junction: Junction, id: Int) -> (Int, Int) {
+  (polygon, corners) = (junction.polygon, @corners_at(junction.node, id))
+  for steps in 1..=if @is_short(id) { 2 } else { 1 } {
+    for at, corner in polygon {
+      end = (at + steps) % polygon.size
+      if [corner, polygon[end]] == corners { return (at, end) }
+    }
+  }
+
+  panic("a band's end isn't an edge of its junction")
+}
+
+// Every corner between two links is in the untrimmed band of one of them, or else within the limit
+// of the two sides that meet there. A short link's side may also run into the corner at its other
+// node.
 fn Case.expect_no_spike(self, node: Int) {
   junction = @junction_at(node) else return
-  slack = @slack()
+  var on_rims = List<Point>()
+  for id in junction.links {
+    next = @neighbor(node, id, 1)
+    (first, second) = (@seen_from(node, id), @seen_from(node, next))
+    for corner in @rim_after(junction, id) {
+      on_rims.push(corner)
+      expect @is_in_band(id, corner)
+        or @is_in_band(next, corner)
+        or @is_within_limit(node, id, corner)
+        or (@is_short(id) and @is_within_limit(first.to, @neighbor(first.to, id, -1), corner))
+        or (@is_short(next) and @is_within_limit(second.to, next, corner))
+    }
+  }
+
   for corner in junction.polygon {
-    expect @is_within_limit(node, corner) or junction.links.any(id => {
-      link = @links[id]
-      Point { x, y } = @relative_to(link, corner)
-      is_in_band =
-        -slack <= x <= @length_of(link) + slack and -link.right - slack <= y <= link.left + slack
-      is_in_band or (@is_short(id) and @is_within_limit(link.from + link.to - node, corner))
-    })
+    expect on_rims.has(corner) or junction.links.any(id => @is_in_band(id, corner))
   }
 }
 
-fn Case.is_within_limit(self, node: Int, point: Point) -> Bool {
+fn Case.is_in_band(self, id: Int, point: Point) -> Bool {
+  (link, slack) = (@links[id], @slack())
+  Point { x, y } = @relative_to(link, point)
+  -slack <= x <= @length_of(link) + slack and -link.right - slack <= y <= link.left + slack
+}
+
+// Whether a point is within the limit of the corner that's on the left of a link at a node.
+fn Case.is_within_limit(self, node: Int, id: Int, point: Point) -> Bool {
+  wider = max(@seen_from(node, id).left, @seen_from(node, @neighbor(node, id, 1)).right)
   distance = (point - @nodes[node]).length() - @slack()
-  @links_at(node).any(id => distance <= @limit * max(@links[id].left, @links[id].right))
+  distance <= 0.0 or distance <= @limit * wider
 }
 
 // Each edge of a polygon is either shared exactly with another polygon or is in an outline.

@@ -131,6 +131,19 @@ test "such a link also keeps its band if another one follows it" {
   expect layout.bands[0].polygon.size == 3
 }
 
+test "a junction with a very long miter isn't taken for one with no area" {
+  nodes = points([
+    (6.313375379699307, 3.4844355841014707),
+    (8.088764419068594, 2.563569818532555),
+    (5.3261671178735375, -2.762597298550156),
+    (4.537986339530736, 4.40530135260277),
+  ])
+
+  links = [link(3, 0, 0.5, 1.0), link(1, 3, 0.5, 1.0), link(3, 2, 0.0, 1.0), link(0, 1, 1.0, 0.0)]
+  layout = lay_out(nodes, links, F64.infinity())
+  expect layout.junctions.map(junction => junction.node) == [0, 1, 3]
+}
+
 test "the miter limit has to be at least 1" {
   expect lay_out([], [], miter_limit: each(0.99, -4.0, F64.nan())) fails :bad_miter_limit
 }
