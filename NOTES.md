@@ -18,6 +18,7 @@
 - A dead end is cut off square at its node, and that edge of the outline names the node. So does every edge of a junction, even one that continues a band's side.
 - A node with no links draws nothing, but its coordinates are still checked.
 - The inside of a fork is never beveled, however far from the node it is, since the bands would overlap.
+- A change of width tapers, whatever the limit, if the line bends by under 1e-9 radians, or by a distance that counts as none over either link's length.
 - Only neighboring sides are intersected. A narrow link that leaves a wide one at a sharp angle can therefore bring a corner nearer to the node than the wide link's side.
 - A side of a short link whose two corners have passed each other shrinks to a point. A stub that ends inside a wider band leaves a notch in it.
 - Where sides have no width, a junction may touch itself at its node, or have a spur with no area.

@@ -82,9 +82,15 @@ fn crossing(first: Arm, second: Arm) -> (F64, F64)? {
   // bend and the part that's due to the change of width.
   bend = sine / (1.0 - cosine)
   if (a - b).abs() <= width_precision * a { return (a * bend, b * bend) }
-  if sine.abs() < parallel_sine { return none }
+  if is_straight(first, sine) or is_straight(second, sine) { return none }
   shift = (b - a) / sine
   (a * bend + shift, b * bend - shift)
+}
+
+// Whether a bend is too slight to matter over an arm's length. If a change of width were mitered
+// there, the corner would be so far off that it left the band no thickness.
+fn is_straight(arm: Arm, sine: F64) -> Bool {
+  sine.abs() < parallel_sine or arm.is_negligible(sine.abs() * arm.length)
 }
 
 // Ends the wider side square at the node, and runs straight from there to the narrower one.

@@ -34,6 +34,7 @@ pub fn Frame.new(node_count: Size, arms: [Arm], miter_limit: F64) -> Frame fails
   for ids in loops {
     weld_loop(edit flanks, ids, tolerances)
     drop_flat_corners(edit flanks, ids, tolerances)
+    drop_spurs(edit flanks, ids, tolerances)
   }
 
   Frame { fans: arms_at, ends, flanks, loops }
@@ -88,6 +89,20 @@ fn drop_flat_corners(edit flanks: [Flank], ids: [Size], tolerances: [F64]) {
     if is_flat {
       flanks[id].exit = before.end
       flanks[next].entry = after.start
+    }
+  }
+}
+
+// A side with no width can run on to a corner that the next side has given up, and then straight
+// back. The rounding of such a spur, if it's long, could outweigh the area of a thin junction.
+fn drop_spurs(edit flanks: [Flank], ids: [Size], tolerances: [F64]) {
+  for at, id in ids {
+    next = ids[(at + 1) % ids.size]
+    (before, after) = (flanks[id], flanks[next])
+    if rings.is_between(after.start, before.exit, after.entry, tolerances[next]) {
+      flanks[next].entry = before.exit
+    } else if rings.is_between(before.end, after.entry, before.exit, tolerances[id]) {
+      flanks[id].exit = after.entry
     }
   }
 }

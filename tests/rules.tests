@@ -108,7 +108,7 @@ fn winding(polygon: [Point], point: Point) -> Int {
   var turns = 0
   for at, from in polygon {
     to = polygon[(at + 1) % polygon.size]
-    side = (to - from).cross(point - from)
+    side = (from - point).cross(to - point)
     if from.y <= point.y < to.y and side > 0.0 { turns += 1 }
     if to.y <= point.y < from.y and side < 0.0 { turns -= 1 }
   }
@@ -133,6 +133,8 @@ fn Case.expect_no_overlap(self, node: Int) {
 }
 
 pub fn distance_to(from: Point, to: Point, point: Point) -> F64 {
+  // Measuring from the tip of a long miter would lose the digits that matter.
+  if (point - to).length() < (point - from).length() { return distance_to(to, from, point) }
   along = ((point - from).dot(to - from) / (to - from).length_squared()).clamp(0.0, 1.0)
   (point - from.mix(to, along)).length()
 }

@@ -144,6 +144,59 @@ test "a junction with a very long miter isn't taken for one with no area" {
   expect layout.junctions.map(junction => junction.node) == [0, 1, 3]
 }
 
+test "a side with no width stops where its short neighbor does" {
+  // The two sides would cross at (-5 / 3, 0), but the short link's shrinks to (-1.25, 0).
+  (y, wall) = each((-0.6, link(0, 1, 0.0, 1.0)), (0.6, link(0, 1, 1.0, 0.0)))
+  layout = lay_out(points([(0, 0), (10, 0), (-0.8, y)]), [wall, link(0, 2)])
+  expect reach_to_west(layout).is_near(1.25, 1e-12)
+}
+
+test "a thin junction isn't lost in the rounding of a long spur" {
+  nodes = points([
+    (500030.0000345202, 5000000.000032687),
+    (500000.00002666254, 5000060.000024334),
+    (500090.0000319555, 5000060.000016357),
+    (500060.0000028613, 5000060.000024028),
+  ])
+
+  links = [
+    link(1, 2, 1.0000000001032212, 1.0),
+    link(3, 1, 1.6633681989658333, 0.0),
+    link(2, 0, 1.0000000001032212, 0.0),
+    link(2, 3, 1.0000000001032212, 0.5),
+  ]
+
+  layout = lay_out(nodes, links, F64.infinity())
+  expect layout.junctions.map(junction => junction.node) == [1, 2, 3]
+}
+
+test "a change of width tapers if the line is straight to within its coordinates' rounding" {
+  nodes = points([(5e6 - 0.1, 5e6), (5e6, 5e6), (5e6 + 0.1, 5e6 + each(1e-9, -1e-9))])
+  layout = lay_out(nodes, [link(0, 1, 0.01, 0.0), link(1, 2, 0.02, 0.0)], F64.infinity())
+  expect layout.short_links.is_empty()
+  expect layout.junctions[0].polygon.all(corner => (corner - nodes[1]).length() < 0.021)
+}
+
+test "a one-sided link keeps its band at such a change of width" {
+  nodes = points([
+    (499999.8629150203, 5000000.034752099),
+    (499999.9999999994, 5000000.000000001),
+    (499999.948833559, 5000000.085918539),
+    (499999.691077941, 4999999.932419219),
+    (499999.9140814605, 4999999.94883356),
+  ])
+
+  links = [
+    link(0, 2, 0.5, 0.0),
+    link(0, 4),
+    link(0, 3, 0.5, 1.671161663406722),
+    link(4, 3, 0.0, 1.671161663406722),
+    link(2, 1, 1.0037668588908766, 1.0),
+  ]
+
+  expect lay_out(nodes, links, F64.infinity()).bands.size == 5
+}
+
 test "the miter limit has to be at least 1" {
   expect lay_out([], [], miter_limit: each(0.99, -4.0, F64.nan())) fails :bad_miter_limit
 }
