@@ -3,15 +3,16 @@
 ## Open questions
 - **What should a link that's too short look like?** The spec only says that it's reported and never inside out. Here the call succeeds, and the link keeps a small band between its junctions. The two junctions aren't merged.
 - **Should links that lie on top of each other be refused?** Two that leave a node in the same direction have no order around it, so the call fails and names them. Links that cross without sharing a node aren't looked for, and just overlap, as a bridge does.
+- **Should an outline be clipped where the walls of a room overlap?** Here it's kept whole or left out whole, so that each of its edges is an edge of a polygon. It's left out if the room's own walls hide all of it. If some of the room is open, or a wall sticks out through the opposite one, it's kept, and its signed area may then be positive.
 - **What is "the limit"?** It's taken to be SVG's miter limit: the distance from the node to the corner, divided by the wider of the two sides that meet there. It's 4 by default.
 
 ## Rules that must always hold
 1. Every link gets one band, with its label, and with its own widths unless it's reported as too short.
-2. There are no cracks: a band's end corners are exactly those of its junction, or of the next band where a line runs straight on.
+2. There are no cracks: a band's end corners are exactly those of its junction, or of the next band where a line runs straight on. A junction lists the links at its node, counterclockwise.
 3. No polygon is inside out, and the bands and the junction at a node never overlap.
 4. A link is reported exactly when it's too short for its junctions.
-5. No corner spikes past the limit.
-6. The outlines are closed, they are exactly the border of the polygons, and every edge names the link or node that it borders.
+5. No corner spikes past the limit, and none that's within it is beveled.
+6. The outlines are closed, they are exactly the border of the polygons, and every edge names the link or node that it borders. They run counterclockwise around a network, and clockwise around the open space in a room. A room that its walls fill and hide has none.
 7. A network that can't be drawn is refused with the node or link at fault, and never crashes the caller.
 
 ## Other rules that a user would notice
@@ -23,5 +24,6 @@
 - A side of a short link whose two corners have passed each other shrinks to a point. A stub that ends inside a wider band leaves a notch in it.
 - Where sides have no width, a junction may touch itself at its node, or have a spur with no area.
 - A space that its bands close up to a point or a single line has no outline.
+- Two one-sided links that fold back to back are refused, as a junction that's too thin, if rounding puts their square ends on one line.
 - Coordinates and widths may be up to 1e100, so that areas can't overflow. The miter limit may be infinite.
 - Neighboring points are merged if they differ by under 1e-13 of their link's largest coordinate or its width. A length or a total width under 1e-12 of that counts as none.

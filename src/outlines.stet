@@ -2,6 +2,7 @@
 
 import ./frame { Frame }
 import ./network { Point, link_of, opposite }
+import ./rooms
 
 pub type Side = left | right
 
@@ -12,7 +13,8 @@ pub type Source = link(link: Int, side: Side) | node(node: Int)
 pub data Edge { from: Point, to: Point, source: Source }
 
 // A closed loop. It runs counterclockwise around the outside of a network, and clockwise around a
-// space that the network encloses, such as a room.
+// space that the network encloses, such as a room. It follows the bands' sides even where they
+// overlap, so it can cross itself.
 pub data Outline { edges: List<Edge> }
 
 pub fn Outline.polygon(self) -> List<Point> { @edges.map(edge => edge.from) }
@@ -34,7 +36,11 @@ pub fn outlines_of(frame: Frame) -> List<Outline> {
     vertices = without_empty_edges(vertices_along(frame, arms))
 
     // Wide bands can close a small space up to a point or a line.
-    if vertices.size >= 3 { outlines.push(outline_through(vertices)) }
+    if vertices.size < 3 { continue }
+    outline = outline_through(vertices)
+    if not (rooms.is_room(frame, arms) and rooms.is_filled(frame, arms, outline.polygon())) {
+      outlines.push(outline)
+    }
   }
 
   outlines

@@ -24,11 +24,10 @@ pub fn band_of(frame: Frame, link: Size, label: Str) -> Band fails Problem {
     result.from.are_in(result.polygon) and result.to.are_in(result.polygon)
   }
 
-  (forward, backward) = (2 * link, 2 * link + 1)
-  polygon = without_repeats(frame.cut(forward).reversed() + frame.cut(backward).reversed())
+  polygon = band_ring(frame, link)
   if not (signed_area(polygon) > 0.0) { fail :band_too_thin(link) }
 
-  (right, left) = (frame.flanks[forward], frame.flanks[backward])
+  (right, left) = (frame.flanks[2 * link], frame.flanks[2 * link + 1])
   Band {
     label,
     polygon,
@@ -37,11 +36,22 @@ pub fn band_of(frame: Frame, link: Size, label: Str) -> Band fails Problem {
   }
 }
 
+pub fn band_ring(frame: Frame, link: Size) -> List<Point> {
+  without_repeats(frame.cut(2 * link).reversed() + frame.cut(2 * link + 1).reversed())
+}
+
 // Returns none if there's no space to fill, as at a dead end or where a band runs straight on.
 pub fn junction_at(frame: Frame, node: Size) -> Junction? fails Problem {
   claim if succeeds and result is some(junction) { signed_area(junction.polygon) > 0.0 }
   claim if succeeds and result is some(junction) { has_cuts(junction, frame) }
 
+  polygon = junction_ring(frame, node)
+  if polygon.size < 3 { return none }
+  if not (signed_area(polygon) > 0.0) { fail :junction_too_thin(node) }
+  Junction { node, links: frame.fans[node].map(arm => Int(link_of(arm))), polygon }
+}
+
+pub fn junction_ring(frame: Frame, node: Size) -> List<Point> {
   var ring = List<Point>()
   for arm in frame.fans[node] {
     ring.push(frame.flanks[arm].entry)
@@ -49,10 +59,7 @@ pub fn junction_at(frame: Frame, node: Size) -> Junction? fails Problem {
     ring.push(frame.flanks[opposite(arm)].exit)
   }
 
-  polygon = without_repeats(ring)
-  if polygon.size < 3 { return none }
-  if not (signed_area(polygon) > 0.0) { fail :junction_too_thin(node) }
-  Junction { node, links: frame.fans[node].map(arm => Int(link_of(arm))), polygon }
+  without_repeats(ring)
 }
 
 // The band's corners are the ends of the link's two flanks.

@@ -16,6 +16,10 @@ pub fn signed_area(ring: [Point]) -> F64 {
   twice / 2.0
 }
 
+pub fn edges_of(ring: [Point]) -> List<(Point, Point)> {
+  List.filled_by(ring.size, at => (ring[at], ring[(at + 1) % ring.size]))
+}
+
 // Whether a point is exactly one of a ring's. Only `==` matches 0 with -0, and only `identical`
 // matches a NaN with itself.
 pub spec fn has_corner(ring: [Point], point: Point) -> Bool {

@@ -24,7 +24,7 @@ fn crossing_after(case: Case, node: Int, id: Int) -> Crossing? {
   u = (case.nodes[first.to] - origin) / case.length_of(first)
   v = (case.nodes[second.to] - origin) / case.length_of(second)
   sine = u.cross(v)
-  if sine.abs() < 1e-4 { return none }
+  if sine.abs() < 1e-4 or case.is_nearly_straight(first, second) { return none }
 
   (start, other_start) = (u.perpendicular() * first.left, v.perpendicular() * -second.right)
   along_first = (other_start - start).cross(v) / sine

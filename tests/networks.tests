@@ -4,7 +4,7 @@ import math { tau }
 import random { Rng }
 import thicken { Link, Point, lay_out, point }
 import ./helpers { angle_between }
-import ./rules { Case }
+import ./rules { Case, distance_to }
 
 pub const cases_per_seed = 25
 
@@ -39,11 +39,43 @@ fn random_links(edit rng: Rng, node_count: Int, widths: [F64]) -> List<Link> {
   })
 }
 
-// Lays out a random network, after taking out any links that are rightly refused.
-pub fn random_case(edit rng: Rng, widths: [F64]) -> Case {
+// Whether two links cross, or one passes very near a node of the other.
+fn do_clash(nodes: [Point], a: Link, b: Link) -> Bool {
+  (straddles(nodes, a, b) and straddles(nodes, b, a)) or grazes(nodes, a, b) or grazes(nodes, b, a)
+}
+
+fn straddles(nodes: [Point], link: Link, other: Link) -> Bool {
+  (from, to) = (nodes[other.from], nodes[other.to])
+  sides = [link.from, link.to].map(node => (from - nodes[node]).cross(to - nodes[node]))
+  sides[0] * sides[1] < 0.0
+}
+
+fn grazes(nodes: [Point], link: Link, other: Link) -> Bool {
+  (from, to) = (nodes[link.from], nodes[link.to])
+  [other.from, other.to].any(node => {
+    node != link.from and node != link.to and distance_to(from, to, nodes[node]) < 1e-3
+  })
+}
+
+// Whether a node has just two links, which are one-sided and lie back to back so closely that
+// rounding puts their square ends on one line. Their junction then has no area.
+pub fn is_flat_hairpin(nodes: [Point], links: [Link], node: Int) -> Bool {
+  [a, b] = links.filter(link => link.from == node or link.to == node) else return false
+  angle = angle_between(nodes, node, a, b)
+  bulge = min(angle, tau - angle) * min(a.left + a.right, b.left + b.right)
+  a.left * a.right == 0.0 and b.left * b.right == 0.0 and bulge <= 1e-15 * nodes[node].length()
+}
+
+// Lays out a random network, after taking out any links that are rightly refused. A flat network
+// has no links that cross.
+pub fn random_case(edit rng: Rng, widths: [F64], is_flat: Bool = false) -> Case {
   nodes = random_nodes(edit rng)
   limit = pick(edit rng, [1.0, 1.5, 4.0, 8.0, 50.0, F64.infinity()])
-  var links = random_links(edit rng, nodes.size, widths)
+  var links = List<Link>()
+  for link in random_links(edit rng, nodes.size, widths) {
+    if not (is_flat and links.any(other => do_clash(nodes, link, other))) { links.push(link) }
+  }
+
   loop {
     layout = lay_out(nodes, links, limit) catch problem {
       match problem {
@@ -57,6 +89,8 @@ pub fn random_case(edit rng: Rng, widths: [F64]) -> Case {
           expect min(angle, tau - angle) <= 1e-9 * (10.0 + nodes[node].length())
           _ = links.remove(other)
         }
+        :junction_too_thin(node) if is_flat_hairpin(nodes, links, node) =>
+          links.retain(link => link.from != node and link.to != node)
         else => panic("{problem}, in {nodes} with {links} and a limit of {limit}")
       }
 
@@ -67,13 +101,7 @@ pub fn random_case(edit rng: Rng, widths: [F64]) -> Case {
   }
 }
 
-pub fn mixed_case(edit rng: Rng) -> Case {
-  random_case(edit rng, [
-    0.0,
-    0.5,
-    1.0,
-    1.0,
-    3.0 * rng.float(),
-    1.0 + F64(10).pow(-16.0 * rng.float()),
-  ])
+pub fn mixed_case(edit rng: Rng, is_flat: Bool = false) -> Case {
+  widths = [0.0, 0.5, 1.0, 1.0, 3.0 * rng.float(), 1.0 + F64(10).pow(-16.0 * rng.float())]
+  random_case(edit rng, widths, is_flat)
 }

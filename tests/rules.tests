@@ -44,7 +44,7 @@ pub fn Case.links_around(self, node: Int) -> List<Int> {
   ids.sorted_by(id => angle_between(@nodes, node, @links[ids[0]], @links[id]))
 }
 
-fn Case.junction_at(self, node: Int) -> read Junction? {
+pub fn Case.junction_at(self, node: Int) -> read Junction? {
   @layout.junctions.first_where(junction => junction.node == node)
 }
 
@@ -85,7 +85,7 @@ fn Case.expect_listed_in_order(self) {
 }
 
 // Returns a band's corners at a node, from right to left as they're seen from there.
-fn Case.corners_at(self, node: Int, id: Int) -> List<Point> {
+pub fn Case.corners_at(self, node: Int, id: Int) -> List<Point> {
   Band { from, to, .. } = @layout.bands[id]
   if @links[id].from == node { [from.right, from.left] } else { [to.left, to.right] }
 }
@@ -104,7 +104,7 @@ fn Case.expect_shared_corners(self, node: Int) {
 }
 
 // Returns how many times a polygon winds counterclockwise around a point.
-fn winding(polygon: [Point], point: Point) -> Int {
+pub fn winding(polygon: [Point], point: Point) -> Int {
   var turns = 0
   for at, from in polygon {
     to = polygon[(at + 1) % polygon.size]
@@ -144,6 +144,14 @@ pub fn Case.seen_from(self, node: Int, id: Int) -> Link {
   link = @links[id]
   if link.from == node { return link }
   Link { from: node, to: link.from, left: link.right, right: link.left }
+}
+
+// Whether two links that leave a node bend from a straight line by no more than rounding.
+pub fn Case.is_nearly_straight(self, first: Link, second: Link) -> Bool {
+  [(first, second), (second, first)].any(((link, other)) => {
+    tip = @relative_to(link, @nodes[other.to])
+    tip.x < 0.0 and tip.y.abs() <= @slack()
+  })
 }
 
 // Returns the link that's so many places counterclockwise from another at a node.
@@ -212,10 +220,41 @@ fn Case.is_within_limit(self, node: Int, id: Int, point: Point) -> Bool {
   distance <= 0.0 or distance <= @limit * wider
 }
 
-// Each edge of a polygon is either shared exactly with another polygon or is in an outline.
+pub fn Case.polygons(self) -> List<List<Point>> {
+  @layout.bands.map(band => band.polygon) + @layout.junctions.map(junction => junction.polygon)
+}
+
+// Splits an edge wherever another one crosses it, and returns a point at `offset` to the right of
+// each piece.
+pub fn probes_beside(from: Point, to: Point, polygons: [List<Point>], offset: F64) -> List<Point> {
+  start = from - (to - from).perpendicular() * (offset / (to - from).length())
+  var splits: List<F64> = [0.0, 1.0]
+  for (a, b) in polygons.flat_map(polygon => edges_of(polygon)) {
+    along = (a - start).cross(b - start) / (to - from).cross(b - a)
+    if 0.0 < along < 1.0 { splits.push(along) }
+  }
+
+  splits.sort()
+  middles = List.filled_by(splits.size - 1, at => (splits[at] + splits[at + 1]) / 2.0)
+  middles.map(along => start + (to - from) * along)
+}
+
+pub fn is_covered(point: Point, polygons: [List<Point>]) -> Bool {
+  polygons.any(polygon => winding(polygon, point) > 0)
+}
+
+// Whether some of an edge has open space on its right, with no other edge within rounding of it.
+pub fn Case.is_exposed(self, from: Point, to: Point, polygons: [List<Point>]) -> Bool {
+  others = polygons.flat_map(polygon => edges_of(polygon)).filter(edge => edge != (from, to))
+  probes_beside(from, to, polygons, @slack()).any(probe => {
+    not is_covered(probe, polygons) and others.all(((a, b)) => distance_to(a, b, probe) > @slack())
+  })
+}
+
+// Each edge of a polygon is shared exactly with another polygon, or is in an outline, or is hidden
+// by the opposite wall of a filled room. tests/rooms.tests checks that only those are left out.
 fn Case.expect_outlines_on_border(self) {
-  polygons =
-    @layout.bands.map(band => band.polygon) + @layout.junctions.map(junction => junction.polygon)
+  polygons = @polygons()
   var inner = polygons.flat_map(polygon => edges_of(polygon))
   for outline in @layout.outlines {
     expect outline.edges.size >= 3
@@ -230,6 +269,7 @@ fn Case.expect_outlines_on_border(self) {
 
   for (from, to) in inner {
     expect inner.count(edge => edge == (from, to)) == inner.count(edge => edge == (to, from))
+      or not @is_exposed(from, to, polygons)
   }
 }
 

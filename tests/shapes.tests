@@ -201,6 +201,12 @@ test "the miter limit has to be at least 1" {
   expect lay_out([], [], miter_limit: each(0.99, -4.0, F64.nan())) fails :bad_miter_limit
 }
 
+test "a hairpin whose junction is flat once it's rounded is refused" {
+  nodes = points([(5e6, 5e6), (5e6 + 1000.0, 5e6), (5e6 + 1000.0, 5e6 + 1e-5)])
+  expect lay_out(nodes, [link(0, 1, 0.0, 1.0), link(0, 2, 1.0, 0.0)]).junctions.size == 1
+  expect lay_out(nodes, [link(0, 1, 0.0, 0.01), link(0, 2, 0.01, 0.0)]) fails :junction_too_thin(0)
+}
+
 test "a polygon whose area an F64 can't hold is refused" {
   expect lay_out(points([(0, 0), (1e-200, 0)]), [link(0, 1, 1e-200, 0.0)]) fails :band_too_thin(0)
 

@@ -1,0 +1,57 @@
+// Finds the rooms whose walls touch or overlap, so that they have no space left to outline.
+
+import ./cover { Cover }
+import ./frame { Frame }
+import ./network { Point, link_of }
+import ./polygons { band_ring, junction_ring }
+import ./rings { edges_of, signed_area }
+
+// Whether a loop's centerlines run clockwise.
+pub fn is_room(frame: Frame, arms: [Size]) -> Bool {
+  signed_area(arms.map(arm => frame.ends[arm].arm.origin)) < 0.0
+}
+
+// Whether a room's border is hidden inside its walls. The border is then flat or inside out, but
+// that alone can't tell: part of the room may be open, or a wall may stick out through another.
+pub fn is_filled(frame: Frame, arms: [Size], border: [Point]) -> Bool {
+  edges = edges_of(border)
+  var tolerance = 0.0
+  for arm in arms { tolerance = max(tolerance, frame.ends[arm].arm.tolerance) }
+  perimeter = edges.sum(((from, to)) => (to - from).length())
+  if signed_area(border) < -tolerance * perimeter { return false }
+
+  walls = walls_along(frame, arms)
+  cover = Cover(walls)
+  if not edges.all(((from, to)) => cover.hides(from, to, tolerance)) { return false }
+
+  // If the overlap reaches into the next room, it's this border that cancels that room's. Asking
+  // `cover` first is only quicker.
+  overlap = Cover([copy border])
+  not far_sides(walls, edges).any(((from, to)) => {
+    cover.hides_some(from, to, tolerance) and overlap.hides_some(from, to, tolerance)
+  })
+}
+
+fn walls_along(frame: Frame, arms: [Size]) -> List<List<Point>> {
+  var walls = List<List<Point>>(), nodes = Set<Size>()
+  for arm in arms {
+    node = frame.ends[arm].arm.node
+    if nodes.add(node) { walls.push(junction_ring(frame, node)) }
+    walls.push(band_ring(frame, link_of(arm)))
+  }
+
+  walls
+}
+
+// Returns the edges of a room's walls that face neither the room nor another of its walls.
+fn far_sides(walls: [List<Point>], border: [(Point, Point)]) -> List<(Point, Point)> {
+  edges = walls.flat_map(wall => edges_of(wall))
+  var inner = Set.of(border.map(((from, to)) => key_of(from, to)))
+  for (from, to) in edges { _ = inner.add(key_of(to, from)) }
+  edges.filter(((from, to)) => not inner.has(key_of(from, to)))
+}
+
+// Adding 0 turns -0 into 0.
+fn key_of(from: Point, to: Point) -> [u64; 4] {
+  [(from.x + 0.0).bits(), (from.y + 0.0).bits(), (to.x + 0.0).bits(), (to.y + 0.0).bits()]
+}
