@@ -2,7 +2,7 @@
 
 import ./frame { Frame }
 import ./network { Point, link_of, opposite }
-import ./rooms
+import ./rooms { is_filled_room }
 
 pub type Side = left | right
 
@@ -38,9 +38,7 @@ pub fn outlines_of(frame: Frame) -> List<Outline> {
     // Wide bands can close a small space up to a point or a line.
     if vertices.size < 3 { continue }
     outline = outline_through(vertices)
-    if not (rooms.is_room(frame, arms) and rooms.is_filled(frame, arms, outline.polygon())) {
-      outlines.push(outline)
-    }
+    if not is_filled_room(frame, arms, outline.polygon()) { outlines.push(outline) }
   }
 
   outlines

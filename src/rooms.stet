@@ -11,15 +11,16 @@ pub fn is_room(frame: Frame, arms: [Size]) -> Bool {
   signed_area(arms.map(arm => frame.ends[arm].arm.origin)) < 0.0
 }
 
-// Whether a room's border is hidden inside its walls. The border is then flat or inside out, but
-// that alone can't tell: part of the room may be open, or a wall may stick out through another.
-pub fn is_filled(frame: Frame, arms: [Size], border: [Point]) -> Bool {
-  edges = edges_of(border)
-  var tolerance = 0.0
+// Whether a loop is a room's, and its border is hidden inside the walls. The border is then flat or
+// inside out, but that alone can't tell: part of the room may be open, or a wall may stick out
+// through another.
+pub fn is_filled_room(frame: Frame, arms: [Size], border: [Point]) -> Bool {
+  var tolerance = 0.0, perimeter = 0.0
   for arm in arms { tolerance = max(tolerance, frame.ends[arm].arm.tolerance) }
-  perimeter = edges.sum(((from, to)) => (to - from).length())
-  if signed_area(border) < -tolerance * perimeter { return false }
+  for at in 1..border.size { perimeter += (border[at] - border[at - 1]).length() }
+  if signed_area(border) < -tolerance * perimeter or not is_room(frame, arms) { return false }
 
+  edges = edges_of(border)
   walls = walls_along(frame, arms)
   cover = Cover(walls)
   if not edges.all(((from, to)) => cover.hides(from, to, tolerance)) { return false }
