@@ -41,6 +41,8 @@ pub fn signed_area(polygon: [Point]) -> F64 { rings.signed_area(polygon) }
 // Thickens a network. A corner is beveled if it would be farther from its node than `miter_limit`
 // times the wider of the two sides that meet there.
 pub fn lay_out(nodes: [Point], links: [Link], miter_limit: F64 = 4.0) -> Layout fails Problem {
+  claim never panics
+
   // Nothing is drawn from numbers that have no meaning.
   claim if succeeds {
     miter_limit >= 1.0 and every node in nodes { node.is_finite() }

@@ -3,6 +3,8 @@
 import ./network { Point }
 import ./rings { edges_of }
 
+type DepthChange = Int where -1 <= it <= 1
+
 data Bounds { low: Point, high: Point }
 
 fn Bounds.union(self, other: Bounds) -> Bounds {
@@ -54,7 +56,7 @@ fn Cover.hidden_length(self, from: Point, to: Point, tolerance: F64) -> F64 {
   direction = (to - from) / length
 
   // Where the line that's `tolerance` to the right of the edge goes into or out of a polygon.
-  var crossings = List<(F64, Int)>()
+  var crossings = List<(F64, DepthChange)>()
   for at in @polygons_in(bounds_of([from, to], 2.0 * tolerance)) {
     ring = @polygons[at].map(corner => Point {
       x: direction.dot(corner - from),
@@ -69,7 +71,9 @@ fn Cover.hidden_length(self, from: Point, to: Point, tolerance: F64) -> F64 {
 
   crossings.sort_by(((distance, _)) => distance)
   var depth = 0, entered = 0.0, hidden = 0.0
-  for (distance, change) in crossings {
+  for passed, (distance, change) in crossings {
+    invariant -passed <= depth <= passed
+
     if depth == 0 { entered = distance.clamp(0.0, length) }
     depth += change
     if depth == 0 and change < 0 { hidden += distance.clamp(0.0, length) - entered }
@@ -91,10 +95,16 @@ fn x_at(above: Point, below: Point, y: F64) -> F64 {
 
 // Returns the positions of the polygons whose bounds meet `area`.
 fn Cover.polygons_in(self, area: Bounds) -> List<Size> {
+  claim never panics
+  claim every at in result { at < @polygons.size }
+
   count = @polygons.size
   var found = List<Size>(), waiting = List<Size>()
   if count > 0 { waiting.push(1) }
   while waiting.pop() is some(at) {
+    invariant every node in waiting { node < 2 * count }
+    invariant every polygon in found { polygon < count }
+
     if not @bounds[at].meets(area) { continue }
     if at >= count { found.push(at - count) } else { waiting.extend([2 * at, 2 * at + 1]) }
   }

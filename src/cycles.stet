@@ -1,9 +1,12 @@
 // Splits a permutation into its cycles.
 
 // Follows `next` from each item until it comes back, and returns the loops in order of their lowest
-// items. No two items may have the same successor.
+// items.
 pub fn cycles_of(next: [Size]) -> List<List<Size>> {
-  require every item in next { item < next.size }
+  proved require is_one_to_one(next)
+
+  claim never panics
+  claim are_below(result, next.size)
 
   // Every item is in exactly one cycle, and is there once.
   claim every item in 0..next.size { times_in(result, item) == 1 }
@@ -17,6 +20,8 @@ pub fn cycles_of(next: [Size]) -> List<List<Size>> {
       times_in(cycles, item) == if is_done[item] { 1 } else { 0 }
     }
 
+    invariant every item, successor in next { is_done[item] or not is_done[successor] }
+
     if not is_done[first] { cycles.push(cycle_from(next, first, edit is_done)) }
   }
 
@@ -24,9 +29,12 @@ pub fn cycles_of(next: [Size]) -> List<List<Size>> {
 }
 
 fn cycle_from(next: [Size], first: Size, edit is_done: [Bool]) -> List<Size> {
-  proved require every item in next { item < next.size }
+  proved require is_one_to_one(next)
   proved require is_done.size == next.size and first < next.size and not is_done[first]
+  proved require every item, successor in next { is_done[item] or not is_done[successor] }
 
+  claim never panics
+  claim every item, successor in next { is_done[item] or not is_done[successor] }
   claim is_path(next, result) and next[result[result.size - 1]] == result[0]
   claim is_done[first] and marks(result, old is_done, is_done)
 
@@ -34,6 +42,12 @@ fn cycle_from(next: [Size], first: Size, edit is_done: [Bool]) -> List<Size> {
   is_done[first] = true
   while item != first {
     invariant is_path(next, cycle) and cycle[0] == first and item == next[cycle[cycle.size - 1]]
+    invariant every other, successor in next {
+      not is_done[successor]
+        or successor == first
+        or (is_done[other] and other != cycle[cycle.size - 1])
+    }
+
     decreases is_done.count(done => not done)
 
     if is_done[item] { panic("no two items have the same successor") }
@@ -43,6 +57,19 @@ fn cycle_from(next: [Size], first: Size, edit is_done: [Bool]) -> List<Size> {
   }
 
   cycle
+}
+
+// Every successor is an item, and no two items have the same one.
+pub spec fn is_one_to_one(next: [Size]) -> Bool {
+  every item, successor in next {
+    successor < next.size and every other in 0..item { next[other] != successor }
+  }
+}
+
+pub spec fn are_below(lists: [List<Size>], count: Int) -> Bool {
+  every list in lists {
+    every item in list { item < count }
+  }
 }
 
 spec fn times_in(cycles: [List<Size>], item: Int) -> Int {

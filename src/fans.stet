@@ -7,10 +7,20 @@ pub type Fan = List<Size>
 
 // Returns the fan of each node.
 pub fn fans_of(node_count: Size, arms: [Arm]) -> List<Fan> fails Problem {
-  claim if succeeds { has_every_arm(result, arms) }
+  proved require every arm in arms { arm.node < node_count }
+
+  claim if succeeds { result.size == node_count and has_every_arm(result, arms) }
+  claim if succeeds {
+    every node, fan in result { is_fan_of(fan, node, arms) }
+  }
 
   var fans = List.filled(node_count, Fan())
-  for id, arm in arms { fans[arm.node].push(id) }
+  for id, arm in arms {
+    invariant fans.size == node_count and has_every_arm(fans, arms[..id])
+    invariant every node, fan in fans { is_fan_of(fan, node, arms[..id]) }
+
+    fans[arm.node].push(id)
+  }
 
   angles = arms.map(arm => arm.direction.y.atan2(arm.direction.x))
   for node, edit fan in fans {
@@ -28,6 +38,13 @@ pub fn fans_of(node_count: Size, arms: [Arm]) -> List<Fan> fails Problem {
 
 pub spec fn has_every_arm(fans: [Fan], arms: [Arm]) -> Bool {
   every id, arm in arms { arm.node < fans.size and fans[arm.node].has(id) }
+}
+
+// The fan has only arms of this node, and none of them twice.
+pub spec fn is_fan_of(fan: [Size], node: Int, arms: [Arm]) -> Bool {
+  (every id in fan { id < arms.size and arms[id].node == node }) and every at in 0..fan.size {
+    every earlier in 0..at { fan[earlier] != fan[at] }
+  }
 }
 
 // Returns the arm to the left of `fan[at]`. At a dead end, that's the arm itself.

@@ -2,22 +2,32 @@
 // which is why they share them exactly.
 
 import ./corners { stops_of }
-import ./cycles { cycles_of }
-import ./fans { Fan, fans_of, has_every_arm, next_in }
+import ./cycles { are_below, cycles_of, is_one_to_one }
+import ./fans { Fan, fans_of, has_every_arm, is_fan_of, next_in }
 import ./network { Arm, Point, Problem, opposite }
 import ./rings
 import ./trims { End, Flank, bend_of, flank_of }
 
 // There's a fan for each node, and an end and a flank for each arm.
-pub data Frame {
-  fans: List<Fan>,
-  ends: List<End>,
-  flanks: List<Flank>,
-  loops: List<List<Size>>,  // The arms whose flanks make up each outline, in order.
+pub type Frame {
+  pub readonly fans: List<Fan>,
+  pub readonly ends: List<End>,
+  pub readonly flanks: List<Flank>,
+  pub readonly loops: List<List<Size>>,  // The arms whose flanks make up each outline, in order.
 }
+  claim @ends.size % 2 == 0 and @flanks.size == @ends.size
+  claim every end in @ends { end.arm.node < @fans.size }
+  claim are_below(@fans, @ends.size) and are_below(@loops, @ends.size)
 
 pub fn Frame.new(node_count: Size, arms: [Arm], miter_limit: F64) -> Frame fails Problem {
-  claim if succeeds { has_every_arm(result.fans, arms) }
+  proved require arms.size % 2 == 0 and every arm in arms { arm.node < node_count }
+
+  claim never panics
+  claim if succeeds {
+    result.fans.size == node_count and has_every_arm(result.fans, arms)
+  }
+
+  claim if succeeds { result.ends.size == arms.size }
 
   arms_at = fans_of(node_count, arms)
   stops = stops_of(arms, arms_at, miter_limit)
@@ -28,7 +38,7 @@ pub fn Frame.new(node_count: Size, arms: [Arm], miter_limit: F64) -> Frame fails
   })
 
   var flanks = List.filled_by(arms.size, id => flank_of(ends[id], ends[opposite(id)]))
-  loops = cycles_of(next_flanks(arms_at, arms.size))
+  loops = cycles_of(next_flanks(arms_at, arms))
   tolerances =
     List.filled_by(arms.size, id => tolerance_of(arms[id], flanks[id], flanks[opposite(id)]))
   for ids in loops {
@@ -42,6 +52,8 @@ pub fn Frame.new(node_count: Size, arms: [Arm], miter_limit: F64) -> Frame fails
 
 // Returns the line between an arm's band and its junction, from the arm's right to its left.
 pub fn Frame.cut(self, arm: Size) -> List<Point> {
+  proved require arm < @ends.size
+
   (right, left) = (@flanks[arm].start, @flanks[opposite(arm)].end)
   if bend_of(@ends[arm], @ends[opposite(arm)]) is some(bend) {
     [right, bend, left]
@@ -51,13 +63,55 @@ pub fn Frame.cut(self, arm: Size) -> List<Point> {
 }
 
 // An outline comes in to a node on one arm's left, and goes out on the right of the next arm.
-fn next_flanks(arms_at: [Fan], arm_count: Size) -> List<Size> {
-  var next = List.filled(arm_count, Size(0))
-  for fan in arms_at {
-    for at, arm in fan { next[opposite(arm)] = next_in(fan, at) }
+fn next_flanks(arms_at: [Fan], arms: [Arm]) -> List<Size> {
+  proved require arms.size % 2 == 0 and has_every_arm(arms_at, arms)
+  proved require every node, fan in arms_at { is_fan_of(fan, node, arms) }
+
+  claim never panics
+  claim result.size == arms.size and is_one_to_one(result)
+
+  var next = List.filled(arms.size, Size(0))
+  for node, fan in arms_at {
+    invariant next.size == arms.size
+    invariant every done in arms_at[..node] { follows(next, done, done.size) }
+
+    for at, arm in fan {
+      invariant next.size == arms.size and follows(next, fan, at)
+      invariant every done in arms_at[..node] { follows(next, done, done.size) }
+
+      next[opposite(arm)] = next_in(fan, at)
+    }
   }
 
+  proof successors_differ(next, arms_at, arms)
   next
+}
+
+proof fn successors_differ(next: [Size], arms_at: [Fan], arms: [Arm]) {
+  require arms.size % 2 == 0 and has_every_arm(arms_at, arms) and next.size == arms.size
+  require every node, fan in arms_at { is_fan_of(fan, node, arms) and follows(next, fan, fan.size) }
+
+  claim is_one_to_one(next)
+
+  prove every arm in 0..next.size {
+    next[arm] < next.size and every other in 0..arm { next[other] != next[arm] }
+  } by {
+    fan = arms_at[arms[opposite(arm)].node]
+    at = fan.find(opposite(arm)) else 0
+    prove fan[at] == opposite(arm) and next[arm] == next_in(fan, at)
+    prove every other in 0..arm { next[other] != next[arm] } by {
+      other_fan = arms_at[arms[opposite(other)].node]
+      other_at = other_fan.find(opposite(other)) else 0
+      prove other_fan[other_at] == opposite(other) and next[other] == next_in(other_fan, other_at)
+    }
+  }
+}
+
+// The successors have been filled in for the first `count` arms of a fan.
+spec fn follows(next: [Size], fan: [Size], count: Int) -> Bool {
+  count <= fan.size and every at in 0..count {
+    opposite(fan[at]) < next.size and next[opposite(fan[at])] == next_in(fan, at)
+  }
 }
 
 // Returns how far a flank's points may be moved. A sharp fork can leave a band so thin that the

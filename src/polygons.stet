@@ -18,6 +18,8 @@ pub data Band { label: Text, polygon: List<Point>, from: Corners, to: Corners }
 pub data Junction { node: Int, links: List<Int>, polygon: List<Point> }
 
 pub fn band_of(frame: Frame, link: Size, label: Str) -> Band fails Problem {
+  proved require 2 * link < frame.ends.size
+
   claim if succeeds { result.label == label and signed_area(result.polygon) > 0.0 }
   claim if succeeds { has_flanks(result, frame, link) }
   claim if succeeds {
@@ -37,11 +39,15 @@ pub fn band_of(frame: Frame, link: Size, label: Str) -> Band fails Problem {
 }
 
 pub fn band_ring(frame: Frame, link: Size) -> List<Point> {
+  proved require 2 * link < frame.ends.size
+
   without_repeats(frame.cut(2 * link).reversed() + frame.cut(2 * link + 1).reversed())
 }
 
 // Returns none if there's no space to fill, as at a dead end or where a band runs straight on.
 pub fn junction_at(frame: Frame, node: Size) -> Junction? fails Problem {
+  proved require node < frame.fans.size
+
   claim if succeeds and result is some(junction) { signed_area(junction.polygon) > 0.0 }
   claim if succeeds and result is some(junction) { has_cuts(junction, frame) }
 
@@ -52,6 +58,10 @@ pub fn junction_at(frame: Frame, node: Size) -> Junction? fails Problem {
 }
 
 pub fn junction_ring(frame: Frame, node: Size) -> List<Point> {
+  proved require node < frame.fans.size
+
+  claim every arm in frame.fans[node] { has_cut(result, frame, arm) }
+
   var ring = List<Point>()
   for arm in frame.fans[node] {
     ring.push(frame.flanks[arm].entry)

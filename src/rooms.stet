@@ -15,6 +15,10 @@ pub fn is_room(frame: Frame, arms: [Size]) -> Bool {
 // inside out, but that alone can't tell: part of the room may be open, or a wall may stick out
 // through another.
 pub fn is_filled_room(frame: Frame, arms: [Size], border: [Point]) -> Bool {
+  proved require every arm in arms { arm < frame.ends.size }
+
+  claim never panics
+
   var tolerance = 0.0, perimeter = 0.0
   for arm in arms { tolerance = max(tolerance, frame.ends[arm].arm.tolerance) }
   for at in 1..border.size { perimeter += (border[at] - border[at - 1]).length() }
@@ -34,6 +38,8 @@ pub fn is_filled_room(frame: Frame, arms: [Size], border: [Point]) -> Bool {
 }
 
 fn walls_along(frame: Frame, arms: [Size]) -> List<List<Point>> {
+  proved require every arm in arms { arm < frame.ends.size }
+
   var walls = List<List<Point>>(), nodes = Set<Size>()
   for arm in arms {
     node = frame.ends[arm].arm.node
