@@ -5,6 +5,7 @@
 
 pub module
 
+import ./src/fans
 import ./src/frame { Frame }
 import ./src/network
 import ./src/outlines
@@ -52,6 +53,10 @@ pub fn lay_out(nodes: [Point], links: [Link], miter_limit: F64 = 4.0) -> Layout 
     every link in links { network.is_well_formed(link, nodes.size) }
   }
 
+  // A refusal names something that's really at fault.
+  claim if fails :bad_miter_limit { not (miter_limit >= 1.0) }
+  claim if fails problem { network.is_fair(problem, nodes, links) }
+
   // Every link gets one band.
   claim if succeeds {
     result.bands.size == links.size
@@ -67,6 +72,16 @@ pub fn lay_out(nodes: [Point], links: [Link], miter_limit: F64 = 4.0) -> Layout 
 
   claim if succeeds {
     every junction in result.junctions { meets_its_bands(junction, links, result.bands) }
+  }
+
+  // Bands that meet with no junction share their corners.
+  claim if succeeds {
+    every node in 0..nodes.size { has_no_gap(node, links, result.bands, result.junctions) }
+  }
+
+  // A junction lists the links at its node, counterclockwise.
+  claim if succeeds {
+    every junction in result.junctions { lists_its_links(junction, nodes, links) }
   }
 
   // No polygon is inside out.
@@ -96,8 +111,15 @@ pub fn lay_out(nodes: [Point], links: [Link], miter_limit: F64 = 4.0) -> Layout 
 
   for node in 0..nodes.size {
     invariant every junction in junctions { meets_its_bands(junction, links, bands) }
+    invariant every junction in junctions { lists_its_links(junction, nodes, links) }
+    invariant every done in 0..node { has_no_gap(done, links, bands, junctions) }
 
-    if polygons.junction_at(frame, node) is some(junction) { junctions.push(junction) }
+    if polygons.junction_at(frame, node) is some(junction) {
+      proof links_follow_arms(junction, frame.fans[node], arms, nodes, links)
+      junctions.push(junction)
+    } else {
+      proof bands_follow_cuts(node, frame, links, bands)
+    }
   }
 
   Layout {
@@ -129,4 +151,75 @@ spec fn meets_its_bands(junction: Junction, links: [Link], bands: [Band]) -> Boo
     (link.from != junction.node or bands[id].from.are_in(junction.polygon))
       and (link.to != junction.node or bands[id].to.are_in(junction.polygon))
   }
+}
+
+spec fn has_no_gap(node: Int, links: [Link], bands: [Band], junctions: [Junction]) -> Bool {
+  (any junction in junctions { junction.node == node }) or ends_coincide(node, links, bands)
+}
+
+// Unless a band's end at the node is a single point, every other band there ends on its corners.
+spec fn ends_coincide(node: Int, links: [Link], bands: [Band]) -> Bool {
+  bands.size == links.size and every id, link in links {
+    every other_id, other in links {
+      not (network.touches(links, id, node) and network.touches(links, other_id, node))
+        or end_at(node, link, bands[id]).spans(end_at(node, other, bands[other_id]))
+    }
+  }
+}
+
+spec fn end_at(node: Int, link: Link, band: Band) -> Corners {
+  if link.from == node { band.from } else { band.to }
+}
+
+spec fn lists_its_links(junction: Junction, nodes: [Point], links: [Link]) -> Bool {
+  (node, ids) = (junction.node, junction.links)
+  (every id in ids { network.touches(links, id, node) })
+    and (every id in 0..links.size { not network.touches(links, id, node) or ids.has(id) })
+    and every at in 1..ids.size {
+      not (bearing(node, links[ids[at - 1]], nodes) > bearing(node, links[ids[at]], nodes))
+    }
+}
+
+// The angle at which a link leaves one of its nodes, counterclockwise from the x axis.
+spec fn bearing(node: Int, link: Link, nodes: [Point]) -> F64 {
+  forward = network.direction_of(link, nodes)
+  direction = if link.from == node { forward } else { -forward }
+  direction.y.atan2(direction.x)
+}
+
+proof fn links_follow_arms(
+  junction: Junction,
+  fan: [Size],
+  arms: [network.Arm],
+  nodes: [Point],
+  links: [Link],
+) {
+  require network.are_arms_of(arms, nodes, links)
+  require fans.is_fan_of(fan, junction.node, arms) and fans.is_counterclockwise(fan, arms)
+  require every id, arm in arms { arm.node != junction.node or fan.has(id) }
+  require junction.links.size == fan.size and every at, arm in fan { junction.links[at] == arm / 2 }
+
+  claim lists_its_links(junction, nodes, links)
+
+  prove every arm in fan {
+    network.touches(links, arm / 2, junction.node)
+      and identical(bearing(junction.node, links[arm / 2], nodes), fans.angle_of(arms[arm]))
+  }
+
+  prove every id, link in links {
+    (link.from != junction.node or fan.has(2 * id))
+      and (link.to != junction.node or fan.has(2 * id + 1))
+  }
+}
+
+proof fn bands_follow_cuts(node: Size, frame: Frame, links: [Link], bands: [Band]) {
+  require node < frame.fans.size and polygons.cuts_coincide(frame, node)
+  require bands.size == links.size
+    and every id, band in bands { polygons.has_flanks(band, frame, id) }
+  require every id, link in links {
+    (link.from != node or frame.fans[node].has(2 * id))
+      and (link.to != node or frame.fans[node].has(2 * id + 1))
+  }
+
+  claim ends_coincide(node, links, bands)
 }

@@ -14,6 +14,12 @@ pub fn fans_of(node_count: Size, arms: [Arm]) -> List<Fan> fails Problem {
     every node, fan in result { is_fan_of(fan, node, arms) }
   }
 
+  claim if succeeds {
+    every fan in result { is_counterclockwise(fan, arms) }
+  }
+
+  claim if fails problem { is_clash(problem, arms) }
+
   var fans = List.filled(node_count, Fan())
   for id, arm in arms {
     invariant fans.size == node_count and has_every_arm(fans, arms[..id])
@@ -38,6 +44,20 @@ pub fn fans_of(node_count: Size, arms: [Arm]) -> List<Fan> fails Problem {
 
 pub spec fn has_every_arm(fans: [Fan], arms: [Arm]) -> Bool {
   every id, arm in arms { arm.node < fans.size and fans[arm.node].has(id) }
+}
+
+pub spec fn is_counterclockwise(fan: [Size], arms: [Arm]) -> Bool {
+  (every id in fan { id < arms.size })
+    and every at in 1..fan.size { not (angle_of(arms[fan[at - 1]]) > angle_of(arms[fan[at]])) }
+}
+
+pub spec fn angle_of(arm: Arm) -> F64 { arm.direction.y.atan2(arm.direction.x) }
+
+// The problem names two links that each have an arm at its node.
+pub spec fn is_clash(problem: Problem, arms: [Arm]) -> Bool {
+  problem is :same_direction(node, link, other)
+    and (any id, arm in arms { id / 2 == link and arm.node == node })
+    and any id, arm in arms { id / 2 == other and arm.node == node }
 }
 
 // The fan has only arms of this node, and none of them twice.

@@ -3,7 +3,7 @@
 
 import ./corners { stops_of }
 import ./cycles { are_below, cycles_of, is_one_to_one }
-import ./fans { Fan, fans_of, has_every_arm, is_fan_of, next_in }
+import ./fans { Fan, fans_of, has_every_arm, is_clash, is_counterclockwise, is_fan_of, next_in }
 import ./network { Arm, Point, Problem, opposite }
 import ./rings
 import ./trims { End, Flank, bend_of, flank_of }
@@ -23,11 +23,17 @@ pub fn Frame.new(node_count: Size, arms: [Arm], miter_limit: F64) -> Frame fails
   proved require arms.size % 2 == 0 and every arm in arms { arm.node < node_count }
 
   claim never panics
+  claim if fails problem { is_clash(problem, arms) }
   claim if succeeds {
     result.fans.size == node_count and has_every_arm(result.fans, arms)
   }
 
   claim if succeeds { result.ends.size == arms.size }
+  claim if succeeds {
+    every node, fan in result.fans {
+      is_fan_of(fan, node, arms) and is_counterclockwise(fan, arms)
+    }
+  }
 
   arms_at = fans_of(node_count, arms)
   stops = stops_of(arms, arms_at, miter_limit)

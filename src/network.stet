@@ -79,15 +79,20 @@ pub fn arms_of(nodes: [Point], links: [Link]) -> List<Arm> fails Problem {
   }
 
   claim if succeeds {
-    every id, link in links {
-      result[2 * id].node == link.from and result[2 * id + 1].node == link.to
-    }
+    every node in nodes { node.is_finite() }
+  }
+
+  claim if succeeds { are_arms_of(result, nodes, links) }
+  claim if fails problem {
+    problem is not :bad_miter_limit and is_fair(problem, nodes, links)
   }
 
   if nodes.find_where(node => not is_in_range(node)) is some(node) { fail :bad_position(node) }
 
   var arms = List<Arm>()
   for id, link in links {
+    invariant are_arms_of(arms, nodes, links[..id])
+
     forward = forward_arm(nodes, id, link)
     arms.push(forward)
     arms.push(Arm {
@@ -103,6 +108,22 @@ pub fn arms_of(nodes: [Point], links: [Link]) -> List<Arm> fails Problem {
   arms
 }
 
+pub spec fn are_arms_of(arms: [Arm], nodes: [Point], links: [Link]) -> Bool {
+  arms.size == 2 * links.size and every id, link in links {
+    (forward, backward) = (arms[2 * id], arms[2 * id + 1])
+    link.from != link.to
+      and forward.node == link.from
+      and backward.node == link.to
+      and identical(forward.direction, direction_of(link, nodes))
+      and identical(backward.direction, -direction_of(link, nodes))
+  }
+}
+
+pub spec fn direction_of(link: Link, nodes: [Point]) -> Point {
+  span = (nodes.get(link.to) else Point.zero()) - (nodes.get(link.from) else Point.zero())
+  span / span.x.hypot(span.y)
+}
+
 pub spec fn is_well_formed(link: Link, node_count: Int) -> Bool {
   0 <= link.from < node_count
     and 0 <= link.to < node_count
@@ -110,6 +131,26 @@ pub spec fn is_well_formed(link: Link, node_count: Int) -> Bool {
     and link.right.is_finite()
     and link.left >= 0.0
     and link.right >= 0.0
+}
+
+// A bad number or an unknown node is where the problem says. Any other problem names links and
+// nodes that exist, and belong together.
+pub spec fn is_fair(problem: Problem, nodes: [Point], links: [Link]) -> Bool {
+  match problem {
+    :bad_miter_limit => true
+    :bad_position(node) =>
+      nodes.get(node) is some(point) and not (point.x.abs() <= 1e100 and point.y.abs() <= 1e100)
+    :unknown_node(id, node) => touches(links, id, node) and not (0 <= node < nodes.size)
+    :bad_width(id) =>
+      links.get(id) is some(link) and not (0.0 <= link.left <= 1e100 and 0.0 <= link.right <= 1e100)
+    :no_width(id) | :no_length(id) | :band_too_thin(id) => 0 <= id < links.size
+    :same_direction(node, id, other) => touches(links, id, node) and touches(links, other, node)
+    :junction_too_thin(node) => 0 <= node < nodes.size
+  }
+}
+
+pub spec fn touches(links: [Link], id: Int, node: Int) -> Bool {
+  links.get(id) is some(link) and (link.from == node or link.to == node)
 }
 
 fn is_in_range(node: Point) -> Bool {
@@ -135,7 +176,7 @@ fn forward_arm(nodes: [Point], id: Int, link: Link) -> Arm fails Problem {
     tolerance: precision * max(width, max(from.max_abs_component(), to.max_abs_component())),
   }
 
-  if arm.is_negligible(length) { fail :no_length(id) }
+  if link.from == link.to or arm.is_negligible(length) { fail :no_length(id) }
   if arm.is_negligible(width) { fail :no_width(id) }
   arm
 }

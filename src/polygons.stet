@@ -11,6 +11,11 @@ pub spec fn Corners.are_in(self, polygon: [Point]) -> Bool {
   has_corner(polygon, @left) and has_corner(polygon, @right)
 }
 
+// Whether another end has no corners but these, unless these are a single point.
+pub spec fn Corners.spans(self, other: Corners) -> Bool {
+  has_corner([@left], @right) or other.are_in([@left, @right])
+}
+
 // The body of a link, counterclockwise. It's a rectangle, unless the link is too short.
 pub data Band { label: Text, polygon: List<Point>, from: Corners, to: Corners }
 
@@ -20,6 +25,7 @@ pub data Junction { node: Int, links: List<Int>, polygon: List<Point> }
 pub fn band_of(frame: Frame, link: Size, label: Str) -> Band fails Problem {
   proved require 2 * link < frame.ends.size
 
+  claim if fails problem { problem == :band_too_thin(link) }
   claim if succeeds { result.label == label and signed_area(result.polygon) > 0.0 }
   claim if succeeds { has_flanks(result, frame, link) }
   claim if succeeds {
@@ -48,8 +54,16 @@ pub fn band_ring(frame: Frame, link: Size) -> List<Point> {
 pub fn junction_at(frame: Frame, node: Size) -> Junction? fails Problem {
   proved require node < frame.fans.size
 
+  claim if fails problem { problem == :junction_too_thin(node) }
   claim if succeeds and result is some(junction) { signed_area(junction.polygon) > 0.0 }
   claim if succeeds and result is some(junction) { has_cuts(junction, frame) }
+  claim if succeeds and result is some(junction) {
+    junction.node == node
+      and junction.links.size == frame.fans[node].size
+      and every at, arm in frame.fans[node] { junction.links[at] == arm / 2 }
+  }
+
+  claim if succeeds and result is none { cuts_coincide(frame, node) }
 
   polygon = junction_ring(frame, node)
   if polygon.size < 3 { return none }
@@ -86,6 +100,19 @@ pub spec fn has_flanks(band: Band, frame: Frame, link: Int) -> Bool {
 pub spec fn has_cuts(junction: Junction, frame: Frame) -> Bool {
   0 <= junction.node < frame.fans.size
     and every arm in frame.fans[junction.node] { has_cut(junction.polygon, frame, arm) }
+}
+
+pub spec fn cuts_coincide(frame: Frame, node: Size) -> Bool {
+  node < frame.fans.size and every arm in frame.fans[node] {
+    every other in frame.fans[node] { corners_of(frame, arm).spans(corners_of(frame, other)) }
+  }
+}
+
+// The corners of an arm's band at its node, as they're seen from there.
+spec fn corners_of(frame: Frame, arm: Size) -> Corners {
+  require arm < frame.flanks.size
+
+  Corners { left: frame.flanks[opposite(arm)].end, right: frame.flanks[arm].start }
 }
 
 spec fn has_cut(ring: [Point], frame: Frame, arm: Size) -> Bool {

@@ -1,5 +1,5 @@
 import math { tau }
-import thicken { Link, Point, lay_out, point }
+import thicken { Link, Point, Problem, lay_out, point }
 import ./helpers { link, points }
 import ./rules { Case }
 
@@ -37,6 +37,30 @@ test "thousands of links can meet at one node" {
   layout = lay_out(nodes, List.filled_by(count, at => link(at, count)))
   expect layout.junctions.map(junction => junction.links.size) == [count]
   expect layout.outlines.size == 1 and layout.short_links.is_empty()
+}
+
+test "each problem's message has its numbers in the right places" {
+  (problem, message) = each(
+    (Problem.bad_miter_limit, "the miter limit has to be at least 1"),
+    (Problem.bad_position(3), "node 3 needs coordinates from -1e100 to 1e100"),
+    (Problem.unknown_node(3, 7), "link 3 names node 7, which doesn't exist"),
+    (Problem.bad_width(3), "link 3 needs widths from 0 to 1e100"),
+    (Problem.no_width(3), "link 3 has no width on either side"),
+    (Problem.no_length(3), "link 3 starts and ends at the same place"),
+    (Problem.same_direction(7, 3, 5), "links 3 and 5 leave node 7 in the same direction"),
+    (Problem.band_too_thin(3), "rounding leaves the band of link 3 with no area"),
+    (Problem.junction_too_thin(7), "rounding leaves the junction at node 7 with no area"),
+  )
+
+  expect "{problem}" == message
+}
+
+test "a link is refused only once its length or width is under 1e-12 of its coordinates" {
+  (far, small, large) = (point(1e6, 0), 0.99e-6, 1.01e-6)
+  expect lay_out([far, far + point(0, small)], [link(0, 1)]) fails :no_length(0)
+  expect lay_out([far, far + point(0, large)], [link(0, 1)]) succeeds
+  expect lay_out([far, point(0, 0)], [link(0, 1, small, 0.0)]) fails :no_width(0)
+  expect lay_out([far, point(0, 0)], [link(0, 1, large, 0.0)]) succeeds
 }
 
 test "a refusal says what's at fault" {
