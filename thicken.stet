@@ -84,6 +84,24 @@ pub fn lay_out(nodes: [Point], links: [Link], miter_limit: F64 = 4.0) -> Layout 
     every junction in result.junctions { lists_its_links(junction, nodes, links) }
   }
 
+  // A link is reported exactly when its corners leave no length between them. Any other link's band
+  // has just its four end corners.
+  claim if succeeds and frame_of(nodes, links, miter_limit) returns frame {
+    reports_short_links(result.short_links, frame)
+  }
+
+  claim if succeeds {
+    every id, band in result.bands {
+      is_reported(id, result.short_links) or band.has_straight_ends()
+    }
+  }
+
+  // No corner spikes past the limit. A short link's corners are moved, and are left to the tests.
+  claim if succeeds and frame_of(nodes, links, miter_limit) returns frame {
+    not result.short_links.is_empty()
+      or every junction in result.junctions { frame.allows_all(junction.polygon, miter_limit) }
+  }
+
   // No polygon is inside out.
   claim if succeeds {
     every band in result.bands { signed_area(band.polygon) > 0.0 }
@@ -97,22 +115,38 @@ pub fn lay_out(nodes: [Point], links: [Link], miter_limit: F64 = 4.0) -> Layout 
     every outline in result.outlines { outline.is_closed() }
   }
 
+  // An edge that names a side of a link runs between that side's two corners.
+  claim if succeeds {
+    every outline in result.outlines {
+      every edge in outline.edges { borders_its_band(edge, result.bands) }
+    }
+  }
+
+  // Every side that has a length is in an outline, unless it faces a room or a space that's closed
+  // up.
+  claim if succeeds and frame_of(nodes, links, miter_limit) returns frame {
+    frame.has_loops()
+      and every arms in frame.loops { outlines.is_outlined(frame, arms, result.outlines) }
+  }
+
   if not (miter_limit >= 1.0) { fail :bad_miter_limit }
-  arms = network.arms_of(nodes, links)
-  frame = Frame(nodes.size, arms, miter_limit)
+  frame = frame_of(nodes, links, miter_limit)
+  spec arms = frame.arms()
 
   var bands = List<Band>(), junctions = List<Junction>()
   for id, link in links {
     invariant bands.size == id
       and every done, band in bands { polygons.has_flanks(band, frame, done) }
 
+    invariant every done, band in bands { frame.is_short(done) or band.has_straight_ends() }
+
     bands.push(polygons.band_of(frame, id, link.label))
   }
 
   for node in 0..nodes.size {
     invariant every junction in junctions { meets_its_bands(junction, links, bands) }
-    invariant every junction in junctions { lists_its_links(junction, nodes, links) }
-    invariant every done in 0..node { has_no_gap(done, links, bands, junctions) }
+    invariant frame.has_short_link()
+      or every junction in junctions { frame.allows_all(junction.polygon, miter_limit) }
 
     if polygons.junction_at(frame, node) is some(junction) {
       proof links_follow_arms(junction, frame.fans[node], arms, nodes, links)
@@ -130,9 +164,36 @@ pub fn lay_out(nodes: [Point], links: [Link], miter_limit: F64 = 4.0) -> Layout 
   }
 }
 
+fn frame_of(nodes: [Point], links: [Link], miter_limit: F64) -> Frame fails Problem {
+  claim never panics
+  claim if fails problem {
+    problem is not :bad_miter_limit and network.is_fair(problem, nodes, links)
+  }
+
+  claim if succeeds {
+    (every node in nodes { node.is_finite() })
+      and every link in links { network.is_well_formed(link, nodes.size) }
+  }
+
+  claim if succeeds {
+    result.fans.size == nodes.size and network.are_arms_of(result.arms(), nodes, links)
+  }
+
+  claim if succeeds {
+    result.has_fans() and result.has_loops() and result.keeps_limit(miter_limit)
+  }
+
+  Frame(nodes.size, network.arms_of(nodes, links), miter_limit)
+}
+
 fn short_links_of(frame: Frame) -> List<ShortLink> {
+  claim reports_short_links(result, frame)
+
   var short_links = List<ShortLink>()
   for link in 0..frame.ends.size / 2 {
+    invariant every short in short_links { short.link < link and is_true_of(short, frame) }
+    invariant every done in 0..link { not frame.is_short(done) or is_reported(done, short_links) }
+
     (from, to) = (frame.ends[2 * link], frame.ends[2 * link + 1])
     if trims.is_too_short(from, to) {
       short_links.push(ShortLink {
@@ -144,6 +205,31 @@ fn short_links_of(frame: Frame) -> List<ShortLink> {
   }
 
   short_links
+}
+
+spec fn reports_short_links(short_links: [ShortLink], frame: Frame) -> Bool {
+  (every short in short_links { is_true_of(short, frame) }) and every id in 0..frame.ends.size / 2 {
+    not frame.is_short(id) or is_reported(id, short_links)
+  }
+}
+
+spec fn is_true_of(short: ShortLink, frame: Frame) -> Bool {
+  frame.is_short(short.link)
+    and identical(short.length, frame.ends[2 * short.link].arm.length)
+    and identical(short.needed, frame.taken_from(short.link))
+}
+
+spec fn is_reported(id: Int, short_links: [ShortLink]) -> Bool {
+  any short in short_links { short.link == id }
+}
+
+spec fn borders_its_band(edge: Edge, bands: [Band]) -> Bool {
+  :link(id, side) = edge.source else return true
+  band = bands.get(id) else return false
+  match side {
+    :right => rings.are_same(edge.from, band.from.right) and rings.are_same(edge.to, band.to.right)
+    :left => rings.are_same(edge.from, band.to.left) and rings.are_same(edge.to, band.from.left)
+  }
 }
 
 spec fn meets_its_bands(junction: Junction, links: [Link], bands: [Band]) -> Bool {
@@ -204,11 +290,6 @@ proof fn links_follow_arms(
   prove every arm in fan {
     network.touches(links, arm / 2, junction.node)
       and identical(bearing(junction.node, links[arm / 2], nodes), fans.angle_of(arms[arm]))
-  }
-
-  prove every id, link in links {
-    (link.from != junction.node or fan.has(2 * id))
-      and (link.to != junction.node or fan.has(2 * id + 1))
   }
 }
 

@@ -22,13 +22,30 @@ data Corner { first: Stop, second: Stop }
 
 // Returns the stops of each arm.
 pub fn stops_of(arms: [Arm], fans: [Fan], miter_limit: F64) -> List<Stops> {
+  proved require every fan in fans {
+    every id in fan { id < arms.size }
+  }
+
+  claim never panics
+  claim result.size == arms.size
+    and every stops in result { stops.are_allowed(arms, fans, miter_limit) }
+
   // A dead end keeps these, and so is cut off square at its node.
   var stops = arms.map(arm => Stops { left: left_stop(arm, 0.0), right: right_stop(arm, 0.0) })
+  prove every id, arm in arms {
+    is_on_side(stops[id].left.point, arm) and is_on_side(stops[id].right.point, arm)
+  }
+
   for fan in fans {
+    invariant stops.size == arms.size
+      and every both in stops { both.are_allowed(arms, fans, miter_limit) }
+
     if fan.size < 2 { continue }
     for at, id in fan {
       next = next_in(fan, at)
       corner = corner_between(arms[id], arms[next], miter_limit)
+      prove is_allowed(corner.first.point, arms, fans, miter_limit)
+      prove is_allowed(corner.second.point, arms, fans, miter_limit)
       stops[id].left = corner.first
       stops[next].right = corner.second
     }
@@ -50,6 +67,15 @@ fn corner_between(first: Arm, second: Arm, miter_limit: F64) -> Corner {
   // No side runs past the node to a point that's beyond the limit.
   claim if result.first.distance < 0.0 or result.second.distance < 0.0 {
     result.first.distance.hypot(first.left) <= miter_limit * max(first.left, second.right)
+  }
+
+  claim is_no_spike(result.first.point, first, second, miter_limit)
+  claim is_no_spike(result.second.point, first, second, miter_limit)
+
+  // Nor is a corner beveled if it's within the limit.
+  claim if miter(first, second) is some(corner)
+      and corner.first.distance.hypot(first.left) <= miter_limit * max(first.left, second.right) {
+    identical(result, corner)
   }
 
   corner = miter(first, second) else return bevel(first, second)
@@ -117,4 +143,44 @@ fn taper_length(wide: F64, narrow: F64, sine: F64, cosine: F64) -> F64 {
   // If the wider side already slopes in more steeply than that, the bevel follows it.
   run = if sine > -cosine { overhang * -cosine / sine } else { overhang }
   max(0.0, wide * sine + run)
+}
+
+// The point is no spike. It's on a side of some arm, or it's within the limit of the two
+// neighboring sides that make it.
+pub spec fn is_allowed(point: Point, arms: [Arm], fans: [Fan], limit: F64) -> Bool {
+  opaque
+
+  (any arm in arms { is_on_side(point, arm) }) or any fan in fans {
+    any at, id in fan {
+      id < arms.size
+        and next_in(fan, at) < arms.size
+        and is_within_limit(point, arms[id], arms[next_in(fan, at)], limit)
+    }
+  }
+}
+
+pub spec fn Stops.are_allowed(self, arms: [Arm], fans: [Fan], limit: F64) -> Bool {
+  is_allowed(@left.point, arms, fans, limit) and is_allowed(@right.point, arms, fans, limit)
+}
+
+// The point is on one of the arm's two sides, and isn't behind its node.
+pub spec fn is_on_side(point: Point, arm: Arm) -> Bool {
+  any distance: F64 {
+    not (distance < 0.0)
+      and (identical(point, arm.point(distance, arm.left))
+        or identical(point, arm.point(distance, -arm.right)))
+  }
+}
+
+spec fn is_within_limit(point: Point, first: Arm, second: Arm, limit: F64) -> Bool {
+  any distance: F64 {
+    identical(point, first.point(distance, first.left))
+      and distance.hypot(first.left) <= limit * max(first.left, second.right)
+  }
+}
+
+spec fn is_no_spike(point: Point, first: Arm, second: Arm, limit: F64) -> Bool {
+  is_on_side(point, first)
+    or is_on_side(point, second)
+    or is_within_limit(point, first, second, limit)
 }

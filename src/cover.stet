@@ -71,9 +71,7 @@ fn Cover.hidden_length(self, from: Point, to: Point, tolerance: F64) -> F64 {
 
   crossings.sort_by(((distance, _)) => distance)
   var depth = 0, entered = 0.0, hidden = 0.0
-  for passed, (distance, change) in crossings {
-    invariant -passed <= depth <= passed
-
+  for (distance, change) in crossings {
     if depth == 0 { entered = distance.clamp(0.0, length) }
     depth += change
     if depth == 0 and change < 0 { hidden += distance.clamp(0.0, length) - entered }
@@ -102,9 +100,6 @@ fn Cover.polygons_in(self, area: Bounds) -> List<Size> {
   var found = List<Size>(), waiting = List<Size>()
   if count > 0 { waiting.push(1) }
   while waiting.pop() is some(at) {
-    invariant every node in waiting { node < 2 * count }
-    invariant every polygon in found { polygon < count }
-
     if not @bounds[at].meets(area) { continue }
     if at >= count { found.push(at - count) } else { waiting.extend([2 * at, 2 * at + 1]) }
   }

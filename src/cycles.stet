@@ -10,6 +10,10 @@ pub fn cycles_of(next: [Size]) -> List<List<Size>> {
 
   // Every item is in exactly one cycle, and is there once.
   claim every item in 0..next.size { times_in(result, item) == 1 }
+  claim every item in 0..next.size {
+    any cycle in result { cycle.has(item) }
+  }
+
   claim every cycle in result {
     is_path(next, cycle) and next[cycle[cycle.size - 1]] == cycle[0]
   }
@@ -19,8 +23,6 @@ pub fn cycles_of(next: [Size]) -> List<List<Size>> {
     invariant every item in 0..next.size {
       times_in(cycles, item) == if is_done[item] { 1 } else { 0 }
     }
-
-    invariant every item, successor in next { is_done[item] or not is_done[successor] }
 
     if not is_done[first] { cycles.push(cycle_from(next, first, edit is_done)) }
   }

@@ -1,12 +1,12 @@
 // Works out every point of a layout once. The bands, junctions and outlines only copy these points,
 // which is why they share them exactly.
 
-import ./corners { stops_of }
+import ./corners { is_allowed, stops_of }
 import ./cycles { are_below, cycles_of, is_one_to_one }
 import ./fans { Fan, fans_of, has_every_arm, is_clash, is_counterclockwise, is_fan_of, next_in }
 import ./network { Arm, Point, Problem, opposite }
 import ./rings
-import ./trims { End, Flank, bend_of, flank_of }
+import ./trims { End, Flank, bend_of, flank_of, is_too_short }
 
 // There's a fan for each node, and an end and a flank for each arm.
 pub type Frame {
@@ -16,23 +16,22 @@ pub type Frame {
   pub readonly loops: List<List<Size>>,  // The arms whose flanks make up each outline, in order.
 }
   claim @ends.size % 2 == 0 and @flanks.size == @ends.size
+  claim every id, end in @ends { end.arm.is_as_long_as(@ends[opposite(id)].arm) }
   claim every end in @ends { end.arm.node < @fans.size }
   claim are_below(@fans, @ends.size) and are_below(@loops, @ends.size)
 
 pub fn Frame.new(node_count: Size, arms: [Arm], miter_limit: F64) -> Frame fails Problem {
   proved require arms.size % 2 == 0 and every arm in arms { arm.node < node_count }
+  proved require every id, arm in arms { arm.is_as_long_as(arms[opposite(id)]) }
 
   claim never panics
   claim if fails problem { is_clash(problem, arms) }
   claim if succeeds {
-    result.fans.size == node_count and has_every_arm(result.fans, arms)
+    result.fans.size == node_count and identical(result.arms(), arms)
   }
 
-  claim if succeeds { result.ends.size == arms.size }
   claim if succeeds {
-    every node, fan in result.fans {
-      is_fan_of(fan, node, arms) and is_counterclockwise(fan, arms)
-    }
+    result.has_fans() and result.has_loops() and result.keeps_limit(miter_limit)
   }
 
   arms_at = fans_of(node_count, arms)
@@ -47,19 +46,29 @@ pub fn Frame.new(node_count: Size, arms: [Arm], miter_limit: F64) -> Frame fails
   loops = cycles_of(next_flanks(arms_at, arms))
   tolerances =
     List.filled_by(arms.size, id => tolerance_of(arms[id], flanks[id], flanks[opposite(id)]))
+  spec trimmed = flanks
   for ids in loops {
+    invariant flanks.size == arms.size and copies(flanks, trimmed)
+
     weld_loop(edit flanks, ids, tolerances)
     drop_flat_corners(edit flanks, ids, tolerances)
     drop_spurs(edit flanks, ids, tolerances)
   }
 
-  Frame { fans: arms_at, ends, flanks, loops }
+  frame = Frame { fans: arms_at, ends, flanks, loops }
+  prove identical(frame.arms(), arms)
+  proof trimmed_flanks_keep_limit(frame, trimmed, miter_limit)
+  frame
 }
 
 // Returns the line between an arm's band and its junction, from the arm's right to its left.
 pub fn Frame.cut(self, arm: Size) -> List<Point> {
   proved require arm < @ends.size
 
+  claim rings.are_from([@flanks[arm].start, @flanks[opposite(arm)].end], result)
+  claim @is_short(arm / 2) or identical(result, [@flanks[arm].start, @flanks[opposite(arm)].end])
+
+  proof short_from_either_end(self, arm)
   (right, left) = (@flanks[arm].start, @flanks[opposite(arm)].end)
   if bend_of(@ends[arm], @ends[opposite(arm)]) is some(bend) {
     [right, bend, left]
@@ -78,9 +87,6 @@ fn next_flanks(arms_at: [Fan], arms: [Arm]) -> List<Size> {
 
   var next = List.filled(arms.size, Size(0))
   for node, fan in arms_at {
-    invariant next.size == arms.size
-    invariant every done in arms_at[..node] { follows(next, done, done.size) }
-
     for at, arm in fan {
       invariant next.size == arms.size and follows(next, fan, at)
       invariant every done in arms_at[..node] { follows(next, done, done.size) }
@@ -130,8 +136,18 @@ fn tolerance_of(arm: Arm, right: Flank, left: Flank) -> F64 {
 // Without this, a slanted line that runs straight through a node would get a sliver of a junction,
 // which rounding could turn inside out.
 fn weld_loop(edit flanks: [Flank], ids: [Size], tolerances: [F64]) {
+  proved require tolerances.size == flanks.size and every id in ids { id < flanks.size }
+
+  claim never panics
+  claim copies(flanks, old flanks)
+
   var ring = List<Point>()
-  for id in ids { ring.extend(flanks[id].points()) }
+  for at, id in ids {
+    invariant ring.size == 4 * at and every point in ring { has_point(flanks, point) }
+
+    ring.extend(flanks[id].points())
+  }
+
   rings.weld(edit ring, at => tolerances[ids[at / 4]])
   for at, id in ids {
     points = ring[4 * at..]
@@ -141,6 +157,11 @@ fn weld_loop(edit flanks: [Flank], ids: [Size], tolerances: [F64]) {
 
 // A side that runs straight past a node, such as the back of a T, needs no corner there.
 fn drop_flat_corners(edit flanks: [Flank], ids: [Size], tolerances: [F64]) {
+  proved require tolerances.size == flanks.size and every id in ids { id < flanks.size }
+
+  claim never panics
+  claim copies(flanks, old flanks)
+
   for at, id in ids {
     next = ids[(at + 1) % ids.size]
     (before, after) = (flanks[id], flanks[next])
@@ -156,6 +177,11 @@ fn drop_flat_corners(edit flanks: [Flank], ids: [Size], tolerances: [F64]) {
 // A side with no width can run on to a corner that the next side has given up, and then straight
 // back. The rounding of such a spur, if it's long, could outweigh the area of a thin junction.
 fn drop_spurs(edit flanks: [Flank], ids: [Size], tolerances: [F64]) {
+  proved require tolerances.size == flanks.size and every id in ids { id < flanks.size }
+
+  claim never panics
+  claim copies(flanks, old flanks)
+
   for at, id in ids {
     next = ids[(at + 1) % ids.size]
     (before, after) = (flanks[id], flanks[next])
@@ -165,4 +191,87 @@ fn drop_spurs(edit flanks: [Flank], ids: [Size], tolerances: [F64]) {
       flanks[id].exit = after.entry
     }
   }
+}
+
+pub spec fn Frame.arms(self) -> [Arm] { @ends.map(end => end.arm) }
+
+pub spec fn Frame.has_fans(self) -> Bool {
+  has_every_arm(@fans, @arms()) and every node, fan in @fans {
+    is_fan_of(fan, node, @arms()) and is_counterclockwise(fan, @arms())
+  }
+}
+
+pub spec fn Frame.has_loops(self) -> Bool {
+  every arm in 0..@ends.size {
+    any arms in @loops { arms.has(arm) }
+  }
+}
+
+// Each junction takes as much of a link as its farther corner does.
+pub spec fn Frame.taken_from(self, link: Int) -> F64 {
+  require 0 <= 2 * link < @ends.size
+
+  (from, to) = (@ends[2 * link].stops, @ends[2 * link + 1].stops)
+  max(0.0, max(from.left.distance, from.right.distance))
+    + max(0.0, max(to.left.distance, to.right.distance))
+}
+
+pub spec fn Frame.is_short(self, link: Int) -> Bool {
+  0 <= 2 * link < @ends.size
+    and @ends[2 * link].arm.length - @taken_from(link) <= 10.0 * @ends[2 * link].arm.tolerance
+}
+
+pub spec fn Frame.has_short_link(self) -> Bool {
+  any link in 0..@ends.size / 2 { @is_short(link) }
+}
+
+pub spec fn Frame.allows_all(self, points: [Point], limit: F64) -> Bool {
+  every point in points { is_allowed(point, @arms(), @fans, limit) }
+}
+
+pub spec fn Frame.keeps_limit(self, limit: F64) -> Bool {
+  @has_short_link() or every point: Point {
+    not has_point(@flanks, point) or is_allowed(point, @arms(), @fans, limit)
+  }
+}
+
+pub spec fn has_point(flanks: [Flank], point: Point) -> Bool {
+  any flank in flanks {
+    identical(flank.entry, point)
+      or identical(flank.start, point)
+      or identical(flank.end, point)
+      or identical(flank.exit, point)
+  }
+}
+
+// The flanks have no point that the originals hadn't.
+spec fn copies(flanks: [Flank], originals: [Flank]) -> Bool {
+  every point: Point { not has_point(flanks, point) or has_point(originals, point) }
+}
+
+proof fn trimmed_flanks_keep_limit(frame: Frame, trimmed: [Flank], limit: F64) {
+  require copies(frame.flanks, trimmed) and trimmed.size == frame.ends.size
+  require every id, end in frame.ends {
+    end.stops.are_allowed(frame.arms(), frame.fans, limit)
+      and identical(trimmed[id], flank_of(end, frame.ends[opposite(id)]))
+  }
+
+  claim frame.keeps_limit(limit)
+
+  if not frame.has_short_link() {
+    prove every id, flank in trimmed { frame.allows_all(flank.points(), limit) } by {
+      short_from_either_end(frame, id)
+    }
+  }
+}
+
+proof fn short_from_either_end(frame: Frame, arm: Size) {
+  require arm < frame.ends.size
+
+  claim is_too_short(frame.ends[arm], frame.ends[opposite(arm)]) == frame.is_short(arm / 2)
+
+  (near, far) = (frame.ends[arm], frame.ends[opposite(arm)])
+  prove near.arm.is_as_long_as(far.arm)
+  prove identical(trims.needed_length(near, far), trims.needed_length(far, near))
+  if arm % 2 == 0 { prove 2 * (arm / 2) == arm } else { prove 2 * (arm / 2) == opposite(arm) }
 }

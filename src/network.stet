@@ -91,8 +91,6 @@ pub fn arms_of(nodes: [Point], links: [Link]) -> List<Arm> fails Problem {
 
   var arms = List<Arm>()
   for id, link in links {
-    invariant are_arms_of(arms, nodes, links[..id])
-
     forward = forward_arm(nodes, id, link)
     arms.push(forward)
     arms.push(Arm {
@@ -114,9 +112,19 @@ pub spec fn are_arms_of(arms: [Arm], nodes: [Point], links: [Link]) -> Bool {
     link.from != link.to
       and forward.node == link.from
       and backward.node == link.to
+      and nodes.get(link.from) is some(from)
+      and nodes.get(link.to) is some(to)
+      and identical((forward.origin, forward.left, forward.right), (from, link.left, link.right))
+      and identical((backward.origin, backward.left, backward.right), (to, link.right, link.left))
+      and identical(forward.length, (to.x - from.x).hypot(to.y - from.y))
+      and backward.is_as_long_as(forward)
       and identical(forward.direction, direction_of(link, nodes))
       and identical(backward.direction, -direction_of(link, nodes))
   }
+}
+
+pub spec fn Arm.is_as_long_as(self, other: Arm) -> Bool {
+  identical((@length, @tolerance), (other.length, other.tolerance))
 }
 
 pub spec fn direction_of(link: Link, nodes: [Point]) -> Point {

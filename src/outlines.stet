@@ -2,7 +2,8 @@
 
 import ./frame { Frame }
 import ./network { Point, link_of, opposite }
-import ./rooms { is_filled_room }
+import ./rings { are_same }
+import ./rooms { is_filled_room, is_room }
 
 pub type Side = left | right
 
@@ -30,21 +31,49 @@ data Vertex { point: Point, source: Source }
 
 pub fn outlines_of(frame: Frame) -> List<Outline> {
   claim every outline in result { outline.is_closed() }
+  claim every outline in result { follows_frame(outline, frame) }
+  claim every arms in frame.loops { is_outlined(frame, arms, result) }
 
   var outlines = List<Outline>()
   for arms in frame.loops {
-    vertices = without_empty_edges(vertices_along(frame, arms))
+    vertices = vertices_of(frame, arms)
 
     // Wide bands can close a small space up to a point or a line.
     if vertices.size < 3 { continue }
     outline = outline_through(vertices)
+    prove outline.has_sides(frame, arms)
     if not is_filled_room(frame, arms, outline.polygon()) { outlines.push(outline) }
   }
 
   outlines
 }
 
+fn vertices_of(frame: Frame, arms: [Size]) -> List<Vertex> {
+  proved require every arm in arms { arm < frame.ends.size }
+
+  claim never panics
+  claim every at, vertex in result {
+    follows_flank(frame, vertex.source, vertex.point, point_after(result, at))
+  }
+
+  claim every arm in arms {
+    has_no_side(frame, arm) or any vertex in result { names_side(vertex.source, arm) }
+  }
+
+  all = vertices_along(frame, arms)
+  prove every at, vertex in all {
+    follows_flank(frame, vertex.source, vertex.point, point_after(all, at))
+  }
+
+  without_empty_edges(all)
+}
+
 fn vertices_along(frame: Frame, arms: [Size]) -> List<Vertex> {
+  proved require every arm in arms { arm < frame.ends.size }
+
+  claim never panics
+  claim has_flanks(result, frame, arms)
+
   var vertices = List<Vertex>()
   for arm in arms {
     flank = frame.flanks[arm]
@@ -60,8 +89,22 @@ fn vertices_along(frame: Frame, arms: [Size]) -> List<Vertex> {
 }
 
 fn without_empty_edges(vertices: [Vertex]) -> List<Vertex> {
+  claim every at, vertex in result { has_edge(vertices, vertex, point_after(result, at)) }
+  claim every at, vertex in vertices {
+    vertex.point == point_after(vertices, at) or any kept in result { identical(kept, vertex) }
+  }
+
   var kept = List<Vertex>()
   for at, vertex in vertices {
+    invariant every i in 1..kept.size { has_edge(vertices, kept[i - 1], kept[i].point) }
+    invariant vertices.is_empty()
+      or if kept.last() is some(last) {
+        are_same(kept[0].point, vertices[0].point)
+          and has_edge(vertices, last, vertices[at % vertices.size].point)
+      } else {
+        are_same(vertices[at % vertices.size].point, vertices[0].point)
+      }
+
     if vertex.point != vertices[(at + 1) % vertices.size].point { kept.push(vertex) }
   }
 
@@ -78,4 +121,62 @@ fn outline_through(vertices: [Vertex]) -> Outline {
   })
 
   Outline { edges }
+}
+
+// Each side of a loop is in an outline, unless the loop is a room's or has closed up.
+pub spec fn is_outlined(frame: Frame, arms: [Size], outlines: [Outline]) -> Bool {
+  require every arm in arms { arm < frame.ends.size }
+
+  (any outline in outlines { outline.has_sides(frame, arms) })
+    or is_room(frame, arms)
+    or vertices_of(frame, arms).size < 3
+}
+
+spec fn Outline.has_sides(self, frame: Frame, arms: [Size]) -> Bool {
+  every arm in arms {
+    has_no_side(frame, arm) or any edge in @edges { names_side(edge.source, arm) }
+  }
+}
+
+spec fn has_no_side(frame: Frame, arm: Int) -> Bool {
+  frame.flanks.get(arm) is some(flank) and flank.start == flank.end
+}
+
+// An arm's flank is on its own right, and so on the left of a link that runs the other way.
+spec fn names_side(source: Source, arm: Int) -> Bool {
+  source is :link(link, side) and arm == 2 * link + if side == :right { 0 } else { 1 }
+}
+
+pub spec fn follows_frame(outline: Outline, frame: Frame) -> Bool {
+  every edge in outline.edges { follows_flank(frame, edge.source, edge.from, edge.to) }
+}
+
+spec fn follows_flank(frame: Frame, source: Source, from: Point, to: Point) -> Bool {
+  :link(link, side) = source else return true
+  flank = frame.flanks.get(2 * link + if side == :right { 0 } else { 1 }) else return false
+  are_same(from, flank.start) and are_same(to, flank.end)
+}
+
+// There are four vertices for each arm, and the second of them starts its band's side.
+spec fn has_flanks(vertices: [Vertex], frame: Frame, arms: [Size]) -> Bool {
+  vertices.size == 4 * arms.size
+    and (every at, vertex in vertices { at % 4 == 1 or vertex.source is :node(_) })
+    and every at, arm in arms {
+      arm < frame.flanks.size
+        and names_side(vertices[4 * at + 1].source, arm)
+        and identical(vertices[4 * at + 1].point, frame.flanks[arm].start)
+        and identical(vertices[4 * at + 2].point, frame.flanks[arm].end)
+    }
+}
+
+spec fn has_edge(vertices: [Vertex], from: Vertex, to: Point) -> Bool {
+  any at, vertex in vertices {
+    identical(vertex, from) and are_same(point_after(vertices, at), to)
+  }
+}
+
+spec fn point_after(vertices: [Vertex], at: Int) -> Point {
+  require 0 <= at < vertices.size
+
+  vertices[(at + 1) % vertices.size].point
 }

@@ -1,8 +1,8 @@
 // Builds the polygon of each link and each junction.
 
-import ./frame { Frame }
+import ./frame { Frame, has_point }
 import ./network { Point, Problem, link_of, opposite }
-import ./rings { has_corner, signed_area, without_repeats }
+import ./rings { are_from, has_corner, signed_area, without_repeats }
 
 // The corners at one end of a band. Left and right are the link's own, at both ends.
 pub data Corners { left: Point, right: Point }
@@ -13,11 +13,15 @@ pub spec fn Corners.are_in(self, polygon: [Point]) -> Bool {
 
 // Whether another end has no corners but these, unless these are a single point.
 pub spec fn Corners.spans(self, other: Corners) -> Bool {
-  has_corner([@left], @right) or other.are_in([@left, @right])
+  rings.are_same(@left, @right) or other.are_in([@left, @right])
 }
 
 // The body of a link, counterclockwise. It's a rectangle, unless the link is too short.
 pub data Band { label: Text, polygon: List<Point>, from: Corners, to: Corners }
+
+pub spec fn Band.has_straight_ends(self) -> Bool {
+  are_from(@polygon, [@from.left, @from.right, @to.right, @to.left])
+}
 
 // What fills the space between the bands at a node. Its links and its polygon run counterclockwise.
 pub data Junction { node: Int, links: List<Int>, polygon: List<Point> }
@@ -27,6 +31,7 @@ pub fn band_of(frame: Frame, link: Size, label: Str) -> Band fails Problem {
 
   claim if fails problem { problem == :band_too_thin(link) }
   claim if succeeds { result.label == label and signed_area(result.polygon) > 0.0 }
+  claim if succeeds { frame.is_short(link) or result.has_straight_ends() }
   claim if succeeds { has_flanks(result, frame, link) }
   claim if succeeds {
     result.from.are_in(result.polygon) and result.to.are_in(result.polygon)
@@ -63,6 +68,7 @@ pub fn junction_at(frame: Frame, node: Size) -> Junction? fails Problem {
       and every at, arm in frame.fans[node] { junction.links[at] == arm / 2 }
   }
 
+  claim if succeeds and result is some(junction) { has_only_flanks(junction.polygon, frame) }
   claim if succeeds and result is none { cuts_coincide(frame, node) }
 
   polygon = junction_ring(frame, node)
@@ -75,9 +81,12 @@ pub fn junction_ring(frame: Frame, node: Size) -> List<Point> {
   proved require node < frame.fans.size
 
   claim every arm in frame.fans[node] { has_cut(result, frame, arm) }
+  claim has_only_flanks(result, frame)
 
   var ring = List<Point>()
-  for arm in frame.fans[node] {
+  for at, arm in frame.fans[node] {
+    invariant every done in frame.fans[node][..at] { has_cut(ring, frame, done) }
+
     ring.push(frame.flanks[arm].entry)
     ring.append(frame.cut(arm))
     ring.push(frame.flanks[opposite(arm)].exit)
@@ -120,4 +129,9 @@ spec fn has_cut(ring: [Point], frame: Frame, arm: Size) -> Bool {
     and opposite(arm) < frame.flanks.size
     and has_corner(ring, frame.flanks[arm].start)
     and has_corner(ring, frame.flanks[opposite(arm)].end)
+}
+
+// Only a short link adds points that aren't its flanks'.
+pub spec fn has_only_flanks(ring: [Point], frame: Frame) -> Bool {
+  frame.has_short_link() or every point in ring { has_point(frame.flanks, point) }
 }

@@ -20,15 +20,24 @@ pub fn edges_of(ring: [Point]) -> List<(Point, Point)> {
   List.filled_by(ring.size, at => (ring[at], ring[(at + 1) % ring.size]))
 }
 
-// Whether a point is exactly one of a ring's. Only `==` matches 0 with -0, and only `identical`
-// matches a NaN with itself.
+// Only `==` matches 0 with -0, and only `identical` matches a NaN with itself.
+pub spec fn are_same(a: Point, b: Point) -> Bool { a == b or identical(a, b) }
+
 pub spec fn has_corner(ring: [Point], point: Point) -> Bool {
-  any corner in ring { corner == point or identical(corner, point) }
+  any corner in ring { are_same(corner, point) }
+}
+
+// Each of the points is a copy of one of the originals.
+pub spec fn are_from(points: [Point], originals: [Point]) -> Bool {
+  every point in points {
+    any original in originals { identical(point, original) }
+  }
 }
 
 // Returns the ring without its edges of no length.
 pub fn without_repeats(ring: [Point]) -> List<Point> {
   claim every point in ring { has_corner(result, point) }
+  claim are_from(result, ring)
 
   var kept = List<Point>()
   for point in ring {
@@ -42,6 +51,8 @@ pub fn without_repeats(ring: [Point]) -> List<Point> {
 // Makes each run of neighbors that differ only by rounding exactly equal. `tolerance` says how near
 // the point at a position has to be to the one before it.
 pub fn weld(edit ring: [Point], tolerance: fn(Size) -> F64) {
+  claim ring.size == (old ring).size and are_from(ring, old ring)
+
   for at in 1..ring.size {
     if are_near(ring[at], ring[at - 1], tolerance(at)) { ring[at] = ring[at - 1] }
   }

@@ -8,6 +8,10 @@ import ./rings { edges_of, signed_area }
 
 // Whether a loop's centerlines run clockwise.
 pub fn is_room(frame: Frame, arms: [Size]) -> Bool {
+  proved require every arm in arms { arm < frame.ends.size }
+
+  claim never panics
+
   signed_area(arms.map(arm => frame.ends[arm].arm.origin)) < 0.0
 }
 
@@ -18,6 +22,7 @@ pub fn is_filled_room(frame: Frame, arms: [Size], border: [Point]) -> Bool {
   proved require every arm in arms { arm < frame.ends.size }
 
   claim never panics
+  claim not result or is_room(frame, arms)
 
   var tolerance = 0.0, perimeter = 0.0
   for arm in arms { tolerance = max(tolerance, frame.ends[arm].arm.tolerance) }

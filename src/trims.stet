@@ -4,7 +4,7 @@
 // and its cut always stay inside their wedge. That's why the bands at a node can't overlap, and why
 // their junction, which runs once around the node, can't cross itself.
 
-import ./corners { Stops }
+import ./corners { Stops, is_on_side }
 import ./network { Arm, Point }
 
 // One end of a link.
@@ -29,6 +29,12 @@ pub fn is_too_short(near: End, far: End) -> Bool {
 
 // Returns the side that's on the right, going from `near` to `far`.
 pub fn flank_of(near: End, far: End) -> Flank {
+  claim if not is_too_short(near, far) {
+    identical((result.entry, result.exit), (near.stops.right.point, far.stops.left.point))
+      and is_on_side(result.start, near.arm)
+      and is_on_side(result.end, far.arm)
+  }
+
   if not is_too_short(near, far) {
     square_flank(near, far)
   } else if near.arm.is_negligible(near.arm.right) {
