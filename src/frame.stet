@@ -1,6 +1,8 @@
 // Works out every point of a layout once. The bands, junctions and outlines only copy these points,
 // which is why they share them exactly.
 
+part proofs/frame
+
 import ./corners { is_allowed, stops_of }
 import ./cycles { are_below, cycles_of, is_one_to_one }
 import ./fans { Fan, fans_of, has_every_arm, is_clash, is_counterclockwise, is_fan_of, next_in }
@@ -97,26 +99,6 @@ fn next_flanks(arms_at: [Fan], arms: [Arm]) -> List<Size> {
 
   proof successors_differ(next, arms_at, arms)
   next
-}
-
-proof fn successors_differ(next: [Size], arms_at: [Fan], arms: [Arm]) {
-  require arms.size % 2 == 0 and has_every_arm(arms_at, arms) and next.size == arms.size
-  require every node, fan in arms_at { is_fan_of(fan, node, arms) and follows(next, fan, fan.size) }
-
-  claim is_one_to_one(next)
-
-  prove every arm in 0..next.size {
-    next[arm] < next.size and every other in 0..arm { next[other] != next[arm] }
-  } by {
-    fan = arms_at[arms[opposite(arm)].node]
-    at = fan.find(opposite(arm)) else 0
-    prove fan[at] == opposite(arm) and next[arm] == next_in(fan, at)
-    prove every other in 0..arm { next[other] != next[arm] } by {
-      other_fan = arms_at[arms[opposite(other)].node]
-      other_at = other_fan.find(opposite(other)) else 0
-      prove other_fan[other_at] == opposite(other) and next[other] == next_in(other_fan, other_at)
-    }
-  }
 }
 
 // The successors have been filled in for the first `count` arms of a fan.
@@ -247,31 +229,4 @@ pub spec fn has_point(flanks: [Flank], point: Point) -> Bool {
 // The flanks have no point that the originals hadn't.
 spec fn copies(flanks: [Flank], originals: [Flank]) -> Bool {
   every point: Point { not has_point(flanks, point) or has_point(originals, point) }
-}
-
-proof fn trimmed_flanks_keep_limit(frame: Frame, trimmed: [Flank], limit: F64) {
-  require copies(frame.flanks, trimmed) and trimmed.size == frame.ends.size
-  require every id, end in frame.ends {
-    end.stops.are_allowed(frame.arms(), frame.fans, limit)
-      and identical(trimmed[id], flank_of(end, frame.ends[opposite(id)]))
-  }
-
-  claim frame.keeps_limit(limit)
-
-  if not frame.has_short_link() {
-    prove every id, flank in trimmed { frame.allows_all(flank.points(), limit) } by {
-      short_from_either_end(frame, id)
-    }
-  }
-}
-
-proof fn short_from_either_end(frame: Frame, arm: Size) {
-  require arm < frame.ends.size
-
-  claim is_too_short(frame.ends[arm], frame.ends[opposite(arm)]) == frame.is_short(arm / 2)
-
-  (near, far) = (frame.ends[arm], frame.ends[opposite(arm)])
-  prove near.arm.is_as_long_as(far.arm)
-  prove identical(trims.needed_length(near, far), trims.needed_length(far, near))
-  if arm % 2 == 0 { prove 2 * (arm / 2) == arm } else { prove 2 * (arm / 2) == opposite(arm) }
 }
