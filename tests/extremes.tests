@@ -1,5 +1,5 @@
 import math { tau }
-import thicken { Link, Point, Problem, lay_out, point }
+import thicken { Link, Point, Problem, lay_out, point, signed_area }
 import ./helpers { link, points }
 import ./rules { Case }
 
@@ -61,6 +61,16 @@ test "a link is refused only once its length or width is under 1e-12 of its coor
   expect lay_out([far, far + point(0, large)], [link(0, 1)]) succeeds
   expect lay_out([far, point(0, 0)], [link(0, 1, small, 0.0)]) fails :no_width(0)
   expect lay_out([far, point(0, 0)], [link(0, 1, large, 0.0)]) succeeds
+}
+
+test "coordinates and widths may be as large as 1e100" {
+  layout = lay_out(points([(-1e100, 1e100), (1e100, 1e100)]), [link(0, 1, 1e100, 1e100)])
+  expect signed_area(layout.bands[0].polygon).is_near(4e200, 1e186)
+}
+
+test "a short link lies on a long one if its own rounding could put it on either side" {
+  nodes = points([(5e6, 5e6), (5e6 + 1000.0, 5e6), (5e6 + 1.0, 5e6 + each(1e-7, -1e-7))])
+  expect lay_out(nodes, [link(0, 1), link(0, 2)]) fails :same_direction(0, 0, 1)
 }
 
 test "a refusal says what's at fault" {

@@ -177,7 +177,22 @@ test "a change of width tapers if the line is straight to within its coordinates
   expect layout.junctions[0].polygon.all(corner => (corner - nodes[1]).length() < 0.021)
 }
 
-test "a one-sided link keeps its band at such a change of width" {
+test "it's enough that the line is straight over the shorter of its two links" {
+  nodes = points([(5e6 - 1000.0, 5e6), (5e6, 5e6), (5e6 + 0.1, 5e6 + 1e-6)])
+  (left, right) = each((0.01, 0.0), (0.0, 0.01))
+  links = [link(0, 1, left, right), link(1, 2, 2.0 * left, 2.0 * right)]
+  layout = lay_out(nodes, links, F64.infinity())
+  expect layout.junctions[0].polygon.all(corner => (corner - nodes[1]).length() < 0.021)
+}
+
+test "with no limit, a change of width is mitered at a bend of over 1e-9 radians" {
+  (bend, is_mitered) = each((1.1e-9, true), (0.9e-9, false))
+  nodes = points([(-10, 0), (0, 0), (10, 10.0 * bend)])
+  layout = lay_out(nodes, [link(0, 1, 2.0, 1.0), link(1, 2)], F64.infinity())
+  expect layout.short_links.any(short => short.needed > 1e8) == is_mitered
+}
+
+test "a one-sided link keeps its band where its line is straight to within rounding" {
   nodes = points([
     (499999.8629150203, 5000000.034752099),
     (499999.9999999994, 5000000.000000001),
