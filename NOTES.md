@@ -3,7 +3,7 @@
 ## Open questions
 - **What should a link that's too short look like?** The spec only says that it's reported and never inside out. Here the call succeeds, and the link keeps a small band between its junctions. The two junctions aren't merged.
 - **Should links that lie on top of each other be refused?** Two that leave a node in the same direction have no order around it, so the call fails and names them. Links that cross without sharing a node aren't looked for, and just overlap, as a bridge does.
-- **Should an outline be clipped where the walls of a room overlap?** Here it's kept whole or left out whole, so that each of its edges is an edge of a polygon. It's left out if the room's own walls hide all of it. If some of the room is open, or a wall sticks out through the opposite one, it's kept, and its signed area may then be positive.
+- **Should an outline be clipped where the walls of a room overlap?** Here it's kept whole or left out whole, so that each of its edges is an edge of a polygon. It's left out if the room's own walls fill it, and none of them sticks out through another. One that's kept may cross itself, and have a positive area.
 - **What is "the limit"?** It's taken to be SVG's miter limit: the distance from the node to the corner, divided by the wider of the two sides that meet there. It's 4 by default.
 
 ## Rules that must always hold
@@ -12,7 +12,7 @@
 3. No polygon is inside out, and the bands and the junction at a node never overlap.
 4. A link is reported exactly when it's too short for its junctions.
 5. No corner spikes past the limit, and none that's within it is beveled.
-6. The outlines are closed, they are exactly the border of the polygons, and every edge names the link or node that it borders. They run counterclockwise around a network, and clockwise around the open space in a room. A room that its walls fill and hide has none.
+6. The outlines are closed, they are exactly the border of the polygons, and every edge names the link or node that it borders. They run counterclockwise around a network, and clockwise around the open space in a room. They leave out only what's hidden inside the walls of a filled room.
 7. A network that can't be drawn is refused with the node or link at fault, and never crashes the caller.
 
 ## Other rules that a user would notice

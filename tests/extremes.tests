@@ -69,8 +69,9 @@ test "coordinates and widths may be as large as 1e100" {
 }
 
 test "a short link lies on a long one if its own rounding could put it on either side" {
-  nodes = points([(5e6, 5e6), (5e6 + 1000.0, 5e6), (5e6 + 1.0, 5e6 + each(1e-7, -1e-7))])
-  expect lay_out(nodes, [link(0, 1), link(0, 2)]) fails :same_direction(0, 0, 1)
+  offsets = points([(0, 0), (1000, 0), (1, each(1e-7, -1e-7)), (0, 10)])
+  nodes = offsets.map(offset => offset + point(5e6, 5e6))
+  expect lay_out(nodes, [link(0, 1), link(0, 2), link(0, 3)]) fails :same_direction(0, 0, 1)
 }
 
 test "a refusal says what's at fault" {
