@@ -100,11 +100,12 @@ fn short_centerline_flank(near: End, far: End) -> Flank {
     (from + left_over * near.share(), to + left_over * far.share())
   }
 
+  // A dead end has no junction to hold a corner, which may be a hair off the centerline.
   (start, end) = (near.arm.point(near_cut, 0.0), far.arm.point(far_cut, 0.0))
   Flank {
-    entry: if entry.distance <= near_cut { entry.point } else { start },
+    entry: if entry.distance <= near_cut and not near.is_dead_end { entry.point } else { start },
     start,
     end,
-    exit: if exit.distance <= far_cut { exit.point } else { end },
+    exit: if exit.distance <= far_cut and not far.is_dead_end { exit.point } else { end },
   }
 }

@@ -216,6 +216,22 @@ test "the miter limit has to be at least 1" {
   expect lay_out([], [], miter_limit: each(0.99, -4.0, F64.nan())) fails :bad_miter_limit
 }
 
+test "the dead end of a short link gets no junction, even if one side has almost no width" {
+  nodes = points([
+    (499999.9782457311, 4999999.798767279),
+    (499999.5954700204, 4999999.798348832),
+    (499999.9755346997, 4999999.872774524),
+  ])
+
+  hair = 1.3478862735949448e-6
+  layout = lay_out(nodes, [link(0, 1, 0.0, 0.5), link(1, 2, hair, 1.0)])
+  expect layout.junctions.map(junction => junction.node) == [1]
+
+  mirrored = nodes.map(node => point(node.x, -node.y))
+  other = lay_out(mirrored, [link(0, 1, 0.5, 0.0), link(1, 2, 1.0, hair)])
+  expect other.junctions.map(junction => junction.node) == [1]
+}
+
 test "a hairpin whose junction is flat once it's rounded is refused" {
   nodes = points([(5e6, 5e6), (5e6 + 1000.0, 5e6), (5e6 + 1000.0, 5e6 + 1e-5)])
   expect lay_out(nodes, [link(0, 1, 0.0, 1.0), link(0, 2, 1.0, 0.0)]).junctions.size == 1
