@@ -25,5 +25,6 @@
 - Where sides have no width, a junction may touch itself at its node, or have a spur with no area.
 - A space that its bands close up to a point or a single line has no outline.
 - Two one-sided links that fold back to back are refused, as a junction that's too thin, if rounding puts their square ends on one line.
+- A very narrow link that lies almost along a wide one may be refused, as a band that's too thin, if what's left of it is thinner than rounding.
 - Coordinates and widths may be up to 1e100, so that areas can't overflow. The miter limit may be infinite.
 - Neighboring points are merged if they differ by under 1e-13 of their link's largest coordinate or its width. A length or a total width under 1e-12 of that counts as none.

@@ -37,11 +37,18 @@ pub fn flank_of(near: End, far: End) -> Flank {
 
   if not is_too_short(near, far) {
     square_flank(near, far)
-  } else if near.arm.is_negligible(near.arm.right) {
+  } else if is_on_centerline(near, far) {
     short_centerline_flank(near, far)
   } else {
     short_flank(near, far)
   }
+}
+
+// Whether the right side has next to no width. If both have, the band needs one of them for its
+// area.
+fn is_on_centerline(near: End, far: End) -> Bool {
+  near.arm.is_negligible(near.arm.right)
+    and (near.arm.right, near.arm.node) < (near.arm.left, far.arm.node)
 }
 
 // Returns the point where the cut at `near` bends, if it does. The two sides of a short link are

@@ -232,6 +232,13 @@ test "the dead end of a short link gets no junction, even if one side has almost
   expect other.junctions.map(junction => junction.node) == [1]
 }
 
+test "a short link keeps a band if only its two sides together have a width" {
+  nodes = points([(0.8, 0.02), (0.87, 2.75), (0.65, 6.6)])
+  thin = link(0, 1, each(1.8e-12, 1.9e-12, 2e-12), 1.9e-12)
+  layout = lay_out(nodes, [link(0, 2, 0.0, 0.5), thin])
+  expect layout.short_links.any(short => short.link == 1)
+}
+
 test "a hairpin whose junction is flat once it's rounded is refused" {
   nodes = points([(5e6, 5e6), (5e6 + 1000.0, 5e6), (5e6 + 1000.0, 5e6 + 1e-5)])
   expect lay_out(nodes, [link(0, 1, 0.0, 1.0), link(0, 2, 1.0, 0.0)]).junctions.size == 1
