@@ -95,6 +95,13 @@ test "a channel that narrows has a tapered junction" {
   expect is_ring(layout.junctions[0].polygon, [(0, -1), (2, -1), (2, 1), (0, 3)])
 }
 
+test "a slip road that leaves at a shallow angle takes no bite out of the main road" {
+  nodes = points([(-100, 0), (0, 0), (100, 0), (100, 15)])
+  layout = lay_out(nodes, [link(0, 1, 6.0, 6.0), link(1, 2, 6.0, 6.0), link(1, 3, 1.5, 1.5)])
+  expect layout.short_links.is_empty()
+  expect layout.junctions[0].polygon.all(corner => corner.y.abs() > 5.999)
+}
+
 test "a link between two turns that are too close is reported, and keeps a band" {
   nodes = points([(0, 20), (0, 0), (3, 0), (3, 20)])
   layout = lay_out(nodes, [link(0, 1, 3.0, 3.0), link(1, 2, 3.0, 3.0), link(2, 3, 3.0, 3.0)])
