@@ -46,7 +46,7 @@ demo/main.stet draws a floor plan, a street map and some awkward corners: `stet 
 | `short_links` | Each `link` that's too short for its junctions, with its `length` and the length that's `needed`. |
 
 - **Bands** are rectangles, cut square where their junctions begin. One width may be 0, for a wall that's drawn along its face.
-- **A corner is beveled** if it would be farther from its node than `miter_limit` times the wider of its two sides, as in SVG. A change of width on a straight line tapers at 45 degrees.
+- **A corner is beveled** if it would be farther from its node than `miter_limit` times the wider of its two sides, as in SVG. A change of width on a straight line tapers at 45 degrees. A bevel onto a slip road runs on to where that comes out of the main road, so that the main road keeps its width.
 - **A link that's too short** keeps a small band of three to six corners, which still meets both junctions exactly.
 - **Only links that share a node are fitted together.** Others may overlap, as a bridge does, and their outlines then cross. That includes the links at opposite ends of a short one.
 - **A room that its walls fill has no outline.** But outlines aren't clipped. If some of a room is open, or one of its walls sticks out through another, its outline is kept whole. It then runs clockwise around the open space and counterclockwise around the overlap, so its signed area may be positive. Fill outlines by the nonzero rule, and not by even-odd.
@@ -79,6 +79,7 @@ The proofs follow points from where they're worked out to where they're returned
 - A network that can be drawn is accepted. A refusal for no length, no width, the same direction or a thin polygon is deserved.
 - Bands have their own widths. Corners, bevels, trims and the lengths that short links need agree with a plain model, wherever rounding doesn't decide them.
 - The limit is 4 by default, a corner within it isn't beveled, and no corner spikes in a layout that has short links.
+- A single side road doesn't narrow a straight road, unless a link is too short.
 - No polygon crosses itself, and the bands and the junction at a node don't overlap.
 - The outlines are the border of the polygons, and an edge that names a node names the right one.
 - The outlines run the right way, and only filled rooms are left out.

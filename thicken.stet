@@ -24,7 +24,7 @@ pub type Junction = polygons.Junction
 pub type Outline = outlines.Outline
 pub type Edge = outlines.Edge
 pub type Source = outlines.Source
-pub type Side = outlines.Side
+pub type Side = network.Side
 
 // A link that would have to be longer than `needed` to fit between its junctions.
 pub data ShortLink { link: Int, length: F64, needed: F64 }

@@ -1,7 +1,7 @@
 // Joins the left side of each arm to the right side of its neighbor.
 
-import ./fans { Fan, next_in }
-import ./network { Arm, Point }
+import ./fans { Fan, next_in, previous_in }
+import ./network { Arm, Point, Side }
 
 // Sides count as parallel if the sine of the angle between them is below this. Where they cross is
 // then mostly a matter of rounding.
@@ -9,6 +9,11 @@ const parallel_sine = 1e-9
 
 // Widths count as equal if they differ by less than this share, as 0.1 + 0.2 and 0.3 do.
 const width_precision = 1e-14
+
+// To stay out of another link, a bevel grows by at most this many times the length of that link's
+// side that it saves. Otherwise it would jump when a link just grazed it, as one does at a right
+// angle.
+const max_stretch = 10.0
 
 // Where a side stops running straight toward its node. The distance is measured along the arm, and
 // is negative if the side runs on past the node.
@@ -43,7 +48,8 @@ pub fn stops_of(arms: [Arm], fans: [Fan], miter_limit: F64) -> List<Stops> {
     if fan.size < 2 { continue }
     for at, id in fan {
       next = next_in(fan, at)
-      corner = corner_between(arms[id], arms[next], miter_limit)
+      (before, after) = (previous_in(fan, at), next_in(fan, (at + 1) % fan.size))
+      corner = corner_between(arms[before], arms[id], arms[next], arms[after], miter_limit)
       prove is_allowed(corner.first.point, arms, fans, miter_limit)
       prove is_allowed(corner.second.point, arms, fans, miter_limit)
       stops[id].left = corner.first
@@ -62,8 +68,9 @@ fn right_stop(arm: Arm, distance: F64) -> Stop {
   Stop { distance, point: arm.point(distance, -arm.right) }
 }
 
-// `second` is the next arm counterclockwise from `first`.
-fn corner_between(first: Arm, second: Arm, miter_limit: F64) -> Corner {
+// Returns the corner between `first` and `second`. Each arm is the next counterclockwise from the
+// one before it, so at a node with fewer than four, some are given twice.
+fn corner_between(before: Arm, first: Arm, second: Arm, after: Arm, miter_limit: F64) -> Corner {
   // No side runs past the node to a point that's beyond the limit.
   claim if result.first.distance < 0.0 or result.second.distance < 0.0 {
     result.first.distance.hypot(first.left) <= miter_limit * max(first.left, second.right)
@@ -78,7 +85,7 @@ fn corner_between(first: Arm, second: Arm, miter_limit: F64) -> Corner {
     identical(result, corner)
   }
 
-  corner = miter(first, second) else return bevel(first, second)
+  corner = miter(first, second) else return bevel(before, first, second, after)
 
   // The inside of a fork is a notch and not a spike. A bevel there would make the bands overlap.
   is_notch = corner.first.distance >= 0.0 and corner.second.distance >= 0.0
@@ -86,7 +93,7 @@ fn corner_between(first: Arm, second: Arm, miter_limit: F64) -> Corner {
   if is_notch or reach <= miter_limit * max(first.left, second.right) {
     corner
   } else {
-    bevel(first, second)
+    bevel(before, first, second, after)
   }
 }
 
@@ -120,13 +127,13 @@ fn is_straight(arm: Arm, sine: F64) -> Bool {
 }
 
 // Ends the wider side square at the node, and runs straight from there to the narrower one.
-fn bevel(first: Arm, second: Arm) -> Corner {
+fn bevel(before: Arm, first: Arm, second: Arm, after: Arm) -> Corner {
   sine = first.direction.cross(second.direction)
   cosine = first.direction.dot(second.direction)
   (along_first, along_second) = if first.left >= second.right {
-    (0.0, taper_length(first.left, second.right, sine, cosine))
+    (0.0, taper_length(first.left, second.right, sine, cosine, exit_of(second, :right, after)))
   } else {
-    (taper_length(second.right, first.left, sine, cosine), 0.0)
+    (taper_length(second.right, first.left, sine, cosine, exit_of(first, :left, before)), 0.0)
   }
 
   Corner { first: left_stop(first, along_first), second: right_stop(second, along_second) }
@@ -135,14 +142,38 @@ fn bevel(first: Arm, second: Arm) -> Corner {
 // Returns how far along the narrower side a bevel lands. Where the end of the wider side stands out
 // from it, the bevel slopes in at 45 degrees, so that a change of width has a junction with an
 // area.
-fn taper_length(wide: F64, narrow: F64, sine: F64, cosine: F64) -> F64 {
+fn taper_length(wide: F64, narrow: F64, sine: F64, cosine: F64, exit: Exit) -> F64 {
   claim not (result < 0.0)
 
   overhang = -wide * cosine - narrow
 
   // If the wider side already slopes in more steeply than that, the bevel follows it.
   run = if sine > -cosine { overhang * -cosine / sine } else { overhang }
-  max(0.0, wide * sine + run)
+  length = max(0.0, wide * sine + run)
+
+  // Landing before the exit would cut into the neighbor.
+  longer = min(exit.along_arm, length + max_stretch * exit.along_neighbor)
+  if overhang > 0.0 and longer > length { longer } else { length }
+}
+
+// Where a side of an arm comes out of a neighbor's band, as a slip road's comes out of the main
+// road.
+data Exit { along_arm: F64 = 0.0, along_neighbor: F64 = 0.0 }
+
+// The neighbor is on the arm's other side. If the side is never in its band, one of the distances
+// isn't positive.
+fn exit_of(arm: Arm, side: Side, neighbor: Arm) -> Exit {
+  (width, neighbor_width, sine) = match side {
+    :left => (arm.left, neighbor.left, neighbor.direction.cross(arm.direction))
+    :right => (arm.right, neighbor.right, arm.direction.cross(neighbor.direction))
+  }
+
+  if sine <= 0.0 { return Exit {} }
+  cosine = arm.direction.dot(neighbor.direction)
+  Exit {
+    along_arm: min(arm.length, (neighbor_width - width * cosine) / sine),
+    along_neighbor: (neighbor_width * cosine - width) / sine,
+  }
 }
 
 // The point is no spike. It's on a side of some arm, or it's within the limit of the two

@@ -14,7 +14,8 @@ fn arm(direction: Point, width: F64) -> Arm {
 
 // Returns the corner between an arm that points east and one that points in `direction`.
 fn corner(east_width: F64, direction: Point, width: F64, limit: F64 = 4.0) -> Corner {
-  corner_between(arm(vec2(1.0, 0.0), east_width), arm(direction, width), limit)
+  (first, second) = (arm(vec2(1.0, 0.0), east_width), arm(direction, width))
+  corner_between(second, first, second, first, limit)
 }
 
 fn Corner.runs(self, from: Point, to: Point) -> Bool {

@@ -74,6 +74,13 @@ pub fn next_in(fan: [Size], at: Size) -> Size {
   fan[(at + 1) % fan.size]
 }
 
+// Returns the arm to the right of `fan[at]`.
+pub fn previous_in(fan: [Size], at: Size) -> Size {
+  require at < fan.size
+
+  fan[(at + fan.size - 1) % fan.size]
+}
+
 // Whether two arms are so close that rounding could have put them in either order.
 fn have_same_direction(a: Arm, b: Arm) -> Bool {
   uncertainty = a.tolerance / a.length + b.tolerance / b.length

@@ -5,6 +5,8 @@ import vectors { Vec2 }
 // Left, right and counterclockwise all suppose that y points up.
 pub type Point = Vec2<F64>
 
+pub type Side = left | right
+
 // A straight centerline between two nodes, which are given by their positions in the list of nodes.
 // Each width is measured from the centerline, looking from `from` to `to`. One of them may be 0.
 pub data Link { from: Int, to: Int, left: F64, right: F64, label: Text = "" }

@@ -1,11 +1,9 @@
 // Builds the outlines, which follow the sides of the bands through their junctions.
 
 import ./frame { Frame }
-import ./network { Point, link_of, opposite }
+import ./network { Point, Side, link_of, opposite }
 import ./rings { are_same }
 import ./rooms { is_filled_room, is_room }
-
-pub type Side = left | right
 
 // What an edge borders: a side of a link's band, or else a node's junction or dead end.
 pub type Source = link(link: Int, side: Side) | node(node: Int)

@@ -2,7 +2,7 @@
 // Cramer's rule. It shares no code with the package.
 
 import random
-import thicken { Junction, Point }
+import thicken { Junction, Link, Point }
 import ./networks { cases_per_seed, mixed_case }
 import ./rules { Case, distance_to, edges_of }
 
@@ -56,7 +56,7 @@ fn expect_corner_after(case: Case, junction: Junction, id: Int) {
 
 // A bevel starts square with the node on the wider side. It runs to the narrower side's own square
 // end, unless it stands out from that side. Then it slopes in at 45 degrees, or along the wider
-// side if that's steeper.
+// side if that's steeper, and it's drawn out if it would cut into the next link.
 fn bevel_after(case: Case, node: Int, id: Int) -> List<Point> {
   first = case.seen_from(node, id)
   second = case.seen_from(node, case.neighbor(node, id, 1))
@@ -65,20 +65,43 @@ fn bevel_after(case: Case, node: Int, id: Int) -> List<Point> {
   v = (case.nodes[second.to] - origin) / case.length_of(second)
   (first_end, second_end) = (u.perpendicular() * first.left, v.perpendicular() * -second.right)
   if first.left >= second.right {
-    landing = landing_of(first_end - second_end, u, v, -v.perpendicular())
+    beyond = case.seen_from(node, case.neighbor(node, id, 2))
+    exit = exit_from(case, beyond, -beyond.right, second_end, v)
+    landing = landing_of(first_end - second_end, u, v, -v.perpendicular(), exit)
     [origin + first_end, origin + second_end + v * landing]
   } else {
-    landing = landing_of(second_end - first_end, v, u, u.perpendicular())
+    beyond = case.seen_from(node, case.neighbor(node, id, -1))
+    exit = exit_from(case, beyond, beyond.left, first_end, u)
+    landing = landing_of(second_end - first_end, v, u, u.perpendicular(), exit)
     [origin + first_end + u * landing, origin + second_end]
   }
 }
 
 // `start` is measured from the narrower side's square end, and `outward` points out of that side.
-fn landing_of(start: Point, wide_direction: Point, direction: Point, outward: Point) -> F64 {
+fn landing_of(
+  start: Point,
+  wide_direction: Point,
+  direction: Point,
+  outward: Point,
+  exit: (F64, F64)?,
+) -> F64 {
   height = start.dot(outward)
   if height <= 0.0 { return 0.0 }
   (fall, run) = (wide_direction.dot(outward), -wide_direction.dot(direction))
-  max(0.0, start.dot(direction) + height * if fall > run { run / fall } else { 1.0 })
+  landing = max(0.0, start.dot(direction) + height * if fall > run { run / fall } else { 1.0 })
+  (distance, saved) = exit else return landing
+  distance.clamp(landing, landing + 10.0 * saved)
+}
+
+// Follows a ray out through the side of a band that's `offset` to the left of its link, and returns
+// how far along the ray and along the link that is. `start` is measured from the link's node.
+fn exit_from(case: Case, link: Link, offset: F64, start: Point, direction: Point) -> (F64, F64)? {
+  along = (case.nodes[link.to] - case.nodes[link.from]) / case.length_of(link)
+  from = Point { x: along.dot(start), y: along.cross(start) }
+  step = Point { x: along.dot(direction), y: along.cross(direction) }
+  distance = (offset - from.y) / step.y
+  crossing = from + step * distance
+  if step.y * offset > 0.0 and crossing.x > 0.0 { (distance, crossing.x) } else { none }
 }
 
 fn is_on_path(path: [Point], point: Point, error: F64) -> Bool {

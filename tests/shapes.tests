@@ -1,6 +1,6 @@
 // Small networks whose polygons were worked out by hand.
 
-import thicken { Corners, Layout, Link, Point, ShortLink, lay_out, point }
+import thicken { Corners, Layout, Link, Point, ShortLink, lay_out, point, signed_area }
 import ./helpers { is_ring, is_rotation, link, points }
 
 test "nodes without links draw nothing" {
@@ -102,6 +102,12 @@ test "a slip road that leaves at a shallow angle takes no bite out of the main r
   expect layout.junctions[0].polygon.all(corner => corner.y.abs() > 5.999)
 }
 
+test "a taper hardly changes if a third link is just off square with it" {
+  nodes = points([(0, 0), (-10, 0), (10, 0), (each(0.0, 1e-6, -1e-6), -10)])
+  layout = lay_out(nodes, [link(1, 0), link(0, 2, 0.0, 1.0), link(0, 3, 3.0, 3.0)])
+  expect signed_area(layout.junctions[0].polygon).is_near(9.5, 1e-5)
+}
+
 test "a link between two turns that are too close is reported, and keeps a band" {
   nodes = points([(0, 20), (0, 0), (3, 0), (3, 20)])
   layout = lay_out(nodes, [link(0, 1, 3.0, 3.0), link(1, 2, 3.0, 3.0), link(2, 3, 3.0, 3.0)])
@@ -182,6 +188,17 @@ test "a change of width tapers if the line is straight to within its coordinates
   layout = lay_out(nodes, [link(0, 1, 0.01, 0.0), link(1, 2, 0.02, 0.0)], F64.infinity())
   expect layout.short_links.is_empty()
   expect layout.junctions[0].polygon.all(corner => (corner - nodes[1]).length() < 0.021)
+}
+
+test "the inside of a bend that counts as straight is trimmed, even if its widths barely differ" {
+  nodes = points([
+    (499999.59355520265, 5000000.913676397),
+    (500000.5072294963, 5000001.32012115),
+    (500002.33457922516, 5000002.13301479),
+  ])
+
+  links = [link(1, 2, 1.0000000000000318, 0.0), link(0, 1, 1.0, 0.0)]
+  expect lay_out(nodes, links, 1.5).junctions.size == 1
 }
 
 test "it's enough that the line is straight over the shorter of its two links" {
