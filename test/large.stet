@@ -62,8 +62,18 @@ fn check_wheel(spokes: Size) {
   check(timed_layout("a wheel", nodes, links).outlines.size == spokes + 1, "the wheel's rooms")
 }
 
+// The spokes are drawn along one face, and are so near each other that they leave no room.
+fn check_filled_wheel(spokes: Size) {
+  rim = List.filled_by(spokes, at => tau * F64(at) / F64(spokes))
+  nodes = rim.map(angle => point(angle.cos(), angle.sin()) * (F64(spokes) / 10.0)) + [point(0, 0)]
+  links = List.filled_by(spokes, at => Link { from: spokes, to: at, left: 1.0, right: 0.0 })
+    + List.filled_by(spokes, at => wall(at, (at + 1) % spokes))
+  check(timed_layout("a filled wheel", nodes, links).outlines.size == 1, "the wheel's outlines")
+}
+
 fn main() {
   check_grid(500)
   check_filled_corridor(100_000)
   check_wheel(100_000)
+  check_filled_wheel(1500)
 }
