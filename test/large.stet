@@ -6,6 +6,8 @@ import thicken { Layout, Link, Point, lay_out, point, signed_area }
 
 const time_limit = 60s
 
+data Network { nodes: List<Point>, links: List<Link> }
+
 type Mismatch { what: Text }
 
 Mismatch is Shown {
@@ -16,12 +18,12 @@ fn check(holds: Bool, what: Str) {
   if not holds { fail Mismatch { what } }
 }
 
-fn timed_layout(name: Str, nodes: [Point], links: [Link]) -> Layout {
+fn timed_layout(name: Str, nodes: [Point], links: [Link], limit: Duration = time_limit) -> Layout {
   started = Clock.monotonic()
   layout = lay_out(nodes, links)
   taken = Clock.monotonic() - started
   Console.print("{name}: {links.size} links in {taken.ms()} ms")
-  check(taken < time_limit, "the time for {name}")
+  check(taken < limit, "the time for {name}")
   layout
 }
 
@@ -62,18 +64,44 @@ fn check_wheel(spokes: Size) {
   check(timed_layout("a wheel", nodes, links).outlines.size == spokes + 1, "the wheel's rooms")
 }
 
-// The spokes are drawn along one face, and are so near each other that they leave no room.
-fn check_filled_wheel(spokes: Size) {
-  rim = List.filled_by(spokes, at => tau * F64(at) / F64(spokes))
-  nodes = rim.map(angle => point(angle.cos(), angle.sin()) * (F64(spokes) / 10.0)) + [point(0, 0)]
-  links = List.filled_by(spokes, at => Link { from: spokes, to: at, left: 1.0, right: 0.0 })
-    + List.filled_by(spokes, at => wall(at, (at + 1) % spokes))
-  check(timed_layout("a filled wheel", nodes, links).outlines.size == 1, "the wheel's outlines")
+// Lays out ever larger networks whose rooms are all filled. Each gets time in proportion to its
+// size, so work that grows faster fails while it's still quick to try.
+fn check_growth(name: Str, network_of: fn(Size) -> Network) {
+  for size in [250, 1000, 4000, 16_000, 64_000] {
+    Network { nodes, links } = network_of(size)
+    layout = timed_layout(name, nodes, links, 5s + 200us * links.size)
+    check(layout.outlines.size == 1, "the outlines of {name}")
+  }
+}
+
+// The spokes are so near each other that they leave no room.
+fn filled_wheel(spokes: Size, left: F64, right: F64) -> Network {
+  angles = List.filled_by(spokes, at => tau * F64(at) / F64(spokes))
+  tips = angles.map(angle => point(angle.cos(), angle.sin()) * (F64(spokes) / 10.0))
+  Network {
+    nodes: tips + [point(0, 0)],
+    links: List.filled_by(spokes, at => Link { from: spokes, to: at, left, right })
+      + List.filled_by(spokes, at => wall(at, (at + 1) % spokes)),
+  }
+}
+
+// A filled corridor winds outward, so tightly that each turn overlaps the one before.
+fn filled_spiral(steps: Size) -> Network {
+  angles = List.filled_by(steps, at => (400.0 + 12.0 * F64(at)).sqrt())
+  inner = angles.map(angle => point(angle.cos(), angle.sin()) * (angle * 3.2 / tau))
+  nodes = inner.map(node => node * (1.0 + 1.5 / node.length())) + inner.reversed()
+  Network { nodes, links: List.filled_by(nodes.size, at => wall(at, (at + 1) % nodes.size)) }
 }
 
 fn main() {
   check_grid(500)
   check_filled_corridor(100_000)
   check_wheel(100_000)
-  check_filled_wheel(1500)
+
+  // Spokes may be centered, lopsided or drawn along either face.
+  for (left, right) in [(1.0, 1.0), (1.0, 0.5), (1.0, 0.0), (0.0, 1.0)] {
+    check_growth("a filled wheel", size => filled_wheel(size, left, right))
+  }
+
+  check_growth("a filled spiral", filled_spiral)
 }
