@@ -34,12 +34,9 @@ pub fn is_filled_room(frame: Frame, arms: [Size], border: [Point]) -> Bool {
   cover = Cover(walls)
   if not edges.all(((from, to)) => cover.hides(from, to, tolerance)) { return false }
 
-  // If the overlap reaches into the next room, it's this border that cancels that room's. Asking
-  // `cover` first is only quicker.
+  // If the overlap reaches into the next room, it's this border that cancels that room's.
   overlap = Cover([copy border])
-  not far_sides(walls, edges).any(((from, to)) => {
-    cover.hides_some(from, to, tolerance) and overlap.hides_some(from, to, tolerance)
-  })
+  not far_sides(walls, edges).any(((from, to)) => overlap.hides_some(from, to, tolerance))
 }
 
 fn walls_along(frame: Frame, arms: [Size]) -> List<List<Point>> {
