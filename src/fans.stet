@@ -1,6 +1,6 @@
 // Sorts the links around each node.
 
-import ./network { Arm, Problem, link_of }
+import ./network { Arm, Point, Problem, link_of }
 
 // The arms at one node, counterclockwise, as positions in the list of all arms.
 pub type Fan = List<Size>
@@ -28,7 +28,7 @@ pub fn fans_of(node_count: Size, arms: [Arm]) -> List<Fan> fails Problem {
     fans[arm.node].push(id)
   }
 
-  angles = arms.map(arm => arm.direction.y.atan2(arm.direction.x))
+  angles = arms.map(arm => bearing_of(arm.direction))
   for node, edit fan in fans {
     fan.sort_by(id => angles[id])
     for at, id in fan {
@@ -66,6 +66,9 @@ pub spec fn is_fan_of(fan: [Size], node: Int, arms: [Arm]) -> Bool {
     every earlier in 0..at { fan[earlier] != fan[at] }
   }
 }
+
+// Returns the angle that fans are sorted by.
+pub fn bearing_of(direction: Point) -> F64 { direction.y.atan2(direction.x) }
 
 // Returns the arm to the left of `fan[at]`. At a dead end, that's the arm itself.
 pub fn next_in(fan: [Size], at: Size) -> Size {

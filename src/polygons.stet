@@ -1,5 +1,6 @@
 // Builds the polygon of each link and each junction.
 
+import ./fans { bearing_of }
 import ./frame { Frame, has_point }
 import ./network { Point, Problem, link_of, opposite }
 import ./rings { are_from, has_corner, signed_area, without_repeats }
@@ -83,16 +84,57 @@ pub fn junction_ring(frame: Frame, node: Size) -> List<Point> {
   claim every arm in frame.fans[node] { has_cut(result, frame, arm) }
   claim has_only_flanks(result, frame)
 
+  without_repeats(corners_along(frame, frame.fans[node]))
+}
+
+// Returns a polygon that matches a junction around some points: within `margin` of them, and of the
+// space between them. At a busy node, it's just the sector that they lie in.
+pub fn junction_around(frame: Frame, node: Size, points: [Point], margin: F64) -> List<Point> {
+  proved require node < frame.fans.size
+
+  fan = frame.fans[node]
+  if points.is_empty() or fan.size <= points.size { return junction_ring(frame, node) }
+
+  origin = frame.ends[fan[0]].arm.origin
+  toward = bearing_of(points[0] - origin)
+  middle = fan.partition_point(arm => bearing_of(frame.ends[arm].arm.direction) < toward)
+
+  var reach = 1
+  while 2 * reach < fan.size {
+    arms = List.filled_by(2 * reach, at => fan[(middle - reach + at).floor_mod(fan.size)])
+    (right, left) = (frame.ends[arms[0]].arm, frame.ends[arms[arms.size - 1]].arm)
+    is_wide_enough = points.all(point => {
+      right.direction.cross(point - origin) > margin
+        and left.direction.cross(point - origin) < -margin
+    })
+
+    if is_wide_enough {
+      return without_repeats(corners_along(frame, arms) + [origin])
+    }
+
+    reach *= 2
+  }
+
+  junction_ring(frame, node)
+}
+
+// Returns a junction's corners from the right of the first of these arms to the left of the last.
+fn corners_along(frame: Frame, arms: [Size]) -> List<Point> {
+  proved require every arm in arms { arm < frame.ends.size }
+
+  claim every arm in arms { has_cut(result, frame, arm) }
+  claim has_only_flanks(result, frame)
+
   var ring = List<Point>()
-  for at, arm in frame.fans[node] {
-    invariant every done in frame.fans[node][..at] { has_cut(ring, frame, done) }
+  for at, arm in arms {
+    invariant every done in arms[..at] { has_cut(ring, frame, done) }
 
     ring.push(frame.flanks[arm].entry)
     ring.append(frame.cut(arm))
     ring.push(frame.flanks[opposite(arm)].exit)
   }
 
-  without_repeats(ring)
+  ring
 }
 
 // The band's corners are the ends of the link's two flanks.

@@ -3,7 +3,7 @@
 import ./cover { Cover }
 import ./frame { Frame }
 import ./network { Point, link_of }
-import ./polygons { band_ring, junction_ring }
+import ./polygons { band_ring, junction_around }
 import ./rings { edges_of, signed_area }
 
 // Whether a loop's centerlines run clockwise.
@@ -30,7 +30,7 @@ pub fn is_filled_room(frame: Frame, arms: [Size], border: [Point]) -> Bool {
   if signed_area(border) < -tolerance * perimeter or not is_room(frame, arms) { return false }
 
   edges = edges_of(border)
-  walls = walls_along(frame, arms)
+  walls = walls_along(frame, arms, border, 2.0 * tolerance)
   cover = Cover(walls)
   if not edges.all(((from, to)) => cover.hides(from, to, tolerance)) { return false }
 
@@ -39,13 +39,14 @@ pub fn is_filled_room(frame: Frame, arms: [Size], border: [Point]) -> Bool {
   not far_sides(walls, edges).any(((from, to)) => overlap.hides_some(from, to, tolerance))
 }
 
-fn walls_along(frame: Frame, arms: [Size]) -> List<List<Point>> {
+// Returns the bands and junctions of a loop, as far as they matter within `margin` of its border.
+fn walls_along(frame: Frame, arms: [Size], border: [Point], margin: F64) -> List<List<Point>> {
   proved require every arm in arms { arm < frame.ends.size }
 
   var walls = List<List<Point>>(), nodes = Set<Size>()
   for arm in arms {
     node = frame.ends[arm].arm.node
-    if nodes.add(node) { walls.push(junction_ring(frame, node)) }
+    if nodes.add(node) { walls.push(junction_around(frame, node, border, margin)) }
     walls.push(band_ring(frame, link_of(arm)))
   }
 

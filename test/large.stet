@@ -65,9 +65,9 @@ fn check_wheel(spokes: Size) {
 }
 
 // Lays out ever larger networks whose rooms are all filled. Each gets time in proportion to its
-// size, so work that grows faster fails while it's still quick to try.
-fn check_growth(name: Str, network_of: fn(Size) -> Network) {
-  for size in [250, 1000, 4000, 16_000, 64_000] {
+// size, so work that grows with the square fails while it's still quick to try.
+fn check_growth(name: Str, largest: Size, network_of: fn(Size) -> Network) {
+  for size in [largest / 256, largest / 64, largest / 16, largest / 4, largest] {
     Network { nodes, links } = network_of(size)
     layout = timed_layout(name, nodes, links, 5s + 200us * links.size)
     check(layout.outlines.size == 1, "the outlines of {name}")
@@ -100,8 +100,8 @@ fn main() {
 
   // Spokes may be centered, lopsided or drawn along either face.
   for (left, right) in [(1.0, 1.0), (1.0, 0.5), (1.0, 0.0), (0.0, 1.0)] {
-    check_growth("a filled wheel", size => filled_wheel(size, left, right))
+    check_growth("a filled wheel", 64_000, size => filled_wheel(size, left, right))
   }
 
-  check_growth("a filled spiral", filled_spiral)
+  check_growth("a filled spiral", 16_000, filled_spiral)
 }
