@@ -1,6 +1,10 @@
 # Notes
 
 ## Open questions
+- **Should a wide link keep its full width through every junction?** The spec says to intersect neighboring sides, and that can cut a notch in a wide link. The alternative is to make each junction cover all of its links' untrimmed bands, so that some corners would no longer be where neighboring sides cross. The notches are:
+  - Between two narrow links that leave on the same side. Two partitions 0.2 thick, in a V against a wall that's 2 thick, cut 0.78 into it. Nothing is reported.
+  - On the outside of a bend or a fork, if a narrow link leaves there. A 3 m road at 13 degrees, where a 12 m road turns by 25, takes about 4.5 m off it. Nothing is reported.
+  - Around a narrow link that ends inside the wide one, such as a stub or the first piece of a curved slip road. The notch can reach almost to the centerline, and the link is reported as too short.
 - **What should a link that's too short look like?** The spec only says that it's reported and never inside out. Here the call succeeds, and the link keeps a small band between its junctions. The two junctions aren't merged.
 - **Should links that lie on top of each other be refused?** Two that leave a node in the same direction have no order around it, so the call fails and names them. Links that cross without sharing a node aren't looked for, and just overlap, as a bridge does.
 - **Should an outline be clipped where the walls of a room overlap?** Here it's kept whole or left out whole, so that each of its edges is an edge of a polygon. It's left out if the room's own walls fill it, and none of them sticks out through another. One that's kept may cross itself, and have a positive area.
@@ -20,8 +24,8 @@
 - A node with no links draws nothing, but its coordinates are still checked.
 - The inside of a fork is never beveled, however far from the node it is, since the bands would overlap.
 - A change of width tapers, whatever the limit, if the line bends by under 1e-9 radians, or by a distance that counts as none over either link's length.
-- Only neighboring sides are intersected. A narrow link that leaves a wide one at a sharp angle can therefore bring a corner nearer to the node than the wide link's side.
-- A side of a short link whose two corners have passed each other shrinks to a point. A stub that ends inside a wider band leaves a notch in it.
+- A bevel that runs on to stay out of the next link grows by at most 10 times the length of that link's side that it saves, and never past the end of its own link.
+- A side of a short link whose two corners have passed each other shrinks to a point.
 - Where sides have no width, a junction may touch itself at its node, or have a spur with no area.
 - A space that its bands close up to a point or a single line has no outline.
 - Two one-sided links that fold back to back are refused, as a junction that's too thin, if rounding puts their square ends on one line.
