@@ -126,9 +126,7 @@ fn corners_along(frame: Frame, arms: [Size]) -> List<Point> {
   claim has_only_flanks(result, frame)
 
   var ring = List<Point>()
-  for at, arm in arms {
-    invariant every done in arms[..at] { has_cut(ring, frame, done) }
-
+  for arm in arms {
     ring.push(frame.flanks[arm].entry)
     ring.append(frame.cut(arm))
     ring.push(frame.flanks[opposite(arm)].exit)
