@@ -1,0 +1,69 @@
+// Junctions where a narrow link would cut into wider ones, worked out by hand.
+
+import thicken { Point, lay_out, point, signed_area }
+import ./helpers { link }
+import ./rules { Case, is_covered }
+
+// Lays out links from the origin. Each is given by its dead end's x and y, and each side's width.
+fn star(rows: [(F64, F64, F64)], limit: F64 = 4.0) -> Case {
+  nodes = [point(0, 0)] + rows.map(row => point(row.0, row.1))
+  links = List.filled_by(rows.size, at => link(0, at + 1, rows[at].2, rows[at].2))
+  case = Case { nodes, links, limit, layout: lay_out(nodes, links, limit) }
+  case.expect_rules()
+  case
+}
+
+fn is_at(found: Point, expected: (F64, F64)) -> Bool {
+  (found - point(expected.0, expected.1)).length() < 1e-12
+}
+
+fn Case.has_corner(self, corner: (F64, F64)) -> Bool {
+  @layout.outlines[0].polygon().any(found => is_at(found, corner))
+}
+
+fn Case.has_junction_edge(self, from: (F64, F64), to: (F64, F64)) -> Bool {
+  @layout.outlines[0].edges.any(edge => {
+    is_at(edge.from, from) and is_at(edge.to, to) and edge.source == :node(0)
+  })
+}
+
+fn Case.has_area(self, area: F64) -> Bool {
+  @polygons().sum(polygon => signed_area(polygon)).is_near(area, 5e-4)
+}
+
+fn Case.starts_at(self, id: Int, distance: F64) -> Bool {
+  @relative_to(@links[id], @layout.bands[id].from.left).x.is_near(distance, 1e-12)
+}
+
+const straight_wall: List<(F64, F64, F64)> = [(-10, 0, 1), (10, 0, 1)]
+const partitions_in_v: List<(F64, F64, F64)> = [(-6, 8, 0.1), (6, 8, 0.1)]
+
+test "a wall's face runs straight between two partitions" {
+  case = star(straight_wall + partitions_in_v)
+  expect case.has_junction_edge((0.625, 1), (-0.625, 1))
+  expect case.has_area(43.5) and case.layout.short_links.is_empty()
+}
+
+test "a partition between two others starts at the wall's face" {
+  case = star(straight_wall + partitions_in_v + [(0.0, 10.0, 0.1)])
+  expect case.starts_at(4, 1.0)
+  expect case.has_area(45.3) and case.layout.short_links.is_empty()
+}
+
+test "a partition that ends inside the wall is too short" {
+  case = star(straight_wall + partitions_in_v + [(0.0, 0.5, 0.1)])
+  expect case.layout.short_links.map(short => (short.link, short.length)) == [(4, 0.5)]
+  expect case.layout.short_links[0].needed.is_near(1.0, 1e-12)
+}
+
+test "a wall of middling width is kept whole too" {
+  case = star(straight_wall + [(0.0, 10.0, 0.5), (2.8, 9.6, 0.1)])
+  expect case.has_corner((0.5, 1)) and is_covered(point(0.48, 1.05), case.polygons())
+  expect case.has_area(50.643) and case.layout.short_links.is_empty()
+}
+
+test "a thick wall that ends on a thinner one doesn't poke through it" {
+  case = star([(-10, 0, 0.1), (10, 0, 0.1), (6, 8, 1)])
+  expect case.polygons().all(polygon => polygon.all(corner => corner.y >= -0.1))
+  expect case.has_area(23.75) and case.layout.short_links.is_empty()
+}
