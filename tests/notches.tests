@@ -67,3 +67,31 @@ test "a thick wall that ends on a thinner one doesn't poke through it" {
   expect case.polygons().all(polygon => polygon.all(corner => corner.y >= -0.1))
   expect case.has_area(23.75) and case.layout.short_links.is_empty()
 }
+
+const corner_walls: List<(F64, F64, F64)> = [(-10, 0, 1), (0, 10, 1)]
+
+test "two walls keep their corner where a partition carries one of them on" {
+  case = star(corner_walls + [(10.0, 0.0, 0.1)])
+  expect case.has_junction_edge((1, -1), (1, -0.1))
+  expect case.has_area(41.8) and case.layout.short_links.is_empty()
+}
+
+test "they keep it where a partition leaves at a slant, and no band is cut back too far" {
+  case = star(corner_walls + [(8.0, 6.0, 0.1)])
+  expect case.has_junction_edge((1, -1), (1, 0.625))
+  expect case.starts_at(0, 1.0) and case.starts_at(1, 1.0) and case.starts_at(2, 1.325)
+  expect case.has_area(41.75) and case.layout.short_links.is_empty()
+}
+
+test "their corner is beveled as it would be without the partition" {
+  case = star(corner_walls + [(8.0, 6.0, 0.1)], limit: 1.2)
+  expect case.has_junction_edge((0, -1), (1, 0)) and case.layout.short_links.is_empty()
+  expect is_covered(point(0.8, -0.1), case.polygons())
+  expect not is_covered(point(0.9, -0.9), case.polygons())
+}
+
+test "a side road takes nothing off the outside of a bend" {
+  case = star([(-100, 0, 6), (80, 60, 6), (96, 28, 1.5)])
+  expect case.has_corner((2, -6)) and case.starts_at(0, 2.0)
+  expect case.has_area(2648.864) and case.layout.short_links.is_empty()
+}
