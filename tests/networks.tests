@@ -105,3 +105,24 @@ pub fn mixed_case(edit rng: Rng, is_flat: Bool = false) -> Case {
   widths = [0.0, 0.5, 1.0, 1.0, 3.0 * rng.float(), 1.0 + F64(10).pow(-16.0 * rng.float())]
   random_case(edit rng, widths, is_flat)
 }
+
+// Lays out three to eight links from node 0 to dead ends. They often run straight on or nearly so,
+// have equal total widths, or are drawn along a face. `length` is the least that a link has.
+pub fn random_junction(edit rng: Rng, length: F64) -> Case {
+  (turn, far) = (pick(edit rng, [0.0, tau * rng.float()]), pick(edit rng, [0.0, 0.0, 5e6]))
+  shake = pick(edit rng, [0.0, 0.9, F64(10).pow(-16.0 * rng.float()) * 0.9])
+  center = point(far / 10.0, far)
+  tips = rng.sample(List.filled_by(24, hour => hour), 3 + rng.below(6)).map(hour => {
+    angle = turn + tau * (F64(hour) + shake * rng.float()) / 24.0
+    center + point(angle.cos(), angle.sin()) * length * (1.0 + 9.0 * rng.float())
+  })
+
+  links = List.filled_by(tips.size, at => {
+    total = pick(edit rng, [0.3, 0.3, 1.0, 2.0, 2.0, 0.01 + 3.0 * rng.float()])
+    left = total * pick(edit rng, [0.0, 0.5, 0.5, 0.5, 1.0, rng.float()])
+    Link { from: 0, to: at + 1, left, right: total - left }
+  })
+
+  (nodes, limit) = ([center] + tips, pick(edit rng, [1.0, 1.5, 4.0, 4.0, 50.0, F64.infinity()]))
+  Case { nodes, links, limit, layout: lay_out(nodes, links, limit) }
+}

@@ -44,6 +44,13 @@ pub fn Case.links_around(self, node: Int) -> List<Int> {
   ids.sorted_by(id => angle_between(@nodes, node, @links[ids[0]], @links[id]))
 }
 
+// Returns the links that are left once the narrowest at a node are taken away.
+pub fn Case.without_narrowest(self, node: Int) -> List<Link> {
+  links = @links_at(node).map(id => @links[id])
+  narrowest = links.map(link => link.left + link.right).min() else return []
+  links.filter(link => link.left + link.right > narrowest * (1.0 + 1e-14))
+}
+
 pub fn Case.junction_at(self, node: Int) -> read Junction? {
   @layout.junctions.first_where(junction => junction.node == node)
 }
