@@ -1,14 +1,11 @@
 // Joins the left side of each arm to the right side of its neighbor.
 
 import ./fans { Fan, next_in, previous_in }
-import ./network { Arm, Point, Side }
+import ./network { Arm, Point, Side, are_equal_widths }
 
 // Sides count as parallel if the sine of the angle between them is below this. Where they cross is
 // then mostly a matter of rounding.
 const parallel_sine = 1e-9
-
-// Widths count as equal if they differ by less than this share, as 0.1 + 0.2 and 0.3 do.
-const width_precision = 1e-14
 
 // To stay out of another link, a bevel grows by at most this many times the length of that link's
 // side that it saves. Otherwise it would jump when a link just grazed it, as one does at a right
@@ -114,7 +111,7 @@ fn crossing(first: Arm, second: Arm) -> (F64, F64)? {
   // On a straight line that formula tends to 0 / 0, so it's split into the part that's due to the
   // bend and the part that's due to the change of width.
   bend = sine / (1.0 - cosine)
-  if (a - b).abs() <= width_precision * a { return (a * bend, b * bend) }
+  if are_equal_widths(a, b) { return (a * bend, b * bend) }
   if is_straight(first, sine) or is_straight(second, sine) { return none }
   shift = (b - a) / sine
   (a * bend + shift, b * bend - shift)

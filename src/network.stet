@@ -47,6 +47,11 @@ const largest_number = 1e100
 // worked out from. It's a few hundred times an F64's rounding error.
 const precision = 1e-13
 
+// Widths count as equal if they differ by less than this share, as 0.1 + 0.2 and 0.3 do.
+const width_precision = 1e-14
+
+pub fn are_equal_widths(a: F64, b: F64) -> Bool { (a - b).abs() <= width_precision * a }
+
 // A link as it's seen from one of its nodes, looking along it.
 pub data Arm {
   node: Size,
