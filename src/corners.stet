@@ -20,7 +20,7 @@ pub data Stop { distance: F64, point: Point }
 pub data Stops { left: Stop, right: Stop }
 
 // Where the two sides that make a corner stop. A miter has them at one point, and a bevel at two.
-data Corner { first: Stop, second: Stop }
+pub data Corner { first: Stop, second: Stop }
 
 // Returns the stops of each arm.
 pub fn stops_of(arms: [Arm], fans: [Fan], miter_limit: F64) -> List<Stops> {
@@ -57,17 +57,23 @@ pub fn stops_of(arms: [Arm], fans: [Fan], miter_limit: F64) -> List<Stops> {
   stops
 }
 
-fn left_stop(arm: Arm, distance: F64) -> Stop {
+pub fn left_stop(arm: Arm, distance: F64) -> Stop {
   Stop { distance, point: arm.point(distance, arm.left) }
 }
 
-fn right_stop(arm: Arm, distance: F64) -> Stop {
+pub fn right_stop(arm: Arm, distance: F64) -> Stop {
   Stop { distance, point: arm.point(distance, -arm.right) }
 }
 
 // Returns the corner between `first` and `second`. Each arm is the next counterclockwise from the
 // one before it, so at a node with fewer than four, some are given twice.
-fn corner_between(before: Arm, first: Arm, second: Arm, after: Arm, miter_limit: F64) -> Corner {
+pub fn corner_between(
+  before: Arm,
+  first: Arm,
+  second: Arm,
+  after: Arm,
+  miter_limit: F64,
+) -> Corner {
   // No side runs past the node to a point that's beyond the limit.
   claim if result.first.distance < 0.0 or result.second.distance < 0.0 {
     result.first.distance.hypot(first.left) <= miter_limit * max(first.left, second.right)

@@ -3,21 +3,23 @@
 
 part proofs/frame
 
-import ./corners { is_allowed, stops_of }
+import ./corners { is_allowed, left_stop, right_stop, stops_of }
 import ./cycles { are_below, cycles_of, is_one_to_one }
 import ./fans { Fan, fans_of, has_every_arm, is_clash, is_counterclockwise, is_fan_of, next_in }
 import ./network { Arm, Point, Problem, opposite }
+import ./rims { Rim, rims_of }
 import ./rings
 import ./trims { End, Flank, bend_of, flank_of, is_too_short }
 
-// There's a fan for each node, and an end and a flank for each arm.
+// There's a fan for each node, and an end, a flank and a list of turns for each arm.
 pub type Frame {
   pub readonly fans: List<Fan>,
   pub readonly ends: List<End>,
   pub readonly flanks: List<Flank>,
-  pub readonly loops: List<List<Size>>,  // The arms whose flanks make up each outline, in order.
+  pub readonly turns: List<List<Point>>,  // The corners between its flank and the next one.
+  pub readonly loops: List<List<Size>>,   // The arms whose flanks make up each outline, in order.
 }
-  claim @ends.size % 2 == 0 and @flanks.size == @ends.size
+  claim @ends.size % 2 == 0 and @flanks.size == @ends.size and @turns.size == @ends.size
   claim every id, end in @ends { end.arm.is_as_long_as(@ends[opposite(id)].arm) }
   claim every end in @ends { end.arm.node < @fans.size }
   claim are_below(@fans, @ends.size) and are_below(@loops, @ends.size)
@@ -37,7 +39,15 @@ pub fn Frame.new(node_count: Size, arms: [Arm], miter_limit: F64) -> Frame fails
   }
 
   arms_at = fans_of(node_count, arms)
-  stops = stops_of(arms, arms_at, miter_limit)
+  var stops = stops_of(arms, arms_at, miter_limit)
+  var rims = arms_at.map(fan => rims_of(fan, arms, miter_limit, :endless))
+  for at_node in rims {
+    for rim in at_node {
+      stops[rim.first].left = left_stop(arms[rim.first], rim.along_first)
+      stops[rim.second].right = right_stop(arms[rim.second], rim.along_second)
+    }
+  }
+
   ends = List.filled_by(arms.size, id => End {
     arm: arms[id],
     stops: stops[id],
@@ -48,6 +58,19 @@ pub fn Frame.new(node_count: Size, arms: [Arm], miter_limit: F64) -> Frame fails
   loops = cycles_of(next_flanks(arms_at, arms))
   tolerances =
     List.filled_by(arms.size, id => tolerance_of(arms[id], flanks[id], flanks[opposite(id)]))
+
+  var turns = List.filled(arms.size, List<Point>())
+  for node, fan in arms_at {
+    // A link that's too short has corners beyond its end, which a junction mustn't reach out to.
+    if fan.any(id => is_too_short(ends[id], ends[opposite(id)])) {
+      rims[node] = rims_of(fan, arms, miter_limit, :cut_off)
+    }
+
+    for rim in rims[node] {
+      turns[opposite(rim.first)] = follow_rim(edit flanks, rim, tolerances)
+    }
+  }
+
   spec trimmed = flanks
   for ids in loops {
     invariant flanks.size == arms.size and copies(flanks, trimmed)
@@ -57,7 +80,7 @@ pub fn Frame.new(node_count: Size, arms: [Arm], miter_limit: F64) -> Frame fails
     drop_spurs(edit flanks, ids, tolerances)
   }
 
-  frame = Frame { fans: arms_at, ends, flanks, loops }
+  frame = Frame { fans: arms_at, ends, flanks, turns, loops }
   prove identical(frame.arms(), arms)
   proof trimmed_flanks_keep_limit(frame, trimmed, miter_limit)
   frame
@@ -113,6 +136,16 @@ spec fn follows(next: [Size], fan: [Size], count: Int) -> Bool {
 fn tolerance_of(arm: Arm, right: Flank, left: Flank) -> F64 {
   thickness = arm.direction.cross(left.end - right.start)
   min(arm.tolerance, thickness / 4.0)
+}
+
+// Returns all the corners from one band to the next, and leaves none in their flanks.
+fn follow_rim(edit flanks: [Flank], rim: Rim, tolerances: [F64]) -> List<Point> {
+  (id, next) = (opposite(rim.first), rim.second)
+  (before, after) = (flanks[id], flanks[next])
+  flanks[id].exit = before.end
+  flanks[next].entry = after.start
+  points = [before.exit] + rim.points + [after.entry]
+  rings.turns_between(before.end, points, after.start, max(tolerances[id], tolerances[next]))
 }
 
 // Without this, a slanted line that runs straight through a node would get a sliver of a junction,

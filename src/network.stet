@@ -68,6 +68,8 @@ pub fn Arm.point(self, distance: F64, offset: F64) -> Point {
   @origin + (@direction * distance + @direction.perpendicular() * offset)
 }
 
+pub fn Arm.width(self) -> F64 { @left + @right }
+
 // Whether a length is so near the tolerance that a polygon of that size could lose its shape.
 pub fn Arm.is_negligible(self, length: F64) -> Bool { length <= 10.0 * @tolerance }
 

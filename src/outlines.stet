@@ -81,6 +81,7 @@ fn vertices_along(frame: Frame, arms: [Size]) -> List<Vertex> {
     vertices.push(Vertex { point: flank.start, source: :link(link_of(arm), side) })
     vertices.push(Vertex { point: flank.end, source: :node(far) })
     vertices.push(Vertex { point: flank.exit, source: :node(far) })
+    for point in frame.turns[arm] { vertices.push(Vertex { point, source: :node(far) }) }
   }
 
   vertices

@@ -130,6 +130,7 @@ fn corners_along(frame: Frame, arms: [Size]) -> List<Point> {
     ring.push(frame.flanks[arm].entry)
     ring.append(frame.cut(arm))
     ring.push(frame.flanks[opposite(arm)].exit)
+    ring.extend(frame.turns[opposite(arm)])
   }
 
   ring

@@ -73,3 +73,38 @@ pub fn is_between(from: Point, middle: Point, to: Point, tolerance: F64) -> Bool
   (middle - from).dot(to - middle) > 0.0
     and (to - from).cross(middle - from).abs() <= tolerance * (to - from).length()
 }
+
+// Puts the end of an edge that's nearer to the origin first. Measuring from the tip of a long miter
+// would lose the digits that matter.
+pub fn near_first(a: Point, b: Point) -> (Point, Point) {
+  if a.max_abs_component() <= b.max_abs_component() { (a, b) } else { (b, a) }
+}
+
+// Returns how far a point is from the edge between two others.
+pub fn distance_to(from: Point, to: Point, point: Point) -> F64 {
+  (near, far) = near_first(from - point, to - point)
+  span = far - near
+  if near.dot(span) >= 0.0 { near.length() } else { near.cross(span).abs() / span.length() }
+}
+
+// Returns the points at which a path from `from` to `to` really turns. It leaves out repeats,
+// spurs, and points where the path runs straight on.
+pub fn turns_between(from: Point, points: [Point], to: Point, tolerance: F64) -> List<Point> {
+  var turns = List<Point>()
+  for at in 0..=points.size {
+    point = points.get(at) else to
+    while turns.last() is some(last)
+        and is_flat(turns.get(turns.size - 2) else from, last, point, tolerance) {
+      _ = turns.pop()
+    }
+
+    if at < points.size { turns.push(point) }
+  }
+
+  turns
+}
+
+// Whether a triangle is no thicker than `tolerance`.
+fn is_flat(a: Point, b: Point, c: Point, tolerance: F64) -> Bool {
+  min(distance_to(a, b, c), min(distance_to(b, c, a), distance_to(c, a, b))) <= tolerance
+}

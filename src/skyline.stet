@@ -4,6 +4,10 @@
 // in any direction, their border is on whichever path is farthest away.
 
 import ./network { Point }
+import ./rings { near_first }
+
+// A piece that's no wider than this is left out, since only rounding made it the farthest.
+const sliver_angle = 5e-15
 
 // A point that's measured from the center, and its angle. The caller gives the angle, since it may
 // be past a whole turn, and since the center has none of its own.
@@ -32,20 +36,23 @@ pub fn Skyline.new(paths: [List<Vertex>]) -> Skyline {
 
 // Returns the border between two angles, as the two ends of each of its pieces. It passes through
 // the center wherever there's no path.
-pub fn Skyline.between(self, from: F64, to: F64) -> List<Vertex> {
-  var vertices = List<Vertex>(), start = from
+pub fn Skyline.between(self, from: F64, to: F64) -> List<Point> {
+  var points = List<Point>(), start = from
   for piece in @pieces[@pieces.partition_point(it => it.end <= from)..] {
     end = min(piece.end, to)
-    for angle in [start, end] {
-      offset = if piece.segment is some(id) { @segments[id].at(angle) } else { Point.zero() }
-      vertices.push(Vertex { offset, angle })
+    if end - start > sliver_angle {
+      points.extend([@point_on(piece, start), @point_on(piece, end)])
     }
 
     if end >= to { break }
     start = end
   }
 
-  vertices
+  points
+}
+
+fn Skyline.point_on(self, piece: Piece, angle: F64) -> Point {
+  if piece.segment is some(id) { @segments[id].at(angle) } else { Point.zero() }
 }
 
 fn pieces_along(path: [Vertex], edit segments: List<Segment>) -> List<Piece> {
@@ -72,11 +79,6 @@ fn segment_between(from: Vertex, to: Vertex) -> Segment? {
   } else {
     none
   }
-}
-
-// An edge is measured from its nearer end, since the tip of a long miter would lose its digits.
-fn near_first(a: Point, b: Point) -> (Point, Point) {
-  if a.max_abs_component() <= b.max_abs_component() { (a, b) } else { (b, a) }
 }
 
 fn heading(angle: F64) -> Point { Point { x: angle.cos(), y: angle.sin() } }

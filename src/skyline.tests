@@ -7,9 +7,9 @@ fn path_through(pairs: [(F64, F64)]) -> List<Vertex> {
   pairs.map(((x, y)) => Vertex { offset: vec2(x, y), angle: y.atan2(x) })
 }
 
-fn runs_through(vertices: [Vertex], pairs: [(F64, F64)]) -> Bool {
-  vertices.size == pairs.size
-    and every at, (x, y) in pairs { (vertices[at].offset - vec2(x, y)).length() < 1e-12 }
+fn runs_through(points: [Point], pairs: [(F64, F64)]) -> Bool {
+  points.size == pairs.size
+    and every at, (x, y) in pairs { (points[at] - vec2(x, y)).length() < 1e-12 }
 }
 
 test "the border turns from one path to another where they cross" {
@@ -52,7 +52,7 @@ test "the border encloses just what some path does" (seed: u64) {
   paths = List.filled_by(1 + rng.below(12), _ => random_path(edit rng))
   from = tau / 2.0 * rng.float()
   to = from + tau / 2.0 * rng.float()
-  border = region_of(Skyline(paths).between(from, to))
+  border = [Point.zero()] + Skyline(paths).between(from, to)
   for _ in 0..200 {
     angle = tau * rng.float()
     probe = heading(angle) * (1.1 * rng.float())

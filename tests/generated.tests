@@ -4,12 +4,18 @@ import math { pi, tau }
 import random
 import thicken { lay_out, point }
 import ./helpers { angle_between }
-import ./networks { cases_per_seed, is_flat_hairpin, mixed_case, random_case }
+import ./miters { bevel_after }
+import ./networks { cases_per_seed, is_flat_hairpin, mixed_case, random_case, random_junction }
 import ./rules { Case }
 
 test "a random network keeps the rules" (seed: u64) {
   var rng = random.new(seed)
   for _ in 0..cases_per_seed { mixed_case(edit rng).expect_rules() }
+}
+
+test "so does a random junction, whether or not its links are too short" (seed: u64) {
+  var rng = random.new(seed)
+  for length in [0.1, 1.0, 100.0] { random_junction(edit rng, length).expect_rules() }
 }
 
 // With one width everywhere, a link is trimmed to where its side crosses the line that's halfway to
@@ -42,14 +48,44 @@ test "links of one width are trimmed or reported as trigonometry says" (seed: u6
   }
 }
 
-// Whether a line through either end of a link counts as straight in one network and not in the
+// Whether a line that borders either end of a link counts as straight in one network and not in the
 // other, as it may if their coordinates are rounded differently.
 fn has_new_bend(case: Case, moved: Case, id: Int) -> Bool {
   [case.links[id].from, case.links[id].to].any(node => {
-    [-1, 1].any(places => {
-      (own, next) =
-        (case.seen_from(node, id), case.seen_from(node, case.neighbor(node, id, places)))
-      case.is_nearly_straight(own, next) and not moved.is_nearly_straight(own, next)
+    gaps =
+      [id, case.neighbor(node, id, -1)].flat_map(it => [(case, it)] + case.wider_gaps(node, it))
+    gaps.any(((network, it)) => {
+      first = network.seen_from(node, it)
+      second = network.seen_from(node, network.neighbor(node, it, 1))
+      case.is_nearly_straight(first, second) and not moved.is_nearly_straight(first, second)
+    })
+  })
+}
+
+// Whether a link has to clear a bevel of wider links that's longer in the other network. A bevel
+// stops at the end of its own link, so it may grow when that does.
+fn has_new_bevel(case: Case, moved: Case, id: Int) -> Bool {
+  [case.links[id].from, case.links[id].to].any(node => {
+    gaps = [id, case.neighbor(node, id, -1)].flat_map(it => case.wider_gaps(node, it))
+    gaps.any(((wider, it)) => {
+      bevels =
+        [wider, Case { ..moved, links: wider.links }].map(network => bevel_after(network, node, it))
+      lengths = bevels.map(bevel => (bevel[1] - bevel[0]).length())
+      not lengths[0].is_near(lengths[1], max(case.slack(), moved.slack()))
+    })
+  })
+}
+
+// Whether a wider link's side runs on along this link's, so nearly that rounding decides whether it
+// stands out.
+fn is_grazed(case: Case, moved: Case, id: Int) -> Bool {
+  slack = max(case.slack(), moved.slack())
+  [case.links[id].from, case.links[id].to].any(node => {
+    own = case.seen_from(node, id)
+    case.without_narrowest(node).size >= 2 and case.links_at(node).any(it => {
+      other = case.seen_from(node, it)
+      case.is_nearly_straight(own, other)
+        and (own.left.is_near(other.right, slack) or own.right.is_near(other.left, slack))
     })
   })
 }
@@ -78,10 +114,18 @@ test "a short link loses just the length that it's said to need, once the networ
       expect short.length.is_near(case.length_of(case.links[short.link]), case.slack())
       expect short.needed >= short.length - case.slack()
       if stretched.is_short(short.link) or has_new_bend(case, stretched, short.link) { continue }
+      if has_new_bevel(case, stretched, short.link) or is_grazed(case, stretched, short.link) {
+        continue
+      }
 
       band = stretched.layout.bands[short.link]
       lost = 64.0 * short.length - (band.to.left - band.from.left).length()
-      expect lost.is_near(short.needed, stretched.slack())
+
+      // A notch isn't filled if it's within rounding, and the two networks are rounded differently.
+      link = case.links[short.link]
+      may_be_filled = [link.from, link.to].any(node => case.without_narrowest(node).size >= 2)
+      slack = max(stretched.slack(), if may_be_filled { case.slack() } else { 0.0 })
+      expect lost.is_near(short.needed, slack)
     }
   }
 }

@@ -1,10 +1,11 @@
 // Compares the corners of random networks with a plain model, which intersects two lines by
-// Cramer's rule. It shares no code with the package.
+// Cramer's rule. A node covers what each set of its wider links would, so the model finds their
+// corners too. It shares no code with the package.
 
-import random
-import thicken { Junction, Link, Point }
-import ./networks { cases_per_seed, mixed_case }
-import ./rules { Case, distance_to, edges_of }
+import random { Rng }
+import thicken { Junction, Link, Point, Side }
+import ./networks { cases_per_seed, mixed_case, random_junction }
+import ./rules { Case, distance_to, edges_of, probes_beside, winding }
 
 // Where the left side of a link crosses the right side of the next one.
 data Crossing {
@@ -41,23 +42,90 @@ fn crossing_after(case: Case, node: Int, id: Int) -> Crossing? {
   Crossing { point: origin + offset, along_first, along_second, is_beveled: margin < 0.0, error }
 }
 
+// Runs in along the left side of a link, around its corner, and far out along the next link.
+data Border { path: List<Point>, error: F64 }
+
+fn border_after(case: Case, node: Int, id: Int) -> Border? {
+  first = case.seen_from(node, id)
+  second = case.seen_from(node, case.neighbor(node, id, 1))
+  heading = case.relative_to(first, case.nodes[second.to]) / case.length_of(second)
+  (turns, error) = if heading.x < 0.0 and heading.y.abs() < 5e-10 {
+    (bevel_after(case, node, id), case.slack() + heading.y.abs() * max(first.left, second.right))
+  } else {
+    crossing = try crossing_after(case, node, id)
+    (turns_after(case, node, id, crossing), crossing.error)
+  }
+
+  (start, end) = (case.point_on(first, 1e7, first.left), case.point_on(second, 1e7, -second.right))
+  Border { path: [start] + turns + [end], error }
+}
+
+fn turns_after(case: Case, node: Int, id: Int, crossing: Crossing) -> List<Point> {
+  if crossing.is_beveled { bevel_after(case, node, id) } else { [crossing.point] }
+}
+
+// All that has to be covered on the left of a link: its own border, and those of wider links.
+data Union { center: Point, paths: List<List<Point>>, error: F64 }
+
+fn union_after(case: Case, node: Int, id: Int) -> Union? {
+  var union = Union { center: case.nodes[node], paths: [], error: 0.0 }
+  for (network, first) in [(case, id)] + case.wider_gaps(node, id) {
+    border = try border_after(network, node, first)
+    union.paths.push(border.path)
+    union.error = max(union.error, border.error)
+  }
+
+  union
+}
+
+// Returns how far a point is outside all the borders, or inside any of them.
+fn Union.distance_to_edge(self, point: Point) -> F64 {
+  var outside = F64.infinity(), inside = 0.0
+  for path in @paths {
+    outside = min(outside, distance_from(path, point))
+    is_on_centerline = distance_from([path[0], @center, path[path.size - 1]], point) <= @error
+    if is_on_centerline or winding([@center] + path, point) > 0 {
+      inside = max(inside, distance_from(path, point))
+    }
+  }
+
+  max(outside, inside)
+}
+
 fn expect_corner_after(case: Case, junction: Junction, id: Int) {
   (node, next) = (junction.node, case.neighbor(junction.node, id, 1))
+  if not case.wider_gaps(node, id).is_empty() { return expect_union_after(case, junction, id) }
   crossing = crossing_after(case, node, id) else return
   if case.is_short(id) or case.is_short(next) { return }
 
   // The rim follows one side in and the other out, and turns in between only as the model says.
   rim = case.rim_after(junction, id)
-  turns = if crossing.is_beveled { bevel_after(case, node, id) } else { [crossing.point] }
-  expected = [rim[0]] + turns + [rim[rim.size - 1]]
+  expected = [rim[0]] + turns_after(case, node, id, crossing) + [rim[rim.size - 1]]
   expect rim.all(corner => is_on_path(expected, corner, crossing.error))
   expect expected.all(corner => is_on_path(rim, corner, crossing.error))
+}
+
+// The rim takes nothing away from the union, and adds nothing to it. A notch may stay beside a link
+// that's too short, or in it.
+fn expect_union_after(case: Case, junction: Junction, id: Int) {
+  node = junction.node
+  union = union_after(case, node, id) else return
+  for (network, first) in [(case, id)] + case.wider_gaps(node, id) {
+    pair = [network.links[first], network.links[network.neighbor(node, first, 1)]]
+    if case.layout.short_links.any(short => pair.has(case.links[short.link])) { return }
+  }
+
+  rim = case.rim_after(junction, id)
+  middles = edges_of(rim)[..rim.size - 1]
+    .flat_map(((from, to)) => { probes_beside(from, to, union.paths, 0.0) })
+
+  expect (rim + middles).all(point => union.distance_to_edge(point) <= union.error)
 }
 
 // A bevel starts square with the node on the wider side. It runs to the narrower side's own square
 // end, unless it stands out from that side. Then it slopes in at 45 degrees, or along the wider
 // side if that's steeper, and it's drawn out if it would cut into the next link.
-fn bevel_after(case: Case, node: Int, id: Int) -> List<Point> {
+pub fn bevel_after(case: Case, node: Int, id: Int) -> List<Point> {
   first = case.seen_from(node, id)
   second = case.seen_from(node, case.neighbor(node, id, 1))
   origin = case.nodes[node]
@@ -67,12 +135,14 @@ fn bevel_after(case: Case, node: Int, id: Int) -> List<Point> {
   if first.left >= second.right {
     beyond = case.seen_from(node, case.neighbor(node, id, 2))
     exit = exit_from(case, beyond, -beyond.right, second_end, v)
-    landing = landing_of(first_end - second_end, u, v, -v.perpendicular(), exit)
+    landing =
+      landing_of(first_end - second_end, u, v, -v.perpendicular(), exit, case.length_of(second))
     [origin + first_end, origin + second_end + v * landing]
   } else {
     beyond = case.seen_from(node, case.neighbor(node, id, -1))
     exit = exit_from(case, beyond, beyond.left, first_end, u)
-    landing = landing_of(second_end - first_end, v, u, u.perpendicular(), exit)
+    landing =
+      landing_of(second_end - first_end, v, u, u.perpendicular(), exit, case.length_of(first))
     [origin + first_end + u * landing, origin + second_end]
   }
 }
@@ -84,13 +154,14 @@ fn landing_of(
   direction: Point,
   outward: Point,
   exit: (F64, F64)?,
+  length: F64,
 ) -> F64 {
   height = start.dot(outward)
   if height <= 0.0 { return 0.0 }
   (fall, run) = (wide_direction.dot(outward), -wide_direction.dot(direction))
   landing = max(0.0, start.dot(direction) + height * if fall > run { run / fall } else { 1.0 })
   (distance, saved) = exit else return landing
-  distance.clamp(landing, landing + 10.0 * saved)
+  min(distance, length).clamp(landing, landing + 10.0 * saved)
 }
 
 // Follows a ray out through the side of a band that's `offset` to the left of its link, and returns
@@ -104,19 +175,58 @@ fn exit_from(case: Case, link: Link, offset: F64, start: Point, direction: Point
   if step.y * offset > 0.0 and crossing.x > 0.0 { (distance, crossing.x) } else { none }
 }
 
+fn distance_from(path: [Point], point: Point) -> F64 {
+  edges = edges_of(path)[..path.size - 1].filter(((from, to)) => from != to)
+  edges.map(((from, to)) => distance_to(from, to, point)).min() else panic("the path has no length")
+}
+
 fn is_on_path(path: [Point], point: Point, error: F64) -> Bool {
   path.any(corner => (corner - point).length() <= error)
     or edges_of(path)[..path.size - 1].any(((from, to)) => distance_to(from, to, point) <= error)
 }
 
+fn random_cases(edit rng: Rng) -> List<Case> {
+  List.filled_by(cases_per_seed, _ => mixed_case(edit rng))
+    + [1.0, 100.0, 100.0].map(length => random_junction(edit rng, length))
+}
+
 test "a corner is mitered where its sides cross, and beveled only past the limit" (seed: u64) {
   var rng = random.new(seed)
-  for _ in 0..cases_per_seed {
-    case = mixed_case(edit rng)
+  for case in random_cases(edit rng) {
     for junction in case.layout.junctions {
       for id in junction.links { expect_corner_after(case, junction, id) }
     }
   }
+}
+
+// Returns how near to its node a side stays on the edge of a union, and how far off that may be.
+// Returns none if the side only grazes the edge somewhere.
+fn stop_on(case: Case, link: Link, side: Side, union: Union) -> (F64, F64)? {
+  (across, outward) = if side == :left { (link.left, 1.0) } else { (-link.right, -1.0) }
+  var splits: List<F64> = [0.0]
+  for path in union.paths {
+    corners = path.map(corner => case.relative_to(link, corner) - Point { x: 0.0, y: across })
+    for (a, b) in edges_of(corners) {
+      (near, far) = if a.length() < b.length() { (a, b) } else { (b, a) }
+      splits.extend([a.x, near.mix(far, near.y / (near.y - far.y)).x])
+    }
+  }
+
+  splits = splits.filter(split => 0.0 <= split < 1e6).sorted()
+  for at in reverse 1..splits.size {
+    (near, far) = (splits[at - 1], splits[at])
+    if far - near <= case.slack() { continue }
+    middle = (near + far) / 2.0
+    off = union.distance_to_edge(case.point_on(link, middle, across)) - 1e-14 * far
+    if off > union.error { return (far, union.error * max(1.0, (far - near) / off)) }
+    if off > case.slack() / 1000.0 { return none }
+
+    // Another border may lie along the side and face it. Rounding then decides if there's a crack.
+    beside = case.point_on(link, middle, across + outward * 2.0 * union.error)
+    if union.paths.any(path => winding([union.center] + path, beside) > 0) { return none }
+  }
+
+  (0.0, union.error)
 }
 
 // Returns how much of a link the junction at a node takes up, and how far off that may be.
@@ -124,6 +234,17 @@ fn setback_at(case: Case, node: Int, id: Int) -> (F64, F64)? {
   if case.links_at(node).size == 1 { return (0.0, case.slack()) }
   previous = case.neighbor(node, id, -1)
   (left, right) = (try crossing_after(case, node, id), try crossing_after(case, node, previous))
+  if case.without_narrowest(node).size >= 2 {
+    link = case.seen_from(node, id)
+    on_left = try stop_on(case, link, :left, try union_after(case, node, id))
+    on_right = try stop_on(case, link, :right, try union_after(case, node, previous))
+
+    // Behind the inside of a fork, a side leaves the gap that its union is about.
+    forks = [(left.along_first, left.along_second), (right.along_second, right.along_first)]
+    stops = [on_left.0, on_right.0] + forks.filter(fork => fork.1 >= 0.0).map(fork => fork.0)
+    return (stops.max() else 0.0, on_left.1 + on_right.1)
+  }
+
   stops = [
     if left.is_beveled { bevel_after(case, node, id)[0] } else { left.point },
     if right.is_beveled { bevel_after(case, node, previous)[1] } else { right.point },
@@ -136,8 +257,7 @@ test "a link of any widths is trimmed to its farthest corners, or reported if th
   seed: u64,
 ) {
   var rng = random.new(seed)
-  for _ in 0..cases_per_seed {
-    case = mixed_case(edit rng)
+  for case in random_cases(edit rng) {
     for id, link in case.links {
       (start, start_error) = setback_at(case, link.from, id) else continue
       (end, end_error) = setback_at(case, link.to, id) else continue

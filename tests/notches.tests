@@ -1,7 +1,7 @@
 // Junctions where a narrow link would cut into wider ones, worked out by hand.
 
 import thicken { Point, lay_out, point, signed_area }
-import ./helpers { link }
+import ./helpers { link, points }
 import ./rules { Case, is_covered }
 
 // Lays out links from the origin. Each is given by its dead end's x and y, and each side's width.
@@ -94,4 +94,29 @@ test "a side road takes nothing off the outside of a bend" {
   case = star([(-100, 0, 6), (80, 60, 6), (96, 28, 1.5)])
   expect case.has_corner((2, -6)) and case.starts_at(0, 2.0)
   expect case.has_area(2648.864) and case.layout.short_links.is_empty()
+}
+
+test "a band isn't cut back to where a hidden bevel points at its side" {
+  nodes = points([
+    (0, 0),
+    (-696.814948140256, -68.29882902580273),
+    (216.95865042241297, 264.11105056052537),
+    (-724.2844258300855, -518.4986090491429),
+    (345.44351488511234, -919.1346633427521),
+    (-66.42666990616685, 92.79061049174898),
+    (-782.4023575076457, -294.0546485853201),
+  ])
+
+  widths: List<(F64, F64)> = [
+    (1, 1),
+    (2, 0),
+    (0.9734295376580987, 0.026570462341901302),
+    (0, 0.3037298118299623),
+    (0.5, 0.5),
+    (0.3, 0),
+  ]
+
+  links = List.filled_by(widths.size, at => link(0, at + 1, widths[at].0, widths[at].1))
+  case = Case { nodes, links, limit: 1.0, layout: lay_out(nodes, links, 1.0) }
+  expect case.starts_at(3, 1.0891525714421249)
 }

@@ -29,6 +29,11 @@ pub fn Case.relative_to(self, link: Link, point: Point) -> Point {
   Point { x: direction.dot(offset), y: direction.cross(offset) }
 }
 
+pub fn Case.point_on(self, link: Link, along: F64, across: F64) -> Point {
+  direction = (@nodes[link.to] - @nodes[link.from]) / @length_of(link)
+  @nodes[link.from] + direction * along + direction.perpendicular() * across
+}
+
 pub fn Case.length_of(self, link: Link) -> F64 { (@nodes[link.to] - @nodes[link.from]).length() }
 
 pub fn Case.is_short(self, id: Int) -> Bool { @layout.short_links.any(short => short.link == id) }
@@ -48,7 +53,21 @@ pub fn Case.links_around(self, node: Int) -> List<Int> {
 pub fn Case.without_narrowest(self, node: Int) -> List<Link> {
   links = @links_at(node).map(id => @links[id])
   narrowest = links.map(link => link.left + link.right).min() else return []
-  links.filter(link => link.left + link.right > narrowest * (1.0 + 1e-14))
+  links.filter(link => link.left + link.right - narrowest > 1e-14 * narrowest)
+}
+
+// The gap on the left of a link at a node lies within one gap of each network that's left as the
+// narrowest links are taken away. Returns those networks, each with the link on its gap's right.
+pub fn Case.wider_gaps(self, node: Int, id: Int) -> List<(Case, Int)> {
+  var gaps = List<(Case, Int)>(), wider = Case { ..self, links: @without_narrowest(node) }
+  while wider.links.size >= 2 {
+    ids = wider.links_at(node)
+    first = ids.min_by(it => angle_between(@nodes, node, wider.links[it], @links[id])) else break
+    gaps.push((wider, first))
+    wider.links = wider.without_narrowest(node)
+  }
+
+  gaps
 }
 
 pub fn Case.junction_at(self, node: Int) -> read Junction? {
@@ -192,13 +211,14 @@ fn Case.cut_in(self, junction: Junction, id: Int) -> (Int, Int) {
 
 // Every corner between two links is in the untrimmed band of one of them, or else within the limit
 // of the two sides that meet there. A short link's side may also run into the corner at its other
-// node.
+// node. Any other corner is one that wider links need.
 fn Case.expect_no_spike(self, node: Int) {
   junction = @junction_at(node) else return
   var on_rims = List<Point>()
   for id in junction.links {
     next = @neighbor(node, id, 1)
     (first, second) = (@seen_from(node, id), @seen_from(node, next))
+    wider_gaps = @wider_gaps(node, id)
     for corner in @rim_after(junction, id) {
       on_rims.push(corner)
       expect @is_in_band(id, corner)
@@ -206,12 +226,31 @@ fn Case.expect_no_spike(self, node: Int) {
         or @is_within_limit(node, id, corner)
         or (@is_short(id) and @is_within_limit(first.to, @neighbor(first.to, id, -1), corner))
         or (@is_short(next) and @is_within_limit(second.to, next, corner))
+        or wider_gaps.any(((wider, it)) => wider.may_cover(node, it, corner))
     }
   }
 
   for corner in junction.polygon {
     expect on_rims.has(corner) or junction.links.any(id => @is_in_band(id, corner))
   }
+}
+
+// Whether a point is in a band beside the gap on a link's left, or within the limit of its corner,
+// or under a bevel from the wider side's square end to anywhere on the narrower side.
+fn Case.may_cover(self, node: Int, id: Int, point: Point) -> Bool {
+  next = @neighbor(node, id, 1)
+  (first, second) = (@seen_from(node, id), @seen_from(node, next))
+  bevel = if first.left >= second.right {
+    [@point_on(first, 0.0, first.left), @point_on(second, @length_of(second), -second.right)]
+  } else {
+    [@point_on(first, @length_of(first), first.left), @point_on(second, 0.0, -second.right)]
+  }
+
+  @is_in_band(id, point)
+    or @is_in_band(next, point)
+    or @is_within_limit(node, id, point)
+    or winding([@nodes[node]] + bevel, point) == 1
+    or distance_to(bevel[0], bevel[1], point) <= @slack()
 }
 
 fn Case.is_in_band(self, id: Int, point: Point) -> Bool {

@@ -104,8 +104,11 @@ test "a slip road that leaves at a shallow angle takes no bite out of the main r
 
 test "a taper hardly changes if a third link is just off square with it" {
   nodes = points([(0, 0), (-10, 0), (10, 0), (each(0.0, 1e-6, -1e-6), -10)])
-  layout = lay_out(nodes, [link(1, 0), link(0, 2, 0.0, 1.0), link(0, 3, 3.0, 3.0)])
-  expect signed_area(layout.junctions[0].polygon).is_near(9.5, 1e-5)
+
+  // If the tapered link is the narrowest, the corner of the other two covers the taper.
+  (width, area) = each((2.0, 15.5), (1.0, 12.0))
+  layout = lay_out(nodes, [link(1, 0), link(0, 2, 0.0, width), link(0, 3, 3.0, 3.0)])
+  expect signed_area(layout.junctions[0].polygon).is_near(area, 1e-5)
 }
 
 test "a link between two turns that are too close is reported, and keeps a band" {

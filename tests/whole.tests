@@ -1,9 +1,19 @@
 // Checks that narrower links never take anything from wider ones, whatever shape the corners have.
 
 import random
-import thicken { lay_out }
+import thicken { Point, lay_out }
 import ./networks { cases_per_seed, is_flat_hairpin, random_junction }
 import ./rules { Case, distance_to, edges_of, is_covered, probes_beside }
+
+// A link that's too short can have a corner beyond its own end, where there's nothing to keep
+// whole.
+fn is_past_short_link(case: Case, point: Point) -> Bool {
+  case.layout.short_links.any(short => {
+    link = case.links[short.link]
+    Point { x, y } = case.relative_to(link, point)
+    x > short.length and -link.right <= y <= link.left
+  })
+}
 
 // Any piece that's missing is bordered by an edge of one layout or the other, so this probes just
 // inside the one and just outside the other.
@@ -16,6 +26,7 @@ fn expect_covers(case: Case, part: Case) {
         for probe in probes_beside(edge.from, edge.to, polygons + parts, offset) {
           expect is_covered(probe, polygons)
             or not is_covered(probe, parts)
+            or is_past_short_link(part, probe)
             or edges.any(((from, to)) => distance_to(from, to, probe) <= slack)
         }
       }
