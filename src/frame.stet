@@ -61,6 +61,8 @@ pub fn Frame.new(node_count: Size, arms: [Arm], miter_limit: F64) -> Frame fails
 
   var turns = List.filled(arms.size, List<Point>())
   for node, fan in arms_at {
+    if rims[node].is_empty() { continue }
+
     // A link that's too short has corners beyond its end, which a junction mustn't reach out to.
     if fan.any(id => is_too_short(ends[id], ends[opposite(id)])) {
       rims[node] = rims_of(fan, arms, miter_limit, :cut_off)

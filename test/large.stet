@@ -64,6 +64,22 @@ fn check_wheel(spokes: Size) {
   check(timed_layout("a wheel", nodes, links).outlines.size == spokes + 1, "the wheel's rooms")
 }
 
+// At every node of a long wall, two partitions leave it in a V.
+fn check_partitions(count: Size) {
+  var nodes = List.filled_by(count + 2, at => point(20.0 * F64(at), 0))
+  var links = List.filled_by(count + 1, at => wall(at, at + 1))
+  for at in 1..=count {
+    for x in [-6.0, 6.0] {
+      links.push(Link { from: at, to: nodes.size, left: 0.1, right: 0.1 })
+      nodes.push(nodes[at] + point(x, 8))
+    }
+  }
+
+  layout = timed_layout("a wall with partitions", nodes, links)
+  area = layout.outlines.sum(outline => signed_area(outline.polygon()))
+  check(area.is_near(40.0 + 43.5 * F64(count), 0.01), "the wall's area")
+}
+
 // Lays out ever larger networks whose rooms are all filled. Each gets time in proportion to its
 // size, so work that grows with the square fails while it's still quick to try.
 fn check_growth(name: Str, largest: Size, network_of: fn(Size) -> Network) {
@@ -85,6 +101,14 @@ fn filled_wheel(spokes: Size, left: F64, right: F64) -> Network {
   }
 }
 
+// Every spoke has a width of its own, so each that's taken away leaves another network to cover.
+// They widen all the way around, and so each of those networks spans the gaps of all the last.
+fn graded_wheel(spokes: Size) -> Network {
+  var wheel = filled_wheel(spokes, 1.0, 1.0)
+  for at in 0..spokes { wheel.links[at].left += F64(at) / F64(spokes) }
+  wheel
+}
+
 // A filled corridor winds outward, so tightly that each turn overlaps the one before.
 fn filled_spiral(steps: Size) -> Network {
   angles = List.filled_by(steps, at => (400.0 + 12.0 * F64(at)).sqrt())
@@ -97,11 +121,13 @@ fn main() {
   check_grid(500)
   check_filled_corridor(100_000)
   check_wheel(100_000)
+  check_partitions(100_000)
 
   // Spokes may be centered, lopsided or drawn along either face.
   for (left, right) in [(1.0, 1.0), (1.0, 0.5), (1.0, 0.0), (0.0, 1.0)] {
     check_growth("a filled wheel", 64_000, size => filled_wheel(size, left, right))
   }
 
+  check_growth("a graded wheel", 64_000, graded_wheel)
   check_growth("a filled spiral", 16_000, filled_spiral)
 }
