@@ -213,7 +213,7 @@ spec fn is_within_limit(point: Point, first: Arm, second: Arm, limit: F64) -> Bo
   }
 }
 
-spec fn is_no_spike(point: Point, first: Arm, second: Arm, limit: F64) -> Bool {
+pub spec fn is_no_spike(point: Point, first: Arm, second: Arm, limit: F64) -> Bool {
   is_on_side(point, first)
     or is_on_side(point, second)
     or is_within_limit(point, first, second, limit)

@@ -3,11 +3,11 @@
 
 part proofs/frame
 
-import ./corners { is_allowed, left_stop, right_stop, stops_of }
+import ./corners { is_allowed, stops_of }
 import ./cycles { are_below, cycles_of, is_one_to_one }
 import ./fans { Fan, fans_of, has_every_arm, is_clash, is_counterclockwise, is_fan_of, next_in }
 import ./network { Arm, Point, Problem, opposite }
-import ./rims { Rim, rims_of }
+import ./rims { Rim, is_on_border, rims_of, stop_at_rims }
 import ./rings
 import ./trims { End, Flank, bend_of, flank_of, is_too_short }
 
@@ -40,12 +40,12 @@ pub fn Frame.new(node_count: Size, arms: [Arm], miter_limit: F64) -> Frame fails
 
   arms_at = fans_of(node_count, arms)
   var stops = stops_of(arms, arms_at, miter_limit)
-  var rims = arms_at.map(fan => rims_of(fan, arms, miter_limit, :endless))
+  rims = arms_at.map(fan => rims_of(fan, arms, miter_limit, :endless))
   for at_node in rims {
-    for rim in at_node {
-      stops[rim.first].left = left_stop(arms[rim.first], rim.along_first)
-      stops[rim.second].right = right_stop(arms[rim.second], rim.along_second)
-    }
+    invariant stops.size == arms.size
+      and every both in stops { both.are_allowed(arms, arms_at, miter_limit) }
+
+    stop_at_rims(edit stops, at_node, arms)
   }
 
   ends = List.filled_by(arms.size, id => End {
@@ -58,22 +58,8 @@ pub fn Frame.new(node_count: Size, arms: [Arm], miter_limit: F64) -> Frame fails
   loops = cycles_of(next_flanks(arms_at, arms))
   tolerances =
     List.filled_by(arms.size, id => tolerance_of(arms[id], flanks[id], flanks[opposite(id)]))
-
-  var turns = List.filled(arms.size, List<Point>())
-  for node, fan in arms_at {
-    if rims[node].is_empty() { continue }
-
-    // A link that's too short has corners beyond its end, which a junction mustn't reach out to.
-    if fan.any(id => is_too_short(ends[id], ends[opposite(id)])) {
-      rims[node] = rims_of(fan, arms, miter_limit, :cut_off)
-    }
-
-    for rim in rims[node] {
-      turns[opposite(rim.first)] = follow_rim(edit flanks, rim, tolerances)
-    }
-  }
-
   spec trimmed = flanks
+  turns = turns_of(edit flanks, rims, arms_at, arms, ends, tolerances, miter_limit)
   for ids in loops {
     invariant flanks.size == arms.size and copies(flanks, trimmed)
 
@@ -140,14 +126,73 @@ fn tolerance_of(arm: Arm, right: Flank, left: Flank) -> F64 {
   min(arm.tolerance, thickness / 4.0)
 }
 
-// Returns all the corners from one band to the next, and leaves none in their flanks.
-fn follow_rim(edit flanks: [Flank], rim: Rim, tolerances: [F64]) -> List<Point> {
-  (id, next) = (opposite(rim.first), rim.second)
-  (before, after) = (flanks[id], flanks[next])
-  flanks[id].exit = before.end
-  flanks[next].entry = after.start
-  points = [before.exit] + rim.points + [after.entry]
-  rings.turns_between(before.end, points, after.start, max(tolerances[id], tolerances[next]))
+// Returns the corners that follow each flank. `rims` has the endless ones of each node.
+fn turns_of(
+  edit flanks: [Flank],
+  rims: [List<Rim>],
+  arms_at: [Fan],
+  arms: [Arm],
+  ends: [End],
+  tolerances: [F64],
+  miter_limit: F64,
+) -> List<List<Point>> {
+  proved require arms.size % 2 == 0 and are_below(arms_at, arms.size) and rims.size == arms_at.size
+  proved require flanks.size == arms.size
+    and ends.size == arms.size
+    and tolerances.size == arms.size
+  proved require every at_node in rims {
+    every rim in at_node { rim.is_below(arms.size) }
+  }
+
+  spec is_exempt = has_short_end(ends) or not are_on_borders(rims, arms_at, arms, miter_limit)
+
+  claim never panics
+  claim result.size == arms.size and copies(flanks, old flanks)
+  claim is_exempt or are_turns(result, old flanks, arms_at, arms, miter_limit)
+
+  var turns = List.filled(arms.size, List<Point>())
+  for node, fan in arms_at {
+    invariant turns.size == arms.size and copies(flanks, old flanks)
+    invariant is_exempt or are_turns(turns, old flanks, arms_at, arms, miter_limit)
+
+    if rims[node].is_empty() { continue }
+
+    // A link that's too short has corners beyond its end, which a junction mustn't reach out to.
+    if fan.any(id => is_too_short(ends[id], ends[opposite(id)])) {
+      follow_rims(edit turns, edit flanks, rims_of(fan, arms, miter_limit, :cut_off), tolerances)
+    } else {
+      follow_rims(edit turns, edit flanks, rims[node], tolerances)
+    }
+  }
+
+  turns
+}
+
+// Puts all the corners from one band to the next in `turns`, and leaves none in their flanks.
+fn follow_rims(edit turns: [List<Point>], edit flanks: [Flank], rims: [Rim], tolerances: [F64]) {
+  proved require flanks.size % 2 == 0
+    and turns.size == flanks.size
+    and tolerances.size == flanks.size
+  proved require every rim in rims { rim.is_below(flanks.size) }
+
+  claim never panics
+  claim copies(flanks, old flanks)
+  claim every point: Point {
+    not has_turn(turns, point)
+      or has_turn(old turns, point)
+      or has_point(old flanks, point)
+      or any rim in rims { rings.are_from([point], rim.points) }
+  }
+
+  for rim in rims {
+    (id, next) = (opposite(rim.first), rim.second)
+    (before, after) = (flanks[id], flanks[next])
+    points = [before.exit] + rim.points + [after.entry]
+    tolerance = max(tolerances[id], tolerances[next])
+    turns[id] = rings.turns_between(before.end, points, after.start, tolerance)
+    flanks[id].exit = before.end
+    flanks[next].entry = after.start
+  }
 }
 
 // Without this, a slanted line that runs straight through a node would get a sliver of a junction,
@@ -243,16 +288,30 @@ pub spec fn Frame.has_short_link(self) -> Bool {
 }
 
 pub spec fn Frame.allows_all(self, points: [Point], limit: F64) -> Bool {
-  every point in points { is_allowed(point, @arms(), @fans, limit) }
+  every point in points { @allows(point, limit) }
+}
+
+// Where wider links are kept whole, a corner may also be where two of their borders cross.
+spec fn Frame.allows(self, point: Point, limit: F64) -> Bool {
+  is_allowed(point, @arms(), @fans, limit)
+    or any fan in @fans { is_on_border(point, fan, @arms(), limit) }
 }
 
 pub spec fn Frame.keeps_limit(self, limit: F64) -> Bool {
-  @has_short_link() or every point: Point {
-    not has_point(@flanks, point) or is_allowed(point, @arms(), @fans, limit)
+  @has_short_link() or every point: Point { not @has_corner(point) or @allows(point, limit) }
+}
+
+pub spec fn Frame.has_corner(self, point: Point) -> Bool {
+  has_point(@flanks, point) or has_turn(@turns, point)
+}
+
+spec fn has_turn(turns: [List<Point>], point: Point) -> Bool {
+  any points in turns {
+    any turn in points { identical(turn, point) }
   }
 }
 
-pub spec fn has_point(flanks: [Flank], point: Point) -> Bool {
+spec fn has_point(flanks: [Flank], point: Point) -> Bool {
   any flank in flanks {
     identical(flank.entry, point)
       or identical(flank.start, point)

@@ -73,7 +73,10 @@ fn vertices_along(frame: Frame, arms: [Size]) -> List<Vertex> {
   claim has_flanks(result, frame, arms)
 
   var vertices = List<Vertex>()
-  for arm in arms {
+  for done, arm in arms {
+    invariant has_flanks(vertices, frame, arms[..done])
+
+    spec start = vertices.size
     flank = frame.flanks[arm]
     (near, far) = (frame.ends[arm].arm.node, frame.ends[opposite(arm)].arm.node)
     side: Side = if arm % 2 == 0 { :right } else { :left }
@@ -81,7 +84,8 @@ fn vertices_along(frame: Frame, arms: [Size]) -> List<Vertex> {
     vertices.push(Vertex { point: flank.start, source: :link(link_of(arm), side) })
     vertices.push(Vertex { point: flank.end, source: :node(far) })
     vertices.push(Vertex { point: flank.exit, source: :node(far) })
-    for point in frame.turns[arm] { vertices.push(Vertex { point, source: :node(far) }) }
+    vertices.append(frame.turns[arm].map(point => Vertex { point, source: :node(far) }))
+    prove starts_side(vertices, start + 1, frame, arm)
   }
 
   vertices
@@ -156,16 +160,24 @@ spec fn follows_flank(frame: Frame, source: Source, from: Point, to: Point) -> B
   are_same(from, flank.start) and are_same(to, flank.end)
 }
 
-// There are four vertices for each arm, and the second of them starts its band's side.
+// Each arm's side is an edge, and no other edge names a link.
 spec fn has_flanks(vertices: [Vertex], frame: Frame, arms: [Size]) -> Bool {
-  vertices.size == 4 * arms.size
-    and (every at, vertex in vertices { at % 4 == 1 or vertex.source is :node(_) })
-    and every at, arm in arms {
-      arm < frame.flanks.size
-        and names_side(vertices[4 * at + 1].source, arm)
-        and identical(vertices[4 * at + 1].point, frame.flanks[arm].start)
-        and identical(vertices[4 * at + 2].point, frame.flanks[arm].end)
+  (every at, vertex in vertices {
+    vertex.source is :node(_)
+      or (at + 1 < vertices.size
+        and follows_flank(frame, vertex.source, vertex.point, vertices[at + 1].point))
+  })
+    and every arm in arms {
+      any at in 0..vertices.size { starts_side(vertices, at, frame, arm) }
     }
+}
+
+spec fn starts_side(vertices: [Vertex], at: Int, frame: Frame, arm: Size) -> Bool {
+  0 <= at < vertices.size - 1
+    and arm < frame.flanks.size
+    and names_side(vertices[at].source, arm)
+    and identical(vertices[at].point, frame.flanks[arm].start)
+    and identical(vertices[at + 1].point, frame.flanks[arm].end)
 }
 
 spec fn has_edge(vertices: [Vertex], from: Vertex, to: Point) -> Bool {

@@ -1,7 +1,7 @@
 // Builds the polygon of each link and each junction.
 
 import ./fans { bearing_of }
-import ./frame { Frame, has_point }
+import ./frame { Frame }
 import ./network { Point, Problem, link_of, opposite }
 import ./rings { are_from, has_corner, signed_area, without_repeats }
 
@@ -69,7 +69,7 @@ pub fn junction_at(frame: Frame, node: Size) -> Junction? fails Problem {
       and every at, arm in frame.fans[node] { junction.links[at] == arm / 2 }
   }
 
-  claim if succeeds and result is some(junction) { has_only_flanks(junction.polygon, frame) }
+  claim if succeeds and result is some(junction) { has_only_corners(junction.polygon, frame) }
   claim if succeeds and result is none { cuts_coincide(frame, node) }
 
   polygon = junction_ring(frame, node)
@@ -82,7 +82,7 @@ pub fn junction_ring(frame: Frame, node: Size) -> List<Point> {
   proved require node < frame.fans.size
 
   claim every arm in frame.fans[node] { has_cut(result, frame, arm) }
-  claim has_only_flanks(result, frame)
+  claim has_only_corners(result, frame)
 
   without_repeats(corners_along(frame, frame.fans[node]))
 }
@@ -123,7 +123,7 @@ fn corners_along(frame: Frame, arms: [Size]) -> List<Point> {
   proved require every arm in arms { arm < frame.ends.size }
 
   claim every arm in arms { has_cut(result, frame, arm) }
-  claim has_only_flanks(result, frame)
+  claim has_only_corners(result, frame)
 
   var ring = List<Point>()
   for arm in arms {
@@ -172,7 +172,7 @@ spec fn has_cut(ring: [Point], frame: Frame, arm: Size) -> Bool {
     and has_corner(ring, frame.flanks[opposite(arm)].end)
 }
 
-// Only a short link adds points that aren't its flanks'.
-pub spec fn has_only_flanks(ring: [Point], frame: Frame) -> Bool {
-  frame.has_short_link() or every point in ring { has_point(frame.flanks, point) }
+// Only a short link adds points that aren't its flanks' or their turns.
+pub spec fn has_only_corners(ring: [Point], frame: Frame) -> Bool {
+  frame.has_short_link() or every point in ring { frame.has_corner(point) }
 }

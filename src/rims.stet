@@ -4,12 +4,12 @@
 // links that would then be neighbors has a border of its own, and the node's is their skyline.
 
 import math { tau }
-import ./corners { Stop, corner_between }
+import ./corners { Stop, Stops, corner_between, is_no_spike, is_on_side, left_stop, right_stop }
 import ./fans { bearing_of }
 import ./network { Arm, Point, Side, are_equal_widths }
-import ./ranks { Gap, gaps_among_wider }
-import ./rings { distance_to }
-import ./skyline { Skyline, Vertex }
+import ./ranks { Gap, gap_after, gaps_among_wider }
+import ./rings { are_from, distance_to }
+import ./skyline { Skyline, Vertex, is_on_any }
 
 // A side is followed for this many times the widest link's width. Links that aren't in the same
 // direction have parted long before that.
@@ -32,78 +32,115 @@ pub data Rim {
 // Whether the sides of a link run on past its end, as they do to find the length that it needs.
 pub type Extent = endless | cut_off
 
-// The arms at a node, moved to the origin. They start with the widest, so that no gap runs past the
-// start. There's an angle for each, and one more that's a whole turn on from the first.
-data Star { arms: List<Arm>, angles: List<F64>, miter_limit: F64 }
+// The arms at a node, with their points measured from it. They start with the widest, so that no
+// gap runs past the start. There's an angle for each, and one more that's a whole turn on from the
+// first.
+type Star { center: Point, ids: List<Size>, arms: List<Arm>, angles: List<F64>, miter_limit: F64 }
+  claim @ids.size > 0 and @arms.size == @ids.size and @angles.size == @ids.size + 1
 
 // Returns a rim for each pair of neighbors whose own corner would leave something out. The extent
 // changes only their points.
 pub fn rims_of(fan: [Size], arms: [Arm], miter_limit: F64, extent: Extent) -> List<Rim> {
-  if not has_two_wider(fan, arms) { return [] }
-  widest = fan.find_max_by(id => arms[id].width()) else return []
-  ids = fan[widest..] + fan[..widest]
-  origin = arms[ids[0]].origin
-  star = star_of(ids.map(id => Arm { ..arms[id], origin: Point.zero() }), miter_limit)
+  proved require every id in fan { id < arms.size }
 
-  own_gaps = List.filled_by(ids.size, at => gap_after(at, ids.size))
-  gaps = own_gaps + gaps_among_wider(star.arms.map(arm => arm.width()))
-  borders = gaps.map(gap => star.border(gap, :endless))
+  claim never panics
+  claim every rim in result { rim.is_below(arms.size) and rim.is_ahead() }
+  claim extent == :cut_off or every rim in result { rim.is_on_borders(fan, arms, miter_limit) }
+
+  star = star_of(fan, arms, miter_limit) else return []
+  borders = star.borders(:endless)
   endless = Skyline(borders)
-  cut_off = Skyline(if extent == :cut_off { gaps.map(gap => star.border(gap, extent)) } else { [] })
+  cut_off: Skyline? = if extent == :cut_off { Skyline(star.borders(extent)) } else { none }
 
   var rims = List<Rim>()
-  for at, gap in own_gaps {
-    (first, second, own) = (star.arms[gap.first], star.arms[gap.second], borders[at])
-    (from, to) = (star.angles[at], star.angles[at + 1])
+  for at, first in star.arms {
+    next = (at + 1) % star.arms.size
+    (second, from, to) = (star.arms[next], star.angles[at], star.angles[at + 1])
     found = between_sides(endless.between(from, to), first, second)
     tolerance = min(first.tolerance, second.tolerance)
-    if found.is_empty() or is_same_border(own, found, tolerance) { continue }
+    if found.is_empty() or is_same_border(borders[at], found, tolerance) { continue }
 
     along_first = max(0.0, first.direction.dot(found[0]))
     along_second = max(0.0, second.direction.dot(found[found.size - 1]))
-    offsets = match extent {
-      :endless => found
-      :cut_off => cut_off.between(
-        from + turn_to(:left, along_first, first.left),
-        to + turn_to(:right, along_second, second.right),
-      )
-    }
-
+    start = from + turn_to(:left, along_first, first.left)
+    end = to + turn_to(:right, along_second, second.right)
+    offsets = if cut_off is some(skyline) { skyline.between(start, end) } else { found }
     rims.push(Rim {
-      first: ids[gap.first],
-      second: ids[gap.second],
+      first: star.ids[at],
+      second: star.ids[next],
       along_first,
       along_second,
-      points: offsets.map(offset => origin + offset),
+      points: offsets.map(offset => star.center + offset),
     })
   }
 
   rims
 }
 
-fn has_two_wider(fan: [Size], arms: [Arm]) -> Bool {
-  narrowest = fan.min_by(id => arms[id].width()) else return false
-  fan.count(id => not are_equal_widths(arms[narrowest].width(), arms[id].width())) >= 2
-}
+// Stops the sides beside each rim where it leaves them.
+pub fn stop_at_rims(edit stops: [Stops], rims: [Rim], arms: [Arm]) {
+  proved require stops.size == arms.size
+  proved require every rim in rims { rim.is_below(arms.size) and rim.is_ahead() }
 
-fn star_of(take arms: List<Arm>, miter_limit: F64) -> Star {
-  start = bearing_of(arms[0].direction)
-  bearings = arms.map(arm => bearing_of(arm.direction))
-  angles = bearings.map(angle => if angle < start { angle + tau } else { angle })
-  Star { arms, angles: angles + [start + tau], miter_limit }
-}
-
-fn gap_after(at: Size, count: Size) -> Gap {
-  Gap {
-    before: (at + count - 1) % count,
-    first: at,
-    second: (at + 1) % count,
-    after: (at + 2) % count,
+  claim every id, both in stops {
+    (identical(both.left, (old stops)[id].left) or is_on_side(both.left.point, arms[id]))
+      and (identical(both.right, (old stops)[id].right) or is_on_side(both.right.point, arms[id]))
   }
+
+  for rim in rims {
+    stops[rim.first].left = left_stop(arms[rim.first], rim.along_first)
+    stops[rim.second].right = right_stop(arms[rim.second], rim.along_second)
+  }
+}
+
+// Returns none unless two of the links are wider than the narrowest.
+fn star_of(fan: [Size], arms: [Arm], miter_limit: F64) -> Star? {
+  proved require every id in fan { id < arms.size }
+
+  claim never panics
+  claim if result is some(star) {
+    every id in star.ids { id < arms.size }
+  }
+
+  narrowest = arms[try fan.min_by(id => arms[id].width())].width()
+  if fan.count(id => not are_equal_widths(narrowest, arms[id].width())) < 2 { return none }
+
+  widest = try fan.find_max_by(id => arms[id].width())
+  ids = fan[widest..] + fan[..widest]
+  bearings = ids.map(id => bearing_of(arms[id].direction))
+  angles = bearings.map(angle => if angle < bearings[0] { angle + tau } else { angle })
+  Star {
+    center: arms[ids[0]].origin,
+    ids,
+    arms: ids.map(id => Arm { ..arms[id], origin: Point.zero() }),
+    angles: angles + [bearings[0] + tau],
+    miter_limit,
+  }
+}
+
+// Returns the border on the left of each arm, and then those that only wider links have.
+fn Star.borders(self, extent: Extent) -> List<List<Vertex>> {
+  claim never panics
+  claim result.size >= @arms.size
+  claim extent == :cut_off or every border in result {
+    any first in @arms {
+      any second in @arms { has_no_spike(border, first, second, @miter_limit) }
+    }
+  }
+
+  gaps = List.filled_by(@arms.size, at => gap_after(at, @arms.size))
+    + gaps_among_wider(@arms.map(arm => arm.width()))
+  gaps.map(gap => @border(gap, extent))
 }
 
 // Returns the path in along one side of a gap, around its corner, and out along the other side.
 fn Star.border(self, gap: Gap, extent: Extent) -> List<Vertex> {
+  proved require gap.is_below(@arms.size)
+
+  claim never panics
+  claim extent == :cut_off
+    or has_no_spike(result, @arms[gap.first], @arms[gap.second], @miter_limit)
+
   (first, second) = (@arms[gap.first], @arms[gap.second])
   (from, to) = (@angles[gap.first], @angles[if gap.second == 0 { @arms.size } else { gap.second }])
   corner = corner_between(@arms[gap.before], first, second, @arms[gap.after], @miter_limit)
@@ -123,13 +160,19 @@ fn Star.border(self, gap: Gap, extent: Extent) -> List<Vertex> {
 
 // Returns the path in along a side to where it stops. `bearing` is the angle of the arm.
 fn Star.side(self, arm: Arm, side: Side, bearing: F64, stop: Stop, extent: Extent) -> List<Vertex> {
-  across = if side == :left { arm.left } else { -arm.right }
+  claim result.size > 0
+  claim extent == :cut_off or every vertex in result {
+    identical(vertex.offset, stop.point) or is_on_side(vertex.offset, arm)
+  }
 
+  across = if side == :left { arm.left } else { -arm.right }
   angle = bearing + turn_to(side, stop.distance, across)
   var path = List<Vertex>()
   match extent {
-    :endless =>
-      path.push(Vertex { offset: arm.point(horizon * @arms[0].width(), across), angle: bearing })
+    :endless => {
+      distance = (horizon * @arms[0].width()).abs()
+      path.push(Vertex { offset: arm.point(distance, across), angle: bearing })
+    }
     :cut_off => {
       path.push(Vertex { offset: arm.point(arm.length, 0.0), angle: bearing })
       if stop.distance > arm.length {
@@ -163,6 +206,9 @@ fn turn_to(side: Side, along: F64, across: F64) -> F64 {
 // Leaves out the start of a gap's border, for as long as it's on the first arm's side, and likewise
 // its end.
 fn between_sides(border: [Point], first: Arm, second: Arm) -> List<Point> {
+  claim never panics
+  claim are_from(result, border)
+
   if border.is_empty() { return [] }
   start = max(0, run_along(border, first, first.left) - 1)
   end = border.size - max(1, run_along(border.reversed(), second, -second.right))
@@ -195,4 +241,28 @@ fn follows(points: [Point], path: [Point], tolerance: F64) -> Bool {
 
 fn is_rounding(distance: F64, point: Point, tolerance: F64) -> Bool {
   distance <= max(tolerance, far_precision * point.max_abs_component())
+}
+
+pub spec fn Rim.is_below(self, count: Int) -> Bool { @first < count and @second < count }
+
+pub spec fn Rim.is_ahead(self) -> Bool { not (@along_first < 0.0 or @along_second < 0.0) }
+
+pub spec fn Rim.is_on_borders(self, fan: [Size], arms: [Arm], limit: F64) -> Bool {
+  every point in @points { is_on_border(point, fan, arms, limit) }
+}
+
+// The node has two wider links, and the point is the node itself or is on the border between two of
+// its links. `Star.borders` claims that those have no spikes.
+pub spec fn is_on_border(point: Point, fan: [Size], arms: [Arm], limit: F64) -> Bool {
+  opaque
+
+  (every id in fan { id < arms.size })
+    and star_of(fan, arms, limit) is some(star)
+    and any offset: Point {
+      identical(point, star.center + offset) and is_on_any(offset, star.borders(:endless))
+    }
+}
+
+spec fn has_no_spike(border: [Vertex], first: Arm, second: Arm, limit: F64) -> Bool {
+  every vertex in border { is_no_spike(vertex.offset, first, second, limit) }
 }

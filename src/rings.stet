@@ -90,6 +90,9 @@ pub fn distance_to(from: Point, to: Point, point: Point) -> F64 {
 // Returns the points at which a path from `from` to `to` really turns. It leaves out repeats,
 // spurs, and points where the path runs straight on.
 pub fn turns_between(from: Point, points: [Point], to: Point, tolerance: F64) -> List<Point> {
+  claim never panics
+  claim are_from(result, points)
+
   var turns = List<Point>()
   for at in 0..=points.size {
     point = points.get(at) else to

@@ -20,10 +20,14 @@ data Segment { from: Vertex, to: Vertex, normal: Point, distance: F64 }
 data Piece { end: F64, segment: Size? }
 
 pub type Skyline { segments: List<Segment>, pieces: List<Piece> }
+  claim are_below(@pieces, @segments.size)
 
 // A path's angles never decrease. Merging in pairs keeps the time near n log n, even if the paths
 // all overlap.
 pub fn Skyline.new(paths: [List<Vertex>]) -> Skyline {
+  claim never panics
+  claim every offset: Point { not result.has(offset) or is_on_any(offset, paths) }
+
   var segments = List<Segment>(), layers = Deque<List<Piece>>()
   for path in paths { layers.push_back(pieces_along(path, edit segments)) }
 
@@ -37,6 +41,9 @@ pub fn Skyline.new(paths: [List<Vertex>]) -> Skyline {
 // Returns the border between two angles, as the two ends of each of its pieces. It passes through
 // the center wherever there's no path.
 pub fn Skyline.between(self, from: F64, to: F64) -> List<Point> {
+  claim never panics
+  claim every point in result { @has(point) }
+
   var points = List<Point>(), start = from
   for piece in @pieces[@pieces.partition_point(it => it.end <= from)..] {
     end = min(piece.end, to)
@@ -52,10 +59,24 @@ pub fn Skyline.between(self, from: F64, to: F64) -> List<Point> {
 }
 
 fn Skyline.point_on(self, piece: Piece, angle: F64) -> Point {
+  proved require piece.is_below(@segments.size)
+
+  claim @has(result)
+
   if piece.segment is some(id) { @segments[id].at(angle) } else { Point.zero() }
 }
 
 fn pieces_along(path: [Vertex], edit segments: List<Segment>) -> List<Piece> {
+  claim never panics
+  claim segments.size >= (old segments).size and are_below(result, segments.size)
+  claim every at, segment in segments {
+    if at < (old segments).size {
+      identical(segment, (old segments)[at])
+    } else {
+      segment.is_edge_of(path)
+    }
+  }
+
   var pieces = List<Piece>()
   for at, to in path {
     if at > 0 and segment_between(path[at - 1], to) is some(segment) {
@@ -84,6 +105,8 @@ fn segment_between(from: Vertex, to: Vertex) -> Segment? {
 fn heading(angle: F64) -> Point { Point { x: angle.cos(), y: angle.sin() } }
 
 fn Segment.at(self, angle: F64) -> Point {
+  claim is_on_edge(result, @from.offset, @to.offset)
+
   if angle <= @from.angle { return @from.offset }
   if angle >= @to.angle { return @to.offset }
 
@@ -105,6 +128,11 @@ fn extend(edit pieces: List<Piece>, end: F64, segment: Size?) {
 }
 
 fn merge(first: [Piece], second: [Piece], segments: [Segment]) -> List<Piece> {
+  proved require are_below(first, segments.size) and are_below(second, segments.size)
+
+  claim never panics
+  claim are_below(result, segments.size)
+
   var merged = List<Piece>(), i = 0, j = 0, start = -F64.infinity()
   while i < first.size and j < second.size {
     (a, b) = (first[i], second[j])
@@ -138,4 +166,36 @@ fn race(a: Segment, b: Segment, angle: F64) -> (Bool, F64) {
   ray = heading(angle)
   (lead, gain) = (ray.dot(favored), ray.cross(favored))
   if lead >= 0.0 { (true, lead.abs().atan2(-gain)) } else { (false, lead.abs().atan2(gain)) }
+}
+
+// The point is the center, or it's on an edge of one of the paths.
+pub spec fn is_on_any(point: Point, paths: [List<Vertex>]) -> Bool {
+  identical(point, Point.zero()) or any path in paths {
+    any at in 1..path.size { is_on_edge(point, path[at - 1].offset, path[at].offset) }
+  }
+}
+
+pub spec fn Skyline.has(self, point: Point) -> Bool {
+  identical(point, Point.zero())
+    or any segment in @segments { is_on_edge(point, segment.from.offset, segment.to.offset) }
+}
+
+spec fn is_on_edge(point: Point, a: Point, b: Point) -> Bool {
+  opaque
+
+  identical(point, a) or identical(point, b) or any share: F64 {
+    0.0 < share < 1.0 and (identical(point, a.mix(b, share)) or identical(point, b.mix(a, share)))
+  }
+}
+
+spec fn Segment.is_edge_of(self, path: [Vertex]) -> Bool {
+  any at in 1..path.size { identical((@from, @to), (path[at - 1], path[at])) }
+}
+
+spec fn Piece.is_below(self, count: Int) -> Bool {
+  if @segment is some(id) { id < count } else { true }
+}
+
+spec fn are_below(pieces: [Piece], count: Int) -> Bool {
+  every piece in pieces { piece.is_below(count) }
 }

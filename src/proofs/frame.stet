@@ -31,12 +31,44 @@ proof fn trimmed_flanks_keep_limit(frame: Frame, trimmed: [Flank], limit: F64) {
       and identical(trimmed[id], flank_of(end, frame.ends[opposite(id)]))
   }
 
+  require has_short_end(frame.ends)
+    or are_turns(frame.turns, trimmed, frame.fans, frame.arms(), limit)
+
   claim frame.keeps_limit(limit)
 
   if not frame.has_short_link() {
-    prove every id, flank in trimmed { frame.allows_all(flank.points(), limit) } by {
+    prove every id, end in frame.ends { not is_too_short(end, frame.ends[opposite(id)]) } by {
       short_from_either_end(frame, id)
     }
+
+    prove every id, flank in trimmed { frame.allows_all(flank.points(), limit) }
+  }
+}
+
+spec fn has_short_end(ends: [End]) -> Bool {
+  any id, end in ends {
+    ends.get(opposite(id)) is some(far) and is_too_short(end, far)
+  }
+}
+
+spec fn are_on_borders(rims: [List<Rim>], fans: [Fan], arms: [Arm], limit: F64) -> Bool {
+  rims.size == fans.size and every node, fan in fans {
+    every rim in rims[node] { rim.is_on_borders(fan, arms, limit) }
+  }
+}
+
+// Each turn comes from a flank, or from the border of wider links.
+spec fn are_turns(
+  turns: [List<Point>],
+  flanks: [Flank],
+  fans: [Fan],
+  arms: [Arm],
+  limit: F64,
+) -> Bool {
+  every point: Point {
+    not has_turn(turns, point)
+      or has_point(flanks, point)
+      or any fan in fans { is_on_border(point, fan, arms, limit) }
   }
 }
 
