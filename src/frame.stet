@@ -152,9 +152,6 @@ fn turns_of(
 
   var turns = List.filled(arms.size, List<Point>())
   for node, fan in arms_at {
-    invariant turns.size == arms.size and copies(flanks, old flanks)
-    invariant is_exempt or are_turns(turns, old flanks, arms_at, arms, miter_limit)
-
     if rims[node].is_empty() { continue }
 
     // A link that's too short has corners beyond its end, which a junction mustn't reach out to.

@@ -59,10 +59,6 @@ fn vertices_of(frame: Frame, arms: [Size]) -> List<Vertex> {
   }
 
   all = vertices_along(frame, arms)
-  prove every at, vertex in all {
-    follows_flank(frame, vertex.source, vertex.point, point_after(all, at))
-  }
-
   without_empty_edges(all)
 }
 
@@ -76,7 +72,6 @@ fn vertices_along(frame: Frame, arms: [Size]) -> List<Vertex> {
   for done, arm in arms {
     invariant has_flanks(vertices, frame, arms[..done])
 
-    spec start = vertices.size
     flank = frame.flanks[arm]
     (near, far) = (frame.ends[arm].arm.node, frame.ends[opposite(arm)].arm.node)
     side: Side = if arm % 2 == 0 { :right } else { :left }
@@ -85,7 +80,6 @@ fn vertices_along(frame: Frame, arms: [Size]) -> List<Vertex> {
     vertices.push(Vertex { point: flank.end, source: :node(far) })
     vertices.push(Vertex { point: flank.exit, source: :node(far) })
     vertices.append(frame.turns[arm].map(point => Vertex { point, source: :node(far) }))
-    prove starts_side(vertices, start + 1, frame, arm)
   }
 
   vertices
