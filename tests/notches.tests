@@ -120,3 +120,27 @@ test "a band isn't cut back to where a hidden bevel points at its side" {
   case = Case { nodes, links, limit: 1.0, layout: lay_out(nodes, links, 1.0) }
   expect case.starts_at(3, 1.0891525714421249)
 }
+
+test "the corner is kept whatever the unit of length" {
+  unit = each(1e-100, 1e-6, 1e6, 1e98)
+  rows = corner_walls + [(8.0, 6.0, 0.1)]
+  case = star(rows.map(((x, y, width)) => (x * unit, y * unit, width * unit)))
+  expect (signed_area(case.layout.outlines[0].polygon()) / unit / unit).is_near(41.75, 1e-9)
+}
+
+test "links whose widths differ only by rounding are laid out as equals" {
+  (width, is_wider) = each((0.1 + 0.2, false), (0.3 + 1e-12, true))
+  case = star([(-10, 0, width), (0, 10, width), (8, 6, 0.3)])
+  expect is_covered(point(0.29, -0.29), case.polygons()) == is_wider
+}
+
+test "a partition that ends inside the wall leaves a notch only beyond its own end" {
+  case = star(straight_wall + partitions_in_v + [(0.0, 0.5, 0.1)])
+  expect case.has_junction_edge((0.625, 1), (0.1, 1)) and case.has_area(43.5 - 0.075)
+}
+
+test "a wide link that's too short still keeps its far side from the side roads" {
+  case = star([(-100, 0, 6), (10, 0.5, 6), (100, 15, 1.5), (100, 40, 1.5)])
+  expect case.layout.short_links.map(short => short.link) == [1]
+  expect [point(5, 6), point(9, 6.3)].all(probe => is_covered(probe, case.polygons()))
+}
