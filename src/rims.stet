@@ -4,7 +4,9 @@
 // links that would then be neighbors has a border of its own, and the node's is their skyline.
 
 import math { tau }
-import ./corners { Stop, Stops, corner_between, is_no_spike, is_on_side, left_stop, right_stop }
+import ./corners {
+  Corner, Stop, Stops, corner_between, is_no_spike, is_on_side, left_stop, right_stop,
+}
 import ./fans { bearing_of }
 import ./network { Arm, Point, Side, are_equal_widths }
 import ./ranks { Gap, gap_after, gaps_among_wider }
@@ -32,11 +34,17 @@ pub data Rim {
 // Whether the sides of a link run on past its end, as they do to find the length that it needs.
 pub type Extent = endless | cut_off
 
-// The arms at a node, with their points measured from it. They start with the widest, so that no
-// gap runs past the start. There's an angle for each, and one more that's a whole turn on from the
-// first.
-type Star { center: Point, ids: List<Size>, arms: List<Arm>, angles: List<F64>, miter_limit: F64 }
+// A node whose wider links may need more than its own corners cover.
+type Star {
+  center: Point,
+  ids: List<Size>,    // These start with the widest arm, so that no gap runs past the start.
+  arms: List<Arm>,    // Their points are measured from the center.
+  angles: List<F64>,  // There's one for each arm, and a last that's a whole turn on from the first.
+  wider_gaps: List<Gap>,
+  miter_limit: F64,
+}
   claim @ids.size > 0 and @arms.size == @ids.size and @angles.size == @ids.size + 1
+  claim every gap in @wider_gaps { gap.is_below(@ids.size) }
 
 // Returns a rim for each pair of neighbors whose own corner would leave something out. The extent
 // changes only their points.
@@ -93,7 +101,7 @@ pub fn stop_at_rims(edit stops: [Stops], rims: [Rim], arms: [Arm]) {
   }
 }
 
-// Returns none unless two of the links are wider than the narrowest.
+// Returns none unless two of the links are wider than the narrowest, and may be missing something.
 fn star_of(fan: [Size], arms: [Arm], miter_limit: F64) -> Star? {
   proved require every id in fan { id < arms.size }
 
@@ -107,15 +115,46 @@ fn star_of(fan: [Size], arms: [Arm], miter_limit: F64) -> Star? {
 
   widest = try fan.find_max_by(id => arms[id].width())
   ids = fan[widest..] + fan[..widest]
-  bearings = ids.map(id => bearing_of(arms[id].direction))
+  centered = ids.map(id => Arm { ..arms[id], origin: Point.zero() })
+  wider_gaps = gaps_among_wider(centered.map(arm => arm.width()))
+    .filter(gap => not is_plainly_covered(gap, centered, miter_limit))
+  if wider_gaps.is_empty() { return none }
+
+  bearings = centered.map(arm => bearing_of(arm.direction))
   angles = bearings.map(angle => if angle < bearings[0] { angle + tau } else { angle })
   Star {
     center: arms[ids[0]].origin,
     ids,
-    arms: ids.map(id => Arm { ..arms[id], origin: Point.zero() }),
+    arms: centered,
     angles: angles + [bearings[0] + tau],
+    wider_gaps,
     miter_limit,
   }
+}
+
+// Whether a gap between wider links has the node's own corner, or a miter that's hidden in the one
+// link between them. This is only for speed, since most junctions are a plain T or a crossing.
+fn is_plainly_covered(gap: Gap, arms: [Arm], miter_limit: F64) -> Bool {
+  proved require gap.is_below(arms.size)
+
+  own = gap_after(gap.first, arms.size)
+  (wider, right) = (corner_in(gap, arms, miter_limit), corner_in(own, arms, miter_limit))
+  if own.second == gap.second { return wider == right }
+  if own.after != gap.second { return false }
+
+  between = arms[own.second]
+  left = corner_in(gap_after(own.second, arms.size), arms, miter_limit)
+  [wider, right, left].all(corner => corner.first.point == corner.second.point)
+    and min(right.second.distance, left.first.distance) >= 0.0
+    and right.first.distance >= max(0.0, wider.first.distance)
+    and left.second.distance >= max(0.0, wider.second.distance)
+    and -between.right <= between.direction.cross(wider.first.point) <= between.left
+}
+
+fn corner_in(gap: Gap, arms: [Arm], miter_limit: F64) -> Corner {
+  proved require gap.is_below(arms.size)
+
+  corner_between(arms[gap.before], arms[gap.first], arms[gap.second], arms[gap.after], miter_limit)
 }
 
 // Returns the border on the left of each arm, and then those that only wider links have.
@@ -128,8 +167,7 @@ fn Star.borders(self, extent: Extent) -> List<List<Vertex>> {
     }
   }
 
-  gaps = List.filled_by(@arms.size, at => gap_after(at, @arms.size))
-    + gaps_among_wider(@arms.map(arm => arm.width()))
+  gaps = List.filled_by(@arms.size, at => gap_after(at, @arms.size)) + @wider_gaps
   gaps.map(gap => @border(gap, extent))
 }
 
@@ -143,7 +181,7 @@ fn Star.border(self, gap: Gap, extent: Extent) -> List<Vertex> {
 
   (first, second) = (@arms[gap.first], @arms[gap.second])
   (from, to) = (@angles[gap.first], @angles[if gap.second == 0 { @arms.size } else { gap.second }])
-  corner = corner_between(@arms[gap.before], first, second, @arms[gap.after], @miter_limit)
+  corner = corner_in(gap, @arms, @miter_limit)
 
   var path = @side(first, :left, from, corner.first, extent)
   turn = path.size
