@@ -1,14 +1,7 @@
 # Notes
 
 ## Open questions
-- **Should a wide link keep its full width through every junction?** The spec says to intersect neighboring sides, and that can cut a notch in a wide link. The alternative is to make each junction cover all of its links' untrimmed bands, so that some corners would no longer be where neighboring sides cross. The notches are:
-  - Between two narrow links that leave on the same side. Two partitions 0.2 thick, in a V against a wall that's 2 thick, cut 0.78 into it. Nothing is reported.
-  - On the outside of a bend or a fork, if a narrow link leaves there. A 3 m road at 13 degrees, where a 12 m road turns by 25, takes about 4.5 m off it. Nothing is reported.
-  - Around a narrow link that ends inside the wide one, such as a stub or the first piece of a curved slip road. The notch can reach almost to the centerline, and the link is reported as too short.
-- **What should a link that's too short look like?** The spec only says that it's reported and never inside out. Here the call succeeds, and the link keeps a small band between its junctions. The two junctions aren't merged.
-- **Should links that lie on top of each other be refused?** Two that leave a node in the same direction have no order around it, so the call fails and names them. Links that cross without sharing a node aren't looked for, and just overlap, as a bridge does.
-- **Should an outline be clipped where the walls of a room overlap?** Here it's kept whole or left out whole, so that each of its edges is an edge of a polygon. It's left out if the room's own walls fill it, and none of them sticks out through another. One that's kept may cross itself, and have a positive area.
-- **What is "the limit"?** It's taken to be SVG's miter limit: the distance from the node to the corner, divided by the wider of the two sides that meet there. It's 4 by default.
+- **Should a link be reported if it would be too short without the narrower links?** Two wider links can have a miter that lies beyond the end of one of them. If a narrower link covers that side nearer to the node, the band fits, and so it isn't reported. The sliver that the miter would add past the link's end is then left out. Drawing it would need a band that's longer than its link.
 
 ## Rules that must always hold
 1. Every link gets one band, with its label, and with its own widths unless it's reported as too short.
@@ -18,8 +11,14 @@
 5. No corner spikes past the limit, and none that's within it is beveled.
 6. The outlines are closed, they are exactly the border of the polygons, and every edge names the link or node that it borders. They run counterclockwise around a network, and clockwise around the open space in a room. They leave out only what's hidden inside the walls of a filled room.
 7. A network that can't be drawn is refused with the node or link at fault, and never crashes the caller.
+8. Narrower links never take anything from two or more wider links at their node, unless a link there is reported as too short. A node covers what it would without its narrowest links, and so on for those that remain, as long as two do.
+9. That adds only what's missing. A band starts where the later of its two sides leaves the border, and no farther back.
 
 ## Other rules that a user would notice
+- A link that's too short is reported, and the call succeeds. It keeps a small band between its junctions, which aren't merged.
+- Two links that leave a node in the same direction are refused, since they have no order around it.
+- Total widths are equal if they differ by under 1e-14 of the narrower.
+- The length that a link needs supposes that the other links at its nodes run on past their ends. But a junction that has a short link follows wider links only as far as their ends.
 - A dead end is cut off square at its node, and that edge of the outline names the node. So does every edge of a junction, even one that continues a band's side.
 - A node with no links draws nothing, but its coordinates are still checked.
 - The inside of a fork is never beveled, however far from the node it is, since the bands would overlap.
@@ -29,6 +28,7 @@
 - Where sides have no width, a junction may touch itself at its node, or have a spur with no area.
 - A space that its bands close up to a point or a single line has no outline.
 - Two one-sided links that fold back to back are refused, as a junction that's too thin, if rounding puts their square ends on one line.
-- A very narrow link that lies almost along a wide one may be refused, as a band that's too thin, if what's left of it is thinner than rounding.
+- A very narrow link that lies almost along a wide one, even with others between them, may be refused, as a band that's too thin, if what's left of it is thinner than rounding.
 - Coordinates and widths may be up to 1e100, so that areas can't overflow. The miter limit may be infinite.
+- A notch isn't filled if it's no deeper than the distance at which points are merged.
 - Neighboring points are merged if they differ by under 1e-13 of their link's largest coordinate or its width. A length or a total width under 1e-12 of that counts as none.
