@@ -1,24 +1,29 @@
 # Notes
 
 ## Open questions
-- **Should a link be reported if it would be too short without the narrower links?** Two wider links can have a miter that lies beyond the end of one of them. If a narrower link covers that side nearer to the node, the band fits, and so it isn't reported. The sliver that the miter would add past the link's end is then left out. Drawing it would need a band that's longer than its link.
+- **When merging, which end of a band is "nearer" to something that belongs to the junctions at both?** Each link's cover, and all that each node adds, is taken whole, and measured from the ends of the band as it is without merging. So it counts where it costs the band less. If it's as near to one end as to the other, it counts at both and the link is swallowed, since the shapes mustn't depend on which way a link runs.
+- **When merging, is a scrap that touches its junction at just a point connected to it?** It's kept, since a junction of one-sided links can hang together by its nodes alone.
 
 ## Rules that must always hold
-1. Every link gets one band, with its label, and with its own widths unless it's reported as too short.
-2. There are no cracks: a band's end corners are exactly those of its junction, or of the next band where a line runs straight on. A junction lists the links at its node, counterclockwise.
+1. Every link gets one band, with its label, and with its own widths unless it's reported as too short. When merging, every link either has one band or is swallowed by one junction.
+2. There are no cracks: a band's end corners are exactly those of its junction, or of the next band where a line runs straight on. A junction lists the links at its node, counterclockwise, and a merged one lists those whose bands meet it, in order along its borders.
 3. No polygon is inside out, and the bands and the junction at a node never overlap.
-4. A link is reported exactly when it's too short for its junctions.
+4. A link is reported exactly when it's too short for its junctions, whether or not they're merged.
 5. No corner spikes past the limit, and none that's within it is beveled.
 6. The outlines are closed, they are exactly the border of the polygons, and every edge names the link or node that it borders. They run counterclockwise around a network, and clockwise around the open space in a room. They leave out only what's hidden inside the walls of a filled room.
 7. A network that can't be drawn is refused with the node or link at fault, and never crashes the caller.
 8. Narrower links never take anything from two or more wider links at their node, unless a link there is reported as too short. A node covers what it would without its narrowest links, and so on for those that remain, as long as two do.
-9. That adds only what's missing. A band starts where the later of its two sides leaves the border, and no farther back.
+9. That adds only what's missing. A band starts where the later of its two sides leaves the border, and no farther back, except at a merged junction.
+10. A merged junction and its bands cover exactly what README.md's rules for merging give, and never overlap one another.
+11. Merging changes no other junction, and nothing in a network with no short link. It refuses nothing new, except a polygon that rounding leaves no area.
+12. Merged shapes don't depend on how nodes and links are numbered, or which way a link runs, beyond rounding.
 
 ## Other rules that a user would notice
-- A link that's too short is reported, and the call succeeds. It keeps a small band between its junctions, which aren't merged.
+- A link that's too short is reported, and the call succeeds. It keeps a small band between its junctions, unless the caller asks for them to be merged.
+- Two wider links can have a miter that lies beyond the end of one of them. If a narrower link covers that side nearer to the node, the band fits, and so it isn't reported. The sliver that the miter would add past the link's end is left out.
 - Two links that leave a node in the same direction are refused, since they have no order around it.
 - Total widths are equal if they differ by under 1e-14 of the narrower.
-- The length that a link needs supposes that the other links at its nodes run on past their ends. But a junction that has a short link follows wider links only as far as their ends.
+- The length that a link needs supposes that the other links at its nodes run on past their ends. But an unmerged junction that has a short link follows wider links only as far as their ends.
 - A dead end is cut off square at its node, and that edge of the outline names the node. So does every edge of a junction, even one that continues a band's side.
 - A node with no links draws nothing, but its coordinates are still checked.
 - The inside of a fork is never beveled, however far from the node it is, since the bands would overlap.
@@ -32,3 +37,6 @@
 - Coordinates and widths may be up to 1e100, so that areas can't overflow. The miter limit may be infinite.
 - A notch isn't filled if it's no deeper than the distance at which points are merged.
 - Neighboring points are merged if they differ by under 1e-13 of their link's largest coordinate or its width. A length or a total width under 1e-12 of that counts as none.
+- Something that touches a band at just a point, or only along its end, doesn't cut it back.
+- A merged junction lists a link twice if both ends of its band meet it. Each border's links start from its lowest-numbered one.
+- If the rules leave nothing behind part of a band's end, the merged junction has a spur with no area there, so that it still has the band's corners.
