@@ -1,0 +1,277 @@
+// Splits the edges of overlapping rings wherever they touch or cross, so that they meet only at
+// their ends.
+//
+// Points that differ by rounding become one vertex, and an edge bends to pass through any vertex
+// that's within rounding of it. So a ring is always still closed, the two sides of a hairline gap
+// become one edge, and every vertex is clearly on one side of each edge that's left.
+
+import ./network { Point }
+
+// Rounding may move a point by this share of its coordinates. That's more than the tolerance at the
+// tip of a long miter.
+const far_precision = 4e-15
+
+// Vertices are kept this many tolerances apart. It's over the square root of 2, so that bending an
+// edge through a vertex always gives two shorter ones.
+const spacing = 1.5
+
+// Bending edges can make others cross. If that goes on for this many rounds, the tolerance doubles.
+const rounds_per_tolerance = 8
+
+// By then the tolerance is far larger than the whole drawing.
+const max_doublings = 64
+
+// Vertices are swept in this direction. A sweep is slow along a line that's square to it, and few
+// drawings have long lines at this angle.
+const sweep_direction = Point { x: 0.8910065241883679, y: 0.4539904997395468 }
+
+pub data Vertex {
+  point: Point,
+  turned: Point,  // Its x is measured along the sweep.
+  tolerance: F64,
+}
+
+pub data Edge {
+  from: Size,
+  to: Size,
+  weight: F64,  // How many more times its left is covered than its right. It's a whole number.
+  is_tie: Bool = false,
+  tag: Size? = none,
+  reverse_tag: Size? = none,  // The tag of a tie that runs the other way.
+}
+
+// Once it's settled, the vertices are in the order of the sweep. Each edge then runs forward, and
+// they're in the order of their starts.
+pub type Mesh {
+  tolerance: F64,
+  pub readonly vertices: List<Vertex>,
+  pub readonly edges: List<Edge>,
+}
+
+// An edge has to pass through a vertex, which is this far along it.
+data Split { edge: Size, along: F64, vertex: Size }
+
+pub fn Mesh.new(tolerance: F64) -> Mesh { Mesh { tolerance, vertices: [], edges: [] } }
+
+// Covers the inside of a counterclockwise ring `weight` more times. Where points are merged, the
+// one that was added first is kept.
+pub fn Mesh.add_ring(edit self, ring: [Point], weight: F64 = 1.0) {
+  first = @vertices.size
+  for point in ring { @vertices.push(vertex_at(point, @tolerance)) }
+  for at in 0..ring.size {
+    @edges.push(Edge { from: first + at, to: first + (at + 1) % ring.size, weight })
+  }
+}
+
+// Adds a line that covers nothing, but is never dropped.
+pub fn Mesh.add_tie(edit self, from: Point, to: Point, tag: Size? = none) {
+  first = @vertices.size
+  @vertices.extend([vertex_at(from, @tolerance), vertex_at(to, @tolerance)])
+  @edges.push(Edge { from: first, to: first + 1, weight: 0.0, is_tie: true, tag })
+}
+
+// Splits the edges until they meet only at their ends.
+pub fn Mesh.settle(edit self) {
+  for _ in 0..max_doublings {
+    for _ in 0..rounds_per_tolerance {
+      @weld()
+      @combine_edges()
+      splits = @find_splits()
+      if splits.is_empty() { return }
+      @split_edges(splits)
+    }
+
+    @tolerance *= 2.0
+    for edit vertex in @vertices { vertex.tolerance *= 2.0 }
+  }
+
+  @edges.clear()
+}
+
+fn vertex_at(point: Point, tolerance: F64) -> Vertex {
+  Vertex {
+    point,
+    turned: Point { x: sweep_direction.dot(point), y: sweep_direction.cross(point) },
+    tolerance: max(tolerance, far_precision * point.max_abs_component()),
+  }
+}
+
+// Merges vertices that are too near each other, and puts the rest in the order of the sweep.
+fn Mesh.weld(edit self) {
+  var order = List.filled_by(@vertices.size, id => Size(id))
+  order.sort_with((a, b) => is_before(@vertices[a].turned, @vertices[b].turned))
+  keepers = keepers_of(@vertices, order)
+
+  var kept = List<Vertex>(), new_ids = List.filled(@vertices.size, Size(0))
+  for id in order {
+    if keepers[id] != id { continue }
+    new_ids[id] = kept.size
+    kept.push(@vertices[id])
+  }
+
+  for edit edge in @edges {
+    (edge.from, edge.to) = (new_ids[keepers[edge.from]], new_ids[keepers[edge.to]])
+  }
+
+  @vertices = kept
+}
+
+fn is_before(a: Point, b: Point) -> Bool { a.x < b.x or (a.x == b.x and a.y < b.y) }
+
+// Returns the vertex that each is merged into. One that's kept takes in the later ones around it,
+// so none moves by more than the spacing.
+fn keepers_of(vertices: [Vertex], order: [Size]) -> List<Size> {
+  var places = List.filled(vertices.size, Size(0))
+  for at, id in order { places[id] = at }
+
+  var keepers = List.filled_by(vertices.size, id => Size(id))
+  for id, vertex in vertices {
+    if keepers[id] != id { continue }
+    radius = spacing * vertex.tolerance
+    var start = places[id]
+    while start > 0 and vertex.turned.x - vertices[order[start - 1]].turned.x <= radius {
+      start -= 1
+    }
+
+    for other in order[start..] {
+      offset = vertices[other].turned - vertex.turned
+      if offset.x > radius { break }
+      if other > id and keepers[other] == other and offset.length_squared() <= radius * radius {
+        keepers[other] = id
+      }
+    }
+  }
+
+  keepers
+}
+
+// Makes one edge of all those between the same two vertices, and drops those that cancel.
+fn Mesh.combine_edges(edit self) {
+  for edit edge in @edges {
+    if edge.from > edge.to { edge = edge.reversed() }
+  }
+
+  @edges.sort_with((a, b) => a.from < b.from or (a.from == b.from and a.to < b.to))
+
+  var combined = List<Edge>()
+  for edge in @edges {
+    if edit combined.last() is some(last) and last.from == edge.from and last.to == edge.to {
+      last.weight += edge.weight
+      last.is_tie = last.is_tie or edge.is_tie
+      last.tag = last.tag else edge.tag
+      last.reverse_tag = last.reverse_tag else edge.reverse_tag
+    } else {
+      combined.push(edge)
+    }
+  }
+
+  combined.retain(edge => edge.from != edge.to and (edge.is_tie or edge.weight != 0.0))
+  @edges = combined
+}
+
+pub fn Edge.reversed(self) -> Edge {
+  Edge {
+    from: @to,
+    to: @from,
+    weight: -@weight,
+    is_tie: @is_tie,
+    tag: @reverse_tag,
+    reverse_tag: @tag,
+  }
+}
+
+// An edge in turned coordinates.
+pub type Line {
+  anchor: Point,  // The end that's nearer to the origin, since a far one has fewer digits to spare.
+  direction: Point,
+  low: Point,  // These bound all that's within rounding of it.
+  high: Point,
+}
+
+pub fn Mesh.line_of(self, edge: Edge) -> Line {
+  (from, to) = (@vertices[edge.from], @vertices[edge.to])
+  (a, b, margin) = (from.turned, to.turned, max(from.tolerance, to.tolerance))
+  Line {
+    anchor: if a.max_abs_component() <= b.max_abs_component() { a } else { b },
+    direction: (b - a) / (b - a).length(),
+    low: a.min(b).map(it => it - margin),
+    high: a.max(b).map(it => it + margin),
+  }
+}
+
+// Returns how far a vertex is to the left of the line.
+pub fn Line.offset_of(self, vertex: Vertex) -> F64 { @direction.cross(vertex.turned - @anchor) }
+
+fn Line.along(self, vertex: Vertex) -> F64 { @direction.dot(vertex.turned - @anchor) }
+
+// Returns where edges touch or cross, and adds a vertex for each crossing.
+fn Mesh.find_splits(edit self) -> List<Split> {
+  lines = @edges.map(edge => @line_of(edge))
+  var splits = List<Split>()
+  for first, line in lines {
+    for second in first + 1..lines.size {
+      other = lines[second]
+      if other.low.x > line.high.x { break }
+      if other.low.y > line.high.y or other.high.y < line.low.y { continue }
+
+      crosses = @passes_through(first, line, @edges[second], edit splits)
+      is_crossed = @passes_through(second, other, @edges[first], edit splits)
+      if crosses and is_crossed {
+        vertex = vertex_at(@crossing(@edges[first], line, @edges[second]), @tolerance)
+        splits.push(Split { edge: first, along: line.along(vertex), vertex: @vertices.size })
+        splits.push(Split { edge: second, along: other.along(vertex), vertex: @vertices.size })
+        @vertices.push(vertex)
+      }
+    }
+  }
+
+  splits
+}
+
+// Whether the ends of `other` are clearly on opposite sides of an edge's line. If one of them is on
+// the edge itself, that's a split.
+fn Mesh.passes_through(self, id: Size, line: Line, other: Edge, edit splits: List<Split>) -> Bool {
+  edge = @edges[id]
+  var is_left = false, is_right = false
+  for end in [other.from, other.to] {
+    if end == edge.from or end == edge.to { continue }
+    vertex = @vertices[end]
+    offset = line.offset_of(vertex)
+    if offset > vertex.tolerance {
+      is_left = true
+    } else if offset < -vertex.tolerance {
+      is_right = true
+    } else if line.along(@vertices[edge.from])
+        < line.along(vertex)
+        < line.along(@vertices[edge.to]) {
+      splits.push(Split { edge: id, along: line.along(vertex), vertex: end })
+    }
+  }
+
+  is_left and is_right
+}
+
+// Returns the point where `other` crosses an edge, which has this line.
+fn Mesh.crossing(self, edge: Edge, line: Line, other: Edge) -> Point {
+  (a, b) = (@vertices[other.from], @vertices[other.to])
+  (to_a, to_b) = (line.offset_of(a).abs(), line.offset_of(b).abs())
+  point = if to_a <= to_b {
+    a.point.mix(b.point, to_a / (to_a + to_b))
+  } else {
+    b.point.mix(a.point, to_b / (to_a + to_b))
+  }
+
+  // This makes it exact if both edges run along the axes.
+  (from, to) = (@vertices[edge.from].point, @vertices[edge.to].point)
+  point.max(from.min(to)).min(from.max(to))
+}
+
+fn Mesh.split_edges(edit self, take splits: List<Split>) {
+  splits.sort_with((a, b) => a.edge < b.edge or (a.edge == b.edge and a.along < b.along))
+  for split in splits {
+    edge = @edges[split.edge]
+    if edge.from == split.vertex { continue }
+    @edges.push(Edge { ..edge, to: split.vertex })
+    @edges[split.edge].from = split.vertex
+  }
+}
