@@ -1,6 +1,6 @@
-import math { tau }
-import random { Rng }
+import random
 import vectors { vec2 }
+import /tests/helpers { shaken_rings }
 import /tests/rules { distance_to }
 
 fn square(x: F64, y: F64) -> List<Point> {
@@ -41,15 +41,6 @@ test "a tie keeps its tag and its direction when it's split" {
   mesh.settle()
   ties = mesh.edges.filter(edge => edge.is_tie)
   expect ties.size == 3 and ties.all(edge => edge.tag is none and edge.reverse_tag == 7)
-}
-
-// The corners are on a small grid, and are shaken by about the tolerance, which is the worst case.
-pub fn shaken_rings(edit rng: Rng, tolerance: F64) -> List<List<Point>> {
-  (angle, shake) = (tau * rng.float(), tolerance * F64(10).pow(3.0 * rng.float() - 2.0))
-  List.filled_by(1 + rng.below(8), _ => List.filled_by(3 + rng.below(3), _ => {
-    cell = vec2(F64(rng.below(4)), F64(rng.below(4)))
-    cell.rotate(vec2(angle.cos(), angle.sin())) + vec2(rng.float(), rng.float()) * shake
-  }))
 }
 
 fn straddles(from: Point, to: Point, a: Point, b: Point) -> Bool {

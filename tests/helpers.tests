@@ -1,4 +1,5 @@
 import math { tau }
+import random { Rng }
 import thicken { Link, Point, point }
 
 pub fn points(pairs: [(F64, F64)]) -> List<Point> { pairs.map(((x, y)) => point(x, y)) }
@@ -21,4 +22,13 @@ pub fn angle_between(nodes: [Point], node: Int, from: Link, to: Link) -> F64 {
   a = nodes[from.from + from.to - node] - nodes[node]
   b = nodes[to.from + to.to - node] - nodes[node]
   (b.y.atan2(b.x) - a.y.atan2(a.x)).floor_mod(tau)
+}
+
+// Returns rings whose corners are on a small grid, and are shaken by about the tolerance.
+pub fn shaken_rings(edit rng: Rng, tolerance: F64) -> List<List<Point>> {
+  (angle, shake) = (tau * rng.float(), tolerance * F64(10).pow(3.0 * rng.float() - 2.0))
+  List.filled_by(1 + rng.below(8), _ => List.filled_by(3 + rng.below(3), _ => {
+    cell = point(F64(rng.below(4)), F64(rng.below(4)))
+    cell.rotate(point(angle.cos(), angle.sin())) + point(rng.float(), rng.float()) * shake
+  }))
 }

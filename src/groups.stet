@@ -1,0 +1,27 @@
+// Keeps track of which items have been joined together. A group is named by its lowest item.
+
+// Each item points to a lower one in its group, unless it's the lowest.
+pub type Groups { parents: List<Size> }
+
+pub fn Groups.new(count: Size) -> Groups { Groups { parents: List.filled_by(count, it => it) } }
+
+pub fn Groups.name_of(edit self, item: Size) -> Size {
+  var at = item
+  while @parents[at] != at {
+    @parents[at] = @parents[@parents[at]]  // This keeps later searches short.
+    at = @parents[at]
+  }
+
+  at
+}
+
+pub fn Groups.join(edit self, a: Size, b: Size) {
+  (first, second) = (@name_of(a), @name_of(b))
+  @parents[max(first, second)] = min(first, second)
+}
+
+test "a group is named by its lowest item" {
+  var groups = Groups(7)
+  for (a, b) in [(5, 6), (4, 5), (2, 0), (6, 1), (4, 1)] { groups.join(a, b) }
+  expect List.filled_by(7, item => groups.name_of(item)) == [0, 1, 0, 3, 1, 1, 1]
+}

@@ -1,0 +1,153 @@
+// Finds the border of what overlapping rings cover.
+
+import ./groups { Groups }
+import ./mesh { Edge, Line, Mesh }
+import ./network { Point }
+
+// Rings that run counterclockwise around what's covered, and clockwise around any holes.
+pub type Region = List<List<Point>>
+
+// A point of a border, and the tag of the tie that it follows from there.
+pub data Step { point: Point, tag: Size? }
+
+// This many rings are quicker to lay over each other at once than in pairs.
+const batch_size = 32
+
+// Returns what's inside more counterclockwise rings than clockwise ones.
+pub fn region_of(rings: [List<Point>], tolerance: F64) -> Region {
+  var mesh = Mesh(tolerance)
+  for ring in rings { mesh.add_ring(ring) }
+  borders_of(mesh).map(border => border.map(step => step.point))
+}
+
+// Returns all that some counterclockwise rings cover. Merging in pairs drops hidden edges early,
+// since thousands of rings in one place would otherwise cross millions of times.
+pub fn union_of(rings: [List<Point>], tolerance: F64) -> Region {
+  var layers = Deque<Region>()
+  for batch in rings.chunks(batch_size) { layers.push_back(region_of(batch, tolerance)) }
+
+  loop {
+    first = layers.pop_front() else return []
+    second = layers.pop_front() else return first
+    layers.push_back(region_of(first + second, tolerance))
+  }
+}
+
+// Returns a border for each open space around what a mesh covers, with that space on its right. So
+// a border may touch itself or another at a point. A tie counts as covered, though it has no width,
+// and if there are any, all that isn't connected to one is left out.
+pub fn borders_of(take mesh: Mesh) -> List<List<Step>> {
+  mesh.settle()
+  var sweep = Sweep(mesh)
+  for id in 0..mesh.vertices.size { sweep.pass(mesh, id) }
+
+  var is_wanted = List.filled(mesh.vertices.size, not mesh.edges.any(edge => edge.is_tie))
+  for edge in mesh.edges {
+    if edge.is_tie { is_wanted[sweep.groups.name_of(edge.from)] = true }
+  }
+
+  var borders = List<List<Step>>()
+  for first in 0..sweep.next.size {
+    if sweep.next[first] is none
+        or not is_wanted[sweep.groups.name_of(mesh.edges[first / 2].from)] {
+      continue
+    }
+
+    var border = List<Step>(), at = first
+    while sweep.next[at].take() is some(next) {
+      edge = along(mesh, at)
+      border.push(Step { point: mesh.vertices[edge.from].point, tag: edge.tag })
+      at = next
+    }
+
+    borders.push(border)
+  }
+
+  borders
+}
+
+// Path 2n runs forward along edge n, and path 2n + 1 runs back.
+fn along(mesh: Mesh, path: Size) -> Edge {
+  edge = mesh.edges[path / 2]
+  if path % 2 == 0 { edge } else { edge.reversed() }
+}
+
+// A line that moves across a settled mesh, one vertex at a time.
+type Sweep {
+  lines: List<Line>,
+  active: List<Size>,  // The edges that it crosses, from right to left.
+  reached: Size,       // How many edges it has come to.
+  depths: List<F64>,   // How many times the right of each edge is covered.
+  next: List<Size?>,   // The path that follows each one that's on a border.
+  groups: Groups,      // The vertices that are connected.
+}
+
+fn Sweep.new(mesh: Mesh) -> Sweep {
+  Sweep {
+    lines: mesh.edges.map(edge => mesh.line_of(edge)),
+    active: [],
+    reached: 0,
+    depths: List.filled(mesh.edges.size, 0.0),
+    next: List.filled(2 * mesh.edges.size, none),
+    groups: Groups(mesh.vertices.size),
+  }
+}
+
+fn Sweep.pass(edit self, mesh: Mesh, id: Size) {
+  vertex = mesh.vertices[id]
+  start =
+    @active.partition_point(it => mesh.edges[it].to != id and @lines[it].offset_of(vertex) > 0.0)
+  var end = start
+  while end < @active.size and mesh.edges[@active[end]].to == id { end += 1 }
+
+  var leaving = List<Size>()
+  while @reached < mesh.edges.size and mesh.edges[@reached].from == id {
+    leaving.push(@reached)
+    @reached += 1
+  }
+
+  leaving.sort_with((a, b) => @lines[a].offset_of(mesh.vertices[mesh.edges[b].to]) > 0.0)
+
+  // A hole is connected to what's around it, though no edge leads there.
+  var depth = 0.0
+  if start > 0 {
+    beside = @active[start - 1]
+    depth = @depths[beside] + mesh.edges[beside].weight
+    if depth > 0.0 { @groups.join(id, mesh.edges[beside].from) }
+  }
+
+  for it in leaving {
+    edge = mesh.edges[it]
+    @depths[it] = depth
+    if edge.is_tie or max(depth, depth + edge.weight) > 0.0 { @groups.join(id, edge.to) }
+    depth += edge.weight
+  }
+
+  around =
+    leaving.map(it => Size(2 * it)) + @active[start..end].reversed().map(it => Size(2 * it + 1))
+  @link_borders(mesh, around)
+  @active.remove_range(start, end)
+  for at, it in leaving { @active.insert(start + at, it) }
+}
+
+// A border that comes to a vertex takes the sharpest turn to the right. `around` has the paths that
+// leave the vertex, counterclockwise.
+fn Sweep.link_borders(edit self, mesh: Mesh, around: [Size]) {
+  var following = around.first_where(path => @is_border(mesh, path)) else return
+  for path in reverse around {
+    back = path ^ 1
+    if @is_border(mesh, back) { @next[back] = following }
+    if @is_border(mesh, path) { following = path }
+  }
+}
+
+fn Sweep.is_border(self, mesh: Mesh, path: Size) -> Bool {
+  (edge, depth) = (mesh.edges[path / 2], @depths[path / 2])
+  (right, left) = if path % 2 == 0 {
+    (depth, depth + edge.weight)
+  } else {
+    (depth + edge.weight, depth)
+  }
+
+  right <= 0.0 and (left > 0.0 or edge.is_tie)
+}
