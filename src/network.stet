@@ -68,6 +68,11 @@ pub fn Arm.point(self, distance: F64, offset: F64) -> Point {
   @origin + (@direction * distance + @direction.perpendicular() * offset)
 }
 
+// Returns a point's distance along the arm as x, and its offset to the left as y.
+pub fn Arm.measure(self, point: Point) -> Point {
+  Point { x: @direction.dot(point - @origin), y: @direction.cross(point - @origin) }
+}
+
 pub fn Arm.width(self) -> F64 { @left + @right }
 
 // Whether a length is so near the tolerance that a polygon of that size could lose its shape.
