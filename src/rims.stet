@@ -151,7 +151,7 @@ fn is_plainly_covered(gap: Gap, arms: [Arm], miter_limit: F64) -> Bool {
     and -between.right <= between.direction.cross(wider.first.point) <= between.left
 }
 
-fn corner_in(gap: Gap, arms: [Arm], miter_limit: F64) -> Corner {
+pub fn corner_in(gap: Gap, arms: [Arm], miter_limit: F64) -> Corner {
   proved require gap.is_below(arms.size)
 
   corner_between(arms[gap.before], arms[gap.first], arms[gap.second], arms[gap.after], miter_limit)

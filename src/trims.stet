@@ -17,7 +17,7 @@ pub data Flank { entry: Point, start: Point, end: Point, exit: Point }
 pub fn Flank.points(self) -> [Point; 4] { [@entry, @start, @end, @exit] }
 
 // Returns how much of a link the junction at this end takes up.
-fn End.setback(self) -> F64 { max(0.0, max(@stops.left.distance, @stops.right.distance)) }
+pub fn End.setback(self) -> F64 { max(0.0, max(@stops.left.distance, @stops.right.distance)) }
 
 // Returns how much of a link its two junctions would take up together.
 pub fn needed_length(near: End, far: End) -> F64 { near.setback() + far.setback() }
