@@ -78,6 +78,9 @@ pub fn Arm.width(self) -> F64 { @left + @right }
 // Whether a length is so near the tolerance that a polygon of that size could lose its shape.
 pub fn Arm.is_negligible(self, length: F64) -> Bool { length <= 10.0 * @tolerance }
 
+// The widest gap that only rounding could have left, since each of its sides may have been moved.
+pub fn Arm.hairline(self) -> F64 { 2.0 * @tolerance }
+
 // Link n has arm 2n at its `from` node, and arm 2n + 1 at its `to` node.
 pub fn link_of(arm: Size) -> Size { arm / 2 }
 

@@ -8,6 +8,17 @@ pub fn link(from: Int, to: Int, left: F64 = 1.0, right: F64 = 1.0) -> Link {
   Link { from, to, left, right, label: "{from} to {to}" }
 }
 
+// A network whose nodes are numbered in the order that they first appear.
+pub data Chains { nodes: List<Point> = [], links: List<Link> = [] }
+
+// Adds a link from each point to the next, with `width` on each side.
+pub fn Chains.add(take self, width: F64, pairs: [(F64, F64)]) -> Chains {
+  for node in points(pairs) { _ = @nodes.push_unique(node) }
+  ids = points(pairs).filter_map(node => @nodes.find(node))
+  for at in 1..ids.size { @links.push(link(ids[at - 1], ids[at], width, width)) }
+  self
+}
+
 // Whether a polygon has exactly these corners in this order, starting from any of them.
 pub fn is_ring(polygon: [Point], pairs: [(F64, F64)]) -> Bool {
   is_rotation(polygon, points(pairs))
