@@ -24,6 +24,10 @@ pub type Frame {
   claim every end in @ends { end.arm.node < @fans.size }
   claim are_below(@fans, @ends.size) and are_below(@loops, @ends.size)
 
+// Where an arm's band meets a merged junction. From its left corner, the junction's border runs
+// through `turns` to the right corner of the arm that's `next`.
+pub data Gate { arm: Size, right: Point, left: Point, turns: List<Point>, next: Size }
+
 pub fn Frame.new(node_count: Size, arms: [Arm], miter_limit: F64) -> Frame fails Problem {
   proved require arms.size % 2 == 0 and every arm in arms { arm.node < node_count }
   proved require every id, arm in arms { arm.is_as_long_as(arms[opposite(id)]) }

@@ -1,0 +1,47 @@
+import ./merges { merges_of }
+import ./network { arms_of }
+import /tests/helpers { Chains, is_ring }
+
+fn only_junction(chains: Chains) -> (MergedJunction, List<Border>) {
+  frame = Frame(chains.nodes.size, arms_of(chains.nodes, chains.links), 4.0)
+  merges = merges_of(frame, 4.0)
+  [entry] = members_of(merges).entry_list() else panic("there isn't just one merged junction")
+  merged_junction(frame, merges, entry.key, entry.value)
+}
+
+test "a junction has only its real corners and its bands', and each gate leads to the next" {
+  (junction, borders) = only_junction(Chains {}.add(1.0, [(10, 0), (0, 0), (0, 2), (6, 2)]))
+  expect is_ring(junction.polygon, [(6, -1), (6, 1), (6, 3), (-1, 3), (-1, -1)])
+  [gate] = borders[0].gates else panic("there isn't just one gate")
+  expect (gate.arm, gate.next) == (1, 1)
+    and [gate.right, gate.left] + gate.turns == junction.polygon
+}
+
+test "a band can meet a hole" {
+  ring = Chains {}.add(1.0, [
+    (3, 0),
+    (3, 3),
+    (0, 3),
+    (-3, 3),
+    (-3, 0),
+    (-3, -3),
+    (0, -3),
+    (3, -3),
+    (3, 0),
+  ])
+  chains = ring
+    .add(2.5, [(0, 3), (0, 20)])
+    .add(2.5, [(0, -3), (0, -20)])
+    .add(2.5, [(-3, 0), (-20, 0)])
+    .add(2.5, [(3, 0), (20, 0)])
+    .add(0.5, [(3, 0), (0, 0)])
+  (junction, _) = only_junction(chains)
+  expect junction.links == [8, 10, 9, 11, 12] and junction.holes.size == 1
+  expect is_ring(junction.holes[0], [(2, 0.5), (2, -0.5), (2, -2), (-2, -2), (-2, 2), (2, 2)])
+}
+
+test "a scrap beyond the far end of a band is dropped" {
+  chains = Chains {}.add(8.0, [(-1, 0), (0, 0), (30, 0)]).add(3.0, [(0, 0), (3, 4)])
+  (junction, _) = only_junction(chains)
+  expect junction.polygon.size == 4 and signed_area(junction.polygon).is_near(16.0 * 9.75, 1e-9)
+}
