@@ -8,7 +8,9 @@ pub module
 part proofs/thicken
 
 import ./src/fans
-import ./src/frame { Frame }
+import ./src/frame { Frame, Gate }
+import ./src/merged
+import ./src/merges
 import ./src/network
 import ./src/outlines
 import ./src/polygons
@@ -21,6 +23,7 @@ pub type Problem = network.Problem
 pub type Band = polygons.Band
 pub type Corners = polygons.Corners
 pub type Junction = polygons.Junction
+pub type MergedJunction = merged.MergedJunction
 pub type Outline = outlines.Outline
 pub type Edge = outlines.Edge
 pub type Source = outlines.Source
@@ -32,6 +35,25 @@ pub data ShortLink { link: Int, length: F64, needed: F64 }
 pub data Layout {
   bands: List<Band>,          // There's one for each link, in the same order.
   junctions: List<Junction>,  // These are in the order of their nodes.
+  outlines: List<Outline>,
+  short_links: List<ShortLink>,
+}
+
+// What becomes of a link when short links are merged. A merged junction is named by its lowest
+// node.
+pub type Body = band(Band) | swallowed(label: Text, junction: Int)
+
+pub fn Body.label(self) -> Str {
+  match self {
+    :band(band) => band.label
+    :swallowed(label, _) => label
+  }
+}
+
+pub data MergedLayout {
+  bodies: List<Body>,  // There's one for each link, in the same order.
+  junctions: List<Junction>,  // These are at the nodes that aren't merged, in their order.
+  merged_junctions: Map<Int, MergedJunction>,  // These are keyed by their names, in rising order.
   outlines: List<Outline>,
   short_links: List<ShortLink>,
 }
@@ -163,6 +185,54 @@ pub fn lay_out(nodes: [Point], links: [Link], miter_limit: F64 = 4.0) -> Layout 
     junctions,
     outlines: outlines.outlines_of(frame),
     short_links: short_links_of(frame),
+  }
+}
+
+// Thickens a network as `lay_out` does, but merges each place that has short links into one
+// junction.
+pub fn lay_out_merged(nodes: [Point], links: [Link], miter_limit: F64 = 4.0) -> MergedLayout
+    fails Problem {
+  if not (miter_limit >= 1.0) { fail :bad_miter_limit }
+  var frame = frame_of(nodes, links, miter_limit)
+  short_links = short_links_of(frame)
+  plan = merges.merges_of(frame, miter_limit)
+
+  var merged_junctions = Map<Int, MergedJunction>(), gates = List<Gate>(), bare = List<Outline>()
+  for name, members in merged.members_of(plan) {
+    (junction, borders) = merged.merged_junction(frame, plan, name, members)
+    merged_junctions[name] = junction
+    first = gates.size
+    for border in borders {
+      if border.gates.is_empty() { bare.push(outlines.outline_around(border.ring, name)) }
+      gates.extend(border.gates)
+    }
+
+    frame.merge(name, borders.map(border => border.ring), gates[first..])
+  }
+
+  frame.reroute(gates, plan.is_swallowed)
+
+  var bodies = List<Body>(), junctions = List<Junction>()
+  for id, link in links {
+    if plan.is_swallowed[id] and plan.names[link.from] is some(name) {
+      bodies.push(:swallowed(link.label, name))
+    } else {
+      bodies.push(:band(polygons.band_of(frame, id, link.label)))
+    }
+  }
+
+  for node, name in plan.names {
+    if name is none and polygons.junction_at(frame, node) is some(junction) {
+      junctions.push(junction)
+    }
+  }
+
+  MergedLayout {
+    bodies,
+    junctions,
+    merged_junctions,
+    outlines: outlines.outlines_of(frame) + bare,
+    short_links,
   }
 }
 

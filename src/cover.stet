@@ -8,8 +8,8 @@ type DepthChange = Int where -1 <= it <= 1
 
 pub type Cover { shapes: List<Shape>, tree: Tree } where tree.count == shapes.size
 
-// The polygons run counterclockwise. Searches are quick if neighbors in the list are near each
-// other.
+// The polygons run counterclockwise, and any holes in them clockwise. Searches are quick if
+// neighbors in the list are near each other.
 pub fn Cover.new(polygons: [List<Point>]) -> Cover {
   Cover {
     shapes: polygons.map(polygon => Shape(polygon)),

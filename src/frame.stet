@@ -6,7 +6,7 @@ part proofs/frame
 import ./corners { is_allowed, stops_of }
 import ./cycles { are_below, cycles_of, is_one_to_one }
 import ./fans { Fan, fans_of, has_every_arm, is_clash, is_counterclockwise, is_fan_of, next_in }
-import ./network { Arm, Point, Problem, opposite }
+import ./network { Arm, Point, Problem, link_of, opposite }
 import ./rims { Rim, is_on_border, rims_of, stop_at_rims }
 import ./rings
 import ./trims { End, Flank, bend_of, flank_of, is_too_short }
@@ -17,7 +17,8 @@ pub type Frame {
   pub readonly ends: List<End>,
   pub readonly flanks: List<Flank>,
   pub readonly turns: List<List<Point>>,  // The corners between its flank and the next one.
-  pub readonly loops: List<List<Size>>,   // The arms whose flanks make up each outline, in order.
+  pub readonly loops: List<List<Size>>,  // The arms whose flanks make up each outline, in order.
+  pub readonly merged: Map<Size, List<List<Point>>> = Map(),  // The rings of each merged junction.
 }
   claim @ends.size % 2 == 0 and @flanks.size == @ends.size and @turns.size == @ends.size
   claim every id, end in @ends { end.arm.is_as_long_as(@ends[opposite(id)].arm) }
@@ -76,6 +77,41 @@ pub fn Frame.new(node_count: Size, arms: [Arm], miter_limit: F64) -> Frame fails
   prove identical(frame.arms(), arms)
   proof trimmed_flanks_keep_limit(frame, trimmed, miter_limit)
   frame
+}
+
+// Puts a merged junction in the place of its nodes. Its arms then have its name as their node.
+pub fn Frame.merge(edit self, name: Size, take rings: List<List<Point>>, gates: [Gate]) {
+  @merged[name] = rings
+  for Gate { arm, right, left, turns, next: _ } in gates {
+    back = opposite(arm)
+    @ends[arm].arm.node = name
+    @flanks[arm] = Flank { ..@flanks[arm], entry: right, start: right }
+    @flanks[back] = Flank { ..@flanks[back], end: left, exit: left }
+    @turns[back] = turns
+  }
+}
+
+// Leads the loops through the gates of all the merged junctions, and past their swallowed links.
+pub fn Frame.reroute(edit self, gates: [Gate], is_swallowed: [Bool]) {
+  var next = List<Size?>.filled(@ends.size, none)
+  for arms in @loops {
+    for at, arm in arms {
+      if not is_swallowed[link_of(arm)] { next[arm] = next_in(arms, at) }
+    }
+  }
+
+  for gate in gates { next[opposite(gate.arm)] = gate.next }
+
+  @loops.clear()
+  for first in 0..next.size {
+    var arms = List<Size>(), arm = first
+    while next[arm].take() is some(following) {
+      arms.push(arm)
+      arm = following
+    }
+
+    if not arms.is_empty() { @loops.push(arms) }
+  }
 }
 
 // Returns the line between an arm's band and its junction, from the arm's right to its left.

@@ -46,6 +46,11 @@ pub fn outlines_of(frame: Frame) -> List<Outline> {
   outlines
 }
 
+// Returns the outline along a ring of a merged junction that no band meets.
+pub fn outline_around(ring: [Point], node: Int) -> Outline {
+  outline_through(ring.map(point => Vertex { point, source: :node(node) }))
+}
+
 fn vertices_of(frame: Frame, arms: [Size]) -> List<Vertex> {
   proved require every arm in arms { arm < frame.ends.size }
 

@@ -2,17 +2,18 @@
 
 import ./cover { Cover }
 import ./frame { Frame }
-import ./network { Point, link_of }
+import ./network { Point, link_of, opposite }
 import ./polygons { band_ring, junction_around }
 import ./rings { edges_of, signed_area }
 
-// Whether a loop's centerlines run clockwise.
+// Whether a loop's centerlines run clockwise, taking a straight line across any merged junction.
 pub fn is_room(frame: Frame, arms: [Size]) -> Bool {
   proved require every arm in arms { arm < frame.ends.size }
 
   claim never panics
 
-  signed_area(arms.map(arm => frame.ends[arm].arm.origin)) < 0.0
+  ids = arms.flat_map(arm => [Int(arm), opposite(arm)])
+  signed_area(ids.map(id => frame.ends[id].arm.origin)) < 0.0
 }
 
 // Whether a loop is a room's, and its border is hidden inside the walls. The border is then flat or
@@ -46,7 +47,10 @@ fn walls_along(frame: Frame, arms: [Size], border: [Point], margin: F64) -> List
   var walls = List<List<Point>>(), nodes = Set<Size>()
   for arm in arms {
     node = frame.ends[arm].arm.node
-    if nodes.add(node) { walls.push(junction_around(frame, node, border, margin)) }
+    if nodes.add(node) {
+      walls.extend(frame.merged.get(node) else [junction_around(frame, node, border, margin)])
+    }
+
     walls.push(band_ring(frame, link_of(arm)))
   }
 

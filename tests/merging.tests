@@ -1,0 +1,145 @@
+// Examples of merging short links.
+
+import thicken { Band, MergedJunction, MergedLayout, lay_out, lay_out_merged, point, signed_area }
+import ./helpers { Chains, is_ring }
+import ./rules { edges_of }
+
+fn merge(chains: Chains) -> MergedLayout { lay_out_merged(chains.nodes, chains.links) }
+
+fn MergedLayout.band(self, link: Int) -> Band {
+  :band(band) = @bodies[link] else panic("the link was swallowed")
+  band
+}
+
+fn MergedLayout.only_merged(self) -> MergedJunction {
+  [junction] = @merged_junctions.values() else panic("there isn't just one merged junction")
+  junction
+}
+
+// The polygons and the outlines both have this area, and no outline crosses itself.
+fn MergedLayout.expect_area(self, area: F64, outline_count: Int = 1) {
+  rings = @bodies.filter_map(body => if body is :band(band) { copy band.polygon } else { none })
+    + @junctions.map(junction => junction.polygon)
+    + @merged_junctions.values().map(junction => junction.polygon)
+    + @merged_junctions.values().flat_map(junction => junction.holes)
+  expect rings.sum(ring => signed_area(ring)).is_near(area, 1e-9)
+  expect @outlines.sum(outline => signed_area(outline.polygon())).is_near(area, 1e-9)
+  expect @outlines.size == outline_count
+
+  edges = @outlines.flat_map(outline => edges_of(outline.polygon()))
+  for (a, b) in edges {
+    expect not edges.any(((c, d)) => {
+      (b - a).cross(c - a) * (b - a).cross(d - a) < 0.0
+        and (d - c).cross(a - c) * (d - c).cross(b - c) < 0.0
+    })
+  }
+}
+
+test "a stub that ends inside a wall leaves no notch" {
+  chains = Chains {}.add(1.0, [(-10, 0), (0, 0), (10, 0)]).add(0.25, [(0, 0), (0, 0.5)])
+  layout = merge(chains)
+  expect layout.short_links.map(short => (short.link, short.needed)) == [(2, 1.0)]
+  expect layout.bodies[2] == :swallowed("1 to 3", 1)
+  expect layout.bodies.map(body => copy body.label()) == ["0 to 1", "1 to 2", "1 to 3"]
+
+  junction = layout.merged_junctions[1]
+  expect junction.node == 1 and junction.nodes == [1, 3] and junction.swallowed == [2]
+  expect is_ring(junction.polygon, [(-0.25, -1), (0.25, -1), (0.25, 1), (-0.25, 1)])
+  layout.expect_area(40.0)
+  expect signed_area(lay_out(chains.nodes, chains.links).outlines[0].polygon()) < 39.9
+}
+
+test "a street that bends inside an avenue starts at its edge" {
+  chains = Chains {}.add(8.0, [(-30, 0), (0, 0), (30, 0)]).add(3.0, [(0, 0), (3, 4), (3, 30)])
+  (layout, plain) = (merge(chains), lay_out(chains.nodes, chains.links))
+  expect layout.band(0) == plain.bands[0] and layout.band(1) == plain.bands[1]
+  expect layout.band(3).polygon == [point(0, 8), point(6, 8), point(6, 30), point(0, 30)]
+
+  junction = layout.only_merged()
+  corners = [point(0, 8), point(0, -8), point(9.75, -8), point(9.75, 8), point(6, 8)]
+  expect junction.swallowed == [2] and junction.polygon.size == corners.size
+  expect every at, corner in corners { (junction.polygon[at] - corner).length() < 1e-12 }
+  layout.expect_area(1092.0)
+}
+
+test "a staggered crossing is one junction, which swallows a link that isn't short" {
+  layout = merge(
+    Chains {}
+      .add(8.0, [(-30, 0), (-2, 0), (0, 0), (2, 0), (3.5, 0), (30, 0)])
+      .add(4.0, [(0, 0), (0, 30)])
+      .add(4.0, [(-2, 0), (-2, -30)])
+  )
+  expect layout.short_links.map(short => short.link) == [1, 2]
+
+  junction = layout.only_merged()
+  expect junction.node == 1 and junction.nodes == [1, 2, 3, 4] and junction.swallowed == [1, 2, 3]
+  expect is_ring(junction.polygon, [(-6, -8), (2, -8), (4, -8), (4, 8), (-4, 8), (-6, 8)])
+  expect junction.links == [0, 6, 4, 5] and layout.junctions.is_empty()
+  layout.expect_area(1312.0)
+}
+
+test "a slip road and its main road are both cut back to where they part" {
+  layout =
+    merge(Chains {}.add(6.0, [(-40, 0), (0, 0), (60, 0)]).add(2.0, [(0, 0), (4, 3), (52, 17)]))
+  junction = layout.only_merged()
+  expect junction.swallowed == [2] and signed_area(junction.polygon).is_near(1992.0 / 7.0, 1e-9)
+
+  (main, slip) = (layout.band(1).from, layout.band(3).from)
+  expect (slip.left.mix(slip.right, 0.5) - point(4, 3)).length().is_near(123.0 / 7.0, 1e-9)
+  expect main.left.x.is_near(150.0 / 7.0, 1e-9) and main.left == slip.right
+  expect layout.band(0).to.left.x == 0.0
+  layout.expect_area(9500.0 / 7.0)
+}
+
+test "a roundabout keeps its island as a hole" {
+  layout = merge(
+    Chains {}
+      .add(1.0, [(3, 0), (3, 3), (0, 3), (-3, 3), (-3, 0), (-3, -3), (0, -3), (3, -3), (3, 0)])
+      .add(2.5, [(3, 0), (20, 0)])
+      .add(2.5, [(0, 3), (0, 20)])
+      .add(2.5, [(-3, 0), (-20, 0)])
+      .add(2.5, [(0, -3), (0, -20)])
+  )
+  junction = layout.only_merged()
+  expect junction.node == 0 and junction.swallowed == [0, 1, 2, 3, 4, 5, 6, 7]
+  expect junction.polygon.size == 12 and junction.polygon.all(it => it.max_abs_component() == 4.0)
+  expect signed_area(junction.polygon) == 64.0 and junction.holes.size == 1
+  expect is_ring(junction.holes[0], [(-2, -2), (-2, 2), (2, 2), (2, -2)])
+
+  layout.expect_area(368.0, outline_count: 2)
+  expect layout.outlines[1].polygon() == junction.holes[0]
+  expect layout.outlines[1].edges.all(edge => edge.source == :node(0))
+}
+
+test "a small ring on its own is one solid junction" {
+  layout = merge(Chains {}.add(1.0, [(0, 0), (1, 0), (1, 1), (0, 1), (0, 0)]))
+  junction = layout.only_merged()
+  expect is_ring(junction.polygon, [(-1, -1), (2, -1), (2, 2), (-1, 2)])
+  expect junction.holes.is_empty() and junction.links.is_empty()
+  expect layout.bodies.all(body => body is :swallowed(_, 0))
+  layout.expect_area(9.0)
+}
+
+test "a thick wall still doesn't poke through a thin one" {
+  layout =
+    merge(Chains {}.add(0.1, [(-10, 0), (0, 0), (0.5, 0), (10, 0)]).add(1.0, [(0, 0), (6, 8)]))
+  expect layout.only_merged().swallowed == [1] and layout.band(2).from.left.x.is_near(1.325, 1e-12)
+  expect layout.outlines[0].polygon().all(corner => corner.y >= -0.1 - 1e-12)
+  layout.expect_area(23.75)
+}
+
+test "a taper stops at the end of a swallowed link" {
+  layout = merge(Chains {}.add(3.0, [(-10, 0), (0, 0)]).add(1.0, [(0, 0), (1, 0)]))
+  expect layout.only_merged().swallowed == [1]
+  expect is_ring(layout.only_merged().polygon, [(0, -3), (1, -2), (1, 2), (0, 3)])
+  layout.expect_area(65.0)
+}
+
+test "a link that lies along another for its whole length is swallowed" {
+  layout = merge(Chains {}.add(1.0, [(10, 0), (0, 0), (0, 2), (6, 2)]))
+  expect layout.short_links.map(short => short.link) == [1]
+  expect layout.only_merged().swallowed == [1, 2]
+  expect is_ring(layout.band(0).polygon, [(10, -1), (10, 1), (6, 1), (6, -1)])
+  expect is_ring(layout.only_merged().polygon, [(-1, -1), (6, -1), (6, 1), (6, 3), (-1, 3)])
+  layout.expect_area(36.0)
+}
