@@ -67,9 +67,12 @@ fn border_of(ends: [End], miter_limit: F64) -> List<Point> {
   var reach = 0.0, border = List<Point>()
   for arm in arms { reach = max(reach, arm.length + arm.width()) }
   for at, end in ends {
-    far = end.setback() + 2.0 * reach
-    (right, left) = (end.arm.point(far, -end.arm.right), end.arm.point(far, end.arm.left))
-    border.extend([end.stops.right.point, right, left, end.stops.left.point])
+    End { arm, stops, .. } = end
+    (right, left, far) = (stops.right.distance, stops.left.distance, end.setback() + 2.0 * reach)
+
+    // A side that runs on past the node gets a point there, so that a long miter loses no digits.
+    border.extend([stops.right.point, arm.point(max(right, 0.0), -arm.right), arm.point(far, -arm.right)])
+    border.extend([arm.point(far, arm.left), arm.point(max(left, 0.0), arm.left), stops.left.point])
     border.extend(turns[at])
   }
 

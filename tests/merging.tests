@@ -1,8 +1,11 @@
 // Examples of merging short links.
 
-import thicken { Band, MergedJunction, MergedLayout, lay_out, lay_out_merged, point, signed_area }
-import ./helpers { Chains, is_ring }
-import ./rules { edges_of }
+import thicken {
+  Band, Link, MergedJunction, MergedLayout, lay_out, lay_out_merged, point, signed_area,
+}
+import ./helpers { Chains, is_ring, link, points }
+import ./merged_rules { merged }
+import ./rules { Case, edges_of }
 
 fn merge(chains: Chains) -> MergedLayout { lay_out_merged(chains.nodes, chains.links) }
 
@@ -142,4 +145,25 @@ test "a link that lies along another for its whole length is swallowed" {
   expect is_ring(layout.band(0).polygon, [(10, -1), (10, 1), (6, 1), (6, -1)])
   expect is_ring(layout.only_merged().polygon, [(-1, -1), (6, -1), (6, 1), (6, 3), (-1, 3)])
   layout.expect_area(36.0)
+}
+
+fn expect_rules(pairs: [(F64, F64)], links: [Link], limit: F64 = 4.0) {
+  nodes = points(pairs)
+  merged(Case { nodes, links, limit, layout: lay_out(nodes, links, limit) }).expect_rules()
+}
+
+test "a miter that's billions of widths long doesn't blur the links beside it" {
+  nodes: List<(F64, F64)> = [
+    (5.000000001489624, 5.000000000534865),
+    (15.000000000693948, 15.000000001676831),
+    (10.000000003176384, 10.000000000354541),
+    (0, 5),
+  ]
+
+  wide = 1.5523295606949477
+  expect_rules(
+    nodes,
+    [link(2, 3, 1.0, 0.5), link(0, 1, 0.0, wide), link(1, 2, wide, 1.0)],
+    F64.infinity(),
+  )
 }

@@ -76,6 +76,10 @@ pub fn random_case(edit rng: Rng, widths: [F64], is_flat: Bool = false) -> Case 
     if not (is_flat and links.any(other => do_clash(nodes, link, other))) { links.push(link) }
   }
 
+  accepted_case(nodes, links, limit)
+}
+
+fn accepted_case(nodes: [Point], take links: List<Link>, limit: F64) -> Case {
   loop {
     layout = lay_out(nodes, links, limit) catch problem {
       match problem {
@@ -125,4 +129,31 @@ pub fn random_junction(edit rng: Rng, length: F64) -> Case {
 
   (nodes, limit) = ([center] + tips, pick(edit rng, [1.0, 1.5, 4.0, 4.0, 50.0, F64.infinity()]))
   Case { nodes, links, limit, layout: lay_out(nodes, links, limit) }
+}
+
+// Lays out a few lines that wander in short steps over a small grid, and often meet. The grid may be
+// turned. If it isn't shaken, sides often lie exactly along each other.
+pub fn crowded_case(edit rng: Rng, shake: F64, origin: Point = point(0, 0)) -> Case {
+  var cells = List<Point>(), links = List<Link>()
+  for _ in 0..1 + rng.below(4) {
+    width = pick(edit rng, [0.1, 0.25, 0.5, 0.5, 1.0, 1.0, 2.0])
+    left = width * pick(edit rng, [0.0, 1.0, 1.0, 1.0, 1.0, 1.0, 0.5, 2.0])
+    if cells.is_empty() { cells.push(point(0, 0)) }
+    var from = rng.below(cells.size)
+    for _ in 0..1 + rng.below(4) {
+      step = point(F64(rng.below(5) - 2), F64(rng.below(5) - 2)) * pick(edit rng, [1, 1, 1, 4])
+      cell = cells[from] + step
+      _ = cells.push_unique(cell)
+      to = cells.find(cell) else panic("it was just added")
+      if to != from { links.push(Link { from, to, left, right: 2.0 * width - left }) }
+      from = to
+    }
+  }
+
+  angle = pick(edit rng, [0.0, tau * rng.float()])
+  nodes = cells.map(cell => {
+    (cell + point(rng.float(), rng.float()) * shake).rotate(point(angle.cos(), angle.sin())) + origin
+  })
+
+  accepted_case(nodes, links, pick(edit rng, [1.0, 1.5, 4.0, 4.0, 50.0]))
 }

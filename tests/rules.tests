@@ -142,16 +142,21 @@ pub fn winding(polygon: [Point], point: Point) -> Int {
   turns
 }
 
-// Any overlap or twist is bordered by some edge, so this probes just beside each one.
 fn Case.expect_no_overlap(self, node: Int) {
   var polygons = @links_at(node).map(id => @layout.bands[id].polygon)
   if @junction_at(node) is some(junction) { polygons.push(junction.polygon) }
+  @expect_apart(polygons, [])
+}
 
-  (edges, slack) = (polygons.flat_map(polygon => edges_of(polygon)), @slack())
+// Any overlap or twist is bordered by some edge, so this probes just beside each one. The holes are
+// in the first polygon.
+pub fn Case.expect_apart(self, polygons: [List<Point>], holes: [List<Point>]) {
+  (edges, slack) = ((polygons + holes).flat_map(polygon => edges_of(polygon)), @slack())
   for (from, to) in edges {
     for (along, across) in [(0.013, 1e-4), (0.013, -1e-4), (0.983, 1e-4), (0.983, -1e-4)] {
       probe = from.mix(to, along) + (to - from).perpendicular() * across
-      windings = polygons.map(polygon => winding(polygon, probe))
+      var windings = polygons.map(polygon => winding(polygon, probe))
+      windings[0] += holes.sum(hole => winding(hole, probe))
       is_clean = windings.all(turns => turns >= 0) and windings.sum() <= 1
       expect is_clean or edges.any(((a, b)) => distance_to(a, b, probe) <= slack)
     }
@@ -319,7 +324,7 @@ fn Case.expect_outlines_on_border(self) {
   }
 }
 
-fn Case.borders_its_source(self, edge: Edge) -> Bool {
+pub fn Case.borders_its_source(self, edge: Edge) -> Bool {
   ends = (edge.from, edge.to)
   match edge.source {
     :link(id, :right) => ends == (@layout.bands[id].from.right, @layout.bands[id].to.right)

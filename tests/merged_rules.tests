@@ -1,0 +1,170 @@
+// Checks merged layouts of random networks against the rules in NOTES.md, using only what a caller
+// can see.
+
+import random { Rng }
+import thicken {
+  Band, Edge, Link, MergedJunction, MergedLayout, Point, lay_out_merged, point, signed_area,
+}
+import ./helpers { is_rotation }
+import ./networks { cases_per_seed, crowded_case, mixed_case, random_junction }
+import ./rules { Case, distance_to, edges_of, is_covered, winding }
+
+// A network, which has its plain layout, and its merged one.
+pub data Merged { case: Case, layout: MergedLayout }
+
+pub fn merged(case: Case) -> Merged {
+  layout = lay_out_merged(case.nodes, case.links, case.limit) catch problem {
+    panic("{problem}, in {case.nodes} with {case.links} and a limit of {case.limit}")
+  }
+
+  Merged { case, layout }
+}
+
+pub fn Merged.expect_rules(self) {
+  expect @layout.short_links == @case.layout.short_links
+  expect @layout.bodies.map(body => copy body.label()) == @case.links.map(link => link.label)
+  expect @layout.merged_junctions.keys().is_sorted()
+  expect @layout.junctions == @case.layout.junctions.filter(it => @name_of(it.node) is none)
+  if @layout.short_links.is_empty() {
+    expect @layout.merged_junctions.is_empty() and @layout.outlines == @case.layout.outlines
+  }
+
+  for id in 0..@case.links.size { @expect_band_or_junction(id) }
+  for name, junction in @layout.merged_junctions {
+    expect junction.node == name
+    @expect_members(junction)
+    @expect_shared_corners(junction)
+    expect signed_area(junction.polygon) > 0.0 and junction.holes.all(it => signed_area(it) < 0.0)
+    @case.expect_apart([copy junction.polygon] + @bands_at(junction), junction.holes)
+  }
+
+  @expect_outlines_on_border()
+}
+
+pub fn Merged.band(self, id: Int) -> Band? {
+  if @layout.bodies[id] is :band(band) { band } else { none }
+}
+
+pub fn Merged.bands_at(self, junction: MergedJunction) -> List<List<Point>> {
+  Set.of(junction.links).keys().filter_map(id => @band(id).map(band => band.polygon))
+}
+
+pub fn Merged.name_of(self, node: Int) -> Int? {
+  @layout.merged_junctions.values().first_where(junction => junction.nodes.has(node))?.node
+}
+
+pub fn rings_of(junction: MergedJunction) -> List<List<Point>> {
+  [copy junction.polygon] + junction.holes
+}
+
+// A band is a length of the plain one, and is the same at an end that isn't merged.
+fn Merged.expect_band_or_junction(self, id: Int) {
+  (link, plain, slack) = (@case.links[id], @case.layout.bands[id], @case.slack())
+  swallowers = @layout.merged_junctions.values().filter(junction => junction.swallowed.has(id))
+  match @layout.bodies[id] {
+    :swallowed(_, name) => expect swallowers.map(junction => junction.node) == [name]
+    :band(band) => {
+      expect swallowers.is_empty() and not @case.is_short(id)
+      expect band.from == plain.from or @name_of(link.from) is not none
+      expect band.to == plain.to or @name_of(link.to) is not none
+      expect band.polygon == [band.from.left, band.from.right, band.to.right, band.to.left]
+
+      [a, b, c, d] = band.polygon.map(corner => @case.relative_to(link, corner)) else return
+      expect a.x.is_near(b.x, slack) and c.x.is_near(d.x, slack) and a.x < d.x
+      expect [a.y - link.left, b.y + link.right, c.y + link.right, d.y - link.left].all(
+        off => off.abs() <= slack
+      )
+      expect a.x >= @case.relative_to(link, plain.from.left).x - slack
+      expect d.x <= @case.relative_to(link, plain.to.left).x + slack
+    }
+  }
+}
+
+// A junction's nodes are those that its swallowed links lead to from its lowest.
+fn Merged.expect_members(self, junction: MergedJunction) {
+  var reached = Set.of([junction.node])
+  for _ in junction.swallowed {
+    for link in junction.swallowed.map(id => @case.links[id]) {
+      if reached.has(link.from) or reached.has(link.to) { reached.extend([link.from, link.to]) }
+    }
+  }
+
+  expect junction.nodes == reached.keys().sorted() and junction.nodes[0] == junction.node
+  ids = Set.of(junction.nodes.flat_map(node => @case.links_at(node))).keys().sorted()
+  expect junction.swallowed == ids.filter(id => @band(id) is none)
+}
+
+// Each end of a band at the junction is one of its edges, and they're listed in the order of those.
+fn Merged.expect_shared_corners(self, junction: MergedJunction) {
+  var ends = List<(Int, (Point, Point))>()
+  for id, link in @case.links {
+    band = @band(id) else continue
+    if junction.nodes.has(link.from) { ends.push((id, (band.from.right, band.from.left))) }
+    if junction.nodes.has(link.to) { ends.push((id, (band.to.left, band.to.right))) }
+  }
+
+  var listed = 0
+  for ring in rings_of(junction) {
+    found = edges_of(ring).flat_map(edge => ends.filter(end => end.1 == edge).map(end => end.0))
+    if found.is_empty() { continue }
+    expect is_rotation(junction.links[listed..listed + found.size], found)
+    listed += found.size
+  }
+
+  expect listed == ends.size and listed == junction.links.size
+}
+
+pub fn Merged.rings(self) -> List<List<Point>> {
+  List.filled_by(@case.links.size, id => @band(id)).filter_map(it => it.map(band => band.polygon))
+    + @layout.junctions.map(junction => junction.polygon)
+    + @layout.merged_junctions.values().flat_map(junction => rings_of(junction))
+}
+
+// Each edge of a polygon is shared exactly with another, or is in an outline, or is hidden in the
+// walls of a filled room.
+fn Merged.expect_outlines_on_border(self) {
+  rings = @rings()
+  var inner = rings.flat_map(ring => edges_of(ring))
+  for outline in @layout.outlines {
+    expect outline.edges.map(edge => (edge.from, edge.to)) == edges_of(outline.polygon())
+    for edge in outline.edges {
+      expect edge.from != edge.to and @borders_its_source(edge)
+      _ = inner.swap_remove(
+        inner.find((edge.from, edge.to)) else panic("an edge is outlined twice")
+      )
+    }
+  }
+
+  for (from, to) in inner {
+    expect inner.count(edge => edge == (from, to)) == inner.count(edge => edge == (to, from))
+      or not @case.is_exposed(from, to, rings)
+  }
+}
+
+fn Merged.borders_its_source(self, edge: Edge) -> Bool {
+  ends = (edge.from, edge.to)
+  match edge.source {
+    :link(id, :right) => @band(id) is some(band) and ends == (band.from.right, band.to.right)
+    :link(id, :left) => @band(id) is some(band) and ends == (band.to.left, band.from.left)
+    :node(node) => if @layout.merged_junctions.get(node) is some(junction) {
+      rings_of(junction).any(ring => edges_of(ring).has(ends))
+    } else {
+      @name_of(node) is none and @case.borders_its_source(edge)
+    }
+  }
+}
+
+fn any_origin(edit rng: Rng) -> Point { point(5e5, 5e6) * F64(rng.below(2)) }
+
+test "a random network keeps the rules when it's merged" (seed: u64) {
+  var rng = random.new(seed)
+  for _ in 0..cases_per_seed { merged(mixed_case(edit rng)).expect_rules() }
+  for length in [0.1, 1.0] { merged(random_junction(edit rng, length)).expect_rules() }
+}
+
+test "so does a crowded one, however little it's shaken" (seed: u64) {
+  var rng = random.new(seed)
+  for shake in [0.0, 0.9] + List.filled_by(6, _ => F64(10).pow(-16.0 * rng.float())) {
+    merged(crowded_case(edit rng, shake, any_origin(edit rng))).expect_rules()
+  }
+}
