@@ -41,10 +41,11 @@ pub fn merged_junction(
   name: Size,
   nodes: [Size],
 ) -> (MergedJunction, List<Border>) fails Problem {
-  var swallowed = List<Size>(), arms = List<Size>(), tolerance = 0.0
+  var swallowed = List<Size>(), arms = List<Size>(), tolerance = 0.0, finest = F64.infinity()
   for node in nodes {
     for id in frame.fans[node] {
       tolerance = max(tolerance, frame.ends[id].arm.hairline())
+      finest = min(finest, frame.ends[id].arm.hairline())
       if not merges.is_swallowed[link_of(id)] {
         arms.push(id)
       } else if id % 2 == 0 {
@@ -53,37 +54,56 @@ pub fn merged_junction(
     }
   }
 
-  // The bands go in first, so that they keep their own corners.
-  var mesh = Mesh(tolerance)
-  add_bands(edit mesh, frame, merges, arms)
-  for ring in union_of(pieces_of(frame, merges, nodes), union_share * tolerance) {
-    mesh.add_ring(ring)
+  arms.sort()
+  swallowed.sort()
+  union = union_of(pieces_of(frame, merges, nodes), union_share * tolerance)
+
+  // Closing gaps can flatten a thin junction, or a tiny band. It's then tried with less tolerance.
+  while tolerance > union_share * finest {
+    // The bands go in first, so that they keep their own corners.
+    var mesh = Mesh(tolerance)
+    add_bands(edit mesh, frame, merges, arms)
+    for ring in union { mesh.add_ring(ring) }
+
+    // The centerlines tell the junction from any scraps, and hold it together where it has no width.
+    for link in swallowed {
+      mesh.add_tie(frame.ends[2 * link].arm.origin, frame.ends[2 * link + 1].arm.origin)
+    }
+
+    borders = outer_first(borders_of(mesh).map(steps => border_along(steps, tolerance)))
+    gates = borders.flat_map(border => border.gates)
+    met = gates.map(gate => gate.arm)
+    if borders.is_empty() or met.sorted() != arms or not gates.all(gate => is_whole(gate, frame, merges, tolerance)) {
+      tolerance /= 4.0
+      continue
+    }
+
+    junction = MergedJunction {
+      node: name,
+      nodes: nodes.map(node => Int(node)),
+      swallowed: swallowed.map(link => Int(link)),
+      links: met.map(arm => Int(link_of(arm))),
+      polygon: borders[0].ring,
+      holes: borders[1..].map(hole => hole.ring),
+    }
+
+    return (junction, borders)
   }
 
-  // The centerlines tell the junction from any scraps, and hold it together where it has no width.
-  for link in swallowed {
-    mesh.add_tie(frame.ends[2 * link].arm.origin, frame.ends[2 * link + 1].arm.origin)
-  }
+  fail :junction_too_thin(name)
+}
 
-  found = borders_of(mesh).map(steps => border_along(steps, tolerance))
-  outer = found.max_by(border => signed_area(border.ring)) else fail :junction_too_thin(name)
-  holes = found.filter(border => signed_area(border.ring) < 0.0)
-  borders: List<Border> = [outer] + holes
-  met = borders.flat_map(border => border.gates.map(gate => gate.arm))
-  if not (signed_area(outer.ring) > 0.0) or met.sorted() != arms.sorted() {
-    fail :junction_too_thin(name)
-  }
+// Whether a gate spans its band's end, though its corners may have been merged with others.
+fn is_whole(gate: Gate, frame: Frame, merges: Merges, tolerance: F64) -> Bool {
+  (right, left) = corners_of(frame, merges, gate.arm)
+  max((gate.right - right).length(), (gate.left - left).length()) <= 2.0 * tolerance
+}
 
-  junction = MergedJunction {
-    node: name,
-    nodes: nodes.map(node => Int(node)),
-    swallowed: swallowed.sorted().map(link => Int(link)),
-    links: met.map(arm => Int(link_of(arm))),
-    polygon: outer.ring,
-    holes: holes.map(hole => hole.ring),
-  }
-
-  (junction, borders)
+// Returns the outer border and then the holes, or nothing if the outer one has no area.
+fn outer_first(take borders: List<Border>) -> List<Border> {
+  outer = borders.max_by(border => signed_area(border.ring)) else return []
+  if not (signed_area(outer.ring) > 0.0) { return [] }
+  [outer] + borders.filter(border => signed_area(border.ring) < 0.0)
 }
 
 // Returns what some nodes add, what their swallowed links cover, and their other links' cut-off
@@ -107,7 +127,8 @@ fn pieces_of(frame: Frame, merges: Merges, nodes: [Size]) -> Region {
   pieces
 }
 
-// Takes each arm's band away, and ties its end to its node. The end is tagged with the arm.
+// Takes each arm's band away, and ties its end to its node. The end is tagged with the arm. A band
+// outweighs the junction, so that a centerline that strays into it isn't a border.
 fn add_bands(edit mesh: Mesh, frame: Frame, merges: Merges, arms: [Size]) {
   for id in arms {
     (arm, far) = (frame.ends[id].arm, opposite(id))
@@ -115,10 +136,10 @@ fn add_bands(edit mesh: Mesh, frame: Frame, merges: Merges, arms: [Size]) {
     mesh.add_tie(right, left, id)
     mesh.add_tie(right.mix(left, arm.right / arm.width()), arm.origin)
 
-    // A band whose ends both meet this junction is only taken away once.
+    // A band whose ends both meet this junction is only added once.
     if id < far or merges.names[arm.node] != merges.names[frame.ends[far].arm.node] {
       (far_right, far_left) = corners_of(frame, merges, far)
-      mesh.add_ring([left, right, far_left, far_right], -1.0)
+      mesh.add_ring([left, right, far_left, far_right], -2.0)
     }
   }
 }

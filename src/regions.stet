@@ -34,8 +34,10 @@ pub fn union_of(rings: [List<Point>], tolerance: F64) -> Region {
 }
 
 // Returns a border for each open space around what a mesh covers, with that space on its right. So
-// a border may touch itself or another at a point. A tie counts as covered, though it has no width,
-// and if there are any, all that isn't connected to one is left out.
+// a border may touch itself or another at a point.
+//
+// A tie counts as covered, though it has no width, unless it has no tag and lies where the weights
+// add up to less than 0. If there are any ties, all that isn't connected to one is left out.
 pub fn borders_of(take mesh: Mesh) -> List<List<Step>> {
   mesh.settle()
   var sweep = Sweep(mesh)
@@ -149,5 +151,6 @@ fn Sweep.is_border(self, mesh: Mesh, path: Size) -> Bool {
     (depth + edge.weight, depth)
   }
 
-  right <= 0.0 and (left > 0.0 or edge.is_tie)
+  is_tagged = edge.tag is some(_) or edge.reverse_tag is some(_)
+  right <= 0.0 and (left > 0.0 or is_tagged or (edge.is_tie and max(left, right) == 0.0))
 }
