@@ -71,7 +71,11 @@ fn border_of(ends: [End], miter_limit: F64) -> List<Point> {
     (right, left, far) = (stops.right.distance, stops.left.distance, end.setback() + 2.0 * reach)
 
     // A side that runs on past the node gets a point there, so that a long miter loses no digits.
-    border.extend([stops.right.point, arm.point(max(right, 0.0), -arm.right), arm.point(far, -arm.right)])
+    border.extend([
+      stops.right.point,
+      arm.point(max(right, 0.0), -arm.right),
+      arm.point(far, -arm.right),
+    ])
     border.extend([arm.point(far, arm.left), arm.point(max(left, 0.0), arm.left), stops.left.point])
     border.extend(turns[at])
   }

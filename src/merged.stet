@@ -65,7 +65,8 @@ pub fn merged_junction(
     add_bands(edit mesh, frame, merges, arms)
     for ring in union { mesh.add_ring(ring) }
 
-    // The centerlines tell the junction from any scraps, and hold it together where it has no width.
+    // The centerlines tell the junction from any scraps, and hold it together where it has no
+    // width.
     for link in swallowed {
       mesh.add_tie(frame.ends[2 * link].arm.origin, frame.ends[2 * link + 1].arm.origin)
     }
@@ -73,7 +74,9 @@ pub fn merged_junction(
     borders = outer_first(borders_of(mesh).map(steps => border_along(steps, tolerance)))
     gates = borders.flat_map(border => border.gates)
     met = gates.map(gate => gate.arm)
-    if borders.is_empty() or met.sorted() != arms or not gates.all(gate => is_whole(gate, frame, merges, tolerance)) {
+    if borders.is_empty()
+        or met.sorted() != arms
+        or not gates.all(gate => is_whole(gate, frame, merges, tolerance)) {
       tolerance /= 4.0
       continue
     }

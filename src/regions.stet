@@ -151,6 +151,6 @@ fn Sweep.is_border(self, mesh: Mesh, path: Size) -> Bool {
     (depth + edge.weight, depth)
   }
 
-  is_tagged = edge.tag is some(_) or edge.reverse_tag is some(_)
+  is_tagged = edge.tag is not none or edge.reverse_tag is not none
   right <= 0.0 and (left > 0.0 or is_tagged or (edge.is_tie and max(left, right) == 0.0))
 }

@@ -43,9 +43,9 @@ fn crossing_after(case: Case, node: Int, id: Int) -> Crossing? {
 }
 
 // Runs in along the left side of a link, around its corner, and far out along the next link.
-data Border { path: List<Point>, error: F64 }
+pub data Border { path: List<Point>, error: F64 }
 
-fn border_after(case: Case, node: Int, id: Int) -> Border? {
+pub fn border_after(case: Case, node: Int, id: Int) -> Border? {
   first = case.seen_from(node, id)
   second = case.seen_from(node, case.neighbor(node, id, 1))
   heading = case.relative_to(first, case.nodes[second.to]) / case.length_of(second)

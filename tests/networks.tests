@@ -131,8 +131,8 @@ pub fn random_junction(edit rng: Rng, length: F64) -> Case {
   Case { nodes, links, limit, layout: lay_out(nodes, links, limit) }
 }
 
-// Lays out a few lines that wander in short steps over a small grid, and often meet. The grid may be
-// turned. If it isn't shaken, sides often lie exactly along each other.
+// Lays out a few lines that wander in short steps over a small grid, and often meet. The grid may
+// be turned. If it isn't shaken, sides often lie exactly along each other.
 pub fn crowded_case(edit rng: Rng, shake: F64, origin: Point = point(0, 0)) -> Case {
   var cells = List<Point>(), links = List<Link>()
   for _ in 0..1 + rng.below(4) {
@@ -145,14 +145,18 @@ pub fn crowded_case(edit rng: Rng, shake: F64, origin: Point = point(0, 0)) -> C
       cell = cells[from] + step
       _ = cells.push_unique(cell)
       to = cells.find(cell) else panic("it was just added")
-      if to != from { links.push(Link { from, to, left, right: 2.0 * width - left }) }
+      if to != from {
+        links.push(Link { from, to, left, right: 2.0 * width - left })
+      }
+
       from = to
     }
   }
 
   angle = pick(edit rng, [0.0, tau * rng.float()])
   nodes = cells.map(cell => {
-    (cell + point(rng.float(), rng.float()) * shake).rotate(point(angle.cos(), angle.sin())) + origin
+    (cell + point(rng.float(), rng.float()) * shake).rotate(point(angle.cos(), angle.sin()))
+      + origin
   })
 
   accepted_case(nodes, links, pick(edit rng, [1.0, 1.5, 4.0, 4.0, 50.0]))
