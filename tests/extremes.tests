@@ -1,6 +1,7 @@
 import math { tau }
-import thicken { Link, Point, Problem, lay_out, point, signed_area }
+import thicken { Link, Point, Problem, lay_out, lay_out_merged, point, signed_area }
 import ./helpers { link, points }
+import ./merged_rules
 import ./rules { Case }
 
 type NodeOfFour = Int where 0 <= it < 4
@@ -18,6 +19,13 @@ test "any numbers at all give finite polygons or a refusal" (
     accepted = links
     expect layout.bands.all(band => band.polygon.all(corner => corner.is_finite()))
     expect layout.junctions.all(junction => junction.polygon.all(corner => corner.is_finite()))
+
+    merged = lay_out_merged(nodes, links, 1.0 + limit.abs()) catch problem {
+      if problem is :band_too_thin(_) | :junction_too_thin(_) { continue }
+      fail problem
+    }
+
+    expect merged.outlines.all(outline => outline.polygon().all(corner => corner.is_finite()))
   }
 }
 
@@ -28,6 +36,10 @@ test "the unit of length doesn't matter" {
   layout = lay_out(nodes, links)
   Case { nodes, links, limit: 4.0, layout }.expect_rules()
   expect layout.junctions.size == 4 and layout.short_links.map(short => short.link) == [3]
+
+  merged = merged_rules.merged(Case { nodes, links, limit: 4.0, layout })
+  merged.expect_rules()
+  expect merged.layout.merged_junctions.values().map(junction => junction.swallowed) == [[3]]
 }
 
 test "thousands of links can meet at one node" {

@@ -1,0 +1,69 @@
+// Checks that merged shapes don't depend on how a network is written down, or on where it is.
+
+import random { Rng }
+import thicken { Link, Point, lay_out, point, signed_area }
+import ./merged_rules { Merged, merged }
+import ./networks { crowded_case }
+import ./rules { Case, distance_to, edges_of }
+
+// Renumbers the nodes and the links, and turns some of the links around.
+fn shuffled(case: Case, edit rng: Rng) -> Case {
+  var ids = List.filled_by(case.nodes.size, node => Int(node)), nodes = case.nodes
+  rng.shuffle(edit ids)
+  for node, id in ids { nodes[id] = case.nodes[node] }
+
+  var links = case.links.map(link => if rng.below(2) == 0 {
+    Link { ..link, from: ids[link.from], to: ids[link.to] }
+  } else {
+    Link { from: ids[link.to], to: ids[link.from], left: link.right, right: link.left }
+  })
+
+  rng.shuffle(edit links)
+  Case { ..case, nodes, links, layout: lay_out(nodes, links, case.limit) }
+}
+
+// Whether a ring has the same area as another, and keeps to its edges.
+fn is_like(ring: [Point], other: [Point], error: F64) -> Bool {
+  signed_area(ring).is_near(signed_area(other), 100.0 * error) and ring.all(corner => {
+    edges_of(other).any(((from, to)) => distance_to(from, to, corner) <= error)
+  })
+}
+
+fn expect_same_shapes(a: Merged, b: Merged, shift: Point, error: F64) {
+  firsts = a.rings() + a.layout.outlines.map(outline => outline.polygon())
+  seconds = (b.rings() + b.layout.outlines.map(outline => outline.polygon())).map(
+    ring => ring.map(corner => corner - shift)
+  )
+  expect firsts.size == seconds.size
+  expect firsts.all(ring => seconds.any(other => is_like(ring, other, error)))
+  expect seconds.all(ring => firsts.any(other => is_like(ring, other, error)))
+}
+
+test "merged shapes don't depend on numbering, or on which way a link runs" (seed: u64) {
+  var rng = random.new(seed)
+  for origin in [point(0, 0), point(5e5, 5e6)] {
+    for shake in [0.0, 0.9] {
+      case = crowded_case(edit rng, shake, origin)
+      expect_same_shapes(
+        merged(case),
+        merged(shuffled(case, edit rng)),
+        point(0, 0),
+        100.0 * case.slack(),
+      )
+    }
+  }
+}
+
+test "merged shapes are the same at map coordinates as at the origin" (seed: u64) {
+  var rng = random.new(seed)
+  origin = point(5e5, 5e6)
+  for _ in 0..4 {
+    far = crowded_case(edit rng, 0.9, origin)
+    nodes = far.nodes.map(node => node - origin)
+    near = merged(Case { ..far, nodes, layout: lay_out(nodes, far.links, far.limit) })
+
+    // A band or a hole that's this small is within rounding out there.
+    if near.rings().any(ring => signed_area(ring).abs() <= 4.0 * far.slack()) { continue }
+    expect_same_shapes(near, merged(far), origin, 100.0 * far.slack())
+  }
+}
