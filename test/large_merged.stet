@@ -1,0 +1,138 @@
+// Merges large networks with the built code, and checks their counts and areas.
+
+import math { tau }
+import random
+import thicken { Link, MergedLayout, Point, lay_out_merged, point, signed_area }
+
+const time_limit = 60s
+
+data Network { nodes: List<Point> = [], links: List<Link> = [] }
+
+type Mismatch { what: Text }
+
+Mismatch is Shown {
+  fn text(self) -> Text { "something's wrong with {@what}" }
+}
+
+fn check(holds: Bool, what: Str) {
+  if not holds { fail Mismatch { what } }
+}
+
+fn Network.link(edit self, from: Int, to: Int, width: F64) {
+  @links.push(Link { from, to, left: width, right: width })
+}
+
+// Adds a link to a new node, and returns that.
+fn Network.extend(edit self, from: Int, to: Point, width: F64) -> Int {
+  @link(from, @nodes.size, width)
+  @nodes.push(to)
+  @nodes.size - 1
+}
+
+fn Network.merge(self, name: Str) -> MergedLayout {
+  started = Clock.monotonic()
+  layout = lay_out_merged(@nodes, @links)
+  taken = Clock.monotonic() - started
+  swallowed = layout.bodies.count(body => body is :swallowed(_, _))
+  Console.print("{name}: {@links.size} links, {swallowed} swallowed, in {taken.ms()} ms")
+  check(taken < time_limit, "the time for {name}")
+  layout
+}
+
+fn area_of(layout: MergedLayout) -> F64 {
+  layout.outlines.sum(outline => signed_area(outline.polygon()))
+}
+
+// Crooked avenues and streets cross at map coordinates, with a vertex close to each crossing on all
+// four sides.
+fn check_city(side: Size) {
+  var rng = random.new(1), city = Network {}
+  for at in 0..side * side {
+    cell = point(F64(at % side), F64(at / side)) + point(rng.float(), rng.float()) * 0.2
+    city.nodes.push(point(5e5, 5e6) + cell * 100.0)
+  }
+
+  for at in 0..side * side {
+    for (next, width) in [(at + 1, 8.0), (at + side, 4.0)] {
+      if next >= side * side or (next == at + 1 and next % side == 0) { continue }
+      (from, to) = (city.nodes[at], city.nodes[next])
+      heading = (to - from) / (to - from).length()
+      var last: Int = at
+      for (end, way) in [(from, 1.0), (to, -1.0)] {
+        offset =
+          heading * way * (2.0 + 2.0 * rng.float()) + heading.perpendicular() * (rng.float() - 0.5)
+        last = city.extend(last, end + offset, width)
+      }
+
+      city.link(last, next, width)
+    }
+  }
+
+  layout = city.merge("a city")
+  check(layout.merged_junctions.size >= side * side - 4, "the city's junctions")
+  check(layout.outlines.size == (side - 1).pow(2) + 1, "the city's blocks")
+}
+
+// Every other spoke is too short, and they all overlap at the hub.
+fn check_hub(spokes: Size) {
+  var hub = Network { nodes: [point(0, 0)] }
+  for at in 0..spokes {
+    angle = tau * F64(at) / F64(spokes)
+    length = if at % 2 == 0 { F64(spokes) } else { 10.0 }
+    _ = hub.extend(0, point(angle.cos(), angle.sin()) * length, 1.0 + F64(at % 3) / 10.0)
+  }
+
+  layout = hub.merge("a hub")
+  check(layout.merged_junctions[0].links.size == spokes / 2, "the hub's links")
+  check(layout.outlines.size == 1, "the hub's outlines")
+}
+
+// A wide road has thin side roads so close together that all of it is one junction.
+fn check_comb(teeth: Size) {
+  var comb = Network { nodes: [point(0, 0)] }, last = 0
+  for at in 1..=teeth {
+    last = comb.extend(last, point(0, 3.0 * F64(at)), 4.0)
+    _ = comb.extend(last, point(if at % 2 == 0 { 20.0 } else { -20.0 }, 3.0 * F64(at)), 2.0)
+  }
+
+  _ = comb.extend(last, point(0, 3.0 * F64(teeth + 1)), 4.0)
+  layout = comb.merge("a comb")
+  check(layout.merged_junctions.size == 1, "the comb's junctions")
+  check(area_of(layout).is_near(24.0 + 88.0 * F64(teeth), 1e-6), "the comb's area")
+}
+
+// A hairpin's two sides overlap all the way along, so each round swallows just a link or two more.
+fn check_zipper(steps: Size) {
+  var zipper = Network { nodes: [point(0, 0)] }
+  for (start, y) in [(0, 0.0), (zipper.extend(0, point(0, 1), 1.0), 1.0)] {
+    var last = start
+    for at in 1..=steps { last = zipper.extend(last, point(5.0 * F64(at), y), 1.0) }
+  }
+
+  layout = zipper.merge("a zipper")
+  check(layout.merged_junctions[0].swallowed.size == zipper.links.size, "the zipper's links")
+  check(area_of(layout) == 3.0 + 15.0 * F64(steps), "the zipper's area")
+}
+
+// A grid's links are so wide that they fill it.
+fn check_lattice(side: Size) {
+  var lattice = Network {
+    nodes: List.filled_by(side * side, at => point(F64(at % side), F64(at / side))),
+  }
+
+  for at in 0..side * side {
+    if at % side + 1 < side { lattice.link(at, at + 1, 0.6) }
+    if at + side < side * side { lattice.link(at, at + side, 0.6) }
+  }
+
+  layout = lattice.merge("a lattice")
+  check(layout.merged_junctions[0].polygon.size == 4, "the lattice's corners")
+}
+
+fn main() {
+  check_city(317)
+  check_hub(4000)
+  check_comb(4000)
+  check_zipper(4000)
+  check_lattice(64)
+}
