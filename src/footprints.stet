@@ -7,6 +7,7 @@ import ./network { Arm, Point, link_of }
 import ./ranks { gap_after, gaps_among_wider }
 import ./regions { Region, region_of }
 import ./rims { corner_in, rims_of }
+import ./rings { without_repeats }
 import ./strips { cut_off, enters, part_in }
 import ./trims { End }
 
@@ -98,11 +99,14 @@ fn cover_of(from: Arm, to: Arm, from_border: [Point], to_border: [Point]) -> Reg
   region_of(rings, from.tolerance / 2.0)
 }
 
+// The nodes are points of it too, so that a miter's edges cancel its own before any are crossed.
 fn rectangle_of(from: Arm, to: Arm) -> List<Point> {
   [
     from.point(0.0, from.left),
+    from.origin,
     from.point(0.0, -from.right),
     to.point(0.0, to.left),
+    to.origin,
     to.point(0.0, -to.right),
   ]
 }
@@ -131,6 +135,12 @@ fn miter_of(first: Arm, second: Arm, corner: Corner) -> Region {
     corner.second.point,
     second.point(0.0, -second.right),
   ]
+
+  // This is only for speed, since most corners are on the outside of a plain bend.
+  distances = [corner.first.distance, corner.second.distance, -first.left, -second.right]
+  if distances.all(it => not first.is_negligible(-it) and not second.is_negligible(-it)) {
+    return [without_repeats(ring)]
+  }
 
   kept = cut_off(cut_off(ring, first, first.length), second, second.length)
   region_of([kept], min(first.tolerance, second.tolerance) / 2.0)

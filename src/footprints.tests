@@ -15,7 +15,14 @@ fn has_area(region: Region, area: F64) -> Bool {
 
 test "links of one width cover their rectangles, and their bend adds its miter or bevel" {
   (nodes, links) = ([(0.0, 0.0), (0.5, 0.0), (0.0, 5.0)], [link(0, 1), link(0, 2)])
-  expect is_ring(footprint(:link(0), nodes, links)[0], [(0, 1), (0, -1), (0.5, -1), (0.5, 1)])
+  expect is_ring(footprint(:link(0), nodes, links)[0], [
+    (0, 1),
+    (0, 0),
+    (0, -1),
+    (0.5, -1),
+    (0.5, 0),
+    (0.5, 1),
+  ])
   expect is_ring(footprint(:node(0), nodes, links)[0], [(0, 0), (-1, 0), (-1, -1), (0, -1)])
   expect is_ring(footprint(:node(0), nodes, links, 1.0)[0], [(0, 0), (-1, 0), (0, -1)])
   expect footprint(:node(1), nodes, links).is_empty()

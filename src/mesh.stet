@@ -103,6 +103,7 @@ fn Mesh.weld(edit self) {
   keepers = keepers_of(@vertices, order)
 
   var kept = List<Vertex>(), new_ids = List.filled(@vertices.size, Size(0))
+  kept.reserve(@vertices.size)
   for id in order {
     if keepers[id] != id { continue }
     new_ids[id] = kept.size
@@ -154,6 +155,7 @@ fn Mesh.combine_edges(edit self) {
   @edges.sort_with((a, b) => a.from < b.from or (a.from == b.from and a.to < b.to))
 
   var combined = List<Edge>()
+  combined.reserve(2 * @edges.size)
   for edge in @edges {
     if edit combined.last() is some(last) and last.from == edge.from and last.to == edge.to {
       last.weight += edge.weight
@@ -184,8 +186,9 @@ pub fn Edge.reversed(self) -> Edge {
 pub type Line {
   anchor: Point,  // The end that's nearer to the origin, since a far one has fewer digits to spare.
   direction: Point,
-  low: Point,  // These bound all that's within rounding of it.
-  high: Point,
+  from: Point,
+  to: Point,
+  margin: F64,  // The larger tolerance of its ends.
 }
 
 pub fn Mesh.line_of(self, edge: Edge) -> Line {
@@ -194,8 +197,9 @@ pub fn Mesh.line_of(self, edge: Edge) -> Line {
   Line {
     anchor: if a.max_abs_component() <= b.max_abs_component() { a } else { b },
     direction: (b - a) / (b - a).length(),
-    low: a.min(b).map(it => it - margin),
-    high: a.max(b).map(it => it + margin),
+    from: a,
+    to: b,
+    margin,
   }
 }
 
@@ -204,6 +208,13 @@ pub fn Line.offset_of(self, vertex: Vertex) -> F64 { @direction.cross(vertex.tur
 
 fn Line.along(self, vertex: Vertex) -> F64 { @direction.dot(vertex.turned - @anchor) }
 
+// Returns how far all of another edge is to one side of this one's line. It's negative if that
+// isn't so.
+fn Line.clearance_of(self, other: Line) -> F64 {
+  (a, b) = (@direction.cross(other.from - @anchor), @direction.cross(other.to - @anchor))
+  ((a + b).abs() - (a - b).abs()) / 2.0
+}
+
 // Returns where edges touch or cross, and adds a vertex for each crossing.
 fn Mesh.find_splits(edit self) -> List<Split> {
   lines = @edges.map(edge => @line_of(edge))
@@ -211,8 +222,9 @@ fn Mesh.find_splits(edit self) -> List<Split> {
   for first, line in lines {
     for second in first + 1..lines.size {
       other = lines[second]
-      if other.low.x > line.high.x { break }
-      if other.low.y > line.high.y or other.high.y < line.low.y { continue }
+      margin = 2.0 * (line.margin + other.margin)
+      if other.from.x - line.to.x > margin { break }
+      if max(line.clearance_of(other), other.clearance_of(line)) > margin { continue }
 
       crosses = @passes_through(first, line, @edges[second], edit splits)
       is_crossed = @passes_through(second, other, @edges[first], edit splits)

@@ -78,6 +78,7 @@ fn along(mesh: Mesh, path: Size) -> Edge {
 type Sweep {
   lines: List<Line>,
   active: List<Size>,  // The edges that it crosses, from right to left.
+  around: List<Size>,  // The paths that leave its vertex. This is only kept to save allocations.
   reached: Size,       // How many edges it has come to.
   depths: List<F64>,   // How many times the right of each edge is covered.
   next: List<Size?>,   // The path that follows each one that's on a border.
@@ -88,6 +89,7 @@ fn Sweep.new(mesh: Mesh) -> Sweep {
   Sweep {
     lines: mesh.edges.map(edge => mesh.line_of(edge)),
     active: [],
+    around: [],
     reached: 0,
     depths: List.filled(mesh.edges.size, 0.0),
     next: List.filled(2 * mesh.edges.size, none),
@@ -102,13 +104,17 @@ fn Sweep.pass(edit self, mesh: Mesh, id: Size) {
   var end = start
   while end < @active.size and mesh.edges[@active[end]].to == id { end += 1 }
 
-  var leaving = List<Size>()
+  // The paths go counterclockwise around the vertex, starting with those that run forward.
+  @around.clear()
   while @reached < mesh.edges.size and mesh.edges[@reached].from == id {
-    leaving.push(@reached)
+    @around.push(2 * @reached)
     @reached += 1
   }
 
-  leaving.sort_with((a, b) => @lines[a].offset_of(mesh.vertices[mesh.edges[b].to]) > 0.0)
+  @around.sort_with((a, b) => @lines[a / 2].offset_of(mesh.vertices[mesh.edges[b / 2].to]) > 0.0)
+  leaving = @around.size
+  for it in reverse @active[start..end] { @around.push(2 * it + 1) }
+  @active.remove_range(start, end)
 
   // A hole is connected to what's around it, though no edge leads there.
   var depth = 0.0
@@ -118,25 +124,21 @@ fn Sweep.pass(edit self, mesh: Mesh, id: Size) {
     if depth > 0.0 { @groups.join(id, mesh.edges[beside].from) }
   }
 
-  for it in leaving {
-    edge = mesh.edges[it]
-    @depths[it] = depth
+  for at, path in @around[..leaving] {
+    edge = mesh.edges[path / 2]
+    @active.insert(start + at, path / 2)
+    @depths[path / 2] = depth
     if edge.is_tie or max(depth, depth + edge.weight) > 0.0 { @groups.join(id, edge.to) }
     depth += edge.weight
   }
 
-  around =
-    leaving.map(it => Size(2 * it)) + @active[start..end].reversed().map(it => Size(2 * it + 1))
-  @link_borders(mesh, around)
-  @active.remove_range(start, end)
-  for at, it in leaving { @active.insert(start + at, it) }
+  @link_borders(mesh)
 }
 
-// A border that comes to a vertex takes the sharpest turn to the right. `around` has the paths that
-// leave the vertex, counterclockwise.
-fn Sweep.link_borders(edit self, mesh: Mesh, around: [Size]) {
-  var following = around.first_where(path => @is_border(mesh, path)) else return
-  for path in reverse around {
+// A border that comes to a vertex takes the sharpest turn to the right.
+fn Sweep.link_borders(edit self, mesh: Mesh) {
+  var following = @around.first_where(path => @is_border(mesh, path)) else return
+  for path in reverse @around {
     back = path ^ 1
     if @is_border(mesh, back) { @next[back] = following }
     if @is_border(mesh, path) { following = path }
