@@ -7,7 +7,7 @@ import thicken {
 }
 import ./helpers { is_rotation }
 import ./networks { cases_per_seed, crowded_case, mixed_case, random_junction }
-import ./rules { Case, distance_to, edges_of, is_covered, winding }
+import ./rules { Case, distance_to, edges_of, winding }
 
 // A network, which has its plain layout, and its merged one.
 pub data Merged { case: Case, layout: MergedLayout }
@@ -39,6 +39,7 @@ pub fn Merged.expect_rules(self) {
   }
 
   @expect_outlines_on_border()
+  @expect_outlines_around_solid()
 }
 
 pub fn Merged.band(self, id: Int) -> Band? {
@@ -138,6 +139,19 @@ fn Merged.expect_outlines_on_border(self) {
   for (from, to) in inner {
     expect inner.count(edge => edge == (from, to)) == inner.count(edge => edge == (to, from))
       or not @case.is_exposed(from, to, rings)
+  }
+}
+
+// The outlines wind counterclockwise around what's solid, and around nothing else.
+fn Merged.expect_outlines_around_solid(self) {
+  (rings, slack) = (@rings(), @case.slack())
+  (edges, outlines) =
+    (rings.flat_map(ring => edges_of(ring)), @layout.outlines.map(it => it.polygon()))
+  for (from, to) in edges {
+    probe = from.mix(to, 0.37) - (to - from).perpendicular() * 0.01
+    turns = outlines.sum(outline => winding(outline, probe))
+    expect (if rings.sum(ring => winding(ring, probe)) > 0 { turns > 0 } else { turns == 0 })
+      or edges.any(((a, b)) => distance_to(a, b, probe) <= slack)
   }
 }
 

@@ -1,7 +1,10 @@
 // Examples of merging short links.
 
+import math { tau }
+import random
 import thicken {
-  Band, Link, MergedJunction, MergedLayout, lay_out, lay_out_merged, point, signed_area,
+  Band, Link, MergedJunction, MergedLayout, Outline, Point, lay_out, lay_out_merged, point,
+  signed_area,
 }
 import ./helpers { Chains, is_ring, link, points }
 import ./merged_rules { merged }
@@ -27,15 +30,19 @@ fn MergedLayout.expect_area(self, area: F64, outline_count: Int = 1) {
     + @merged_junctions.values().flat_map(junction => junction.holes)
   expect rings.sum(ring => signed_area(ring)).is_near(area, 1e-9)
   expect @outlines.sum(outline => signed_area(outline.polygon())).is_near(area, 1e-9)
-  expect @outlines.size == outline_count
+  expect @outlines.size == outline_count and not cross(@outlines)
+}
 
-  edges = @outlines.flat_map(outline => edges_of(outline.polygon()))
-  for (a, b) in edges {
-    expect not edges.any(((c, d)) => {
-      (b - a).cross(c - a) * (b - a).cross(d - a) < 0.0
-        and (d - c).cross(a - c) * (d - c).cross(b - c) < 0.0
-    })
-  }
+// Whether any two edges cross by more than rounding.
+fn cross(outlines: [Outline]) -> Bool {
+  edges = outlines.flat_map(outline => edges_of(outline.polygon()))
+  edges.any(a => edges.any(b => straddles(a, b) and straddles(b, a)))
+}
+
+fn straddles(edge: (Point, Point), other: (Point, Point)) -> Bool {
+  direction = (edge.1 - edge.0) / (edge.1 - edge.0).length()
+  (a, b) = (direction.cross(other.0 - edge.0), direction.cross(other.1 - edge.0))
+  min(a, b) < -1e-7 and max(a, b) > 1e-7
 }
 
 test "a stub that ends inside a wall leaves no notch" {
@@ -145,6 +152,46 @@ test "a link that lies along another for its whole length is swallowed" {
   expect is_ring(layout.band(0).polygon, [(10, -1), (10, 1), (6, 1), (6, -1)])
   expect is_ring(layout.only_merged().polygon, [(-1, -1), (6, -1), (6, 1), (6, 3), (-1, 3)])
   layout.expect_area(36.0)
+}
+
+test "a crossing of streets with a vertex every 3 to 20 m has one clean outline" {
+  var rng = random.new(1), tangled = 0
+  for _ in 0..200 {
+    var nodes: List<Point> = [point(5e5, 5e6)], links = List<Link>()
+    turn = tau * rng.float()
+    for street in 0..4 {
+      width = if street % 2 == 0 { 8.0 } else { 4.0 }
+      var angle = turn + tau * (F64(street) + 0.4 * rng.float()) / 4.0, last = 0
+      for _ in 0..6 {
+        angle += 0.2 * (rng.float() - 0.5)
+        links.push(link(last, nodes.size, width, width))
+        nodes.push(nodes[last] + point(angle.cos(), angle.sin()) * (3.0 + 17.0 * rng.float()))
+        last = nodes.size - 1
+      }
+    }
+
+    if cross(lay_out(nodes, links).outlines) { tangled += 1 }
+    layout = lay_out_merged(nodes, links)
+    expect layout.outlines.size == 1 and not cross(layout.outlines)
+  }
+
+  expect tangled > 100
+}
+
+test "a room beside a merged junction has an outline only if it's open" {
+  // The room is an octagon, and a stub is hidden in one of its walls.
+  (width, swallowed_count, outline_count) = each((9.0, 1, 2), (10.0, 9, 1))
+  corners = List.filled_by(8, at => tau * F64(at) / 8.0).map(it => point(it.cos(), it.sin()) * 10.0)
+  links = List.filled_by(8, at => link(at, (at + 1) % 8, width, 1.0)) + [link(0, 8, 0.1, 0.1)]
+  layout = lay_out_merged(corners + [point(10.5, 0)], links)
+  expect layout.only_merged().swallowed.size == swallowed_count
+  expect layout.outlines.size == outline_count
+}
+
+test "merging refuses what's refused without it" {
+  expect lay_out_merged([], [], 0.5) fails :bad_miter_limit
+  expect lay_out_merged([point(0, 0)], [link(0, 1)]) fails :unknown_node(0, 1)
+  expect lay_out_merged([], []).outlines.is_empty()
 }
 
 fn expect_rules(pairs: [(F64, F64)], links: [Link], limit: F64 = 4.0) {
