@@ -8,7 +8,7 @@ pub module
 part proofs/thicken
 
 import ./src/fans
-import ./src/frame { Frame, Gate }
+import ./src/frame { Frame }
 import ./src/merged
 import ./src/merges
 import ./src/network
@@ -196,21 +196,8 @@ pub fn lay_out_merged(nodes: [Point], links: [Link], miter_limit: F64 = 4.0) -> 
   var frame = frame_of(nodes, links, miter_limit)
   short_links = short_links_of(frame)
   plan = merges.merges_of(frame, miter_limit)
-
-  var merged_junctions = Map<Int, MergedJunction>(), gates = List<Gate>(), bare = List<Outline>()
-  for name, members in merged.members_of(plan) {
-    (junction, borders) = merged.merged_junction(frame, plan, name, members)
-    merged_junctions[name] = junction
-    first = gates.size
-    for border in borders {
-      if border.gates.is_empty() { bare.push(outlines.outline_around(border.ring, name)) }
-      gates.extend(border.gates)
-    }
-
-    frame.merge(name, borders.map(border => border.ring), gates[first..])
-  }
-
-  frame.reroute(gates, plan.is_swallowed)
+  (merged_junctions, borders) = merged.junctions_of(frame, plan)
+  frame.merge(borders, plan.is_swallowed)
 
   var bodies = List<Body>(), junctions = List<Junction>()
   for id, link in links {
@@ -231,7 +218,7 @@ pub fn lay_out_merged(nodes: [Point], links: [Link], miter_limit: F64 = 4.0) -> 
     bodies,
     junctions,
     merged_junctions,
-    outlines: outlines.outlines_of(frame) + bare,
+    outlines: outlines.outlines_of(frame) + outlines.bare_outlines_of(borders),
     short_links,
   }
 }

@@ -25,9 +25,11 @@ pub type Frame {
   claim every end in @ends { end.arm.node < @fans.size }
   claim are_below(@fans, @ends.size) and are_below(@loops, @ends.size)
 
-// Where an arm's band meets a merged junction. From its left corner, the junction's border runs
-// through `turns` to the right corner of the arm that's `next`.
-pub data Gate { arm: Size, right: Point, left: Point, turns: List<Point>, next: Size }
+// The polygon or a hole of a merged junction, and the bands that meet it there, in order.
+pub data Border { node: Size, ring: List<Point>, gates: List<Gate> }
+
+// Where an arm's band meets a border, which then runs through `turns` to the next gate.
+pub data Gate { arm: Size, right: Point, left: Point, turns: List<Point> }
 
 pub fn Frame.new(node_count: Size, arms: [Arm], miter_limit: F64) -> Frame fails Problem {
   proved require arms.size % 2 == 0 and every arm in arms { arm.node < node_count }
@@ -79,30 +81,41 @@ pub fn Frame.new(node_count: Size, arms: [Arm], miter_limit: F64) -> Frame fails
   frame
 }
 
-// Puts a merged junction in the place of its nodes. Its arms then have its name as their node.
-pub fn Frame.merge(edit self, name: Size, take rings: List<List<Point>>, gates: [Gate]) {
-  @merged[name] = rings
-  for Gate { arm, right, left, turns, next: _ } in gates {
-    back = opposite(arm)
-    @ends[arm].arm.node = name
-    @flanks[arm] = Flank { ..@flanks[arm], entry: right, start: right }
-    @flanks[back] = Flank { ..@flanks[back], end: left, exit: left }
-    @turns[back] = turns
+// Puts merged junctions in the place of their nodes. An arm that meets one then has that junction's
+// name as its node, and a swallowed link's arms are in no loop.
+pub fn Frame.merge(edit self, borders: [Border], is_swallowed: [Bool]) {
+  for border in borders {
+    @merged.get_or_insert(border.node, []).push(border.ring)
+    for gate in border.gates { @attach(gate, border.node) }
   }
+
+  @loops = rerouted(@loops, borders, is_swallowed)
 }
 
-// Leads the loops through the gates of all the merged junctions, and past their swallowed links.
-pub fn Frame.reroute(edit self, gates: [Gate], is_swallowed: [Bool]) {
-  var next = List<Size?>.filled(@ends.size, none)
-  for arms in @loops {
+fn Frame.attach(edit self, gate: Gate, node: Size) {
+  (arm, back) = (gate.arm, opposite(gate.arm))
+  @ends[arm].arm.node = node
+  @flanks[arm] = Flank { ..@flanks[arm], entry: gate.right, start: gate.right }
+  @flanks[back] = Flank { ..@flanks[back], end: gate.left, exit: gate.left }
+  @turns[back] = gate.turns
+}
+
+// Leads loops from each gate to the next, and so past the swallowed links.
+fn rerouted(loops: [List<Size>], borders: [Border], is_swallowed: [Bool]) -> List<List<Size>> {
+  var next = List<Size?>.filled(2 * is_swallowed.size, none)
+  for arms in loops {
     for at, arm in arms {
       if not is_swallowed[link_of(arm)] { next[arm] = next_in(arms, at) }
     }
   }
 
-  for gate in gates { next[opposite(gate.arm)] = gate.next }
+  for border in borders {
+    for at, gate in border.gates {
+      next[opposite(gate.arm)] = border.gates[(at + 1) % border.gates.size].arm
+    }
+  }
 
-  @loops.clear()
+  var joined = List<List<Size>>()
   for first in 0..next.size {
     var arms = List<Size>(), arm = first
     while next[arm].take() is some(following) {
@@ -110,8 +123,10 @@ pub fn Frame.reroute(edit self, gates: [Gate], is_swallowed: [Bool]) {
       arm = following
     }
 
-    if not arms.is_empty() { @loops.push(arms) }
+    if not arms.is_empty() { joined.push(arms) }
   }
+
+  joined
 }
 
 // Returns the line between an arm's band and its junction, from the arm's right to its left.

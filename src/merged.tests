@@ -4,17 +4,16 @@ import /tests/helpers { Chains, is_ring }
 
 fn only_junction(chains: Chains) -> (MergedJunction, List<Border>) {
   frame = Frame(chains.nodes.size, arms_of(chains.nodes, chains.links), 4.0)
-  merges = merges_of(frame, 4.0)
-  [entry] = members_of(merges).entry_list() else panic("there isn't just one merged junction")
-  merged_junction(frame, merges, entry.key, entry.value)
+  (junctions, borders) = junctions_of(frame, merges_of(frame, 4.0))
+  [junction] = junctions.values() else panic("there isn't just one merged junction")
+  (junction, borders)
 }
 
-test "a junction has only its real corners and its bands', and each gate leads to the next" {
+test "a junction has only its real corners and its bands'" {
   (junction, borders) = only_junction(Chains {}.add(1.0, [(10, 0), (0, 0), (0, 2), (6, 2)]))
   expect is_ring(junction.polygon, [(6, -1), (6, 1), (6, 3), (-1, 3), (-1, -1)])
   [gate] = borders[0].gates else panic("there isn't just one gate")
-  expect (gate.arm, gate.next) == (1, 1)
-    and [gate.right, gate.left] + gate.turns == junction.polygon
+  expect gate.arm == 1 and [gate.right, gate.left] + gate.turns == junction.polygon
 }
 
 test "a band can meet a hole" {

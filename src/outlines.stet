@@ -1,6 +1,6 @@
 // Builds the outlines, which follow the sides of the bands through their junctions.
 
-import ./frame { Frame }
+import ./frame { Border, Frame }
 import ./network { Point, Side, link_of, opposite }
 import ./rings { are_same }
 import ./rooms { is_filled_room, is_room }
@@ -46,9 +46,15 @@ pub fn outlines_of(frame: Frame) -> List<Outline> {
   outlines
 }
 
-// Returns the outline along a ring of a merged junction that no band meets.
-pub fn outline_around(ring: [Point], node: Int) -> Outline {
-  outline_through(ring.map(point => Vertex { point, source: :node(node) }))
+// Returns an outline for each border of a merged junction that no band meets, and so no loop
+// follows.
+pub fn bare_outlines_of(borders: [Border]) -> List<Outline> {
+  borders
+    .filter(border => border.gates.is_empty())
+    .map(border => outline_through(border.ring.map(point => Vertex {
+      point,
+      source: :node(border.node),
+    })))
 }
 
 fn vertices_of(frame: Frame, arms: [Size]) -> List<Vertex> {
