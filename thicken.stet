@@ -8,7 +8,7 @@ pub module
 part proofs/thicken
 
 import ./src/fans
-import ./src/frame { Frame }
+import ./src/frame { Border, Frame }
 import ./src/merged
 import ./src/merges
 import ./src/network
@@ -192,15 +192,76 @@ pub fn lay_out(nodes: [Point], links: [Link], miter_limit: F64 = 4.0) -> Layout 
 // junction.
 pub fn lay_out_merged(nodes: [Point], links: [Link], miter_limit: F64 = 4.0) -> MergedLayout
     fails Problem {
+  claim never panics
+
+  // Nothing is drawn from numbers that have no meaning, and a refusal names what's at fault.
+  claim if succeeds {
+    miter_limit >= 1.0
+      and (every node in nodes { node.is_finite() })
+      and every link in links { network.is_well_formed(link, nodes.size) }
+  }
+
+  claim if fails :bad_miter_limit { not (miter_limit >= 1.0) }
+  claim if fails problem { network.is_fair(problem, nodes, links) }
+
+  // Every link has its label, and either has one band or is swallowed by one junction.
+  claim if succeeds {
+    result.bodies.size == links.size and every id, body in result.bodies {
+      body.label() == links[id].label and is_band_or_swallowed(id, body, result.merged_junctions)
+    }
+  }
+
+  // Short links are reported as they are without merging, and they're all swallowed.
+  claim if succeeds and frame_of(nodes, links, miter_limit) returns plain {
+    identical(result.short_links, short_links_of(plain))
+  }
+
+  claim if succeeds {
+    every id, body in result.bodies {
+      body is :swallowed(_, _) or not is_reported(id, result.short_links)
+    }
+  }
+
+  // A band has just its four end corners, and they're corners of its junctions too.
+  claim if succeeds {
+    every body in result.bodies {
+      if body is :band(band) { is_whole_band(band) }
+    }
+  }
+
+  claim if succeeds {
+    every junction in result.junctions { meets_its_bodies(junction, links, result.bodies) }
+  }
+
+  claim if succeeds {
+    every name, junction in result.merged_junctions {
+      junction.node == name and merged_meets_its_bodies(junction, links, result.bodies)
+    }
+  }
+
+  // No junction is inside out.
+  claim if succeeds {
+    (every junction in result.junctions { signed_area(junction.polygon) > 0.0 })
+      and every _, junction in result.merged_junctions { junction.has_area() }
+  }
+
+  claim if succeeds {
+    every outline in result.outlines { outline.is_closed() }
+  }
+
   if not (miter_limit >= 1.0) { fail :bad_miter_limit }
   var frame = frame_of(nodes, links, miter_limit)
   short_links = short_links_of(frame)
   plan = merges.merges_of(frame, miter_limit)
   (merged_junctions, borders) = merged.junctions_of(frame, plan)
+  spec unmerged = frame
   frame.merge(borders, plan.is_swallowed)
 
   var bodies = List<Body>(), junctions = List<Junction>()
   for id, link in links {
+    invariant bodies.size == id
+      and every done, body in bodies { is_body_of(body, done, links, frame, plan) }
+
     if plan.is_swallowed[id] and plan.names[link.from] is some(name) {
       bodies.push(:swallowed(link.label, name))
     } else {
@@ -209,9 +270,19 @@ pub fn lay_out_merged(nodes: [Point], links: [Link], miter_limit: F64 = 4.0) -> 
   }
 
   for node, name in plan.names {
+    invariant every junction in junctions { meets_its_bodies(junction, links, bodies) }
+
     if name is none and polygons.junction_at(frame, node) is some(junction) {
+      proof bodies_follow_cuts(junction, frame, links, bodies)
       junctions.push(junction)
     }
+  }
+
+  prove every _, junction in merged_junctions {
+    merged_meets_its_bodies(junction, links, bodies)
+  } by {
+    arms_follow_gates(junction, merged_junctions, borders, unmerged, frame, plan)
+    bodies_follow_gates(junction, unmerged, frame, plan, links, bodies)
   }
 
   MergedLayout {
@@ -289,6 +360,56 @@ spec fn borders_its_band(edge: Edge, bands: [Band]) -> Bool {
     :right => rings.are_same(edge.from, band.from.right) and rings.are_same(edge.to, band.to.right)
     :left => rings.are_same(edge.from, band.to.left) and rings.are_same(edge.to, band.from.left)
   }
+}
+
+// A swallowed link names a junction that lists it, and no other junction does.
+spec fn is_band_or_swallowed(id: Int, body: Body, junctions: Map<Int, MergedJunction>) -> Bool {
+  match body {
+    :band(_) => every _, junction in junctions { not junction.swallowed.has(id) }
+    :swallowed(_, name) => junctions.has(name)
+      and every other, junction in junctions { junction.swallowed.has(id) == (other == name) }
+  }
+}
+
+spec fn is_body_of(body: Body, id: Int, links: [Link], frame: Frame, plan: merges.Merges) -> Bool {
+  0 <= id < links.size
+    and id < plan.is_swallowed.size
+    and body.label() == links[id].label
+    and match body {
+      :band(band) =>
+        not plan.is_swallowed[id] and is_whole_band(band) and polygons.has_flanks(band, frame, id)
+      :swallowed(_, name) =>
+        plan.is_swallowed[id] and plan.names.get(links[id].from) is some(some(it)) and it == name
+    }
+}
+
+spec fn is_whole_band(band: Band) -> Bool {
+  band.has_straight_ends()
+    and band.from.are_in(band.polygon)
+    and band.to.are_in(band.polygon)
+    and signed_area(band.polygon) > 0.0
+}
+
+spec fn meets_its_bodies(junction: Junction, links: [Link], bodies: [Body]) -> Bool {
+  bodies.size == links.size and every id, link in links {
+    if bodies[id] is :band(band) {
+      (link.from != junction.node or band.from.are_in(junction.polygon))
+        and (link.to != junction.node or band.to.are_in(junction.polygon))
+    }
+  }
+}
+
+spec fn merged_meets_its_bodies(junction: MergedJunction, links: [Link], bodies: [Body]) -> Bool {
+  bodies.size == links.size and every id, link in links {
+    if bodies[id] is :band(band) {
+      (not junction.nodes.has(link.from) or has_both(junction, band.from))
+        and (not junction.nodes.has(link.to) or has_both(junction, band.to))
+    }
+  }
+}
+
+spec fn has_both(junction: MergedJunction, corners: Corners) -> Bool {
+  junction.has_corner(corners.left) and junction.has_corner(corners.right)
 }
 
 spec fn meets_its_bands(junction: Junction, links: [Link], bands: [Band]) -> Bool {

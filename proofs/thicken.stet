@@ -35,3 +35,79 @@ proof fn bands_follow_cuts(node: Size, frame: Frame, links: [Link], bands: [Band
 
   claim ends_coincide(node, links, bands)
 }
+
+// A junction that isn't merged has the cut of each arm at its node, which is the end of its band.
+proof fn bodies_follow_cuts(junction: Junction, frame: Frame, links: [Link], bodies: [Body]) {
+  require polygons.has_cuts(junction, frame) and bodies.size == links.size
+  require every id, body in bodies {
+    if body is :band(band) { polygons.has_flanks(band, frame, id) }
+  }
+
+  require every id, link in links {
+    (link.from != junction.node or frame.fans[junction.node].has(2 * id))
+      and (link.to != junction.node or frame.fans[junction.node].has(2 * id + 1))
+  }
+
+  claim meets_its_bodies(junction, links, bodies)
+}
+
+// Each arm that meets a merged junction ends at a gate, which is on one of that junction's borders.
+proof fn arms_follow_gates(
+  junction: MergedJunction,
+  junctions: Map<Int, MergedJunction>,
+  borders: [Border],
+  unmerged: Frame,
+  frame: Frame,
+  plan: merges.Merges,
+) {
+  require merged.is_sound(junction, unmerged, plan) and frame.ends.size == unmerged.ends.size
+  require junctions.get(junction.node) is some(it) and identical(it, junction)
+  require frame.ends_at_gates(borders, borders)
+  require every border in borders {
+    junctions.get(border.node) is some(it) and merged.is_border_of(border, it, unmerged, plan)
+  }
+
+  require every id, end in unmerged.ends {
+    plan.names[end.arm.node] is none or plan.is_swallowed[id / 2] or merged.has_gate(borders, id)
+  }
+
+  claim has_its_arms(junction, unmerged, frame, plan)
+
+  prove every id, end in unmerged.ends {
+    not junction.nodes.has(end.arm.node)
+      or plan.is_swallowed[id / 2]
+      or frame.ends_at_a_gate(id, borders)
+  }
+}
+
+proof fn bodies_follow_gates(
+  junction: MergedJunction,
+  unmerged: Frame,
+  frame: Frame,
+  plan: merges.Merges,
+  links: [Link],
+  bodies: [Body],
+) {
+  require has_its_arms(junction, unmerged, frame, plan)
+  require bodies.size == links.size and unmerged.ends.size == 2 * links.size
+  require every id, body in bodies { is_body_of(body, id, links, frame, plan) }
+  require every id, link in links {
+    unmerged.ends[2 * id].arm.node == link.from and unmerged.ends[2 * id + 1].arm.node == link.to
+  }
+
+  claim merged_meets_its_bodies(junction, links, bodies)
+}
+
+spec fn has_its_arms(
+  junction: MergedJunction,
+  unmerged: Frame,
+  frame: Frame,
+  plan: merges.Merges,
+) -> Bool {
+  plan.fits(unmerged) and frame.ends.size == unmerged.ends.size and every id, end in unmerged.ends {
+    not junction.nodes.has(end.arm.node)
+      or plan.is_swallowed[id / 2]
+      or (junction.has_corner(frame.corners_of(id).0)
+        and junction.has_corner(frame.corners_of(id).1))
+  }
+}

@@ -23,6 +23,8 @@ pub type Footprints {
 }
 
 pub fn Footprints.new(frame: Frame, miter_limit: F64) -> Footprints {
+  claim result.fits(frame)
+
   Footprints {
     miter_limit,
     links: List.filled(frame.ends.size / 2, Region()),
@@ -32,6 +34,8 @@ pub fn Footprints.new(frame: Frame, miter_limit: F64) -> Footprints {
 }
 
 pub fn Footprints.of(self, part: Part) -> read Region {
+  proved require @has(part)
+
   match part {
     :link(link) => @links[link]
     :node(node) => @nodes[node]
@@ -40,25 +44,40 @@ pub fn Footprints.of(self, part: Part) -> read Region {
 
 // Works out the footprints of a node and of its links.
 pub fn Footprints.add_around(edit self, frame: Frame, node: Size) {
-  @nodes[node] = miters_of(frame.fans[node].map(id => frame.ends[id].arm), @miter_limit)
+  proved require @fits(frame) and node < frame.fans.size
+
+  claim never panics
+  claim @fits(frame)
+
+  @nodes[node] = miters_of(ends_at(frame, node).map(end => end.arm), @miter_limit)
   for id in frame.fans[node] {
     link = link_of(id)
     if not @links[link].is_empty() { continue }
 
     (from, to) = (frame.ends[2 * link].arm, frame.ends[2 * link + 1].arm)
     for end in [from.node, to.node] {
-      if @borders[end].is_empty() {
-        @borders[end] = border_of(frame.fans[end].map(arm => frame.ends[arm]), @miter_limit)
-      }
+      if @borders[end].is_empty() { @borders[end] = border_of(ends_at(frame, end), @miter_limit) }
     }
 
     @links[link] = cover_of(from, to, @borders[from.node], @borders[to.node])
   }
 }
 
+fn ends_at(frame: Frame, node: Size) -> List<End> {
+  proved require node < frame.fans.size
+
+  claim never panics
+
+  fan = frame.fans[node]
+  prove every id in fan { id < frame.ends.size }
+  fan.map(id => frame.ends[id])
+}
+
 // Returns the ring around all that a node and its links would cover, if their sides ran on past the
 // end of the longest. The ends are the node's, counterclockwise.
 fn border_of(ends: [End], miter_limit: F64) -> List<Point> {
+  claim never panics
+
   arms = ends.map(end => end.arm)
   var turns = List.filled(arms.size, List<Point>())
   for rim in rims_of(List.filled_by(arms.size, at => Size(at)), arms, miter_limit, :endless) {
@@ -86,6 +105,8 @@ fn border_of(ends: [End], miter_limit: F64) -> List<Point> {
 
 // Returns a link's rectangle, less what's outside the border of either of its nodes.
 fn cover_of(from: Arm, to: Arm, from_border: [Point], to_border: [Point]) -> Region {
+  claim never panics
+
   rectangle = rectangle_of(from, to)
   rings: Region = match (enters(from_border, from), enters(to_border, to)) {
     (false, false) => return [rectangle]
@@ -113,6 +134,8 @@ fn rectangle_of(from: Arm, to: Arm) -> List<Point> {
 
 // Returns the miters and bevels of a node's own corners, and of those that its wider links have.
 fn miters_of(arms: [Arm], miter_limit: F64) -> Region {
+  claim never panics
+
   if arms.size < 2 { return [] }
   gaps = List.filled_by(arms.size, at => gap_after(at, arms.size))
     + gaps_among_wider(arms.map(arm => arm.width()))
@@ -123,6 +146,8 @@ fn miters_of(arms: [Arm], miter_limit: F64) -> Region {
 
 // Returns what a corner adds to its two links, as far as the end of either.
 fn miter_of(first: Arm, second: Arm, corner: Corner) -> Region {
+  claim never panics
+
   is_fork = corner.first.point == corner.second.point
     and min(corner.first.distance, corner.second.distance) >= 0.0
   if is_fork { return [] }
@@ -144,4 +169,17 @@ fn miter_of(first: Arm, second: Arm, corner: Corner) -> Region {
 
   kept = cut_off(cut_off(ring, first, first.length), second, second.length)
   region_of([kept], min(first.tolerance, second.tolerance) / 2.0)
+}
+
+pub spec fn Footprints.fits(self, frame: Frame) -> Bool {
+  2 * @links.size == frame.ends.size
+    and @nodes.size == frame.fans.size
+    and @borders.size == frame.fans.size
+}
+
+pub spec fn Footprints.has(self, part: Part) -> Bool {
+  match part {
+    :link(link) => link < @links.size
+    :node(node) => node < @nodes.size
+  }
 }

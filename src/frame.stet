@@ -84,15 +84,42 @@ pub fn Frame.new(node_count: Size, arms: [Arm], miter_limit: F64) -> Frame fails
 // Puts merged junctions in the place of their nodes. An arm that meets one then has that junction's
 // name as its node, and a swallowed link's arms are in no loop.
 pub fn Frame.merge(edit self, borders: [Border], is_swallowed: [Bool]) {
-  for border in borders {
+  proved require 2 * is_swallowed.size == @ends.size
+  proved require every border in borders {
+    border.node < @fans.size and border.is_below(@ends.size)
+  }
+
+  claim never panics
+  claim identical(@fans, old @fans) and @has_lengths_of(old self)
+  claim @ends_at_gates(borders, borders)
+
+  for done, border in borders {
+    invariant identical(@fans, old @fans) and @has_lengths_of(old self)
+    invariant @ends_at_gates(borders[..done], borders)
+
     @merged.get_or_insert(border.node, []).push(border.ring)
-    for gate in border.gates { @attach(gate, border.node) }
+    for at, gate in border.gates {
+      invariant identical(@fans, old @fans) and @has_lengths_of(old self)
+      invariant @ends_at_gates(borders[..done], borders)
+      invariant every it in border.gates[..at] { @ends_at_a_gate(it.arm, borders) }
+
+      @attach(gate, border.node)
+      prove @ends_at_a_gate(gate.arm, borders)
+    }
   }
 
   @loops = rerouted(@loops, borders, is_swallowed)
 }
 
 fn Frame.attach(edit self, gate: Gate, node: Size) {
+  proved require gate.arm < @ends.size and node < @fans.size
+
+  claim never panics
+  claim identical(@fans, old @fans) and @has_lengths_of(old self) and @ends_at(gate)
+  claim every arm in 0..@ends.size {
+    arm == gate.arm or identical(@corners_of(arm), (old self).corners_of(arm))
+  }
+
   (arm, back) = (gate.arm, opposite(gate.arm))
   @ends[arm].arm.node = node
   @flanks[arm] = Flank { ..@flanks[arm], entry: gate.right, start: gate.right }
@@ -102,6 +129,12 @@ fn Frame.attach(edit self, gate: Gate, node: Size) {
 
 // Leads loops from each gate to the next, and so past the swallowed links.
 fn rerouted(loops: [List<Size>], borders: [Border], is_swallowed: [Bool]) -> List<List<Size>> {
+  proved require are_below(loops, 2 * is_swallowed.size)
+  proved require every border in borders { border.is_below(2 * is_swallowed.size) }
+
+  claim never panics
+  claim are_below(result, 2 * is_swallowed.size)
+
   var next = List<Size?>.filled(2 * is_swallowed.size, none)
   for arms in loops {
     for at, arm in arms {
@@ -304,6 +337,40 @@ fn drop_spurs(edit flanks: [Flank], ids: [Size], tolerances: [F64]) {
     } else if rings.is_between(before.end, after.entry, before.exit, tolerances[id]) {
       flanks[id].exit = after.entry
     }
+  }
+}
+
+pub spec fn Border.is_below(self, count: Int) -> Bool {
+  every gate in @gates { gate.arm < count }
+}
+
+pub spec fn Frame.has_lengths_of(self, other: Frame) -> Bool {
+  @ends.size == other.ends.size and every id, end in @ends {
+    identical(end.stops, other.ends[id].stops) and end.arm.is_as_long_as(other.ends[id].arm)
+  }
+}
+
+// The right and left corners where an arm's band starts.
+pub spec fn Frame.corners_of(self, arm: Int) -> (Point, Point) {
+  require 0 <= arm < @ends.size
+
+  (@flanks[arm].start, @flanks[opposite(arm)].end)
+}
+
+pub spec fn Frame.ends_at(self, gate: Gate) -> Bool {
+  gate.arm < @ends.size and identical(@corners_of(gate.arm), (gate.right, gate.left))
+}
+
+pub spec fn Frame.ends_at_a_gate(self, arm: Int, borders: [Border]) -> Bool {
+  any border in borders {
+    any gate in border.gates { gate.arm == arm and @ends_at(gate) }
+  }
+}
+
+// Each arm that has a gate in `done` ends at its gate in `borders`.
+pub spec fn Frame.ends_at_gates(self, done: [Border], borders: [Border]) -> Bool {
+  every border in done {
+    every gate in border.gates { @ends_at_a_gate(gate.arm, borders) }
   }
 }
 

@@ -1,11 +1,21 @@
 // Keeps track of which items have been joined together. A group is named by its lowest item.
 
 // Each item points to a lower one in its group, unless it's the lowest.
-pub type Groups { parents: List<Size> }
+pub type Groups { pub readonly parents: List<Size> }
+  claim every item, parent in @parents { parent <= item }
 
-pub fn Groups.new(count: Size) -> Groups { Groups { parents: List.filled_by(count, it => it) } }
+pub fn Groups.new(count: Size) -> Groups {
+  claim result.parents.size == count
+
+  Groups { parents: List.filled_by(count, it => it) }
+}
 
 pub fn Groups.name_of(edit self, item: Size) -> Size {
+  proved require item < @parents.size
+
+  claim never panics
+  claim result <= item and @parents.size == old @parents.size
+
   var at = item
   while @parents[at] != at {
     @parents[at] = @parents[@parents[at]]  // This keeps later searches short.
@@ -16,6 +26,11 @@ pub fn Groups.name_of(edit self, item: Size) -> Size {
 }
 
 pub fn Groups.join(edit self, a: Size, b: Size) {
+  proved require a < @parents.size and b < @parents.size
+
+  claim never panics
+  claim @parents.size == old @parents.size
+
   (first, second) = (@name_of(a), @name_of(b))
   @parents[max(first, second)] = min(first, second)
 }

@@ -5,7 +5,7 @@ import ./merges { Merges }
 import ./mesh { Mesh }
 import ./network { Point, Problem, link_of, opposite }
 import ./regions { Region, Step, borders_of, union_of }
-import ./rings { signed_area, turns_between, without_repeats }
+import ./rings { has_corner, signed_area, turns_between, without_repeats }
 import ./strips { cut_off }
 
 // A union may move a point a little at each of its steps, so it gets this share of the tolerance.
@@ -28,19 +28,58 @@ data Site { nodes: List<Size> = [], swallowed: List<Size> = [], arms: List<Size>
 // Returns the merged junctions by their names, and all their borders.
 pub fn junctions_of(frame: Frame, merges: Merges) -> (Map<Int, MergedJunction>, List<Border>)
     fails Problem {
+  proved require merges.fits(frame)
+
+  claim never panics
+  claim if fails problem {
+    problem is :junction_too_thin(node) and 0 <= node < frame.fans.size
+  }
+
+  claim if succeeds {
+    every name, junction in result.0 { junction.node == name and is_sound(junction, frame, merges) }
+  }
+
+  claim if succeeds {
+    every it in merges.names {
+      if it is some(name) { result.0.has(name) }
+    }
+  }
+
+  claim if succeeds {
+    every border in result.1 {
+      result.0.get(border.node) is some(junction) and is_border_of(border, junction, frame, merges)
+    }
+  }
+
+  claim if succeeds {
+    every id, end in frame.ends {
+      merges.names[end.arm.node] is none or merges.is_swallowed[id / 2] or has_gate(result.1, id)
+    }
+  }
+
   var junctions = Map<Int, MergedJunction>(), all_borders = List<Border>()
   for name, site in sites_of(frame, merges) {
-    if site.nodes.is_empty() { continue }
-    borders = borders_at(frame, merges, name, site) else fail :junction_too_thin(name)
-    junctions[name] = MergedJunction {
-      node: name,
-      nodes: site.nodes.map(node => Int(node)),
-      swallowed: site.swallowed.map(link => Int(link)),
-      links: arms_along(borders).map(arm => Int(link_of(arm))),
-      polygon: borders[0].ring,
-      holes: borders[1..].map(hole => hole.ring),
+    invariant every it, junction in junctions {
+      it < name and junction.node == it and is_sound(junction, frame, merges)
     }
 
+    invariant every it in merges.names {
+      if it is some(lowest) { lowest >= name or junctions.has(lowest) }
+    }
+
+    invariant every border in all_borders {
+      junctions.get(border.node) is some(junction) and is_border_of(border, junction, frame, merges)
+    }
+
+    invariant every id, end in frame.ends {
+      (merges.names[end.arm.node] else name) >= name
+        or merges.is_swallowed[id / 2]
+        or has_gate(all_borders, id)
+    }
+
+    if site.nodes.is_empty() { continue }
+    (junction, borders) = junction_at(frame, merges, name, site) else fail :junction_too_thin(name)
+    junctions[name] = junction
     all_borders.append(borders)
   }
 
@@ -49,12 +88,31 @@ pub fn junctions_of(frame: Frame, merges: Merges) -> (Map<Int, MergedJunction>, 
 
 // Returns a site for each node. It's empty unless the node names a merged junction.
 fn sites_of(frame: Frame, merges: Merges) -> List<Site> {
+  proved require merges.fits(frame)
+
+  claim never panics
+  claim result.size == frame.fans.size
+  claim every name, site in result { site.is_named(name, frame, merges) }
+
   var sites = List.filled(merges.names.size, Site {})
   for node, name in merges.names {
+    invariant sites.size == frame.fans.size and every it, site in sites {
+      site.fits(frame)
+        and site.has_nodes(it, node, merges)
+        and site.arms.is_empty()
+        and site.swallowed.is_empty()
+    }
+
     if name is some(lowest) { sites[lowest].nodes.push(node) }
   }
 
   for id, end in frame.ends {
+    invariant sites.size == frame.fans.size and every it, site in sites {
+      site.fits(frame)
+        and site.has_nodes(it, sites.size, merges)
+        and site.has_links(it, id, frame, merges)
+    }
+
     name = merges.names[end.arm.node] else continue
     if not merges.is_swallowed[link_of(id)] {
       sites[name].arms.push(id)
@@ -66,22 +124,75 @@ fn sites_of(frame: Frame, merges: Merges) -> List<Site> {
   sites
 }
 
+fn junction_at(
+  frame: Frame,
+  merges: Merges,
+  name: Size,
+  site: Site,
+) -> (MergedJunction, List<Border>)? {
+  proved require name < frame.fans.size and site.is_named(name, frame, merges)
+
+  claim never panics
+  claim if result is some((junction, borders)) {
+    junction.node == name
+      and is_sound(junction, frame, merges)
+      and (every border in borders { is_border_of(border, junction, frame, merges) })
+      and every arm in site.arms { has_gate(borders, arm) }
+  }
+
+  borders = try borders_at(frame, merges, name, site)
+  junction = MergedJunction {
+    node: name,
+    nodes: widened(site.nodes),
+    swallowed: widened(site.swallowed),
+    links: arms_along(borders).map(arm => Int(link_of(arm))),
+    polygon: borders[0].ring,
+    holes: borders[1..].map(hole => hole.ring),
+  }
+
+  prove every at, border in borders { at == 0 or identical(junction.holes[at - 1], border.ring) }
+  (junction, borders)
+}
+
+fn widened(ids: [Size]) -> List<Int> {
+  claim every id: Size { result.has(id) == ids.has(id) }
+
+  ids.map(id => Int(id))
+}
+
 // Returns a junction's outer border and then its holes, or none if rounding leaves it no area.
 fn borders_at(frame: Frame, merges: Merges, name: Size, site: Site) -> List<Border>? {
-  ids = site.arms + site.swallowed.map(link => Size(2 * link))
-  hairlines = ids.map(id => frame.ends[id].arm.hairline())
-  var tolerance = try hairlines.max()
-  least = union_share * try hairlines.min()
+  proved require merges.fits(frame) and site.fits(frame)
+
+  claim never panics
+  claim if result is some(borders) {
+    are_outer_first(borders)
+      and (every arm in site.arms { has_gate(borders, arm) })
+      and every border in borders {
+        border.node == name
+          and has_its_gates(border)
+          and every gate in border.gates { site.arms.has(gate.arm) }
+      }
+  }
+
+  var tolerance = 0.0, least = F64.infinity()
+  for node in site.nodes {
+    for id in frame.fans[node] {
+      hairline = frame.ends[id].arm.hairline()
+      (tolerance, least) = (max(tolerance, hairline), min(least, union_share * hairline))
+    }
+  }
+
   union = union_of(pieces_of(frame, merges, site), union_share * tolerance)
 
   // Closing gaps can flatten a thin junction, or a tiny band. It's then tried with less tolerance.
   while tolerance > least {
     traced = borders_of(mesh_of(frame, merges, site, union, tolerance))
     borders = outer_first(traced.map(steps => border_along(steps, name, tolerance)))
-    is_sound = not borders.is_empty()
+    is_usable = not borders.is_empty()
       and arms_along(borders).sorted() == site.arms
       and borders.all(border => border.gates.all(gate => is_whole(gate, frame, merges, tolerance)))
-    if is_sound { return borders }
+    if is_usable { return borders }
     tolerance /= 4.0
   }
 
@@ -89,17 +200,30 @@ fn borders_at(frame: Frame, merges: Merges, name: Size, site: Site) -> List<Bord
 }
 
 fn arms_along(borders: [Border]) -> List<Size> {
+  claim every arm in result { has_gate(borders, arm) }
+  claim every border in borders {
+    every gate in border.gates { result.has(gate.arm) }
+  }
+
   borders.flat_map(border => border.gates.map(gate => gate.arm))
 }
 
 // Whether a gate spans its band's end, though its corners may have been merged with others.
 fn is_whole(gate: Gate, frame: Frame, merges: Merges, tolerance: F64) -> Bool {
+  proved require merges.fits(frame) and gate.arm < frame.ends.size
+
   (right, left) = corners_of(frame, merges, gate.arm)
   max((gate.right - right).length(), (gate.left - left).length()) <= 2.0 * tolerance
 }
 
 // Returns the outer border and then the holes, or nothing if the outer one has no area.
 fn outer_first(take borders: List<Border>) -> List<Border> {
+  claim never panics
+  claim result.is_empty() or are_outer_first(result)
+  claim every kept in result {
+    any border in old borders { identical(kept, border) }
+  }
+
   outer = borders.max_by(border => signed_area(border.ring)) else return []
   if not (signed_area(outer.ring) > 0.0) { return [] }
   [outer] + borders.filter(border => signed_area(border.ring) < 0.0)
@@ -108,6 +232,10 @@ fn outer_first(take borders: List<Border>) -> List<Border> {
 // Returns what a junction's nodes add, what its swallowed links cover, and its other links' cut-off
 // ends.
 fn pieces_of(frame: Frame, merges: Merges, site: Site) -> Region {
+  proved require merges.fits(frame) and site.fits(frame)
+
+  claim never panics
+
   var pieces = Region()
   for node in site.nodes {
     pieces.extend(merges.footprints.of(:node(node)))
@@ -130,6 +258,10 @@ fn pieces_of(frame: Frame, merges: Merges, site: Site) -> Region {
 // tagged with its arm. The centerlines are ties too, to tell the junction from any scraps, and to
 // hold it together where it has no width.
 fn mesh_of(frame: Frame, merges: Merges, site: Site, union: Region, tolerance: F64) -> Mesh {
+  proved require merges.fits(frame) and site.fits(frame)
+
+  claim never panics
+
   // The bands go in first, so that they keep their own corners.
   var mesh = Mesh(tolerance)
   for id in site.arms {
@@ -156,6 +288,8 @@ fn mesh_of(frame: Frame, merges: Merges, site: Site, union: Region, tolerance: F
 
 // Returns the right and left corners where an arm's band starts.
 fn corners_of(frame: Frame, merges: Merges, id: Size) -> (Point, Point) {
+  proved require merges.fits(frame) and id < frame.ends.size
+
   (end, setback) = (frame.ends[id], merges.setbacks[id])
   if setback == end.setback() {
     return (frame.flanks[id].start, frame.flanks[opposite(id)].end)
@@ -166,6 +300,9 @@ fn corners_of(frame: Frame, merges: Merges, id: Size) -> (Point, Point) {
 
 // Keeps just the points of a border where it really turns, and the corners of its bands.
 fn border_along(steps: [Step], node: Size, tolerance: F64) -> Border {
+  claim never panics
+  claim result.node == node and has_its_gates(result)
+
   var openings = List<(Size, Size)>()
   for at, step in steps {
     if step.tag is some(arm) and steps[(at + steps.size - 1) % steps.size].tag != arm {
@@ -205,4 +342,91 @@ fn corners_around(points: [Point], tolerance: F64) -> List<Point> {
   start = points.find_max_by(point => (point - points[0]).length()) else return []
   corner = points[start]
   [corner] + turns_between(corner, points[start + 1..] + points[..start], corner, tolerance)
+}
+
+pub spec fn MergedJunction.has_area(self) -> Bool {
+  signed_area(@polygon) > 0.0 and every hole in @holes { signed_area(hole) < 0.0 }
+}
+
+pub spec fn MergedJunction.has_corner(self, point: Point) -> Bool {
+  has_corner(@polygon, point) or any hole in @holes { has_corner(hole, point) }
+}
+
+// The junction has an area. It lists the nodes that have its name, and the swallowed links that
+// start at those.
+pub spec fn is_sound(junction: MergedJunction, frame: Frame, merges: Merges) -> Bool {
+  merges.fits(frame)
+    and junction.has_area()
+    and (every node, name in merges.names {
+      junction.nodes.has(node) == is_name(name, junction.node)
+    })
+    and every link, is_swallowed in merges.is_swallowed {
+      junction.swallowed.has(link)
+        == (is_swallowed and is_name(merges.names[frame.ends[2 * link].arm.node], junction.node))
+    }
+}
+
+spec fn is_name(name: Size?, node: Int) -> Bool { name is some(it) and it == node }
+
+// The border's gates are for arms at its junction, and have corners of that.
+pub spec fn is_border_of(
+  border: Border,
+  junction: MergedJunction,
+  frame: Frame,
+  merges: Merges,
+) -> Bool {
+  merges.fits(frame)
+    and border.node < frame.fans.size
+    and border.ring.size > 0
+    and border.is_below(frame.ends.size)
+    and border.node == junction.node
+    and every gate in border.gates {
+      is_name(merges.names[frame.ends[gate.arm].arm.node], border.node)
+        and junction.has_corner(gate.right)
+        and junction.has_corner(gate.left)
+    }
+}
+
+pub spec fn has_gate(borders: [Border], arm: Int) -> Bool {
+  any border in borders {
+    any gate in border.gates { gate.arm == arm }
+  }
+}
+
+spec fn are_outer_first(borders: [Border]) -> Bool {
+  borders.size > 0 and every at, border in borders {
+    if at == 0 { signed_area(border.ring) > 0.0 } else { signed_area(border.ring) < 0.0 }
+  }
+}
+
+spec fn has_its_gates(border: Border) -> Bool {
+  every gate in border.gates {
+    has_corner(border.ring, gate.right) and has_corner(border.ring, gate.left)
+  }
+}
+
+spec fn Site.fits(self, frame: Frame) -> Bool {
+  (every node in @nodes { node < frame.fans.size })
+    and (every link in @swallowed { 2 * link < frame.ends.size })
+    and every arm in @arms { arm < frame.ends.size }
+}
+
+spec fn Site.is_named(self, name: Int, frame: Frame, merges: Merges) -> Bool {
+  @fits(frame)
+    and @has_nodes(name, frame.fans.size, merges)
+    and @has_links(name, frame.ends.size, frame, merges)
+}
+
+// Of the first `count` nodes, the site has those with its name. It has no others.
+spec fn Site.has_nodes(self, name: Int, count: Int, merges: Merges) -> Bool {
+  every node, it in merges.names { @nodes.has(node) == (node < count and is_name(it, name)) }
+}
+
+// Likewise for the first `count` arms.
+spec fn Site.has_links(self, name: Int, count: Int, frame: Frame, merges: Merges) -> Bool {
+  merges.fits(frame) and every id, end in frame.ends {
+    is_here = id < count and is_name(merges.names[end.arm.node], name)
+    @arms.has(id) == (is_here and not merges.is_swallowed[id / 2])
+      and (id % 2 == 1 or @swallowed.has(id / 2) == (is_here and merges.is_swallowed[id / 2]))
+  }
 }

@@ -33,24 +33,50 @@ type Merger {
 }
 
 pub fn merges_of(frame: Frame, miter_limit: F64) -> Merges {
+  claim never panics
+  claim result.fits(frame)
+
+  // Every link that's too short is swallowed, and a swallowed link's node is in a merged junction.
+  claim every link, is_swallowed in result.is_swallowed {
+    if is_swallowed {
+      result.names[frame.ends[2 * link].arm.node] is not none
+    } else {
+      not frame.is_short(link)
+    }
+  }
+
   var merger = Merger(frame, miter_limit)
-  var swallowed = List
-    .filled_by(frame.ends.size / 2, link => Size(link))
-    .filter(link => is_too_short(frame.ends[2 * link], frame.ends[2 * link + 1]))
+  var swallowed = short_links_in(frame)
   while not swallowed.is_empty() {
+    invariant merger.fits(frame) and every link in swallowed { 2 * link < frame.ends.size }
+    invariant every link, is_swallowed in merger.merges.is_swallowed {
+      is_swallowed or swallowed.has(link) or not frame.is_short(link)
+    }
+
     for link in swallowed { merger.merges.is_swallowed[link] = true }
     for link in swallowed { merger.join_ends(frame, link) }
     swallowed = merger.judge_touched(frame)
   }
 
-  for node, cluster in merger.clusters {
-    if cluster is not none { merger.merges.names[node] = merger.groups.name_of(node) }
+  merger.finish(frame)
+}
+
+fn short_links_in(frame: Frame) -> List<Size> {
+  claim never panics
+  claim every link in result { 2 * link < frame.ends.size }
+  claim every link in 0..frame.ends.size / 2 { result.has(link) or not frame.is_short(link) }
+
+  var links = List<Size>()
+  for link in 0..frame.ends.size / 2 {
+    if is_too_short(frame.ends[2 * link], frame.ends[2 * link + 1]) { links.push(link) }
   }
 
-  take merger.merges
+  links
 }
 
 fn Merger.new(frame: Frame, miter_limit: F64) -> Merger {
+  claim result.fits(frame)
+
   (node_count, link_count) = (frame.fans.size, frame.ends.size / 2)
   Merger {
     merges: Merges {
@@ -66,8 +92,32 @@ fn Merger.new(frame: Frame, miter_limit: F64) -> Merger {
   }
 }
 
+fn Merger.finish(take self, frame: Frame) -> Merges {
+  proved require @fits(frame)
+
+  claim never panics
+  claim result.fits(frame) and identical(result.is_swallowed, old @merges.is_swallowed)
+  claim every id, end in frame.ends {
+    not result.is_swallowed[id / 2] or result.names[end.arm.node] is not none
+  }
+
+  var merges = take @merges, groups = take @groups
+  for id, end in frame.ends {
+    if merges.is_swallowed[link_of(id)] {
+      merges.names[end.arm.node] = groups.name_of(end.arm.node)
+    }
+  }
+
+  merges
+}
+
 // Makes one cluster of those at the two ends of a link.
 fn Merger.join_ends(edit self, frame: Frame, link: Size) {
+  proved require @fits(frame) and 2 * link < frame.ends.size
+
+  claim never panics
+  claim @fits(frame) and identical(@merges.is_swallowed, old @merges.is_swallowed)
+
   (from, to) = @names_at(frame, link)
   if from == to { return }
 
@@ -82,6 +132,12 @@ fn Merger.join_ends(edit self, frame: Frame, link: Size) {
 }
 
 fn Merger.names_at(edit self, frame: Frame, link: Size) -> (Size, Size) {
+  proved require @fits(frame) and 2 * link < frame.ends.size
+
+  claim never panics
+  claim @fits(frame) and identical(@merges.is_swallowed, old @merges.is_swallowed)
+  claim result.0 < frame.fans.size and result.1 < frame.fans.size
+
   (
     @groups.name_of(frame.ends[2 * link].arm.node),
     @groups.name_of(frame.ends[2 * link + 1].arm.node),
@@ -91,6 +147,12 @@ fn Merger.names_at(edit self, frame: Frame, link: Size) -> (Size, Size) {
 // A node that hasn't been merged yet starts a cluster. That has no contacts, since all its links
 // share the node.
 fn Merger.take_cluster(edit self, frame: Frame, node: Size) -> Cluster {
+  proved require @fits(frame) and node < frame.fans.size
+
+  claim never panics
+  claim @fits(frame) and identical(@merges.is_swallowed, old @merges.is_swallowed)
+  claim result.fits(frame)
+
   if replace(edit @clusters[node], Cluster {}) is some(cluster) { return cluster }
 
   @merges.footprints.add_around(frame, node)
@@ -110,6 +172,8 @@ fn Merger.take_cluster(edit self, frame: Frame, node: Size) -> Cluster {
 }
 
 fn Merger.add_part(self, edit cluster: Cluster, part: Part) {
+  proved require @merges.footprints.has(part)
+
   corners = @merges.footprints.of(part).join([])
   if not corners.is_empty() { cluster.parts.push((part, bounds_of(corners))) }
 }
@@ -120,6 +184,12 @@ fn Merger.find_contacts(
   edit bands: List<(Size, Bounds)>,
   parts: [(Part, Bounds)],
 ) {
+  proved require @fits(frame) and are_links(bands, frame) and are_parts(parts, frame)
+
+  claim never panics
+  claim @fits(frame) and identical(@merges.is_swallowed, old @merges.is_swallowed)
+  claim are_links(bands, frame)
+
   bands.retain(((link, _)) => not @merges.is_swallowed[link])
   for (link, area) in bands {
     for (part, bounds) in parts {
@@ -135,6 +205,8 @@ fn Merger.find_contacts(
 }
 
 fn nodes_of(frame: Frame, part: Part) -> [Size; 2] {
+  proved require is_part(part, frame)
+
   match part {
     :link(link) => [frame.ends[2 * link].arm.node, frame.ends[2 * link + 1].arm.node]
     :node(node) => [node, node]
@@ -142,18 +214,28 @@ fn nodes_of(frame: Frame, part: Part) -> [Size; 2] {
 }
 
 fn shares_a_node(frame: Frame, part: Part, link: Size) -> Bool {
+  proved require is_part(part, frame) and 2 * link < frame.ends.size
+
   own = nodes_of(frame, :link(link))
   nodes_of(frame, part).any(node => own.has(node))
 }
 
 // Returns where a link's band is without merging, measured from its `from` node.
 fn band_span(frame: Frame, link: Size) -> Span {
+  proved require 2 * link < frame.ends.size
+
   (from, to) = (frame.ends[2 * link], frame.ends[2 * link + 1])
   Span { start: from.setback(), end: from.arm.length - to.setback() }
 }
 
 // Cuts back each band that has new contacts, and returns the links that are left with no length.
 fn Merger.judge_touched(edit self, frame: Frame) -> List<Size> {
+  proved require @fits(frame)
+
+  claim never panics
+  claim @fits(frame) and identical(@merges.is_swallowed, old @merges.is_swallowed)
+  claim every link in result { 2 * link < frame.ends.size }
+
   var links = replace(edit @touched, []), swallowed = List<Size>()
   links.sort()
   links.dedup()
@@ -169,6 +251,11 @@ fn Merger.judge_touched(edit self, frame: Frame) -> List<Size> {
 
 // Returns how much a link loses at its `from` end, and how much at its `to` end.
 fn Merger.setbacks_of(edit self, frame: Frame, link: Size) -> (F64, F64) {
+  proved require @fits(frame) and 2 * link < frame.ends.size
+
+  claim never panics
+  claim @fits(frame) and identical(@merges.is_swallowed, old @merges.is_swallowed)
+
   (arm, band) = (frame.ends[2 * link].arm, band_span(frame, link))
   (from, to) = @names_at(frame, link)
   var near = frame.ends[2 * link].setback(), far = frame.ends[2 * link + 1].setback()
@@ -188,4 +275,45 @@ fn Merger.setbacks_of(edit self, frame: Frame, link: Size) -> (F64, F64) {
   }
 
   (near, far)
+}
+
+pub spec fn Merges.fits(self, frame: Frame) -> Bool {
+  @names.size == frame.fans.size
+    and 2 * @is_swallowed.size == frame.ends.size
+    and @setbacks.size == frame.ends.size
+    and @footprints.fits(frame)
+    and every name in @names { (name else 0) < frame.fans.size }
+}
+
+spec fn Merger.fits(self, frame: Frame) -> Bool {
+  @merges.fits(frame)
+    and @groups.parents.size == frame.fans.size
+    and @clusters.size == frame.fans.size
+    and 2 * @contacts.size == frame.ends.size
+    and (every it in @clusters {
+      if it is some(cluster) { cluster.fits(frame) }
+    })
+    and (every link in @touched { 2 * link < frame.ends.size })
+    and every contacts in @contacts {
+      every contact in contacts { is_part(contact.part, frame) }
+    }
+}
+
+spec fn Cluster.fits(self, frame: Frame) -> Bool {
+  are_parts(@parts, frame) and are_links(@bands, frame)
+}
+
+spec fn are_parts(parts: [(Part, Bounds)], frame: Frame) -> Bool {
+  every it in parts { is_part(it.0, frame) }
+}
+
+spec fn are_links(bands: [(Size, Bounds)], frame: Frame) -> Bool {
+  every it in bands { 2 * it.0 < frame.ends.size }
+}
+
+spec fn is_part(part: Part, frame: Frame) -> Bool {
+  match part {
+    :link(link) => 2 * link < frame.ends.size
+    :node(node) => node < frame.fans.size
+  }
 }

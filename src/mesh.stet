@@ -40,6 +40,8 @@ pub data Edge {
   reverse_tag: Size? = none,  // The tag of a tie that runs the other way.
 }
 
+pub spec fn Edge.is_below(self, count: Int) -> Bool { @from < count and @to < count }
+
 // Once it's settled, the vertices are in the order of the sweep. Each edge then runs forward, and
 // they're in the order of their starts.
 pub type Mesh {
@@ -47,6 +49,7 @@ pub type Mesh {
   pub readonly vertices: List<Vertex>,
   pub readonly edges: List<Edge>,
 }
+  claim every edge in @edges { edge.is_below(@vertices.size) }
 
 // An edge has to pass through a vertex, which is this far along it.
 data Split { edge: Size, along: F64, vertex: Size }
@@ -56,6 +59,8 @@ pub fn Mesh.new(tolerance: F64) -> Mesh { Mesh { tolerance, vertices: [], edges:
 // Covers the inside of a counterclockwise ring `weight` more times. Where points are merged, the
 // one that was added first is kept.
 pub fn Mesh.add_ring(edit self, ring: [Point], weight: F64 = 1.0) {
+  claim never panics
+
   first = @vertices.size
   for point in ring { @vertices.push(vertex_at(point, @tolerance)) }
   for at in 0..ring.size {
@@ -65,6 +70,8 @@ pub fn Mesh.add_ring(edit self, ring: [Point], weight: F64 = 1.0) {
 
 // Adds a line that covers nothing, but is never dropped.
 pub fn Mesh.add_tie(edit self, from: Point, to: Point, tag: Size? = none) {
+  claim never panics
+
   first = @vertices.size
   @vertices.extend([vertex_at(from, @tolerance), vertex_at(to, @tolerance)])
   @edges.push(Edge { from: first, to: first + 1, weight: 0.0, is_tie: true, tag })
@@ -72,6 +79,8 @@ pub fn Mesh.add_tie(edit self, from: Point, to: Point, tag: Size? = none) {
 
 // Splits the edges until they meet only at their ends.
 pub fn Mesh.settle(edit self) {
+  claim never panics
+
   for _ in 0..max_doublings {
     for _ in 0..rounds_per_tolerance {
       @weld()
@@ -98,13 +107,19 @@ fn vertex_at(point: Point, tolerance: F64) -> Vertex {
 
 // Merges vertices that are too near each other, and puts the rest in the order of the sweep.
 fn Mesh.weld(edit self) {
+  claim never panics
+
   var order = List.filled_by(@vertices.size, id => Size(id))
   order.sort_with((a, b) => is_before(@vertices[a].turned, @vertices[b].turned))
   keepers = keepers_of(@vertices, order)
 
   var kept = List<Vertex>(), new_ids = List.filled(@vertices.size, Size(0))
   kept.reserve(@vertices.size)
-  for id in order {
+  prove @vertices.is_empty() or order.has(0)
+  for at, id in order {
+    invariant new_ids.size == @vertices.size and every it in new_ids { it == 0 or it < kept.size }
+    invariant kept.size > 0 or not order[..at].has(0)
+
     if keepers[id] != id { continue }
     new_ids[id] = kept.size
     kept.push(@vertices[id])
@@ -122,6 +137,11 @@ fn is_before(a: Point, b: Point) -> Bool { a.x < b.x or (a.x == b.x and a.y < b.
 // Returns the vertex that each is merged into. One that's kept takes in the later ones around it,
 // so none moves by more than the spacing.
 fn keepers_of(vertices: [Vertex], order: [Size]) -> List<Size> {
+  proved require order.size == vertices.size and every id in order { id < vertices.size }
+
+  claim never panics
+  claim result.size == vertices.size and every id, keeper in result { keeper <= id }
+
   var places = List.filled(vertices.size, Size(0))
   for at, id in order { places[id] = at }
 
@@ -148,6 +168,8 @@ fn keepers_of(vertices: [Vertex], order: [Size]) -> List<Size> {
 
 // Makes one edge of all those between the same two vertices, and drops those that cancel.
 fn Mesh.combine_edges(edit self) {
+  claim never panics
+
   for edit edge in @edges {
     if edge.from > edge.to { edge = edge.reversed() }
   }
@@ -192,6 +214,8 @@ pub type Line {
 }
 
 pub fn Mesh.line_of(self, edge: Edge) -> Line {
+  proved require edge.is_below(@vertices.size)
+
   (from, to) = (@vertices[edge.from], @vertices[edge.to])
   (a, b, margin) = (from.turned, to.turned, max(from.tolerance, to.tolerance))
   Line {
@@ -217,6 +241,9 @@ fn Line.clearance_of(self, other: Line) -> F64 {
 
 // Returns where edges touch or cross, and adds a vertex for each crossing.
 fn Mesh.find_splits(edit self) -> List<Split> {
+  claim never panics
+  claim @has_all(result)
+
   lines = @edges.map(edge => @line_of(edge))
   var splits = List<Split>()
   for first, line in lines {
@@ -243,6 +270,11 @@ fn Mesh.find_splits(edit self) -> List<Split> {
 // Whether the ends of `other` are clearly on opposite sides of an edge's line. If one of them is on
 // the edge itself, that's a split.
 fn Mesh.passes_through(self, id: Size, line: Line, other: Edge, edit splits: List<Split>) -> Bool {
+  proved require id < @edges.size and other.is_below(@vertices.size) and @has_all(splits)
+
+  claim never panics
+  claim @has_all(splits)
+
   edge = @edges[id]
   var is_left = false, is_right = false
   for end in [other.from, other.to] {
@@ -265,6 +297,8 @@ fn Mesh.passes_through(self, id: Size, line: Line, other: Edge, edit splits: Lis
 
 // Returns the point where `other` crosses an edge, which has this line.
 fn Mesh.crossing(self, edge: Edge, line: Line, other: Edge) -> Point {
+  proved require edge.is_below(@vertices.size) and other.is_below(@vertices.size)
+
   (a, b) = (@vertices[other.from], @vertices[other.to])
   (to_a, to_b) = (line.offset_of(a).abs(), line.offset_of(b).abs())
   point = if to_a <= to_b {
@@ -279,6 +313,10 @@ fn Mesh.crossing(self, edge: Edge, line: Line, other: Edge) -> Point {
 }
 
 fn Mesh.split_edges(edit self, take splits: List<Split>) {
+  proved require @has_all(splits)
+
+  claim never panics
+
   splits.sort_with((a, b) => a.edge < b.edge or (a.edge == b.edge and a.along < b.along))
   for split in splits {
     edge = @edges[split.edge]
@@ -286,4 +324,8 @@ fn Mesh.split_edges(edit self, take splits: List<Split>) {
     @edges.push(Edge { ..edge, to: split.vertex })
     @edges[split.edge].from = split.vertex
   }
+}
+
+spec fn Mesh.has_all(self, splits: [Split]) -> Bool {
+  every split in splits { split.edge < @edges.size and split.vertex < @vertices.size }
 }

@@ -49,6 +49,13 @@ pub fn outlines_of(frame: Frame) -> List<Outline> {
 // Returns an outline for each border of a merged junction that no band meets, and so no loop
 // follows.
 pub fn bare_outlines_of(borders: [Border]) -> List<Outline> {
+  proved require every border in borders { border.ring.size > 0 }
+
+  claim never panics
+  claim every outline in result {
+    outline.is_closed() and every edge in outline.edges { edge.source is :node(_) }
+  }
+
   borders
     .filter(border => border.gates.is_empty())
     .map(border => outline_through(border.ring.map(point => Vertex {

@@ -2,7 +2,7 @@
 
 import ./groups { Groups }
 import ./mesh { Edge, Line, Mesh }
-import ./network { Point }
+import ./network { Point, opposite }
 
 // Rings that run counterclockwise around what's covered, and clockwise around any holes.
 pub type Region = List<List<Point>>
@@ -15,6 +15,8 @@ const batch_size = 32
 
 // Returns what's inside more counterclockwise rings than clockwise ones.
 pub fn region_of(rings: [List<Point>], tolerance: F64) -> Region {
+  claim never panics
+
   var mesh = Mesh(tolerance)
   for ring in rings { mesh.add_ring(ring) }
   borders_of(mesh).map(border => border.map(step => step.point))
@@ -23,6 +25,8 @@ pub fn region_of(rings: [List<Point>], tolerance: F64) -> Region {
 // Returns all that some counterclockwise rings cover. Merging in pairs drops hidden edges early,
 // since thousands of rings in one place would otherwise cross millions of times.
 pub fn union_of(rings: [List<Point>], tolerance: F64) -> Region {
+  claim never panics
+
   var layers = Deque<Region>()
   for batch in rings.chunks(batch_size) { layers.push_back(region_of(batch, tolerance)) }
 
@@ -39,6 +43,8 @@ pub fn union_of(rings: [List<Point>], tolerance: F64) -> Region {
 // A tie counts as covered, though it has no width, unless it has no tag and lies where the weights
 // add up to less than 0. If there are any ties, all that isn't connected to one is left out.
 pub fn borders_of(take mesh: Mesh) -> List<List<Step>> {
+  claim never panics
+
   mesh.settle()
   var sweep = Sweep(mesh)
   for id in 0..mesh.vertices.size { sweep.pass(mesh, id) }
@@ -50,6 +56,8 @@ pub fn borders_of(take mesh: Mesh) -> List<List<Step>> {
 
   var borders = List<List<Step>>()
   for first in 0..sweep.next.size {
+    invariant sweep.fits(mesh)
+
     if sweep.next[first] is none
         or not is_wanted[sweep.groups.name_of(mesh.edges[first / 2].from)] {
       continue
@@ -57,6 +65,8 @@ pub fn borders_of(take mesh: Mesh) -> List<List<Step>> {
 
     var border = List<Step>(), at = first
     while sweep.next[at].take() is some(next) {
+      invariant sweep.fits(mesh) and at < sweep.next.size
+
       edge = along(mesh, at)
       border.push(Step { point: mesh.vertices[edge.from].point, tag: edge.tag })
       at = next
@@ -70,6 +80,8 @@ pub fn borders_of(take mesh: Mesh) -> List<List<Step>> {
 
 // Path 2n runs forward along edge n, and path 2n + 1 runs back.
 fn along(mesh: Mesh, path: Size) -> Edge {
+  proved require path < 2 * mesh.edges.size
+
   edge = mesh.edges[path / 2]
   if path % 2 == 0 { edge } else { edge.reversed() }
 }
@@ -86,6 +98,9 @@ type Sweep {
 }
 
 fn Sweep.new(mesh: Mesh) -> Sweep {
+  claim never panics
+  claim result.fits(mesh)
+
   Sweep {
     lines: mesh.edges.map(edge => mesh.line_of(edge)),
     active: [],
@@ -98,6 +113,11 @@ fn Sweep.new(mesh: Mesh) -> Sweep {
 }
 
 fn Sweep.pass(edit self, mesh: Mesh, id: Size) {
+  proved require @fits(mesh) and id < mesh.vertices.size
+
+  claim never panics
+  claim @fits(mesh)
+
   vertex = mesh.vertices[id]
   start =
     @active.partition_point(it => mesh.edges[it].to != id and @lines[it].offset_of(vertex) > 0.0)
@@ -137,15 +157,22 @@ fn Sweep.pass(edit self, mesh: Mesh, id: Size) {
 
 // A border that comes to a vertex takes the sharpest turn to the right.
 fn Sweep.link_borders(edit self, mesh: Mesh) {
+  proved require @fits(mesh)
+
+  claim never panics
+  claim @fits(mesh)
+
   var following = @around.first_where(path => @is_border(mesh, path)) else return
   for path in reverse @around {
-    back = path ^ 1
+    back = opposite(path)
     if @is_border(mesh, back) { @next[back] = following }
     if @is_border(mesh, path) { following = path }
   }
 }
 
 fn Sweep.is_border(self, mesh: Mesh, path: Size) -> Bool {
+  proved require path < 2 * mesh.edges.size and @depths.size == mesh.edges.size
+
   (edge, depth) = (mesh.edges[path / 2], @depths[path / 2])
   (right, left) = if path % 2 == 0 {
     (depth, depth + edge.weight)
@@ -155,4 +182,15 @@ fn Sweep.is_border(self, mesh: Mesh, path: Size) -> Bool {
 
   is_tagged = edge.tag is not none or edge.reverse_tag is not none
   right <= 0.0 and (left > 0.0 or is_tagged or (edge.is_tie and max(left, right) == 0.0))
+}
+
+spec fn Sweep.fits(self, mesh: Mesh) -> Bool {
+  count = mesh.edges.size
+  @lines.size == count
+    and @depths.size == count
+    and @next.size == 2 * count
+    and @groups.parents.size == mesh.vertices.size
+    and (every edge in @active { edge < count })
+    and (every path in @around { path < 2 * count })
+    and every next in @next { (next else 0) < 2 * count }
 }

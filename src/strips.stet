@@ -10,6 +10,8 @@ pub data Span { start: F64, end: F64 }
 // Returns the part of a ring that's no farther along an arm than `distance`. If that's in several
 // pieces, edges with no area join them.
 pub fn cut_off(ring: [Point], arm: Arm, distance: F64) -> List<Point> {
+  claim never panics
+
   measured = ring.map(point => arm.measure(point))
   if measured.all(point => point.x <= distance) { return copy ring }
   up_to(measured, distance).map(point => arm.point(point.x, point.y))
@@ -17,6 +19,8 @@ pub fn cut_off(ring: [Point], arm: Arm, distance: F64) -> List<Point> {
 
 // Returns the part of a ring that's in the rectangle of an arm's link.
 pub fn part_in(ring: [Point], arm: Arm) -> List<Point> {
+  claim never panics
+
   var kept = ring.map(point => arm.measure(point))
 
   // Each quarter turn brings the next edge of the rectangle to the front.
@@ -45,6 +49,8 @@ fn point_at(from: Point, to: Point, x: F64) -> Point {
 
 // Whether an edge of a ring passes through the rectangle of an arm's link, by more than rounding.
 pub fn enters(ring: [Point], arm: Arm) -> Bool {
+  claim never panics
+
   along = Span { start: arm.tolerance, end: arm.length - arm.tolerance }
   across = Span { start: arm.tolerance - arm.right, end: arm.left - arm.tolerance }
   var previous = arm.measure(ring.last() else return false)
@@ -60,6 +66,8 @@ pub fn enters(ring: [Point], arm: Arm) -> Bool {
 // Returns the stretch of a band from the first to the last place where a region overlaps it or lies
 // along its side. The band is the part of an arm's link that's in `along`.
 pub fn contact_with(region: Region, arm: Arm, along: Span, tolerance: F64) -> Span? {
+  claim never panics
+
   across = Span { start: -arm.right, end: arm.left }
   measured = region.map(ring => ring.map(point => arm.measure(point)))
   var start = along.end, end = along.start
