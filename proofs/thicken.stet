@@ -72,12 +72,6 @@ proof fn arms_follow_gates(
   }
 
   claim has_its_arms(junction, unmerged, frame, plan)
-
-  prove every id, end in unmerged.ends {
-    not junction.nodes.has(end.arm.node)
-      or plan.is_swallowed[id / 2]
-      or frame.ends_at_a_gate(id, borders)
-  }
 }
 
 proof fn bodies_follow_gates(

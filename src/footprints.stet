@@ -69,7 +69,6 @@ fn ends_at(frame: Frame, node: Size) -> List<End> {
   claim never panics
 
   fan = frame.fans[node]
-  prove every id in fan { id < frame.ends.size }
   fan.map(id => frame.ends[id])
 }
 

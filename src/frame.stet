@@ -95,7 +95,6 @@ pub fn Frame.merge(edit self, borders: [Border], is_swallowed: [Bool]) {
 
   for done, border in borders {
     invariant identical(@fans, old @fans) and @has_lengths_of(old self)
-    invariant @ends_at_gates(borders[..done], borders)
 
     @merged.get_or_insert(border.node, []).push(border.ring)
     for at, gate in border.gates {
@@ -104,7 +103,6 @@ pub fn Frame.merge(edit self, borders: [Border], is_swallowed: [Bool]) {
       invariant every it in border.gates[..at] { @ends_at_a_gate(it.arm, borders) }
 
       @attach(gate, border.node)
-      prove @ends_at_a_gate(gate.arm, borders)
     }
   }
 

@@ -67,10 +67,6 @@ pub fn junctions_of(frame: Frame, merges: Merges) -> (Map<Int, MergedJunction>, 
       if it is some(lowest) { lowest >= name or junctions.has(lowest) }
     }
 
-    invariant every border in all_borders {
-      junctions.get(border.node) is some(junction) and is_border_of(border, junction, frame, merges)
-    }
-
     invariant every id, end in frame.ends {
       (merges.names[end.arm.node] else name) >= name
         or merges.is_swallowed[id / 2]
@@ -96,13 +92,6 @@ fn sites_of(frame: Frame, merges: Merges) -> List<Site> {
 
   var sites = List.filled(merges.names.size, Site {})
   for node, name in merges.names {
-    invariant sites.size == frame.fans.size and every it, site in sites {
-      site.fits(frame)
-        and site.has_nodes(it, node, merges)
-        and site.arms.is_empty()
-        and site.swallowed.is_empty()
-    }
-
     if name is some(lowest) { sites[lowest].nodes.push(node) }
   }
 

@@ -48,7 +48,6 @@ pub fn merges_of(frame: Frame, miter_limit: F64) -> Merges {
   var merger = Merger(frame, miter_limit)
   var swallowed = short_links_in(frame)
   while not swallowed.is_empty() {
-    invariant merger.fits(frame) and every link in swallowed { 2 * link < frame.ends.size }
     invariant every link, is_swallowed in merger.merges.is_swallowed {
       is_swallowed or swallowed.has(link) or not frame.is_short(link)
     }

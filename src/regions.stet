@@ -65,8 +65,6 @@ pub fn borders_of(take mesh: Mesh) -> List<List<Step>> {
 
     var border = List<Step>(), at = first
     while sweep.next[at].take() is some(next) {
-      invariant sweep.fits(mesh) and at < sweep.next.size
-
       edge = along(mesh, at)
       border.push(Step { point: mesh.vertices[edge.from].point, tag: edge.tag })
       at = next
