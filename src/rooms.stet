@@ -12,8 +12,14 @@ pub fn is_room(frame: Frame, arms: [Size]) -> Bool {
 
   claim never panics
 
-  ids = arms.flat_map(arm => [Int(arm), opposite(arm)])
-  signed_area(ids.map(id => frame.ends[id].arm.origin)) < 0.0
+  var ring = List<Point>()
+  for arm in arms {
+    far = frame.ends[opposite(arm)].arm
+    ring.push(frame.ends[arm].arm.origin)
+    if frame.merged.has(far.node) { ring.push(far.origin) }
+  }
+
+  signed_area(ring) < 0.0
 }
 
 // Whether a loop is a room's, and its border is hidden inside the walls. The border is then flat or
