@@ -1,7 +1,9 @@
-// Prints an SVG picture of a floor plan, a street map and some awkward corners.
+// Prints an SVG picture of a floor plan, a street map, some awkward corners and some merged
+// junctions.
 
 import markup
-import thicken { Link, Point, point }
+import math { tau }
+import thicken { Junction, Link, Outline, Point, point }
 
 // A network, and where it goes on the page.
 data Scene { title: Text, nodes: List<Point>, links: List<Link>, origin: Point, scale: F64 }
@@ -56,6 +58,27 @@ fn awkward_corners() -> Scene {
   }
 }
 
+// The jog and the staggered crossing are the same as among the awkward corners.
+fn crowded_junctions() -> Scene {
+  awkward = awkward_corners()
+  ring = List.filled_by(8, at => {
+    angle = tau * F64(at) / 8.0
+    point(8, 5) + point(angle.cos(), angle.sin()) * 2.6
+  })
+
+  // The nodes from 16 on are the ring's, and those from 24 on are its roads' ends.
+  nodes = awkward.nodes + ring + points([(17, 5), (8, 10), (0, 5), (8, 0)])
+  around = List.filled_by(9, at => 16 + at % 8)
+  roads = List.filled_by(4, at => chain([16 + 2 * at, 24 + at], 2.0, 2.0, "street")).join([])
+  Scene {
+    title: "Short links merged (in orange): a roundabout, and the two from above",
+    nodes,
+    links: awkward.links[4..] + chain(around, 1.0, 1.0, "street") + roads,
+    origin: point(55, 1020),
+    scale: 23.0,
+  }
+}
+
 table color_of(label: Str) -> Str {
   "brick"   => "#c98f72"
   "avenue"  => "#8d96a3"
@@ -80,11 +103,40 @@ fn Scene.draw(self) -> Html {
     shapes.push("<polygon points='{@on_page(band.polygon)}' fill='{color}'/>\n")
   }
 
-  for junction in layout.junctions {
+  @with_junctions(shapes, layout.junctions, layout.outlines)
+}
+
+fn Scene.draw_merged(self) -> Html {
+  layout = thicken.lay_out_merged(@nodes, @links)
+
+  var shapes = List<Html>()
+  for body in layout.bodies {
+    if body is :band(band) {
+      shapes.push("<polygon points='{@on_page(band.polygon)}' fill='{color_of(band.label)}'/>\n")
+    }
+  }
+
+  // The holes run clockwise, so the nonzero rule leaves them open.
+  for _, junction in layout.merged_junctions {
+    holes = junction.holes.map(hole => " M {@on_page(hole)} Z").join("")
+    shapes.push("<path d='M {@on_page(junction.polygon)} Z{holes}' fill='#f0a04b'/>\n")
+  }
+
+  @with_junctions(shapes, layout.junctions, layout.outlines)
+}
+
+// Adds the plain junctions, the outlines and the title to the shapes.
+fn Scene.with_junctions(
+  self,
+  take shapes: List<Html>,
+  junctions: [Junction],
+  outlines: [Outline],
+) -> Html {
+  for junction in junctions {
     shapes.push("<polygon points='{@on_page(junction.polygon)}' fill='#f5cf65'/>\n")
   }
 
-  for outline in layout.outlines {
+  for outline in outlines {
     shapes.push("<polygon points='{@on_page(outline.polygon())}' fill='none' stroke='#222'/>\n")
   }
 
@@ -94,9 +146,9 @@ fn Scene.draw(self) -> Html {
 fn main() {
   scenes = [floor_plan(), street_map(), awkward_corners()].map(scene => scene.draw())
   picture: Html = """
-    <svg xmlns='http://www.w3.org/2000/svg' width='1000' height='730' font-family='sans-serif'>
-    <rect width='1000' height='730' fill='white'/>
-    {scenes}</svg>
+    <svg xmlns='http://www.w3.org/2000/svg' width='1000' height='1060' font-family='sans-serif'>
+    <rect width='1000' height='1060' fill='white'/>
+    {scenes}{crowded_junctions().draw_merged()}</svg>
     """
   Console.print(picture.text())
 }

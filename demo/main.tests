@@ -7,3 +7,8 @@ test "the picture shows just two links as too short" {
   expect code == 0 and picture.starts_with("<svg") and picture.ends_with("</svg>\n")
   expect picture.count("#e5484d") == 2
 }
+
+test "it also shows three merged junctions, and one of them has a hole" {
+  picture = crowded_junctions().draw_merged().text()
+  expect picture.count("#f0a04b") == 3 and picture.count(" Z M ") == 1
+}
