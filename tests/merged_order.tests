@@ -67,3 +67,14 @@ test "merged shapes are the same at map coordinates as at the origin" (seed: u64
     expect_same_shapes(near, merged(far), origin, 100.0 * far.slack())
   }
 }
+
+test "sides that lie along each other still do when they're turned and moved to map coordinates" (
+  seed: u64,
+) {
+  origin = point(5e5, 5e6)
+  var rng = random.new(seed), same_rng = random.new(seed)
+  for _ in 0..4 {
+    (near, far) = (crowded_case(edit rng, 0.0), crowded_case(edit same_rng, 0.0, origin))
+    expect_same_shapes(merged(near), merged(far), origin, 100.0 * far.slack())
+  }
+}
