@@ -40,3 +40,5 @@
 - Something that touches a band at just a point, or only along its end, doesn't cut it back.
 - A merged junction lists a link twice if both ends of its band meet it. Each border's links start from its lowest-numbered one.
 - If the rules leave nothing behind part of a band's end, the merged junction has a spur with no area there, so that it still has the band's corners.
+- When merging, a gap or an overlap is only rounding if it's under twice the distance at which points are merged. A merged junction goes by its most coarsely rounded link, but closes less if that would flatten it or a band's end.
+- A merged junction is refused as too thin, by its name, if rounding leaves it no area or leaves one of its bands no end.

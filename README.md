@@ -33,7 +33,7 @@ partition: 0.6875
 node 1: [(3.875, 0.25), (3.875, -0.5), (4.125, -0.5), (4.125, 0.25)]
 ```
 
-demo/main.stet draws a floor plan, a street map and some awkward corners: `stet run demo/main.stet > demo.svg`.
+demo/main.stet draws a floor plan, a street map, some awkward corners and some merged junctions: `stet run demo/main.stet > demo.svg`.
 
 ## What you get
 `lay_out(nodes, links, miter_limit: 4.0)` returns a `Layout`. Points are std's `Vec2<F64>`. Left, right and counterclockwise suppose that y points up, and a polygon doesn't repeat its first point.
@@ -47,7 +47,7 @@ demo/main.stet draws a floor plan, a street map and some awkward corners: `stet 
 
 - **Bands** are rectangles, cut square where their junctions begin. One width may be 0, for a wall that's drawn along its face.
 - **A corner is beveled** if it would be farther from its node than `miter_limit` times the wider of its two sides. That's SVG's limit, and it's 4 by default. A change of width on a straight line tapers at 45 degrees. A bevel onto a slip road runs on to where that comes out of the main road, so that the main road keeps its width.
-- **A link that's too short** is reported, and the call succeeds. It keeps a small band of three to six corners, which still meets both junctions exactly.
+- **A link that's too short** is reported, and the call succeeds. It keeps a small band of three to six corners, which still meets both junctions exactly. To have it swallowed instead, see [Merging short links](#merging-short-links).
 - **Wide links stay whole where narrower ones join them.** Links are compared by their total width. If two or more would remain without the narrowest at a node, the node covers all that they would, with their own miters and bevels, and likewise for those that remain. So a wall's face runs straight between two partitions, and a bend keeps its corner. Only what's missing is added.
 - **A notch can still stay** in these places. Only the first is reported.
   - At a node where a link is too short, such as beyond the end of a stub that ends inside a wall, or at the end of a wide link that's too short itself.
@@ -62,13 +62,82 @@ demo/main.stet draws a floor plan, a street map and some awkward corners: `stet 
 
 A grid of two million links took about 3 seconds and 2 GB. A node with 64,000 links, all of different widths, took under a second. A filled room is slower if thousands of its walls overlap in one place, and its time then grows with their square. A solid round column of 2,000 links took a second.
 
+## Merging short links
+Real streets have vertices close to their crossings, so links there are too short. To merge each such place into one junction, call `lay_out_merged` in place of `lay_out`. It takes the same arguments.
+
+```stet
+import geometry/thicken { Link, point }
+
+fn main() {
+  // A street has a vertex inside the avenue that it joins.
+  nodes = [point(-30, 0), point(0, 0), point(30, 0), point(0, 4), point(0, 30)]
+  links = [
+    Link { from: 0, to: 1, left: 8, right: 8, label: "avenue" },
+    Link { from: 1, to: 2, left: 8, right: 8, label: "avenue" },
+    Link { from: 1, to: 3, left: 3, right: 3, label: "street" },
+    Link { from: 3, to: 4, left: 3, right: 3, label: "street" },
+  ]
+
+  layout = thicken.lay_out_merged(nodes, links)
+  for body in layout.bodies {
+    match body {
+      :band(band) => Console.print("{band.label}: {thicken.signed_area(band.polygon)}")
+      :swallowed(label, junction) => Console.print("{label}: in junction {junction}")
+    }
+  }
+
+  for name, junction in layout.merged_junctions {
+    corners = junction.polygon.map(corner => (corner.x, corner.y))
+    Console.print("junction {name} has nodes {junction.nodes}: {corners}")
+  }
+}
+```
+```text
+avenue: 432
+avenue: 432
+street: in junction 1
+street: 132
+junction 1 has nodes [1, 3]: [(-3, 8), (-3, -8), (3, -8), (3, 8)]
+```
+
+It returns a `MergedLayout`. A network with no short link gets the same shapes as from `lay_out`.
+
+| Field | What it holds |
+|-|-|
+| `bodies` | For each link, in order: `:band(band)`, or `:swallowed(label, junction)` with the name of the junction that swallowed it. `label()` gives the label of either. |
+| `merged_junctions` | A map from each merged junction's name, which is its lowest-numbered `node`. It has its `nodes` and its `swallowed` links in rising order, a counterclockwise `polygon`, clockwise `holes`, and the `links` whose bands meet it, in order along the polygon and then along each hole. |
+| `junctions` | The junctions of all the other nodes, just as `lay_out` gives them. |
+| `outlines` | These follow the new border, holes included. A merged junction's edges have `:node(name)` as their source. |
+| `short_links` | The same report as `lay_out` gives. Other links may be swallowed too. |
+
+**What merges**
+- A link that's too short is swallowed. Its two nodes, even a dead end, belong to one merged junction, and swallowed links that share a node share their junction.
+- Every other link keeps its band. At a merged junction that's cut back farther, still square, just past anything of the junction's that overlaps it or lies along its side. That means what the junction's other nodes add, and all that its links cover, apart from links that share a node with this one. What belongs to the junctions at both ends counts at the nearer end.
+- If that leaves no length, the link is swallowed too. All links are judged at once, again and again until no more are swallowed.
+
+**What's covered**
+- Each node's corners are found with the sides running on past their links' ends.
+- A link covers its rectangle, from node to node, less what those corners cut off it.
+- A node adds its miters and bevels, cut off square where they'd pass the end of either of their two links.
+- A merged junction is all that its nodes, its swallowed links and its other links' cut-off ends cover, less its bands. A scrap that's left unconnected is dropped. Open space that it encloses is a hole, and a gap no wider than rounding is closed.
+
+**Flaws that can remain**
+- Links that share no junction may still overlap, and their outlines then cross. A merged junction may likewise overlap the next junction, or a link beyond it. A short link isn't always there to start a merge: two roads that part at a shallow angle can overlap though all their links are long enough.
+- A notch stays wherever no link's rectangle or miter covers it, as where a corner cuts into the only widest link at a node, or between links of one width beside a stub. A small gap between links stays as a hole or a slit, unless it's within rounding.
+- A dropped scrap leaves a piece missing, as when a swallowed link reaches past the far end of a band beside it.
+- A junction can grow large. Roads that overlap for a long way are swallowed for all of it, and a long band is cut back past the farthest thing that touches it.
+- A polygon may touch itself or a hole at a point. Where sides have no width, it may have a spur with no area.
+- Where something just grazes a band, a tiny move can change what's cut back or swallowed.
+
+A city of 100,000 merged crossings, with 600,000 links of which 400,000 were swallowed, took about 14 seconds and 1 GB. One junction of 8,000 links took 0.3 seconds, and one where 4,000 links meet at a single node took 2 to 4. The time for one junction can grow with the square of its links: 80,000 took 20 seconds.
+
 ## How far you can trust it
-**Proved,** of every call to `lay_out`:
+**Proved,** of every call to `lay_out` or `lay_out_merged`:
 - It never panics, unless memory runs out.
 - It refuses an infinite or NaN coordinate or width, a negative width, an unknown node and a limit below 1.
 - A refusal for a bad limit, position or width, or for an unknown node, is true of what it names. Any other refusal names nodes and links that exist.
 
-**Proved,** of every layout that's returned:
+**Proved,** of every layout that `lay_out` returns:
 - There's one band for each link, with that link's label.
 - A band's end corners are exactly corners of its own polygon, and of the junction at that node if there is one.
 - Bands that meet with no junction end on the same two corners, unless one of them ends in a single point.
@@ -78,9 +147,15 @@ A grid of two million links took about 3 seconds and 2 GB. A node with 64,000 li
 - Every outline is closed, with each edge ending exactly where the next starts.
 - An edge that names a side of a link runs between that side's two corners. Every side that has a length and faces the outside of a network is in an outline. Telling the outside from a room, or from a space that has closed up, is only tested.
 
+**Proved,** of every layout that `lay_out_merged` returns:
+- Every link has its label. It either has one band and no junction lists it as swallowed, or it names the one junction that does.
+- The report of short links is worked out just as `lay_out`'s is, and every link in it is swallowed.
+- A band has only its four end corners. They're exactly corners of any unmerged junction at that node.
+- Every outline is closed.
+
 The proofs follow points from where they're worked out to where they're returned. They don't show that the arithmetic puts a point in the right place, or say how far rounding moves it. The limit is measured along a link and across it, before a corner is turned into coordinates. They rely on the claims of Stet's standard library, such as that a sort sorts, and don't show that a call ends.
 
-**Checked on every call:** every band and junction has a positive area, so none is inside out.
+**Checked on every call:** every band and junction has a positive area, so none is inside out, and every hole runs clockwise. Each band at one of a merged junction's nodes has its end on that junction's border, with exactly the same corners.
 
 **Only tested,** on examples and on random networks:
 - A network that can be drawn is accepted. A refusal for no length, no width, the same direction or a thin polygon is deserved.
@@ -92,4 +167,11 @@ The proofs follow points from where they're worked out to where they're returned
 - The outlines are the border of the polygons, and an edge that names a node names the right one.
 - The outlines run the right way, every open room has one, and only filled rooms are left out.
 
-test/large.stet runs networks of up to half a million links through the built code.
+**Only tested,** of merging:
+- What's swallowed, how far bands are cut back, and what a junction covers or leaves open agree with a plain model of the rules above.
+- A merged junction has the right nodes, name and order of links, and it and its bands don't overlap.
+- Other junctions, and networks with no short link, are as `lay_out` gives them. Nothing more is refused.
+- The outlines are the border of the polygons, run the right way and name the right sources.
+- The shapes don't change when a network is renumbered, has links turned around or is moved to map coordinates.
+
+test/large.stet runs networks of up to half a million links through the built code, and test/large_merged.stet merges the city and junctions of thousands of links.

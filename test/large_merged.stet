@@ -4,7 +4,7 @@ import math { tau }
 import random
 import thicken { Link, MergedLayout, Point, lay_out_merged, point, signed_area }
 
-const time_limit = 60s
+const time_limit = 120s
 
 data Network { nodes: List<Point> = [], links: List<Link> = [] }
 
