@@ -1,8 +1,7 @@
 # Notes
 
 ## Open questions
-- **When merging, which end of a band is "nearer" to something that belongs to the junctions at both?** Each link's cover, and all that each node adds, is taken whole, and measured from the ends of the band as it is without merging. So it counts where it costs the band less. If it's as near to one end as to the other, it counts at both and the link is swallowed, since the shapes mustn't depend on which way a link runs.
-- **When merging, is a scrap that touches its junction at just a point connected to it?** It's kept, since a junction of one-sided links can hang together by its nodes alone.
+- **Should a small hole be filled if a band meets it,** as a path into a roundabout's island does? It's kept whole, whatever the size. The band lies in the hole and mustn't change, so the filled junction would overlap it and lose its corners, against rules 2 and 10. Filling just the space around the band would still leave a hole, in the band's shape.
 
 ## Rules that must always hold
 1. Every link gets one band, with its label, and with its own widths unless it's reported as too short. When merging, every link either has one band or is swallowed by one junction.
@@ -17,6 +16,7 @@
 10. A merged junction and its bands cover exactly what README.md's rules for merging give, and never overlap one another.
 11. Merging changes no other junction, and nothing in a network with no short link. It refuses nothing new, except a polygon that rounding leaves no area.
 12. Merged shapes don't depend on how nodes and links are numbered, or which way a link runs, beyond rounding.
+13. A hole that's at least the caller's smallest size is never filled or changed. The bands, the swallowed links and the report of short links don't depend on that size.
 
 ## Other rules that a user would notice
 - A link that's too short is reported, and the call succeeds. It keeps a small band between its junctions, unless the caller asks for them to be merged.
@@ -37,6 +37,10 @@
 - Coordinates and widths may be up to 1e100, so that areas can't overflow. The miter limit may be infinite.
 - A notch isn't filled if it's no deeper than the distance at which points are merged.
 - Neighboring points are merged if they differ by under 1e-13 of their link's largest coordinate or its width. A length or a total width under 1e-12 of that counts as none.
+- What belongs to the merged junctions at both ends of a band is taken whole, be it a link's cover or all that a node adds. It's measured from the ends of the band as that is without merging, and counts at the nearer. If it's as near to one as to the other, it counts at both, and the link is swallowed.
+- A scrap that touches its merged junction at just a point is connected to it, and is kept.
+- A merged junction's hole is filled if its area is under the caller's smallest size and no band meets it. The area is what `signed_area` gives for the hole, without its sign and with no allowance for rounding.
+- Links that share no junction with a hole don't stop it from being filled, even if they lie in it. They keep their own shapes and outlines.
 - Something that touches a band at just a point, or only along its end, doesn't cut it back.
 - A merged junction lists a link twice if both ends of its band meet it. Each border's links start from its lowest-numbered one.
 - If the rules leave nothing behind part of a band's end, the merged junction has a spur with no area there, so that it still has the band's corners.
