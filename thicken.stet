@@ -189,9 +189,14 @@ pub fn lay_out(nodes: [Point], links: [Link], miter_limit: F64 = 4.0) -> Layout 
 }
 
 // Thickens a network as `lay_out` does, but merges each place that has short links into one
-// junction.
-pub fn lay_out_merged(nodes: [Point], links: [Link], miter_limit: F64 = 4.0) -> MergedLayout
-    fails Problem {
+// junction. A hole in such a junction is filled if its area is under `min_hole_area`, unless a band
+// meets it.
+pub fn lay_out_merged(
+  nodes: [Point],
+  links: [Link],
+  miter_limit: F64 = 4.0,
+  min_hole_area: F64 = 0.0,
+) -> MergedLayout fails Problem {
   claim never panics
 
   // Nothing is drawn from numbers that have no meaning, and a refusal names what's at fault.
@@ -253,7 +258,7 @@ pub fn lay_out_merged(nodes: [Point], links: [Link], miter_limit: F64 = 4.0) -> 
   var frame = frame_of(nodes, links, miter_limit)
   short_links = short_links_of(frame)
   plan = merges.merges_of(frame, miter_limit)
-  (merged_junctions, borders) = merged.junctions_of(frame, plan)
+  (merged_junctions, borders) = merged.junctions_of(frame, plan, min_hole_area)
   spec unmerged = frame
   frame.merge(borders, plan.is_swallowed)
 

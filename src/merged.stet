@@ -26,8 +26,11 @@ pub data MergedJunction {
 data Site { nodes: List<Size> = [], swallowed: List<Size> = [], arms: List<Size> = [] }
 
 // Returns the merged junctions by their names, and all their borders.
-pub fn junctions_of(frame: Frame, merges: Merges) -> (Map<Int, MergedJunction>, List<Border>)
-    fails Problem {
+pub fn junctions_of(
+  frame: Frame,
+  merges: Merges,
+  min_hole_area: F64,
+) -> (Map<Int, MergedJunction>, List<Border>) fails Problem {
   proved require merges.fits(frame)
 
   claim never panics
@@ -74,7 +77,8 @@ pub fn junctions_of(frame: Frame, merges: Merges) -> (Map<Int, MergedJunction>, 
     }
 
     if site.nodes.is_empty() { continue }
-    (junction, borders) = junction_at(frame, merges, name, site) else fail :junction_too_thin(name)
+    (junction, borders) =
+      junction_at(frame, merges, name, site, min_hole_area) else fail :junction_too_thin(name)
     junctions[name] = junction
     all_borders.append(borders)
   }
@@ -118,6 +122,7 @@ fn junction_at(
   merges: Merges,
   name: Size,
   site: Site,
+  min_hole_area: F64,
 ) -> (MergedJunction, List<Border>)? {
   proved require name < frame.fans.size and site.is_named(name, frame, merges)
 
@@ -129,7 +134,7 @@ fn junction_at(
       and every arm in site.arms { has_gate(borders, arm) }
   }
 
-  borders = try borders_at(frame, merges, name, site)
+  borders = without_small_holes(try borders_at(frame, merges, name, site), min_hole_area)
   junction = MergedJunction {
     node: name,
     nodes: widened(site.nodes),
@@ -141,6 +146,14 @@ fn junction_at(
 
   prove every at, border in borders { at == 0 or identical(junction.holes[at - 1], border.ring) }
   (junction, borders)
+}
+
+// A hole that a band meets has that band inside it, so it stays, or the junction would overlap it.
+fn without_small_holes(take borders: List<Border>, min_area: F64) -> List<Border> {
+  borders.retain(
+    border => not (border.gates.is_empty() and 0.0 < -signed_area(border.ring) < min_area)
+  )
+  borders
 }
 
 fn widened(ids: [Size]) -> List<Int> {

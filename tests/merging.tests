@@ -1,9 +1,9 @@
-// Examples of merging short links.
+// Examples of merging short links, and of filling the small holes that leaves.
 
 import math { tau }
 import random
 import thicken {
-  Band, Link, MergedJunction, MergedLayout, Outline, Point, lay_out, lay_out_merged, point,
+  Band, Link, MergedJunction, MergedLayout, Outline, Point, Problem, lay_out, lay_out_merged, point,
   signed_area,
 }
 import ./helpers { Chains, is_ring, link, points }
@@ -11,6 +11,10 @@ import ./merged_rules { merged }
 import ./rules { Case, edges_of }
 
 fn merge(chains: Chains) -> MergedLayout { lay_out_merged(chains.nodes, chains.links) }
+
+fn fill(chains: Chains, size: F64) -> MergedLayout {
+  lay_out_merged(chains.nodes, chains.links, min_hole_area: size)
+}
 
 fn MergedLayout.band(self, link: Int) -> Band {
   :band(band) = @bodies[link] else panic("the link was swallowed")
@@ -20,6 +24,10 @@ fn MergedLayout.band(self, link: Int) -> Band {
 fn MergedLayout.only_merged(self) -> MergedJunction {
   [junction] = @merged_junctions.values() else panic("there isn't just one merged junction")
   junction
+}
+
+fn MergedLayout.hole_areas(self) -> List<F64> {
+  @only_merged().holes.map(hole => -signed_area(hole))
 }
 
 // The polygons and the outlines both have this area, and no outline crosses itself.
@@ -101,15 +109,18 @@ test "a slip road and its main road are both cut back to where they part" {
   layout.expect_area(9500.0 / 7.0)
 }
 
+// The roads end this far from the middle, and the island runs from (-2, -2) to (2, 2).
+fn roundabout(first_end: F64 = 20.0, other_ends: F64 = 20.0) -> Chains {
+  Chains {}
+    .add(1.0, [(3, 0), (3, 3), (0, 3), (-3, 3), (-3, 0), (-3, -3), (0, -3), (3, -3), (3, 0)])
+    .add(2.5, [(3, 0), (first_end, 0)])
+    .add(2.5, [(0, 3), (0, other_ends)])
+    .add(2.5, [(-3, 0), (-other_ends, 0)])
+    .add(2.5, [(0, -3), (0, -other_ends)])
+}
+
 test "a roundabout keeps its island as a hole" {
-  layout = merge(
-    Chains {}
-      .add(1.0, [(3, 0), (3, 3), (0, 3), (-3, 3), (-3, 0), (-3, -3), (0, -3), (3, -3), (3, 0)])
-      .add(2.5, [(3, 0), (20, 0)])
-      .add(2.5, [(0, 3), (0, 20)])
-      .add(2.5, [(-3, 0), (-20, 0)])
-      .add(2.5, [(0, -3), (0, -20)])
-  )
+  layout = merge(roundabout())
   junction = layout.only_merged()
   expect junction.node == 0 and junction.swallowed == [0, 1, 2, 3, 4, 5, 6, 7]
   expect junction.polygon.size == 12 and junction.polygon.all(it => it.max_abs_component() == 4.0)
@@ -119,6 +130,100 @@ test "a roundabout keeps its island as a hole" {
   layout.expect_area(368.0, outline_count: 2)
   expect layout.outlines[1].polygon() == junction.holes[0]
   expect layout.outlines[1].edges.all(edge => edge.source == :node(0))
+}
+
+fn double_roundabout() -> Chains {
+  roundabout(first_end: 5.0)
+    .add(1.0, [(5, 0), (5, -2), (7, -2), (9, -2), (9, 0), (9, 2), (7, 2), (5, 2), (5, 0)])
+    .add(2.5, [(7, 2), (7, 20)])
+    .add(2.5, [(7, -2), (7, -20)])
+    .add(2.5, [(9, 0), (27, 0)])
+}
+
+test "a hole that's under the size is filled, and has no outline" {
+  layout = fill(roundabout(), 16.5)
+  junction = layout.only_merged()
+  expect junction.node == 0 and junction.holes.is_empty() and junction.links == [8, 9, 10, 11]
+  expect signed_area(junction.polygon) == 64.0
+  expect junction.polygon.all(corner => corner.max_abs_component() == 4.0)
+  layout.expect_area(384.0)
+}
+
+test "a hole of just that size stays, and a size that isn't positive fills nothing" {
+  layout = fill(roundabout(), each(16.0, 0.0, -0.0, -1.0, -F64.infinity(), 0.0 / 0.0))
+  expect layout.only_merged().holes.size == 1
+  expect is_ring(layout.only_merged().holes[0], [(-2, -2), (-2, 2), (2, 2), (2, -2)])
+  layout.expect_area(368.0, outline_count: 2)
+  expect layout == merge(roundabout())
+}
+
+test "a junction that no band meets keeps its outer outline, even if that's under the size" {
+  (size, area, outline_count) = each((20.0, 64.0, 1), (100.0, 64.0, 1), (10.0, 48.0, 2))
+  layout = fill(roundabout(3.5, 3.5), size)
+  expect layout.only_merged().swallowed.size == 12
+  expect layout.only_merged().holes.size == outline_count - 1
+  expect layout.outlines.all(outline => outline.edges.all(edge => edge.source == :node(0)))
+  layout.expect_area(area, outline_count)
+}
+
+test "each hole is judged alone" {
+  both = fill(double_roundabout(), 4.0)
+  expect both.hole_areas() == [16.0, 4.0]
+  both.expect_area(575.0, outline_count: 3)
+
+  larger = fill(double_roundabout(), 5.0)
+  expect larger.hole_areas() == [16.0]
+  larger.expect_area(579.0, outline_count: 2)
+
+  neither = fill(double_roundabout(), F64.infinity())
+  expect neither.hole_areas().is_empty()
+  neither.expect_area(595.0)
+}
+
+test "a small room stays open" {
+  layout = fill(Chains {}.add(1.0, [(0, 0), (3, 0), (3, 3), (0, 3), (0, 0)]), 100.0)
+  expect layout.short_links.is_empty() and layout.merged_junctions.is_empty()
+  expect layout.outlines.any(outline => signed_area(outline.polygon()) == -1.0)
+  layout.expect_area(24.0, outline_count: 2)
+}
+
+test "so does a block beside a merged junction" {
+  chains = roundabout().add(0.5, [(20, 0), (20, 20), (0, 20)])
+  layout = fill(chains, F64.infinity())
+  expect layout.hole_areas().is_empty()
+  expect layout.outlines.size == 2 and layout.outlines == merge(chains).outlines[..2]
+}
+
+test "a hole stays if a band ends in it or crosses it, since filling it would cover the band" {
+  (end, area, outline_count) = each((0.0, 369.0, 2), (-3.0, 370.0, 3))
+  chains = roundabout().add(0.25, [(3, 0), (end, 0)])
+  layout = fill(chains, F64.infinity())
+  expect layout.bodies[12] is :band(_) and layout.hole_areas() == [16.0]
+  expect layout == merge(chains)
+  layout.expect_area(area, outline_count)
+}
+
+test "that doesn't keep the junction's other holes open" {
+  layout = fill(double_roundabout().add(0.25, [(9, 0), (7, 0)]), 20.0)
+  expect layout.hole_areas() == [4.0]
+  layout.expect_area(591.5, outline_count: 2)
+}
+
+test "a separate network in a filled hole keeps its band and its outline" {
+  layout = fill(roundabout().add(0.5, [(-1, 0), (1, 0)]), 20.0)
+  expect layout.hole_areas().is_empty()
+  layout.expect_area(386.0, outline_count: 2)
+}
+
+fn call_with_limit(
+  chains: Chains,
+  lay_out: fn([Point], [Link], F64) -> MergedLayout fails Problem,
+) -> MergedLayout {
+  lay_out(chains.nodes, chains.links, 4.0)
+}
+
+test "a caller that passes the function by name, and gives no size, still can" {
+  expect call_with_limit(roundabout(), lay_out_merged) == merge(roundabout())
 }
 
 test "a small ring on its own is one solid junction" {
