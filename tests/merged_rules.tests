@@ -12,8 +12,8 @@ import ./rules { Case, distance_to, edges_of, winding }
 // A network, which has its plain layout, and its merged one.
 pub data Merged { case: Case, layout: MergedLayout }
 
-pub fn merged(case: Case) -> Merged {
-  layout = lay_out_merged(case.nodes, case.links, case.limit) catch problem {
+pub fn merged(case: Case, min_hole_area: F64 = 0.0) -> Merged {
+  layout = lay_out_merged(case.nodes, case.links, case.limit, min_hole_area) catch problem {
     panic("{problem}, in {case.nodes} with {case.links} and a limit of {case.limit}")
   }
 

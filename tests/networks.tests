@@ -161,3 +161,45 @@ pub fn crowded_case(edit rng: Rng, shake: F64, origin: Point = point(0, 0)) -> C
 
   accepted_case(nodes, links, pick(edit rng, [1.0, 1.5, 4.0, 4.0, 50.0]))
 }
+
+// Lays out a small grid whose cells are of different sizes, with stubs that point into some. Its
+// links are about as wide as they're long, so merging it tends to leave holes, rooms and blocks.
+pub fn holey_case(edit rng: Rng, origin: Point) -> Case {
+  (side, shake) = (2 + rng.below(3), pick(edit rng, [0.0, 0.5]))
+  var xs: List<F64> = [0.0], ys: List<F64> = [0.0]
+  for _ in 1..side {
+    xs.push(xs[xs.size - 1] + pick(edit rng, [2.5, 3.0, 3.0, 3.5]))
+    ys.push(ys[ys.size - 1] + pick(edit rng, [2.5, 3.0, 3.0, 3.5]))
+  }
+
+  var cells = List.filled_by(side * side, at => point(xs[at % side], ys[at / side]))
+  var links = List<Link>()
+  for at in 0..side * side {
+    for next in [at + 1, at + side] {
+      if next >= side * side or (next == at + 1 and next % side == 0) { continue }
+      (width, middle) = (pick(edit rng, [0.75, 1.0, 1.25]), cells.size)
+      left = width * pick(edit rng, [0.0, 1.0, 1.0, 1.0, 1.0, 2.0])
+      cells.push(cells[at].mix(cells[next], pick(edit rng, [0.4, 0.5, 0.5])))
+      for (from, to) in [(at, middle), (middle, next)] {
+        links.push(Link { from, to, left, right: 2.0 * width - left })
+      }
+
+      (stub, reach) = if rng.below(8) == 0 {
+        (0.1, pick(edit rng, [0.5, -0.5]))
+      } else {
+        (1.25, 0.125)
+      }
+
+      links.push(Link { from: middle, to: cells.size, left: stub, right: stub })
+      cells.push(cells[middle] + (cells[next] - cells[at]).perpendicular() * reach)
+    }
+  }
+
+  angle = pick(edit rng, [0.0, tau * rng.float()])
+  nodes = cells.map(cell => {
+    (cell + point(rng.float(), rng.float()) * shake).rotate(point(angle.cos(), angle.sin()))
+      + origin
+  })
+
+  accepted_case(nodes, links, pick(edit rng, [1.0, 4.0, 4.0, 50.0]))
+}

@@ -1,0 +1,64 @@
+// Compares layouts whose small holes are filled with a plain model, which takes those holes out of
+// the layout that keeps them all.
+
+import random
+import thicken { MergedLayout, Point, point, signed_area }
+import ./helpers { is_rotation }
+import ./merged_rules { Merged, merged }
+import ./networks { crowded_case, holey_case }
+import ./rules { edges_of }
+
+fn Merged.holes(self) -> List<List<Point>> {
+  @layout.merged_junctions.values().flat_map(junction => junction.holes)
+}
+
+// Whether a band's end is an edge of the hole.
+fn Merged.is_met(self, hole: [Point]) -> Bool {
+  edges = edges_of(hole)
+  @layout.bodies.any(
+    body => body is :band(band)
+      and (edges.has((band.from.right, band.from.left)) or edges.has((band.to.left, band.to.right)))
+  )
+}
+
+fn Merged.filled(self, size: F64) -> MergedLayout {
+  small = @holes().filter(hole => signed_area(hole).abs() < size and not @is_met(hole))
+  var layout = @layout
+  for _, edit junction in layout.merged_junctions {
+    junction.holes.retain(hole => not small.has(hole))
+  }
+
+  layout.outlines.retain(outline => not small.any(hole => is_rotation(outline.polygon(), hole)))
+  layout
+}
+
+test "a size takes out the holes under it and their outlines, and changes nothing else" (
+  seed: u64,
+) {
+  var rng = random.new(seed)
+  origin = point(5e5, 5e6) * F64(rng.below(2))
+  for case in [holey_case(edit rng, origin), crowded_case(edit rng, 0.9, origin)] {
+    open = merged(case)
+    area = signed_area(rng.choice(open.holes()) else []).abs()
+    for size in [area, area * (1.0 + F64.epsilon()), F64.infinity()] {
+      expect merged(case, size).layout == open.filled(size)
+    }
+  }
+}
+
+test "a network keeps the rules when its holes are filled" (seed: u64) {
+  var rng = random.new(seed)
+  origin = point(5e5, 5e6) * F64(rng.below(2))
+  merged(holey_case(edit rng, origin), F64.infinity()).expect_rules()
+}
+
+test "the random networks have plenty of holes, with and without bands in them" {
+  var rng = random.new(1), met = 0, bare = 0
+  for _ in 0..100 {
+    open = merged(holey_case(edit rng, point(0, 0)))
+    met += open.holes().count(hole => open.is_met(hole))
+    bare += open.holes().count(hole => not open.is_met(hole))
+  }
+
+  expect met >= 10 and bare >= 50
+}
