@@ -150,6 +150,18 @@ fn junction_at(
 
 // A hole that a band meets has that band inside it, so it stays, or the junction would overlap it.
 fn without_small_holes(take borders: List<Border>, min_area: F64) -> List<Border> {
+  proved require are_outer_first(borders)
+
+  claim never panics
+  claim are_outer_first(result) and identical(result[0], (old borders)[0])
+  claim every kept in result {
+    not is_to_fill(kept, min_area) and any border in old borders { identical(kept, border) }
+  }
+
+  claim every border in old borders {
+    is_to_fill(border, min_area) or any kept in result { identical(kept, border) }
+  }
+
   borders.retain(
     border => not (border.gates.is_empty() and 0.0 < -signed_area(border.ring) < min_area)
   )
@@ -400,6 +412,12 @@ spec fn are_outer_first(borders: [Border]) -> Bool {
     if at == 0 { signed_area(border.ring) > 0.0 } else { signed_area(border.ring) < 0.0 }
   }
 }
+
+spec fn is_to_fill(border: Border, min_area: F64) -> Bool {
+  border.gates.is_empty() and signed_area(border.ring) < 0.0 and is_under(border.ring, min_area)
+}
+
+pub spec fn is_under(hole: [Point], area: F64) -> Bool { signed_area(hole).abs() < area }
 
 spec fn has_its_gates(border: Border) -> Bool {
   every gate in border.gates {
