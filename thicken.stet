@@ -244,6 +244,15 @@ pub fn lay_out_merged(
     }
   }
 
+  // A hole that isn't under the size is as it would be with a size of 0, and so is its junction's
+  // polygon. No hole is made.
+  claim if succeeds
+      and frame_of(nodes, links, miter_limit) returns plain
+      and merges.merges_of(plain, miter_limit) returns plan
+      and merged.junctions_of(plain, plan, 0.0) returns (open, _) {
+    merged.keeps_large_holes(open, result.merged_junctions, min_hole_area)
+  }
+
   // No junction is inside out.
   claim if succeeds {
     (every junction in result.junctions { signed_area(junction.polygon) > 0.0 })
@@ -259,6 +268,7 @@ pub fn lay_out_merged(
   short_links = short_links_of(frame)
   plan = merges.merges_of(frame, miter_limit)
   (merged_junctions, borders) = merged.junctions_of(frame, plan, min_hole_area)
+  proof merged.junctions_keep_large_holes(frame, plan, min_hole_area)
   spec unmerged = frame
   frame.merge(borders, plan.is_swallowed)
 

@@ -42,6 +42,18 @@ pub fn junctions_of(
     every name, junction in result.0 { junction.node == name and is_sound(junction, frame, merges) }
   }
 
+  // There's a junction for each site. It follows borders that don't depend on `min_hole_area`.
+  claim if succeeds {
+    sites = sites_of(frame, merges)
+    (every name, _ in result.0 { 0 <= name < sites.size and not sites[name].nodes.is_empty() })
+      and every name, site in sites {
+        site.nodes.is_empty()
+          or (result.0.get(name) is some(junction)
+            and borders_at(frame, merges, name, site) is some(traced)
+            and follows(junction, traced, min_hole_area))
+      }
+  }
+
   claim if succeeds {
     every it in merges.names {
       if it is some(name) { result.0.has(name) }
@@ -132,6 +144,11 @@ fn junction_at(
       and is_sound(junction, frame, merges)
       and (every border in borders { is_border_of(border, junction, frame, merges) })
       and every arm in site.arms { has_gate(borders, arm) }
+  }
+
+  claim if result is some((junction, _)) {
+    borders_at(frame, merges, name, site) is some(traced)
+      and follows(junction, traced, min_hole_area)
   }
 
   borders = without_small_holes(try borders_at(frame, merges, name, site), min_hole_area)
@@ -380,6 +397,48 @@ pub spec fn is_sound(junction: MergedJunction, frame: Frame, merges: Merges) -> 
     }
 }
 
+// The junction has the outer border as its polygon, and just the holes that aren't to be filled.
+spec fn follows(junction: MergedJunction, borders: [Border], min_area: F64) -> Bool {
+  are_outer_first(borders)
+    and identical(junction.polygon, borders[0].ring)
+    and (every at, border in borders {
+      at == 0 or is_to_fill(border, min_area) or junction.has_hole(border.ring)
+    })
+    and every hole in junction.holes {
+      any at, border in borders {
+        at > 0 and identical(hole, border.ring) and not is_to_fill(border, min_area)
+      }
+    }
+}
+
+// Each open junction has a filled one with the same polygon. That has all its holes that aren't
+// under `min_area`, and no new ones.
+pub spec fn keeps_large_holes(
+  open: Map<Int, MergedJunction>,
+  filled: Map<Int, MergedJunction>,
+  min_area: F64,
+) -> Bool {
+  every name, before in open {
+    filled.get(name) is some(after)
+      and identical(after.polygon, before.polygon)
+      and (every hole in before.holes { -signed_area(hole) < min_area or after.has_hole(hole) })
+      and every hole in after.holes { before.has_hole(hole) }
+  }
+}
+
+pub proof fn junctions_keep_large_holes(frame: Frame, merges: Merges, min_area: F64) {
+  require merges.fits(frame)
+
+  claim if junctions_of(frame, merges, 0.0) returns (open, _)
+      and junctions_of(frame, merges, min_area) returns (filled, _) {
+    keeps_large_holes(open, filled, min_area)
+  }
+}
+
+spec fn MergedJunction.has_hole(self, ring: [Point]) -> Bool {
+  any hole in @holes { identical(hole, ring) }
+}
+
 spec fn is_name(name: Size?, node: Int) -> Bool { name is some(it) and it == node }
 
 // The border's gates are for arms at its junction, and have corners of that.
@@ -414,10 +473,10 @@ spec fn are_outer_first(borders: [Border]) -> Bool {
 }
 
 spec fn is_to_fill(border: Border, min_area: F64) -> Bool {
-  border.gates.is_empty() and signed_area(border.ring) < 0.0 and is_under(border.ring, min_area)
+  border.gates.is_empty()
+    and signed_area(border.ring) < 0.0
+    and -signed_area(border.ring) < min_area
 }
-
-pub spec fn is_under(hole: [Point], area: F64) -> Bool { signed_area(hole).abs() < area }
 
 spec fn has_its_gates(border: Border) -> Bool {
   every gate in border.gates {
