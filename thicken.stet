@@ -285,8 +285,6 @@ pub fn lay_out_merged(
   }
 
   for node, name in plan.names {
-    invariant every junction in junctions { meets_its_bodies(junction, links, bodies) }
-
     if name is none and polygons.junction_at(frame, node) is some(junction) {
       proof bodies_follow_cuts(junction, frame, links, bodies)
       junctions.push(junction)

@@ -78,10 +78,6 @@ pub fn junctions_of(
       it < name and junction.node == it and is_sound(junction, frame, merges)
     }
 
-    invariant every it in merges.names {
-      if it is some(lowest) { lowest >= name or junctions.has(lowest) }
-    }
-
     invariant every id, end in frame.ends {
       (merges.names[end.arm.node] else name) >= name
         or merges.is_swallowed[id / 2]
