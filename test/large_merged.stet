@@ -29,9 +29,9 @@ fn Network.extend(edit self, from: Int, to: Point, width: F64) -> Int {
   @nodes.size - 1
 }
 
-fn Network.merge(self, name: Str) -> MergedLayout {
+fn Network.merge(self, name: Str, min_hole_area: F64 = 0.0) -> MergedLayout {
   started = Clock.monotonic()
-  layout = lay_out_merged(@nodes, @links)
+  layout = lay_out_merged(@nodes, @links, min_hole_area: min_hole_area)
   taken = Clock.monotonic() - started
   swallowed = layout.bodies.count(body => body is :swallowed(_, _))
   Console.print("{name}: {@links.size} links, {swallowed} swallowed, in {taken.ms()} ms")
@@ -129,10 +129,37 @@ fn check_lattice(side: Size) {
   check(layout.merged_junctions[0].polygon.size == 4, "the lattice's corners")
 }
 
+// A stub in the middle of each street makes a grid one junction, with a hole in each block. The
+// holes' areas are 1 and 1.5, in alternate columns.
+fn check_sieve(side: Size) {
+  var sieve = Network {
+    nodes: List.filled_by(side * side, at => {
+      point(3.0 * F64(at % side) + 0.5 * F64(at % side / 2), 3.0 * F64(at / side))
+    }),
+  }
+
+  for at in 0..side * side {
+    for next in [at + 1, at + side] {
+      if next >= side * side or (next == at + 1 and next % side == 0) { continue }
+      (from, to) = (sieve.nodes[at], sieve.nodes[next])
+      middle = sieve.extend(at, from.mix(to, 0.5), 1.0)
+      sieve.link(middle, next, 1.0)
+      _ = sieve.extend(middle, from.mix(to, 0.5) + (to - from).perpendicular() * 0.125, 1.0)
+    }
+  }
+
+  layout = sieve.merge("a sieve", min_hole_area: 1.5)
+  holes = layout.merged_junctions[0].holes
+  check(holes.size == (side - 1) * ((side - 1) / 2), "the sieve's holes")
+  check(holes.all(hole => signed_area(hole) == -1.5), "the areas of the sieve's holes")
+  check(layout.outlines.size == holes.size + 1, "the sieve's outlines")
+}
+
 fn main() {
   check_city(317)
   check_hub(4000)
   check_comb(4000)
   check_zipper(4000)
   check_lattice(64)
+  check_sieve(65)
 }
