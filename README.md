@@ -63,7 +63,7 @@ demo/main.stet draws a floor plan, a street map, some awkward corners and some m
 A grid of two million links took about 3 seconds and 2 GB. A node with 64,000 links, all of different widths, took under a second. A filled room is slower if thousands of its walls overlap in one place, and its time then grows with their square. A solid round column of 2,000 links took a second.
 
 ## Merging short links
-Real streets have vertices close to their crossings, so links there are too short. To merge each such place into one junction, call `lay_out_merged` in place of `lay_out`. It takes the same arguments.
+Real streets have vertices close to their crossings, so links there are too short. To merge each such place into one junction, call `lay_out_merged` in place of `lay_out`. It takes the same arguments, and then an optional [`min_hole_area`](#filling-small-holes).
 
 ```stet
 import geometry/thicken { Link, point }
@@ -123,13 +123,27 @@ It returns a `MergedLayout`. A network with no short link gets the same shapes a
 
 **Flaws that can remain**
 - Links that share no junction may still overlap, and their outlines then cross. A merged junction may likewise overlap the next junction, or a link beyond it. A short link isn't always there to start a merge: two roads that part at a shallow angle can overlap though all their links are long enough.
-- A notch stays wherever no link's rectangle or miter covers it, as where a corner cuts into the only widest link at a node, or between links of one width beside a stub. A small gap between links stays as a hole or a slit, unless it's within rounding.
+- A notch stays wherever no link's rectangle or miter covers it, as where a corner cuts into the only widest link at a node, or between links of one width beside a stub. A small gap between links stays as a hole or a slit, unless it's within rounding. `min_hole_area` fills such holes, but not slits.
 - A dropped scrap leaves a piece missing, as when a swallowed link reaches past the far end of a band beside it.
 - A junction can grow large. Roads that overlap for a long way are swallowed for all of it, and a long band is cut back past the farthest thing that touches it.
 - A polygon may touch itself or a hole at a point. Where sides have no width, it may have a spur with no area.
 - Where something just grazes a band, a tiny move can change what's cut back or swallowed.
 
 A city of 100,000 merged crossings, with 600,000 links of which 400,000 were swallowed, took about 14 seconds and 1 GB. One junction of 8,000 links took 0.3 seconds, and one where 4,000 links meet at a single node took 2 to 4. The time for one junction can grow with the square of its links: 80,000 took 20 seconds.
+
+### Filling small holes
+A mini-roundabout can leave a tiny hole in its junction, whose outline shows as a speck of curb. Give the smallest hole that's worth keeping as an area, in the square of your coordinates' unit:
+
+```stet
+layout = thicken.lay_out_merged(nodes, links, min_hole_area: 1.0)
+```
+
+- A hole whose area is under `min_hole_area` is filled. It becomes part of its junction, isn't listed in `holes`, and has no outline.
+- A hole of exactly that size, or larger, stays as it is. Each hole is judged alone, and those that stay keep their order.
+- **A hole that a band meets stays, however small,** as where a path leads into a roundabout's island. That band lies in the hole, so the filled junction would overlap it.
+- The size is 0 by default. One that's 0, negative or NaN fills nothing, and it may be infinite. No size is refused.
+- Only the holes of merged junctions are filled. Other rooms and blocks stay open, however small.
+- The bands, the swallowed links and the report of short links don't depend on the size.
 
 ## How far you can trust it
 **Proved,** of every call to `lay_out` or `lay_out_merged`:
@@ -152,6 +166,7 @@ A city of 100,000 merged crossings, with 600,000 links of which 400,000 were swa
 - The report of short links is worked out just as `lay_out`'s is, and every link in it is swallowed.
 - A band has only its four end corners. They're exactly corners of any unmerged junction at that node.
 - Every outline is closed.
+- Each merged junction that a `min_hole_area` of 0 would give is there, with exactly the same polygon. It has each of the same holes that isn't under the size, unchanged, and no new ones. A hole is measured by `signed_area`, whose arithmetic is only tested.
 
 The proofs follow points from where they're worked out to where they're returned. They don't show that the arithmetic puts a point in the right place, or say how far rounding moves it. The limit is measured along a link and across it, before a corner is turned into coordinates. They rely on the claims of Stet's standard library, such as that a sort sorts, and don't show that a call ends.
 
@@ -173,5 +188,6 @@ The proofs follow points from where they're worked out to where they're returned
 - Other junctions, and networks with no short link, are as `lay_out` gives them. Nothing more is refused.
 - The outlines are the border of the polygons, run the right way and name the right sources.
 - The shapes don't change when a network is renumbered, has links turned around or is moved to map coordinates.
+- A `min_hole_area` takes out the holes under it that no band meets, and their outlines. The other holes keep their order and their outlines, and nothing else changes.
 
-test/large.stet runs networks of up to half a million links through the built code, and test/large_merged.stet merges the city and junctions of thousands of links.
+test/large.stet runs networks of up to half a million links through the built code, and test/large_merged.stet merges the city, and junctions with thousands of links or holes.
