@@ -156,28 +156,30 @@ layout = thicken.lay_out_merged(nodes, links, min_hole_area: 1.0)
 - A band's end corners are exactly corners of its own polygon, and of the junction at that node if there is one.
 - Bands that meet with no junction end on the same two corners, unless one of them ends in a single point.
 - A junction lists all the links at its node and no others, counterclockwise.
-- A link is reported exactly when the corners that were found at its two ends leave next to no length between them. How little that is, is only tested. Any other link's band has only its four end corners.
-- If no link is too short, every corner of a junction is either on the line of some link's side, not behind that link's node, or within the limit of the two sides that make it. Or else it belongs to a node where two links are wider than the narrowest. It's then that node itself, or lies on an edge of the border between two of the links there, whose own corners keep that rule.
+- A link is reported exactly when the corners at its two ends leave next to no length between them. The size of that margin is only tested.
+- A link that isn't reported has a band with only its four end corners.
+- If no link in the network is too short, each corner of a junction is within the limit, or straight ahead along some link's side, or on an edge that keeps wider links whole. The last two kinds may be any distance away, so the rule that no corner spikes is only tested.
 - Every outline is closed, with each edge ending exactly where the next starts.
-- An edge that names a side of a link runs between that side's two corners. Every side that has a length and faces the outside of a network is in an outline. Telling the outside from a room, or from a space that has closed up, is only tested.
+- An edge that names a side of a link runs between that side's two corners.
+- Every side that has a length and faces the outside of a network is in an outline. Telling the outside from a room, or from a space that has closed up, is only tested.
 
 **Proved,** of every layout that `lay_out_merged` returns:
-- Every link has its label. It either has one band and no junction lists it as swallowed, or it names the one junction that does.
+- Every link keeps its label, and either has one band or is swallowed. A swallowed link names its junction, which is the only one that lists it. No junction lists a link with a band as swallowed.
 - The report of short links is worked out just as `lay_out`'s is, and every link in it is swallowed.
 - A band has only its four end corners. They're exactly corners of any unmerged junction at that node.
 - Every outline is closed.
-- Each merged junction that a `min_hole_area` of 0 would give is there, with exactly the same polygon. It has each of the same holes that isn't under the size, unchanged, and no new ones. A hole is measured by `signed_area`, whose arithmetic is only tested.
+- A `min_hole_area` never fills or changes a hole of that size or larger. Nor does it make a hole, remove a merged junction or change its `polygon`. That small holes are filled is only tested.
 
-The proofs follow points from where they're worked out to where they're returned. They don't show that the arithmetic puts a point in the right place, or say how far rounding moves it. The limit is measured along a link and across it, before a corner is turned into coordinates. They rely on the claims of Stet's standard library, such as that a sort sorts, and don't show that a call ends.
+The proofs follow points from where they're worked out to where they're returned. They don't show that the arithmetic puts a point in the right place or gets an area right, or say how far rounding moves a point, even one that's within the limit. They rely on the claims of Stet's standard library, such as that a sort sorts, and don't show that a call ends.
 
-**Checked on every call:** every band and junction has a positive area, so none is inside out, and every hole runs clockwise. Each band at one of a merged junction's nodes has its end on that junction's border, with exactly the same corners.
+**Checked on every call:** every band and junction has a positive area, so none is inside out, and every hole runs clockwise. Each band at one of a merged junction's nodes has its end on that junction's border, with exactly the same corners. If a band or a junction fails these checks, the network is refused as too thin.
 
 **Only tested,** on examples and on random networks:
 - A network that can be drawn is accepted. A refusal for no length, no width, the same direction or a thin polygon is deserved.
 - Bands have their own widths. Corners, bevels, trims and the lengths that short links need agree with a plain model, wherever rounding doesn't decide them.
-- The limit is 4 by default, a corner within it isn't beveled, and no corner spikes. The proof above leaves out layouts with short links, and allows a corner at any distance along a side's line, or on an edge that runs to one.
+- The limit is 4 by default, a corner within it isn't beveled, and no corner spikes.
 - Narrower links take nothing from two or more wider ones, nothing else is added, and no band is cut back too far.
-- A single side road doesn't narrow a straight road, unless a link is too short.
+- A single side road doesn't narrow a straight road that has the same widths before and after it, unless a link is too short. Where the road widens at that node, the side road can cut into the wider part.
 - No polygon crosses itself, and the bands and the junction at a node don't overlap.
 - The outlines are the border of the polygons, and an edge that names a node names the right one.
 - The outlines run the right way, every open room has one, and only filled rooms are left out.
