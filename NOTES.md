@@ -1,7 +1,7 @@
 # Notes
 
 ## Open questions
-- **Should a small hole be filled if a band meets it,** as a path into a roundabout's island does? It's kept whole, whatever the size. The band lies in the hole and mustn't change, so the filled junction would overlap it and lose its corners, against rules 2 and 10. Filling just the space around the band would still leave a hole, in the band's shape.
+None.
 
 ## Rules that must always hold
 1. Every link gets one band, with its label, and with its own widths unless it's reported as too short. When merging, every link either has one band or is swallowed by one junction.
@@ -40,6 +40,7 @@
 - What belongs to the merged junctions at both ends of a band is taken whole, be it a link's cover or all that a node adds. It's measured from the ends of the band as that is without merging, and counts at the nearer. If it's as near to one as to the other, it counts at both, and the link is swallowed.
 - A scrap that touches its merged junction at just a point is connected to it, and is kept.
 - A merged junction's hole is filled if its area is under the caller's smallest size and no band meets it. The area is what `signed_area` gives for the hole, without its sign and with no allowance for rounding.
+- A hole that a band meets, as a path into a roundabout's island does, is kept whole, whatever the size. Filling it would overlap the band.
 - Links that share no junction with a hole don't stop it from being filled, even if they lie in it. They keep their own shapes and outlines.
 - Something that touches a band at just a point, or only along its end, doesn't cut it back.
 - A merged junction lists a link twice if both ends of its band meet it. Each border's links start from its lowest-numbered one.
