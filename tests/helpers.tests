@@ -19,6 +19,12 @@ pub fn Chains.add(take self, width: F64, pairs: [(F64, F64)]) -> Chains {
   self
 }
 
+// Returns a chain in which each point is a node of its own, even if it's repeated.
+pub fn road(width: F64, pairs: [(F64, F64)]) -> Chains {
+  links = List.filled_by(pairs.size - 1, at => link(at, at + 1, width, width))
+  Chains { nodes: points(pairs), links }
+}
+
 // Whether a polygon has exactly these corners in this order, starting from any of them.
 pub fn is_ring(polygon: [Point], pairs: [(F64, F64)]) -> Bool {
   is_rotation(polygon, points(pairs))

@@ -1,0 +1,90 @@
+// Examples of merging stray vertices.
+
+import thicken { MergedLayout, Point, lay_out, lay_out_merged, point, signed_area }
+import ./helpers { Chains, link, points, road }
+import ./rules { winding }
+
+fn merge(chains: Chains) -> MergedLayout { lay_out_merged(chains.nodes, chains.links) }
+
+fn MergedLayout.area(self) -> F64 { @outlines.sum(outline => signed_area(outline.polygon())) }
+
+fn MergedLayout.has_area(self, area: F64) -> Bool { @area().is_near(area, 0.005) }
+
+fn MergedLayout.covers(self, point: Point) -> Bool {
+  @outlines.sum(outline => winding(outline.polygon(), point)) > 0
+}
+
+// Just these links are reported and swallowed, by one junction that has these nodes.
+fn MergedLayout.expect_swallowed(self, links: [Int], nodes: [Int]) {
+  expect @merged_junctions.keys() == nodes[..1]
+  junction = @merged_junctions[nodes[0]]
+  expect junction.nodes == nodes and junction.swallowed == links
+  expect signed_area(junction.polygon) > 0.0
+  expect @short_links.map(short => short.link) == links
+  for id, body in @bodies { expect (body is :band(_)) != links.has(id) }
+}
+
+fn has_corners(polygon: [Point], pairs: [(F64, F64)], error: F64) -> Bool {
+  polygon.size == pairs.size
+    and points(pairs).all(corner => polygon.any(it => (it - corner).length() <= error))
+}
+
+test "a vertex that's repeated leaves the bend whole" {
+  count = each(2, 3)
+  chains = road(4.0, [(-50.0, 0.0)] + List.filled(count, (0.0, 0.0)) + [(40.0, 30.0)])
+  layout = merge(chains)
+  if count == 2 {
+    layout.expect_swallowed([1], [1, 2])
+  } else {
+    layout.expect_swallowed([1, 2], [1, 2, 3])
+  }
+
+  corners: List<(F64, F64)> = [
+    (-4.0 / 3.0, 4),
+    (-4.0 / 3.0, -4),
+    (4.0 / 3.0, -4),
+    (52.0 / 15.0, -2.4),
+  ]
+  expect has_corners(layout.merged_junctions[1].polygon, corners, 1e-12) and layout.has_area(800.0)
+  expect lay_out(chains.nodes, chains.links) fails :no_length(1)
+}
+
+test "so does one that steps straight back" {
+  chains = road(4.0, [(-50, 0), (0, 0), (-0.01, 0), (40, 30)])
+  layout = merge(chains)
+  layout.expect_swallowed([1], [1, 2])
+  expect layout.covers(point(0.5, -1.5)) and layout.has_area(799.99)
+  expect lay_out(chains.nodes, chains.links) fails :same_direction(1, 0, 1)
+}
+
+test "a street may join an avenue at a repeated vertex" {
+  var chains = road(8.0, [(-30, 0), (0, 0), (0, 0), (30, 0)])
+  chains.nodes.push(point(0, 30))
+  chains.links.push(link(2, 4, 3.0, 3.0))
+  layout = merge(chains)
+  layout.expect_swallowed([1], [1, 2])
+  expect has_corners(layout.merged_junctions[1].polygon, [(-3, -8), (3, -8), (3, 8), (-3, 8)], 0.0)
+  expect layout.merged_junctions[1].links == [0, 2, 3] and layout.has_area(1092.0)
+}
+
+test "a repeated vertex has a junction with an area, where the road runs straight on or ends" {
+  straight = merge(road(4.0, [(-50, 0), (0, 0), (0, 0), (50, 0)]))
+  straight.expect_swallowed([1], [1, 2])
+  expect straight.has_area(800.0)
+
+  dead_end = merge(road(4.0, [(-50, 0), (0, 0), (0, 0)]))
+  dead_end.expect_swallowed([1], [1, 2])
+  expect dead_end.has_area(400.0)
+}
+
+test "a longer step back is still refused" {
+  chains = road(4.0, [(-50, 0), (0, 0), (each(-1.0, -0.08), 0), (40, 30)])
+  expect merge(chains) fails :same_direction(1, 0, 1)
+}
+
+test "so is a link from a node to itself, and one with no length that joins no other" {
+  var looped = road(4.0, [(-50, 0), (0, 0)])
+  looped.links.push(link(1, 1))
+  expect merge(looped) fails :no_length(1)
+  expect merge(road(4.0, List.filled(each(2, 3), (1.0, 1.0)))) fails :no_length(0)
+}
