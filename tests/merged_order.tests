@@ -23,7 +23,7 @@ fn shuffled(case: Case, edit rng: Rng) -> Case {
 }
 
 // Whether a ring has the same area as another, and keeps to its edges.
-fn is_like(ring: [Point], other: [Point], error: F64) -> Bool {
+pub fn is_like(ring: [Point], other: [Point], error: F64) -> Bool {
   signed_area(ring).is_near(signed_area(other), 100.0 * error) and ring.all(corner => {
     edges_of(other).any(((from, to)) => distance_to(from, to, corner) <= error)
   })

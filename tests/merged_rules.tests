@@ -30,6 +30,11 @@ pub fn Merged.expect_rules(self) {
   }
 
   for id in 0..@case.links.size { @expect_band_or_junction(id) }
+  @expect_fit()
+}
+
+// The polygons and the outlines fit one another.
+pub fn Merged.expect_fit(self) {
   for name, junction in @layout.merged_junctions {
     expect junction.node == name
     @expect_members(junction)
@@ -168,7 +173,7 @@ fn Merged.borders_its_source(self, edge: Edge) -> Bool {
   }
 }
 
-fn any_origin(edit rng: Rng) -> Point { point(5e5, 5e6) * F64(rng.below(2)) }
+pub fn any_origin(edit rng: Rng) -> Point { point(5e5, 5e6) * F64(rng.below(2)) }
 
 test "a random network keeps the rules when it's merged" (seed: u64) {
   var rng = random.new(seed)
