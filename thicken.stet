@@ -248,7 +248,11 @@ pub fn lay_out_merged(
   // polygon. No hole is made.
   claim if succeeds
       and frame_of(nodes, links, miter_limit) returns plain
-      and merges.merges_of(plain, miter_limit) returns plan
+      and merges.merges_of(
+        plain,
+        List.filled_by(nodes.size, node => Size(node)),
+        miter_limit,
+      ) returns plan
       and merged.junctions_of(plain, plan, 0.0) returns (open, _) {
     merged.keeps_large_holes(open, result.merged_junctions, min_hole_area)
   }
@@ -266,7 +270,7 @@ pub fn lay_out_merged(
   if not (miter_limit >= 1.0) { fail :bad_miter_limit }
   var frame = frame_of(nodes, links, miter_limit)
   short_links = short_links_of(frame)
-  plan = merges.merges_of(frame, miter_limit)
+  plan = merges.merges_of(frame, List.filled_by(nodes.size, node => Size(node)), miter_limit)
   (merged_junctions, borders) = merged.junctions_of(frame, plan, min_hole_area)
   proof merged.junctions_keep_large_holes(frame, plan, min_hole_area)
   spec unmerged = frame

@@ -5,7 +5,7 @@ import ./network { Arm, Point, Problem, link_of }
 // The arms at one node, counterclockwise, as positions in the list of all arms.
 pub type Fan = List<Size>
 
-// Returns the fan of each node.
+// Returns the fan of each node. A link with no length has no direction, and so is in no fan.
 pub fn fans_of(node_count: Size, arms: [Arm]) -> List<Fan> fails Problem {
   proved require every arm in arms { arm.node < node_count }
 
@@ -25,7 +25,7 @@ pub fn fans_of(node_count: Size, arms: [Arm]) -> List<Fan> fails Problem {
     invariant fans.size == node_count and has_every_arm(fans, arms[..id])
     invariant every node, fan in fans { is_fan_of(fan, node, arms[..id]) }
 
-    fans[arm.node].push(id)
+    if arm.has_length() { fans[arm.node].push(id) }
   }
 
   angles = arms.map(arm => bearing_of(arm.direction))
@@ -43,7 +43,9 @@ pub fn fans_of(node_count: Size, arms: [Arm]) -> List<Fan> fails Problem {
 }
 
 pub spec fn has_every_arm(fans: [Fan], arms: [Arm]) -> Bool {
-  every id, arm in arms { arm.node < fans.size and fans[arm.node].has(id) }
+  every id, arm in arms {
+    arm.node < fans.size and (fans[arm.node].has(id) or not arm.has_length())
+  }
 }
 
 pub spec fn is_counterclockwise(fan: [Size], arms: [Arm]) -> Bool {

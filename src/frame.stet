@@ -176,7 +176,8 @@ pub fn Frame.cut(self, arm: Size) -> List<Point> {
   }
 }
 
-// An outline comes in to a node on one arm's left, and goes out on the right of the next arm.
+// An outline comes in to a node on one arm's left, and goes out on the right of the next arm. An
+// arm that's in no fan is a loop by itself.
 fn next_flanks(arms_at: [Fan], arms: [Arm]) -> List<Size> {
   proved require arms.size % 2 == 0 and has_every_arm(arms_at, arms)
   proved require every node, fan in arms_at { is_fan_of(fan, node, arms) }
@@ -184,7 +185,7 @@ fn next_flanks(arms_at: [Fan], arms: [Arm]) -> List<Size> {
   claim never panics
   claim result.size == arms.size and is_one_to_one(result)
 
-  var next = List.filled(arms.size, Size(0))
+  var next = List.filled_by(arms.size, id => Size(id))
   for node, fan in arms_at {
     for at, arm in fan {
       invariant next.size == arms.size and follows(next, fan, at)

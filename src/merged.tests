@@ -4,7 +4,8 @@ import /tests/helpers { Chains, is_ring }
 
 fn only_junction(chains: Chains) -> (MergedJunction, List<Border>) {
   frame = Frame(chains.nodes.size, arms_of(chains.nodes, chains.links), 4.0)
-  (junctions, borders) = junctions_of(frame, merges_of(frame, 4.0), 0.0)
+  homes = List.filled_by(chains.nodes.size, node => Size(node))
+  (junctions, borders) = junctions_of(frame, merges_of(frame, homes, 4.0), 0.0)
   [junction] = junctions.values() else panic("there isn't just one merged junction")
   (junction, borders)
 }

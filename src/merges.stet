@@ -4,7 +4,9 @@ import ./bounds { Bounds, bounds_of }
 import ./footprints { Footprints, Part }
 import ./frame { Frame }
 import ./groups { Groups }
-import ./network { link_of }
+import ./network { link_of, opposite }
+import ./polygons { junction_ring }
+import ./rings { signed_area }
 import ./strips { Span, contact_with }
 import ./trims { is_too_short }
 
@@ -32,7 +34,9 @@ type Merger {
   touched: List<Size>,            // The links that have new contacts.
 }
 
-pub fn merges_of(frame: Frame, miter_limit: F64) -> Merges {
+// Each node counts as its home, which is itself unless stray links join it to a lower one. In the
+// frame, all links end at homes, so a stray one leads from its home back to that.
+pub fn merges_of(frame: Frame, homes: [Size], miter_limit: F64) -> Merges {
   claim never panics
   claim result.fits(frame)
 
@@ -57,7 +61,10 @@ pub fn merges_of(frame: Frame, miter_limit: F64) -> Merges {
     swallowed = merger.judge_touched(frame)
   }
 
-  merger.finish(frame)
+  var merges = merger.finish(frame)
+  merges.widen_flat_junctions(frame)
+  merges.names = homes.map(home => merges.names[home])
+  merges
 }
 
 fn short_links_in(frame: Frame) -> List<Size> {
@@ -110,6 +117,32 @@ fn Merger.finish(take self, frame: Frame) -> Merges {
   merges
 }
 
+// A junction that swallows only stray links has no area at a dead end, or where a road runs
+// straight on. It then takes a little of each band.
+fn Merges.widen_flat_junctions(edit self, frame: Frame) {
+  proved require @fits(frame)
+
+  claim never panics
+  claim @fits(frame) and identical((@names, @is_swallowed), (old @names, old @is_swallowed))
+
+  var cuts = List<(Size, F64)>()
+  for node, fan in frame.fans {
+    if @names[node] is none or fan.any(id => @is_swallowed[link_of(id)]) { continue }
+    area = signed_area(junction_ring(frame, node))
+    if not fan.any(id => frame.ends[id].arm.is_negligible(area / frame.ends[id].arm.width())) {
+      continue
+    }
+
+    for id in fan {
+      arm = frame.ends[id].arm
+      band_length = arm.length - (@setbacks[id] + @setbacks[opposite(id)])
+      cuts.push((id, min(arm.stray_length(), band_length / 3.0)))
+    }
+  }
+
+  for (id, cut) in cuts { @setbacks[id] += cut }
+}
+
 // Makes one cluster of those at the two ends of a link.
 fn Merger.join_ends(edit self, frame: Frame, link: Size) {
   proved require @fits(frame) and 2 * link < frame.ends.size
@@ -118,7 +151,11 @@ fn Merger.join_ends(edit self, frame: Frame, link: Size) {
   claim @fits(frame) and identical(@merges.is_swallowed, old @merges.is_swallowed)
 
   (from, to) = @names_at(frame, link)
-  if from == to { return }
+  if from == to {
+    // A stray link may be all that merges its node.
+    @clusters[from] = @take_cluster(frame, from)
+    return
+  }
 
   var larger = @take_cluster(frame, from), smaller = @take_cluster(frame, to)
   if larger.parts.size < smaller.parts.size { swap(edit larger, edit smaller) }

@@ -1,8 +1,9 @@
-import ./network { arms_of }
+import ./network { arms_between, arms_of }
 import /tests/helpers { Chains }
 
 fn merges_in(chains: Chains) -> Merges {
-  merges_of(Frame(chains.nodes.size, arms_of(chains.nodes, chains.links), 4.0), 4.0)
+  frame = Frame(chains.nodes.size, arms_of(chains.nodes, chains.links), 4.0)
+  merges_of(frame, List.filled_by(chains.nodes.size, node => Size(node)), 4.0)
 }
 
 fn Merges.swallowed(self) -> List<Int> {
@@ -32,6 +33,17 @@ test "a link of another junction may cross a band, as a bridge does" {
   chains = Chains {}.add(1.0, [(10, 0), (0, 0), (0, 0.5)]).add(1.0, [(5, 9), (5, 0), (5.5, 0)])
   merges = merges_in(chains)
   expect merges.swallowed() == [1, 3] and merges.setbacks[..2] == [0.0, 1.0]
+}
+
+test "a stray link merges its nodes, and cuts bands back only if they'd leave it no area" {
+  (end, setbacks) =
+    each(((0.0, 9.0), [1.0, 1.0]), ((9.0, 0.0), [0.02, 0.02]), ((0.03, 0.0), [0.02, 0.01]))
+  chains = Chains {}.add(1.0, [(-9, 0), (0, 0), end])
+  home = (Size(1), chains.nodes[1])
+  frame = Frame(4, arms_of(chains.nodes, chains.links) + arms_between(home, home, 1.0, 1.0), 4.0)
+  merges = merges_of(frame, [0, 1, 2, 1], 4.0)
+  expect merges.swallowed() == [2] and merges.names == [none, 1, none, 1]
+  expect merges.setbacks[1..3] == setbacks
 }
 
 // The band of link 0 runs from x = 1 to x = 19. Short links zigzag below it from one of its ends to

@@ -56,7 +56,7 @@ pub fn are_equal_widths(a: F64, b: F64) -> Bool { (a - b).abs() <= width_precisi
 pub data Arm {
   node: Size,
   origin: Point,
-  direction: Point,  // Its length is 1.
+  direction: Point,  // Its length is 1, if the link has any.
   length: F64,
   left: F64,
   right: F64,
@@ -77,6 +77,11 @@ pub fn Arm.width(self) -> F64 { @left + @right }
 
 // Whether a length is so near the tolerance that a polygon of that size could lose its shape.
 pub fn Arm.is_negligible(self, length: F64) -> Bool { length <= 10.0 * @tolerance }
+
+pub fn Arm.has_length(self) -> Bool { not @is_negligible(@length) }
+
+// A link can only be stray if it's shorter than this.
+pub fn Arm.stray_length(self) -> F64 { @width() / 100.0 }
 
 // The widest gap that only rounding could have left, since each of its sides may have been moved.
 pub fn Arm.hairline(self) -> F64 { 2.0 * @tolerance }
@@ -107,19 +112,7 @@ pub fn arms_of(nodes: [Point], links: [Link]) -> List<Arm> fails Problem {
   if nodes.find_where(node => not is_in_range(node)) is some(node) { fail :bad_position(node) }
 
   var arms = List<Arm>()
-  for id, link in links {
-    forward = forward_arm(nodes, id, link)
-    arms.push(forward)
-    arms.push(Arm {
-      ..forward,
-      node: link.to,
-      origin: nodes[link.to],
-      direction: -forward.direction,
-      left: link.right,
-      right: link.left,
-    })
-  }
-
+  for id, link in links { arms.extend(checked_arms(nodes, id, link)) }
   arms
 }
 
@@ -184,24 +177,26 @@ fn is_in_range(node: Point) -> Bool {
 
 fn is_width(width: F64) -> Bool { 0.0 <= width <= largest_number }
 
-fn forward_arm(nodes: [Point], id: Int, link: Link) -> Arm fails Problem {
+fn checked_arms(nodes: [Point], id: Int, link: Link) -> [Arm; 2] fails Problem {
   from = nodes.get(link.from) else fail :unknown_node(id, link.from)
   to = nodes.get(link.to) else fail :unknown_node(id, link.to)
   if not (is_width(link.left) and is_width(link.right)) { fail :bad_width(id) }
 
-  width = link.left + link.right
-  length = (to.x - from.x).hypot(to.y - from.y)
-  arm = Arm {
-    node: link.from,
-    origin: from,
-    direction: (to - from) / length,
-    length,
-    left: link.left,
-    right: link.right,
-    tolerance: precision * max(width, max(from.max_abs_component(), to.max_abs_component())),
-  }
+  [arm, back] = arms_between((link.from, from), (link.to, to), link.left, link.right)
+  if link.from == link.to or not arm.has_length() { fail :no_length(id) }
+  if arm.is_negligible(arm.width()) { fail :no_width(id) }
+  [arm, back]
+}
 
-  if link.from == link.to or arm.is_negligible(length) { fail :no_length(id) }
-  if arm.is_negligible(width) { fail :no_width(id) }
-  arm
+// Returns the two arms of a link, given the number and the place of each of its nodes.
+pub fn arms_between(start: (Size, Point), end: (Size, Point), left: F64, right: F64) -> [Arm; 2] {
+  (from, to) = (start.1, end.1)
+  length = (to.x - from.x).hypot(to.y - from.y)
+  direction = (to - from) / length
+  tolerance = precision * max(left + right, max(from.max_abs_component(), to.max_abs_component()))
+  forward = Arm { node: start.0, origin: from, direction, length, left, right, tolerance }
+  [
+    forward,
+    Arm { ..forward, node: end.0, origin: to, direction: -direction, left: right, right: left },
+  ]
 }
