@@ -15,6 +15,7 @@ import ./src/network
 import ./src/outlines
 import ./src/polygons
 import ./src/rings
+import ./src/strays { Tidy }
 import ./src/trims
 
 pub type Point = network.Point
@@ -268,9 +269,10 @@ pub fn lay_out_merged(
   }
 
   if not (miter_limit >= 1.0) { fail :bad_miter_limit }
-  var frame = frame_of(nodes, links, miter_limit)
-  short_links = short_links_of(frame)
-  plan = merges.merges_of(frame, List.filled_by(nodes.size, node => Size(node)), miter_limit)
+  var tidy = tidy_of(nodes, links, miter_limit)
+  short_links = reports_of(tidy)
+  var frame = take tidy.frame
+  plan = merges.merges_of(frame, tidy.homes, miter_limit)
   (merged_junctions, borders) = merged.junctions_of(frame, plan, min_hole_area)
   proof merged.junctions_keep_large_holes(frame, plan, min_hole_area)
   spec unmerged = frame
@@ -331,6 +333,18 @@ fn frame_of(nodes: [Point], links: [Link], miter_limit: F64) -> Frame fails Prob
   }
 
   Frame(nodes.size, network.arms_of(nodes, links), miter_limit)
+}
+
+fn tidy_of(nodes: [Point], links: [Link], miter_limit: F64) -> Tidy fails Problem {
+  strays.tidy_of(nodes.size, network.arms_of(nodes, links, is_merging: true), miter_limit)
+}
+
+// A stray link is too short in the frame, but has no length left there to report.
+fn reports_of(tidy: Tidy) -> List<ShortLink> {
+  short_links_of(tidy.frame).map(short => match tidy.strays.get(short.link) {
+    some(stray) => ShortLink { ..short, length: stray.length, needed: stray.needed }
+    none => short
+  })
 }
 
 fn short_links_of(frame: Frame) -> List<ShortLink> {

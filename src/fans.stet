@@ -20,6 +20,26 @@ pub fn fans_of(node_count: Size, arms: [Arm]) -> List<Fan> fails Problem {
 
   claim if fails problem { is_clash(problem, arms) }
 
+  fans = sorted_fans(node_count, arms)
+  for node, fan in fans {
+    if clashes_at(fan, arms).first() is some((a, b)) {
+      fail :same_direction(node, link_of(min(a, b)), link_of(max(a, b)))
+    }
+  }
+
+  fans
+}
+
+// Returns every two neighboring arms that leave a node in the same direction.
+pub fn clashes_in(node_count: Size, arms: [Arm]) -> List<(Size, Size)> {
+  proved require every arm in arms { arm.node < node_count }
+
+  sorted_fans(node_count, arms).flat_map(fan => clashes_at(fan, arms))
+}
+
+fn sorted_fans(node_count: Size, arms: [Arm]) -> List<Fan> {
+  proved require every arm in arms { arm.node < node_count }
+
   var fans = List.filled(node_count, Fan())
   for id, arm in arms {
     invariant fans.size == node_count and has_every_arm(fans, arms[..id])
@@ -29,17 +49,20 @@ pub fn fans_of(node_count: Size, arms: [Arm]) -> List<Fan> fails Problem {
   }
 
   angles = arms.map(arm => bearing_of(arm.direction))
-  for node, edit fan in fans {
-    fan.sort_by(id => angles[id])
-    for at, id in fan {
-      next = next_in(fan, at)
-      if id != next and have_same_direction(arms[id], arms[next]) {
-        fail :same_direction(node, link_of(min(id, next)), link_of(max(id, next)))
-      }
-    }
+  for edit fan in fans { fan.sort_by(id => angles[id]) }
+  fans
+}
+
+fn clashes_at(fan: [Size], arms: [Arm]) -> List<(Size, Size)> {
+  proved require every id in fan { id < arms.size }
+
+  var clashes = List<(Size, Size)>()
+  for at, id in fan {
+    next = next_in(fan, at)
+    if id != next and have_same_direction(arms[id], arms[next]) { clashes.push((id, next)) }
   }
 
-  fans
+  clashes
 }
 
 pub spec fn has_every_arm(fans: [Fan], arms: [Arm]) -> Bool {

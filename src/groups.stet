@@ -25,6 +25,16 @@ pub fn Groups.name_of(edit self, item: Size) -> Size {
   at
 }
 
+// Returns the name of each item's group.
+pub fn Groups.names(self) -> List<Size> {
+  var names = List<Size>()
+  for item, parent in @parents {
+    names.push(if parent == item { item } else { names[parent] })
+  }
+
+  names
+}
+
 pub fn Groups.join(edit self, a: Size, b: Size) {
   proved require a < @parents.size and b < @parents.size
 
@@ -38,5 +48,6 @@ pub fn Groups.join(edit self, a: Size, b: Size) {
 test "a group is named by its lowest item" {
   var groups = Groups(7)
   for (a, b) in [(5, 6), (4, 5), (2, 0), (6, 1), (4, 1)] { groups.join(a, b) }
+  expect groups.names() == [0, 1, 0, 3, 1, 1, 1]
   expect List.filled_by(7, item => groups.name_of(item)) == [0, 1, 0, 3, 1, 1, 1]
 }

@@ -83,6 +83,8 @@ pub fn Arm.has_length(self) -> Bool { not @is_negligible(@length) }
 // A link can only be stray if it's shorter than this.
 pub fn Arm.stray_length(self) -> F64 { @width() / 100.0 }
 
+pub fn Arm.may_be_stray(self) -> Bool { @length < @stray_length() }
+
 // The widest gap that only rounding could have left, since each of its sides may have been moved.
 pub fn Arm.hairline(self) -> F64 { 2.0 * @tolerance }
 
@@ -93,8 +95,9 @@ pub fn opposite(arm: Size) -> Int {
   if arm % 2 == 0 { arm + 1 } else { arm - 1 }
 }
 
-// Checks a network, and returns the two arms of each link.
-pub fn arms_of(nodes: [Point], links: [Link]) -> List<Arm> fails Problem {
+// Checks a network, and returns the two arms of each link. When merging, a link that may be stray
+// needs no length.
+pub fn arms_of(nodes: [Point], links: [Link], is_merging: Bool = false) -> List<Arm> fails Problem {
   claim if succeeds { result.size == 2 * links.size }
   claim if succeeds {
     every link in links { is_well_formed(link, nodes.size) }
@@ -112,7 +115,7 @@ pub fn arms_of(nodes: [Point], links: [Link]) -> List<Arm> fails Problem {
   if nodes.find_where(node => not is_in_range(node)) is some(node) { fail :bad_position(node) }
 
   var arms = List<Arm>()
-  for id, link in links { arms.extend(checked_arms(nodes, id, link)) }
+  for id, link in links { arms.extend(checked_arms(nodes, id, link, is_merging)) }
   arms
 }
 
@@ -177,13 +180,14 @@ fn is_in_range(node: Point) -> Bool {
 
 fn is_width(width: F64) -> Bool { 0.0 <= width <= largest_number }
 
-fn checked_arms(nodes: [Point], id: Int, link: Link) -> [Arm; 2] fails Problem {
+fn checked_arms(nodes: [Point], id: Int, link: Link, is_merging: Bool) -> [Arm; 2] fails Problem {
   from = nodes.get(link.from) else fail :unknown_node(id, link.from)
   to = nodes.get(link.to) else fail :unknown_node(id, link.to)
   if not (is_width(link.left) and is_width(link.right)) { fail :bad_width(id) }
 
   [arm, back] = arms_between((link.from, from), (link.to, to), link.left, link.right)
-  if link.from == link.to or not arm.has_length() { fail :no_length(id) }
+  is_long_enough = arm.has_length() or (is_merging and arm.may_be_stray())
+  if link.from == link.to or not is_long_enough { fail :no_length(id) }
   if arm.is_negligible(arm.width()) { fail :no_width(id) }
   [arm, back]
 }

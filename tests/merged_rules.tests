@@ -167,10 +167,18 @@ fn Merged.borders_its_source(self, edge: Edge) -> Bool {
     :link(id, :left) => @band(id) is some(band) and ends == (band.to.left, band.from.left)
     :node(node) => if @layout.merged_junctions.get(node) is some(junction) {
       rings_of(junction).any(ring => edges_of(ring).has(ends))
+    } else if @layout.junctions.first_where(it => it.node == node) is some(junction) {
+      @name_of(node) is none and edges_of(junction.polygon).has(ends)
     } else {
-      @name_of(node) is none and @case.borders_its_source(edge)
+      @name_of(node) is none and @dead_end_at(node) == ends
     }
   }
+}
+
+fn Merged.dead_end_at(self, node: Int) -> (Point, Point)? {
+  [id] = @case.links_at(node) else return none
+  Band { from, to, .. } = try @band(id)
+  if @case.links[id].from == node { (from.left, from.right) } else { (to.right, to.left) }
 }
 
 pub fn any_origin(edit rng: Rng) -> Point { point(5e5, 5e6) * F64(rng.below(2)) }

@@ -324,7 +324,7 @@ fn Case.expect_outlines_on_border(self) {
   }
 }
 
-pub fn Case.borders_its_source(self, edge: Edge) -> Bool {
+fn Case.borders_its_source(self, edge: Edge) -> Bool {
   ends = (edge.from, edge.to)
   match edge.source {
     :link(id, :right) => ends == (@layout.bands[id].from.right, @layout.bands[id].to.right)

@@ -94,14 +94,22 @@ fn Split.expect_as_whole(self) {
     expect distance_between(band.to, other.to) <= error + if is_new[link.to] { leeway } else { 0.0 }
   }
 
-  for node in 0..@whole.nodes.size {
-    (rings, others) = (rings_at(found, node), rings_at(wanted, node))
-    expect is_new[node]
-      or (rings.size == others.size
-        and rings.all(it => others.any(ring => is_like(it, ring, error))))
+  // A merged junction leaves out its bands, so it may gain what one of them loses at its far end.
+  var may_gain = Set<Int>()
+  for name, junction in wanted.layout.merged_junctions {
+    links = junction.links.map(id => @whole.links[id])
+    if links.any(link => is_new[link.from] or is_new[link.to]) { may_gain.add(name) }
   }
 
-  expect area_of(found).is_near(area_of(wanted), 100.0 * error)
+  for node in 0..@whole.nodes.size {
+    if is_new[node] or may_gain.has(node) { continue }
+    (rings, others) = (rings_at(found, node), rings_at(wanted, node))
+    expect rings.size == others.size
+      and rings.all(it => others.any(ring => is_like(it, ring, error)))
+  }
+
+  gain = area_of(found) - area_of(wanted)
+  expect gain >= -100.0 * error and (gain <= 100.0 * error or not may_gain.is_empty())
 }
 
 fn area_of(merged: Merged) -> F64 { merged.rings().sum(ring => signed_area(ring)) }

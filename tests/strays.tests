@@ -88,3 +88,41 @@ test "so is a link from a node to itself, and one with no length that joins no o
   expect merge(looped) fails :no_length(1)
   expect merge(road(4.0, List.filled(each(2, 3), (1.0, 1.0)))) fails :no_length(0)
 }
+
+test "a link needs a width, and is at fault by its own number, beside a repeated vertex too" {
+  var chains = road(4.0, [(-50, 0), (0, 0), (0, 0), (-20, 0)])
+  expect merge(chains) fails :same_direction(1, 0, 2)
+  chains.links[1] = link(1, 2, 0.0, 1e-120)
+  chains.nodes = chains.nodes.map(node => node + point(1, 1))
+  expect merge(chains) fails :no_width(1)
+}
+
+test "such a link is said to need a hundredth of its total width" {
+  layout = merge(road(4.0, [(-50, 0), (0, 0), (-0.01, 0), (40, 30), (40, 30)]))
+  expect layout.short_links.map(it => (it.link, it.length, it.needed))
+    == [(1, 0.01, 0.08), (3, 0.0, 0.08)]
+}
+
+// Returns points that are a centimetre apart, along the x axis.
+fn steps(centimetres: [Int]) -> List<(F64, F64)> { centimetres.map(x => (F64(x) / 100.0, 0.0)) }
+
+test "a line may take a few steps out and back, but can't retrace itself for long" {
+  layout = merge(road(4.0, steps([-5000, 0, 1, 2, 3, 2, 1, 0, 5000])))
+  expect layout.has_area(800.0) and layout.merged_junctions.size == 1
+
+  out = List.filled_by(30, x => Int(x))
+  expect merge(road(4.0, steps([-5000] + out + out.reversed() + [5000]))) fails :same_direction(
+    _, _, _,
+  )
+}
+
+test "a long line may step back again and again" {
+  layout = merge(road(4.0, steps(List.filled_by(200, at => at + 2 * (at % 2)) + [300])))
+  expect layout.has_area(24.0) and layout.short_links.size == 99
+}
+
+test "a cut that makes room for a junction leaves a tiny link its band" {
+  layout = merge(road(4.0, [(-50, 0), (0, 0), (0, 0), (0.01, 0), (50, 0)]))
+  layout.expect_swallowed([1], [1, 2])
+  expect layout.has_area(800.0)
+}

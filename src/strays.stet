@@ -1,0 +1,154 @@
+// Finds the stray links of a network that's to be merged, and shrinks each of them to a point.
+
+import ./fans { clashes_in }
+import ./frame { Frame }
+import ./groups { Groups }
+import ./network { Arm, Point, Problem, arms_between, link_of }
+
+// A stray link's length as it was given, and the length that it's reported to need.
+pub data Stray { length: F64, needed: F64 }
+
+pub data Tidy {
+  frame: Frame,       // Every link ends at the homes of its nodes.
+  homes: List<Size>,  // For each node, the lowest one that stray links join it to, or else itself.
+  strays: Map<Int, Stray>,
+}
+
+// Links that are joined end to end, and the nodes that they join.
+data Knot {
+  places: List<Point> = [],  // There's one for each arm of those links.
+  stray_length: F64 = 0.0,   // This is the widest link's.
+  has_other_link: Bool = false,
+}
+
+// Each knot is keyed by its lowest node, which is the home of all its nodes.
+data Knots { homes: List<Size>, by_home: Map<Size, Knot> }
+
+pub fn tidy_of(node_count: Size, given: [Arm], miter_limit: F64) -> Tidy fails Problem {
+  strays = undrawable_strays(node_count, given)
+  knots = Knots(node_count, given, strays)
+  arms = knots.shrink(given)
+  if without_length(arms, strays).first() is some(link) { fail :no_length(link) }
+
+  Tidy {
+    frame: Frame(node_count, arms, miter_limit),
+    homes: knots.homes,
+    strays: Map.of(strays.keys(), link => {
+      arm = given[2 * link]
+      (Int(link), Stray { length: arm.length, needed: arm.stray_length() })
+    }),
+  }
+}
+
+// Returns the stray links that have no length or step straight back. Shrinking them can leave
+// others like that, as where a line takes two steps out and two back.
+fn undrawable_strays(node_count: Size, given: [Arm]) -> Set<Size> {
+  var strays = Set<Size>()
+  if not given.any(arm => arm.may_be_stray()) { return strays }
+
+  loop {
+    arms = Knots(node_count, given, strays).shrink(given)
+    var found = without_length(arms, strays)
+    if found.is_empty() { found = steps_back(node_count, given, arms) }
+    found.retain(link => given[2 * link].may_be_stray())
+    more = shrinkable(node_count, given, strays, found)
+    if more.is_empty() { return strays }
+    strays.extend(more)
+  }
+}
+
+// Returns the links that have no length, apart from the stray ones.
+fn without_length(arms: [Arm], strays: Set<Size>) -> List<Size> {
+  var links = List<Size>()
+  for link in 0..arms.size / 2 {
+    if not arms[2 * link].has_length() and not strays.has(link) { links.push(link) }
+  }
+
+  links
+}
+
+// Of two links that leave a node in the same direction, it's the shorter that steps back along the
+// other, unless only the longer may be stray.
+fn steps_back(node_count: Size, given: [Arm], arms: [Arm]) -> List<Size> {
+  var links = List<Size>()
+  for (a, b) in clashes_in(node_count, arms) {
+    for (id, other) in [(a, b), (b, a)] {
+      if arms[id].length <= arms[other].length or not given[other].may_be_stray() {
+        links.push(link_of(id))
+      }
+    }
+  }
+
+  links
+}
+
+// Returns those of the links that were found whose knots can be shrunk, with the stray links that
+// they adjoin.
+fn shrinkable(node_count: Size, given: [Arm], strays: Set<Size>, found: [Size]) -> List<Size> {
+  knots = Knots(node_count, given, strays.union(Set.of(found)))
+  homes = knots.homes_where(knot => knot.has_other_link and knot.is_small())
+  found.filter(link => homes.has(knots.homes[given[2 * link].node]))
+}
+
+fn Knots.new(node_count: Size, given: [Arm], links: Set<Size>) -> Knots {
+  var groups = Groups(node_count)
+  for link in links { groups.join(given[2 * link].node, given[2 * link + 1].node) }
+  homes = groups.names()
+
+  var by_home = Map<Size, Knot>()
+  for link in links {
+    (from, to) = (given[2 * link], given[2 * link + 1])
+    edit knot = by_home.get_or_insert(homes[from.node], Knot {})
+    knot.places.extend([from.origin, to.origin])
+    knot.stray_length = max(knot.stray_length, from.stray_length())
+  }
+
+  for id, arm in given {
+    if edit by_home.get(homes[arm.node]) is some(knot) and not links.has(link_of(id)) {
+      knot.has_other_link = true
+    }
+  }
+
+  Knots { homes, by_home }
+}
+
+fn Knots.homes_where(self, is_wanted: fn(Knot) -> Bool) -> Set<Size> {
+  Set.of(@by_home.filter_map((home, knot) => if is_wanted(knot) { home } else { none }))
+}
+
+// Returns the arms that the links have once each knot is shrunk to its middle.
+fn Knots.shrink(self, given: [Arm]) -> List<Arm> {
+  middles = Map.of_pairs(@by_home.map((home, knot) => (home, knot.middle())))
+  var arms = List<Arm>()
+  arms.reserve(given.size)
+  for link in 0..given.size / 2 {
+    (from, to) = (given[2 * link], given[2 * link + 1])
+    (start, end) = (@homes[from.node], @homes[to.node])
+    arms.extend(
+      arms_between(
+        (start, middles.get(start) else from.origin),
+        (end, middles.get(end) else to.origin),
+        from.left,
+        from.right,
+      )
+    )
+  }
+
+  arms
+}
+
+// Returns the mean of the different places. They're added up in order, so that even its rounding
+// doesn't depend on the numbering.
+fn Knot.middle(self) -> Point {
+  var places = @places.sorted_by(place => (place.x, place.y)), total = Point.zero()
+  places.dedup()
+  first = places.first() else return total
+  for place in places { total += place - first }
+  first + total / F64(places.size)
+}
+
+// Whether shrinking it moves no node farther than shrinking one stray link could.
+fn Knot.is_small(self) -> Bool {
+  middle = @middle()
+  @places.all(place => (place - middle).length() <= @stray_length / 2.0)
+}
