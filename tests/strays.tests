@@ -1,5 +1,6 @@
 // Examples of merging stray vertices.
 
+import math { tau }
 import thicken { MergedLayout, Point, lay_out, lay_out_merged, point, signed_area }
 import ./helpers { Chains, link, points, road }
 import ./rules { winding }
@@ -125,4 +126,39 @@ test "a cut that makes room for a junction leaves a tiny link its band" {
   layout = merge(road(4.0, [(-50, 0), (0, 0), (0, 0), (0.01, 0), (50, 0)]))
   layout.expect_swallowed([1], [1, 2])
   expect layout.has_area(800.0)
+}
+
+test "a vertex that's a centimetre out of place doesn't crack a bend" {
+  chains = road(4.0, [(-50, 0), (0, 0), (-0.01, 0.001), (40, 30)])
+  layout = merge(chains)
+  layout.expect_swallowed([1], [1, 2])
+  expect layout.covers(point(0.5, -1.5)) and layout.has_area(799.99)
+  expect layout.short_links == lay_out(chains.nodes, chains.links).short_links
+}
+
+test "nor does it barb a corner" {
+  layout = merge(road(4.0, [(-15, 0), (0, 0), (-0.01, -0.01), (0, 15)]))
+  layout.expect_swallowed([1], [1, 2])
+  expect has_corners(layout.merged_junctions[1].polygon, [(-4, -4), (4, -4), (4, 4), (-4, 4)], 0.01)
+  expect not layout.covers(point(8, 3)) and layout.has_area(240.0)
+}
+
+test "or a dead end" {
+  layout = merge(road(4.0, [(-50, 0), (0, 0), (0, 0.01)]))
+  layout.expect_swallowed([1], [1, 2])
+  expect layout.has_area(400.0)
+}
+
+test "a link that fits isn't stray, and nor is one that's a hundredth of its width or longer" {
+  straight = merge(road(4.0, [(-50, 0), (0, 0), (0.01, 0), (50, 0)]))
+  expect straight.short_links.is_empty() and straight.bodies.all(body => body is :band(_))
+  expect merge(road(4.0, [(-50, 0), (0, 0), (0, 0.1), (40, 30)])).has_area(802.73)
+}
+
+test "a finely sampled ring keeps its shape" {
+  angles = List.filled_by(400, at => tau * F64(at) / 400.0)
+  var ring = road(2.0, angles.map(angle => (angle.cos(), angle.sin())))
+  ring.links.push(link(399, 0, 2.0, 2.0))
+  layout = merge(ring)
+  expect layout.merged_junctions[0].swallowed.size == 400 and layout.has_area(28.27)
 }
