@@ -1,12 +1,14 @@
 // Splits nodes of random networks in two, with a stray link between the halves. Merging has to give
 // what it does for the whole nodes, which are halfway along those links.
 
+import math { tau }
 import random { Rng }
-import thicken { Corners, Link, Point, lay_out_merged, signed_area }
+import thicken { Corners, Link, Point, lay_out, lay_out_merged, point, signed_area }
+import ./helpers { road }
 import ./merged_order { is_like }
 import ./merged_rules { Merged, any_origin, merged, rings_of }
 import ./networks { crowded_case, random_junction }
-import ./rules { Case }
+import ./rules { Case, distance_to, edges_of }
 
 // The new nodes and links come after the whole network's own.
 data Split { whole: Case, nodes: List<Point>, links: List<Link> }
@@ -39,6 +41,18 @@ fn Split.step_back(edit self, edit rng: Rng) {
   (width, span) = (link.left + link.right, @nodes[link.to] - @nodes[link.from])
   length = width * 0.0099 * F64(10).pow(-2.0 * rng.float())
   @add_stray(edit rng, link.from, width, span * (length / 2.0 / span.length()), kept: id)
+}
+
+fn heading(angle: F64) -> Point { point(angle.cos(), angle.sin()) }
+
+// Returns false if the new link fits between its junctions, and so isn't stray.
+fn Split.step_aside(edit self, edit rng: Rng) -> Bool {
+  link = @links[rng.below(@links.size)]
+  width = link.left + link.right
+  length = width * 0.0099 * F64(10).pow(-2.0 * rng.float())
+  @add_stray(edit rng, link.to, width, heading(tau * rng.float()) * (length / 2.0))
+  layout = lay_out(@nodes, @links, @whole.limit) catch :same_direction(_, _, _) { return false }
+  layout.short_links.any(short => short.link == @links.size - 1)
 }
 
 // Checks that each stray link is reported and swallowed, and returns the layout without them.
@@ -140,5 +154,28 @@ test "nor does a small step straight back" (seed: u64) {
     split.step_back(edit rng)
     split.repeat_nodes(edit rng)
     split.expect_as_whole()
+  }
+}
+
+test "nor does a small step in any direction, if it's too short for its junctions" (seed: u64) {
+  var rng = random.new(seed), splits = whole_networks(edit rng)
+  for edit split in splits {
+    if not split.step_aside(edit rng) { continue }
+    split.repeat_nodes(edit rng)
+    split.expect_as_whole()
+  }
+}
+
+test "a bend keeps its outline, if up to three vertices are added within a centimetre" (seed: u64) {
+  var rng = random.new(seed)
+  end = heading(F64(rng.below(181) - 90).to_radians()) * 50.0
+  extra = List.filled_by(1 + rng.below(3), _ => heading(tau * rng.float()) * 0.01)
+  [whole, untidy] = [List<Point>(), extra].map(added => {
+    chains = road(4.0, ([point(-50, 0), point(0, 0)] + added + [end]).map(it => (it.x, it.y)))
+    lay_out_merged(chains.nodes, chains.links).outlines.flat_map(outline => outline.polygon())
+  }) else return
+
+  for (ring, other) in [(whole, untidy), (untidy, whole)] {
+    expect ring.all(corner => edges_of(other).any(((a, b)) => distance_to(a, b, corner) <= 0.03))
   }
 }
