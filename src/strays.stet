@@ -3,7 +3,8 @@
 import ./fans { clashes_in }
 import ./frame { Frame }
 import ./groups { Groups }
-import ./network { Arm, Point, Problem, arms_between, link_of }
+import ./network { Arm, Point, Problem, arms_between, link_of, opposite }
+import ./trims { is_too_short, needed_length }
 
 // A stray link's length as it was given, and the length that it's reported to need.
 pub data Stray { length: F64, needed: F64 }
@@ -24,8 +25,28 @@ data Knot {
 // Each knot is keyed by its lowest node, which is the home of all its nodes.
 data Knots { homes: List<Size>, by_home: Map<Size, Knot> }
 
+// Whether a link is too short for its junctions can only be told once the network can be drawn. So
+// the links that prevent that are shrunk first.
 pub fn tidy_of(node_count: Size, given: [Arm], miter_limit: F64) -> Tidy fails Problem {
-  strays = undrawable_strays(node_count, given)
+  undrawable = undrawable_strays(node_count, given)
+  drawable = Tidy(node_count, given, undrawable, miter_limit)
+  short = short_strays(node_count, given, undrawable, drawable.frame)
+  if short.is_empty() { return drawable }
+
+  var tidy = Tidy(node_count, given, undrawable.union(Set.of(short)), miter_limit)
+  for link in short {
+    needed = needed_length(drawable.frame.ends[2 * link], drawable.frame.ends[2 * link + 1])
+    if edit tidy.strays.get(link) is some(stray)
+        and given[2 * link].is_negligible(stray.length - needed) {
+      stray.needed = needed
+    }
+  }
+
+  tidy
+}
+
+fn Tidy.new(node_count: Size, given: [Arm], strays: Set<Size>, miter_limit: F64) -> Tidy
+    fails Problem {
   knots = Knots(node_count, given, strays)
   arms = knots.shrink(given)
   if without_length(arms, strays).first() is some(link) { fail :no_length(link) }
@@ -55,6 +76,61 @@ fn undrawable_strays(node_count: Size, given: [Arm]) -> Set<Size> {
     if more.is_empty() { return strays }
     strays.extend(more)
   }
+}
+
+// Returns the links to shrink for being too short, in a frame where `strays` are already shrunk.
+fn short_strays(node_count: Size, given: [Arm], strays: Set<Size>, frame: Frame) -> List<Size> {
+  var tiny = Set<Size>()
+  for link in 0..given.size / 2 {
+    if given[2 * link].may_be_stray() { tiny.add(link) }
+  }
+
+  if tiny.is_empty() { return [] }
+  is_short = List.filled_by(given.size, id => {
+    tiny.has(link_of(id)) and is_too_short(frame.ends[id], frame.ends[opposite(id)])
+  })
+
+  // Where two adjoin, all their run of tiny links is shrunk or none of it is. Shrinking just some
+  // of a finely sampled line would turn the links beside those, and change its shape.
+  runs = Knots(node_count, given, tiny)
+  var adjoining = Set<Size>(), crowded_runs = Set<Size>()
+  for node, fan in frame.fans {
+    links = fan.filter(id => is_short[id]).map(link_of)
+    if links.size < 2 { continue }
+    adjoining.extend(links)
+    crowded_runs.add(runs.homes[node])
+  }
+
+  whole_runs = crowded_runs.intersection(runs.homes_where(run => run.is_small()))
+  found = tiny.keys().filter(link => {
+    is_alone = is_short[2 * link] and not adjoining.has(link)
+    not strays.has(link) and (is_alone or whole_runs.has(runs.homes[given[2 * link].node]))
+  })
+
+  harmless(node_count, given, strays, shrinkable(node_count, given, strays, found))
+}
+
+// Leaves out each knot that, once it's shrunk, would have a link with no length or with the same
+// direction as another. That happens to the two long sides of a triangle whose third is stray.
+fn harmless(
+  node_count: Size,
+  given: [Arm],
+  strays: Set<Size>,
+  take found: List<Size>,
+) -> List<Size> {
+  while not found.is_empty() {
+    all = strays.union(Set.of(found))
+    knots = Knots(node_count, given, all)
+    arms = knots.shrink(given)
+    at_fault = without_length(arms, all)
+      + clashes_in(node_count, arms).flat_map(((a, b)) => [link_of(a), link_of(b)])
+    homes = Set.of(at_fault.flat_map(link => [arms[2 * link].node, arms[2 * link + 1].node]))
+    kept = found.filter(link => not homes.has(arms[2 * link].node))
+    if kept.size == found.size { break }
+    found = kept
+  }
+
+  found
 }
 
 // Returns the links that have no length, apart from the stray ones.

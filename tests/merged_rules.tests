@@ -21,20 +21,29 @@ pub fn merged(case: Case, min_hole_area: F64 = 0.0) -> Merged {
 }
 
 pub fn Merged.expect_rules(self) {
+  @expect_fit()
+
+  // Stray links move their nodes, so tests/stray_model.tests has other layouts to compare those
+  // with.
+  has_stray = @case.layout.short_links.any(short => {
+    short.length < (@case.links[short.link].left + @case.links[short.link].right) / 100.0
+  })
+
+  if has_stray { return }
   expect @layout.short_links == @case.layout.short_links
-  expect @layout.bodies.map(body => copy body.label()) == @case.links.map(link => link.label)
-  expect @layout.merged_junctions.keys().is_sorted()
   expect @layout.junctions == @case.layout.junctions.filter(it => @name_of(it.node) is none)
   if @layout.short_links.is_empty() {
     expect @layout.merged_junctions.is_empty() and @layout.outlines == @case.layout.outlines
   }
 
-  for id in 0..@case.links.size { @expect_band_or_junction(id) }
-  @expect_fit()
+  for id in 0..@case.links.size { @expect_part_of_plain_band(id) }
 }
 
-// The polygons and the outlines fit one another.
+// Checks the rules that don't need the plain layout.
 pub fn Merged.expect_fit(self) {
+  expect @layout.bodies.map(body => copy body.label()) == @case.links.map(link => link.label)
+  expect @layout.merged_junctions.keys().is_sorted()
+  for id in 0..@case.links.size { @expect_band_or_junction(id) }
   for name, junction in @layout.merged_junctions {
     expect junction.node == name
     @expect_members(junction)
@@ -63,27 +72,31 @@ pub fn rings_of(junction: MergedJunction) -> List<List<Point>> {
   [copy junction.polygon] + junction.holes
 }
 
-// A band is a length of the plain one, and is the same at an end that isn't merged.
 fn Merged.expect_band_or_junction(self, id: Int) {
-  (link, plain, slack) = (@case.links[id], @case.layout.bands[id], @case.slack())
   swallowers = @layout.merged_junctions.values().filter(junction => junction.swallowed.has(id))
   match @layout.bodies[id] {
     :swallowed(_, name) => expect swallowers.map(junction => junction.node) == [name]
     :band(band) => {
-      expect swallowers.is_empty() and not @case.is_short(id)
-      expect band.from == plain.from or @name_of(link.from) is not none
-      expect band.to == plain.to or @name_of(link.to) is not none
+      expect swallowers.is_empty() and not @layout.short_links.any(short => short.link == id)
       expect band.polygon == [band.from.left, band.from.right, band.to.right, band.to.left]
-
-      [a, b, c, d] = band.polygon.map(corner => @case.relative_to(link, corner)) else return
-      expect a.x.is_near(b.x, slack) and c.x.is_near(d.x, slack) and a.x < d.x
-      expect [a.y - link.left, b.y + link.right, c.y + link.right, d.y - link.left].all(
-        off => off.abs() <= slack
-      )
-      expect a.x >= @case.relative_to(link, plain.from.left).x - slack
-      expect d.x <= @case.relative_to(link, plain.to.left).x + slack
     }
   }
+}
+
+// A band is a length of the plain one, and is the same at an end that isn't merged.
+fn Merged.expect_part_of_plain_band(self, id: Int) {
+  (link, plain, slack) = (@case.links[id], @case.layout.bands[id], @case.slack())
+  band = @band(id) else return
+  expect band.from == plain.from or @name_of(link.from) is not none
+  expect band.to == plain.to or @name_of(link.to) is not none
+
+  [a, b, c, d] = band.polygon.map(corner => @case.relative_to(link, corner)) else return
+  expect a.x.is_near(b.x, slack) and c.x.is_near(d.x, slack) and a.x < d.x
+  expect [a.y - link.left, b.y + link.right, c.y + link.right, d.y - link.left].all(
+    off => off.abs() <= slack
+  )
+  expect a.x >= @case.relative_to(link, plain.from.left).x - slack
+  expect d.x <= @case.relative_to(link, plain.to.left).x + slack
 }
 
 // A junction's nodes are those that its swallowed links lead to from its lowest.

@@ -133,7 +133,7 @@ test "a vertex that's a centimetre out of place doesn't crack a bend" {
   layout = merge(chains)
   layout.expect_swallowed([1], [1, 2])
   expect layout.covers(point(0.5, -1.5)) and layout.has_area(799.99)
-  expect layout.short_links == lay_out(chains.nodes, chains.links).short_links
+  expect lay_out(chains.nodes, chains.links).short_links.has(layout.short_links[0])
 }
 
 test "nor does it barb a corner" {
@@ -161,4 +161,34 @@ test "a finely sampled ring keeps its shape" {
   ring.links.push(link(399, 0, 2.0, 2.0))
   layout = merge(ring)
   expect layout.merged_junctions[0].swallowed.size == 400 and layout.has_area(28.27)
+}
+
+test "so does a finely sampled corner, even if a vertex is repeated there" {
+  first = each(0, 1)
+  across = steps(List.filled_by(51, at => at - 50))
+  up = List.filled_by(50, at => (0.0, F64(first + at) / 100.0))
+  layout = merge(road(4.0, [(-15.0, 0.0)] + across + up + [(0.0, 15.0)]))
+  expect layout.covers(point(3.99, -3.99)) and layout.has_area(240.0)
+}
+
+test "and a tight curve, unless all of it is within a two-hundredth of its width of one point" {
+  (radius, is_round) = each((1.0, true), (0.06, true), (0.05, false))
+  angles = List.filled_by(41, at => tau / 4.0 * F64(at) / 40.0)
+  curve = angles.map(angle => (radius * (angle.sin() - 1.0), radius * (1.0 - angle.cos())))
+  layout = merge(road(4.0, [(-15.0, 0.0)] + curve + [(0.0, 15.0)]))
+  expect layout.covers(point(3.9, -3.9)) != is_round and layout.covers(point(2.4, -2.4))
+}
+
+test "a stray link isn't shrunk if two others would then lie on each other, but the rest are" {
+  var chains = road(4.0, [(-15, 0), (0, 0), (-0.01, -0.01), (0, 15), (0, 60), (0.01, 60)])
+  chains.links.push(link(5, 3, 4.0, 4.0))
+  layout = merge(chains)
+  expect layout.merged_junctions.values().map(it => it.swallowed) == [[1], [3, 4, 5]]
+  expect not layout.covers(point(8, 3)) and layout.covers(point(0, 59))
+}
+
+test "nor are stray links that join no other" {
+  layout = merge(road(4.0, [(0, 0), (0.01, 0), (0.01, 0.01)]))
+  layout.expect_swallowed([0, 1], [0, 1, 2])
+  expect layout.covers(point(3.9, -3.9))
 }
