@@ -3,11 +3,11 @@
 import random { Rng }
 import thicken { Link, Point, lay_out, point, signed_area }
 import ./merged_rules { Merged, merged }
-import ./networks { crowded_case }
+import ./networks { bare_case, crowded_case }
 import ./rules { Case, distance_to, edges_of }
 
 // Renumbers the nodes and the links, and turns some of the links around.
-fn shuffled(case: Case, edit rng: Rng) -> Case {
+pub fn shuffled(case: Case, edit rng: Rng) -> Case {
   var ids = List.filled_by(case.nodes.size, node => Int(node)), nodes = case.nodes
   rng.shuffle(edit ids)
   for node, id in ids { nodes[id] = case.nodes[node] }
@@ -19,7 +19,7 @@ fn shuffled(case: Case, edit rng: Rng) -> Case {
   })
 
   rng.shuffle(edit links)
-  Case { ..case, nodes, links, layout: lay_out(nodes, links, case.limit) }
+  bare_case(nodes, links, case.limit)
 }
 
 // Whether a ring has the same area as another, and keeps to its edges.
@@ -29,7 +29,7 @@ pub fn is_like(ring: [Point], other: [Point], error: F64) -> Bool {
   })
 }
 
-fn expect_same_shapes(a: Merged, b: Merged, shift: Point, error: F64) {
+pub fn expect_same_shapes(a: Merged, b: Merged, shift: Point, error: F64) {
   firsts = a.rings() + a.layout.outlines.map(outline => outline.polygon())
   seconds = (b.rings() + b.layout.outlines.map(outline => outline.polygon())).map(
     ring => ring.map(corner => corner - shift)

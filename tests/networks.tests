@@ -2,7 +2,7 @@
 
 import math { tau }
 import random { Rng }
-import thicken { Link, Point, lay_out, point }
+import thicken { Layout, Link, Point, lay_out, point }
 import ./helpers { angle_between }
 import ./rules { Case, distance_to }
 
@@ -102,6 +102,16 @@ fn accepted_case(nodes: [Point], take links: List<Link>, limit: F64) -> Case {
     }
 
     return Case { nodes, links, limit, layout }
+  }
+}
+
+// Returns a network that's only to be merged, and so has no plain layout.
+pub fn bare_case(nodes: [Point], links: [Link], limit: F64) -> Case {
+  Case {
+    nodes,
+    links,
+    limit,
+    layout: Layout { bands: [], junctions: [], outlines: [], short_links: [] },
   }
 }
 

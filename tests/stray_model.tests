@@ -51,7 +51,10 @@ fn Split.step_aside(edit self, edit rng: Rng) -> Bool {
   width = link.left + link.right
   length = width * 0.0099 * F64(10).pow(-2.0 * rng.float())
   @add_stray(edit rng, link.to, width, heading(tau * rng.float()) * (length / 2.0))
-  layout = lay_out(@nodes, @links, @whole.limit) catch :same_direction(_, _, _) { return false }
+  layout = lay_out(@nodes, @links, @whole.limit) catch problem {
+    return problem is :no_length(_) | :same_direction(_, _, _)
+  }
+
   layout.short_links.any(short => short.link == @links.size - 1)
 }
 
