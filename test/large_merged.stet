@@ -4,8 +4,6 @@ import math { tau }
 import random
 import thicken { Link, MergedLayout, Point, lay_out_merged, point, signed_area }
 
-const time_limit = 120s
-
 data Network { nodes: List<Point> = [], links: List<Link> = [] }
 
 type Mismatch { what: Text }
@@ -29,7 +27,17 @@ fn Network.extend(edit self, from: Int, to: Point, width: F64) -> Int {
   @nodes.size - 1
 }
 
-fn Network.merge(self, name: Str, min_hole_area: F64 = 0.0) -> MergedLayout {
+fn line_through(nodes: [Point], left: F64 = 2.0, right: F64 = 2.0) -> Network {
+  links = List.filled_by(nodes.size - 1, at => Link { from: at, to: at + 1, left, right })
+  Network { nodes, links }
+}
+
+fn Network.merge(
+  self,
+  name: Str,
+  min_hole_area: F64 = 0.0,
+  time_limit: Duration = 120s,
+) -> MergedLayout {
   started = Clock.monotonic()
   layout = lay_out_merged(@nodes, @links, min_hole_area: min_hole_area)
   taken = Clock.monotonic() - started
@@ -155,6 +163,19 @@ fn check_sieve(side: Size) {
   check(layout.outlines.size == holes.size + 1, "the sieve's outlines")
 }
 
+fn tangle(links: Size) -> List<Point> {
+  List.filled_by(links + 1, at => point(F64(at.pow(2) % 997), F64(at.pow(3) % 1009)) / 100.0)
+}
+
+// A trace keeps crossing itself, as it does while a GPS receiver stands still.
+fn check_trace() {
+  layout = line_through(tangle(2999)).merge("a trace")
+  junction = layout.merged_junctions[0]
+  check(junction.swallowed.size == 2999 and junction.holes.is_empty(), "the trace's junction")
+  check(area_of(layout).is_near(397.15, 0.005), "the trace's area")
+  _ = line_through(tangle(5999)).merge("a longer trace", time_limit: 10s)
+}
+
 fn main() {
   check_city(317)
   check_hub(4000)
@@ -162,4 +183,5 @@ fn main() {
   check_zipper(4000)
   check_lattice(64)
   check_sieve(65)
+  check_trace()
 }
