@@ -176,6 +176,32 @@ fn check_trace() {
   _ = line_through(tangle(5999)).merge("a longer trace", time_limit: 10s)
 }
 
+fn heading(angle: F64) -> Point { point(angle.cos(), angle.sin()) }
+
+// Links cross each other millions of times in all of these, which leaves time only for work that
+// grows with their square.
+fn check_tangles() {
+  var rng = random.new(1), drift: List<Point> = [point(0, 0)]
+  for at in 0..14400 {
+    noise = heading(tau * rng.float()) * (-2.0 * (1.0 - rng.float()).ln()).sqrt()
+    drift.push(drift[at] * 0.9 + noise * 1.3)
+  }
+
+  // The spokes keep their bands, and it's their cut-off ends that cross.
+  var spokes = line_through(tangle(2000))
+  for at in 0..2000 { _ = spokes.extend(at, heading(tau * rng.float()) * 1e7, 2.0) }
+
+  for (name, network) in [
+    ("a drifting trace", line_through(drift)),
+    ("a one-sided trace", line_through(tangle(4000), right: 0.0)),
+    ("a trace at map coordinates", line_through(tangle(4000).map(it => it + point(5e5, 5e6)))),
+    ("a trace with spokes", spokes),
+  ] {
+    layout = network.merge(name, time_limit: 15s)
+    check(layout.merged_junctions.size == 1, "the junctions of {name}")
+  }
+}
+
 fn main() {
   check_city(317)
   check_hub(4000)
@@ -183,5 +209,6 @@ fn main() {
   check_zipper(4000)
   check_lattice(64)
   check_sieve(65)
+  check_tangles()
   check_trace()
 }
