@@ -6,10 +6,16 @@ import ./mesh { Mesh }
 import ./network { Point, Problem, link_of, opposite }
 import ./regions { Region, Step, borders_of, union_of }
 import ./rings { has_corner, signed_area, turns_between, without_repeats }
-import ./strips { cut_off }
+import ./strips { cut_off, is_wider_than }
 
 // A union may move a point a little at each of its steps, so it gets this share of the tolerance.
 const union_share = 1.0 / 32.0
+
+// This many centerlines can't cross often enough to be worth leaving any out of a mesh.
+const few_links = 32
+
+// A link that covers this many tolerances beside its centerline is in no danger of being flattened.
+const solid_width = 1000.0
 
 // What fills the space around the links that were swallowed in one place.
 pub data MergedJunction {
@@ -295,7 +301,9 @@ fn mesh_of(frame: Frame, merges: Merges, site: Site, union: Region, tolerance: F
     (arm, far) = (frame.ends[id].arm, opposite(id))
     (right, left) = corners_of(frame, merges, id)
     mesh.add_tie(right, left, id)
-    mesh.add_tie(right.mix(left, arm.right / arm.width()), arm.origin)
+    if needs_tie(frame, merges, site, link_of(id), tolerance) {
+      mesh.add_tie(right.mix(left, arm.right / arm.width()), arm.origin)
+    }
 
     // A band is added once, even if both its ends meet the junction. It outweighs the union, so
     // that a centerline that strays into it isn't a border.
@@ -306,11 +314,28 @@ fn mesh_of(frame: Frame, merges: Merges, site: Site, union: Region, tolerance: F
   }
 
   for ring in union { mesh.add_ring(ring) }
+
+  // If there's no band, it takes at least one centerline to tell the junction from scraps.
+  var has_tie = not site.arms.is_empty()
   for link in site.swallowed {
-    mesh.add_tie(frame.ends[2 * link].arm.origin, frame.ends[2 * link + 1].arm.origin)
+    (from, to) = (frame.ends[2 * link].arm, frame.ends[2 * link + 1].arm)
+    if from.has_length() and (not has_tie or needs_tie(frame, merges, site, link, tolerance)) {
+      mesh.add_tie(from.origin, to.origin)
+      has_tie = true
+    }
   }
 
   mesh
+}
+
+// The centerlines of a tangle cross millions of times. So a large junction does without those that
+// are sure to be held together by their own links' covers.
+fn needs_tie(frame: Frame, merges: Merges, site: Site, link: Size, tolerance: F64) -> Bool {
+  proved require merges.fits(frame) and 2 * link < frame.ends.size
+
+  (cover, arm) = (merges.footprints.of(:link(link)), frame.ends[2 * link].arm)
+  site.swallowed.size + site.arms.size <= few_links
+    or not is_wider_than(cover, arm, solid_width * tolerance)
 }
 
 // Returns the right and left corners where an arm's band starts.

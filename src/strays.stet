@@ -119,7 +119,7 @@ fn harmless(
   take found: List<Size>,
 ) -> List<Size> {
   while not found.is_empty() {
-    all = strays.union(Set.of(found))
+    all = Set.of(found).union(strays)
     knots = Knots(node_count, given, all)
     arms = knots.shrink(given)
     at_fault = without_length(arms, all)
@@ -161,7 +161,7 @@ fn steps_back(node_count: Size, given: [Arm], arms: [Arm]) -> List<Size> {
 // Returns those of the links that were found whose knots can be shrunk, with the stray links that
 // they adjoin.
 fn shrinkable(node_count: Size, given: [Arm], strays: Set<Size>, found: [Size]) -> List<Size> {
-  knots = Knots(node_count, given, strays.union(Set.of(found)))
+  knots = Knots(node_count, given, Set.of(found).union(strays))
   homes = knots.homes_where(knot => knot.has_other_link and knot.is_small())
   found.filter(link => homes.has(knots.homes[given[2 * link].node]))
 }

@@ -114,6 +114,15 @@ fn snapped(point: Point, xs: Span, tolerance: F64) -> Point {
   if point.x.is_near(nearest, tolerance) { Point { x: nearest, y: point.y } } else { point }
 }
 
+// Whether a region reaches farther than `distance` from the middle of an arm's link, to either
+// side.
+pub fn is_wider_than(region: Region, arm: Arm, distance: F64) -> Bool {
+  claim never panics
+
+  measured = region.map(ring => ring.map(point => arm.measure(point)))
+  [distance, -distance].any(y => covers(measured, Point { x: arm.length / 2.0, y }))
+}
+
 fn covers(region: Region, point: Point) -> Bool {
   var depth = 0.0
   for ring in region {

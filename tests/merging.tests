@@ -348,6 +348,20 @@ test "a thin band survives at a junction whose other links are rounded more coar
   expect_rules([(1e3, 0), (0, 0), (0, 5), (0, -0.5)], links)
 }
 
+test "a link with next to no width holds a junction together, however large that is" {
+  // The stub at (0, 0) makes the thin link too short, and the long road coarsens the rounding.
+  count = each(3, 40)
+  zigzag = List.filled_by(count, at => (F64(at) / 4.0, F64(at % 2) / 4.0))
+  chains = Chains {}
+    .add(1e-11, [(0, 0), (6, 0)])
+    .add(1.0, [(1e3, 0), (6, 0)])
+    .add(1.0, [(0, 0), (1, 0.1)])
+    .add(1.0, zigzag.map(((x, y)) => (-x, y)))
+  layout = merge(chains)
+  expect layout.only_merged().swallowed.size == count + 1
+  expect layout.only_merged().polygon.any(corner => corner.x < 0.0)
+}
+
 test "a band that's barely longer than rounding keeps its corners" {
   nodes: List<(F64, F64)> = [
     (8.220272453632298e-12, 6.17781841862538e-12),
