@@ -202,6 +202,36 @@ fn check_tangles() {
   }
 }
 
+fn zigzag(links: Size) -> Network {
+  line_through(List.filled_by(links + 1, at => point(F64(at), F64(at % 2))))
+}
+
+fn Network.turned(self, degrees: F64) -> Network {
+  Network { nodes: @nodes.map(node => node.rotate(heading(degrees.to_radians()))), links: @links }
+}
+
+fn Network.time_to_merge(self) -> Duration {
+  started = Clock.monotonic()
+  _ = lay_out_merged(@nodes, @links)
+  Clock.monotonic() - started
+}
+
+// A busy machine can slow any one run, so the two get a few tries, side by side.
+fn check_time_when_turned(name: Str, network: Network, degrees: F64) {
+  turned = network.turned(degrees)
+  is_as_quick = any _ in 0..5 { turned.time_to_merge() < network.time_to_merge() * 3 }
+  check(is_as_quick, "the time for {name} at {degrees} degrees")
+}
+
+fn check_zigzag() {
+  for degrees in [0.0, 27.0, 117.0] {
+    layout = zigzag(20000).turned(degrees).merge("a zigzag at {degrees} degrees")
+    check(layout.merged_junctions.size == 1, "the zigzag's junctions")
+    check(area_of(layout).is_near(113139.43, 0.005), "the zigzag's area")
+    check_time_when_turned("a zigzag", zigzag(20000), degrees)
+  }
+}
+
 fn main() {
   check_city(317)
   check_hub(4000)
@@ -211,4 +241,5 @@ fn main() {
   check_sieve(65)
   check_tangles()
   check_trace()
+  check_zigzag()
 }
