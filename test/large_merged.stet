@@ -232,6 +232,21 @@ fn check_zigzag() {
   }
 }
 
+// No direction is slow, even for a junction whose legs run in several at once.
+fn check_directions() {
+  for degrees in 1..180 {
+    check_time_when_turned("a zigzag", zigzag(2500), F64(degrees))
+  }
+
+  var star = Network { nodes: [point(0, 0)] }
+  for degrees in [0.0, 90.0, 135.0, 210.0] {
+    var last = 0
+    for node in zigzag(5000).turned(degrees).nodes[1..] { last = star.extend(last, node, 2.0) }
+  }
+
+  for degrees in 9..180 by 18 { check_time_when_turned("a star", star, F64(degrees)) }
+}
+
 fn main() {
   check_city(317)
   check_hub(4000)
@@ -242,4 +257,5 @@ fn main() {
   check_tangles()
   check_trace()
   check_zigzag()
+  check_directions()
 }
