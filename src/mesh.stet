@@ -21,9 +21,17 @@ const rounds_per_tolerance = 8
 // By then the tolerance is far larger than the whole drawing.
 const max_doublings = 64
 
-// Vertices are swept in this direction. A sweep is slow along a line that's square to it, and few
-// drawings have long lines at this angle.
-const sweep_direction = Point { x: 0.8910065241883679, y: 0.4539904997395468 }
+// Vertices are usually swept in this direction. A sweep is slow along a line that's square to it,
+// and few drawings have long lines at this angle.
+const usual_direction = Point { x: 0.8910065241883679, y: 0.4539904997395468 }
+
+// A sweep is quick enough if there are this few edges, or it compares each with this many others.
+const few_edges = 128
+const pairs_per_edge = 32.0
+
+// One edge in this many is looked at, to tell how slow a sweep would be. It's a prime, so that it's
+// seldom in step with a pattern.
+const sample_step = 17
 
 pub data Vertex {
   point: Point,
@@ -46,6 +54,7 @@ pub spec fn Edge.is_below(self, count: Int) -> Bool { @from < count and @to < co
 // they're in the order of their starts.
 pub type Mesh {
   tolerance: F64,
+  direction: Point = usual_direction,  // That of its sweep.
   pub readonly vertices: List<Vertex>,
   pub readonly edges: List<Edge>,
 }
@@ -62,7 +71,7 @@ pub fn Mesh.add_ring(edit self, ring: [Point], weight: F64 = 1.0) {
   claim never panics
 
   first = @vertices.size
-  for point in ring { @vertices.push(vertex_at(point, @tolerance)) }
+  for point in ring { @vertices.push(@vertex_at(point)) }
   for at in 0..ring.size {
     @edges.push(Edge { from: first + at, to: first + (at + 1) % ring.size, weight })
   }
@@ -73,7 +82,7 @@ pub fn Mesh.add_tie(edit self, from: Point, to: Point, tag: Size? = none) {
   claim never panics
 
   first = @vertices.size
-  @vertices.extend([vertex_at(from, @tolerance), vertex_at(to, @tolerance)])
+  @vertices.extend([@vertex_at(from), @vertex_at(to)])
   @edges.push(Edge { from: first, to: first + 1, weight: 0.0, is_tie: true, tag })
 }
 
@@ -81,6 +90,7 @@ pub fn Mesh.add_tie(edit self, from: Point, to: Point, tag: Size? = none) {
 pub fn Mesh.settle(edit self) {
   claim never panics
 
+  @choose_direction()
   for _ in 0..max_doublings {
     for _ in 0..rounds_per_tolerance {
       @weld()
@@ -97,12 +107,63 @@ pub fn Mesh.settle(edit self) {
   @edges.clear()
 }
 
-fn vertex_at(point: Point, tolerance: F64) -> Vertex {
+// Returns the edges of a settled mesh, in the order that the usual sweep would have left them in.
+// That keeps its direction from showing in the order of any borders.
+pub fn Mesh.usual_order(self) -> List<Size> {
+  claim never panics
+  claim every id in result { id < @edges.size }
+
+  var ids = List.filled_by(@edges.size, id => Size(id))
+  if @direction == usual_direction { return ids }
+  spans = @edges.map(edge => @span_of(edge, usual_direction))
+  ids.sort_by(id => spans[id])
+  ids
+}
+
+fn Mesh.vertex_at(self, point: Point) -> Vertex {
   Vertex {
     point,
-    turned: Point { x: sweep_direction.dot(point), y: sweep_direction.cross(point) },
-    tolerance: max(tolerance, far_precision * point.max_abs_component()),
+    turned: Point { x: @direction.dot(point), y: @direction.cross(point) },
+    tolerance: max(@tolerance, far_precision * point.max_abs_component()),
   }
+}
+
+// Turns the sweep if it would be slow, and one of a few other directions is much quicker.
+fn Mesh.choose_direction(edit self) {
+  claim never panics
+
+  if @edges.size <= few_edges { return }
+  usual = @pairs_in(usual_direction)
+  if usual <= pairs_per_edge * F64(@edges.size) { return }
+
+  // They're a radian apart, so no regular drawing has lines that are square to many of them.
+  others = List.filled_by(7, at => Point { x: F64(at).cos(), y: F64(at).sin() })
+  best = others.min_by(direction => @pairs_in(direction)) else return
+  if 2.0 * @pairs_in(best) > usual { return }
+  @direction = best
+  @vertices = @vertices.map(vertex => @vertex_at(vertex.point))
+}
+
+// Returns about how many pairs of edges a sweep would compare.
+fn Mesh.pairs_in(self, direction: Point) -> F64 {
+  claim never panics
+
+  var spans = List<(F64, F64)>(), pairs = 0.0
+  for id in 0..@edges.size by sample_step { spans.push(@span_of(@edges[id], direction)) }
+  spans.sort_by(((start, _)) => start)
+  for at, (_, end) in spans {
+    pairs += F64(spans[at + 1..].partition_point(((start, _)) => start <= end + @tolerance))
+  }
+
+  pairs * F64(sample_step * sample_step)
+}
+
+// Returns where a sweep comes to an edge, and where it leaves it.
+fn Mesh.span_of(self, edge: Edge, direction: Point) -> (F64, F64) {
+  proved require edge.is_below(@vertices.size)
+
+  (a, b) = (direction.dot(@vertices[edge.from].point), direction.dot(@vertices[edge.to].point))
+  (min(a, b), max(a, b))
 }
 
 // Merges vertices that are too near each other, and puts the rest in the order of the sweep.
@@ -256,7 +317,7 @@ fn Mesh.find_splits(edit self) -> List<Split> {
       crosses = @passes_through(first, line, @edges[second], edit splits)
       is_crossed = @passes_through(second, other, @edges[first], edit splits)
       if crosses and is_crossed {
-        vertex = vertex_at(@crossing(@edges[first], line, @edges[second]), @tolerance)
+        vertex = @vertex_at(@crossing(@edges[first], line, @edges[second]))
         splits.push(Split { edge: first, along: line.along(vertex), vertex: @vertices.size })
         splits.push(Split { edge: second, along: other.along(vertex), vertex: @vertices.size })
         @vertices.push(vertex)

@@ -55,7 +55,7 @@ pub fn borders_of(take mesh: Mesh) -> List<List<Step>> {
   }
 
   var borders = List<List<Step>>()
-  for first in 0..sweep.next.size {
+  for first in mesh.usual_order().flat_map(edge => [2 * edge, 2 * edge + 1]) {
     invariant sweep.fits(mesh)
 
     if sweep.next[first] is none

@@ -50,6 +50,18 @@ test "a long row of squares has one border, in whatever order they come" {
   expect areas_of(union_of(squares, 1e-9)) == [200.0]
 }
 
+test "holes come in one order and start at the same corners, whichever way they're swept" {
+  // A ladder that's this long and steep is swept in another direction, and a short one isn't.
+  turn = vec2(F64(2.04).cos(), F64(2.04).sin())
+  [short, long] = [20, 300].map(count => {
+    holes = List.filled_by(count, at => box(F64(2 * at + 1), 1, F64(2 * at + 2), 2).reversed())
+    rings = [box(0, 0, 601, 3)] + holes
+    region_of(rings.map(ring => ring.map(corner => corner.rotate(turn))), 1e-9)
+  }) else return
+
+  expect long.size == 301 and long[..21] == short
+}
+
 test "a region covers once what random rings wind around, and nothing else" (seed: u64) {
   var rng = random.new(seed)
   tolerance = F64(10).pow(-3.0 - 10.0 * rng.float())
