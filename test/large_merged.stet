@@ -202,6 +202,24 @@ fn check_tangles() {
   }
 }
 
+// Thin wires cross a ring at random, and leave its junction a hole for nearly every crossing.
+fn check_net(wires: Size) {
+  var rng = random.new(1), ends = List.filled_by(2 * wires, at => Int(at))
+  var net = line_through(
+    ends.map(at => heading(tau * F64(at) / F64(2 * wires)) * (F64(wires) / 8.0 + F64(at % 2) / 2.0))
+  )
+
+  rng.shuffle(edit ends)
+  for at in 0..wires {
+    if (ends[2 * at] - ends[2 * at + 1]).abs() > 1 {
+      net.link(ends[2 * at], ends[2 * at + 1], 0.01)
+    }
+  }
+
+  layout = net.merge("a net", time_limit: 25s)
+  check(layout.merged_junctions[0].holes.size > wires * wires / 10, "the net's holes")
+}
+
 fn zigzag(links: Size) -> Network {
   line_through(List.filled_by(links + 1, at => point(F64(at), F64(at % 2))))
 }
@@ -256,6 +274,7 @@ fn main() {
   check_sieve(65)
   check_tangles()
   check_trace()
+  check_net(1200)
   check_zigzag()
   check_directions()
 }
