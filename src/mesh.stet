@@ -5,6 +5,7 @@
 // that's within rounding of it. So a ring is always still closed, the two sides of a hairline gap
 // become one edge, and every vertex is clearly on one side of each edge that's left.
 
+import ./cycles { are_below }
 import ./network { Point }
 
 // Rounding may move a point by this share of its coordinates. That's more than the tolerance at the
@@ -306,26 +307,68 @@ fn Mesh.find_splits(edit self) -> List<Split> {
   claim @has_all(result)
 
   lines = @edges.map(edge => @line_of(edge))
+  (rows, first_rows) = rows_of(lines)
   var splits = List<Split>()
-  for first, line in lines {
-    for second in first + 1..lines.size {
-      other = lines[second]
-      margin = 2.0 * (line.margin + other.margin)
-      if other.from.x - line.to.x > margin { break }
-      if max(line.clearance_of(other), other.clearance_of(line)) > margin { continue }
+  for row, ids in rows {
+    for at, first in ids {
+      line = lines[first]
+      for second in ids[at + 1..] {
+        other = lines[second]
+        margin = 2.0 * (line.margin + other.margin)
+        if other.from.x - line.to.x > margin { break }
+        if max(line.clearance_of(other), other.clearance_of(line)) > margin { continue }
 
-      crosses = @passes_through(first, line, @edges[second], edit splits)
-      is_crossed = @passes_through(second, other, @edges[first], edit splits)
-      if crosses and is_crossed {
-        vertex = @vertex_at(@crossing(@edges[first], line, @edges[second]))
-        splits.push(Split { edge: first, along: line.along(vertex), vertex: @vertices.size })
-        splits.push(Split { edge: second, along: other.along(vertex), vertex: @vertices.size })
-        @vertices.push(vertex)
+        // Two edges may share several rows, and are only split in the first of those.
+        if max(first_rows[first], first_rows[second]) < row { continue }
+        crosses = @passes_through(first, line, @edges[second], edit splits)
+        is_crossed = @passes_through(second, other, @edges[first], edit splits)
+        if crosses and is_crossed {
+          vertex = @vertex_at(@crossing(@edges[first], line, @edges[second]))
+          splits.push(Split { edge: first, along: line.along(vertex), vertex: @vertices.size })
+          splits.push(Split { edge: second, along: other.along(vertex), vertex: @vertices.size })
+          @vertices.push(vertex)
+        }
       }
     }
   }
 
   splits
+}
+
+// Cuts the plane into rows that run along the sweep, and are a few times as tall as most edges. An
+// edge of a fine net is then compared with its neighbors, and not with all that the sweep crosses.
+// Returns the edges that come near each row, and the first row of each edge.
+fn rows_of(lines: [Line]) -> (List<List<Size>>, List<Size>) {
+  claim never panics
+  claim result.1.size == lines.size and are_below(result.0, lines.size)
+
+  if lines.size <= few_edges {
+    return ([List.filled_by(lines.size, id => Size(id))], List.filled(lines.size, Size(0)))
+  }
+
+  spans = lines.map(line => {
+    (
+      min(line.from.y, line.to.y) - 2.0 * line.margin,
+      max(line.from.y, line.to.y) + 2.0 * line.margin,
+    )
+  })
+
+  var bottom = F64.infinity(), top = -F64.infinity(), total = 0.0
+  for (low, high) in spans {
+    (bottom, top, total) = (min(bottom, low), max(top, high), total + (high - low))
+  }
+
+  height = max(4.0 * total, top - bottom) / F64(lines.size)
+  last = ((top - bottom) / height).to_int_clamped(0, lines.size)
+
+  var rows = List.filled(last + 1, List<Size>()), first_rows = List<Size>()
+  for id, (low, high) in spans {
+    first = ((low - bottom) / height).to_int_clamped(0, last)
+    for row in first..=((high - bottom) / height).to_int_clamped(0, last) { rows[row].push(id) }
+    first_rows.push(first)
+  }
+
+  (rows, first_rows)
 }
 
 // Whether the ends of `other` are clearly on opposite sides of an edge's line. If one of them is on

@@ -1,4 +1,4 @@
-import random
+import random { Rng }
 import vectors { vec2 }
 import ./rings { edges_of, signed_area }
 import /tests/helpers { is_ring, shaken_rings }
@@ -62,16 +62,34 @@ test "holes come in one order and start at the same corners, whichever way they'
   expect long.size == 301 and long[..21] == short
 }
 
-test "a region covers once what random rings wind around, and nothing else" (seed: u64) {
-  var rng = random.new(seed)
-  tolerance = F64(10).pow(-3.0 - 10.0 * rng.float())
-  rings = shaken_rings(edit rng, tolerance)
+fn expect_covered_once(rings: [List<Point>], tolerance: F64, probes: [Point]) {
   region = region_of(rings, tolerance)
   edges = rings.flat_map(ring => edges_of(ring))
-  for _ in 0..100 {
-    probe = vec2(rng.float() - 0.5, rng.float() - 0.5) * 8.0
+  for probe in probes {
     is_covered = rings.sum(ring => winding(ring, probe)) > 0
     expect region.sum(ring => winding(ring, probe)) == (if is_covered { 1 } else { 0 })
       or edges.any(((from, to)) => distance_to(from, to, probe) <= 10.0 * tolerance)
   }
+}
+
+fn any_probe(edit rng: Rng) -> Point { vec2(rng.float() - 0.5, rng.float() - 0.5) * 8.0 }
+
+test "a region covers once what random rings wind around, and nothing else" (seed: u64) {
+  var rng = random.new(seed)
+  tolerance = F64(10).pow(-3.0 - 10.0 * rng.float())
+  rings = shaken_rings(edit rng, tolerance)
+  expect_covered_once(rings, tolerance, List.filled_by(100, _ => any_probe(edit rng)))
+}
+
+test "so does a long one, whose mesh has many rows, in any direction" (seed: u64) {
+  var rng = random.new(seed)
+  tolerance = F64(10).pow(-3.0 - 9.0 * rng.float())
+  angle = F64(if rng.below(2) == 0 { 117 } else { rng.below(180) }).to_radians()
+  places = List.filled_by(20, at => vec2(angle.cos(), angle.sin()) * 3.0 * F64(at))
+  rings = places.flat_map(place => {
+    shaken_rings(edit rng, tolerance).map(ring => ring.map(corner => corner + place))
+  })
+
+  probes = List.filled_by(100, at => places[at % places.size] + any_probe(edit rng))
+  expect_covered_once(rings, tolerance, probes)
 }
