@@ -9,6 +9,7 @@ part proofs/thicken
 
 import ./src/fans
 import ./src/frame { Border, Frame }
+import ./src/groups
 import ./src/merged
 import ./src/merges
 import ./src/network
@@ -208,7 +209,7 @@ pub fn lay_out_merged(
   }
 
   claim if fails :bad_miter_limit { not (miter_limit >= 1.0) }
-  claim if fails problem { network.is_fair(problem, nodes, links) }
+  claim if fails problem { network.is_fair_when_merging(problem, nodes, links) }
 
   // Every link has its label, and either has one band or is swallowed by one junction.
   claim if succeeds {
@@ -217,9 +218,10 @@ pub fn lay_out_merged(
     }
   }
 
-  // Short links are reported as they are without merging, and they're all swallowed.
+  // Unless a link may be stray, short links are reported as they are without merging. Whatever is
+  // reported is swallowed.
   claim if succeeds and frame_of(nodes, links, miter_limit) returns plain {
-    identical(result.short_links, short_links_of(plain))
+    network.has_tiny_link(nodes, links) or identical(result.short_links, short_links_of(plain))
   }
 
   claim if succeeds {
@@ -248,13 +250,9 @@ pub fn lay_out_merged(
   // A hole that isn't under the size is as it would be with a size of 0, and so is its junction's
   // polygon. No hole is made.
   claim if succeeds
-      and frame_of(nodes, links, miter_limit) returns plain
-      and merges.merges_of(
-        plain,
-        List.filled_by(nodes.size, node => Size(node)),
-        miter_limit,
-      ) returns plan
-      and merged.junctions_of(plain, plan, 0.0) returns (open, _) {
+      and tidy_of(nodes, links, miter_limit) returns tidy
+      and merges.merges_of(tidy.frame, tidy.homes, miter_limit) returns plan
+      and merged.junctions_of(tidy.frame, plan, 0.0) returns (open, _) {
     merged.keeps_large_holes(open, result.merged_junctions, min_hole_area)
   }
 
@@ -272,7 +270,8 @@ pub fn lay_out_merged(
   var tidy = tidy_of(nodes, links, miter_limit)
   short_links = reports_of(tidy)
   var frame = take tidy.frame
-  plan = merges.merges_of(frame, tidy.homes, miter_limit)
+  homes = take tidy.homes
+  plan = merges.merges_of(frame, homes, miter_limit)
   (merged_junctions, borders) = merged.junctions_of(frame, plan, min_hole_area)
   proof merged.junctions_keep_large_holes(frame, plan, min_hole_area)
   spec unmerged = frame
@@ -292,6 +291,7 @@ pub fn lay_out_merged(
 
   for node, name in plan.names {
     if name is none and polygons.junction_at(frame, node) is some(junction) {
+      proof unmerged_node_has_its_bands(node, unmerged, homes, links, plan)
       proof bodies_follow_cuts(junction, frame, links, bodies)
       junctions.push(junction)
     }
@@ -332,15 +332,49 @@ fn frame_of(nodes: [Point], links: [Link], miter_limit: F64) -> Frame fails Prob
     result.has_fans() and result.has_loops() and result.keeps_limit(miter_limit)
   }
 
+  claim if succeeds {
+    every end in result.ends { end.arm.has_length() }
+  }
+
   Frame(nodes.size, network.arms_of(nodes, links), miter_limit)
 }
 
 fn tidy_of(nodes: [Point], links: [Link], miter_limit: F64) -> Tidy fails Problem {
-  strays.tidy_of(nodes.size, network.arms_of(nodes, links, is_merging: true), miter_limit)
+  claim never panics
+  claim if fails problem {
+    problem is not :bad_miter_limit and network.is_fair_when_merging(problem, nodes, links)
+  }
+
+  claim if succeeds {
+    (every node in nodes { node.is_finite() })
+      and every link in links { network.is_well_formed(link, nodes.size) }
+  }
+
+  claim if succeeds {
+    result.homes.size == nodes.size and ends_at_homes(result.frame, result.homes, links)
+  }
+
+  claim if succeeds and frame_of(nodes, links, miter_limit) returns plain {
+    network.has_tiny_link(nodes, links)
+      or (identical(result.frame, plain) and result.strays.is_empty())
+  }
+
+  arms = network.arms_of(nodes, links, is_merging: true)
+  prove if not network.has_tiny_link(nodes, links) {
+    every arm in arms { not arm.may_be_stray() }
+  } by {
+    network.only_tiny_links_may_be_stray(arms, nodes, links)
+  }
+
+  strays.tidy_of(nodes.size, arms, miter_limit)
 }
 
 // A stray link is too short in the frame, but has no length left there to report.
 fn reports_of(tidy: Tidy) -> List<ShortLink> {
+  claim never panics
+  claim every short in result { tidy.frame.is_short(short.link) }
+  claim not tidy.strays.is_empty() or identical(result, short_links_of(tidy.frame))
+
   short_links_of(tidy.frame).map(short => match tidy.strays.get(short.link) {
     some(stray) => ShortLink { ..short, length: stray.length, needed: stray.needed }
     none => short
@@ -366,6 +400,19 @@ fn short_links_of(frame: Frame) -> List<ShortLink> {
   }
 
   short_links
+}
+
+// Each link ends at the homes of its nodes.
+spec fn ends_at_homes(frame: Frame, homes: [Size], links: [Link]) -> Bool {
+  frame.fans.size == homes.size
+    and frame.ends.size == 2 * links.size
+    and frame.has_fans()
+    and groups.are_names(homes)
+    and (every end in frame.ends { homes[end.arm.node] == end.arm.node })
+    and every id, link in links {
+      homes.get(link.from) == frame.ends[2 * id].arm.node
+        and homes.get(link.to) == frame.ends[2 * id + 1].arm.node
+    }
 }
 
 spec fn reports_short_links(short_links: [ShortLink], frame: Frame) -> Bool {

@@ -36,6 +36,28 @@ proof fn bands_follow_cuts(node: Size, frame: Frame, links: [Link], bands: [Band
   claim ends_coincide(node, links, bands)
 }
 
+// A node that has links is its own home. Those that aren't swallowed have a length, and so are in
+// its fan.
+proof fn unmerged_node_has_its_bands(
+  node: Size,
+  frame: Frame,
+  homes: [Size],
+  links: [Link],
+  plan: merges.Merges,
+) {
+  require ends_at_homes(frame, homes, links) and plan.fits(frame)
+  require node < frame.fans.size and frame.fans[node].size > 0
+  require every id, is_swallowed in plan.is_swallowed { is_swallowed or merges.has_room(frame, id) }
+
+  claim every id, link in links {
+    plan.is_swallowed[id]
+      or ((link.from != node or frame.fans[node].has(2 * id))
+        and (link.to != node or frame.fans[node].has(2 * id + 1)))
+  }
+
+  prove frame.ends[frame.fans[node][0]].arm.node == node
+}
+
 // A junction that isn't merged has the cut of each arm at its node, which is the end of its band.
 proof fn bodies_follow_cuts(junction: Junction, frame: Frame, links: [Link], bodies: [Body]) {
   require polygons.has_cuts(junction, frame) and bodies.size == links.size
@@ -44,8 +66,9 @@ proof fn bodies_follow_cuts(junction: Junction, frame: Frame, links: [Link], bod
   }
 
   require every id, link in links {
-    (link.from != junction.node or frame.fans[junction.node].has(2 * id))
-      and (link.to != junction.node or frame.fans[junction.node].has(2 * id + 1))
+    bodies[id] is :swallowed(_, _)
+      or ((link.from != junction.node or frame.fans[junction.node].has(2 * id))
+        and (link.to != junction.node or frame.fans[junction.node].has(2 * id + 1)))
   }
 
   claim meets_its_bodies(junction, links, bodies)
@@ -86,7 +109,8 @@ proof fn bodies_follow_gates(
   require bodies.size == links.size and unmerged.ends.size == 2 * links.size
   require every id, body in bodies { is_body_of(body, id, links, frame, plan) }
   require every id, link in links {
-    unmerged.ends[2 * id].arm.node == link.from and unmerged.ends[2 * id + 1].arm.node == link.to
+    junction.nodes.has(unmerged.ends[2 * id].arm.node) == junction.nodes.has(link.from)
+      and junction.nodes.has(unmerged.ends[2 * id + 1].arm.node) == junction.nodes.has(link.to)
   }
 
   claim merged_meets_its_bodies(junction, links, bodies)

@@ -34,11 +34,19 @@ pub fn fans_of(node_count: Size, arms: [Arm]) -> List<Fan> fails Problem {
 pub fn clashes_in(node_count: Size, arms: [Arm]) -> List<(Size, Size)> {
   proved require every arm in arms { arm.node < node_count }
 
+  claim never panics
+  claim every clash in result { clash.0 < arms.size and clash.1 < arms.size }
+
   sorted_fans(node_count, arms).flat_map(fan => clashes_at(fan, arms))
 }
 
 fn sorted_fans(node_count: Size, arms: [Arm]) -> List<Fan> {
   proved require every arm in arms { arm.node < node_count }
+
+  claim never panics
+  claim result.size == node_count and has_every_arm(result, arms)
+  claim every node, fan in result { is_fan_of(fan, node, arms) }
+  claim every fan in result { is_counterclockwise(fan, arms) }
 
   var fans = List.filled(node_count, Fan())
   for id, arm in arms {
@@ -55,6 +63,9 @@ fn sorted_fans(node_count: Size, arms: [Arm]) -> List<Fan> {
 
 fn clashes_at(fan: [Size], arms: [Arm]) -> List<(Size, Size)> {
   proved require every id in fan { id < arms.size }
+
+  claim never panics
+  claim every clash in result { fan.has(clash.0) and fan.has(clash.1) }
 
   var clashes = List<(Size, Size)>()
   for at, id in fan {
@@ -85,11 +96,14 @@ pub spec fn is_clash(problem: Problem, arms: [Arm]) -> Bool {
     and any id, arm in arms { id / 2 == other and arm.node == node }
 }
 
-// The fan has only arms of this node, and none of them twice.
+// The fan has only arms of this node that have a length, and none of them twice.
 pub spec fn is_fan_of(fan: [Size], node: Int, arms: [Arm]) -> Bool {
-  (every id in fan { id < arms.size and arms[id].node == node }) and every at in 0..fan.size {
-    every earlier in 0..at { fan[earlier] != fan[at] }
-  }
+  (every id in fan {
+    id < arms.size and arms[id].node == node and arms[id].has_length()
+  })
+    and every at in 0..fan.size {
+      every earlier in 0..at { fan[earlier] != fan[at] }
+    }
 }
 
 // Returns the angle that fans are sorted by.

@@ -181,6 +181,7 @@ pub fn Frame.cut(self, arm: Size) -> List<Point> {
 fn next_flanks(arms_at: [Fan], arms: [Arm]) -> List<Size> {
   proved require arms.size % 2 == 0 and has_every_arm(arms_at, arms)
   proved require every node, fan in arms_at { is_fan_of(fan, node, arms) }
+  proved require every id, arm in arms { arm.is_as_long_as(arms[opposite(id)]) }
 
   claim never panics
   claim result.size == arms.size and is_one_to_one(result)
@@ -190,6 +191,7 @@ fn next_flanks(arms_at: [Fan], arms: [Arm]) -> List<Size> {
     for at, arm in fan {
       invariant next.size == arms.size and follows(next, fan, at)
       invariant every done in arms_at[..node] { follows(next, done, done.size) }
+      invariant every id, it in arms { it.has_length() or next[id] == id }
 
       next[opposite(arm)] = next_in(fan, at)
     }

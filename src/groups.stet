@@ -27,6 +27,9 @@ pub fn Groups.name_of(edit self, item: Size) -> Size {
 
 // Returns the name of each item's group.
 pub fn Groups.names(self) -> List<Size> {
+  claim never panics
+  claim result.size == @parents.size and are_names(result)
+
   var names = List<Size>()
   for item, parent in @parents {
     names.push(if parent == item { item } else { names[parent] })
@@ -43,6 +46,11 @@ pub fn Groups.join(edit self, a: Size, b: Size) {
 
   (first, second) = (@name_of(a), @name_of(b))
   @parents[max(first, second)] = min(first, second)
+}
+
+// Each item has the name of one that's no higher, and that names itself.
+pub spec fn are_names(names: [Size]) -> Bool {
+  every item, name in names { name <= item and names[name] == name }
 }
 
 test "a group is named by its lowest item" {

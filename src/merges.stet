@@ -3,7 +3,7 @@
 import ./bounds { Bounds, bounds_of }
 import ./footprints { Footprints, Part }
 import ./frame { Frame }
-import ./groups { Groups }
+import ./groups { Groups, are_names }
 import ./network { link_of, opposite }
 import ./polygons { junction_ring }
 import ./rings { signed_area }
@@ -37,15 +37,19 @@ type Merger {
 // Each node counts as its home, which is itself unless stray links join it to a lower one. In the
 // frame, all links end at homes, so a stray one leads from its home back to that.
 pub fn merges_of(frame: Frame, homes: [Size], miter_limit: F64) -> Merges {
+  proved require homes.size == frame.fans.size and are_names(homes)
+  proved require every end in frame.ends { homes[end.arm.node] == end.arm.node }
+
   claim never panics
   claim result.fits(frame)
+  claim every node, home in homes { result.names[node] == result.names[home] }
 
   // Every link that's too short is swallowed, and a swallowed link's node is in a merged junction.
   claim every link, is_swallowed in result.is_swallowed {
     if is_swallowed {
       result.names[frame.ends[2 * link].arm.node] is not none
     } else {
-      not frame.is_short(link)
+      has_room(frame, link)
     }
   }
 
@@ -53,7 +57,7 @@ pub fn merges_of(frame: Frame, homes: [Size], miter_limit: F64) -> Merges {
   var swallowed = short_links_in(frame)
   while not swallowed.is_empty() {
     invariant every link, is_swallowed in merger.merges.is_swallowed {
-      is_swallowed or swallowed.has(link) or not frame.is_short(link)
+      is_swallowed or swallowed.has(link) or has_room(frame, link)
     }
 
     for link in swallowed { merger.merges.is_swallowed[link] = true }
@@ -63,18 +67,19 @@ pub fn merges_of(frame: Frame, homes: [Size], miter_limit: F64) -> Merges {
 
   var merges = merger.finish(frame)
   merges.widen_flat_junctions(frame)
-  merges.names = homes.map(home => merges.names[home])
+  merges.names = List.filled_by(homes.size, node => merges.names[homes[node]])
   merges
 }
 
 fn short_links_in(frame: Frame) -> List<Size> {
   claim never panics
   claim every link in result { 2 * link < frame.ends.size }
-  claim every link in 0..frame.ends.size / 2 { result.has(link) or not frame.is_short(link) }
+  claim every link in 0..frame.ends.size / 2 { result.has(link) or has_room(frame, link) }
 
   var links = List<Size>()
   for link in 0..frame.ends.size / 2 {
-    if is_too_short(frame.ends[2 * link], frame.ends[2 * link + 1]) { links.push(link) }
+    (from, to) = (frame.ends[2 * link], frame.ends[2 * link + 1])
+    if not from.arm.has_length() or is_too_short(from, to) { links.push(link) }
   }
 
   links
@@ -127,6 +132,8 @@ fn Merges.widen_flat_junctions(edit self, frame: Frame) {
 
   var cuts = List<(Size, F64)>()
   for node, fan in frame.fans {
+    invariant every it in cuts { it.0 < @setbacks.size }
+
     if @names[node] is none or fan.any(id => @is_swallowed[link_of(id)]) { continue }
     area = signed_area(junction_ring(frame, node))
     if not fan.any(id => frame.ends[id].arm.is_negligible(area / frame.ends[id].arm.width())) {
@@ -134,6 +141,8 @@ fn Merges.widen_flat_junctions(edit self, frame: Frame) {
     }
 
     for id in fan {
+      invariant every it in cuts { it.0 < @setbacks.size }
+
       arm = frame.ends[id].arm
       band_length = arm.length - (@setbacks[id] + @setbacks[opposite(id)])
       cuts.push((id, min(arm.stray_length(), band_length / 3.0)))
@@ -311,6 +320,10 @@ fn Merger.setbacks_of(edit self, frame: Frame, link: Size) -> (F64, F64) {
   }
 
   (near, far)
+}
+
+pub spec fn has_room(frame: Frame, link: Int) -> Bool {
+  frame.ends.get(2 * link) is some(end) and end.arm.has_length() and not frame.is_short(link)
 }
 
 pub spec fn Merges.fits(self, frame: Frame) -> Bool {

@@ -108,6 +108,11 @@ pub fn arms_of(nodes: [Point], links: [Link], is_merging: Bool = false) -> List<
   }
 
   claim if succeeds { are_arms_of(result, nodes, links) }
+  claim if succeeds { identical(result, all_arms(nodes, links)) }
+  claim if succeeds {
+    is_merging or every arm in result { arm.has_length() }
+  }
+
   claim if fails problem {
     problem is not :bad_miter_limit and is_fair(problem, nodes, links)
   }
@@ -117,6 +122,40 @@ pub fn arms_of(nodes: [Point], links: [Link], is_merging: Bool = false) -> List<
   var arms = List<Arm>()
   for id, link in links { arms.extend(checked_arms(nodes, id, link, is_merging)) }
   arms
+}
+
+pub spec fn all_arms(nodes: [Point], links: [Link]) -> [Arm] {
+  links.flat_map(link => {
+    (from, to) = (end_at(link.from, nodes), end_at(link.to, nodes))
+    [forward, backward] = arms_between(from, to, link.left, link.right)
+    [forward, backward]
+  })
+}
+
+// A link's two arms are as long and as wide as it is.
+pub proof fn only_tiny_links_may_be_stray(arms: [Arm], nodes: [Point], links: [Link]) {
+  require are_arms_of(arms, nodes, links) and not has_tiny_link(nodes, links)
+
+  claim every arm in arms { not arm.may_be_stray() }
+
+  prove every id, arm in arms { not arm.may_be_stray() } by {
+    link = links[id / 2]
+    prove identical(link.left + link.right, link.right + link.left)
+    prove not arms[2 * (id / 2)].may_be_stray() and not arms[2 * (id / 2) + 1].may_be_stray()
+  }
+}
+
+spec fn end_at(node: Int, nodes: [Point]) -> (Size, Point) {
+  (Size.of(node) else 0, nodes.get(node) else Point.zero())
+}
+
+// Whether a link is shorter than a hundredth of its total width, and so may be stray.
+pub spec fn has_tiny_link(nodes: [Point], links: [Link]) -> Bool {
+  any link in links {
+    nodes.get(link.from) is some(from)
+      and nodes.get(link.to) is some(to)
+      and (to.x - from.x).hypot(to.y - from.y) < (link.left + link.right) / 100.0
+  }
 }
 
 pub spec fn are_arms_of(arms: [Arm], nodes: [Point], links: [Link]) -> Bool {
@@ -168,6 +207,16 @@ pub spec fn is_fair(problem: Problem, nodes: [Point], links: [Link]) -> Bool {
     :same_direction(node, id, other) => touches(links, id, node) and touches(links, other, node)
     :junction_too_thin(node) => 0 <= node < nodes.size
   }
+}
+
+// Two links may also clash at a node that they only count as ending at.
+pub spec fn is_fair_when_merging(problem: Problem, nodes: [Point], links: [Link]) -> Bool {
+  is_fair(problem, nodes, links)
+    or (has_tiny_link(nodes, links)
+      and problem is :same_direction(node, id, other)
+      and 0 <= node < nodes.size
+      and 0 <= id < links.size
+      and 0 <= other < links.size)
 }
 
 pub spec fn touches(links: [Link], id: Int, node: Int) -> Bool {

@@ -63,6 +63,7 @@ pub fn junction_at(frame: Frame, node: Size) -> Junction? fails Problem {
   claim if fails problem { problem == :junction_too_thin(node) }
   claim if succeeds and result is some(junction) { signed_area(junction.polygon) > 0.0 }
   claim if succeeds and result is some(junction) { has_cuts(junction, frame) }
+  claim if succeeds and result is not none { frame.fans[node].size > 0 }
   claim if succeeds and result is some(junction) {
     junction.node == node
       and junction.links.size == frame.fans[node].size
@@ -83,6 +84,7 @@ pub fn junction_ring(frame: Frame, node: Size) -> List<Point> {
 
   claim every arm in frame.fans[node] { has_cut(result, frame, arm) }
   claim has_only_corners(result, frame)
+  claim frame.fans[node].size > 0 or result.is_empty()
 
   without_repeats(corners_along(frame, frame.fans[node]))
 }
@@ -124,6 +126,7 @@ fn corners_along(frame: Frame, arms: [Size]) -> List<Point> {
 
   claim every arm in arms { has_cut(result, frame, arm) }
   claim has_only_corners(result, frame)
+  claim arms.size > 0 or result.is_empty()
 
   var ring = List<Point>()
   for arm in arms {

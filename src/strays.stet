@@ -1,8 +1,8 @@
 // Finds the stray links of a network that's to be merged, and shrinks each of them to a point.
 
-import ./fans { clashes_in }
+import ./fans { clashes_in, is_clash }
 import ./frame { Frame }
-import ./groups { Groups }
+import ./groups { Groups, are_names }
 import ./network { Arm, Point, Problem, arms_between, link_of, opposite }
 import ./trims { is_too_short, needed_length }
 
@@ -28,6 +28,25 @@ data Knots { homes: List<Size>, by_home: Map<Size, Knot> }
 // Whether a link is too short for its junctions can only be told once the network can be drawn. So
 // the links that prevent that are shrunk first.
 pub fn tidy_of(node_count: Size, given: [Arm], miter_limit: F64) -> Tidy fails Problem {
+  proved require are_links(given, node_count)
+
+  spec is_plain = every arm in given { not arm.may_be_stray() }
+
+  claim never panics
+  claim if succeeds { result.is_made_from(given, node_count) }
+  claim if fails problem { is_in_range(problem, given, node_count) }
+
+  // A network with no tiny link is laid out just as it's given.
+  claim if is_plain and fails problem { is_clash(problem, given) }
+  claim if is_plain and succeeds and Frame(node_count, given, miter_limit) returns plain {
+    identical(result.frame, plain) and result.strays.is_empty()
+  }
+
+  if not given.any(arm => arm.may_be_stray()) {
+    homes = List.filled_by(node_count, node => Size(node))
+    return Tidy { frame: Frame(node_count, given, miter_limit), homes, strays: Map() }
+  }
+
   undrawable = undrawable_strays(node_count, given)
   drawable = Tidy(node_count, given, undrawable, miter_limit)
   short = short_strays(node_count, given, undrawable, drawable.frame)
@@ -47,6 +66,13 @@ pub fn tidy_of(node_count: Size, given: [Arm], miter_limit: F64) -> Tidy fails P
 
 fn Tidy.new(node_count: Size, given: [Arm], strays: Set<Size>, miter_limit: F64) -> Tidy
     fails Problem {
+  proved require are_links(given, node_count)
+  proved require every link in strays { 2 * link < given.size }
+
+  claim never panics
+  claim if succeeds { result.is_made_from(given, node_count) }
+  claim if fails problem { is_in_range(problem, given, node_count) }
+
   knots = Knots(node_count, given, strays)
   arms = knots.shrink(given)
   if without_length(arms, strays).first() is some(link) { fail :no_length(link) }
@@ -64,9 +90,12 @@ fn Tidy.new(node_count: Size, given: [Arm], strays: Set<Size>, miter_limit: F64)
 // Returns the stray links that have no length or step straight back. Shrinking them can leave
 // others like that, as where a line takes two steps out and two back.
 fn undrawable_strays(node_count: Size, given: [Arm]) -> Set<Size> {
-  var strays = Set<Size>()
-  if not given.any(arm => arm.may_be_stray()) { return strays }
+  proved require are_links(given, node_count)
 
+  claim never panics
+  claim every link in result { 2 * link < given.size }
+
+  var strays = Set<Size>()
   loop {
     arms = Knots(node_count, given, strays).shrink(given)
     var found = without_length(arms, strays)
@@ -80,12 +109,18 @@ fn undrawable_strays(node_count: Size, given: [Arm]) -> Set<Size> {
 
 // Returns the links to shrink for being too short, in a frame where `strays` are already shrunk.
 fn short_strays(node_count: Size, given: [Arm], strays: Set<Size>, frame: Frame) -> List<Size> {
+  proved require are_links(given, node_count)
+  proved require every link in strays { 2 * link < given.size }
+  proved require frame.ends.size == given.size and frame.fans.size == node_count
+
+  claim never panics
+  claim every link in result { 2 * link < given.size }
+
   var tiny = Set<Size>()
   for link in 0..given.size / 2 {
     if given[2 * link].may_be_stray() { tiny.add(link) }
   }
 
-  if tiny.is_empty() { return [] }
   is_short = List.filled_by(given.size, id => {
     tiny.has(link_of(id)) and is_too_short(frame.ends[id], frame.ends[opposite(id)])
   })
@@ -118,6 +153,13 @@ fn harmless(
   strays: Set<Size>,
   take found: List<Size>,
 ) -> List<Size> {
+  proved require are_links(given, node_count)
+  proved require every link in strays { 2 * link < given.size }
+  proved require every link in found { 2 * link < given.size }
+
+  claim never panics
+  claim every link in result { 2 * link < given.size }
+
   while not found.is_empty() {
     all = Set.of(found).union(strays)
     knots = Knots(node_count, given, all)
@@ -135,6 +177,9 @@ fn harmless(
 
 // Returns the links that have no length, apart from the stray ones.
 fn without_length(arms: [Arm], strays: Set<Size>) -> List<Size> {
+  claim never panics
+  claim every link in result { 2 * link + 1 < arms.size }
+
   var links = List<Size>()
   for link in 0..arms.size / 2 {
     if not arms[2 * link].has_length() and not strays.has(link) { links.push(link) }
@@ -146,6 +191,11 @@ fn without_length(arms: [Arm], strays: Set<Size>) -> List<Size> {
 // Of two links that leave a node in the same direction, it's the shorter that steps back along the
 // other, unless only the longer may be stray.
 fn steps_back(node_count: Size, given: [Arm], arms: [Arm]) -> List<Size> {
+  proved require are_links(arms, node_count) and given.size == arms.size
+
+  claim never panics
+  claim every link in result { 2 * link < given.size }
+
   var links = List<Size>()
   for (a, b) in clashes_in(node_count, arms) {
     for (id, other) in [(a, b), (b, a)] {
@@ -161,12 +211,25 @@ fn steps_back(node_count: Size, given: [Arm], arms: [Arm]) -> List<Size> {
 // Returns those of the links that were found whose knots can be shrunk, with the stray links that
 // they adjoin.
 fn shrinkable(node_count: Size, given: [Arm], strays: Set<Size>, found: [Size]) -> List<Size> {
+  proved require are_links(given, node_count)
+  proved require every link in strays { 2 * link < given.size }
+  proved require every link in found { 2 * link < given.size }
+
+  claim never panics
+  claim every link in result { 2 * link < given.size }
+
   knots = Knots(node_count, given, Set.of(found).union(strays))
   homes = knots.homes_where(knot => knot.has_other_link and knot.is_small())
   found.filter(link => homes.has(knots.homes[given[2 * link].node]))
 }
 
 fn Knots.new(node_count: Size, given: [Arm], links: Set<Size>) -> Knots {
+  proved require are_links(given, node_count)
+  proved require every link in links { 2 * link < given.size }
+
+  claim never panics
+  claim result.homes.size == node_count and are_names(result.homes)
+
   var groups = Groups(node_count)
   for link in links { groups.join(given[2 * link].node, given[2 * link + 1].node) }
   homes = groups.names()
@@ -194,6 +257,12 @@ fn Knots.homes_where(self, is_wanted: fn(Knot) -> Bool) -> Set<Size> {
 
 // Returns the arms that the links have once each knot is shrunk to its middle.
 fn Knots.shrink(self, given: [Arm]) -> List<Arm> {
+  proved require are_links(given, @homes.size) and are_names(@homes)
+
+  claim never panics
+  claim result.size == given.size and are_links(result, @homes.size)
+  claim every id, arm in result { arm.node == @homes[given[id].node] }
+
   middles = Map.of_pairs(@by_home.map((home, knot) => (home, knot.middle())))
   var arms = List<Arm>()
   arms.reserve(given.size)
@@ -227,4 +296,32 @@ fn Knot.middle(self) -> Point {
 fn Knot.is_small(self) -> Bool {
   middle = @middle()
   @places.all(place => (place - middle).length() <= @stray_length / 2.0)
+}
+
+// The arms are in pairs, and start at nodes that exist.
+pub spec fn are_links(arms: [Arm], node_count: Int) -> Bool {
+  arms.size % 2 == 0
+    and (every arm in arms { arm.node < node_count })
+    and every id, arm in arms { arm.is_as_long_as(arms[opposite(id)]) }
+}
+
+pub spec fn Tidy.is_made_from(self, given: [Arm], node_count: Int) -> Bool {
+  @frame.fans.size == node_count
+    and @frame.ends.size == given.size
+    and @frame.has_fans()
+    and @homes.size == node_count
+    and are_names(@homes)
+    and every id, arm in given {
+      arm.node < node_count and @frame.ends[id].arm.node == @homes[arm.node]
+    }
+}
+
+// The problem is one that shrinking can leave, and names links and nodes that exist.
+pub spec fn is_in_range(problem: Problem, given: [Arm], node_count: Int) -> Bool {
+  match problem {
+    :no_length(link) => 0 <= 2 * link < given.size
+    :same_direction(node, link, other) =>
+      0 <= node < node_count and 0 <= 2 * link < given.size and 0 <= 2 * other < given.size
+    else => false
+  }
 }

@@ -6,19 +6,38 @@ part of frame
 proof fn successors_differ(next: [Size], arms_at: [Fan], arms: [Arm]) {
   require arms.size % 2 == 0 and has_every_arm(arms_at, arms) and next.size == arms.size
   require every node, fan in arms_at { is_fan_of(fan, node, arms) and follows(next, fan, fan.size) }
+  require every id, arm in arms {
+    arm.is_as_long_as(arms[opposite(id)]) and (arm.has_length() or next[id] == id)
+  }
 
   claim is_one_to_one(next)
+
+  prove every id, arm in arms { arm.has_length() == arms[opposite(id)].has_length() }
+  prove every id, arm in arms {
+    next[id] < next.size and arms[next[id]].has_length() == arm.has_length()
+  } by {
+    if arm.has_length() {
+      fan = arms_at[arms[opposite(id)].node]
+      at = fan.find(opposite(id)) else 0
+      prove fan[at] == opposite(id) and next[id] == next_in(fan, at)
+    }
+  }
 
   prove every arm in 0..next.size {
     next[arm] < next.size and every other in 0..arm { next[other] != next[arm] }
   } by {
-    fan = arms_at[arms[opposite(arm)].node]
-    at = fan.find(opposite(arm)) else 0
-    prove fan[at] == opposite(arm) and next[arm] == next_in(fan, at)
-    prove every other in 0..arm { next[other] != next[arm] } by {
-      other_fan = arms_at[arms[opposite(other)].node]
-      other_at = other_fan.find(opposite(other)) else 0
-      prove other_fan[other_at] == opposite(other) and next[other] == next_in(other_fan, other_at)
+    if arms[arm].has_length() {
+      fan = arms_at[arms[opposite(arm)].node]
+      at = fan.find(opposite(arm)) else 0
+      prove fan[at] == opposite(arm) and next[arm] == next_in(fan, at)
+      prove every other in 0..arm { next[other] != next[arm] } by {
+        if arms[other].has_length() {
+          other_fan = arms_at[arms[opposite(other)].node]
+          other_at = other_fan.find(opposite(other)) else 0
+          prove other_fan[other_at] == opposite(other)
+            and next[other] == next_in(other_fan, other_at)
+        }
+      }
     }
   }
 }
