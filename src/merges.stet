@@ -123,7 +123,7 @@ fn Merger.finish(take self, frame: Frame) -> Merges {
 }
 
 // A junction that swallows only stray links has no area at a dead end, or where a road runs
-// straight on. It then takes a little of each band.
+// straight on. It then takes a little of each band, and at least enough to survive rounding.
 fn Merges.widen_flat_junctions(edit self, frame: Frame) {
   proved require @fits(frame)
 
@@ -145,7 +145,7 @@ fn Merges.widen_flat_junctions(edit self, frame: Frame) {
 
       arm = frame.ends[id].arm
       band_length = arm.length - (@setbacks[id] + @setbacks[opposite(id)])
-      cuts.push((id, min(arm.stray_length(), band_length / 3.0)))
+      cuts.push((id, min(max(arm.stray_length(), arm.hairline()), band_length / 3.0)))
     }
   }
 

@@ -78,6 +78,10 @@ test "a repeated vertex has a junction with an area, where the road runs straigh
   expect dead_end.has_area(400.0)
 }
 
+test "even if the road is barely wider than rounding" {
+  merge(road(3e-6, [(5e5, 5e6), (500010, 5e6), (500010, 5e6)])).expect_swallowed([1], [1, 2])
+}
+
 test "a longer step back is still refused" {
   chains = road(4.0, [(-50, 0), (0, 0), (each(-1.0, -0.08), 0), (40, 30)])
   expect merge(chains) fails :same_direction(1, 0, 1)
