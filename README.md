@@ -100,15 +100,15 @@ street: 132
 junction 1 has nodes [1, 3]: [(-3, 8), (-3, -8), (3, -8), (3, 8)]
 ```
 
-It returns a `MergedLayout`. A network with no short link gets the same shapes as from `lay_out`.
+It returns a `MergedLayout`. A network with no short or [stray](#stray-vertices) link gets the same shapes as from `lay_out`.
 
 | Field | What it holds |
 |-|-|
 | `bodies` | For each link, in order: `:band(band)`, or `:swallowed(label, junction)` with the name of the junction that swallowed it. `label()` gives the label of either. |
 | `merged_junctions` | A map from each merged junction's name, which is its lowest-numbered `node`. It has its `nodes` and its `swallowed` links in rising order, a counterclockwise `polygon`, clockwise `holes`, and the `links` whose bands meet it, in order along the polygon and then along each hole. |
-| `junctions` | The junctions of all the other nodes, just as `lay_out` gives them. |
+| `junctions` | The junctions of all the other nodes, just as `lay_out` gives them once any stray links are shrunk. |
 | `outlines` | These follow the new border, holes included. A merged junction's edges have `:node(name)` as their source. |
-| `short_links` | The same report as `lay_out` gives. Other links may be swallowed too. |
+| `short_links` | The report that `lay_out` gives once any stray links are shrunk, and those links too. Other links may be swallowed too. |
 
 **What merges**
 - A link that's too short is swallowed. Its two nodes, even a dead end, belong to one merged junction, and swallowed links that share a node share their junction.
@@ -129,7 +129,22 @@ It returns a `MergedLayout`. A network with no short link gets the same shapes a
 - A polygon may touch itself or a hole at a point. Where sides have no width, it may have a spur with no area.
 - Where something just grazes a band, a tiny move can change what's cut back or swallowed.
 
-A city of 100,000 merged crossings, with 600,000 links of which 400,000 were swallowed, took about 14 seconds and 1 GB. One junction of 8,000 links took 0.3 seconds, and one where 4,000 links meet at a single node took 2 to 4. The time for one junction can grow with the square of its links: 80,000 took 20 seconds.
+A city of 100,000 merged crossings, with 600,000 links of which 400,000 were swallowed, took about 14 seconds and 1 GB. One junction of 8,000 links took 0.3 seconds, and one where 4,000 links meet at a single node took 2 to 4. The time for one junction can grow with the square of its links: 80,000 took 1 to 20 seconds. A GPS trace that stands still for 6,000 points took 0.2 seconds, and a net of 1,200 thin links, with 200,000 holes, took 7. The time hardly depends on which way a network is turned.
+
+### Stray vertices
+Map data often has a vertex that's repeated, or is a centimetre out of place. Merging shrinks the link that this makes to a point, so that the road is whole.
+
+- **A link is stray** if it's shorter than a hundredth of its total width, and it's too short for its junctions, has no length, or steps straight back along another.
+- **Its two nodes count as one,** halfway between them. The other links are laid out, judged and reported as if they ended there, so junctions at their far ends may move to suit.
+- **It's reported and swallowed,** and its nodes belong to one merged junction. It's reported with the length that it was given. If it wasn't found to be too short, it's said to need a hundredth of its total width.
+- **That junction always has an area.** At a dead end, or where the road runs straight on, each band is cut back by up to a hundredth of its total width.
+- A link from a node to itself is still refused, and so is one with no length that joins no other.
+
+**The limit.** Stray links that adjoin are shrunk together, to the mean of their nodes' different places, but only if **no node moves by more than a two-hundredth of the widest one's total width.** That's as far as one stray link can move a node: 4 cm, on a road that's 8 m wide. Where links that are too short adjoin, this applies to the whole run of links under a hundredth of their width that they're in, stray or not. So a finely sampled curve keeps its shape, unless all of it is within that distance of one point, and it then becomes a corner.
+
+Links also aren't shrunk if they join no other link. One that's only too short isn't shrunk if that would leave another with no length, or two in the same direction, as in a triangle with one stray side.
+
+What isn't shrunk is treated like any other link. If it's too short, it's merged, and may leave a notch or a barb, as a vertex that's out of place in a finely sampled curve does. If it has no length or steps straight back, the network is refused. A repeated vertex in such a curve is still shrunk, and so is a single step back.
 
 ### Filling small holes
 A mini-roundabout can leave a tiny hole in its junction, whose outline shows as a speck of curb. Give the smallest hole that's worth keeping as an area, in the square of your coordinates' unit:
@@ -165,7 +180,7 @@ layout = thicken.lay_out_merged(nodes, links, min_hole_area: 1.0)
 
 **Proved,** of every layout that `lay_out_merged` returns:
 - Every link keeps its label, and either has one band or is swallowed. A swallowed link names its junction, which is the only one that lists it. No junction lists a link with a band as swallowed.
-- The report of short links is worked out just as `lay_out`'s is, and every link in it is swallowed.
+- Every link that's reported is swallowed. If no link is under a hundredth of its total width, the report is the same as `lay_out`'s. Otherwise it's only tested.
 - A band has only its four end corners. They're exactly corners of any unmerged junction at that node.
 - Every outline is closed.
 - A `min_hole_area` never fills or changes a hole of that size or larger. Nor does it make a hole, remove a merged junction or change its `polygon`. That small holes are filled is only tested.
@@ -187,9 +202,10 @@ The proofs follow points from where they're worked out to where they're returned
 **Only tested,** of merging:
 - What's swallowed, how far bands are cut back, and what a junction covers or leaves open agree with a plain model of the rules above.
 - A merged junction has the right nodes, name and order of links, and it and its bands don't overlap.
-- Other junctions, and networks with no short link, are as `lay_out` gives them. Nothing more is refused.
+- Where no link is stray, other junctions are as `lay_out` gives them, and so are networks with no short link. Nothing that `lay_out` accepts is refused.
+- Splitting a node in two, with a stray link between the halves, changes no shape, except to give its junction an area. That link is reported and swallowed. Finely sampled curves and corners keep their shapes.
 - The outlines are the border of the polygons, run the right way and name the right sources.
 - The shapes don't change when a network is renumbered, has links turned around or is moved to map coordinates.
 - A `min_hole_area` takes out the holes under it that no band meets, and their outlines. The other holes keep their order and their outlines, and nothing else changes.
 
-test/large.stet runs networks of up to half a million links through the built code, and test/large_merged.stet merges the city, and junctions with thousands of links or holes.
+test/large.stet runs networks of up to half a million links through the built code, and test/large_merged.stet merges the city, junctions with thousands of links or holes, and tangles. It also times long junctions in every direction.
