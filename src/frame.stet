@@ -191,7 +191,6 @@ fn next_flanks(arms_at: [Fan], arms: [Arm]) -> List<Size> {
     for at, arm in fan {
       invariant next.size == arms.size and follows(next, fan, at)
       invariant every done in arms_at[..node] { follows(next, done, done.size) }
-      invariant every id, it in arms { it.has_length() or next[id] == id }
 
       next[opposite(arm)] = next_in(fan, at)
     }

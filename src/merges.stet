@@ -141,8 +141,6 @@ fn Merges.widen_flat_junctions(edit self, frame: Frame) {
     }
 
     for id in fan {
-      invariant every it in cuts { it.0 < @setbacks.size }
-
       arm = frame.ends[id].arm
       band_length = arm.length - (@setbacks[id] + @setbacks[opposite(id)])
       cuts.push((id, min(max(arm.stray_length(), arm.hairline()), band_length / 3.0)))

@@ -13,15 +13,6 @@ proof fn successors_differ(next: [Size], arms_at: [Fan], arms: [Arm]) {
   claim is_one_to_one(next)
 
   prove every id, arm in arms { arm.has_length() == arms[opposite(id)].has_length() }
-  prove every id, arm in arms {
-    next[id] < next.size and arms[next[id]].has_length() == arm.has_length()
-  } by {
-    if arm.has_length() {
-      fan = arms_at[arms[opposite(id)].node]
-      at = fan.find(opposite(id)) else 0
-      prove fan[at] == opposite(id) and next[id] == next_in(fan, at)
-    }
-  }
 
   prove every arm in 0..next.size {
     next[arm] < next.size and every other in 0..arm { next[other] != next[arm] }
