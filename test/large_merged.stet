@@ -203,7 +203,7 @@ fn check_tangles() {
 }
 
 // Thin wires cross a ring at random, and leave its junction a hole for nearly every crossing.
-fn check_net(wires: Size) {
+fn net_of(wires: Size) -> Network {
   var rng = random.new(1), ends = List.filled_by(2 * wires, at => Int(at))
   var net = line_through(
     ends.map(at => heading(tau * F64(at) / F64(2 * wires)) * (F64(wires) / 8.0 + F64(at % 2) / 2.0))
@@ -216,7 +216,13 @@ fn check_net(wires: Size) {
     }
   }
 
-  layout = net.merge("a net", time_limit: 25s)
+  net
+}
+
+// A slow machine gets more time, but less than the 64 times as much that the cube would need.
+fn check_net(wires: Size) {
+  time_limit = max(25s, net_of(wires / 4).time_to_merge() * 40)
+  layout = net_of(wires).merge("a net", time_limit: time_limit)
   check(layout.merged_junctions[0].holes.size > wires * wires / 10, "the net's holes")
 }
 
