@@ -1,7 +1,7 @@
 import math { tau }
 import random { Rng }
 import vectors { vec2 }
-import /tests/rules { winding }
+import /tests/geometry { heading, winding }
 
 fn random_point(edit rng: Rng) -> Point { vec2(rng.float(), rng.float()) * 20.0 - vec2(10.0, 10.0) }
 
@@ -10,7 +10,7 @@ fn random_ring(edit rng: Rng) -> List<Point> {
   (count, turns, noise) = (rng.below(100), 1 + rng.below(3), rng.float().powi(3))
   List.filled_by(count, at => {
     angle = tau * F64(turns * at) / F64(count)
-    vec2(angle.cos(), angle.sin()) * 8.0 + random_point(edit rng) * noise
+    heading(angle) * 8.0 + random_point(edit rng) * noise
   })
 }
 
@@ -44,6 +44,6 @@ test "a tree finds exactly the items that meet an area" (seed: u64) {
 test "little of a large shape is near a small area" {
   count = each(4096, 5000)
   angles = List.filled_by(count, at => tau * F64(at) / F64(count))
-  circle = angles.map(angle => vec2(angle.cos(), angle.sin()))
+  circle = angles.map(angle => heading(angle))
   expect Shape(circle).near(bounds_of([circle[each(0, 1234)]])).size < 30
 }

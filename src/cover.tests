@@ -1,9 +1,8 @@
 import vectors { vec2 }
+import /tests/geometry { box }
 
 // Returns a rectangle that lies under the x axis.
-fn tile(left: F64, right: F64, top: F64 = 0.0) -> List<Point> {
-  [vec2(left, -1.0), vec2(right, -1.0), vec2(right, top), vec2(left, top)]
-}
+fn tile(left: F64, right: F64, top: F64 = 0.0) -> List<Point> { box(left, -1.0, right, top) }
 
 fn hide_axis(tiles: [List<Point>]) -> Bool {
   Cover(tiles).hides(vec2(0.0, 0.0), vec2(10.0, 0.0), 0.01)

@@ -1,6 +1,6 @@
 import ./network { Link, arms_of }
-import ./rings { signed_area }
-import /tests/helpers { is_ring, link, points }
+import /tests/geometry { is_ring, points, total_area }
+import /tests/helpers { link }
 
 fn footprint(part: Part, pairs: [(F64, F64)], links: [Link], miter_limit: F64 = 4.0) -> Region {
   frame = Frame(pairs.size, arms_of(points(pairs), links), miter_limit)
@@ -9,9 +9,7 @@ fn footprint(part: Part, pairs: [(F64, F64)], links: [Link], miter_limit: F64 = 
   footprints.of(part)
 }
 
-fn has_area(region: Region, area: F64) -> Bool {
-  region.sum(ring => signed_area(ring)).is_near(area, 1e-12)
-}
+fn has_area(region: Region, area: F64) -> Bool { total_area(region).is_near(area, 1e-12) }
 
 test "links of one width cover their rectangles, and their bend adds its miter or bevel" {
   (nodes, links) = ([(0.0, 0.0), (0.5, 0.0), (0.0, 5.0)], [link(0, 1), link(0, 2)])

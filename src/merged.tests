@@ -1,6 +1,7 @@
 import ./merges { merges_of }
 import ./network { arms_of }
-import /tests/helpers { Chains, is_ring }
+import /tests/geometry { is_ring }
+import /tests/helpers { Chains }
 
 fn only_junction(chains: Chains) -> (MergedJunction, List<Border>) {
   frame = Frame(chains.nodes.size, arms_of(chains.nodes, chains.links), 4.0)

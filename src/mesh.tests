@@ -1,11 +1,9 @@
 import random
 import vectors { vec2 }
+import /tests/geometry { box, distance_to, do_cross }
 import /tests/helpers { shaken_rings }
-import /tests/rules { distance_to }
 
-fn square(x: F64, y: F64) -> List<Point> {
-  [vec2(x, y), vec2(x + 2.0, y), vec2(x + 2.0, y + 2.0), vec2(x, y + 2.0)]
-}
+fn square(x: F64, y: F64) -> List<Point> { box(x, y, x + 2.0, y + 2.0) }
 
 fn settled(rings: [List<Point>], tolerance: F64) -> Mesh {
   var mesh = Mesh(tolerance)
@@ -43,10 +41,6 @@ test "a tie keeps its tag and its direction when it's split" {
   expect ties.size == 3 and ties.all(edge => edge.tag is none and edge.reverse_tag == 7)
 }
 
-fn straddles(from: Point, to: Point, a: Point, b: Point) -> Bool {
-  (to - from).cross(a - from) * (to - from).cross(b - from) < -1e-20
-}
-
 test "random rings stay closed, and their edges meet only at their ends" (seed: u64) {
   var rng = random.new(seed)
   tolerance = F64(10).pow(-2.0 - 10.0 * rng.float())
@@ -63,7 +57,7 @@ test "random rings stay closed, and their edges meet only at their ends" (seed: 
       expect [a, b].all(
         end => end == from or end == to or distance_to(from, to, end) > tolerance / 2.0
       )
-      expect not (straddles(from, to, a, b) and straddles(a, b, from, to))
+      expect not do_cross((from, to), (a, b), tolerance / 100.0)
     }
   }
 

@@ -1,10 +1,10 @@
 import math { tau }
 import random { Rng }
 import vectors { vec2 }
-import /tests/rules { winding }
 import ./network { Link, arms_of }
+import /tests/geometry { heading, winding }
 
-fn polar(angle: F64, radius: F64) -> Point { vec2(angle.cos(), angle.sin()) * radius }
+fn polar(angle: F64, radius: F64) -> Point { heading(angle) * radius }
 
 // Returns links of many lengths and widths that leave node 0, all around it or in just a part of
 // the circle.

@@ -1,12 +1,8 @@
 import random { Rng }
 import vectors { vec2 }
-import ./rings { edges_of, signed_area }
-import /tests/helpers { is_ring, shaken_rings }
-import /tests/rules { distance_to, winding }
-
-fn box(left: F64, bottom: F64, right: F64, top: F64) -> List<Point> {
-  [vec2(left, bottom), vec2(right, bottom), vec2(right, top), vec2(left, top)]
-}
+import ./rings { signed_area }
+import /tests/geometry { box, distance_to, edges_of, heading, is_ring, winding }
+import /tests/helpers { shaken_rings }
 
 fn areas_of(region: Region) -> List<F64> { region.map(ring => signed_area(ring)).sorted() }
 
@@ -52,7 +48,7 @@ test "a long row of squares has one border, in whatever order they come" {
 
 test "holes come in one order and start at the same corners, whichever way they're swept" {
   // A ladder that's this long and steep is swept in another direction, and a short one isn't.
-  turn = vec2(F64(2.04).cos(), F64(2.04).sin())
+  turn = heading(2.04)
   [short, long] = [20, 300].map(count => {
     holes = List.filled_by(count, at => box(F64(2 * at + 1), 1, F64(2 * at + 2), 2).reversed())
     rings = [box(0, 0, 601, 3)] + holes
@@ -85,7 +81,7 @@ test "so does a long one, whose mesh has many rows, in any direction" (seed: u64
   var rng = random.new(seed)
   tolerance = F64(10).pow(-3.0 - 9.0 * rng.float())
   angle = F64(if rng.below(2) == 0 { 117 } else { rng.below(180) }).to_radians()
-  places = List.filled_by(20, at => vec2(angle.cos(), angle.sin()) * 3.0 * F64(at))
+  places = List.filled_by(20, at => heading(angle) * 3.0 * F64(at))
   rings = places.flat_map(place => {
     shaken_rings(edit rng, tolerance).map(ring => ring.map(corner => corner + place))
   })

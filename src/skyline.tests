@@ -1,7 +1,7 @@
 import math { pi, tau }
 import random { Rng }
 import vectors { vec2 }
-import /tests/rules { winding }
+import /tests/geometry { winding }
 
 fn path_through(pairs: [(F64, F64)]) -> List<Vertex> {
   pairs.map(((x, y)) => Vertex { offset: vec2(x, y), angle: y.atan2(x) })

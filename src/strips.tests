@@ -1,6 +1,5 @@
-import vectors { vec2 }
 import ./rings { signed_area, without_repeats }
-import /tests/helpers { is_ring, points }
+import /tests/geometry { box, is_ring, points }
 
 // Its rectangle is from (0, -1) to (10, 2).
 const arm = Arm {
@@ -11,10 +10,6 @@ const arm = Arm {
   left: 2.0,
   right: 1.0,
   tolerance: 0.01,
-}
-
-fn box(left: F64, bottom: F64, right: F64, top: F64) -> List<Point> {
-  [vec2(left, bottom), vec2(right, bottom), vec2(right, top), vec2(left, top)]
 }
 
 // The band is from x = 2 to x = 8.

@@ -3,6 +3,7 @@
 
 import math { pi, tau }
 import thicken { Layout, Link, Point, lay_out, point, signed_area }
+import /tests/geometry { area_inside, heading }
 
 const time_limit = 60s
 
@@ -49,7 +50,7 @@ fn check_filled_corridor(steps: Size) {
   radius = F64(steps)
   nodes = List.filled_by(2 * steps, at => {
     angle = pi * F64(min(at, 2 * steps - 1 - at)) / radius
-    point(angle.cos(), angle.sin()) * if at < steps { radius + 1.5 } else { radius }
+    heading(angle) * if at < steps { radius + 1.5 } else { radius }
   })
 
   links = List.filled_by(nodes.size, at => wall(at, (at + 1) % nodes.size))
@@ -58,7 +59,7 @@ fn check_filled_corridor(steps: Size) {
 
 fn check_wheel(spokes: Size) {
   rim = List.filled_by(spokes, at => tau * F64(at) / F64(spokes))
-  nodes = rim.map(angle => point(angle.cos(), angle.sin()) * F64(spokes)) + [point(0, 0)]
+  nodes = rim.map(angle => heading(angle) * F64(spokes)) + [point(0, 0)]
   links = List.filled_by(spokes, at => wall(spokes, at))
     + List.filled_by(spokes, at => wall(at, (at + 1) % spokes))
   check(timed_layout("a wheel", nodes, links).outlines.size == spokes + 1, "the wheel's rooms")
@@ -76,7 +77,7 @@ fn check_partitions(count: Size) {
   }
 
   layout = timed_layout("a wall with partitions", nodes, links)
-  area = layout.outlines.sum(outline => signed_area(outline.polygon()))
+  area = area_inside(layout.outlines)
   check(area.is_near(40.0 + 43.5 * F64(count), 0.01), "the wall's area")
 }
 
@@ -93,7 +94,7 @@ fn check_growth(name: Str, largest: Size, network_of: fn(Size) -> Network) {
 // The spokes are so near each other that they leave no room.
 fn filled_wheel(spokes: Size, left: F64, right: F64) -> Network {
   angles = List.filled_by(spokes, at => tau * F64(at) / F64(spokes))
-  tips = angles.map(angle => point(angle.cos(), angle.sin()) * (F64(spokes) / 10.0))
+  tips = angles.map(angle => heading(angle) * (F64(spokes) / 10.0))
   Network {
     nodes: tips + [point(0, 0)],
     links: List.filled_by(spokes, at => Link { from: spokes, to: at, left, right })
@@ -112,7 +113,7 @@ fn graded_wheel(spokes: Size) -> Network {
 // A filled corridor winds outward, so tightly that each turn overlaps the one before.
 fn filled_spiral(steps: Size) -> Network {
   angles = List.filled_by(steps, at => (400.0 + 12.0 * F64(at)).sqrt())
-  inner = angles.map(angle => point(angle.cos(), angle.sin()) * (angle * 3.2 / tau))
+  inner = angles.map(angle => heading(angle) * (angle * 3.2 / tau))
   nodes = inner.map(node => node * (1.0 + 1.5 / node.length())) + inner.reversed()
   Network { nodes, links: List.filled_by(nodes.size, at => wall(at, (at + 1) % nodes.size)) }
 }

@@ -3,6 +3,7 @@
 import math { tau }
 import random
 import thicken { Link, MergedLayout, Point, lay_out_merged, point, signed_area }
+import /tests/geometry { area_inside, heading }
 
 data Network { nodes: List<Point> = [], links: List<Link> = [] }
 
@@ -47,10 +48,6 @@ fn Network.merge(
   layout
 }
 
-fn area_of(layout: MergedLayout) -> F64 {
-  layout.outlines.sum(outline => signed_area(outline.polygon()))
-}
-
 // Crooked avenues and streets cross at map coordinates, with a vertex close to each crossing on all
 // four sides.
 fn check_city(side: Size) {
@@ -64,11 +61,11 @@ fn check_city(side: Size) {
     for (next, width) in [(at + 1, 8.0), (at + side, 4.0)] {
       if next >= side * side or (next == at + 1 and next % side == 0) { continue }
       (from, to) = (city.nodes[at], city.nodes[next])
-      heading = (to - from) / (to - from).length()
+      direction = (to - from) / (to - from).length()
       var last: Int = at
       for (end, way) in [(from, 1.0), (to, -1.0)] {
-        offset =
-          heading * way * (2.0 + 2.0 * rng.float()) + heading.perpendicular() * (rng.float() - 0.5)
+        offset = direction * way * (2.0 + 2.0 * rng.float())
+          + direction.perpendicular() * (rng.float() - 0.5)
         last = city.extend(last, end + offset, width)
       }
 
@@ -87,7 +84,7 @@ fn check_hub(spokes: Size) {
   for at in 0..spokes {
     angle = tau * F64(at) / F64(spokes)
     length = if at % 2 == 0 { F64(spokes) } else { 10.0 }
-    _ = hub.extend(0, point(angle.cos(), angle.sin()) * length, 1.0 + F64(at % 3) / 10.0)
+    _ = hub.extend(0, heading(angle) * length, 1.0 + F64(at % 3) / 10.0)
   }
 
   layout = hub.merge("a hub")
@@ -106,7 +103,7 @@ fn check_comb(teeth: Size) {
   _ = comb.extend(last, point(0, 3.0 * F64(teeth + 1)), 4.0)
   layout = comb.merge("a comb")
   check(layout.merged_junctions.size == 1, "the comb's junctions")
-  check(area_of(layout).is_near(24.0 + 88.0 * F64(teeth), 1e-6), "the comb's area")
+  check(area_inside(layout.outlines).is_near(24.0 + 88.0 * F64(teeth), 1e-6), "the comb's area")
 }
 
 // A hairpin's two sides overlap all the way along, so each round swallows just a link or two more.
@@ -119,7 +116,7 @@ fn check_zipper(steps: Size) {
 
   layout = zipper.merge("a zipper")
   check(layout.merged_junctions[0].swallowed.size == zipper.links.size, "the zipper's links")
-  check(area_of(layout) == 3.0 + 15.0 * F64(steps), "the zipper's area")
+  check(area_inside(layout.outlines) == 3.0 + 15.0 * F64(steps), "the zipper's area")
 }
 
 // A grid's links are so wide that they fill it.
@@ -172,11 +169,9 @@ fn check_trace() {
   layout = line_through(tangle(2999)).merge("a trace")
   junction = layout.merged_junctions[0]
   check(junction.swallowed.size == 2999 and junction.holes.is_empty(), "the trace's junction")
-  check(area_of(layout).is_near(397.15, 0.005), "the trace's area")
+  check(area_inside(layout.outlines).is_near(397.15, 0.005), "the trace's area")
   _ = line_through(tangle(5999)).merge("a longer trace", time_limit: 10s)
 }
-
-fn heading(angle: F64) -> Point { point(angle.cos(), angle.sin()) }
 
 // Links cross each other millions of times in all of these, which leaves time only for work that
 // grows with their square.
@@ -251,7 +246,7 @@ fn check_zigzag() {
   for degrees in [0.0, 27.0, 117.0] {
     layout = zigzag(20000).turned(degrees).merge("a zigzag at {degrees} degrees")
     check(layout.merged_junctions.size == 1, "the zigzag's junctions")
-    check(area_of(layout).is_near(113139.43, 0.005), "the zigzag's area")
+    check(area_inside(layout.outlines).is_near(113139.43, 0.005), "the zigzag's area")
     check_time_when_turned("a zigzag", zigzag(20000), degrees)
   }
 }

@@ -1,8 +1,9 @@
 import math { tau }
 import thicken { Link, Point, Problem, lay_out, lay_out_merged, point, signed_area }
-import ./helpers { link, points }
-import ./merged_rules
+import ./geometry { heading, points }
+import ./helpers { link }
 import ./rules { Case }
+import ./merged_rules
 
 type NodeOfFour = Int where 0 <= it < 4
 
@@ -45,7 +46,7 @@ test "the unit of length doesn't matter" {
 test "thousands of links can meet at one node" {
   count = 5000
   angles = List.filled_by(count, at => tau * F64(at * 7 % count) / F64(count))
-  nodes = angles.map(angle => point(angle.cos(), angle.sin()) * 1e4) + [point(0, 0)]
+  nodes = angles.map(angle => heading(angle) * 1e4) + [point(0, 0)]
   layout = lay_out(nodes, List.filled_by(count, at => link(at, count)))
   expect layout.junctions.map(junction => junction.links.size) == [count]
   expect layout.outlines.size == 1 and layout.short_links.is_empty()

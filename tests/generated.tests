@@ -84,9 +84,9 @@ fn is_grazed(case: Case, moved: Case, id: Int) -> Bool {
     own = case.seen_from(node, id)
     case.without_narrowest(node).size >= 2 and case.links_at(node).any(it => {
       other = case.seen_from(node, it)
-      heading = case.relative_to(own, case.nodes[other.to]) / case.length_of(other)
-      heading.x < 0.0
-        and heading.y.abs() * min(case.length_of(own), own.left + own.right) <= slack
+      direction = case.relative_to(own, case.nodes[other.to]) / case.length_of(other)
+      direction.x < 0.0
+        and direction.y.abs() * min(case.length_of(own), own.left + own.right) <= slack
         and (own.left.is_near(other.right, slack) or own.right.is_near(other.left, slack))
     })
   })

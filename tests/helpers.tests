@@ -1,8 +1,7 @@
 import math { tau }
 import random { Rng }
 import thicken { Link, Point, point }
-
-pub fn points(pairs: [(F64, F64)]) -> List<Point> { pairs.map(((x, y)) => point(x, y)) }
+import ./geometry { heading, points }
 
 pub fn link(from: Int, to: Int, left: F64 = 1.0, right: F64 = 1.0) -> Link {
   Link { from, to, left, right, label: "{from} to {to}" }
@@ -25,15 +24,6 @@ pub fn road(width: F64, pairs: [(F64, F64)]) -> Chains {
   Chains { nodes: points(pairs), links }
 }
 
-// Whether a polygon has exactly these corners in this order, starting from any of them.
-pub fn is_ring(polygon: [Point], pairs: [(F64, F64)]) -> Bool {
-  is_rotation(polygon, points(pairs))
-}
-
-pub fn is_rotation<T: Equal + Copy>(found: [T], expected: [T]) -> Bool {
-  any at in 0..expected.size { found == expected[at..] + expected[..at] }
-}
-
 // Returns the counterclockwise angle from one link to another at a node, from 0 up to a whole turn.
 pub fn angle_between(nodes: [Point], node: Int, from: Link, to: Link) -> F64 {
   a = nodes[from.from + from.to - node] - nodes[node]
@@ -46,6 +36,6 @@ pub fn shaken_rings(edit rng: Rng, tolerance: F64) -> List<List<Point>> {
   (angle, shake) = (tau * rng.float(), tolerance * F64(10).pow(3.0 * rng.float() - 2.0))
   List.filled_by(1 + rng.below(8), _ => List.filled_by(3 + rng.below(3), _ => {
     cell = point(F64(rng.below(4)), F64(rng.below(4)))
-    cell.rotate(point(angle.cos(), angle.sin())) + point(rng.float(), rng.float()) * shake
+    cell.rotate(heading(angle)) + point(rng.float(), rng.float()) * shake
   }))
 }

@@ -3,10 +3,9 @@
 
 import random
 import thicken { MergedLayout, Point, point, signed_area }
-import ./helpers { is_rotation }
+import ./geometry { edges_of, is_rotation }
 import ./merged_rules { Merged, merged }
-import ./networks { crowded_case, holey_case }
-import ./rules { edges_of }
+import ./networks { any_origin, crowded_case, holey_case }
 
 fn Merged.holes(self) -> List<List<Point>> {
   @layout.merged_junctions.values().flat_map(junction => junction.holes)
@@ -36,7 +35,7 @@ test "a size takes out the holes under it and their outlines, and changes nothin
   seed: u64,
 ) {
   var rng = random.new(seed)
-  origin = point(5e5, 5e6) * F64(rng.below(2))
+  origin = any_origin(edit rng)
   for case in [holey_case(edit rng, origin), crowded_case(edit rng, 0.9, origin)] {
     open = merged(case)
     area = signed_area(rng.choice(open.holes()) else []).abs()
@@ -48,8 +47,7 @@ test "a size takes out the holes under it and their outlines, and changes nothin
 
 test "a network keeps the rules when its holes are filled" (seed: u64) {
   var rng = random.new(seed)
-  origin = point(5e5, 5e6) * F64(rng.below(2))
-  merged(holey_case(edit rng, origin), F64.infinity()).expect_rules()
+  merged(holey_case(edit rng, any_origin(edit rng)), F64.infinity()).expect_rules()
 }
 
 test "the random networks have plenty of holes, with and without bands in them" {

@@ -2,11 +2,12 @@
 // convex pieces, and judges every link again in every round. It shares no code with the package.
 
 import random { Rng }
-import thicken { Link, MergedJunction, Point, point }
+import thicken { Link, MergedJunction, Point }
+import ./geometry { distance_to, edges_of, is_covered, probes_beside, winding }
 import ./merged_rules { Merged, merged, rings_of }
 import ./miters { border_after }
 import ./networks { crowded_case }
-import ./rules { Case, distance_to, edges_of, is_covered, probes_beside, winding }
+import ./rules { Case }
 
 // The model's own rounding is below the first of these, and the networks' details are above the
 // second.

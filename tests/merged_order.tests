@@ -2,9 +2,10 @@
 
 import random { Rng }
 import thicken { Link, Point, lay_out, point, signed_area }
+import ./geometry { is_like }
 import ./merged_rules { Merged, merged }
 import ./networks { bare_case, crowded_case }
-import ./rules { Case, distance_to, edges_of }
+import ./rules { Case }
 
 // Renumbers the nodes and the links, and turns some of the links around.
 pub fn shuffled(case: Case, edit rng: Rng) -> Case {
@@ -20,13 +21,6 @@ pub fn shuffled(case: Case, edit rng: Rng) -> Case {
 
   rng.shuffle(edit links)
   bare_case(nodes, links, case.limit)
-}
-
-// Whether a ring has the same area as another, and keeps to its edges.
-pub fn is_like(ring: [Point], other: [Point], error: F64) -> Bool {
-  signed_area(ring).is_near(signed_area(other), 100.0 * error) and ring.all(corner => {
-    edges_of(other).any(((from, to)) => distance_to(from, to, corner) <= error)
-  })
 }
 
 pub fn expect_same_shapes(a: Merged, b: Merged, shift: Point, error: F64) {

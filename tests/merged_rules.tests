@@ -1,13 +1,11 @@
 // Checks merged layouts of random networks against the rules in NOTES.md, using only what a caller
 // can see.
 
-import random { Rng }
-import thicken {
-  Band, Edge, Link, MergedJunction, MergedLayout, Point, lay_out_merged, point, signed_area,
-}
-import ./helpers { is_rotation }
-import ./networks { cases_per_seed, crowded_case, mixed_case, random_junction }
-import ./rules { Case, distance_to, edges_of, winding }
+import random
+import thicken { Band, Edge, MergedJunction, MergedLayout, Point, lay_out_merged, signed_area }
+import ./geometry { distance_to, edges_of, is_rotation, winding }
+import ./networks { any_origin, cases_per_seed, crowded_case, mixed_case, random_junction }
+import ./rules { Case }
 
 // A network, which has its plain layout, and its merged one.
 pub data Merged { case: Case, layout: MergedLayout }
@@ -193,8 +191,6 @@ fn Merged.dead_end_at(self, node: Int) -> (Point, Point)? {
   Band { from, to, .. } = try @band(id)
   if @case.links[id].from == node { (from.left, from.right) } else { (to.right, to.left) }
 }
-
-pub fn any_origin(edit rng: Rng) -> Point { point(5e5, 5e6) * F64(rng.below(2)) }
 
 test "a random network keeps the rules when it's merged" (seed: u64) {
   var rng = random.new(seed)

@@ -6,9 +6,10 @@ import thicken {
   Band, Link, MergedJunction, MergedLayout, Outline, Point, Problem, lay_out, lay_out_merged, point,
   signed_area,
 }
-import ./helpers { Chains, is_ring, link, points }
+import ./geometry { area_inside, do_cross, edges_of, heading, is_ring, points, total_area }
+import ./helpers { Chains, link }
 import ./merged_rules { merged }
-import ./rules { Case, edges_of }
+import ./rules { Case }
 
 fn merge(chains: Chains) -> MergedLayout { lay_out_merged(chains.nodes, chains.links) }
 
@@ -36,21 +37,15 @@ fn MergedLayout.expect_area(self, area: F64, outline_count: Int = 1) {
     + @junctions.map(junction => junction.polygon)
     + @merged_junctions.values().map(junction => junction.polygon)
     + @merged_junctions.values().flat_map(junction => junction.holes)
-  expect rings.sum(ring => signed_area(ring)).is_near(area, 1e-9)
-  expect @outlines.sum(outline => signed_area(outline.polygon())).is_near(area, 1e-9)
+  expect total_area(rings).is_near(area, 1e-9)
+  expect area_inside(@outlines).is_near(area, 1e-9)
   expect @outlines.size == outline_count and not cross(@outlines)
 }
 
 // Whether any two edges cross by more than rounding.
 fn cross(outlines: [Outline]) -> Bool {
   edges = outlines.flat_map(outline => edges_of(outline.polygon()))
-  edges.any(a => edges.any(b => straddles(a, b) and straddles(b, a)))
-}
-
-fn straddles(edge: (Point, Point), other: (Point, Point)) -> Bool {
-  direction = (edge.1 - edge.0) / (edge.1 - edge.0).length()
-  (a, b) = (direction.cross(other.0 - edge.0), direction.cross(other.1 - edge.0))
-  min(a, b) < -1e-7 and max(a, b) > 1e-7
+  edges.any(a => edges.any(b => do_cross(a, b, 1e-7)))
 }
 
 test "a stub that ends inside a wall leaves no notch" {
@@ -270,7 +265,7 @@ test "a crossing of streets with a vertex every 3 to 20 m has one clean outline"
       for _ in 0..6 {
         angle += 0.2 * (rng.float() - 0.5)
         links.push(link(last, nodes.size, width, width))
-        nodes.push(nodes[last] + point(angle.cos(), angle.sin()) * (3.0 + 17.0 * rng.float()))
+        nodes.push(nodes[last] + heading(angle) * (3.0 + 17.0 * rng.float()))
         last = nodes.size - 1
       }
     }
@@ -286,7 +281,7 @@ test "a crossing of streets with a vertex every 3 to 20 m has one clean outline"
 test "a room beside a merged junction has an outline only if it's open" {
   // The room is an octagon, and a stub is hidden in one of its walls.
   (width, swallowed_count, outline_count) = each((9.0, 1, 2), (10.0, 9, 1))
-  corners = List.filled_by(8, at => tau * F64(at) / 8.0).map(it => point(it.cos(), it.sin()) * 10.0)
+  corners = List.filled_by(8, at => tau * F64(at) / 8.0).map(it => heading(it) * 10.0)
   links = List.filled_by(8, at => link(at, (at + 1) % 8, width, 1.0)) + [link(0, 8, 0.1, 0.1)]
   layout = lay_out_merged(corners + [point(10.5, 0)], links)
   expect layout.only_merged().swallowed.size == swallowed_count

@@ -4,8 +4,9 @@
 
 import random { Rng }
 import thicken { Junction, Link, Point, Side }
+import ./geometry { distance_from, edges_of, is_on_path, probes_beside, winding }
 import ./networks { cases_per_seed, mixed_case, random_junction }
-import ./rules { Case, distance_to, edges_of, probes_beside, winding }
+import ./rules { Case }
 
 // Where the left side of a link crosses the right side of the next one.
 data Crossing {
@@ -48,9 +49,9 @@ pub data Border { path: List<Point>, error: F64 }
 pub fn border_after(case: Case, node: Int, id: Int) -> Border? {
   first = case.seen_from(node, id)
   second = case.seen_from(node, case.neighbor(node, id, 1))
-  heading = case.relative_to(first, case.nodes[second.to]) / case.length_of(second)
-  (turns, error) = if heading.x < 0.0 and heading.y.abs() < 5e-10 {
-    (bevel_after(case, node, id), case.slack() + heading.y.abs() * max(first.left, second.right))
+  direction = case.relative_to(first, case.nodes[second.to]) / case.length_of(second)
+  (turns, error) = if direction.x < 0.0 and direction.y.abs() < 5e-10 {
+    (bevel_after(case, node, id), case.slack() + direction.y.abs() * max(first.left, second.right))
   } else {
     crossing = try crossing_after(case, node, id)
     (turns_after(case, node, id, crossing), crossing.error)
@@ -173,16 +174,6 @@ fn exit_from(case: Case, link: Link, offset: F64, start: Point, direction: Point
   distance = (offset - from.y) / step.y
   crossing = from + step * distance
   if step.y * offset > 0.0 and crossing.x > 0.0 { (distance, crossing.x) } else { none }
-}
-
-fn distance_from(path: [Point], point: Point) -> F64 {
-  edges = edges_of(path)[..path.size - 1].filter(((from, to)) => from != to)
-  edges.map(((from, to)) => distance_to(from, to, point)).min() else panic("the path has no length")
-}
-
-fn is_on_path(path: [Point], point: Point, error: F64) -> Bool {
-  path.any(corner => (corner - point).length() <= error)
-    or edges_of(path)[..path.size - 1].any(((from, to)) => distance_to(from, to, point) <= error)
 }
 
 fn random_cases(edit rng: Rng) -> List<Case> {

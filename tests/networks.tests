@@ -3,12 +3,16 @@
 import math { tau }
 import random { Rng }
 import thicken { Layout, Link, Point, lay_out, point }
+import ./geometry { distance_to, do_cross, heading }
 import ./helpers { angle_between }
-import ./rules { Case, distance_to }
+import ./rules { Case }
 
 pub const cases_per_seed = 25
 
 fn pick(edit rng: Rng, choices: [F64]) -> F64 { choices[rng.below(choices.size)] }
+
+// Returns the origin, or a place that's as far out as a map's coordinates.
+pub fn any_origin(edit rng: Rng) -> Point { point(5e5, 5e6) * F64(rng.below(2)) }
 
 // The nodes are on a small grid, so that straight lines and ties are common. The grid may be
 // turned, shaken by any amount down to a rounding error, or moved as far out as a map's
@@ -21,7 +25,7 @@ fn random_nodes(edit rng: Rng) -> List<Point> {
   cells = rng.sample(List.filled_by(16, cell => cell), 2 + rng.below(6))
   cells.map(cell => {
     shaken = point(F64(cell % 4) + shake * rng.float(), F64(cell / 4) + shake * rng.float())
-    shaken.rotate(point(angle.cos(), angle.sin())) * spacing + point(far / 10.0, far)
+    shaken.rotate(heading(angle)) * spacing + point(far / 10.0, far)
   })
 }
 
@@ -41,13 +45,9 @@ fn random_links(edit rng: Rng, node_count: Int, widths: [F64]) -> List<Link> {
 
 // Whether two links cross, or one passes very near a node of the other.
 fn do_clash(nodes: [Point], a: Link, b: Link) -> Bool {
-  (straddles(nodes, a, b) and straddles(nodes, b, a)) or grazes(nodes, a, b) or grazes(nodes, b, a)
-}
-
-fn straddles(nodes: [Point], link: Link, other: Link) -> Bool {
-  (from, to) = (nodes[other.from], nodes[other.to])
-  sides = [link.from, link.to].map(node => (from - nodes[node]).cross(to - nodes[node]))
-  sides[0] * sides[1] < 0.0
+  do_cross((nodes[a.from], nodes[a.to]), (nodes[b.from], nodes[b.to]), 0.0)
+    or grazes(nodes, a, b)
+    or grazes(nodes, b, a)
 }
 
 fn grazes(nodes: [Point], link: Link, other: Link) -> Bool {
@@ -128,7 +128,7 @@ pub fn random_junction(edit rng: Rng, length: F64) -> Case {
   center = point(far / 10.0, far)
   tips = rng.sample(List.filled_by(24, hour => hour), 3 + rng.below(6)).map(hour => {
     angle = turn + tau * (F64(hour) + shake * rng.float()) / 24.0
-    center + point(angle.cos(), angle.sin()) * length * (1.0 + 9.0 * rng.float())
+    center + heading(angle) * length * (1.0 + 9.0 * rng.float())
   })
 
   links = List.filled_by(tips.size, at => {
@@ -165,8 +165,7 @@ pub fn crowded_case(edit rng: Rng, shake: F64, origin: Point = point(0, 0)) -> C
 
   angle = pick(edit rng, [0.0, tau * rng.float()])
   nodes = cells.map(cell => {
-    (cell + point(rng.float(), rng.float()) * shake).rotate(point(angle.cos(), angle.sin()))
-      + origin
+    (cell + point(rng.float(), rng.float()) * shake).rotate(heading(angle)) + origin
   })
 
   accepted_case(nodes, links, pick(edit rng, [1.0, 1.5, 4.0, 4.0, 50.0]))
@@ -207,8 +206,7 @@ pub fn holey_case(edit rng: Rng, origin: Point) -> Case {
 
   angle = pick(edit rng, [0.0, tau * rng.float()])
   nodes = cells.map(cell => {
-    (cell + point(rng.float(), rng.float()) * shake).rotate(point(angle.cos(), angle.sin()))
-      + origin
+    (cell + point(rng.float(), rng.float()) * shake).rotate(heading(angle)) + origin
   })
 
   accepted_case(nodes, links, pick(edit rng, [1.0, 4.0, 4.0, 50.0]))

@@ -1,8 +1,9 @@
 // Junctions where a narrow link would cut into wider ones, worked out by hand.
 
 import thicken { Point, lay_out, point, signed_area }
-import ./helpers { link, points }
-import ./rules { Case, is_covered }
+import ./geometry { is_covered, points, total_area }
+import ./helpers { link }
+import ./rules { Case }
 
 // Lays out links from the origin. Each is given by its dead end's x and y, and each side's width.
 fn star(rows: [(F64, F64, F64)], limit: F64 = 4.0) -> Case {
@@ -27,9 +28,7 @@ fn Case.has_junction_edge(self, from: (F64, F64), to: (F64, F64)) -> Bool {
   })
 }
 
-fn Case.has_area(self, area: F64) -> Bool {
-  @polygons().sum(polygon => signed_area(polygon)).is_near(area, 5e-4)
-}
+fn Case.has_area(self, area: F64) -> Bool { total_area(@polygons()).is_near(area, 5e-4) }
 
 fn Case.starts_at(self, id: Int, distance: F64) -> Bool {
   @relative_to(@links[id], @layout.bands[id].from.left).x.is_near(distance, 1e-12)

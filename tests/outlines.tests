@@ -1,6 +1,6 @@
 import thicken { Edge, Layout, Point, Source, lay_out, point, signed_area }
-import ./helpers { is_ring, link, points }
-import ./rules { winding }
+import ./geometry { heading, is_ring, points, winding }
+import ./helpers { link }
 
 fn edge(from: (F64, F64), to: (F64, F64), source: Source) -> Edge {
   Edge { from: point(from.0, from.1), to: point(to.0, to.1), source }
@@ -66,7 +66,7 @@ test "a corridor whose walls overlap has no inner outline, in place of one that'
 test "nor has one whose walls just touch along several links, however it's turned" {
   angle = F64(each(0..20))
   corners = points([(0, 0), (4, 0), (10, 0), (10, 2), (7, 2), (0, 2)])
-  layout = ring_through(corners.map(corner => corner.rotate(point(angle.cos(), angle.sin()))))
+  layout = ring_through(corners.map(corner => corner.rotate(heading(angle))))
   expect layout.outlines.size == 1
 }
 

@@ -2,12 +2,11 @@
 
 import math { pi }
 import random { Rng }
-import thicken { Point, lay_out, point }
+import thicken { lay_out, point }
+import ./geometry { heading, is_covered }
 import ./helpers { link }
 import ./networks { cases_per_seed }
-import ./rules { Case, is_covered }
-
-fn heading(angle: F64) -> Point { point(angle.cos(), angle.sin()) }
+import ./rules { Case }
 
 // Returns a width from 0 to 1, which is often at one end of that range.
 fn random_width(edit rng: Rng) -> F64 { [0.0, 1.0, rng.float(), rng.float()][rng.below(4)] }

@@ -2,9 +2,9 @@
 
 import random
 import thicken { Point, signed_area }
-import ./helpers { is_rotation }
+import ./geometry { distance_to, edges_of, is_covered, is_rotation, probes_beside, winding }
 import ./networks { cases_per_seed, mixed_case, random_case }
-import ./rules { Case, distance_to, edges_of, is_covered, probes_beside, winding }
+import ./rules { Case }
 
 // A room, or the space around a network, found by walking with the links on one's left.
 data Face { centerline: List<Point> = [], border: List<Point> = [], walls: List<List<Point>> = [] }

@@ -1,7 +1,8 @@
 // Checks a layout against the rules in NOTES.md, using only what a caller can see.
 
 import thicken { Band, Edge, Junction, Layout, Link, Point }
-import ./helpers { angle_between, is_rotation }
+import ./geometry { distance_to, edges_of, is_covered, is_rotation, probes_beside, winding }
+import ./helpers { angle_between }
 
 pub data Case { nodes: List<Point>, links: List<Link>, limit: F64, layout: Layout }
 
@@ -74,10 +75,6 @@ pub fn Case.junction_at(self, node: Int) -> read Junction? {
   @layout.junctions.first_where(junction => junction.node == node)
 }
 
-pub fn edges_of(polygon: [Point]) -> List<(Point, Point)> {
-  List.filled_by(polygon.size, at => (polygon[at], polygon[(at + 1) % polygon.size]))
-}
-
 fn Case.expect_own_widths(self) {
   expect @layout.bands.map(band => band.label) == @links.map(link => link.label)
   slack = @slack()
@@ -129,19 +126,6 @@ fn Case.expect_shared_corners(self, node: Int) {
   }
 }
 
-// Returns how many times a polygon winds counterclockwise around a point.
-pub fn winding(polygon: [Point], point: Point) -> Int {
-  var turns = 0
-  for at, from in polygon {
-    to = polygon[(at + 1) % polygon.size]
-    side = (from - point).cross(to - point)
-    if from.y <= point.y < to.y and side > 0.0 { turns += 1 }
-    if to.y <= point.y < from.y and side < 0.0 { turns -= 1 }
-  }
-
-  turns
-}
-
 fn Case.expect_no_overlap(self, node: Int) {
   var polygons = @links_at(node).map(id => @layout.bands[id].polygon)
   if @junction_at(node) is some(junction) { polygons.push(junction.polygon) }
@@ -161,13 +145,6 @@ pub fn Case.expect_apart(self, polygons: [List<Point>], holes: [List<Point>]) {
       expect is_clean or edges.any(((a, b)) => distance_to(a, b, probe) <= slack)
     }
   }
-}
-
-pub fn distance_to(from: Point, to: Point, point: Point) -> F64 {
-  // Measuring from the tip of a long miter would lose the digits that matter.
-  if (point - to).length() < (point - from).length() { return distance_to(to, from, point) }
-  along = ((point - from).dot(to - from) / (to - from).length_squared()).clamp(0.0, 1.0)
-  (point - from.mix(to, along)).length()
 }
 
 // Returns a link as it's seen from one of its nodes, which is then its `from` node.
@@ -273,25 +250,6 @@ fn Case.is_within_limit(self, node: Int, id: Int, point: Point) -> Bool {
 
 pub fn Case.polygons(self) -> List<List<Point>> {
   @layout.bands.map(band => band.polygon) + @layout.junctions.map(junction => junction.polygon)
-}
-
-// Splits an edge wherever another one crosses it, and returns a point at `offset` to the right of
-// each piece.
-pub fn probes_beside(from: Point, to: Point, polygons: [List<Point>], offset: F64) -> List<Point> {
-  start = from - (to - from).perpendicular() * (offset / (to - from).length())
-  var splits: List<F64> = [0.0, 1.0]
-  for (a, b) in polygons.flat_map(polygon => edges_of(polygon)) {
-    along = (a - start).cross(b - start) / (to - from).cross(b - a)
-    if 0.0 < along < 1.0 { splits.push(along) }
-  }
-
-  splits.sort()
-  middles = List.filled_by(splits.size - 1, at => (splits[at] + splits[at + 1]) / 2.0)
-  middles.map(along => start + (to - from) * along)
-}
-
-pub fn is_covered(point: Point, polygons: [List<Point>]) -> Bool {
-  polygons.any(polygon => winding(polygon, point) > 0)
 }
 
 // Whether some of an edge has open space on its right, with no other edge within rounding of it.

@@ -1,7 +1,8 @@
 // Small networks whose polygons were worked out by hand.
 
 import thicken { Corners, Layout, Link, Point, ShortLink, lay_out, point, signed_area }
-import ./helpers { is_ring, is_rotation, link, points }
+import ./geometry { is_ring, is_rotation, points }
+import ./helpers { link }
 
 test "nodes without links draw nothing" {
   layout = lay_out(each(points([]), points([(1, 2)])), [])

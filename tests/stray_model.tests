@@ -3,12 +3,12 @@
 
 import math { tau }
 import random { Rng }
-import thicken { Corners, Link, Point, lay_out, lay_out_merged, point, signed_area }
+import thicken { Corners, Link, Point, lay_out, lay_out_merged, point }
+import ./geometry { distance_to, edges_of, heading, is_like, total_area }
 import ./helpers { road }
-import ./merged_order { is_like }
-import ./merged_rules { Merged, any_origin, merged, rings_of }
-import ./networks { crowded_case, random_junction }
-import ./rules { Case, distance_to, edges_of }
+import ./merged_rules { Merged, merged, rings_of }
+import ./networks { any_origin, crowded_case, random_junction }
+import ./rules { Case }
 
 // The new nodes and links come after the whole network's own.
 data Split { whole: Case, nodes: List<Point>, links: List<Link> }
@@ -42,8 +42,6 @@ fn Split.step_back(edit self, edit rng: Rng) {
   length = width * 0.0099 * F64(10).pow(-2.0 * rng.float())
   @add_stray(edit rng, link.from, width, span * (length / 2.0 / span.length()), kept: id)
 }
-
-fn heading(angle: F64) -> Point { point(angle.cos(), angle.sin()) }
 
 // Returns false if the new link fits between its junctions, and so isn't stray.
 fn Split.step_aside(edit self, edit rng: Rng) -> Bool {
@@ -125,11 +123,9 @@ fn Split.expect_as_whole(self) {
       and rings.all(it => others.any(ring => is_like(it, ring, error)))
   }
 
-  gain = area_of(found) - area_of(wanted)
+  gain = total_area(found.rings()) - total_area(wanted.rings())
   expect gain >= -100.0 * error and (gain <= 100.0 * error or not may_gain.is_empty())
 }
-
-fn area_of(merged: Merged) -> F64 { merged.rings().sum(ring => signed_area(ring)) }
 
 fn whole_networks(edit rng: Rng) -> List<Split> {
   cases = [

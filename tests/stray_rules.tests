@@ -3,8 +3,8 @@
 import random { Rng }
 import thicken { Link, lay_out, lay_out_merged, point }
 import ./merged_order { expect_same_shapes, shuffled }
-import ./merged_rules { Merged, any_origin, merged }
-import ./networks { bare_case, crowded_case }
+import ./merged_rules { merged }
+import ./networks { any_origin, bare_case, crowded_case }
 import ./rules { Case }
 
 // Adds tiny links to a crowded network. Their steps are on a small grid, unless that's shaken.

@@ -2,14 +2,12 @@
 
 import math { tau }
 import thicken { MergedLayout, Point, lay_out, lay_out_merged, point, signed_area }
-import ./helpers { Chains, link, points, road }
-import ./rules { winding }
+import ./geometry { area_inside, points, winding }
+import ./helpers { Chains, link, road }
 
 fn merge(chains: Chains) -> MergedLayout { lay_out_merged(chains.nodes, chains.links) }
 
-fn MergedLayout.area(self) -> F64 { @outlines.sum(outline => signed_area(outline.polygon())) }
-
-fn MergedLayout.has_area(self, area: F64) -> Bool { @area().is_near(area, 0.005) }
+fn MergedLayout.has_area(self, area: F64) -> Bool { area_inside(@outlines).is_near(area, 0.005) }
 
 fn MergedLayout.covers(self, point: Point) -> Bool {
   @outlines.sum(outline => winding(outline.polygon(), point)) > 0

@@ -2,8 +2,9 @@
 
 import random
 import thicken { Point, lay_out }
+import ./geometry { distance_to, edges_of, is_covered, probes_beside }
 import ./networks { cases_per_seed, is_flat_hairpin, random_junction }
-import ./rules { Case, distance_to, edges_of, is_covered, probes_beside }
+import ./rules { Case }
 
 // A link that's too short can have a corner beyond its own end, where there's nothing to keep
 // whole.
