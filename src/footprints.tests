@@ -1,6 +1,6 @@
 import ./network { Link, arms_of }
 import /tests/geometry { is_ring, points, total_area }
-import /tests/helpers { link }
+import /tests/networks { link }
 
 fn footprint(part: Part, pairs: [(F64, F64)], links: [Link], miter_limit: F64 = 4.0) -> Region {
   frame = Frame(pairs.size, arms_of(points(pairs), links), miter_limit)

@@ -1,7 +1,6 @@
 import random
 import vectors { vec2 }
-import /tests/geometry { box, distance_to, do_cross }
-import /tests/helpers { shaken_rings }
+import /tests/geometry { box, distance_to, do_cross, shaken_rings }
 
 fn square(x: F64, y: F64) -> List<Point> { box(x, y, x + 2.0, y + 2.0) }
 

@@ -1,8 +1,7 @@
 import random { Rng }
 import vectors { vec2 }
 import ./rings { signed_area }
-import /tests/geometry { box, distance_to, edges_of, heading, is_ring, winding }
-import /tests/helpers { shaken_rings }
+import /tests/geometry { box, distance_to, edges_of, heading, is_ring, shaken_rings, winding }
 
 fn areas_of(region: Region) -> List<F64> { region.map(ring => signed_area(ring)).sorted() }
 

@@ -1,9 +1,9 @@
 import math { tau }
 import thicken { Link, Point, Problem, lay_out, lay_out_merged, point, signed_area }
 import ./geometry { heading, points }
-import ./helpers { link }
-import ./rules { Case }
-import ./merged_rules
+import ./merged_rules { Merged }
+import ./networks { Network, link }
+import ./rules { Plain }
 
 type NodeOfFour = Int where 0 <= it < 4
 
@@ -34,11 +34,12 @@ test "the unit of length doesn't matter" {
   unit = each(1e-100, 1e-6, 1e6, 1e98)
   nodes = points([(0, 0), (10, 1), (3, 9), (-7, -2), (-7, -1)]).map(node => node * unit)
   links = [(0, 1), (0, 2), (3, 0), (3, 4), (1, 2)].map(((from, to)) => link(from, to, unit, unit))
-  layout = lay_out(nodes, links)
-  Case { nodes, links, limit: 4.0, layout }.expect_rules()
-  expect layout.junctions.size == 4 and layout.short_links.map(short => short.link) == [3]
+  plain = Plain(Network { nodes, links })
+  plain.expect_rules()
+  expect plain.layout.junctions.size == 4
+    and plain.layout.short_links.map(short => short.link) == [3]
 
-  merged = merged_rules.merged(Case { nodes, links, limit: 4.0, layout })
+  merged = Merged(plain.network)
   merged.expect_rules()
   expect merged.layout.merged_junctions.values().map(junction => junction.swallowed) == [[3]]
 }

@@ -1,6 +1,8 @@
 // Plain geometry for the tests and the scripts. It works nothing out with the package's own, so
 // that one slip can't change both.
 
+import math { tau }
+import random { Rng }
 import thicken { Outline, Point, point }
 
 pub fn points(pairs: [(F64, F64)]) -> List<Point> { pairs.map(((x, y)) => point(x, y)) }
@@ -76,6 +78,14 @@ pub fn probes_beside(from: Point, to: Point, polygons: [List<Point>], offset: F6
   middles.map(along => start + (to - from) * along)
 }
 
+// Whether some of an edge has open space on its right, with no other edge within rounding of it.
+pub fn is_exposed(from: Point, to: Point, polygons: [List<Point>], slack: F64) -> Bool {
+  others = polygons.flat_map(polygon => edges_of(polygon)).filter(edge => edge != (from, to))
+  probes_beside(from, to, polygons, slack).any(probe => {
+    not is_covered(probe, polygons) and others.all(((a, b)) => distance_to(a, b, probe) > slack)
+  })
+}
+
 // Returns the area inside a ring, which is negative if it runs clockwise.
 fn area_of(ring: [Point]) -> F64 {
   near = ring.min_by(corner => corner.length()) else return 0.0
@@ -103,4 +113,13 @@ pub fn is_like(ring: [Point], other: [Point], error: F64) -> Bool {
   area_of(ring).is_near(area_of(other), 100.0 * error) and ring.all(corner => {
     edges_of(other).any(((from, to)) => distance_to(from, to, corner) <= error)
   })
+}
+
+// Returns rings whose corners are on a small grid, and are shaken by about the tolerance.
+pub fn shaken_rings(edit rng: Rng, tolerance: F64) -> List<List<Point>> {
+  (angle, shake) = (tau * rng.float(), tolerance * F64(10).pow(3.0 * rng.float() - 2.0))
+  List.filled_by(1 + rng.below(8), _ => List.filled_by(3 + rng.below(3), _ => {
+    cell = point(F64(rng.below(4)), F64(rng.below(4)))
+    cell.rotate(heading(angle)) + point(rng.float(), rng.float()) * shake
+  }))
 }

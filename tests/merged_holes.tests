@@ -4,8 +4,8 @@
 import random
 import thicken { MergedLayout, Point, point, signed_area }
 import ./geometry { edges_of, is_rotation }
-import ./merged_rules { Merged, merged }
-import ./networks { any_origin, crowded_case, holey_case }
+import ./merged_rules { Merged }
+import ./random_networks { any_origin, crowded_network, holey_network }
 
 fn Merged.holes(self) -> List<List<Point>> {
   @layout.merged_junctions.values().flat_map(junction => junction.holes)
@@ -36,24 +36,24 @@ test "a size takes out the holes under it and their outlines, and changes nothin
 ) {
   var rng = random.new(seed)
   origin = any_origin(edit rng)
-  for case in [holey_case(edit rng, origin), crowded_case(edit rng, 0.9, origin)] {
-    open = merged(case)
+  for network in [holey_network(edit rng, origin), crowded_network(edit rng, 0.9, origin)] {
+    open = Merged(network)
     area = signed_area(rng.choice(open.holes()) else []).abs()
     for size in [area, area * (1.0 + F64.epsilon()), F64.infinity()] {
-      expect merged(case, size).layout == open.filled(size)
+      expect Merged(network, size).layout == open.filled(size)
     }
   }
 }
 
 test "a network keeps the rules when its holes are filled" (seed: u64) {
   var rng = random.new(seed)
-  merged(holey_case(edit rng, any_origin(edit rng)), F64.infinity()).expect_rules()
+  Merged(holey_network(edit rng, any_origin(edit rng)), F64.infinity()).expect_rules()
 }
 
 test "the random networks have plenty of holes, with and without bands in them" {
   var rng = random.new(1), met = 0, bare = 0
   for _ in 0..100 {
-    open = merged(holey_case(edit rng, point(0, 0)))
+    open = Merged(holey_network(edit rng, point(0, 0)))
     met += open.holes().count(hole => open.is_met(hole))
     bare += open.holes().count(hole => not open.is_met(hole))
   }

@@ -4,10 +4,11 @@
 import random { Rng }
 import thicken { Link, MergedJunction, Point }
 import ./geometry { distance_to, edges_of, is_covered, probes_beside, winding }
-import ./merged_rules { Merged, merged, rings_of }
+import ./merged_rules { Merged, rings_of }
 import ./miters { border_after }
-import ./networks { crowded_case }
-import ./rules { Case }
+import ./networks { Network }
+import ./random_networks { crowded_network }
+import ./rules { Plain }
 
 // The model's own rounding is below the first of these, and the networks' details are above the
 // second.
@@ -43,37 +44,45 @@ fn without_slivers(pieces: Pieces) -> Pieces {
   })
 }
 
-fn inside(case: Case, pieces: Pieces, link: Link, start: F64, end: F64, margin: F64) -> Pieces {
-  var kept = clip(pieces, it => case.relative_to(link, it).x - start)
-  kept = clip(kept, it => end - case.relative_to(link, it).x)
-  kept = clip(kept, it => link.left + margin - case.relative_to(link, it).y)
-  clip(kept, it => link.right + margin + case.relative_to(link, it).y)
+fn inside(
+  network: Network,
+  pieces: Pieces,
+  link: Link,
+  start: F64,
+  end: F64,
+  margin: F64,
+) -> Pieces {
+  var kept = clip(pieces, it => network.relative_to(link, it).x - start)
+  kept = clip(kept, it => end - network.relative_to(link, it).x)
+  kept = clip(kept, it => link.left + margin - network.relative_to(link, it).y)
+  clip(kept, it => link.right + margin + network.relative_to(link, it).y)
 }
 
 // Returns what's outside a link that runs on forever, and isn't past its real end.
-fn outside(case: Case, pieces: Pieces, link: Link) -> Pieces {
-  near = clip(pieces, it => case.length_of(link) - case.relative_to(link, it).x)
-  ahead = clip(near, it => case.relative_to(link, it).x)
-  clip(near, it => -case.relative_to(link, it).x)
-    + clip(ahead, it => case.relative_to(link, it).y - link.left)
-    + clip(ahead, it => -case.relative_to(link, it).y - link.right)
+fn outside(network: Network, pieces: Pieces, link: Link) -> Pieces {
+  near = clip(pieces, it => network.length_of(link) - network.relative_to(link, it).x)
+  ahead = clip(near, it => network.relative_to(link, it).x)
+  clip(near, it => -network.relative_to(link, it).x)
+    + clip(ahead, it => network.relative_to(link, it).y - link.left)
+    + clip(ahead, it => -network.relative_to(link, it).y - link.right)
 }
 
 // The triangles between a node and the border of two links, which are seen from that node.
 data Wedge { first: Link, second: Link, triangles: Pieces }
 
 // Returns none if rounding decides a corner.
-fn wedges_at(case: Case, node: Int) -> List<Wedge>? {
+fn wedges_at(network: Network, node: Int) -> List<Wedge>? {
   var wedges = List<Wedge>()
-  if case.links_at(node).size < 2 { return wedges }
-  for id in case.links_at(node) {
-    for (network, it) in [(case, id)] + case.wider_gaps(node, id) {
-      first = network.seen_from(node, it)
-      second = network.seen_from(node, network.neighbor(node, it, 1))
-      border = try border_after(network, node, it)
-      path = [case.point_on(first, 1e7, 0.0)] + border.path + [case.point_on(second, 1e7, 0.0)]
+  if network.links_at(node).size < 2 { return wedges }
+  for id in network.links_at(node) {
+    for (wider, it) in [(network, id)] + network.wider_gaps(node, id) {
+      first = wider.seen_from(node, it)
+      second = wider.seen_from(node, wider.neighbor(node, it, 1))
+      border = try border_after(wider, node, it)
+      path =
+        [network.point_on(first, 1e7, 0.0)] + border.path + [network.point_on(second, 1e7, 0.0)]
       triangles: Pieces =
-        List.filled_by(path.size - 1, at => [case.nodes[node], path[at], path[at + 1]])
+        List.filled_by(path.size - 1, at => [network.nodes[node], path[at], path[at + 1]])
       wedges.push(Wedge { first, second, triangles })
     }
   }
@@ -98,56 +107,48 @@ fn within(pieces: Pieces, wedges: [Wedge]) -> Pieces {
   kept
 }
 
-fn rectangle(case: Case, link: Link, start: F64, end: F64) -> List<Point> {
+fn rectangle(network: Network, link: Link, start: F64, end: F64) -> List<Point> {
   corners = [(start, link.left), (start, -link.right), (end, -link.right), (end, link.left)]
-  corners.map(((along, across)) => case.point_on(link, along, across))
+  corners.map(((along, across)) => network.point_on(link, along, across))
 }
 
 // Returns a thing for each link, and then one for each node.
-fn things_of(case: Case) -> List<Thing>? {
+fn things_of(network: Network) -> List<Thing>? {
   var wedges = List<List<Wedge>>()
-  for node in 0..case.nodes.size { wedges.push(try wedges_at(case, node)) }
+  for node in 0..network.nodes.size { wedges.push(try wedges_at(network, node)) }
 
-  covers = case.links.map(link => {
-    whole: Pieces = [rectangle(case, link, 0.0, case.length_of(link))]
+  covers = network.links.map(link => {
+    whole: Pieces = [rectangle(network, link, 0.0, network.length_of(link))]
     Thing {
       nodes: [link.from, link.to],
       pieces: within(within(whole, wedges[link.from]), wedges[link.to]),
     }
   })
 
-  covers + List.filled_by(case.nodes.size, node => {
-    miters =
-      wedges[node].flat_map(it => outside(case, outside(case, it.triangles, it.first), it.second))
+  covers + List.filled_by(network.nodes.size, node => {
+    miters = wedges[node].flat_map(
+      it => outside(network, outside(network, it.triangles, it.first), it.second)
+    )
     Thing { nodes: [node], pieces: without_slivers(miters) }
   })
 }
 
-// Returns the nodes that swallowed links lead to from a node, and that node.
-fn reached_from(case: Case, node: Int, swallowed: Set<Int>) -> Set<Int> {
-  var reached = Set.of([node])
-  for _ in swallowed {
-    for link in swallowed.map(id => case.links[id]) {
-      if reached.has(link.from) or reached.has(link.to) { reached.extend([link.from, link.to]) }
-    }
-  }
-
-  reached
-}
-
 // Returns where a link's band starts and ends, once it's cut back past its junctions' things.
-fn cut_band(case: Case, things: [Thing], swallowed: Set<Int>, id: Int) -> (F64, F64) {
-  (link, band) = (case.links[id], case.layout.bands[id])
-  (low, high) = (case.relative_to(link, band.from.left).x, case.relative_to(link, band.to.left).x)
-  (from, to) = (reached_from(case, link.from, swallowed), reached_from(case, link.to, swallowed))
+fn cut_band(plain: Plain, things: [Thing], swallowed: Set<Int>, id: Int) -> (F64, F64) {
+  network = plain.network
+  (link, band) = (network.links[id], plain.layout.bands[id])
+  (low, high) =
+    (network.relative_to(link, band.from.left).x, network.relative_to(link, band.to.left).x)
+  (from, to) =
+    (network.reached_from(link.from, swallowed), network.reached_from(link.to, swallowed))
   var start = low, end = high
   for thing in things {
     (is_at_from, is_at_to) =
       (thing.nodes.any(it => from.has(it)), thing.nodes.any(it => to.has(it)))
     if thing.nodes.has(link.from) or thing.nodes.has(link.to) { continue }
 
-    xs = inside(case, thing.pieces, link, low, high, noise)
-      .map(piece => piece.map(corner => case.relative_to(link, corner).x).sorted())
+    xs = inside(network, thing.pieces, link, low, high, noise)
+      .map(piece => piece.map(corner => network.relative_to(link, corner).x).sorted())
       .filter(sorted => not sorted.is_empty() and sorted[sorted.size - 1] - sorted[0] > detail)
       .join([])
     (first, last) = (xs.min() else continue, xs.max() else continue)
@@ -161,11 +162,11 @@ fn cut_band(case: Case, things: [Thing], swallowed: Set<Int>, id: Int) -> (F64, 
   (start, end)
 }
 
-fn swallowed_in(case: Case, things: [Thing]) -> Set<Int> {
-  var swallowed = Set.of(case.layout.short_links.map(short => short.link))
+fn swallowed_in(plain: Plain, things: [Thing]) -> Set<Int> {
+  var swallowed = Set.of(plain.layout.short_links.map(short => short.link))
   loop {
-    more = List.filled_by(case.links.size, id => Int(id)).filter(id => {
-      (start, end) = cut_band(case, things, swallowed, id)
+    more = List.filled_by(plain.network.links.size, id => Int(id)).filter(id => {
+      (start, end) = cut_band(plain, things, swallowed, id)
       not swallowed.has(id) and end - start < detail
     })
 
@@ -175,14 +176,15 @@ fn swallowed_in(case: Case, things: [Thing]) -> Set<Int> {
 }
 
 fn Merged.expect_as_modeled(self, edit rng: Rng) {
-  things = things_of(@case) else return
-  swallowed = swallowed_in(@case, things)
-  for id, link in @case.links {
+  things = things_of(@network) else return
+  plain = Plain(@network)
+  swallowed = swallowed_in(plain, things)
+  for id, link in @network.links {
     expect (@band(id) is none) == swallowed.has(id)
     band = @band(id) else continue
-    (start, end) = cut_band(@case, things, swallowed, id)
-    expect @case.relative_to(link, band.from.left).x.is_near(start, detail)
-    expect @case.relative_to(link, band.to.left).x.is_near(end, detail)
+    (start, end) = cut_band(plain, things, swallowed, id)
+    expect @network.relative_to(link, band.from.left).x.is_near(start, detail)
+    expect @network.relative_to(link, band.to.left).x.is_near(end, detail)
   }
 
   for _, junction in @layout.merged_junctions { @expect_cover(junction, things, edit rng) }
@@ -193,13 +195,13 @@ fn Merged.expect_as_modeled(self, edit rng: Rng) {
 fn Merged.expect_cover(self, junction: MergedJunction, things: [Thing], edit rng: Rng) {
   var pieces = Pieces()
   for node in junction.nodes {
-    pieces.extend(things[@case.links.size + node].pieces)
-    for id in @case.links_at(node) {
-      link = @case.seen_from(node, id)
+    pieces.extend(things[@network.links.size + node].pieces)
+    for id in @network.links_at(node) {
+      link = @network.seen_from(node, id)
       cut = @band(id)
-        .map(band => (band.polygon.map(it => @case.relative_to(link, it).x)).min() else 0.0)
-      end = cut else @case.length_of(link)
-      pieces.append(without_slivers(inside(@case, things[id].pieces, link, 0.0, end, noise)))
+        .map(band => (band.polygon.map(it => @network.relative_to(link, it).x)).min() else 0.0)
+      end = cut else @network.length_of(link)
+      pieces.append(without_slivers(inside(@network, things[id].pieces, link, 0.0, end, noise)))
     }
   }
 
@@ -229,13 +231,13 @@ fn Merged.expect_cover(self, junction: MergedJunction, things: [Thing], edit rng
 }
 
 fn Merged.middle_of(self, id: Int) -> Point {
-  link = @case.links[id]
-  @case.point_on(link, @case.length_of(link) / 2.0, (link.left - link.right) * 1e-4)
+  link = @network.links[id]
+  @network.point_on(link, @network.length_of(link) / 2.0, (link.left - link.right) * 1e-4)
 }
 
 test "what's swallowed, cut back and covered is what a plain model says" (seed: u64) {
   var rng = random.new(seed)
-  for case in [crowded_case(edit rng, 0.0), crowded_case(edit rng, 0.9)] {
-    merged(case).expect_as_modeled(edit rng)
+  for network in [crowded_network(edit rng, 0.0), crowded_network(edit rng, 0.9)] {
+    Merged(network).expect_as_modeled(edit rng)
   }
 }

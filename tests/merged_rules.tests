@@ -2,20 +2,23 @@
 // can see.
 
 import random
-import thicken { Band, Edge, MergedJunction, MergedLayout, Point, lay_out_merged, signed_area }
-import ./geometry { distance_to, edges_of, is_rotation, winding }
-import ./networks { any_origin, cases_per_seed, crowded_case, mixed_case, random_junction }
-import ./rules { Case }
+import thicken { Band, Edge, MergedJunction, MergedLayout, Point, signed_area }
+import ./geometry { distance_to, edges_of, is_exposed, is_rotation, winding }
+import ./networks { Network }
+import ./random_networks {
+  any_origin, crowded_network, mixed_network, networks_per_seed, random_junction,
+}
+import ./rules { expect_apart }
 
-// A network, which has its plain layout, and its merged one.
-pub data Merged { case: Case, layout: MergedLayout }
+// A network, and its merged layout.
+pub data Merged { network: Network, layout: MergedLayout }
 
-pub fn merged(case: Case, min_hole_area: F64 = 0.0) -> Merged {
-  layout = lay_out_merged(case.nodes, case.links, case.limit, min_hole_area) catch problem {
-    panic("{problem}, in {case.nodes} with {case.links} and a limit of {case.limit}")
+pub fn Merged.new(take network: Network, min_hole_area: F64 = 0.0) -> Merged {
+  layout = network.merge(min_hole_area) catch problem {
+    panic("{problem}, in {network.nodes} with {network.links} and a limit of {network.limit}")
   }
 
-  Merged { case, layout }
+  Merged { network, layout }
 }
 
 pub fn Merged.expect_rules(self) {
@@ -23,31 +26,32 @@ pub fn Merged.expect_rules(self) {
 
   // Stray links move their nodes, so tests/stray_model.tests has other layouts to compare those
   // with.
-  has_stray = @case.layout.short_links.any(short => {
-    short.length < (@case.links[short.link].left + @case.links[short.link].right) / 100.0
+  plain = @network.lay_out()
+  has_stray = plain.short_links.any(short => {
+    short.length < (@network.links[short.link].left + @network.links[short.link].right) / 100.0
   })
 
   if has_stray { return }
-  expect @layout.short_links == @case.layout.short_links
-  expect @layout.junctions == @case.layout.junctions.filter(it => @name_of(it.node) is none)
+  expect @layout.short_links == plain.short_links
+  expect @layout.junctions == plain.junctions.filter(it => @name_of(it.node) is none)
   if @layout.short_links.is_empty() {
-    expect @layout.merged_junctions.is_empty() and @layout.outlines == @case.layout.outlines
+    expect @layout.merged_junctions.is_empty() and @layout.outlines == plain.outlines
   }
 
-  for id in 0..@case.links.size { @expect_part_of_plain_band(id) }
+  for id in 0..@network.links.size { @expect_part_of_plain_band(id, plain.bands[id]) }
 }
 
 // Checks the rules that don't need the plain layout.
 pub fn Merged.expect_fit(self) {
-  expect @layout.bodies.map(body => copy body.label()) == @case.links.map(link => link.label)
+  expect @layout.bodies.map(body => copy body.label()) == @network.links.map(link => link.label)
   expect @layout.merged_junctions.keys().is_sorted()
-  for id in 0..@case.links.size { @expect_band_or_junction(id) }
+  for id in 0..@network.links.size { @expect_band_or_junction(id) }
   for name, junction in @layout.merged_junctions {
     expect junction.node == name
     @expect_members(junction)
     @expect_shared_corners(junction)
     expect signed_area(junction.polygon) > 0.0 and junction.holes.all(it => signed_area(it) < 0.0)
-    @case.expect_apart([copy junction.polygon] + @bands_at(junction), junction.holes)
+    expect_apart([copy junction.polygon] + @bands_at(junction), junction.holes, @network.slack())
   }
 
   @expect_outlines_on_border()
@@ -82,39 +86,33 @@ fn Merged.expect_band_or_junction(self, id: Int) {
 }
 
 // A band is a length of the plain one, and is the same at an end that isn't merged.
-fn Merged.expect_part_of_plain_band(self, id: Int) {
-  (link, plain, slack) = (@case.links[id], @case.layout.bands[id], @case.slack())
+fn Merged.expect_part_of_plain_band(self, id: Int, plain: Band) {
+  (link, slack) = (@network.links[id], @network.slack())
   band = @band(id) else return
   expect band.from == plain.from or @name_of(link.from) is not none
   expect band.to == plain.to or @name_of(link.to) is not none
 
-  [a, b, c, d] = band.polygon.map(corner => @case.relative_to(link, corner)) else return
+  [a, b, c, d] = band.polygon.map(corner => @network.relative_to(link, corner)) else return
   expect a.x.is_near(b.x, slack) and c.x.is_near(d.x, slack) and a.x < d.x
   expect [a.y - link.left, b.y + link.right, c.y + link.right, d.y - link.left].all(
     off => off.abs() <= slack
   )
-  expect a.x >= @case.relative_to(link, plain.from.left).x - slack
-  expect d.x <= @case.relative_to(link, plain.to.left).x + slack
+  expect a.x >= @network.relative_to(link, plain.from.left).x - slack
+  expect d.x <= @network.relative_to(link, plain.to.left).x + slack
 }
 
 // A junction's nodes are those that its swallowed links lead to from its lowest.
 fn Merged.expect_members(self, junction: MergedJunction) {
-  var reached = Set.of([junction.node])
-  for _ in junction.swallowed {
-    for link in junction.swallowed.map(id => @case.links[id]) {
-      if reached.has(link.from) or reached.has(link.to) { reached.extend([link.from, link.to]) }
-    }
-  }
-
+  reached = @network.reached_from(junction.node, Set.of(junction.swallowed))
   expect junction.nodes == reached.keys().sorted() and junction.nodes[0] == junction.node
-  ids = Set.of(junction.nodes.flat_map(node => @case.links_at(node))).keys().sorted()
+  ids = Set.of(junction.nodes.flat_map(node => @network.links_at(node))).keys().sorted()
   expect junction.swallowed == ids.filter(id => @band(id) is none)
 }
 
 // Each end of a band at the junction is one of its edges, and they're listed in the order of those.
 fn Merged.expect_shared_corners(self, junction: MergedJunction) {
   var ends = List<(Int, (Point, Point))>()
-  for id, link in @case.links {
+  for id, link in @network.links {
     band = @band(id) else continue
     if junction.nodes.has(link.from) { ends.push((id, (band.from.right, band.from.left))) }
     if junction.nodes.has(link.to) { ends.push((id, (band.to.left, band.to.right))) }
@@ -132,7 +130,9 @@ fn Merged.expect_shared_corners(self, junction: MergedJunction) {
 }
 
 pub fn Merged.rings(self) -> List<List<Point>> {
-  List.filled_by(@case.links.size, id => @band(id)).filter_map(it => it.map(band => band.polygon))
+  List
+      .filled_by(@network.links.size, id => @band(id))
+      .filter_map(it => it.map(band => band.polygon))
     + @layout.junctions.map(junction => junction.polygon)
     + @layout.merged_junctions.values().flat_map(junction => rings_of(junction))
 }
@@ -154,13 +154,13 @@ fn Merged.expect_outlines_on_border(self) {
 
   for (from, to) in inner {
     expect inner.count(edge => edge == (from, to)) == inner.count(edge => edge == (to, from))
-      or not @case.is_exposed(from, to, rings)
+      or not is_exposed(from, to, rings, @network.slack())
   }
 }
 
 // The outlines wind counterclockwise around what's solid, and around nothing else.
 fn Merged.expect_outlines_around_solid(self) {
-  (rings, slack) = (@rings(), @case.slack())
+  (rings, slack) = (@rings(), @network.slack())
   (edges, outlines) =
     (rings.flat_map(ring => edges_of(ring)), @layout.outlines.map(it => it.polygon()))
   for (from, to) in edges {
@@ -187,20 +187,20 @@ fn Merged.borders_its_source(self, edge: Edge) -> Bool {
 }
 
 fn Merged.dead_end_at(self, node: Int) -> (Point, Point)? {
-  [id] = @case.links_at(node) else return none
+  [id] = @network.links_at(node) else return none
   Band { from, to, .. } = try @band(id)
-  if @case.links[id].from == node { (from.left, from.right) } else { (to.right, to.left) }
+  if @network.links[id].from == node { (from.left, from.right) } else { (to.right, to.left) }
 }
 
 test "a random network keeps the rules when it's merged" (seed: u64) {
   var rng = random.new(seed)
-  for _ in 0..cases_per_seed { merged(mixed_case(edit rng)).expect_rules() }
-  for length in [0.1, 1.0] { merged(random_junction(edit rng, length)).expect_rules() }
+  for _ in 0..networks_per_seed { Merged(mixed_network(edit rng)).expect_rules() }
+  for length in [0.1, 1.0] { Merged(random_junction(edit rng, length)).expect_rules() }
 }
 
 test "so does a crowded one, however little it's shaken" (seed: u64) {
   var rng = random.new(seed)
   for shake in [0.0, 0.9] + List.filled_by(6, _ => F64(10).pow(-16.0 * rng.float())) {
-    merged(crowded_case(edit rng, shake, any_origin(edit rng))).expect_rules()
+    Merged(crowded_network(edit rng, shake, any_origin(edit rng))).expect_rules()
   }
 }

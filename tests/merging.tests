@@ -7,15 +7,8 @@ import thicken {
   signed_area,
 }
 import ./geometry { area_inside, do_cross, edges_of, heading, is_ring, points, total_area }
-import ./helpers { Chains, link }
-import ./merged_rules { merged }
-import ./rules { Case }
-
-fn merge(chains: Chains) -> MergedLayout { lay_out_merged(chains.nodes, chains.links) }
-
-fn fill(chains: Chains, size: F64) -> MergedLayout {
-  lay_out_merged(chains.nodes, chains.links, min_hole_area: size)
-}
+import ./merged_rules { Merged }
+import ./networks { Network, link }
 
 fn MergedLayout.band(self, link: Int) -> Band {
   :band(band) = @bodies[link] else panic("the link was swallowed")
@@ -49,8 +42,8 @@ fn cross(outlines: [Outline]) -> Bool {
 }
 
 test "a stub that ends inside a wall leaves no notch" {
-  chains = Chains {}.add(1.0, [(-10, 0), (0, 0), (10, 0)]).add(0.25, [(0, 0), (0, 0.5)])
-  layout = merge(chains)
+  network = Network {}.add(1.0, [(-10, 0), (0, 0), (10, 0)]).add(0.25, [(0, 0), (0, 0.5)])
+  layout = network.merge()
   expect layout.short_links.map(short => (short.link, short.needed)) == [(2, 1.0)]
   expect layout.bodies[2] == :swallowed("1 to 3", 1)
   expect layout.bodies.map(body => copy body.label()) == ["0 to 1", "1 to 2", "1 to 3"]
@@ -59,12 +52,12 @@ test "a stub that ends inside a wall leaves no notch" {
   expect junction.node == 1 and junction.nodes == [1, 3] and junction.swallowed == [2]
   expect is_ring(junction.polygon, [(-0.25, -1), (0.25, -1), (0.25, 1), (-0.25, 1)])
   layout.expect_area(40.0)
-  expect signed_area(lay_out(chains.nodes, chains.links).outlines[0].polygon()) < 39.9
+  expect signed_area(network.lay_out().outlines[0].polygon()) < 39.9
 }
 
 test "a street that bends inside an avenue starts at its edge" {
-  chains = Chains {}.add(8.0, [(-30, 0), (0, 0), (30, 0)]).add(3.0, [(0, 0), (3, 4), (3, 30)])
-  (layout, plain) = (merge(chains), lay_out(chains.nodes, chains.links))
+  network = Network {}.add(8.0, [(-30, 0), (0, 0), (30, 0)]).add(3.0, [(0, 0), (3, 4), (3, 30)])
+  (layout, plain) = (network.merge(), network.lay_out())
   expect layout.band(0) == plain.bands[0] and layout.band(1) == plain.bands[1]
   expect layout.band(3).polygon == [point(0, 8), point(6, 8), point(6, 30), point(0, 30)]
 
@@ -76,12 +69,11 @@ test "a street that bends inside an avenue starts at its edge" {
 }
 
 test "a staggered crossing is one junction, which swallows a link that isn't short" {
-  layout = merge(
-    Chains {}
-      .add(8.0, [(-30, 0), (-2, 0), (0, 0), (2, 0), (3.5, 0), (30, 0)])
-      .add(4.0, [(0, 0), (0, 30)])
-      .add(4.0, [(-2, 0), (-2, -30)])
-  )
+  layout = Network {}
+    .add(8.0, [(-30, 0), (-2, 0), (0, 0), (2, 0), (3.5, 0), (30, 0)])
+    .add(4.0, [(0, 0), (0, 30)])
+    .add(4.0, [(-2, 0), (-2, -30)])
+    .merge()
   expect layout.short_links.map(short => short.link) == [1, 2]
 
   junction = layout.only_merged()
@@ -93,7 +85,7 @@ test "a staggered crossing is one junction, which swallows a link that isn't sho
 
 test "a slip road and its main road are both cut back to where they part" {
   layout =
-    merge(Chains {}.add(6.0, [(-40, 0), (0, 0), (60, 0)]).add(2.0, [(0, 0), (4, 3), (52, 17)]))
+    Network {}.add(6.0, [(-40, 0), (0, 0), (60, 0)]).add(2.0, [(0, 0), (4, 3), (52, 17)]).merge()
   junction = layout.only_merged()
   expect junction.swallowed == [2] and signed_area(junction.polygon).is_near(1992.0 / 7.0, 1e-9)
 
@@ -105,8 +97,8 @@ test "a slip road and its main road are both cut back to where they part" {
 }
 
 // The roads end this far from the middle, and the island runs from (-2, -2) to (2, 2).
-fn roundabout(first_end: F64 = 20.0, other_ends: F64 = 20.0) -> Chains {
-  Chains {}
+fn roundabout(first_end: F64 = 20.0, other_ends: F64 = 20.0) -> Network {
+  Network {}
     .add(1.0, [(3, 0), (3, 3), (0, 3), (-3, 3), (-3, 0), (-3, -3), (0, -3), (3, -3), (3, 0)])
     .add(2.5, [(3, 0), (first_end, 0)])
     .add(2.5, [(0, 3), (0, other_ends)])
@@ -115,7 +107,7 @@ fn roundabout(first_end: F64 = 20.0, other_ends: F64 = 20.0) -> Chains {
 }
 
 test "a roundabout keeps its island as a hole" {
-  layout = merge(roundabout())
+  layout = roundabout().merge()
   junction = layout.only_merged()
   expect junction.node == 0 and junction.swallowed == [0, 1, 2, 3, 4, 5, 6, 7]
   expect junction.polygon.size == 12 and junction.polygon.all(it => it.max_abs_component() == 4.0)
@@ -127,7 +119,7 @@ test "a roundabout keeps its island as a hole" {
   expect layout.outlines[1].edges.all(edge => edge.source == :node(0))
 }
 
-fn double_roundabout() -> Chains {
+fn double_roundabout() -> Network {
   roundabout(first_end: 5.0)
     .add(1.0, [(5, 0), (5, -2), (7, -2), (9, -2), (9, 0), (9, 2), (7, 2), (5, 2), (5, 0)])
     .add(2.5, [(7, 2), (7, 20)])
@@ -136,7 +128,7 @@ fn double_roundabout() -> Chains {
 }
 
 test "a hole that's under the size is filled, and has no outline" {
-  layout = fill(roundabout(), 16.5)
+  layout = roundabout().merge(min_hole_area: 16.5)
   junction = layout.only_merged()
   expect junction.node == 0 and junction.holes.is_empty() and junction.links == [8, 9, 10, 11]
   expect signed_area(junction.polygon) == 64.0
@@ -145,16 +137,17 @@ test "a hole that's under the size is filled, and has no outline" {
 }
 
 test "a hole of just that size stays, and a size that isn't positive fills nothing" {
-  layout = fill(roundabout(), each(16.0, 0.0, -0.0, -1.0, -F64.infinity(), 0.0 / 0.0))
+  layout =
+    roundabout().merge(min_hole_area: each(16.0, 0.0, -0.0, -1.0, -F64.infinity(), 0.0 / 0.0))
   expect layout.only_merged().holes.size == 1
   expect is_ring(layout.only_merged().holes[0], [(-2, -2), (-2, 2), (2, 2), (2, -2)])
   layout.expect_area(368.0, outline_count: 2)
-  expect layout == merge(roundabout())
+  expect layout == roundabout().merge()
 }
 
 test "a junction that no band meets keeps its outer outline, even if that's under the size" {
   (size, area, outline_count) = each((20.0, 64.0, 1), (100.0, 64.0, 1), (10.0, 48.0, 2))
-  layout = fill(roundabout(3.5, 3.5), size)
+  layout = roundabout(3.5, 3.5).merge(min_hole_area: size)
   expect layout.only_merged().swallowed.size == 12
   expect layout.only_merged().holes.size == outline_count - 1
   expect layout.outlines.all(outline => outline.edges.all(edge => edge.source == :node(0)))
@@ -162,67 +155,67 @@ test "a junction that no band meets keeps its outer outline, even if that's unde
 }
 
 test "each hole is judged alone" {
-  both = fill(double_roundabout(), 4.0)
+  both = double_roundabout().merge(min_hole_area: 4.0)
   expect both.hole_areas() == [16.0, 4.0]
   both.expect_area(575.0, outline_count: 3)
 
-  larger = fill(double_roundabout(), 5.0)
+  larger = double_roundabout().merge(min_hole_area: 5.0)
   expect larger.hole_areas() == [16.0]
   larger.expect_area(579.0, outline_count: 2)
 
-  neither = fill(double_roundabout(), F64.infinity())
+  neither = double_roundabout().merge(min_hole_area: F64.infinity())
   expect neither.hole_areas().is_empty()
   neither.expect_area(595.0)
 }
 
 test "a small room stays open" {
-  layout = fill(Chains {}.add(1.0, [(0, 0), (3, 0), (3, 3), (0, 3), (0, 0)]), 100.0)
+  layout = Network {}.add(1.0, [(0, 0), (3, 0), (3, 3), (0, 3), (0, 0)]).merge(min_hole_area: 100.0)
   expect layout.short_links.is_empty() and layout.merged_junctions.is_empty()
   expect layout.outlines.any(outline => signed_area(outline.polygon()) == -1.0)
   layout.expect_area(24.0, outline_count: 2)
 }
 
 test "so does a block beside a merged junction" {
-  chains = roundabout().add(0.5, [(20, 0), (20, 20), (0, 20)])
-  layout = fill(chains, F64.infinity())
+  network = roundabout().add(0.5, [(20, 0), (20, 20), (0, 20)])
+  layout = network.merge(min_hole_area: F64.infinity())
   expect layout.hole_areas().is_empty()
-  expect layout.outlines.size == 2 and layout.outlines == merge(chains).outlines[..2]
+  expect layout.outlines.size == 2 and layout.outlines == network.merge().outlines[..2]
 }
 
 test "a hole stays if a band ends in it or crosses it, since filling it would cover the band" {
   (end, area, outline_count) = each((0.0, 369.0, 2), (-3.0, 370.0, 3))
-  chains = roundabout().add(0.25, [(3, 0), (end, 0)])
-  layout = fill(chains, F64.infinity())
+  network = roundabout().add(0.25, [(3, 0), (end, 0)])
+  layout = network.merge(min_hole_area: F64.infinity())
   expect layout.bodies[12] is :band(_) and layout.hole_areas() == [16.0]
-  expect layout == merge(chains)
+  expect layout == network.merge()
   layout.expect_area(area, outline_count)
 }
 
 test "that doesn't keep the junction's other holes open" {
-  layout = fill(double_roundabout().add(0.25, [(9, 0), (7, 0)]), 20.0)
+  layout = double_roundabout().add(0.25, [(9, 0), (7, 0)]).merge(min_hole_area: 20.0)
   expect layout.hole_areas() == [4.0]
   layout.expect_area(591.5, outline_count: 2)
 }
 
 test "a separate network in a filled hole keeps its band and its outline" {
-  layout = fill(roundabout().add(0.5, [(-1, 0), (1, 0)]), 20.0)
+  layout = roundabout().add(0.5, [(-1, 0), (1, 0)]).merge(min_hole_area: 20.0)
   expect layout.hole_areas().is_empty()
   layout.expect_area(386.0, outline_count: 2)
 }
 
 fn call_with_limit(
-  chains: Chains,
+  network: Network,
   lay_out: fn([Point], [Link], F64) -> MergedLayout fails Problem,
 ) -> MergedLayout {
-  lay_out(chains.nodes, chains.links, 4.0)
+  lay_out(network.nodes, network.links, 4.0)
 }
 
 test "a caller that passes the function by name, and gives no size, still can" {
-  expect call_with_limit(roundabout(), lay_out_merged) == merge(roundabout())
+  expect call_with_limit(roundabout(), lay_out_merged) == roundabout().merge()
 }
 
 test "a small ring on its own is one solid junction" {
-  layout = merge(Chains {}.add(1.0, [(0, 0), (1, 0), (1, 1), (0, 1), (0, 0)]))
+  layout = Network {}.add(1.0, [(0, 0), (1, 0), (1, 1), (0, 1), (0, 0)]).merge()
   junction = layout.only_merged()
   expect is_ring(junction.polygon, [(-1, -1), (2, -1), (2, 2), (-1, 2)])
   expect junction.holes.is_empty() and junction.links.is_empty()
@@ -232,21 +225,21 @@ test "a small ring on its own is one solid junction" {
 
 test "a thick wall still doesn't poke through a thin one" {
   layout =
-    merge(Chains {}.add(0.1, [(-10, 0), (0, 0), (0.5, 0), (10, 0)]).add(1.0, [(0, 0), (6, 8)]))
+    Network {}.add(0.1, [(-10, 0), (0, 0), (0.5, 0), (10, 0)]).add(1.0, [(0, 0), (6, 8)]).merge()
   expect layout.only_merged().swallowed == [1] and layout.band(2).from.left.x.is_near(1.325, 1e-12)
   expect layout.outlines[0].polygon().all(corner => corner.y >= -0.1 - 1e-12)
   layout.expect_area(23.75)
 }
 
 test "a taper stops at the end of a swallowed link" {
-  layout = merge(Chains {}.add(3.0, [(-10, 0), (0, 0)]).add(1.0, [(0, 0), (1, 0)]))
+  layout = Network {}.add(3.0, [(-10, 0), (0, 0)]).add(1.0, [(0, 0), (1, 0)]).merge()
   expect layout.only_merged().swallowed == [1]
   expect is_ring(layout.only_merged().polygon, [(0, -3), (1, -2), (1, 2), (0, 3)])
   layout.expect_area(65.0)
 }
 
 test "a link that lies along another for its whole length is swallowed" {
-  layout = merge(Chains {}.add(1.0, [(10, 0), (0, 0), (0, 2), (6, 2)]))
+  layout = Network {}.add(1.0, [(10, 0), (0, 0), (0, 2), (6, 2)]).merge()
   expect layout.short_links.map(short => short.link) == [1]
   expect layout.only_merged().swallowed == [1, 2]
   expect is_ring(layout.band(0).polygon, [(10, -1), (10, 1), (6, 1), (6, -1)])
@@ -295,8 +288,7 @@ test "merging refuses what's refused without it" {
 }
 
 fn expect_rules(pairs: [(F64, F64)], links: [Link], limit: F64 = 4.0) {
-  nodes = points(pairs)
-  merged(Case { nodes, links, limit, layout: lay_out(nodes, links, limit) }).expect_rules()
+  Merged(Network { nodes: points(pairs), links, limit }).expect_rules()
 }
 
 test "a miter that's billions of widths long doesn't blur the links beside it" {
@@ -347,12 +339,12 @@ test "a link with next to no width holds a junction together, however large that
   // The stub at (0, 0) makes the thin link too short, and the long road coarsens the rounding.
   count = each(3, 40)
   zigzag = List.filled_by(count, at => (F64(at) / 4.0, F64(at % 2) / 4.0))
-  chains = Chains {}
+  network = Network {}
     .add(1e-11, [(0, 0), (6, 0)])
     .add(1.0, [(1e3, 0), (6, 0)])
     .add(1.0, [(0, 0), (1, 0.1)])
     .add(1.0, zigzag.map(((x, y)) => (-x, y)))
-  layout = merge(chains)
+  layout = network.merge()
   expect layout.only_merged().swallowed.size == count + 1
   expect layout.only_merged().polygon.any(corner => corner.x < 0.0)
 }

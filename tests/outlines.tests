@@ -1,6 +1,6 @@
 import thicken { Edge, Layout, Point, Source, lay_out, point, signed_area }
 import ./geometry { heading, is_ring, points, winding }
-import ./helpers { link }
+import ./networks { link }
 
 fn edge(from: (F64, F64), to: (F64, F64), source: Source) -> Edge {
   Edge { from: point(from.0, from.1), to: point(to.0, to.1), source }

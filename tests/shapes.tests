@@ -2,7 +2,7 @@
 
 import thicken { Corners, Layout, Link, Point, ShortLink, lay_out, point, signed_area }
 import ./geometry { is_ring, is_rotation, points }
-import ./helpers { link }
+import ./networks { link }
 
 test "nodes without links draw nothing" {
   layout = lay_out(each(points([]), points([(1, 2)])), [])

@@ -5,13 +5,12 @@ import math { tau }
 import random { Rng }
 import thicken { Corners, Link, Point, lay_out, lay_out_merged, point }
 import ./geometry { distance_to, edges_of, heading, is_like, total_area }
-import ./helpers { road }
-import ./merged_rules { Merged, merged, rings_of }
-import ./networks { any_origin, crowded_case, random_junction }
-import ./rules { Case }
+import ./merged_rules { Merged, rings_of }
+import ./networks { Network, road }
+import ./random_networks { any_origin, crowded_network, random_junction }
 
 // The new nodes and links come after the whole network's own.
-data Split { whole: Case, nodes: List<Point>, links: List<Link> }
+data Split { whole: Network, nodes: List<Point>, links: List<Link> }
 
 // Moves a node back by `offset`, and adds one as far ahead. That takes any of its links but `kept`.
 fn Split.add_stray(edit self, edit rng: Rng, node: Int, width: F64, offset: Point, kept: Int = -1) {
@@ -77,7 +76,7 @@ fn Split.merged_without_strays(self) -> Merged {
     junction.swallowed.retain(link => link < link_count)
   }
 
-  Merged { case: @whole, layout }
+  Merged { network: @whole, layout }
 }
 
 // Returns the polygon and the holes of the junction that a node names, merged or not.
@@ -91,7 +90,7 @@ fn distance_between(a: Corners, b: Corners) -> F64 {
 }
 
 fn Split.expect_as_whole(self) {
-  (found, wanted, error) = (@merged_without_strays(), merged(@whole), 100.0 * @whole.slack())
+  (found, wanted, error) = (@merged_without_strays(), Merged(@whole), 100.0 * @whole.slack())
   found.expect_fit()
   expect found.layout.short_links.map(it => it.link) == wanted.layout.short_links.map(it => it.link)
 
@@ -128,15 +127,15 @@ fn Split.expect_as_whole(self) {
 }
 
 fn whole_networks(edit rng: Rng) -> List<Split> {
-  cases = [
-    crowded_case(edit rng, 0.0, any_origin(edit rng)),
-    crowded_case(edit rng, 0.9, any_origin(edit rng)),
+  networks = [
+    crowded_network(edit rng, 0.0, any_origin(edit rng)),
+    crowded_network(edit rng, 0.9, any_origin(edit rng)),
     random_junction(edit rng, 1.0),
   ]
 
-  cases
-    .filter(case => not case.links.is_empty())
-    .map(case => Split { whole: case, nodes: case.nodes, links: case.links })
+  networks
+    .filter(network => not network.links.is_empty())
+    .map(network => Split { whole: network, nodes: network.nodes, links: network.links })
 }
 
 test "repeating vertices changes no shape" (seed: u64) {
@@ -170,8 +169,8 @@ test "a bend keeps its outline, if up to three vertices are added within a centi
   end = heading(F64(rng.below(181) - 90).to_radians()) * 50.0
   extra = List.filled_by(1 + rng.below(3), _ => heading(tau * rng.float()) * 0.01)
   [whole, untidy] = [List<Point>(), extra].map(added => {
-    chains = road(4.0, ([point(-50, 0), point(0, 0)] + added + [end]).map(it => (it.x, it.y)))
-    lay_out_merged(chains.nodes, chains.links).outlines.flat_map(outline => outline.polygon())
+    network = road(4.0, ([point(-50, 0), point(0, 0)] + added + [end]).map(it => (it.x, it.y)))
+    network.merge().outlines.flat_map(outline => outline.polygon())
   }) else return
 
   for (ring, other) in [(whole, untidy), (untidy, whole)] {

@@ -1,19 +1,19 @@
 // Tries the rules on random networks whose tiny links adjoin, make loops and close triangles.
 
 import random { Rng }
-import thicken { Link, lay_out, lay_out_merged, point }
+import thicken { Link, point }
 import ./merged_order { expect_same_shapes, shuffled }
-import ./merged_rules { merged }
-import ./networks { any_origin, bare_case, crowded_case }
-import ./rules { Case }
+import ./merged_rules { Merged }
+import ./networks { Network }
+import ./random_networks { any_origin, crowded_network }
 
 // Adds tiny links to a crowded network. Their steps are on a small grid, unless that's shaken.
-fn untidy_case(edit rng: Rng) -> Case {
-  case = crowded_case(edit rng, 0.9 * F64(rng.below(2)), any_origin(edit rng))
-  var nodes = copy case.nodes, links = copy case.links
+fn untidy_network(edit rng: Rng) -> Network {
+  network = crowded_network(edit rng, 0.9 * F64(rng.below(2)), any_origin(edit rng))
+  var nodes = copy network.nodes, links = copy network.links
   shake = F64(rng.below(2))
   for _ in 0..1 + rng.below(3) {
-    model = rng.choice(case.links) else break
+    model = rng.choice(network.links) else break
     step = (model.left + model.right) * 0.001 * F64(1 + rng.below(4))
     var last = model.to
     for _ in 0..1 + rng.below(4) {
@@ -36,11 +36,11 @@ fn untidy_case(edit rng: Rng) -> Case {
     }
   }
 
-  bare_case(nodes, links, case.limit)
+  Network { ..network, nodes, links }
 }
 
-fn is_accepted(case: Case) -> Bool {
-  _ = lay_out_merged(case.nodes, case.links, case.limit) catch _ { return false }
+fn is_accepted(network: Network) -> Bool {
+  _ = network.merge() catch _ { return false }
   true
 }
 
@@ -49,20 +49,20 @@ test "an untidy network merges if it can be laid out, keeps the rules, and may b
 ) {
   var rng = random.new(seed)
   for _ in 0..3 {
-    case = untidy_case(edit rng)
-    other = shuffled(case, edit rng)
-    if not is_accepted(case) {
-      expect lay_out(case.nodes, case.links, case.limit) fails _
+    network = untidy_network(edit rng)
+    other = shuffled(network, edit rng)
+    if not is_accepted(network) {
+      expect network.lay_out() fails _
       expect not is_accepted(other)
       continue
     }
 
-    merged(case).expect_fit()
-    expect_same_shapes(merged(case), merged(other), point(0, 0), 100.0 * case.slack())
+    Merged(network).expect_fit()
+    expect_same_shapes(Merged(network), Merged(other), point(0, 0), 100.0 * network.slack())
   }
 }
 
 test "most of the untidy networks are accepted" {
   var rng = random.new(1)
-  expect List.filled_by(200, _ => untidy_case(edit rng)).count(is_accepted) >= 170
+  expect List.filled_by(200, _ => untidy_network(edit rng)).count(is_accepted) >= 170
 }

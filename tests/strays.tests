@@ -1,11 +1,9 @@
 // Examples of merging stray vertices.
 
 import math { tau }
-import thicken { MergedLayout, Point, lay_out, lay_out_merged, point, signed_area }
+import thicken { MergedLayout, Point, point, signed_area }
 import ./geometry { area_inside, points, winding }
-import ./helpers { Chains, link, road }
-
-fn merge(chains: Chains) -> MergedLayout { lay_out_merged(chains.nodes, chains.links) }
+import ./networks { link, road }
 
 fn MergedLayout.has_area(self, area: F64) -> Bool { area_inside(@outlines).is_near(area, 0.005) }
 
@@ -30,8 +28,8 @@ fn has_corners(polygon: [Point], pairs: [(F64, F64)], error: F64) -> Bool {
 
 test "a vertex that's repeated leaves the bend whole" {
   count = each(2, 3)
-  chains = road(4.0, [(-50.0, 0.0)] + List.filled(count, (0.0, 0.0)) + [(40.0, 30.0)])
-  layout = merge(chains)
+  network = road(4.0, [(-50.0, 0.0)] + List.filled(count, (0.0, 0.0)) + [(40.0, 30.0)])
+  layout = network.merge()
   if count == 2 {
     layout.expect_swallowed([1], [1, 2])
   } else {
@@ -45,63 +43,63 @@ test "a vertex that's repeated leaves the bend whole" {
     (52.0 / 15.0, -2.4),
   ]
   expect has_corners(layout.merged_junctions[1].polygon, corners, 1e-12) and layout.has_area(800.0)
-  expect lay_out(chains.nodes, chains.links) fails :no_length(1)
+  expect network.lay_out() fails :no_length(1)
 }
 
 test "so does one that steps straight back" {
-  chains = road(4.0, [(-50, 0), (0, 0), (-0.01, 0), (40, 30)])
-  layout = merge(chains)
+  network = road(4.0, [(-50, 0), (0, 0), (-0.01, 0), (40, 30)])
+  layout = network.merge()
   layout.expect_swallowed([1], [1, 2])
   expect layout.covers(point(0.5, -1.5)) and layout.has_area(799.99)
-  expect lay_out(chains.nodes, chains.links) fails :same_direction(1, 0, 1)
+  expect network.lay_out() fails :same_direction(1, 0, 1)
 }
 
 test "a street may join an avenue at a repeated vertex" {
-  var chains = road(8.0, [(-30, 0), (0, 0), (0, 0), (30, 0)])
-  chains.nodes.push(point(0, 30))
-  chains.links.push(link(2, 4, 3.0, 3.0))
-  layout = merge(chains)
+  var network = road(8.0, [(-30, 0), (0, 0), (0, 0), (30, 0)])
+  network.nodes.push(point(0, 30))
+  network.links.push(link(2, 4, 3.0, 3.0))
+  layout = network.merge()
   layout.expect_swallowed([1], [1, 2])
   expect has_corners(layout.merged_junctions[1].polygon, [(-3, -8), (3, -8), (3, 8), (-3, 8)], 0.0)
   expect layout.merged_junctions[1].links == [0, 2, 3] and layout.has_area(1092.0)
 }
 
 test "a repeated vertex has a junction with an area, where the road runs straight on or ends" {
-  straight = merge(road(4.0, [(-50, 0), (0, 0), (0, 0), (50, 0)]))
+  straight = road(4.0, [(-50, 0), (0, 0), (0, 0), (50, 0)]).merge()
   straight.expect_swallowed([1], [1, 2])
   expect straight.has_area(800.0)
 
-  dead_end = merge(road(4.0, [(-50, 0), (0, 0), (0, 0)]))
+  dead_end = road(4.0, [(-50, 0), (0, 0), (0, 0)]).merge()
   dead_end.expect_swallowed([1], [1, 2])
   expect dead_end.has_area(400.0)
 }
 
 test "even if the road is barely wider than rounding" {
-  merge(road(3e-6, [(5e5, 5e6), (500010, 5e6), (500010, 5e6)])).expect_swallowed([1], [1, 2])
+  road(3e-6, [(5e5, 5e6), (500010, 5e6), (500010, 5e6)]).merge().expect_swallowed([1], [1, 2])
 }
 
 test "a longer step back is still refused" {
-  chains = road(4.0, [(-50, 0), (0, 0), (each(-1.0, -0.08), 0), (40, 30)])
-  expect merge(chains) fails :same_direction(1, 0, 1)
+  network = road(4.0, [(-50, 0), (0, 0), (each(-1.0, -0.08), 0), (40, 30)])
+  expect network.merge() fails :same_direction(1, 0, 1)
 }
 
 test "so is a link from a node to itself, and one with no length that joins no other" {
   var looped = road(4.0, [(-50, 0), (0, 0)])
   looped.links.push(link(1, 1))
-  expect merge(looped) fails :no_length(1)
-  expect merge(road(4.0, List.filled(each(2, 3), (1.0, 1.0)))) fails :no_length(0)
+  expect looped.merge() fails :no_length(1)
+  expect road(4.0, List.filled(each(2, 3), (1.0, 1.0))).merge() fails :no_length(0)
 }
 
 test "a link needs a width, and is at fault by its own number, beside a repeated vertex too" {
-  var chains = road(4.0, [(-50, 0), (0, 0), (0, 0), (-20, 0)])
-  expect merge(chains) fails :same_direction(1, 0, 2)
-  chains.links[1] = link(1, 2, 0.0, 1e-120)
-  chains.nodes = chains.nodes.map(node => node + point(1, 1))
-  expect merge(chains) fails :no_width(1)
+  var network = road(4.0, [(-50, 0), (0, 0), (0, 0), (-20, 0)])
+  expect network.merge() fails :same_direction(1, 0, 2)
+  network.links[1] = link(1, 2, 0.0, 1e-120)
+  network.nodes = network.nodes.map(node => node + point(1, 1))
+  expect network.merge() fails :no_width(1)
 }
 
 test "such a link is said to need a hundredth of its total width" {
-  layout = merge(road(4.0, [(-50, 0), (0, 0), (-0.01, 0), (40, 30), (40, 30)]))
+  layout = road(4.0, [(-50, 0), (0, 0), (-0.01, 0), (40, 30), (40, 30)]).merge()
   expect layout.short_links.map(it => (it.link, it.length, it.needed))
     == [(1, 0.01, 0.08), (3, 0.0, 0.08)]
 }
@@ -110,58 +108,58 @@ test "such a link is said to need a hundredth of its total width" {
 fn steps(centimetres: [Int]) -> List<(F64, F64)> { centimetres.map(x => (F64(x) / 100.0, 0.0)) }
 
 test "a line may take a few steps out and back, but can't retrace itself for long" {
-  layout = merge(road(4.0, steps([-5000, 0, 1, 2, 3, 2, 1, 0, 5000])))
+  layout = road(4.0, steps([-5000, 0, 1, 2, 3, 2, 1, 0, 5000])).merge()
   expect layout.has_area(800.0) and layout.merged_junctions.size == 1
 
   out = List.filled_by(30, x => Int(x))
-  expect merge(road(4.0, steps([-5000] + out + out.reversed() + [5000]))) fails :same_direction(
+  expect road(4.0, steps([-5000] + out + out.reversed() + [5000])).merge() fails :same_direction(
     _, _, _,
   )
 }
 
 test "a long line may step back again and again" {
-  layout = merge(road(4.0, steps(List.filled_by(200, at => at + 2 * (at % 2)) + [300])))
+  layout = road(4.0, steps(List.filled_by(200, at => at + 2 * (at % 2)) + [300])).merge()
   expect layout.has_area(24.0) and layout.short_links.size == 99
 }
 
 test "a cut that makes room for a junction leaves a tiny link its band" {
-  layout = merge(road(4.0, [(-50, 0), (0, 0), (0, 0), (0.01, 0), (50, 0)]))
+  layout = road(4.0, [(-50, 0), (0, 0), (0, 0), (0.01, 0), (50, 0)]).merge()
   layout.expect_swallowed([1], [1, 2])
   expect layout.has_area(800.0)
 }
 
 test "a vertex that's a centimetre out of place doesn't crack a bend" {
-  chains = road(4.0, [(-50, 0), (0, 0), (-0.01, 0.001), (40, 30)])
-  layout = merge(chains)
+  network = road(4.0, [(-50, 0), (0, 0), (-0.01, 0.001), (40, 30)])
+  layout = network.merge()
   layout.expect_swallowed([1], [1, 2])
   expect layout.covers(point(0.5, -1.5)) and layout.has_area(799.99)
-  expect lay_out(chains.nodes, chains.links).short_links.has(layout.short_links[0])
+  expect network.lay_out().short_links.has(layout.short_links[0])
 }
 
 test "nor does it barb a corner" {
-  layout = merge(road(4.0, [(-15, 0), (0, 0), (-0.01, -0.01), (0, 15)]))
+  layout = road(4.0, [(-15, 0), (0, 0), (-0.01, -0.01), (0, 15)]).merge()
   layout.expect_swallowed([1], [1, 2])
   expect has_corners(layout.merged_junctions[1].polygon, [(-4, -4), (4, -4), (4, 4), (-4, 4)], 0.01)
   expect not layout.covers(point(8, 3)) and layout.has_area(240.0)
 }
 
 test "or a dead end" {
-  layout = merge(road(4.0, [(-50, 0), (0, 0), (0, 0.01)]))
+  layout = road(4.0, [(-50, 0), (0, 0), (0, 0.01)]).merge()
   layout.expect_swallowed([1], [1, 2])
   expect layout.has_area(400.0)
 }
 
 test "a link that fits isn't stray, and nor is one that's a hundredth of its width or longer" {
-  straight = merge(road(4.0, [(-50, 0), (0, 0), (0.01, 0), (50, 0)]))
+  straight = road(4.0, [(-50, 0), (0, 0), (0.01, 0), (50, 0)]).merge()
   expect straight.short_links.is_empty() and straight.bodies.all(body => body is :band(_))
-  expect merge(road(4.0, [(-50, 0), (0, 0), (0, 0.1), (40, 30)])).has_area(802.73)
+  expect road(4.0, [(-50, 0), (0, 0), (0, 0.1), (40, 30)]).merge().has_area(802.73)
 }
 
 test "a finely sampled ring keeps its shape" {
   angles = List.filled_by(400, at => tau * F64(at) / 400.0)
   var ring = road(2.0, angles.map(angle => (angle.cos(), angle.sin())))
   ring.links.push(link(399, 0, 2.0, 2.0))
-  layout = merge(ring)
+  layout = ring.merge()
   expect layout.merged_junctions[0].swallowed.size == 400 and layout.has_area(28.27)
 }
 
@@ -169,7 +167,7 @@ test "so does a finely sampled corner, even if a vertex is repeated there" {
   first = each(0, 1)
   across = steps(List.filled_by(51, at => at - 50))
   up = List.filled_by(50, at => (0.0, F64(first + at) / 100.0))
-  layout = merge(road(4.0, [(-15.0, 0.0)] + across + up + [(0.0, 15.0)]))
+  layout = road(4.0, [(-15.0, 0.0)] + across + up + [(0.0, 15.0)]).merge()
   expect layout.covers(point(3.99, -3.99)) and layout.has_area(240.0)
 }
 
@@ -177,20 +175,20 @@ test "and a tight curve, unless all of it is within a two-hundredth of its width
   (radius, is_round) = each((1.0, true), (0.06, true), (0.05, false))
   angles = List.filled_by(41, at => tau / 4.0 * F64(at) / 40.0)
   curve = angles.map(angle => (radius * (angle.sin() - 1.0), radius * (1.0 - angle.cos())))
-  layout = merge(road(4.0, [(-15.0, 0.0)] + curve + [(0.0, 15.0)]))
+  layout = road(4.0, [(-15.0, 0.0)] + curve + [(0.0, 15.0)]).merge()
   expect layout.covers(point(3.9, -3.9)) != is_round and layout.covers(point(2.4, -2.4))
 }
 
 test "a stray link isn't shrunk if two others would then lie on each other, but the rest are" {
-  var chains = road(4.0, [(-15, 0), (0, 0), (-0.01, -0.01), (0, 15), (0, 60), (0.01, 60)])
-  chains.links.push(link(5, 3, 4.0, 4.0))
-  layout = merge(chains)
+  var network = road(4.0, [(-15, 0), (0, 0), (-0.01, -0.01), (0, 15), (0, 60), (0.01, 60)])
+  network.links.push(link(5, 3, 4.0, 4.0))
+  layout = network.merge()
   expect layout.merged_junctions.values().map(it => it.swallowed) == [[1], [3, 4, 5]]
   expect not layout.covers(point(8, 3)) and layout.covers(point(0, 59))
 }
 
 test "nor are stray links that join no other" {
-  layout = merge(road(4.0, [(0, 0), (0.01, 0), (0.01, 0.01)]))
+  layout = road(4.0, [(0, 0), (0.01, 0), (0.01, 0.01)]).merge()
   layout.expect_swallowed([0, 1], [0, 1, 2])
   expect layout.covers(point(3.9, -3.9))
 }

@@ -2,12 +2,11 @@
 
 import math { tau }
 import random { Rng }
-import thicken { Layout, Link, Point, lay_out, point }
+import thicken { Link, Point, lay_out, point }
 import ./geometry { distance_to, do_cross, heading }
-import ./helpers { angle_between }
-import ./rules { Case }
+import ./networks { Network, angle_between }
 
-pub const cases_per_seed = 25
+pub const networks_per_seed = 25
 
 fn pick(edit rng: Rng, choices: [F64]) -> F64 { choices[rng.below(choices.size)] }
 
@@ -66,9 +65,9 @@ pub fn is_flat_hairpin(nodes: [Point], links: [Link], node: Int) -> Bool {
   a.left * a.right == 0.0 and b.left * b.right == 0.0 and bulge <= 1e-15 * nodes[node].length()
 }
 
-// Lays out a random network, after taking out any links that are rightly refused. A flat network
+// Returns a random network, after taking out any links that are rightly refused. A flat network
 // has no links that cross.
-pub fn random_case(edit rng: Rng, widths: [F64], is_flat: Bool = false) -> Case {
+pub fn random_network(edit rng: Rng, widths: [F64], is_flat: Bool = false) -> Network {
   nodes = random_nodes(edit rng)
   limit = pick(edit rng, [1.0, 1.5, 4.0, 8.0, 50.0, F64.infinity()])
   var links = List<Link>()
@@ -76,12 +75,12 @@ pub fn random_case(edit rng: Rng, widths: [F64], is_flat: Bool = false) -> Case 
     if not (is_flat and links.any(other => do_clash(nodes, link, other))) { links.push(link) }
   }
 
-  accepted_case(nodes, links, limit)
+  accepted_network(nodes, links, limit)
 }
 
-fn accepted_case(nodes: [Point], take links: List<Link>, limit: F64) -> Case {
+fn accepted_network(nodes: [Point], take links: List<Link>, limit: F64) -> Network {
   loop {
-    layout = lay_out(nodes, links, limit) catch problem {
+    _ = lay_out(nodes, links, limit) catch problem {
       match problem {
         :no_width(id) => {
           link = links.remove(id)
@@ -101,28 +100,18 @@ fn accepted_case(nodes: [Point], take links: List<Link>, limit: F64) -> Case {
       continue
     }
 
-    return Case { nodes, links, limit, layout }
+    return Network { nodes, links, limit }
   }
 }
 
-// Returns a network that's only to be merged, and so has no plain layout.
-pub fn bare_case(nodes: [Point], links: [Link], limit: F64) -> Case {
-  Case {
-    nodes,
-    links,
-    limit,
-    layout: Layout { bands: [], junctions: [], outlines: [], short_links: [] },
-  }
-}
-
-pub fn mixed_case(edit rng: Rng, is_flat: Bool = false) -> Case {
+pub fn mixed_network(edit rng: Rng, is_flat: Bool = false) -> Network {
   widths = [0.0, 0.5, 1.0, 1.0, 3.0 * rng.float(), 1.0 + F64(10).pow(-16.0 * rng.float())]
-  random_case(edit rng, widths, is_flat)
+  random_network(edit rng, widths, is_flat)
 }
 
-// Lays out three to eight links from node 0 to dead ends. They often run straight on or nearly so,
+// Returns three to eight links from node 0 to dead ends. They often run straight on or nearly so,
 // have equal total widths, or are drawn along a face. `length` is the least that a link has.
-pub fn random_junction(edit rng: Rng, length: F64) -> Case {
+pub fn random_junction(edit rng: Rng, length: F64) -> Network {
   (turn, far) = (pick(edit rng, [0.0, tau * rng.float()]), pick(edit rng, [0.0, 0.0, 5e6]))
   shake = pick(edit rng, [0.0, 0.9, F64(10).pow(-16.0 * rng.float()) * 0.9])
   center = point(far / 10.0, far)
@@ -138,12 +127,12 @@ pub fn random_junction(edit rng: Rng, length: F64) -> Case {
   })
 
   (nodes, limit) = ([center] + tips, pick(edit rng, [1.0, 1.5, 4.0, 4.0, 50.0, F64.infinity()]))
-  Case { nodes, links, limit, layout: lay_out(nodes, links, limit) }
+  Network { nodes, links, limit }
 }
 
-// Lays out a few lines that wander in short steps over a small grid, and often meet. The grid may
+// Returns a few lines that wander in short steps over a small grid, and often meet. The grid may
 // be turned. If it isn't shaken, sides often lie exactly along each other.
-pub fn crowded_case(edit rng: Rng, shake: F64, origin: Point = point(0, 0)) -> Case {
+pub fn crowded_network(edit rng: Rng, shake: F64, origin: Point = point(0, 0)) -> Network {
   var cells = List<Point>(), links = List<Link>()
   for _ in 0..1 + rng.below(4) {
     width = pick(edit rng, [0.1, 0.25, 0.5, 0.5, 1.0, 1.0, 2.0])
@@ -168,12 +157,12 @@ pub fn crowded_case(edit rng: Rng, shake: F64, origin: Point = point(0, 0)) -> C
     (cell + point(rng.float(), rng.float()) * shake).rotate(heading(angle)) + origin
   })
 
-  accepted_case(nodes, links, pick(edit rng, [1.0, 1.5, 4.0, 4.0, 50.0]))
+  accepted_network(nodes, links, pick(edit rng, [1.0, 1.5, 4.0, 4.0, 50.0]))
 }
 
-// Lays out a small grid whose cells are of different sizes, with stubs that point into some. Its
+// Returns a small grid whose cells are of different sizes, with stubs that point into some. Its
 // links are about as wide as they're long, so merging it tends to leave holes, rooms and blocks.
-pub fn holey_case(edit rng: Rng, origin: Point) -> Case {
+pub fn holey_network(edit rng: Rng, origin: Point) -> Network {
   (side, shake) = (2 + rng.below(3), pick(edit rng, [0.0, 0.5]))
   var xs: List<F64> = [0.0], ys: List<F64> = [0.0]
   for _ in 1..side {
@@ -209,5 +198,5 @@ pub fn holey_case(edit rng: Rng, origin: Point) -> Case {
     (cell + point(rng.float(), rng.float()) * shake).rotate(heading(angle)) + origin
   })
 
-  accepted_case(nodes, links, pick(edit rng, [1.0, 4.0, 4.0, 50.0]))
+  accepted_network(nodes, links, pick(edit rng, [1.0, 4.0, 4.0, 50.0]))
 }
