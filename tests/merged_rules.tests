@@ -3,12 +3,12 @@
 
 import random
 import thicken { Band, Edge, MergedJunction, MergedLayout, Point, signed_area }
-import ./geometry { distance_to, edges_of, is_exposed, is_rotation, winding }
+import ./geometry { distance_to, edges_of, is_rotation, winding }
 import ./networks { Network }
 import ./random_networks {
   any_origin, crowded_network, mixed_network, networks_per_seed, random_junction,
 }
-import ./rules { expect_apart }
+import ./rules { expect_apart, expect_outlines_on_border }
 
 // A network, and its merged layout.
 pub data Merged { network: Network, layout: MergedLayout }
@@ -54,7 +54,8 @@ pub fn Merged.expect_fit(self) {
     expect_apart([copy junction.polygon] + @bands_at(junction), junction.holes, @network.slack())
   }
 
-  @expect_outlines_on_border()
+  expect_outlines_on_border(@layout.outlines, @rings(), @network.slack())
+  for outline in @layout.outlines { expect outline.edges.all(edge => @borders_its_source(edge)) }
   @expect_outlines_around_solid()
 }
 
@@ -135,27 +136,6 @@ pub fn Merged.rings(self) -> List<List<Point>> {
       .filter_map(it => it.map(band => band.polygon))
     + @layout.junctions.map(junction => junction.polygon)
     + @layout.merged_junctions.values().flat_map(junction => rings_of(junction))
-}
-
-// Each edge of a polygon is shared exactly with another, or is in an outline, or is hidden in the
-// walls of a filled room.
-fn Merged.expect_outlines_on_border(self) {
-  rings = @rings()
-  var inner = rings.flat_map(ring => edges_of(ring))
-  for outline in @layout.outlines {
-    expect outline.edges.map(edge => (edge.from, edge.to)) == edges_of(outline.polygon())
-    for edge in outline.edges {
-      expect edge.from != edge.to and @borders_its_source(edge)
-      _ = inner.swap_remove(
-        inner.find((edge.from, edge.to)) else panic("an edge is outlined twice")
-      )
-    }
-  }
-
-  for (from, to) in inner {
-    expect inner.count(edge => edge == (from, to)) == inner.count(edge => edge == (to, from))
-      or not is_exposed(from, to, rings, @network.slack())
-  }
 }
 
 // The outlines wind counterclockwise around what's solid, and around nothing else.

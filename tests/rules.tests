@@ -1,6 +1,6 @@
 // Checks a layout against the rules in NOTES.md, using only what a caller can see.
 
-import thicken { Band, Edge, Junction, Layout, Point }
+import thicken { Band, Edge, Junction, Layout, Outline, Point }
 import ./geometry { distance_to, edges_of, is_exposed, is_rotation, winding }
 import ./networks { Network }
 
@@ -15,7 +15,8 @@ pub fn Plain.new(take network: Network) -> Plain {
 pub fn Plain.expect_rules(self) {
   @expect_own_widths()
   @expect_listed_in_order()
-  @expect_outlines_on_border()
+  expect_outlines_on_border(@layout.outlines, @polygons(), @network.slack())
+  for outline in @layout.outlines { expect outline.edges.all(edge => @borders_its_source(edge)) }
   for node in 0..@network.nodes.size {
     @expect_shared_corners(node)
     @expect_no_overlap(node)
@@ -187,16 +188,15 @@ pub fn Plain.polygons(self) -> List<List<Point>> {
   @layout.bands.map(band => band.polygon) + @layout.junctions.map(junction => junction.polygon)
 }
 
-// Each edge of a polygon is shared exactly with another polygon, or is in an outline, or is hidden
-// by the opposite wall of a filled room. tests/rooms.tests checks that only those are left out.
-fn Plain.expect_outlines_on_border(self) {
-  polygons = @polygons()
-  var inner = polygons.flat_map(polygon => edges_of(polygon))
-  for outline in @layout.outlines {
+// Each edge of a ring is shared exactly with another ring, or is in an outline, or is hidden by the
+// opposite wall of a filled room. tests/rooms.tests checks that only those are left out.
+pub fn expect_outlines_on_border(outlines: [Outline], rings: [List<Point>], slack: F64) {
+  var inner = rings.flat_map(ring => edges_of(ring))
+  for outline in outlines {
     expect outline.edges.size >= 3
     expect outline.edges.map(edge => (edge.from, edge.to)) == edges_of(outline.polygon())
     for edge in outline.edges {
-      expect edge.from != edge.to and @borders_its_source(edge)
+      expect edge.from != edge.to
       _ = inner.swap_remove(
         inner.find((edge.from, edge.to)) else panic("an edge is outlined twice")
       )
@@ -205,7 +205,7 @@ fn Plain.expect_outlines_on_border(self) {
 
   for (from, to) in inner {
     expect inner.count(edge => edge == (from, to)) == inner.count(edge => edge == (to, from))
-      or not is_exposed(from, to, polygons, @network.slack())
+      or not is_exposed(from, to, rings, slack)
   }
 }
 
