@@ -3,21 +3,11 @@
 
 import math { pi, tau }
 import thicken { Layout, Link, Point, lay_out, point, signed_area }
+import ./checks { check }
 import /tests/geometry { area_inside, heading }
+import /tests/networks { Network }
 
 const time_limit = 60s
-
-data Network { nodes: List<Point>, links: List<Link> }
-
-type Mismatch { what: Text }
-
-Mismatch is Shown {
-  fn text(self) -> Text { "something's wrong with {@what}" }
-}
-
-fn check(holds: Bool, what: Str) {
-  if not holds { fail Mismatch { what } }
-}
 
 fn timed_layout(name: Str, nodes: [Point], links: [Link], limit: Duration = time_limit) -> Layout {
   started = Clock.monotonic()
@@ -85,7 +75,7 @@ fn check_partitions(count: Size) {
 // size, so work that grows with the square fails while it's still quick to try.
 fn check_growth(name: Str, largest: Size, network_of: fn(Size) -> Network) {
   for size in [largest / 256, largest / 64, largest / 16, largest / 4, largest] {
-    Network { nodes, links } = network_of(size)
+    Network { nodes, links, .. } = network_of(size)
     layout = timed_layout(name, nodes, links, 5s + 200us * links.size)
     check(layout.outlines.size == 1, "the outlines of {name}")
   }

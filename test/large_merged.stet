@@ -2,48 +2,27 @@
 
 import math { tau }
 import random
-import thicken { Link, MergedLayout, Point, lay_out_merged, point, signed_area }
+import thicken { Link, MergedLayout, Point, point, signed_area }
+import ./checks { check }
 import /tests/geometry { area_inside, heading }
-
-data Network { nodes: List<Point> = [], links: List<Link> = [] }
-
-type Mismatch { what: Text }
-
-Mismatch is Shown {
-  fn text(self) -> Text { "something's wrong with {@what}" }
-}
-
-fn check(holds: Bool, what: Str) {
-  if not holds { fail Mismatch { what } }
-}
-
-fn Network.link(edit self, from: Int, to: Int, width: F64) {
-  @links.push(Link { from, to, left: width, right: width })
-}
-
-// Adds a link to a new node, and returns that.
-fn Network.extend(edit self, from: Int, to: Point, width: F64) -> Int {
-  @link(from, @nodes.size, width)
-  @nodes.push(to)
-  @nodes.size - 1
-}
+import /tests/networks { Network }
 
 fn line_through(nodes: [Point], left: F64 = 2.0, right: F64 = 2.0) -> Network {
   links = List.filled_by(nodes.size - 1, at => Link { from: at, to: at + 1, left, right })
   Network { nodes, links }
 }
 
-fn Network.merge(
-  self,
+fn timed_merge(
+  network: Network,
   name: Str,
   min_hole_area: F64 = 0.0,
   time_limit: Duration = 120s,
 ) -> MergedLayout {
   started = Clock.monotonic()
-  layout = lay_out_merged(@nodes, @links, min_hole_area: min_hole_area)
+  layout = network.merge(min_hole_area)
   taken = Clock.monotonic() - started
   swallowed = layout.bodies.count(body => body is :swallowed(_, _))
-  Console.print("{name}: {@links.size} links, {swallowed} swallowed, in {taken.ms()} ms")
+  Console.print("{name}: {network.links.size} links, {swallowed} swallowed, in {taken.ms()} ms")
   check(taken < time_limit, "the time for {name}")
   layout
 }
@@ -69,11 +48,11 @@ fn check_city(side: Size) {
         last = city.extend(last, end + offset, width)
       }
 
-      city.link(last, next, width)
+      city.join(last, next, width)
     }
   }
 
-  layout = city.merge("a city")
+  layout = timed_merge(city, "a city")
   check(layout.merged_junctions.size >= side * side - 4, "the city's junctions")
   check(layout.outlines.size == (side - 1).pow(2) + 1, "the city's blocks")
 }
@@ -87,7 +66,7 @@ fn check_hub(spokes: Size) {
     _ = hub.extend(0, heading(angle) * length, 1.0 + F64(at % 3) / 10.0)
   }
 
-  layout = hub.merge("a hub")
+  layout = timed_merge(hub, "a hub")
   check(layout.merged_junctions[0].links.size == spokes / 2, "the hub's links")
   check(layout.outlines.size == 1, "the hub's outlines")
 }
@@ -101,7 +80,7 @@ fn check_comb(teeth: Size) {
   }
 
   _ = comb.extend(last, point(0, 3.0 * F64(teeth + 1)), 4.0)
-  layout = comb.merge("a comb")
+  layout = timed_merge(comb, "a comb")
   check(layout.merged_junctions.size == 1, "the comb's junctions")
   check(area_inside(layout.outlines).is_near(24.0 + 88.0 * F64(teeth), 1e-6), "the comb's area")
 }
@@ -114,7 +93,7 @@ fn check_zipper(steps: Size) {
     for at in 1..=steps { last = zipper.extend(last, point(5.0 * F64(at), y), 1.0) }
   }
 
-  layout = zipper.merge("a zipper")
+  layout = timed_merge(zipper, "a zipper")
   check(layout.merged_junctions[0].swallowed.size == zipper.links.size, "the zipper's links")
   check(area_inside(layout.outlines) == 3.0 + 15.0 * F64(steps), "the zipper's area")
 }
@@ -126,11 +105,11 @@ fn check_lattice(side: Size) {
   }
 
   for at in 0..side * side {
-    if at % side + 1 < side { lattice.link(at, at + 1, 0.6) }
-    if at + side < side * side { lattice.link(at, at + side, 0.6) }
+    if at % side + 1 < side { lattice.join(at, at + 1, 0.6) }
+    if at + side < side * side { lattice.join(at, at + side, 0.6) }
   }
 
-  layout = lattice.merge("a lattice")
+  layout = timed_merge(lattice, "a lattice")
   check(layout.merged_junctions[0].polygon.size == 4, "the lattice's corners")
 }
 
@@ -148,12 +127,12 @@ fn check_sieve(side: Size) {
       if next >= side * side or (next == at + 1 and next % side == 0) { continue }
       (from, to) = (sieve.nodes[at], sieve.nodes[next])
       middle = sieve.extend(at, from.mix(to, 0.5), 1.0)
-      sieve.link(middle, next, 1.0)
+      sieve.join(middle, next, 1.0)
       _ = sieve.extend(middle, from.mix(to, 0.5) + (to - from).perpendicular() * 0.125, 1.0)
     }
   }
 
-  layout = sieve.merge("a sieve", min_hole_area: 1.5)
+  layout = timed_merge(sieve, "a sieve", min_hole_area: 1.5)
   holes = layout.merged_junctions[0].holes
   check(holes.size == (side - 1) * ((side - 1) / 2), "the sieve's holes")
   check(holes.all(hole => signed_area(hole) == -1.5), "the areas of the sieve's holes")
@@ -166,11 +145,11 @@ fn tangle(links: Size) -> List<Point> {
 
 // A trace keeps crossing itself, as it does while a GPS receiver stands still.
 fn check_trace() {
-  layout = line_through(tangle(2999)).merge("a trace")
+  layout = timed_merge(line_through(tangle(2999)), "a trace")
   junction = layout.merged_junctions[0]
   check(junction.swallowed.size == 2999 and junction.holes.is_empty(), "the trace's junction")
   check(area_inside(layout.outlines).is_near(397.15, 0.005), "the trace's area")
-  _ = line_through(tangle(5999)).merge("a longer trace", time_limit: 10s)
+  _ = timed_merge(line_through(tangle(5999)), "a longer trace", time_limit: 10s)
 }
 
 // Links cross each other millions of times in all of these, which leaves time only for work that
@@ -192,7 +171,7 @@ fn check_tangles() {
     ("a trace at map coordinates", line_through(tangle(4000).map(it => it + point(5e5, 5e6)))),
     ("a trace with spokes", spokes),
   ] {
-    layout = network.merge(name, time_limit: 15s)
+    layout = timed_merge(network, name, time_limit: 15s)
     check(layout.merged_junctions.size == 1, "the junctions of {name}")
   }
 }
@@ -207,7 +186,7 @@ fn net_of(wires: Size) -> Network {
   rng.shuffle(edit ends)
   for at in 0..wires {
     if (ends[2 * at] - ends[2 * at + 1]).abs() > 1 {
-      net.link(ends[2 * at], ends[2 * at + 1], 0.01)
+      net.join(ends[2 * at], ends[2 * at + 1], 0.01)
     }
   }
 
@@ -216,8 +195,8 @@ fn net_of(wires: Size) -> Network {
 
 // A slow machine gets more time, but less than the 64 times as much that the cube would need.
 fn check_net(wires: Size) {
-  time_limit = max(25s, net_of(wires / 4).time_to_merge() * 40)
-  layout = net_of(wires).merge("a net", time_limit: time_limit)
+  time_limit = max(25s, time_to_merge(net_of(wires / 4)) * 40)
+  layout = timed_merge(net_of(wires), "a net", time_limit: time_limit)
   check(layout.merged_junctions[0].holes.size > wires * wires / 10, "the net's holes")
 }
 
@@ -225,26 +204,29 @@ fn zigzag(links: Size) -> Network {
   line_through(List.filled_by(links + 1, at => point(F64(at), F64(at % 2))))
 }
 
-fn Network.turned(self, degrees: F64) -> Network {
-  Network { nodes: @nodes.map(node => node.rotate(heading(degrees.to_radians()))), links: @links }
+fn turned(network: Network, degrees: F64) -> Network {
+  Network {
+    ..network,
+    nodes: network.nodes.map(node => node.rotate(heading(degrees.to_radians()))),
+  }
 }
 
-fn Network.time_to_merge(self) -> Duration {
+fn time_to_merge(network: Network) -> Duration {
   started = Clock.monotonic()
-  _ = lay_out_merged(@nodes, @links)
+  _ = network.merge()
   Clock.monotonic() - started
 }
 
 // A busy machine can slow any one run, so the two get a few tries, side by side.
 fn check_time_when_turned(name: Str, network: Network, degrees: F64) {
-  turned = network.turned(degrees)
-  is_as_quick = any _ in 0..5 { turned.time_to_merge() < network.time_to_merge() * 3 }
+  other = turned(network, degrees)
+  is_as_quick = any _ in 0..5 { time_to_merge(other) < time_to_merge(network) * 3 }
   check(is_as_quick, "the time for {name} at {degrees} degrees")
 }
 
 fn check_zigzag() {
   for degrees in [0.0, 27.0, 117.0] {
-    layout = zigzag(20000).turned(degrees).merge("a zigzag at {degrees} degrees")
+    layout = timed_merge(turned(zigzag(20000), degrees), "a zigzag at {degrees} degrees")
     check(layout.merged_junctions.size == 1, "the zigzag's junctions")
     check(area_inside(layout.outlines).is_near(113139.43, 0.005), "the zigzag's area")
     check_time_when_turned("a zigzag", zigzag(20000), degrees)
@@ -260,7 +242,7 @@ fn check_directions() {
   var star = Network { nodes: [point(0, 0)] }
   for degrees in [0.0, 90.0, 135.0, 210.0] {
     var last = 0
-    for node in zigzag(5000).turned(degrees).nodes[1..] { last = star.extend(last, node, 2.0) }
+    for node in turned(zigzag(5000), degrees).nodes[1..] { last = star.extend(last, node, 2.0) }
   }
 
   for degrees in 9..180 by 18 { check_time_when_turned("a star", star, F64(degrees)) }

@@ -25,6 +25,18 @@ pub fn Network.add(take self, width: F64, pairs: [(F64, F64)]) -> Network {
   self
 }
 
+// Adds a link with no label, and with `width` on each side.
+pub fn Network.join(edit self, from: Int, to: Int, width: F64) {
+  @links.push(Link { from, to, left: width, right: width })
+}
+
+// Adds a link to a new node, and returns that.
+pub fn Network.extend(edit self, from: Int, to: Point, width: F64) -> Int {
+  @join(from, @nodes.size, width)
+  @nodes.push(to)
+  @nodes.size - 1
+}
+
 // Returns a chain in which each point is a node of its own, even if it's repeated.
 pub fn road(width: F64, pairs: [(F64, F64)]) -> Network {
   links = List.filled_by(pairs.size - 1, at => link(at, at + 1, width, width))
