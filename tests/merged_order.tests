@@ -3,7 +3,7 @@
 import random { Rng }
 import thicken { Link, Point, point, signed_area }
 import ./geometry { is_like }
-import ./merged_rules { Merged }
+import ./merged_rules { Merged, rings_in }
 import ./networks { Network }
 import ./random_networks { crowded_network }
 
@@ -24,8 +24,8 @@ pub fn shuffled(network: Network, edit rng: Rng) -> Network {
 }
 
 pub fn expect_same_shapes(a: Merged, b: Merged, shift: Point, error: F64) {
-  firsts = a.rings() + a.layout.outlines.map(outline => outline.polygon())
-  seconds = (b.rings() + b.layout.outlines.map(outline => outline.polygon())).map(
+  firsts = rings_in(a.layout) + a.layout.outlines.map(outline => outline.polygon())
+  seconds = (rings_in(b.layout) + b.layout.outlines.map(outline => outline.polygon())).map(
     ring => ring.map(corner => corner - shift)
   )
   expect firsts.size == seconds.size
@@ -57,7 +57,7 @@ test "merged shapes are the same at map coordinates as at the origin" (seed: u64
     near = Merged(Network { ..far, nodes })
 
     // A band or a hole that's this small is within rounding out there.
-    if near.rings().any(ring => signed_area(ring).abs() <= 4.0 * far.slack()) { continue }
+    if rings_in(near.layout).any(ring => signed_area(ring).abs() <= 4.0 * far.slack()) { continue }
     expect_same_shapes(near, Merged(far), origin, 100.0 * far.slack())
   }
 }

@@ -54,7 +54,7 @@ pub fn Merged.expect_fit(self) {
     expect_apart([copy junction.polygon] + @bands_at(junction), junction.holes, @network.slack())
   }
 
-  expect_outlines_on_border(@layout.outlines, @rings(), @network.slack())
+  expect_outlines_on_border(@layout.outlines, rings_in(@layout), @network.slack())
   for outline in @layout.outlines { expect outline.edges.all(edge => @borders_its_source(edge)) }
   @expect_outlines_around_solid()
 }
@@ -130,17 +130,16 @@ fn Merged.expect_shared_corners(self, junction: MergedJunction) {
   expect listed == ends.size and listed == junction.links.size
 }
 
-pub fn Merged.rings(self) -> List<List<Point>> {
-  List
-      .filled_by(@network.links.size, id => @band(id))
-      .filter_map(it => it.map(band => band.polygon))
-    + @layout.junctions.map(junction => junction.polygon)
-    + @layout.merged_junctions.values().flat_map(junction => rings_of(junction))
+// Returns the polygons of a layout's bands and junctions, and their holes.
+pub fn rings_in(layout: MergedLayout) -> List<List<Point>> {
+  layout.bodies.filter_map(body => if body is :band(band) { copy band.polygon } else { none })
+    + layout.junctions.map(junction => junction.polygon)
+    + layout.merged_junctions.values().flat_map(junction => rings_of(junction))
 }
 
 // The outlines wind counterclockwise around what's solid, and around nothing else.
 fn Merged.expect_outlines_around_solid(self) {
-  (rings, slack) = (@rings(), @network.slack())
+  (rings, slack) = (rings_in(@layout), @network.slack())
   (edges, outlines) =
     (rings.flat_map(ring => edges_of(ring)), @layout.outlines.map(it => it.polygon()))
   for (from, to) in edges {

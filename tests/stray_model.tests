@@ -5,7 +5,7 @@ import math { tau }
 import random { Rng }
 import thicken { Corners, Link, Point, lay_out, lay_out_merged, point }
 import ./geometry { distance_to, edges_of, heading, is_like, total_area }
-import ./merged_rules { Merged, rings_of }
+import ./merged_rules { Merged, rings_in, rings_of }
 import ./networks { Network, road }
 import ./random_networks { any_origin, crowded_network, random_junction }
 
@@ -122,7 +122,7 @@ fn Split.expect_as_whole(self) {
       and rings.all(it => others.any(ring => is_like(it, ring, error)))
   }
 
-  gain = total_area(found.rings()) - total_area(wanted.rings())
+  gain = total_area(rings_in(found.layout)) - total_area(rings_in(wanted.layout))
   expect gain >= -100.0 * error and (gain <= 100.0 * error or not may_gain.is_empty())
 }
 
