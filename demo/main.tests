@@ -8,7 +8,7 @@ test "the picture shows just two links as too short" {
   expect picture.count("#e5484d") == 2
 }
 
-test "it also shows three merged junctions, and one of them has a hole" {
+test "the picture shows three merged junctions, and one of them has a hole" {
   picture = crowded_junctions().draw_merged().text()
   expect picture.count("#f0a04b") == 3 and picture.count(" Z M ") == 1
 }

@@ -76,7 +76,9 @@ test "a region covers once what random rings wind around, and nothing else" (see
   expect_covered_once(rings, tolerance, List.filled_by(100, _ => any_probe(edit rng)))
 }
 
-test "so does a long one, whose mesh has many rows, in any direction" (seed: u64) {
+test "a long region, whose mesh has many rows, covers once what its rings do, in any direction" (
+  seed: u64,
+) {
   var rng = random.new(seed)
   tolerance = F64(10).pow(-3.0 - 9.0 * rng.float())
   angle = F64(if rng.below(2) == 0 { 117 } else { rng.below(180) }).to_radians()

@@ -12,7 +12,7 @@ fn runs_through(points: [Point], pairs: [(F64, F64)]) -> Bool {
     and every at, (x, y) in pairs { (points[at] - vec2(x, y)).length() < 1e-12 }
 }
 
-test "the border turns from one path to another where they cross" {
+test "a skyline turns from one path to another where they cross" {
   skyline = Skyline([path_through([(2, 0), (2, 4)]), path_through([(4, 2), (0, 2)])])
   expect runs_through(skyline.between(0.0, pi / 2.0), [
     (2, 0),
@@ -26,7 +26,7 @@ test "the border turns from one path to another where they cross" {
   ])
 }
 
-test "it passes through the center where there's no path" {
+test "a skyline passes through the center where there's no path" {
   skyline = Skyline([path_through([(1, 0), (1, 1), (2, 2)])])
   expect runs_through(skyline.between(0.0, 3.0), [(1, 0), (1, 1), (0, 0), (0, 0)])
 }
@@ -47,7 +47,7 @@ fn random_path(edit rng: Rng) -> List<Vertex> {
 
 fn region_of(path: [Vertex]) -> List<Point> { [Point.zero()] + path.map(vertex => vertex.offset) }
 
-test "the border encloses just what some path does" (seed: u64) {
+test "a skyline encloses just what some path does" (seed: u64) {
   var rng = random.new(seed)
   paths = List.filled_by(1 + rng.below(12), _ => random_path(edit rng))
   from = tau / 2.0 * rng.float()

@@ -17,7 +17,7 @@ fn double_roundabout() -> Network {
     .add(2.5, [(9, 0), (27, 0)])
 }
 
-test "a hole that's under the size is filled, and has no outline" {
+test "a hole that's under min_hole_area is filled, and has no outline" {
   layout = roundabout().merge(min_hole_area: 16.5)
   junction = only_merged(layout)
   expect junction.node == 0 and junction.holes.is_empty() and junction.links == [8, 9, 10, 11]
@@ -26,7 +26,7 @@ test "a hole that's under the size is filled, and has no outline" {
   expect_area(layout, 384.0)
 }
 
-test "a hole of just that size stays, and a size that isn't positive fills nothing" {
+test "a hole of just min_hole_area stays, and a size that isn't positive fills nothing" {
   layout =
     roundabout().merge(min_hole_area: each(16.0, 0.0, -0.0, -1.0, -F64.infinity(), 0.0 / 0.0))
   expect only_merged(layout).holes.size == 1
@@ -35,7 +35,7 @@ test "a hole of just that size stays, and a size that isn't positive fills nothi
   expect layout == roundabout().merge()
 }
 
-test "a junction that no band meets keeps its outer outline, even if that's under the size" {
+test "a junction that no band meets keeps its outer outline, even if that's under min_hole_area" {
   (size, area, outline_count) = each((20.0, 64.0, 1), (100.0, 64.0, 1), (10.0, 48.0, 2))
   layout = roundabout(3.5, 3.5).merge(min_hole_area: size)
   expect only_merged(layout).swallowed.size == 12
@@ -44,7 +44,7 @@ test "a junction that no band meets keeps its outer outline, even if that's unde
   expect_area(layout, area, outline_count)
 }
 
-test "each hole is judged alone" {
+test "each of a junction's holes is filled or kept by its own area" {
   both = double_roundabout().merge(min_hole_area: 4.0)
   expect both.hole_areas() == [16.0, 4.0]
   expect_area(both, 575.0, outline_count: 3)
@@ -58,14 +58,14 @@ test "each hole is judged alone" {
   expect_area(neither, 595.0)
 }
 
-test "a small room stays open" {
+test "a room stays open, even if it's under min_hole_area" {
   layout = Network {}.add(1.0, [(0, 0), (3, 0), (3, 3), (0, 3), (0, 0)]).merge(min_hole_area: 100.0)
   expect layout.short_links.is_empty() and layout.merged_junctions.is_empty()
   expect layout.outlines.any(outline => signed_area(outline.polygon()) == -1.0)
   expect_area(layout, 24.0, outline_count: 2)
 }
 
-test "so does a block beside a merged junction" {
+test "a block beside a merged junction stays open, even if it's under min_hole_area" {
   network = roundabout().add(0.5, [(20, 0), (20, 20), (0, 20)])
   layout = network.merge(min_hole_area: F64.infinity())
   expect layout.hole_areas().is_empty()
@@ -81,7 +81,7 @@ test "a hole stays if a band ends in it or crosses it, since filling it would co
   expect_area(layout, area, outline_count)
 }
 
-test "that doesn't keep the junction's other holes open" {
+test "a band in one hole doesn't keep its junction's other holes open" {
   layout = double_roundabout().add(0.25, [(9, 0), (7, 0)]).merge(min_hole_area: 20.0)
   expect layout.hole_areas() == [4.0]
   expect_area(layout, 591.5, outline_count: 2)
@@ -100,6 +100,6 @@ fn call_with_limit(
   lay_out(network.nodes, network.links, 4.0)
 }
 
-test "a caller that passes the function by name, and gives no size, still can" {
+test "lay_out_merged can be passed as a function that takes no min_hole_area" {
   expect call_with_limit(roundabout(), lay_out_merged) == roundabout().merge()
 }

@@ -15,7 +15,7 @@ test "a random network keeps the rules" (seed: u64) {
   for _ in 0..networks_per_seed { Plain(mixed_network(edit rng)).expect_rules() }
 }
 
-test "so does a random junction, whether or not its links are too short" (seed: u64) {
+test "a random junction keeps the rules, whether or not its links are too short" (seed: u64) {
   var rng = random.new(seed)
   for length in [0.1, 1.0, 100.0] { Plain(random_junction(edit rng, length)).expect_rules() }
 }

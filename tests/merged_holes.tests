@@ -31,9 +31,7 @@ fn Merged.filled(self, size: F64) -> MergedLayout {
   layout
 }
 
-test "a size takes out the holes under it and their outlines, and changes nothing else" (
-  seed: u64,
-) {
+test "min_hole_area takes out the holes under it and their outlines, and nothing else" (seed: u64) {
   var rng = random.new(seed)
   origin = any_origin(edit rng)
   for network in [holey_network(edit rng, origin), crowded_network(edit rng, 0.9, origin)] {

@@ -177,7 +177,7 @@ test "a random network keeps the rules when it's merged" (seed: u64) {
   for length in [0.1, 1.0] { Merged(random_junction(edit rng, length)).expect_rules() }
 }
 
-test "so does a crowded one, however little it's shaken" (seed: u64) {
+test "a crowded network keeps the rules when it's merged, however little it's shaken" (seed: u64) {
   var rng = random.new(seed)
   for shake in [0.0, 0.9] + List.filled_by(6, _ => F64(10).pow(-16.0 * rng.float())) {
     Merged(crowded_network(edit rng, shake, any_origin(edit rng))).expect_rules()

@@ -120,7 +120,7 @@ test "a small ring on its own is one solid junction" {
   expect_area(layout, 9.0)
 }
 
-test "a thick wall still doesn't poke through a thin one" {
+test "a thick wall doesn't poke through a thin one at a merged junction" {
   layout =
     Network {}.add(0.1, [(-10, 0), (0, 0), (0.5, 0), (10, 0)]).add(1.0, [(0, 0), (6, 8)]).merge()
   expect only_merged(layout).swallowed == [1] and layout.band(2).from.left.x.is_near(1.325, 1e-12)

@@ -49,7 +49,7 @@ test "a partition between two others starts at the wall's face" {
   expect plain.has_area(45.3) and plain.layout.short_links.is_empty()
 }
 
-test "a partition that ends inside the wall is too short" {
+test "a partition that ends inside a wall is too short" {
   plain = star(straight_wall + partitions_in_v + [(0.0, 0.5, 0.1)])
   expect plain.layout.short_links.map(short => (short.link, short.length)) == [(4, 0.5)]
   expect plain.layout.short_links[0].needed.is_near(1.0, 1e-12)
@@ -75,14 +75,14 @@ test "two walls keep their corner where a partition carries one of them on" {
   expect plain.has_area(41.8) and plain.layout.short_links.is_empty()
 }
 
-test "they keep it where a partition leaves at a slant, and no band is cut back too far" {
+test "two walls keep their corner beside a slanted partition, and no band is cut back too far" {
   plain = star(corner_walls + [(8.0, 6.0, 0.1)])
   expect plain.has_junction_edge((1, -1), (1, 0.625))
   expect plain.starts_at(0, 1.0) and plain.starts_at(1, 1.0) and plain.starts_at(2, 1.325)
   expect plain.has_area(41.75) and plain.layout.short_links.is_empty()
 }
 
-test "their corner is beveled as it would be without the partition" {
+test "two walls' corner is beveled as it would be without their partition" {
   plain = star(corner_walls + [(8.0, 6.0, 0.1)], limit: 1.2)
   expect plain.has_junction_edge((0, -1), (1, 0)) and plain.layout.short_links.is_empty()
   expect is_covered(point(0.8, -0.1), plain.polygons())
@@ -120,7 +120,7 @@ test "a band isn't cut back to where a hidden bevel points at its side" {
   expect plain.starts_at(3, 1.0891525714421249)
 }
 
-test "the corner is kept whatever the unit of length" {
+test "two walls keep their corner beside a partition, whatever the unit of length" {
   unit = each(1e-100, 1e-6, 1e6, 1e98)
   rows = corner_walls + [(8.0, 6.0, 0.1)]
   plain = star(rows.map(((x, y, width)) => (x * unit, y * unit, width * unit)))

@@ -63,7 +63,7 @@ test "a corridor whose walls overlap has no inner outline, in place of one that'
   expect areas.size == 1 and areas[0].is_near(12.0 * (height + 2.0), 1e-12)
 }
 
-test "nor has one whose walls just touch along several links, however it's turned" {
+test "a corridor whose walls just touch along several links has no inner outline, at any angle" {
   angle = F64(each(0..20))
   corners = points([(0, 0), (4, 0), (10, 0), (10, 2), (7, 2), (0, 2)])
   layout = ring_through(corners.map(corner => corner.rotate(heading(angle))))

@@ -15,7 +15,7 @@ test "a one-sided link that almost lies on its neighbor keeps a thin band" {
   expect layout.bands[1].polygon.size == 3
 }
 
-test "such a link also keeps its band if another one follows it" {
+test "a one-sided link that almost lies on its neighbor keeps its band if another follows it" {
   nodes = points([
     (500011.11106393137, 4999989.923082086),
     (500004.393117384, 4999982.515705071),
@@ -77,7 +77,7 @@ test "the inside of a bend that counts as straight is trimmed, even if its width
   expect lay_out(nodes, links, 1.5).junctions.size == 1
 }
 
-test "it's enough that the line is straight over the shorter of its two links" {
+test "a change of width tapers if the line is straight over the shorter of its two links" {
   nodes = points([(5e6 - 1000.0, 5e6), (5e6, 5e6), (5e6 + 0.1, 5e6 + 1e-6)])
   (left, right) = each((0.01, 0.0), (0.0, 0.01))
   links = [link(0, 1, left, right), link(1, 2, 2.0 * left, 2.0 * right)]

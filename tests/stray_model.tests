@@ -138,7 +138,7 @@ fn whole_networks(edit rng: Rng) -> List<Split> {
     .map(network => Split { whole: network, nodes: network.nodes, links: network.links })
 }
 
-test "repeating vertices changes no shape" (seed: u64) {
+test "repeating vertices changes no merged shape" (seed: u64) {
   var rng = random.new(seed), splits = whole_networks(edit rng)
   for edit split in splits {
     split.repeat_nodes(edit rng)
@@ -146,7 +146,7 @@ test "repeating vertices changes no shape" (seed: u64) {
   }
 }
 
-test "nor does a small step straight back" (seed: u64) {
+test "a small step straight back changes no merged shape" (seed: u64) {
   var rng = random.new(seed), splits = whole_networks(edit rng)
   for edit split in splits {
     split.step_back(edit rng)
@@ -155,7 +155,7 @@ test "nor does a small step straight back" (seed: u64) {
   }
 }
 
-test "nor does a small step in any direction, if it's too short for its junctions" (seed: u64) {
+test "a small step in any direction changes no merged shape, if it's too short" (seed: u64) {
   var rng = random.new(seed), splits = whole_networks(edit rng)
   for edit split in splits {
     if not split.step_aside(edit rng) { continue }

@@ -46,7 +46,7 @@ test "a vertex that's repeated leaves the bend whole" {
   expect network.lay_out() fails :no_length(1)
 }
 
-test "so does one that steps straight back" {
+test "a vertex that steps straight back leaves the bend whole" {
   network = road(4.0, [(-50, 0), (0, 0), (-0.01, 0), (40, 30)])
   layout = network.merge()
   layout.expect_swallowed([1], [1, 2])
@@ -74,16 +74,16 @@ test "a repeated vertex has a junction with an area, where the road runs straigh
   expect dead_end.has_area(400.0)
 }
 
-test "even if the road is barely wider than rounding" {
+test "a repeated vertex has a junction with an area, on a road that's barely wider than rounding" {
   road(3e-6, [(5e5, 5e6), (500010, 5e6), (500010, 5e6)]).merge().expect_swallowed([1], [1, 2])
 }
 
-test "a longer step back is still refused" {
+test "a step back is refused if it's a hundredth of its width or longer" {
   network = road(4.0, [(-50, 0), (0, 0), (each(-1.0, -0.08), 0), (40, 30)])
   expect network.merge() fails :same_direction(1, 0, 1)
 }
 
-test "so is a link from a node to itself, and one with no length that joins no other" {
+test "merging refuses a link from a node to itself, and one with no length that joins no other" {
   var looped = road(4.0, [(-50, 0), (0, 0)])
   looped.links.push(link(1, 1))
   expect looped.merge() fails :no_length(1)
@@ -98,7 +98,7 @@ test "a link needs a width, and is at fault by its own number, beside a repeated
   expect network.merge() fails :no_width(1)
 }
 
-test "such a link is said to need a hundredth of its total width" {
+test "a link that has no length or steps back is said to need a hundredth of its total width" {
   layout = road(4.0, [(-50, 0), (0, 0), (-0.01, 0), (40, 30), (40, 30)]).merge()
   expect layout.short_links.map(it => (it.link, it.length, it.needed))
     == [(1, 0.01, 0.08), (3, 0.0, 0.08)]
@@ -136,14 +136,14 @@ test "a vertex that's a centimetre out of place doesn't crack a bend" {
   expect network.lay_out().short_links.has(layout.short_links[0])
 }
 
-test "nor does it barb a corner" {
+test "a vertex that's a centimetre out of place doesn't barb a corner" {
   layout = road(4.0, [(-15, 0), (0, 0), (-0.01, -0.01), (0, 15)]).merge()
   layout.expect_swallowed([1], [1, 2])
   expect has_corners(layout.merged_junctions[1].polygon, [(-4, -4), (4, -4), (4, 4), (-4, 4)], 0.01)
   expect not layout.covers(point(8, 3)) and layout.has_area(240.0)
 }
 
-test "or a dead end" {
+test "a vertex that's a centimetre out of place doesn't barb a dead end" {
   layout = road(4.0, [(-50, 0), (0, 0), (0, 0.01)]).merge()
   layout.expect_swallowed([1], [1, 2])
   expect layout.has_area(400.0)
@@ -163,7 +163,7 @@ test "a finely sampled ring keeps its shape" {
   expect layout.merged_junctions[0].swallowed.size == 400 and layout.has_area(28.27)
 }
 
-test "so does a finely sampled corner, even if a vertex is repeated there" {
+test "a finely sampled corner keeps its shape, even if a vertex is repeated there" {
   first = each(0, 1)
   across = steps(List.filled_by(51, at => at - 50))
   up = List.filled_by(50, at => (0.0, F64(first + at) / 100.0))
@@ -171,7 +171,7 @@ test "so does a finely sampled corner, even if a vertex is repeated there" {
   expect layout.covers(point(3.99, -3.99)) and layout.has_area(240.0)
 }
 
-test "and a tight curve, unless all of it is within a two-hundredth of its width of one point" {
+test "a tight curve keeps its shape, unless it's within a two-hundredth of its width of a point" {
   (radius, is_round) = each((1.0, true), (0.06, true), (0.05, false))
   angles = List.filled_by(41, at => tau / 4.0 * F64(at) / 40.0)
   curve = angles.map(angle => (radius * (angle.sin() - 1.0), radius * (1.0 - angle.cos())))
@@ -187,7 +187,7 @@ test "a stray link isn't shrunk if two others would then lie on each other, but 
   expect not layout.covers(point(8, 3)) and layout.covers(point(0, 59))
 }
 
-test "nor are stray links that join no other" {
+test "stray links that join no other link aren't shrunk" {
   layout = road(4.0, [(0, 0), (0.01, 0), (0.01, 0.01)]).merge()
   layout.expect_swallowed([0, 1], [0, 1, 2])
   expect layout.covers(point(3.9, -3.9))
