@@ -1,7 +1,8 @@
 // Examples of filling the small holes that merging leaves.
 
 import thicken { Link, MergedLayout, Point, Problem, lay_out, lay_out_merged, signed_area }
-import ./geometry { is_ring }
+import ./geometry { is_ring, total_area }
+import ./merged_rules { rings_in }
 import ./merging { expect_area, only_merged, roundabout }
 import ./networks { Network }
 
@@ -24,6 +25,17 @@ test "a hole that's under min_hole_area is filled, and has no outline" {
   expect signed_area(junction.polygon) == 64.0
   expect junction.polygon.all(corner => corner.max_abs_component() == 4.0)
   expect_area(layout, 384.0)
+}
+
+test "no hole is filled by default, however small" {
+  Network { nodes, links, .. } = roundabout()
+  layout = lay_out_merged(
+    nodes.map(node => node * 0.001),
+    links.map(link => Link { ..link, left: link.left * 0.001, right: link.right * 0.001 }),
+  )
+
+  expect layout.hole_areas() is [area] and area.is_near(0.000016, 1e-15)
+  expect layout.outlines.size == 2 and total_area(rings_in(layout)).is_near(0.000368, 1e-15)
 }
 
 test "a hole of just min_hole_area stays, and a size that isn't positive fills nothing" {
@@ -63,6 +75,16 @@ test "a room stays open, even if it's under min_hole_area" {
   expect layout.short_links.is_empty() and layout.merged_junctions.is_empty()
   expect layout.outlines.any(outline => signed_area(outline.polygon()) == -1.0)
   expect_area(layout, 24.0, outline_count: 2)
+}
+
+test "an island with a band along its edge is a room, which min_hole_area leaves" {
+  layout = Network {}
+    .add(2.75, [(3, 0), (3, 3), (-3, 3), (-3, -3), (3, -3), (3, 0)])
+    .add(2.5, [(3, 0), (20, 0)])
+    .merge(min_hole_area: each(1.0, F64.infinity()))
+  expect only_merged(layout).swallowed == [0, 4] and layout.hole_areas().is_empty()
+  expect layout.outlines.any(outline => signed_area(outline.polygon()) == -0.25)
+  expect_area(layout, 203.25, outline_count: 2)
 }
 
 test "a block beside a merged junction stays open, even if it's under min_hole_area" {

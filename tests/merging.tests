@@ -9,6 +9,7 @@ import thicken {
 import ./geometry { area_inside, do_cross, edges_of, heading, is_ring, total_area }
 import ./merged_rules { rings_in }
 import ./networks { Network, link }
+import ./shapes { v_with_miter_at }
 
 fn MergedLayout.band(self, link: Int) -> Band {
   :band(band) = @bodies[link] else panic("the link was swallowed")
@@ -176,6 +177,11 @@ test "a room beside a merged junction has an outline only if it's open" {
   layout = lay_out_merged(corners + [point(10.5, 0)], links)
   expect only_merged(layout).swallowed.size == swallowed_count
   expect layout.outlines.size == outline_count
+}
+
+test "the limit is 4 when merging too, unless the caller gives one" {
+  (nodes, links) = v_with_miter_at(each(3.999, 4.001))
+  expect lay_out_merged(nodes, links).junctions == lay_out(nodes, links, 4.0).junctions
 }
 
 test "merging refuses what's refused without it" {

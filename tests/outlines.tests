@@ -1,6 +1,6 @@
 import thicken { Edge, Layout, Point, Source, lay_out, point, signed_area }
 import ./geometry { heading, is_ring, points, winding }
-import ./networks { link }
+import ./networks { Network, link }
 
 fn edge(from: (F64, F64), to: (F64, F64), source: Source) -> Edge {
   Edge { from: point(from.0, from.1), to: point(to.0, to.1), source }
@@ -32,6 +32,14 @@ test "a room has an outer face that runs counterclockwise, and an inner one that
   expect layout.outlines.map(outline => signed_area(outline.polygon())) == [96.0, -32.0]
   expect is_ring(layout.outlines[1].polygon(), [(1, 1), (1, 5), (9, 5), (9, 1)])
   expect layout.outlines[1].edges.all(found => found.source is :link(_, :left))
+}
+
+test "a partition that shares no node with a room's walls isn't joined to them" {
+  network =
+    Network {}.add(0.5, [(0, 0), (10, 0), (10, 6), (0, 6), (0, 0)]).add(0.25, [(5, 0), (5, 6)])
+  (plain, merged) = (network.lay_out(), network.merge())
+  expect plain.short_links.is_empty() and merged.short_links.is_empty()
+  expect areas_of(plain) == [77.0, -45.0, 3.0] and merged.outlines == plain.outlines
 }
 
 test "a room that its walls fill has no inner outline" {

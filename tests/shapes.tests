@@ -1,8 +1,10 @@
 // Small networks whose polygons were worked out by hand.
 
 import thicken { Corners, Layout, Link, Point, ShortLink, lay_out, point, signed_area }
-import ./geometry { is_ring, is_rotation, points }
-import ./networks { link }
+import ./geometry { is_ring, is_rotation, points, total_area }
+import ./merged_rules { rings_in }
+import ./networks { Network, link }
+import ./rules { Plain }
 
 test "nodes without links draw nothing" {
   layout = lay_out(each(points([]), points([(1, 2)])), [])
@@ -45,7 +47,7 @@ test "a right angle is mitered or beveled, depending on the limit" {
 }
 
 // Returns a V whose sides are 1 wide, and whose miter would be at `reach` to the west of its node.
-fn v_with_miter_at(reach: F64) -> (List<Point>, List<Link>) {
+pub fn v_with_miter_at(reach: F64) -> (List<Point>, List<Link>) {
   run = (reach * reach - 1.0).sqrt()
   (points([(10.0 * run, 10), (0, 0), (10.0 * run, -10)]), [link(0, 1), link(1, 2)])
 }
@@ -94,6 +96,23 @@ test "bands that run straight on meet each other, with no junction" {
 test "a channel that narrows has a tapered junction" {
   layout = lay_out(points([(-10, 0), (0, 0), (10, 0)]), [link(0, 1, 3.0, 1.0), link(1, 2)])
   expect is_ring(layout.junctions[0].polygon, [(0, -1), (2, -1), (2, 1), (0, 3)])
+}
+
+test "with no limit, a slight bend at a change of width has a huge miter, unless it's merged" {
+  var wall = Network {}.add(0.1, [(0, 0), (8.66, 5)]).add(0.2, [(8.66, 5), (17.321, 10)])
+  limited = Plain(wall)
+  expect limited.layout.short_links.is_empty()
+  expect total_area(limited.polygons()).is_near(6.01, 0.005)
+
+  wall.limit = F64.infinity()
+  unlimited = Plain(wall)
+  expect unlimited.layout.short_links.map(short => short.link) == [0, 1]
+  expect unlimited.layout.short_links.all(short => short.needed.is_near(2000.09, 0.005))
+  expect total_area(unlimited.polygons()).is_near(303.02, 0.005)
+
+  merged = wall.merge()
+  expect merged.bodies.all(body => body is :swallowed(_, _))
+  expect total_area(rings_in(merged)).is_near(6.0, 0.005)
 }
 
 test "a slip road that leaves at a shallow angle takes no bite out of the main road" {

@@ -1,8 +1,9 @@
 // Examples of merging stray vertices.
 
 import math { tau }
-import thicken { MergedLayout, Point, point, signed_area }
-import ./geometry { area_inside, points, winding }
+import thicken { MergedLayout, Point, ShortLink, point, signed_area }
+import ./geometry { area_inside, points, total_area, winding }
+import ./merged_rules { rings_in }
 import ./networks { link, road }
 
 fn MergedLayout.has_area(self, area: F64) -> Bool { area_inside(@outlines).is_near(area, 0.005) }
@@ -26,6 +27,14 @@ fn has_corners(polygon: [Point], pairs: [(F64, F64)], error: F64) -> Bool {
     and points(pairs).all(corner => polygon.any(it => (it - corner).length() <= error))
 }
 
+// The junction of a road of width 4 that runs (-50, 0), (0, 0), (40, 30).
+const bend_corners: List<(F64, F64)> = [
+  (-4.0 / 3.0, 4),
+  (-4.0 / 3.0, -4),
+  (4.0 / 3.0, -4),
+  (52.0 / 15.0, -2.4),
+]
+
 test "a vertex that's repeated leaves the bend whole" {
   count = each(2, 3)
   network = road(4.0, [(-50.0, 0.0)] + List.filled(count, (0.0, 0.0)) + [(40.0, 30.0)])
@@ -36,14 +45,18 @@ test "a vertex that's repeated leaves the bend whole" {
     layout.expect_swallowed([1, 2], [1, 2, 3])
   }
 
-  corners: List<(F64, F64)> = [
-    (-4.0 / 3.0, 4),
-    (-4.0 / 3.0, -4),
-    (4.0 / 3.0, -4),
-    (52.0 / 15.0, -2.4),
-  ]
-  expect has_corners(layout.merged_junctions[1].polygon, corners, 1e-12) and layout.has_area(800.0)
+  expect has_corners(layout.merged_junctions[1].polygon, bend_corners, 1e-12)
+    and layout.has_area(800.0)
   expect network.lay_out() fails :no_length(1)
+}
+
+test "a stray link's own widths add nothing to its junction" {
+  var network = road(4.0, [(-50, 0), (0, 0), (0, 0), (40, 30)])
+  network.links[1] = link(1, 2, 20.0, 20.0)
+  layout = network.merge()
+  expect layout.short_links == [ShortLink { link: 1, length: 0.0, needed: 0.4 }]
+  expect has_corners(layout.merged_junctions[1].polygon, bend_corners, 1e-12)
+  expect total_area(rings_in(layout)).is_near(800.0, 1e-9)
 }
 
 test "a vertex that steps straight back leaves the bend whole" {
@@ -147,6 +160,15 @@ test "a vertex that's a centimetre out of place doesn't barb a dead end" {
   layout = road(4.0, [(-50, 0), (0, 0), (0, 0.01)]).merge()
   layout.expect_swallowed([1], [1, 2])
   expect layout.has_area(400.0)
+}
+
+test "the junction at the far end of a link moves to suit where a stray link is shrunk to" {
+  layout = road(4.0, [(-15, 0), (0, 0), (-0.01, -0.01), (0, 15), (15, 15)]).merge()
+  shrunk = road(4.0, [(-15, 0), (-0.005, -0.005), (0, 15), (15, 15)]).lay_out()
+  [junction] = layout.junctions else panic("there isn't just one unmerged junction")
+  expect junction.node == 3 and shrunk.junctions[1].node == 2
+  expect junction.polygon == shrunk.junctions[1].polygon
+  expect junction.polygon.any(corner => (corner - point(-3.9987, 19)).max_abs_component() < 5e-5)
 }
 
 test "a link that fits isn't stray, and nor is one that's a hundredth of its width or longer" {
