@@ -10,8 +10,8 @@ part proofs/thicken
 import ./src/fans
 import ./src/frame { Border, Frame }
 import ./src/groups
-import ./src/merged
-import ./src/merges
+import ./src/merge_plan { MergePlan }
+import ./src/merged_junctions
 import ./src/network
 import ./src/outlines
 import ./src/polygons
@@ -25,7 +25,7 @@ pub type Problem = network.Problem
 pub type Band = polygons.Band
 pub type Corners = polygons.Corners
 pub type Junction = polygons.Junction
-pub type MergedJunction = merged.MergedJunction
+pub type MergedJunction = merged_junctions.MergedJunction
 pub type Outline = outlines.Outline
 pub type Edge = outlines.Edge
 pub type Source = outlines.Source
@@ -251,9 +251,9 @@ pub fn lay_out_merged(
   // polygon. No hole is made.
   claim if succeeds
       and tidy_of(nodes, links, miter_limit) returns tidy
-      and merges.merges_of(tidy.frame, tidy.homes, miter_limit) returns plan
-      and merged.junctions_of(tidy.frame, plan, 0.0) returns (open, _) {
-    merged.keeps_large_holes(open, result.merged_junctions, min_hole_area)
+      and merge_plan.plan_of(tidy.frame, tidy.homes, miter_limit) returns plan
+      and merged_junctions.build(tidy.frame, plan, 0.0) returns open {
+    merged_junctions.keeps_large_holes(open.junctions, result.merged_junctions, min_hole_area)
   }
 
   // No junction is inside out.
@@ -271,11 +271,11 @@ pub fn lay_out_merged(
   short_links = reports_of(tidy)
   var frame = take tidy.frame
   homes = take tidy.homes
-  plan = merges.merges_of(frame, homes, miter_limit)
-  (merged_junctions, borders) = merged.junctions_of(frame, plan, min_hole_area)
-  proof merged.junctions_keep_large_holes(frame, plan, min_hole_area)
+  plan = merge_plan.plan_of(frame, homes, miter_limit)
+  built = merged_junctions.build(frame, plan, min_hole_area)
+  proof merged_junctions.junctions_keep_large_holes(frame, plan, min_hole_area)
   spec unmerged = frame
-  frame.merge(borders, plan.is_swallowed)
+  frame.rewire(built.borders, plan.is_swallowed)
 
   var bodies = List<Body>(), junctions = List<Junction>()
   for id, link in links {
@@ -297,18 +297,18 @@ pub fn lay_out_merged(
     }
   }
 
-  prove every _, junction in merged_junctions {
+  prove every _, junction in built.junctions {
     merged_meets_its_bodies(junction, links, bodies)
   } by {
-    arms_follow_gates(junction, merged_junctions, borders, unmerged, frame, plan)
+    arms_follow_gates(junction, built.junctions, built.borders, unmerged, frame, plan)
     bodies_follow_gates(junction, unmerged, frame, plan, links, bodies)
   }
 
   MergedLayout {
     bodies,
     junctions,
-    merged_junctions,
-    outlines: outlines.outlines_of(frame) + outlines.bare_outlines_of(borders),
+    merged_junctions: built.junctions,
+    outlines: outlines.outlines_of(frame) + outlines.bare_outlines_of(built.borders),
     short_links,
   }
 }
@@ -449,7 +449,7 @@ spec fn is_band_or_swallowed(id: Int, body: Body, junctions: Map<Int, MergedJunc
   }
 }
 
-spec fn is_body_of(body: Body, id: Int, links: [Link], frame: Frame, plan: merges.Merges) -> Bool {
+spec fn is_body_of(body: Body, id: Int, links: [Link], frame: Frame, plan: MergePlan) -> Bool {
   0 <= id < links.size
     and id < plan.is_swallowed.size
     and body.label() == links[id].label

@@ -43,11 +43,13 @@ proof fn unmerged_node_has_its_bands(
   frame: Frame,
   homes: [Size],
   links: [Link],
-  plan: merges.Merges,
+  plan: MergePlan,
 ) {
   require ends_at_homes(frame, homes, links) and plan.fits(frame)
   require node < frame.fans.size and frame.fans[node].size > 0
-  require every id, is_swallowed in plan.is_swallowed { is_swallowed or merges.has_room(frame, id) }
+  require every id, is_swallowed in plan.is_swallowed {
+    is_swallowed or merge_plan.has_room(frame, id)
+  }
 
   claim every id, link in links {
     plan.is_swallowed[id]
@@ -81,17 +83,21 @@ proof fn arms_follow_gates(
   borders: [Border],
   unmerged: Frame,
   frame: Frame,
-  plan: merges.Merges,
+  plan: MergePlan,
 ) {
-  require merged.is_sound(junction, unmerged, plan) and frame.ends.size == unmerged.ends.size
+  require merged_junctions.is_sound(junction, unmerged, plan)
+    and frame.ends.size == unmerged.ends.size
   require junctions.get(junction.node) is some(it) and identical(it, junction)
   require frame.ends_at_gates(borders, borders)
   require every border in borders {
-    junctions.get(border.node) is some(it) and merged.is_border_of(border, it, unmerged, plan)
+    junctions.get(border.node) is some(it)
+      and merged_junctions.is_border_of(border, it, unmerged, plan)
   }
 
   require every id, end in unmerged.ends {
-    plan.names[end.arm.node] is none or plan.is_swallowed[id / 2] or merged.has_gate(borders, id)
+    plan.names[end.arm.node] is none
+      or plan.is_swallowed[id / 2]
+      or merged_junctions.has_gate(borders, id)
   }
 
   claim has_its_arms(junction, unmerged, frame, plan)
@@ -101,7 +107,7 @@ proof fn bodies_follow_gates(
   junction: MergedJunction,
   unmerged: Frame,
   frame: Frame,
-  plan: merges.Merges,
+  plan: MergePlan,
   links: [Link],
   bodies: [Body],
 ) {
@@ -120,7 +126,7 @@ spec fn has_its_arms(
   junction: MergedJunction,
   unmerged: Frame,
   frame: Frame,
-  plan: merges.Merges,
+  plan: MergePlan,
 ) -> Bool {
   plan.fits(unmerged) and frame.ends.size == unmerged.ends.size and every id, end in unmerged.ends {
     not junction.nodes.has(end.arm.node)

@@ -1,5 +1,6 @@
-// Works out every point of a layout once. The bands, junctions and outlines only copy these points,
-// which is why they share them exactly.
+// Holds every point of a layout. `Frame.new` works them out, and `Frame.rewire` replaces those at
+// merged junctions. The bands, junctions and outlines only copy these points, which is why they
+// share them exactly.
 
 part proofs/frame
 
@@ -83,7 +84,7 @@ pub fn Frame.new(node_count: Size, arms: [Arm], miter_limit: F64) -> Frame fails
 
 // Puts merged junctions in the place of their nodes. An arm that meets one then has that junction's
 // name as its node, and a swallowed link's arms are in no loop.
-pub fn Frame.merge(edit self, borders: [Border], is_swallowed: [Bool]) {
+pub fn Frame.rewire(edit self, borders: [Border], is_swallowed: [Bool]) {
   proved require 2 * is_swallowed.size == @ends.size
   proved require every border in borders {
     border.node < @fans.size and border.is_below(@ends.size)
@@ -189,8 +190,8 @@ fn next_flanks(arms_at: [Fan], arms: [Arm]) -> List<Size> {
   var next = List.filled_by(arms.size, id => Size(id))
   for node, fan in arms_at {
     for at, arm in fan {
-      invariant next.size == arms.size and follows(next, fan, at)
-      invariant every done in arms_at[..node] { follows(next, done, done.size) }
+      invariant next.size == arms.size and has_successors(next, fan, at)
+      invariant every done in arms_at[..node] { has_successors(next, done, done.size) }
 
       next[opposite(arm)] = next_in(fan, at)
     }
@@ -201,7 +202,7 @@ fn next_flanks(arms_at: [Fan], arms: [Arm]) -> List<Size> {
 }
 
 // The successors have been filled in for the first `count` arms of a fan.
-spec fn follows(next: [Size], fan: [Size], count: Int) -> Bool {
+spec fn has_successors(next: [Size], fan: [Size], count: Int) -> Bool {
   count <= fan.size and every at in 0..count {
     opposite(fan[at]) < next.size and next[opposite(fan[at])] == next_in(fan, at)
   }

@@ -267,11 +267,11 @@ fn run_along(points: [Point], arm: Arm, across: F64) -> Size {
 fn is_same_border(border: [Vertex], corners: [Point], tolerance: F64) -> Bool {
   own = border.map(vertex => vertex.offset)
   changed = own.first_items(1) + corners + own.last_items(1)
-  follows(corners, own, tolerance) and follows(own, changed, tolerance)
+  are_on_path(corners, own, tolerance) and are_on_path(own, changed, tolerance)
 }
 
 // Whether all the points are on a path.
-fn follows(points: [Point], path: [Point], tolerance: F64) -> Bool {
+fn are_on_path(points: [Point], path: [Point], tolerance: F64) -> Bool {
   points.all(point => any at in 1..path.size {
     is_rounding(distance_to(path[at - 1], path[at], point), point, tolerance)
   })

@@ -5,7 +5,10 @@ part of frame
 // Two arms that end at one node have different places in its fan, and so different successors.
 proof fn successors_differ(next: [Size], arms_at: [Fan], arms: [Arm]) {
   require arms.size % 2 == 0 and has_every_arm(arms_at, arms) and next.size == arms.size
-  require every node, fan in arms_at { is_fan_of(fan, node, arms) and follows(next, fan, fan.size) }
+  require every node, fan in arms_at {
+    is_fan_of(fan, node, arms) and has_successors(next, fan, fan.size)
+  }
+
   require every id, arm in arms {
     arm.is_as_long_as(arms[opposite(id)]) and (arm.has_length() or next[id] == id)
   }

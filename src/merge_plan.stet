@@ -1,4 +1,6 @@
-// Decides which links are swallowed by merged junctions, and how far the others are cut back.
+// Plans a merge: which links are swallowed by merged junctions, and how far the others are cut
+// back. src/merged_junctions.stet then builds their polygons, and `Frame.rewire` joins the bands to
+// those.
 
 import ./bounds { Bounds, bounds_of }
 import ./footprints { Footprints, Part }
@@ -10,7 +12,7 @@ import ./rings { signed_area }
 import ./strips { Span, contact_with }
 import ./trims { is_too_short }
 
-pub data Merges {
+pub data MergePlan {
   names: List<Size?>,  // For each node, the lowest one of its merged junction, if it's in one.
   is_swallowed: List<Bool>,  // For each link.
   setbacks: List<F64>,  // For each arm that has a band, how far along it that starts.
@@ -26,8 +28,8 @@ data Contact { part: Part, span: Span }
 
 // A band is compared with a part only when their clusters join, and judged again only if it has a
 // new contact. So a round takes little time if little changes.
-type Merger {
-  merges: Merges,
+type Planner {
+  plan: MergePlan,
   groups: Groups,
   clusters: List<Cluster?>,       // Each is kept by its lowest node, and leaves the others' empty.
   contacts: List<List<Contact>>,  // For each link.
@@ -36,7 +38,7 @@ type Merger {
 
 // Each node counts as its home, which is itself unless stray links join it to a lower one. In the
 // frame, all links end at homes, so a stray one leads from its home back to that.
-pub fn merges_of(frame: Frame, homes: [Size], miter_limit: F64) -> Merges {
+pub fn plan_of(frame: Frame, homes: [Size], miter_limit: F64) -> MergePlan {
   proved require homes.size == frame.fans.size and are_names(homes)
   proved require every end in frame.ends { homes[end.arm.node] == end.arm.node }
 
@@ -53,22 +55,22 @@ pub fn merges_of(frame: Frame, homes: [Size], miter_limit: F64) -> Merges {
     }
   }
 
-  var merger = Merger(frame, miter_limit)
+  var planner = Planner(frame, miter_limit)
   var swallowed = short_links_in(frame)
   while not swallowed.is_empty() {
-    invariant every link, is_swallowed in merger.merges.is_swallowed {
+    invariant every link, is_swallowed in planner.plan.is_swallowed {
       is_swallowed or swallowed.has(link) or has_room(frame, link)
     }
 
-    for link in swallowed { merger.merges.is_swallowed[link] = true }
-    for link in swallowed { merger.join_ends(frame, link) }
-    swallowed = merger.judge_touched(frame)
+    for link in swallowed { planner.plan.is_swallowed[link] = true }
+    for link in swallowed { planner.join_ends(frame, link) }
+    swallowed = planner.judge_touched(frame)
   }
 
-  var merges = merger.finish(frame)
-  merges.widen_flat_junctions(frame)
-  merges.names = List.filled_by(homes.size, node => merges.names[homes[node]])
-  merges
+  var plan = planner.finish(frame)
+  plan.widen_flat_junctions(frame)
+  plan.names = List.filled_by(homes.size, node => plan.names[homes[node]])
+  plan
 }
 
 fn short_links_in(frame: Frame) -> List<Size> {
@@ -85,12 +87,12 @@ fn short_links_in(frame: Frame) -> List<Size> {
   links
 }
 
-fn Merger.new(frame: Frame, miter_limit: F64) -> Merger {
+fn Planner.new(frame: Frame, miter_limit: F64) -> Planner {
   claim result.fits(frame)
 
   (node_count, link_count) = (frame.fans.size, frame.ends.size / 2)
-  Merger {
-    merges: Merges {
+  Planner {
+    plan: MergePlan {
       names: List.filled(node_count, none),
       is_swallowed: List.filled(link_count, false),
       setbacks: frame.ends.map(end => end.setback()),
@@ -103,28 +105,26 @@ fn Merger.new(frame: Frame, miter_limit: F64) -> Merger {
   }
 }
 
-fn Merger.finish(take self, frame: Frame) -> Merges {
+fn Planner.finish(take self, frame: Frame) -> MergePlan {
   proved require @fits(frame)
 
   claim never panics
-  claim result.fits(frame) and identical(result.is_swallowed, old @merges.is_swallowed)
+  claim result.fits(frame) and identical(result.is_swallowed, old @plan.is_swallowed)
   claim every id, end in frame.ends {
     not result.is_swallowed[id / 2] or result.names[end.arm.node] is not none
   }
 
-  var merges = take @merges, groups = take @groups
+  var plan = take @plan, groups = take @groups
   for id, end in frame.ends {
-    if merges.is_swallowed[link_of(id)] {
-      merges.names[end.arm.node] = groups.name_of(end.arm.node)
-    }
+    if plan.is_swallowed[link_of(id)] { plan.names[end.arm.node] = groups.name_of(end.arm.node) }
   }
 
-  merges
+  plan
 }
 
 // A junction that swallows only stray links has no area at a dead end, or where a road runs
 // straight on. It then takes a little of each band, and at least enough to survive rounding.
-fn Merges.widen_flat_junctions(edit self, frame: Frame) {
+fn MergePlan.widen_flat_junctions(edit self, frame: Frame) {
   proved require @fits(frame)
 
   claim never panics
@@ -151,11 +151,11 @@ fn Merges.widen_flat_junctions(edit self, frame: Frame) {
 }
 
 // Makes one cluster of those at the two ends of a link.
-fn Merger.join_ends(edit self, frame: Frame, link: Size) {
+fn Planner.join_ends(edit self, frame: Frame, link: Size) {
   proved require @fits(frame) and 2 * link < frame.ends.size
 
   claim never panics
-  claim @fits(frame) and identical(@merges.is_swallowed, old @merges.is_swallowed)
+  claim @fits(frame) and identical(@plan.is_swallowed, old @plan.is_swallowed)
 
   (from, to) = @names_at(frame, link)
   if from == to {
@@ -174,11 +174,11 @@ fn Merger.join_ends(edit self, frame: Frame, link: Size) {
   @clusters[min(from, to)] = larger
 }
 
-fn Merger.names_at(edit self, frame: Frame, link: Size) -> (Size, Size) {
+fn Planner.names_at(edit self, frame: Frame, link: Size) -> (Size, Size) {
   proved require @fits(frame) and 2 * link < frame.ends.size
 
   claim never panics
-  claim @fits(frame) and identical(@merges.is_swallowed, old @merges.is_swallowed)
+  claim @fits(frame) and identical(@plan.is_swallowed, old @plan.is_swallowed)
   claim result.0 < frame.fans.size and result.1 < frame.fans.size
 
   (
@@ -189,22 +189,22 @@ fn Merger.names_at(edit self, frame: Frame, link: Size) -> (Size, Size) {
 
 // A node that hasn't been merged yet starts a cluster. That has no contacts, since all its links
 // share the node.
-fn Merger.take_cluster(edit self, frame: Frame, node: Size) -> Cluster {
+fn Planner.take_cluster(edit self, frame: Frame, node: Size) -> Cluster {
   proved require @fits(frame) and node < frame.fans.size
 
   claim never panics
-  claim @fits(frame) and identical(@merges.is_swallowed, old @merges.is_swallowed)
+  claim @fits(frame) and identical(@plan.is_swallowed, old @plan.is_swallowed)
   claim result.fits(frame)
 
   if replace(edit @clusters[node], Cluster {}) is some(cluster) { return cluster }
 
-  @merges.footprints.add_around(frame, node)
+  @plan.footprints.add_around(frame, node)
   var cluster = Cluster {}
   @add_part(edit cluster, :node(node))
   for id in frame.fans[node] {
     link = link_of(id)
     @add_part(edit cluster, :link(link))
-    if @merges.is_swallowed[link] { continue }
+    if @plan.is_swallowed[link] { continue }
 
     (right, left) = (frame.flanks[2 * link], frame.flanks[2 * link + 1])
     corners = [right.start, right.end, left.start, left.end]
@@ -214,32 +214,32 @@ fn Merger.take_cluster(edit self, frame: Frame, node: Size) -> Cluster {
   cluster
 }
 
-fn Merger.add_part(self, edit cluster: Cluster, part: Part) {
-  proved require @merges.footprints.has(part)
+fn Planner.add_part(self, edit cluster: Cluster, part: Part) {
+  proved require @plan.footprints.has(part)
 
-  corners = @merges.footprints.of(part).join([])
+  corners = @plan.footprints.of(part).join([])
   if not corners.is_empty() { cluster.parts.push((part, bounds_of(corners))) }
 }
 
-fn Merger.find_contacts(
+fn Planner.find_contacts(
   edit self,
   frame: Frame,
   edit bands: List<(Size, Bounds)>,
   parts: [(Part, Bounds)],
 ) {
-  proved require @fits(frame) and are_links(bands, frame) and are_parts(parts, frame)
+  proved require @fits(frame) and are_bands(bands, frame) and are_parts(parts, frame)
 
   claim never panics
-  claim @fits(frame) and identical(@merges.is_swallowed, old @merges.is_swallowed)
-  claim are_links(bands, frame)
+  claim @fits(frame) and identical(@plan.is_swallowed, old @plan.is_swallowed)
+  claim are_bands(bands, frame)
 
-  bands.retain(((link, _)) => not @merges.is_swallowed[link])
+  bands.retain(((link, _)) => not @plan.is_swallowed[link])
   for (link, area) in bands {
     for (part, bounds) in parts {
       if not bounds.meets(area) or shares_a_node(frame, part, link) { continue }
 
       arm = frame.ends[2 * link].arm
-      span = contact_with(@merges.footprints.of(part), arm, band_span(frame, link), arm.hairline())
+      span = contact_with(@plan.footprints.of(part), arm, band_span(frame, link), arm.hairline())
         else continue
       @contacts[link].push(Contact { part, span })
       @touched.push(link)
@@ -272,11 +272,11 @@ fn band_span(frame: Frame, link: Size) -> Span {
 }
 
 // Cuts back each band that has new contacts, and returns the links that are left with no length.
-fn Merger.judge_touched(edit self, frame: Frame) -> List<Size> {
+fn Planner.judge_touched(edit self, frame: Frame) -> List<Size> {
   proved require @fits(frame)
 
   claim never panics
-  claim @fits(frame) and identical(@merges.is_swallowed, old @merges.is_swallowed)
+  claim @fits(frame) and identical(@plan.is_swallowed, old @plan.is_swallowed)
   claim every link in result { 2 * link < frame.ends.size }
 
   var links = replace(edit @touched, []), swallowed = List<Size>()
@@ -284,7 +284,7 @@ fn Merger.judge_touched(edit self, frame: Frame) -> List<Size> {
   links.dedup()
   for link in links {
     (near, far) = @setbacks_of(frame, link)
-    (@merges.setbacks[2 * link], @merges.setbacks[2 * link + 1]) = (near, far)
+    (@plan.setbacks[2 * link], @plan.setbacks[2 * link + 1]) = (near, far)
     arm = frame.ends[2 * link].arm
     if arm.is_negligible(arm.length - (near + far)) { swallowed.push(link) }
   }
@@ -293,11 +293,11 @@ fn Merger.judge_touched(edit self, frame: Frame) -> List<Size> {
 }
 
 // Returns how much a link loses at its `from` end, and how much at its `to` end.
-fn Merger.setbacks_of(edit self, frame: Frame, link: Size) -> (F64, F64) {
+fn Planner.setbacks_of(edit self, frame: Frame, link: Size) -> (F64, F64) {
   proved require @fits(frame) and 2 * link < frame.ends.size
 
   claim never panics
-  claim @fits(frame) and identical(@merges.is_swallowed, old @merges.is_swallowed)
+  claim @fits(frame) and identical(@plan.is_swallowed, old @plan.is_swallowed)
 
   (arm, band) = (frame.ends[2 * link].arm, band_span(frame, link))
   (from, to) = @names_at(frame, link)
@@ -324,7 +324,7 @@ pub spec fn has_room(frame: Frame, link: Int) -> Bool {
   frame.ends.get(2 * link) is some(end) and end.arm.has_length() and not frame.is_short(link)
 }
 
-pub spec fn Merges.fits(self, frame: Frame) -> Bool {
+pub spec fn MergePlan.fits(self, frame: Frame) -> Bool {
   @names.size == frame.fans.size
     and 2 * @is_swallowed.size == frame.ends.size
     and @setbacks.size == frame.ends.size
@@ -332,8 +332,8 @@ pub spec fn Merges.fits(self, frame: Frame) -> Bool {
     and every name in @names { (name else 0) < frame.fans.size }
 }
 
-spec fn Merger.fits(self, frame: Frame) -> Bool {
-  @merges.fits(frame)
+spec fn Planner.fits(self, frame: Frame) -> Bool {
+  @plan.fits(frame)
     and @groups.parents.size == frame.fans.size
     and @clusters.size == frame.fans.size
     and 2 * @contacts.size == frame.ends.size
@@ -347,14 +347,14 @@ spec fn Merger.fits(self, frame: Frame) -> Bool {
 }
 
 spec fn Cluster.fits(self, frame: Frame) -> Bool {
-  are_parts(@parts, frame) and are_links(@bands, frame)
+  are_parts(@parts, frame) and are_bands(@bands, frame)
 }
 
 spec fn are_parts(parts: [(Part, Bounds)], frame: Frame) -> Bool {
   every it in parts { is_part(it.0, frame) }
 }
 
-spec fn are_links(bands: [(Size, Bounds)], frame: Frame) -> Bool {
+spec fn are_bands(bands: [(Size, Bounds)], frame: Frame) -> Bool {
   every it in bands { 2 * it.0 < frame.ends.size }
 }
 

@@ -1,7 +1,7 @@
-// Builds the polygon of each merged junction.
+// Builds the polygon of each merged junction that a plan calls for.
 
 import ./frame { Border, Frame, Gate }
-import ./merges { Merges }
+import ./merge_plan { MergePlan }
 import ./mesh { Mesh }
 import ./network { Point, Problem, link_of, opposite }
 import ./regions { Region, Step, borders_of, union_of }
@@ -31,13 +31,13 @@ pub data MergedJunction {
 // They're all in rising order.
 data Site { nodes: List<Size> = [], swallowed: List<Size> = [], arms: List<Size> = [] }
 
-// Returns the merged junctions by their names, and all their borders.
-pub fn junctions_of(
-  frame: Frame,
-  merges: Merges,
-  min_hole_area: F64,
-) -> (Map<Int, MergedJunction>, List<Border>) fails Problem {
-  proved require merges.fits(frame)
+pub data Built {
+  junctions: Map<Int, MergedJunction>,  // These are keyed by their names.
+  borders: List<Border>,                // Those of all the junctions.
+}
+
+pub fn build(frame: Frame, plan: MergePlan, min_hole_area: F64) -> Built fails Problem {
+  proved require plan.fits(frame)
 
   claim never panics
   claim if fails problem {
@@ -45,83 +45,88 @@ pub fn junctions_of(
   }
 
   claim if succeeds {
-    every name, junction in result.0 { junction.node == name and is_sound(junction, frame, merges) }
+    every name, junction in result.junctions {
+      junction.node == name and is_sound(junction, frame, plan)
+    }
   }
 
   // There's a junction for each site. It follows borders that don't depend on `min_hole_area`.
   claim if succeeds {
-    sites = sites_of(frame, merges)
-    (every name, _ in result.0 { 0 <= name < sites.size and not sites[name].nodes.is_empty() })
+    sites = sites_of(frame, plan)
+    (every name, _ in result.junctions {
+      0 <= name < sites.size and not sites[name].nodes.is_empty()
+    })
       and every name, site in sites {
         site.nodes.is_empty()
-          or (result.0.get(name) is some(junction)
-            and borders_at(frame, merges, name, site) is some(traced)
-            and follows(junction, traced, min_hole_area))
+          or (result.junctions.get(name) is some(junction)
+            and borders_at(frame, plan, name, site) is some(traced)
+            and has_rings_of(junction, traced, min_hole_area))
       }
   }
 
   claim if succeeds {
-    every it in merges.names {
-      if it is some(name) { result.0.has(name) }
+    every it in plan.names {
+      if it is some(name) { result.junctions.has(name) }
     }
   }
 
   claim if succeeds {
-    every border in result.1 {
-      result.0.get(border.node) is some(junction) and is_border_of(border, junction, frame, merges)
+    every border in result.borders {
+      result.junctions.get(border.node) is some(junction)
+        and is_border_of(border, junction, frame, plan)
     }
   }
 
   claim if succeeds {
     every id, end in frame.ends {
-      merges.names[end.arm.node] is none or merges.is_swallowed[id / 2] or has_gate(result.1, id)
+      plan.names[end.arm.node] is none or plan.is_swallowed[id / 2] or has_gate(result.borders, id)
     }
   }
 
   var junctions = Map<Int, MergedJunction>(), all_borders = List<Border>()
-  for name, site in sites_of(frame, merges) {
+  for name, site in sites_of(frame, plan) {
     invariant every it, junction in junctions {
-      it < name and junction.node == it and is_sound(junction, frame, merges)
+      it < name and junction.node == it and is_sound(junction, frame, plan)
     }
 
     invariant every id, end in frame.ends {
-      (merges.names[end.arm.node] else name) >= name
-        or merges.is_swallowed[id / 2]
+      (plan.names[end.arm.node] else name) >= name
+        or plan.is_swallowed[id / 2]
         or has_gate(all_borders, id)
     }
 
     if site.nodes.is_empty() { continue }
     (junction, borders) =
-      junction_at(frame, merges, name, site, min_hole_area) else fail :junction_too_thin(name)
+      junction_at(frame, plan, name, site, min_hole_area) else fail :junction_too_thin(name)
     junctions[name] = junction
     all_borders.append(borders)
   }
 
-  (junctions, all_borders)
+  Built { junctions, borders: all_borders }
 }
 
 // Returns a site for each node. It's empty unless the node names a merged junction.
-fn sites_of(frame: Frame, merges: Merges) -> List<Site> {
-  proved require merges.fits(frame)
+fn sites_of(frame: Frame, plan: MergePlan) -> List<Site> {
+  proved require plan.fits(frame)
 
   claim never panics
   claim result.size == frame.fans.size
-  claim every name, site in result { site.is_named(name, frame, merges) }
+  claim every name, site in result { site.is_named(name, frame, plan) }
 
-  var sites = List.filled(merges.names.size, Site {})
-  for node, name in merges.names {
+  var sites = List.filled(plan.names.size, Site {})
+  for node, name in plan.names {
     if name is some(lowest) { sites[lowest].nodes.push(node) }
   }
 
   for id, end in frame.ends {
     invariant sites.size == frame.fans.size and every it, site in sites {
       site.fits(frame)
-        and site.has_nodes(it, sites.size, merges)
-        and site.has_links(it, id, frame, merges)
+        and site.has_nodes(it, sites.size, plan)
+        and site.has_links(it, id, frame, plan)
     }
 
-    name = merges.names[end.arm.node] else continue
-    if not merges.is_swallowed[link_of(id)] {
+    name = plan.names[end.arm.node] else continue
+    if not plan.is_swallowed[link_of(id)] {
       sites[name].arms.push(id)
     } else if id % 2 == 0 {
       sites[name].swallowed.push(link_of(id))
@@ -133,27 +138,27 @@ fn sites_of(frame: Frame, merges: Merges) -> List<Site> {
 
 fn junction_at(
   frame: Frame,
-  merges: Merges,
+  plan: MergePlan,
   name: Size,
   site: Site,
   min_hole_area: F64,
 ) -> (MergedJunction, List<Border>)? {
-  proved require name < frame.fans.size and site.is_named(name, frame, merges)
+  proved require name < frame.fans.size and site.is_named(name, frame, plan)
 
   claim never panics
   claim if result is some((junction, borders)) {
     junction.node == name
-      and is_sound(junction, frame, merges)
-      and (every border in borders { is_border_of(border, junction, frame, merges) })
+      and is_sound(junction, frame, plan)
+      and (every border in borders { is_border_of(border, junction, frame, plan) })
       and every arm in site.arms { has_gate(borders, arm) }
   }
 
   claim if result is some((junction, _)) {
-    borders_at(frame, merges, name, site) is some(traced)
-      and follows(junction, traced, min_hole_area)
+    borders_at(frame, plan, name, site) is some(traced)
+      and has_rings_of(junction, traced, min_hole_area)
   }
 
-  borders = without_small_holes(try borders_at(frame, merges, name, site), min_hole_area)
+  borders = without_small_holes(try borders_at(frame, plan, name, site), min_hole_area)
   junction = MergedJunction {
     node: name,
     nodes: widened(site.nodes),
@@ -194,8 +199,8 @@ fn widened(ids: [Size]) -> List<Int> {
 }
 
 // Returns a junction's outer border and then its holes, or none if rounding leaves it no area.
-fn borders_at(frame: Frame, merges: Merges, name: Size, site: Site) -> List<Border>? {
-  proved require merges.fits(frame) and site.fits(frame)
+fn borders_at(frame: Frame, plan: MergePlan, name: Size, site: Site) -> List<Border>? {
+  proved require plan.fits(frame) and site.fits(frame)
 
   claim never panics
   claim if result is some(borders) {
@@ -216,15 +221,15 @@ fn borders_at(frame: Frame, merges: Merges, name: Size, site: Site) -> List<Bord
     }
   }
 
-  union = union_of(pieces_of(frame, merges, site), union_share * tolerance)
+  union = union_of(pieces_of(frame, plan, site), union_share * tolerance)
 
   // Closing gaps can flatten a thin junction, or a tiny band. It's then tried with less tolerance.
   while tolerance > least {
-    traced = borders_of(mesh_of(frame, merges, site, union, tolerance))
+    traced = borders_of(mesh_of(frame, plan, site, union, tolerance))
     borders = outer_first(traced.map(steps => border_along(steps, name, tolerance)))
     is_usable = not borders.is_empty()
       and arms_along(borders).sorted() == site.arms
-      and borders.all(border => border.gates.all(gate => is_whole(gate, frame, merges, tolerance)))
+      and borders.all(border => border.gates.all(gate => is_whole(gate, frame, plan, tolerance)))
     if is_usable { return borders }
     tolerance /= 4.0
   }
@@ -242,10 +247,10 @@ fn arms_along(borders: [Border]) -> List<Size> {
 }
 
 // Whether a gate spans its band's end, though its corners may have been merged with others.
-fn is_whole(gate: Gate, frame: Frame, merges: Merges, tolerance: F64) -> Bool {
-  proved require merges.fits(frame) and gate.arm < frame.ends.size
+fn is_whole(gate: Gate, frame: Frame, plan: MergePlan, tolerance: F64) -> Bool {
+  proved require plan.fits(frame) and gate.arm < frame.ends.size
 
-  (right, left) = corners_of(frame, merges, gate.arm)
+  (right, left) = corners_of(frame, plan, gate.arm)
   max((gate.right - right).length(), (gate.left - left).length()) <= 2.0 * tolerance
 }
 
@@ -264,19 +269,19 @@ fn outer_first(take borders: List<Border>) -> List<Border> {
 
 // Returns what a junction's nodes add, what its swallowed links cover, and its other links' cut-off
 // ends.
-fn pieces_of(frame: Frame, merges: Merges, site: Site) -> Region {
-  proved require merges.fits(frame) and site.fits(frame)
+fn pieces_of(frame: Frame, plan: MergePlan, site: Site) -> Region {
+  proved require plan.fits(frame) and site.fits(frame)
 
   claim never panics
 
   var pieces = Region()
   for node in site.nodes {
-    pieces.extend(merges.footprints.of(:node(node)))
+    pieces.extend(plan.footprints.of(:node(node)))
     for id in frame.fans[node] {
-      cover = merges.footprints.of(:link(link_of(id)))
-      if not merges.is_swallowed[link_of(id)] {
+      cover = plan.footprints.of(:link(link_of(id)))
+      if not plan.is_swallowed[link_of(id)] {
         for ring in cover {
-          pieces.push(cut_off(ring, frame.ends[id].arm, merges.setbacks[id]))
+          pieces.push(cut_off(ring, frame.ends[id].arm, plan.setbacks[id]))
         }
       } else if id % 2 == 0 {
         pieces.extend(cover)
@@ -290,8 +295,8 @@ fn pieces_of(frame: Frame, merges: Merges, site: Site) -> Region {
 // Takes a junction's bands away from the union of its pieces. Each band's end is a tie that's
 // tagged with its arm. The centerlines are ties too, to tell the junction from any scraps, and to
 // hold it together where it has no width.
-fn mesh_of(frame: Frame, merges: Merges, site: Site, union: Region, tolerance: F64) -> Mesh {
-  proved require merges.fits(frame) and site.fits(frame)
+fn mesh_of(frame: Frame, plan: MergePlan, site: Site, union: Region, tolerance: F64) -> Mesh {
+  proved require plan.fits(frame) and site.fits(frame)
 
   claim never panics
 
@@ -299,16 +304,16 @@ fn mesh_of(frame: Frame, merges: Merges, site: Site, union: Region, tolerance: F
   var mesh = Mesh(tolerance)
   for id in site.arms {
     (arm, far) = (frame.ends[id].arm, opposite(id))
-    (right, left) = corners_of(frame, merges, id)
+    (right, left) = corners_of(frame, plan, id)
     mesh.add_tie(right, left, id)
-    if needs_tie(frame, merges, site, link_of(id), tolerance) {
+    if needs_tie(frame, plan, site, link_of(id), tolerance) {
       mesh.add_tie(right.mix(left, arm.right / arm.width()), arm.origin)
     }
 
     // A band is added once, even if both its ends meet the junction. It outweighs the union, so
     // that a centerline that strays into it isn't a border.
-    if id < far or merges.names[arm.node] != merges.names[frame.ends[far].arm.node] {
-      (far_right, far_left) = corners_of(frame, merges, far)
+    if id < far or plan.names[arm.node] != plan.names[frame.ends[far].arm.node] {
+      (far_right, far_left) = corners_of(frame, plan, far)
       mesh.add_ring([left, right, far_left, far_right], -2.0)
     }
   }
@@ -319,7 +324,7 @@ fn mesh_of(frame: Frame, merges: Merges, site: Site, union: Region, tolerance: F
   var has_tie = not site.arms.is_empty()
   for link in site.swallowed {
     (from, to) = (frame.ends[2 * link].arm, frame.ends[2 * link + 1].arm)
-    if from.has_length() and (not has_tie or needs_tie(frame, merges, site, link, tolerance)) {
+    if from.has_length() and (not has_tie or needs_tie(frame, plan, site, link, tolerance)) {
       mesh.add_tie(from.origin, to.origin)
       has_tie = true
     }
@@ -330,19 +335,19 @@ fn mesh_of(frame: Frame, merges: Merges, site: Site, union: Region, tolerance: F
 
 // The centerlines of a tangle cross millions of times. So a large junction does without those that
 // are sure to be held together by their own links' covers.
-fn needs_tie(frame: Frame, merges: Merges, site: Site, link: Size, tolerance: F64) -> Bool {
-  proved require merges.fits(frame) and 2 * link < frame.ends.size
+fn needs_tie(frame: Frame, plan: MergePlan, site: Site, link: Size, tolerance: F64) -> Bool {
+  proved require plan.fits(frame) and 2 * link < frame.ends.size
 
-  (cover, arm) = (merges.footprints.of(:link(link)), frame.ends[2 * link].arm)
+  (cover, arm) = (plan.footprints.of(:link(link)), frame.ends[2 * link].arm)
   site.swallowed.size + site.arms.size <= few_links
     or not is_wider_than(cover, arm, solid_width * tolerance)
 }
 
 // Returns the right and left corners where an arm's band starts.
-fn corners_of(frame: Frame, merges: Merges, id: Size) -> (Point, Point) {
-  proved require merges.fits(frame) and id < frame.ends.size
+fn corners_of(frame: Frame, plan: MergePlan, id: Size) -> (Point, Point) {
+  proved require plan.fits(frame) and id < frame.ends.size
 
-  (end, setback) = (frame.ends[id], merges.setbacks[id])
+  (end, setback) = (frame.ends[id], plan.setbacks[id])
   if setback == end.setback() {
     return (frame.flanks[id].start, frame.flanks[opposite(id)].end)
   }
@@ -406,20 +411,20 @@ pub spec fn MergedJunction.has_corner(self, point: Point) -> Bool {
 
 // The junction has an area. It lists the nodes that have its name, and the swallowed links that
 // start at those.
-pub spec fn is_sound(junction: MergedJunction, frame: Frame, merges: Merges) -> Bool {
-  merges.fits(frame)
+pub spec fn is_sound(junction: MergedJunction, frame: Frame, plan: MergePlan) -> Bool {
+  plan.fits(frame)
     and junction.has_area()
-    and (every node, name in merges.names {
+    and (every node, name in plan.names {
       junction.nodes.has(node) == is_name(name, junction.node)
     })
-    and every link, is_swallowed in merges.is_swallowed {
+    and every link, is_swallowed in plan.is_swallowed {
       junction.swallowed.has(link)
-        == (is_swallowed and is_name(merges.names[frame.ends[2 * link].arm.node], junction.node))
+        == (is_swallowed and is_name(plan.names[frame.ends[2 * link].arm.node], junction.node))
     }
 }
 
 // The junction has the outer border as its polygon, and just the holes that aren't to be filled.
-spec fn follows(junction: MergedJunction, borders: [Border], min_area: F64) -> Bool {
+spec fn has_rings_of(junction: MergedJunction, borders: [Border], min_area: F64) -> Bool {
   are_outer_first(borders)
     and identical(junction.polygon, borders[0].ring)
     and (every at, border in borders {
@@ -447,12 +452,11 @@ pub spec fn keeps_large_holes(
   }
 }
 
-pub proof fn junctions_keep_large_holes(frame: Frame, merges: Merges, min_area: F64) {
-  require merges.fits(frame)
+pub proof fn junctions_keep_large_holes(frame: Frame, plan: MergePlan, min_area: F64) {
+  require plan.fits(frame)
 
-  claim if junctions_of(frame, merges, 0.0) returns (open, _)
-      and junctions_of(frame, merges, min_area) returns (filled, _) {
-    keeps_large_holes(open, filled, min_area)
+  claim if build(frame, plan, 0.0) returns open and build(frame, plan, min_area) returns filled {
+    keeps_large_holes(open.junctions, filled.junctions, min_area)
   }
 }
 
@@ -467,15 +471,15 @@ pub spec fn is_border_of(
   border: Border,
   junction: MergedJunction,
   frame: Frame,
-  merges: Merges,
+  plan: MergePlan,
 ) -> Bool {
-  merges.fits(frame)
+  plan.fits(frame)
     and border.node < frame.fans.size
     and border.ring.size > 0
     and border.is_below(frame.ends.size)
     and border.node == junction.node
     and every gate in border.gates {
-      is_name(merges.names[frame.ends[gate.arm].arm.node], border.node)
+      is_name(plan.names[frame.ends[gate.arm].arm.node], border.node)
         and junction.has_corner(gate.right)
         and junction.has_corner(gate.left)
     }
@@ -511,22 +515,22 @@ spec fn Site.fits(self, frame: Frame) -> Bool {
     and every arm in @arms { arm < frame.ends.size }
 }
 
-spec fn Site.is_named(self, name: Int, frame: Frame, merges: Merges) -> Bool {
+spec fn Site.is_named(self, name: Int, frame: Frame, plan: MergePlan) -> Bool {
   @fits(frame)
-    and @has_nodes(name, frame.fans.size, merges)
-    and @has_links(name, frame.ends.size, frame, merges)
+    and @has_nodes(name, frame.fans.size, plan)
+    and @has_links(name, frame.ends.size, frame, plan)
 }
 
 // Of the first `count` nodes, the site has those with its name. It has no others.
-spec fn Site.has_nodes(self, name: Int, count: Int, merges: Merges) -> Bool {
-  every node, it in merges.names { @nodes.has(node) == (node < count and is_name(it, name)) }
+spec fn Site.has_nodes(self, name: Int, count: Int, plan: MergePlan) -> Bool {
+  every node, it in plan.names { @nodes.has(node) == (node < count and is_name(it, name)) }
 }
 
 // Likewise for the first `count` arms.
-spec fn Site.has_links(self, name: Int, count: Int, frame: Frame, merges: Merges) -> Bool {
-  merges.fits(frame) and every id, end in frame.ends {
-    is_here = id < count and is_name(merges.names[end.arm.node], name)
-    @arms.has(id) == (is_here and not merges.is_swallowed[id / 2])
-      and (id % 2 == 1 or @swallowed.has(id / 2) == (is_here and merges.is_swallowed[id / 2]))
+spec fn Site.has_links(self, name: Int, count: Int, frame: Frame, plan: MergePlan) -> Bool {
+  plan.fits(frame) and every id, end in frame.ends {
+    is_here = id < count and is_name(plan.names[end.arm.node], name)
+    @arms.has(id) == (is_here and not plan.is_swallowed[id / 2])
+      and (id % 2 == 1 or @swallowed.has(id / 2) == (is_here and plan.is_swallowed[id / 2]))
   }
 }

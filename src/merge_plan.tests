@@ -1,38 +1,38 @@
 import ./network { arms_between, arms_of }
 import /tests/networks { Network }
 
-fn merges_in(network: Network) -> Merges {
+fn plan_for(network: Network) -> MergePlan {
   frame = Frame(network.nodes.size, arms_of(network.nodes, network.links), 4.0)
-  merges_of(frame, List.filled_by(network.nodes.size, node => Size(node)), 4.0)
+  plan_of(frame, List.filled_by(network.nodes.size, node => Size(node)), 4.0)
 }
 
-fn Merges.swallowed(self) -> List<Int> {
+fn MergePlan.swallowed(self) -> List<Int> {
   List.filled_by(@is_swallowed.size, link => Int(link)).filter(link => @is_swallowed[link])
 }
 
 test "short links that share a node share their junction, which is named by its lowest node" {
-  merges = merges_in(Network {}.add(1.0, [(9, 0), (0, 0), (0, 1), (-1, 1), (-1, 9), (9, 9)]))
-  expect merges.swallowed() == [1, 2]
-  expect merges.names == [none, 1, 1, 1, none, none]
+  plan = plan_for(Network {}.add(1.0, [(9, 0), (0, 0), (0, 1), (-1, 1), (-1, 9), (9, 9)]))
+  expect plan.swallowed() == [1, 2]
+  expect plan.names == [none, 1, 1, 1, none, none]
 }
 
 test "a band is cut back past a link that lies along it, which is swallowed in turn" {
-  merges = merges_in(Network {}.add(1.0, [(10, 0), (0, 0), (0, 2), (6, 2)]))
-  expect merges.swallowed() == [1, 2] and merges.setbacks[..2] == [0.0, 6.0]
+  plan = plan_for(Network {}.add(1.0, [(10, 0), (0, 0), (0, 2), (6, 2)]))
+  expect plan.swallowed() == [1, 2] and plan.setbacks[..2] == [0.0, 6.0]
 }
 
 test "links are swallowed round after round, for as long as they overlap" {
   network =
     Network {}.add(1.0, [(20, 0), (8, 0), (4, 0), (0, 0), (0, 1), (3, 1), (6, 1), (9, 1), (9, 20)])
-  merges = merges_in(network)
-  expect merges.swallowed() == [1, 2, 3, 4, 5, 6]
-  expect merges.setbacks[1] == 2.0 and merges.setbacks[14] == 1.0
+  plan = plan_for(network)
+  expect plan.swallowed() == [1, 2, 3, 4, 5, 6]
+  expect plan.setbacks[1] == 2.0 and plan.setbacks[14] == 1.0
 }
 
 test "a link of another junction may cross a band, as a bridge does" {
   network = Network {}.add(1.0, [(10, 0), (0, 0), (0, 0.5)]).add(1.0, [(5, 9), (5, 0), (5.5, 0)])
-  merges = merges_in(network)
-  expect merges.swallowed() == [1, 3] and merges.setbacks[..2] == [0.0, 1.0]
+  plan = plan_for(network)
+  expect plan.swallowed() == [1, 3] and plan.setbacks[..2] == [0.0, 1.0]
 }
 
 test "a stray link merges its nodes, and cuts bands back only if they'd leave it no area" {
@@ -41,9 +41,9 @@ test "a stray link merges its nodes, and cuts bands back only if they'd leave it
   network = Network {}.add(1.0, [(-9, 0), (0, 0), end])
   home = (Size(1), network.nodes[1])
   frame = Frame(4, arms_of(network.nodes, network.links) + arms_between(home, home, 1.0, 1.0), 4.0)
-  merges = merges_of(frame, [0, 1, 2, 1], 4.0)
-  expect merges.swallowed() == [2] and merges.names == [none, 1, none, 1]
-  expect merges.setbacks[1..3] == setbacks
+  plan = plan_of(frame, [0, 1, 2, 1], 4.0)
+  expect plan.swallowed() == [2] and plan.names == [none, 1, none, 1]
+  expect plan.setbacks[1..3] == setbacks
 }
 
 // The band of link 0 runs from x = 1 to x = 19. Short links zigzag below it from one of its ends to
@@ -56,7 +56,7 @@ fn loop_crossed_at(x: F64) -> Network {
 }
 
 test "what belongs to both ends of a link counts at the nearer one" {
-  expect merges_in(loop_crossed_at(8.0)).setbacks[..2] == [8.5, 1.0]
-  expect merges_in(loop_crossed_at(14.0)).setbacks[..2] == [1.0, 6.5]
-  expect merges_in(loop_crossed_at(10.0)).is_swallowed[0]
+  expect plan_for(loop_crossed_at(8.0)).setbacks[..2] == [8.5, 1.0]
+  expect plan_for(loop_crossed_at(14.0)).setbacks[..2] == [1.0, 6.5]
+  expect plan_for(loop_crossed_at(10.0)).is_swallowed[0]
 }
