@@ -59,7 +59,7 @@ pub fn Footprints.add_around(edit self, frame: Frame, node: Size) {
       if @borders[end].is_empty() { @borders[end] = border_of(ends_at(frame, end), @miter_limit) }
     }
 
-    @links[link] = cover_of(from, to, @borders[from.node], @borders[to.node])
+    @links[link] = link_footprint(from, to, @borders[from.node], @borders[to.node])
   }
 }
 
@@ -103,7 +103,7 @@ fn border_of(ends: [End], miter_limit: F64) -> List<Point> {
 }
 
 // Returns a link's rectangle, less what's outside the border of either of its nodes.
-fn cover_of(from: Arm, to: Arm, from_border: [Point], to_border: [Point]) -> Region {
+fn link_footprint(from: Arm, to: Arm, from_border: [Point], to_border: [Point]) -> Region {
   claim never panics
 
   rectangle = rectangle_of(from, to)

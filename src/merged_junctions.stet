@@ -278,13 +278,13 @@ fn pieces_of(frame: Frame, plan: MergePlan, site: Site) -> Region {
   for node in site.nodes {
     pieces.extend(plan.footprints.of(:node(node)))
     for id in frame.fans[node] {
-      cover = plan.footprints.of(:link(link_of(id)))
+      footprint = plan.footprints.of(:link(link_of(id)))
       if not plan.is_swallowed[link_of(id)] {
-        for ring in cover {
+        for ring in footprint {
           pieces.push(cut_off(ring, frame.ends[id].arm, plan.setbacks[id]))
         }
       } else if id % 2 == 0 {
-        pieces.extend(cover)
+        pieces.extend(footprint)
       }
     }
   }
@@ -334,13 +334,13 @@ fn mesh_of(frame: Frame, plan: MergePlan, site: Site, union: Region, tolerance: 
 }
 
 // The centerlines of a tangle cross millions of times. So a large junction does without those that
-// are sure to be held together by their own links' covers.
+// are sure to be held together by their own links' footprints.
 fn needs_tie(frame: Frame, plan: MergePlan, site: Site, link: Size, tolerance: F64) -> Bool {
   proved require plan.fits(frame) and 2 * link < frame.ends.size
 
-  (cover, arm) = (plan.footprints.of(:link(link)), frame.ends[2 * link].arm)
+  (footprint, arm) = (plan.footprints.of(:link(link)), frame.ends[2 * link].arm)
   site.swallowed.size + site.arms.size <= few_links
-    or not is_wider_than(cover, arm, solid_width * tolerance)
+    or not is_wider_than(footprint, arm, solid_width * tolerance)
 }
 
 // Returns the right and left corners where an arm's band starts.

@@ -1,7 +1,7 @@
 // Finds the rooms whose walls touch or overlap, so that they have no space left to outline.
 
-import ./cover { Cover }
 import ./frame { Frame }
+import ./mask { Mask }
 import ./network { Point, link_of, opposite }
 import ./polygons { band_ring, junction_around }
 import ./rings { edges_of, signed_area }
@@ -38,11 +38,11 @@ pub fn is_filled_room(frame: Frame, arms: [Size], border: [Point]) -> Bool {
 
   edges = edges_of(border)
   walls = walls_along(frame, arms, border, 2.0 * tolerance)
-  cover = Cover(walls)
-  if not edges.all(((from, to)) => cover.hides(from, to, tolerance)) { return false }
+  mask = Mask(walls)
+  if not edges.all(((from, to)) => mask.hides(from, to, tolerance)) { return false }
 
   // If the overlap reaches into the next room, it's this border that cancels that room's.
-  overlap = Cover([copy border])
+  overlap = Mask([copy border])
   not far_sides(walls, edges).any(((from, to)) => overlap.hides_some(from, to, tolerance))
 }
 

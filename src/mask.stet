@@ -6,29 +6,29 @@ import ./rings { edges_of }
 
 type DepthChange = Int where -1 <= it <= 1
 
-pub type Cover { shapes: List<Shape>, tree: Tree } where tree.count == shapes.size
+pub type Mask { shapes: List<Shape>, tree: Tree } where tree.count == shapes.size
 
 // The polygons run counterclockwise, and any holes in them clockwise. Searches are quick if
 // neighbors in the list are near each other.
-pub fn Cover.new(polygons: [List<Point>]) -> Cover {
-  Cover {
+pub fn Mask.new(polygons: [List<Point>]) -> Mask {
+  Mask {
     shapes: polygons.map(polygon => Shape(polygon)),
     tree: Tree(polygons.map(polygon => bounds_of(polygon))),
   }
 }
 
-// Whether the polygons cover what's just to the right of an edge, all the way along it. Gaps that
+// Whether the polygons hide what's just to the right of an edge, all the way along it. Gaps that
 // add up to no more than `tolerance` don't count.
-pub fn Cover.hides(self, from: Point, to: Point, tolerance: F64) -> Bool {
+pub fn Mask.hides(self, from: Point, to: Point, tolerance: F64) -> Bool {
   (to - from).length() - @hidden_length(from, to, tolerance) <= tolerance
 }
 
-// Whether they cover more of it than `tolerance`.
-pub fn Cover.hides_some(self, from: Point, to: Point, tolerance: F64) -> Bool {
+// Whether they hide more of it than `tolerance`.
+pub fn Mask.hides_some(self, from: Point, to: Point, tolerance: F64) -> Bool {
   @hidden_length(from, to, tolerance) > tolerance
 }
 
-fn Cover.hidden_length(self, from: Point, to: Point, tolerance: F64) -> F64 {
+fn Mask.hidden_length(self, from: Point, to: Point, tolerance: F64) -> F64 {
   length = (to - from).length()
   direction = (to - from) / length
 

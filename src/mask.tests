@@ -5,7 +5,7 @@ import /tests/geometry { box }
 fn tile(left: F64, right: F64, top: F64 = 0.0) -> List<Point> { box(left, -1.0, right, top) }
 
 fn hide_axis(tiles: [List<Point>]) -> Bool {
-  Cover(tiles).hides(vec2(0.0, 0.0), vec2(10.0, 0.0), 0.01)
+  Mask(tiles).hides(vec2(0.0, 0.0), vec2(10.0, 0.0), 0.01)
 }
 
 test "an edge is hidden by polygons that overlap, touch or all but touch" {
@@ -27,7 +27,7 @@ test "a hairline crack that the edge grazes doesn't leave it showing" {
 }
 
 test "a polygon doesn't hide its own edge" {
-  expect not Cover([tile(0.0, 10.0)]).hides(vec2(10.0, 0.0), vec2(0.0, 0.0), 0.01)
+  expect not Mask([tile(0.0, 10.0)]).hides(vec2(10.0, 0.0), vec2(0.0, 0.0), 0.01)
 }
 
 test "every polygon is found, however many there are" {
@@ -40,6 +40,6 @@ test "every polygon is found, however many there are" {
 
 test "an edge is partly hidden only by what lies along it" {
   (from, to) = (vec2(0.0, 0.0), vec2(10.0, 0.0))
-  expect Cover([tile(each(-5.0, 4.0, 9.9), 11.0)]).hides_some(from, to, 0.01)
-  expect not Cover([tile(-5.0, -0.01), tile(10.01, 15.0)]).hides_some(from, to, 0.01)
+  expect Mask([tile(each(-5.0, 4.0, 9.9), 11.0)]).hides_some(from, to, 0.01)
+  expect not Mask([tile(-5.0, -0.01), tile(10.01, 15.0)]).hides_some(from, to, 0.01)
 }
