@@ -385,11 +385,11 @@ fn short_links_of(frame: Frame) -> List<ShortLink> {
   claim reports_short_links(result, frame)
 
   var short_links = List<ShortLink>()
-  for link in 0..frame.ends.size / 2 {
+  for link in 0..frame.link_count() {
     invariant every short in short_links { short.link < link and is_true_of(short, frame) }
     invariant every done in 0..link { not frame.is_short(done) or is_reported(done, short_links) }
 
-    (from, to) = (frame.ends[2 * link], frame.ends[2 * link + 1])
+    (from, to) = frame.ends_of(link)
     if trims.is_too_short(from, to) {
       short_links.push(ShortLink {
         link,

@@ -27,7 +27,7 @@ pub fn Footprints.new(frame: Frame, miter_limit: F64) -> Footprints {
 
   Footprints {
     miter_limit,
-    links: List.filled(frame.ends.size / 2, Region()),
+    links: List.filled(frame.link_count(), Region()),
     nodes: List.filled(frame.fans.size, Region()),
     borders: List.filled(frame.fans.size, List<Point>()),
   }
@@ -54,12 +54,12 @@ pub fn Footprints.add_around(edit self, frame: Frame, node: Size) {
     link = link_of(id)
     if not @links[link].is_empty() { continue }
 
-    (from, to) = (frame.ends[2 * link].arm, frame.ends[2 * link + 1].arm)
-    for end in [from.node, to.node] {
+    (from, to) = frame.ends_of(link)
+    for end in [from.arm.node, to.arm.node] {
       if @borders[end].is_empty() { @borders[end] = border_of(ends_at(frame, end), @miter_limit) }
     }
 
-    @links[link] = link_footprint(from, to, @borders[from.node], @borders[to.node])
+    @links[link] = link_footprint(from.arm, to.arm, @borders[from.arm.node], @borders[to.arm.node])
   }
 }
 
@@ -171,7 +171,7 @@ fn miter_of(first: Arm, second: Arm, corner: Corner) -> Region {
 }
 
 pub spec fn Footprints.fits(self, frame: Frame) -> Bool {
-  2 * @links.size == frame.ends.size
+  @links.size == frame.link_count()
     and @nodes.size == frame.fans.size
     and @borders.size == frame.fans.size
 }

@@ -7,7 +7,7 @@ part proofs/frame
 import ./corners { is_allowed, stops_of }
 import ./cycles { are_below, cycles_of, is_one_to_one }
 import ./fans { Fan, fans_of, has_every_arm, is_clash, is_counterclockwise, is_fan_of, next_in }
-import ./network { Arm, Point, Problem, link_of, opposite }
+import ./network { Arm, Point, Problem, from_arm, link_of, opposite, to_arm }
 import ./rims { Rim, is_on_border, rims_of, stop_at_rims }
 import ./rings
 import ./trims { End, Flank, bend_of, flank_of, is_too_short }
@@ -82,10 +82,39 @@ pub fn Frame.new(node_count: Size, arms: [Arm], miter_limit: F64) -> Frame fails
   frame
 }
 
+pub fn Frame.link_count(self) -> Size { @ends.size / 2 }
+
+// Returns a link's `from` end, and then its `to` end.
+pub fn Frame.ends_of(self, link: Size) -> (End, End) {
+  proved require link < @link_count()
+
+  (@ends[from_arm(link)], @ends[to_arm(link)])
+}
+
+pub fn Frame.nodes_of(self, link: Size) -> (Size, Size) {
+  proved require link < @link_count()
+
+  (@ends[from_arm(link)].arm.node, @ends[to_arm(link)].arm.node)
+}
+
+// Returns a link as it's seen from its `from` node.
+pub fn Frame.arm_along(self, link: Size) -> read Arm {
+  proved require link < @link_count()
+
+  @ends[from_arm(link)].arm
+}
+
+// Returns a link's right side, and then its left.
+pub fn Frame.sides_of(self, link: Size) -> (Flank, Flank) {
+  proved require link < @link_count()
+
+  (@flanks[from_arm(link)], @flanks[to_arm(link)])
+}
+
 // Puts merged junctions in the place of their nodes. An arm that meets one then has that junction's
 // name as its node, and a swallowed link's arms are in no loop.
 pub fn Frame.rewire(edit self, borders: [Border], is_swallowed: [Bool]) {
-  proved require 2 * is_swallowed.size == @ends.size
+  proved require is_swallowed.size == @link_count()
   proved require every border in borders {
     border.node < @fans.size and border.is_below(@ends.size)
   }

@@ -6,7 +6,7 @@ import ./bounds { Bounds, bounds_of }
 import ./footprints { Footprints, Part }
 import ./frame { Frame }
 import ./groups { Groups, are_names }
-import ./network { link_of, opposite }
+import ./network { from_arm, link_of, opposite, to_arm }
 import ./polygons { junction_ring }
 import ./rings { signed_area }
 import ./strips { Span, contact_with }
@@ -49,7 +49,7 @@ pub fn plan_of(frame: Frame, homes: [Size], miter_limit: F64) -> MergePlan {
   // Every link that's too short is swallowed, and a swallowed link's node is in a merged junction.
   claim every link, is_swallowed in result.is_swallowed {
     if is_swallowed {
-      result.names[frame.ends[2 * link].arm.node] is not none
+      result.names[frame.arm_along(link).node] is not none
     } else {
       has_room(frame, link)
     }
@@ -75,12 +75,12 @@ pub fn plan_of(frame: Frame, homes: [Size], miter_limit: F64) -> MergePlan {
 
 fn short_links_in(frame: Frame) -> List<Size> {
   claim never panics
-  claim every link in result { 2 * link < frame.ends.size }
-  claim every link in 0..frame.ends.size / 2 { result.has(link) or has_room(frame, link) }
+  claim every link in result { link < frame.link_count() }
+  claim every link in 0..frame.link_count() { result.has(link) or has_room(frame, link) }
 
   var links = List<Size>()
-  for link in 0..frame.ends.size / 2 {
-    (from, to) = (frame.ends[2 * link], frame.ends[2 * link + 1])
+  for link in 0..frame.link_count() {
+    (from, to) = frame.ends_of(link)
     if not from.arm.has_length() or is_too_short(from, to) { links.push(link) }
   }
 
@@ -90,7 +90,7 @@ fn short_links_in(frame: Frame) -> List<Size> {
 fn Planner.new(frame: Frame, miter_limit: F64) -> Planner {
   claim result.fits(frame)
 
-  (node_count, link_count) = (frame.fans.size, frame.ends.size / 2)
+  (node_count, link_count) = (frame.fans.size, frame.link_count())
   Planner {
     plan: MergePlan {
       names: List.filled(node_count, none),
@@ -152,7 +152,7 @@ fn MergePlan.widen_flat_junctions(edit self, frame: Frame) {
 
 // Makes one cluster of those at the two ends of a link.
 fn Planner.join_ends(edit self, frame: Frame, link: Size) {
-  proved require @fits(frame) and 2 * link < frame.ends.size
+  proved require @fits(frame) and link < frame.link_count()
 
   claim never panics
   claim @fits(frame) and identical(@plan.is_swallowed, old @plan.is_swallowed)
@@ -175,16 +175,14 @@ fn Planner.join_ends(edit self, frame: Frame, link: Size) {
 }
 
 fn Planner.names_at(edit self, frame: Frame, link: Size) -> (Size, Size) {
-  proved require @fits(frame) and 2 * link < frame.ends.size
+  proved require @fits(frame) and link < frame.link_count()
 
   claim never panics
   claim @fits(frame) and identical(@plan.is_swallowed, old @plan.is_swallowed)
   claim result.0 < frame.fans.size and result.1 < frame.fans.size
 
-  (
-    @groups.name_of(frame.ends[2 * link].arm.node),
-    @groups.name_of(frame.ends[2 * link + 1].arm.node),
-  )
+  (from, to) = frame.nodes_of(link)
+  (@groups.name_of(from), @groups.name_of(to))
 }
 
 // A node that hasn't been merged yet starts a cluster. That has no contacts, since all its links
@@ -206,7 +204,7 @@ fn Planner.take_cluster(edit self, frame: Frame, node: Size) -> Cluster {
     @add_part(edit cluster, :link(link))
     if @plan.is_swallowed[link] { continue }
 
-    (right, left) = (frame.flanks[2 * link], frame.flanks[2 * link + 1])
+    (right, left) = frame.sides_of(link)
     corners = [right.start, right.end, left.start, left.end]
     cluster.bands.push((link, bounds_of(corners, 2.0 * frame.ends[id].arm.hairline())))
   }
@@ -238,7 +236,7 @@ fn Planner.find_contacts(
     for (part, bounds) in parts {
       if not bounds.meets(area) or shares_a_node(frame, part, link) { continue }
 
-      arm = frame.ends[2 * link].arm
+      arm = frame.arm_along(link)
       span = contact_with(@plan.footprints.of(part), arm, band_span(frame, link), arm.hairline())
         else continue
       @contacts[link].push(Contact { part, span })
@@ -247,27 +245,27 @@ fn Planner.find_contacts(
   }
 }
 
-fn nodes_of(frame: Frame, part: Part) -> [Size; 2] {
+fn nodes_of(frame: Frame, part: Part) -> (Size, Size) {
   proved require is_part(part, frame)
 
   match part {
-    :link(link) => [frame.ends[2 * link].arm.node, frame.ends[2 * link + 1].arm.node]
-    :node(node) => [node, node]
+    :link(link) => frame.nodes_of(link)
+    :node(node) => (node, node)
   }
 }
 
 fn shares_a_node(frame: Frame, part: Part, link: Size) -> Bool {
-  proved require is_part(part, frame) and 2 * link < frame.ends.size
+  proved require is_part(part, frame) and link < frame.link_count()
 
-  own = nodes_of(frame, :link(link))
-  nodes_of(frame, part).any(node => own.has(node))
+  ((a, b), (from, to)) = (nodes_of(frame, part), frame.nodes_of(link))
+  a == from or a == to or b == from or b == to
 }
 
 // Returns where a link's band is without merging, measured from its `from` node.
 fn band_span(frame: Frame, link: Size) -> Span {
-  proved require 2 * link < frame.ends.size
+  proved require link < frame.link_count()
 
-  (from, to) = (frame.ends[2 * link], frame.ends[2 * link + 1])
+  (from, to) = frame.ends_of(link)
   Span { start: from.setback(), end: from.arm.length - to.setback() }
 }
 
@@ -277,15 +275,15 @@ fn Planner.judge_touched(edit self, frame: Frame) -> List<Size> {
 
   claim never panics
   claim @fits(frame) and identical(@plan.is_swallowed, old @plan.is_swallowed)
-  claim every link in result { 2 * link < frame.ends.size }
+  claim every link in result { link < frame.link_count() }
 
   var links = replace(edit @touched, []), swallowed = List<Size>()
   links.sort()
   links.dedup()
   for link in links {
     (near, far) = @setbacks_of(frame, link)
-    (@plan.setbacks[2 * link], @plan.setbacks[2 * link + 1]) = (near, far)
-    arm = frame.ends[2 * link].arm
+    (@plan.setbacks[from_arm(link)], @plan.setbacks[to_arm(link)]) = (near, far)
+    arm = frame.arm_along(link)
     if arm.is_negligible(arm.length - (near + far)) { swallowed.push(link) }
   }
 
@@ -294,16 +292,17 @@ fn Planner.judge_touched(edit self, frame: Frame) -> List<Size> {
 
 // Returns how much a link loses at its `from` end, and how much at its `to` end.
 fn Planner.setbacks_of(edit self, frame: Frame, link: Size) -> (F64, F64) {
-  proved require @fits(frame) and 2 * link < frame.ends.size
+  proved require @fits(frame) and link < frame.link_count()
 
   claim never panics
   claim @fits(frame) and identical(@plan.is_swallowed, old @plan.is_swallowed)
 
-  (arm, band) = (frame.ends[2 * link].arm, band_span(frame, link))
+  (from_end, to_end) = frame.ends_of(link)
+  (arm, band) = (from_end.arm, band_span(frame, link))
   (from, to) = @names_at(frame, link)
-  var near = frame.ends[2 * link].setback(), far = frame.ends[2 * link + 1].setback()
+  var near = from_end.setback(), far = to_end.setback()
   for Contact { part, span } in @contacts[link] {
-    [a, b] = nodes_of(frame, part)
+    (a, b) = nodes_of(frame, part)
     owners = [@groups.name_of(a), @groups.name_of(b)]
 
     // What belongs to both ends counts at the nearer, or at both if neither is nearer.
@@ -326,7 +325,7 @@ pub spec fn has_room(frame: Frame, link: Int) -> Bool {
 
 pub spec fn MergePlan.fits(self, frame: Frame) -> Bool {
   @names.size == frame.fans.size
-    and 2 * @is_swallowed.size == frame.ends.size
+    and @is_swallowed.size == frame.link_count()
     and @setbacks.size == frame.ends.size
     and @footprints.fits(frame)
     and every name in @names { (name else 0) < frame.fans.size }
@@ -336,11 +335,11 @@ spec fn Planner.fits(self, frame: Frame) -> Bool {
   @plan.fits(frame)
     and @groups.parents.size == frame.fans.size
     and @clusters.size == frame.fans.size
-    and 2 * @contacts.size == frame.ends.size
+    and @contacts.size == frame.link_count()
     and (every it in @clusters {
       if it is some(cluster) { cluster.fits(frame) }
     })
-    and (every link in @touched { 2 * link < frame.ends.size })
+    and (every link in @touched { link < frame.link_count() })
     and every contacts in @contacts {
       every contact in contacts { is_part(contact.part, frame) }
     }
@@ -355,12 +354,12 @@ spec fn are_parts(parts: [(Part, Bounds)], frame: Frame) -> Bool {
 }
 
 spec fn are_bands(bands: [(Size, Bounds)], frame: Frame) -> Bool {
-  every it in bands { 2 * it.0 < frame.ends.size }
+  every it in bands { it.0 < frame.link_count() }
 }
 
 spec fn is_part(part: Part, frame: Frame) -> Bool {
   match part {
-    :link(link) => 2 * link < frame.ends.size
+    :link(link) => link < frame.link_count()
     :node(node) => node < frame.fans.size
   }
 }

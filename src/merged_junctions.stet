@@ -3,7 +3,7 @@
 import ./frame { Border, Frame, Gate }
 import ./merge_plan { MergePlan }
 import ./mesh { Mesh }
-import ./network { Point, Problem, link_of, opposite }
+import ./network { Point, Problem, is_from_arm, link_of, opposite }
 import ./regions { Region, Step, borders_of, union_of }
 import ./rings { has_corner, signed_area, turns_between, without_repeats }
 import ./strips { cut_off, is_wider_than }
@@ -128,7 +128,7 @@ fn sites_of(frame: Frame, plan: MergePlan) -> List<Site> {
     name = plan.names[end.arm.node] else continue
     if not plan.is_swallowed[link_of(id)] {
       sites[name].arms.push(id)
-    } else if id % 2 == 0 {
+    } else if is_from_arm(id) {
       sites[name].swallowed.push(link_of(id))
     }
   }
@@ -283,7 +283,7 @@ fn pieces_of(frame: Frame, plan: MergePlan, site: Site) -> Region {
         for ring in footprint {
           pieces.push(cut_off(ring, frame.ends[id].arm, plan.setbacks[id]))
         }
-      } else if id % 2 == 0 {
+      } else if is_from_arm(id) {
         pieces.extend(footprint)
       }
     }
@@ -323,9 +323,9 @@ fn mesh_of(frame: Frame, plan: MergePlan, site: Site, union: Region, tolerance: 
   // If there's no band, it takes at least one centerline to tell the junction from scraps.
   var has_tie = not site.arms.is_empty()
   for link in site.swallowed {
-    (from, to) = (frame.ends[2 * link].arm, frame.ends[2 * link + 1].arm)
-    if from.has_length() and (not has_tie or needs_tie(frame, plan, site, link, tolerance)) {
-      mesh.add_tie(from.origin, to.origin)
+    (from, to) = frame.ends_of(link)
+    if from.arm.has_length() and (not has_tie or needs_tie(frame, plan, site, link, tolerance)) {
+      mesh.add_tie(from.arm.origin, to.arm.origin)
       has_tie = true
     }
   }
@@ -336,9 +336,9 @@ fn mesh_of(frame: Frame, plan: MergePlan, site: Site, union: Region, tolerance: 
 // The centerlines of a tangle cross millions of times. So a large junction does without those that
 // are sure to be held together by their own links' footprints.
 fn needs_tie(frame: Frame, plan: MergePlan, site: Site, link: Size, tolerance: F64) -> Bool {
-  proved require plan.fits(frame) and 2 * link < frame.ends.size
+  proved require plan.fits(frame) and link < frame.link_count()
 
-  (footprint, arm) = (plan.footprints.of(:link(link)), frame.ends[2 * link].arm)
+  (footprint, arm) = (plan.footprints.of(:link(link)), frame.arm_along(link))
   site.swallowed.size + site.arms.size <= few_links
     or not is_wider_than(footprint, arm, solid_width * tolerance)
 }
@@ -511,7 +511,7 @@ spec fn has_its_gates(border: Border) -> Bool {
 
 spec fn Site.fits(self, frame: Frame) -> Bool {
   (every node in @nodes { node < frame.fans.size })
-    and (every link in @swallowed { 2 * link < frame.ends.size })
+    and (every link in @swallowed { link < frame.link_count() })
     and every arm in @arms { arm < frame.ends.size }
 }
 

@@ -89,6 +89,12 @@ pub fn Arm.may_be_stray(self) -> Bool { @length < @stray_length() }
 pub fn Arm.hairline(self) -> F64 { 2.0 * @tolerance }
 
 // Link n has arm 2n at its `from` node, and arm 2n + 1 at its `to` node.
+pub fn from_arm(link: Size) -> Int { 2 * link }
+
+pub fn to_arm(link: Size) -> Int { 2 * link + 1 }
+
+pub fn is_from_arm(arm: Size) -> Bool { arm % 2 == 0 }
+
 pub fn link_of(arm: Size) -> Size { arm / 2 }
 
 pub fn opposite(arm: Size) -> Int {

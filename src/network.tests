@@ -14,6 +14,7 @@ test "a link's left side is on the right of the arm at its far end" {
 }
 
 expect link_of(6) == 3 and link_of(7) == 3 and opposite(6) == 7 and opposite(7) == 6
+expect from_arm(3) == 6 and to_arm(3) == 7 and is_from_arm(6) and not is_from_arm(7)
 
 test "a coordinate has to be a number in range" {
   bad = each(F64.nan(), F64.infinity(), -1e101)

@@ -1,7 +1,7 @@
 // Builds the outlines, which follow the sides of the bands through their junctions.
 
 import ./frame { Border, Frame }
-import ./network { Point, Side, link_of, opposite }
+import ./network { Point, Side, is_from_arm, link_of, opposite }
 import ./rings { are_same }
 import ./rooms { is_filled_room, is_room }
 
@@ -92,7 +92,7 @@ fn vertices_along(frame: Frame, arms: [Size]) -> List<Vertex> {
 
     flank = frame.flanks[arm]
     (near, far) = (frame.ends[arm].arm.node, frame.ends[opposite(arm)].arm.node)
-    side: Side = if arm % 2 == 0 { :right } else { :left }
+    side: Side = if is_from_arm(arm) { :right } else { :left }
     vertices.push(Vertex { point: flank.entry, source: :node(near) })
     vertices.push(Vertex { point: flank.start, source: :link(link_of(arm), side) })
     vertices.push(Vertex { point: flank.end, source: :node(far) })

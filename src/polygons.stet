@@ -2,7 +2,7 @@
 
 import ./fans { bearing_of }
 import ./frame { Frame }
-import ./network { Point, Problem, link_of, opposite }
+import ./network { Point, Problem, from_arm, link_of, opposite, to_arm }
 import ./rings { are_from, has_corner, signed_area, without_repeats }
 
 // The corners at one end of a band. Left and right are the link's own, at both ends.
@@ -28,7 +28,7 @@ pub spec fn Band.has_straight_ends(self) -> Bool {
 pub data Junction { node: Int, links: List<Int>, polygon: List<Point> }
 
 pub fn band_of(frame: Frame, link: Size, label: Str) -> Band fails Problem {
-  proved require 2 * link < frame.ends.size
+  proved require link < frame.link_count()
 
   claim if fails problem { problem == :band_too_thin(link) }
   claim if succeeds { result.label == label and signed_area(result.polygon) > 0.0 }
@@ -41,7 +41,7 @@ pub fn band_of(frame: Frame, link: Size, label: Str) -> Band fails Problem {
   polygon = band_ring(frame, link)
   if not (signed_area(polygon) > 0.0) { fail :band_too_thin(link) }
 
-  (right, left) = (frame.flanks[2 * link], frame.flanks[2 * link + 1])
+  (right, left) = frame.sides_of(link)
   Band {
     label,
     polygon,
@@ -51,9 +51,9 @@ pub fn band_of(frame: Frame, link: Size, label: Str) -> Band fails Problem {
 }
 
 pub fn band_ring(frame: Frame, link: Size) -> List<Point> {
-  proved require 2 * link < frame.ends.size
+  proved require link < frame.link_count()
 
-  without_repeats(frame.cut(2 * link).reversed() + frame.cut(2 * link + 1).reversed())
+  without_repeats(frame.cut(from_arm(link)).reversed() + frame.cut(to_arm(link)).reversed())
 }
 
 // Returns none if there's no space to fill, as at a dead end or where a band runs straight on.

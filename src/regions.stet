@@ -2,7 +2,7 @@
 
 import ./groups { Groups }
 import ./mesh { Edge, Line, Mesh }
-import ./network { Point, opposite }
+import ./network { Point }
 
 // Rings that run counterclockwise around what's covered, and clockwise around any holes.
 pub type Region = List<List<Point>>
@@ -55,11 +55,11 @@ pub fn borders_of(take mesh: Mesh) -> List<List<Step>> {
   }
 
   var borders = List<List<Step>>()
-  for first in mesh.usual_order().flat_map(edge => [2 * edge, 2 * edge + 1]) {
+  for first in mesh.usual_order().flat_map(edge => [forward_path(edge), backward_path(edge)]) {
     invariant sweep.fits(mesh)
 
     if sweep.next[first] is none
-        or not is_wanted[sweep.groups.name_of(mesh.edges[first / 2].from)] {
+        or not is_wanted[sweep.groups.name_of(mesh.edges[edge_of(first)].from)] {
       continue
     }
 
@@ -76,12 +76,25 @@ pub fn borders_of(take mesh: Mesh) -> List<List<Step>> {
   borders
 }
 
-// Path 2n runs forward along edge n, and path 2n + 1 runs back.
-fn along(mesh: Mesh, path: Size) -> Edge {
-  proved require path < 2 * mesh.edges.size
+// A path runs one way along an edge. Path 2n runs forward along edge n, and path 2n + 1 runs back.
+fn forward_path(edge: Size) -> Int { 2 * edge }
 
-  edge = mesh.edges[path / 2]
-  if path % 2 == 0 { edge } else { edge.reversed() }
+fn backward_path(edge: Size) -> Int { 2 * edge + 1 }
+
+fn edge_of(path: Size) -> Size { path / 2 }
+
+fn is_forward(path: Size) -> Bool { path % 2 == 0 }
+
+fn reversed_path(path: Size) -> Int {
+  if is_forward(path) { path + 1 } else { path - 1 }
+}
+
+// Returns a path's edge, turned to run the same way.
+fn along(mesh: Mesh, path: Size) -> Edge {
+  proved require edge_of(path) < mesh.edges.size
+
+  edge = mesh.edges[edge_of(path)]
+  if is_forward(path) { edge } else { edge.reversed() }
 }
 
 // A line that moves across a settled mesh, one vertex at a time.
@@ -125,13 +138,15 @@ fn Sweep.pass(edit self, mesh: Mesh, id: Size) {
   // The paths go counterclockwise around the vertex, starting with those that run forward.
   @around.clear()
   while @reached < mesh.edges.size and mesh.edges[@reached].from == id {
-    @around.push(2 * @reached)
+    @around.push(forward_path(@reached))
     @reached += 1
   }
 
-  @around.sort_with((a, b) => @lines[a / 2].offset_of(mesh.vertices[mesh.edges[b / 2].to]) > 0.0)
+  @around.sort_with(
+    (a, b) => @lines[edge_of(a)].offset_of(mesh.vertices[mesh.edges[edge_of(b)].to]) > 0.0
+  )
   leaving = @around.size
-  for it in reverse @active[start..end] { @around.push(2 * it + 1) }
+  for it in reverse @active[start..end] { @around.push(backward_path(it)) }
   @active.remove_range(start, end)
 
   // A hole is connected to what's around it, though no edge leads there.
@@ -143,9 +158,9 @@ fn Sweep.pass(edit self, mesh: Mesh, id: Size) {
   }
 
   for at, path in @around[..leaving] {
-    edge = mesh.edges[path / 2]
-    @active.insert(start + at, path / 2)
-    @depths[path / 2] = depth
+    edge = mesh.edges[edge_of(path)]
+    @active.insert(start + at, edge_of(path))
+    @depths[edge_of(path)] = depth
     if edge.is_tie or max(depth, depth + edge.weight) > 0.0 { @groups.join(id, edge.to) }
     depth += edge.weight
   }
@@ -162,17 +177,17 @@ fn Sweep.link_borders(edit self, mesh: Mesh) {
 
   var following = @around.first_where(path => @is_border(mesh, path)) else return
   for path in reverse @around {
-    back = opposite(path)
+    back = reversed_path(path)
     if @is_border(mesh, back) { @next[back] = following }
     if @is_border(mesh, path) { following = path }
   }
 }
 
 fn Sweep.is_border(self, mesh: Mesh, path: Size) -> Bool {
-  proved require path < 2 * mesh.edges.size and @depths.size == mesh.edges.size
+  proved require edge_of(path) < mesh.edges.size and @depths.size == mesh.edges.size
 
-  (edge, depth) = (mesh.edges[path / 2], @depths[path / 2])
-  (right, left) = if path % 2 == 0 {
+  (edge, depth) = (mesh.edges[edge_of(path)], @depths[edge_of(path)])
+  (right, left) = if is_forward(path) {
     (depth, depth + edge.weight)
   } else {
     (depth + edge.weight, depth)
