@@ -23,7 +23,7 @@ pub type Point = network.Point
 pub type Link = network.Link
 pub type Problem = network.Problem
 pub type Band = polygons.Band
-pub type Corners = polygons.Corners
+pub type Corners = frame.Corners
 pub type Junction = polygons.Junction
 pub type MergedJunction = merged_junctions.MergedJunction
 pub type Outline = outlines.Outline
@@ -480,14 +480,10 @@ spec fn meets_its_bodies(junction: Junction, links: [Link], bodies: [Body]) -> B
 spec fn merged_meets_its_bodies(junction: MergedJunction, links: [Link], bodies: [Body]) -> Bool {
   bodies.size == links.size and every id, link in links {
     if bodies[id] is :band(band) {
-      (not junction.nodes.has(link.from) or has_both(junction, band.from))
-        and (not junction.nodes.has(link.to) or has_both(junction, band.to))
+      (not junction.nodes.has(link.from) or junction.has_corners(band.from))
+        and (not junction.nodes.has(link.to) or junction.has_corners(band.to))
     }
   }
-}
-
-spec fn has_both(junction: MergedJunction, corners: Corners) -> Bool {
-  junction.has_corner(corners.left) and junction.has_corner(corners.right)
 }
 
 spec fn meets_its_bands(junction: Junction, links: [Link], bands: [Band]) -> Bool {

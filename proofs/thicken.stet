@@ -131,7 +131,6 @@ spec fn has_its_arms(
   plan.fits(unmerged) and frame.ends.size == unmerged.ends.size and every id, end in unmerged.ends {
     not junction.nodes.has(end.arm.node)
       or plan.is_swallowed[id / 2]
-      or (junction.has_corner(frame.corners_of(id).0)
-        and junction.has_corner(frame.corners_of(id).1))
+      or junction.has_corners(frame.corners_of(id))
   }
 }

@@ -26,11 +26,24 @@ pub type Frame {
   claim every end in @ends { end.arm.node < @fans.size }
   claim are_below(@fans, @ends.size) and are_below(@loops, @ends.size)
 
+// The corners at one end of a band. In a `Band`, left and right are the link's own, at both ends.
+// Where they belong to an arm, they're as seen along that.
+pub data Corners { left: Point, right: Point }
+
+pub spec fn Corners.are_in(self, polygon: [Point]) -> Bool {
+  rings.has_corner(polygon, @left) and rings.has_corner(polygon, @right)
+}
+
+// Whether another end has no corners but these, unless these are a single point.
+pub spec fn Corners.spans(self, other: Corners) -> Bool {
+  rings.are_same(@left, @right) or other.are_in([@left, @right])
+}
+
 // The polygon or a hole of a merged junction, and the bands that meet it there, in order.
 pub data Border { node: Size, ring: List<Point>, gates: List<Gate> }
 
 // Where an arm's band meets a border, which then runs through `turns` to the next gate.
-pub data Gate { arm: Size, right: Point, left: Point, turns: List<Point> }
+pub data Gate { arm: Size, corners: Corners, turns: List<Point> }
 
 pub fn Frame.new(node_count: Size, arms: [Arm], miter_limit: F64) -> Frame fails Problem {
   proved require arms.size % 2 == 0 and every arm in arms { arm.node < node_count }
@@ -149,9 +162,10 @@ fn Frame.attach(edit self, gate: Gate, node: Size) {
   }
 
   (arm, back) = (gate.arm, opposite(gate.arm))
+  Corners { left, right } = gate.corners
   @ends[arm].arm.node = node
-  @flanks[arm] = Flank { ..@flanks[arm], entry: gate.right, start: gate.right }
-  @flanks[back] = Flank { ..@flanks[back], end: gate.left, exit: gate.left }
+  @flanks[arm] = Flank { ..@flanks[arm], entry: right, start: right }
+  @flanks[back] = Flank { ..@flanks[back], end: left, exit: left }
   @turns[back] = gate.turns
 }
 
@@ -380,15 +394,15 @@ pub spec fn Frame.has_lengths_of(self, other: Frame) -> Bool {
   }
 }
 
-// The right and left corners where an arm's band starts.
-pub spec fn Frame.corners_of(self, arm: Int) -> (Point, Point) {
+// The corners where an arm's band starts.
+pub spec fn Frame.corners_of(self, arm: Int) -> Corners {
   require 0 <= arm < @ends.size
 
-  (@flanks[arm].start, @flanks[opposite(arm)].end)
+  Corners { left: @flanks[opposite(arm)].end, right: @flanks[arm].start }
 }
 
 pub spec fn Frame.ends_at(self, gate: Gate) -> Bool {
-  gate.arm < @ends.size and identical(@corners_of(gate.arm), (gate.right, gate.left))
+  gate.arm < @ends.size and identical(@corners_of(gate.arm), gate.corners)
 }
 
 pub spec fn Frame.ends_at_a_gate(self, arm: Int, borders: [Border]) -> Bool {

@@ -1,6 +1,6 @@
 // Builds the polygon of each merged junction that a plan calls for.
 
-import ./frame { Border, Frame, Gate }
+import ./frame { Border, Corners, Frame, Gate }
 import ./merge_plan { MergePlan }
 import ./mesh { Mesh }
 import ./network { Point, Problem, is_from_arm, link_of, opposite }
@@ -250,8 +250,8 @@ fn arms_along(borders: [Border]) -> List<Size> {
 fn is_whole(gate: Gate, frame: Frame, plan: MergePlan, tolerance: F64) -> Bool {
   proved require plan.fits(frame) and gate.arm < frame.ends.size
 
-  (right, left) = corners_of(frame, plan, gate.arm)
-  max((gate.right - right).length(), (gate.left - left).length()) <= 2.0 * tolerance
+  Corners { left, right } = planned_corners(frame, plan, gate.arm)
+  max((gate.corners.right - right).length(), (gate.corners.left - left).length()) <= 2.0 * tolerance
 }
 
 // Returns the outer border and then the holes, or nothing if the outer one has no area.
@@ -304,7 +304,7 @@ fn mesh_of(frame: Frame, plan: MergePlan, site: Site, union: Region, tolerance: 
   var mesh = Mesh(tolerance)
   for id in site.arms {
     (arm, far) = (frame.ends[id].arm, opposite(id))
-    (right, left) = corners_of(frame, plan, id)
+    Corners { left, right } = planned_corners(frame, plan, id)
     mesh.add_tie(right, left, id)
     if needs_tie(frame, plan, site, link_of(id), tolerance) {
       mesh.add_tie(right.mix(left, arm.right / arm.width()), arm.origin)
@@ -313,8 +313,8 @@ fn mesh_of(frame: Frame, plan: MergePlan, site: Site, union: Region, tolerance: 
     // A band is added once, even if both its ends meet the junction. It outweighs the union, so
     // that a centerline that strays into it isn't a border.
     if id < far or plan.names[arm.node] != plan.names[frame.ends[far].arm.node] {
-      (far_right, far_left) = corners_of(frame, plan, far)
-      mesh.add_ring([left, right, far_left, far_right], -2.0)
+      far_corners = planned_corners(frame, plan, far)
+      mesh.add_ring([left, right, far_corners.left, far_corners.right], -2.0)
     }
   }
 
@@ -343,16 +343,19 @@ fn needs_tie(frame: Frame, plan: MergePlan, site: Site, link: Size, tolerance: F
     or not is_wider_than(footprint, arm, solid_width * tolerance)
 }
 
-// Returns the right and left corners where an arm's band starts.
-fn corners_of(frame: Frame, plan: MergePlan, id: Size) -> (Point, Point) {
+// Returns the corners where an arm's band starts, once it's cut back.
+fn planned_corners(frame: Frame, plan: MergePlan, id: Size) -> Corners {
   proved require plan.fits(frame) and id < frame.ends.size
 
   (end, setback) = (frame.ends[id], plan.setbacks[id])
   if setback == end.setback() {
-    return (frame.flanks[id].start, frame.flanks[opposite(id)].end)
+    return Corners { left: frame.flanks[opposite(id)].end, right: frame.flanks[id].start }
   }
 
-  (end.arm.point(setback, -end.arm.right), end.arm.point(setback, end.arm.left))
+  Corners {
+    left: end.arm.point(setback, end.arm.left),
+    right: end.arm.point(setback, -end.arm.right),
+  }
 }
 
 // Keeps just the points of a border where it really turns, and the corners of its bands.
@@ -388,7 +391,7 @@ fn border_along(steps: [Step], node: Size, tolerance: F64) -> Border {
 
     turns = turns_between(left, between, path[at].point, tolerance)
     ring.extend([right, left] + turns)
-    gates.push(Gate { arm, right, left, turns })
+    gates.push(Gate { arm, corners: Corners { left, right }, turns })
   }
 
   Border { node, ring: without_repeats(ring), gates }
@@ -405,8 +408,12 @@ pub spec fn MergedJunction.has_area(self) -> Bool {
   signed_area(@polygon) > 0.0 and every hole in @holes { signed_area(hole) < 0.0 }
 }
 
-pub spec fn MergedJunction.has_corner(self, point: Point) -> Bool {
+spec fn MergedJunction.has_corner(self, point: Point) -> Bool {
   has_corner(@polygon, point) or any hole in @holes { has_corner(hole, point) }
+}
+
+pub spec fn MergedJunction.has_corners(self, corners: Corners) -> Bool {
+  @has_corner(corners.left) and @has_corner(corners.right)
 }
 
 // The junction has an area. It lists the nodes that have its name, and the swallowed links that
@@ -480,8 +487,7 @@ pub spec fn is_border_of(
     and border.node == junction.node
     and every gate in border.gates {
       is_name(plan.names[frame.ends[gate.arm].arm.node], border.node)
-        and junction.has_corner(gate.right)
-        and junction.has_corner(gate.left)
+        and junction.has_corners(gate.corners)
     }
 }
 
@@ -504,9 +510,7 @@ spec fn is_to_fill(border: Border, min_area: F64) -> Bool {
 }
 
 spec fn has_its_gates(border: Border) -> Bool {
-  every gate in border.gates {
-    has_corner(border.ring, gate.right) and has_corner(border.ring, gate.left)
-  }
+  every gate in border.gates { gate.corners.are_in(border.ring) }
 }
 
 spec fn Site.fits(self, frame: Frame) -> Bool {

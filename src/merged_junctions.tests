@@ -15,7 +15,7 @@ test "a junction has only its real corners and its bands'" {
   (junction, borders) = only_junction(Network {}.add(1.0, [(10, 0), (0, 0), (0, 2), (6, 2)]))
   expect is_ring(junction.polygon, [(6, -1), (6, 1), (6, 3), (-1, 3), (-1, -1)])
   [gate] = borders[0].gates else panic("there isn't just one gate")
-  expect gate.arm == 1 and [gate.right, gate.left] + gate.turns == junction.polygon
+  expect gate.arm == 1 and [gate.corners.right, gate.corners.left] + gate.turns == junction.polygon
 }
 
 test "a band can meet a hole" {

@@ -1,21 +1,9 @@
 // Builds the polygon of each link and each junction.
 
 import ./fans { bearing_of }
-import ./frame { Frame }
+import ./frame { Corners, Frame }
 import ./network { Point, Problem, from_arm, link_of, opposite, to_arm }
 import ./rings { are_from, has_corner, signed_area, without_repeats }
-
-// The corners at one end of a band. Left and right are the link's own, at both ends.
-pub data Corners { left: Point, right: Point }
-
-pub spec fn Corners.are_in(self, polygon: [Point]) -> Bool {
-  has_corner(polygon, @left) and has_corner(polygon, @right)
-}
-
-// Whether another end has no corners but these, unless these are a single point.
-pub spec fn Corners.spans(self, other: Corners) -> Bool {
-  rings.are_same(@left, @right) or other.are_in([@left, @right])
-}
 
 // The body of a link, counterclockwise. It's a rectangle, unless the link is too short.
 pub data Band { label: Text, polygon: List<Point>, from: Corners, to: Corners }
@@ -157,15 +145,8 @@ pub spec fn has_cuts(junction: Junction, frame: Frame) -> Bool {
 
 pub spec fn cuts_coincide(frame: Frame, node: Size) -> Bool {
   node < frame.fans.size and every arm in frame.fans[node] {
-    every other in frame.fans[node] { corners_of(frame, arm).spans(corners_of(frame, other)) }
+    every other in frame.fans[node] { frame.corners_of(arm).spans(frame.corners_of(other)) }
   }
-}
-
-// The corners of an arm's band at its node, as they're seen from there.
-spec fn corners_of(frame: Frame, arm: Size) -> Corners {
-  require arm < frame.flanks.size
-
-  Corners { left: frame.flanks[opposite(arm)].end, right: frame.flanks[arm].start }
 }
 
 spec fn has_cut(ring: [Point], frame: Frame, arm: Size) -> Bool {
