@@ -5,19 +5,19 @@
 
 pub module
 
-part proofs/thicken
+part proofs/terms, proofs/thicken
 
 import ./src/fans
-import ./src/frame { Border, Frame }
+import ./src/frame { Border, Frame, frame_of }
 import ./src/groups
 import ./src/merge_plan { MergePlan }
 import ./src/merged_junctions
 import ./src/network
 import ./src/outlines
 import ./src/polygons
+import ./src/reports { is_reported, reports_short_links, short_links_of }
 import ./src/rings
 import ./src/strays { Tidy }
-import ./src/trims
 
 pub type Point = network.Point
 pub type Link = network.Link
@@ -30,9 +30,7 @@ pub type Outline = outlines.Outline
 pub type Edge = outlines.Edge
 pub type Source = outlines.Source
 pub type Side = network.Side
-
-// A link that would have to be longer than `needed` to fit between its junctions.
-pub data ShortLink { link: Int, length: F64, needed: F64 }
+pub type ShortLink = reports.ShortLink
 
 pub data Layout {
   bands: List<Band>,          // There's one for each link, in the same order.
@@ -313,32 +311,6 @@ pub fn lay_out_merged(
   }
 }
 
-fn frame_of(nodes: [Point], links: [Link], miter_limit: F64) -> Frame fails Problem {
-  claim never panics
-  claim if fails problem {
-    problem is not :bad_miter_limit and network.is_fair(problem, nodes, links)
-  }
-
-  claim if succeeds {
-    (every node in nodes { node.is_finite() })
-      and every link in links { network.is_well_formed(link, nodes.size) }
-  }
-
-  claim if succeeds {
-    result.fans.size == nodes.size and network.are_arms_of(result.arms(), nodes, links)
-  }
-
-  claim if succeeds {
-    result.has_fans() and result.has_loops() and result.keeps_limit(miter_limit)
-  }
-
-  claim if succeeds {
-    every end in result.ends { end.arm.has_length() }
-  }
-
-  Frame(nodes.size, network.arms_of(nodes, links), miter_limit)
-}
-
 fn tidy_of(nodes: [Point], links: [Link], miter_limit: F64) -> Tidy fails Problem {
   claim never panics
   claim if fails problem {
@@ -379,150 +351,4 @@ fn reports_of(tidy: Tidy) -> List<ShortLink> {
     some(stray) => ShortLink { ..short, length: stray.length, needed: stray.needed }
     none => short
   })
-}
-
-fn short_links_of(frame: Frame) -> List<ShortLink> {
-  claim reports_short_links(result, frame)
-
-  var short_links = List<ShortLink>()
-  for link in 0..frame.link_count() {
-    invariant every short in short_links { short.link < link and is_true_of(short, frame) }
-    invariant every done in 0..link { not frame.is_short(done) or is_reported(done, short_links) }
-
-    (from, to) = frame.ends_of(link)
-    if trims.is_too_short(from, to) {
-      short_links.push(ShortLink {
-        link,
-        length: from.arm.length,
-        needed: trims.needed_length(from, to),
-      })
-    }
-  }
-
-  short_links
-}
-
-// Each link ends at the homes of its nodes.
-spec fn ends_at_homes(frame: Frame, homes: [Size], links: [Link]) -> Bool {
-  frame.fans.size == homes.size
-    and frame.ends.size == 2 * links.size
-    and frame.has_fans()
-    and groups.are_names(homes)
-    and (every end in frame.ends { homes[end.arm.node] == end.arm.node })
-    and every id, link in links {
-      homes.get(link.from) == frame.ends[2 * id].arm.node
-        and homes.get(link.to) == frame.ends[2 * id + 1].arm.node
-    }
-}
-
-spec fn reports_short_links(short_links: [ShortLink], frame: Frame) -> Bool {
-  (every short in short_links { is_true_of(short, frame) }) and every id in 0..frame.ends.size / 2 {
-    not frame.is_short(id) or is_reported(id, short_links)
-  }
-}
-
-spec fn is_true_of(short: ShortLink, frame: Frame) -> Bool {
-  frame.is_short(short.link)
-    and identical(short.length, frame.ends[2 * short.link].arm.length)
-    and identical(short.needed, frame.taken_from(short.link))
-}
-
-spec fn is_reported(id: Int, short_links: [ShortLink]) -> Bool {
-  any short in short_links { short.link == id }
-}
-
-spec fn borders_its_band(edge: Edge, bands: [Band]) -> Bool {
-  :link(id, side) = edge.source else return true
-  band = bands.get(id) else return false
-  match side {
-    :right => rings.are_same(edge.from, band.from.right) and rings.are_same(edge.to, band.to.right)
-    :left => rings.are_same(edge.from, band.to.left) and rings.are_same(edge.to, band.from.left)
-  }
-}
-
-// A swallowed link names a junction that lists it, and no other junction does.
-spec fn is_band_or_swallowed(id: Int, body: Body, junctions: Map<Int, MergedJunction>) -> Bool {
-  match body {
-    :band(_) => every _, junction in junctions { not junction.swallowed.has(id) }
-    :swallowed(_, name) => junctions.has(name)
-      and every other, junction in junctions { junction.swallowed.has(id) == (other == name) }
-  }
-}
-
-spec fn is_body_of(body: Body, id: Int, links: [Link], frame: Frame, plan: MergePlan) -> Bool {
-  0 <= id < links.size
-    and id < plan.is_swallowed.size
-    and body.label() == links[id].label
-    and match body {
-      :band(band) =>
-        not plan.is_swallowed[id] and is_whole_band(band) and polygons.has_flanks(band, frame, id)
-      :swallowed(_, name) =>
-        plan.is_swallowed[id] and plan.names.get(links[id].from) is some(some(it)) and it == name
-    }
-}
-
-spec fn is_whole_band(band: Band) -> Bool {
-  band.has_straight_ends()
-    and band.from.are_in(band.polygon)
-    and band.to.are_in(band.polygon)
-    and signed_area(band.polygon) > 0.0
-}
-
-spec fn meets_its_bodies(junction: Junction, links: [Link], bodies: [Body]) -> Bool {
-  bodies.size == links.size and every id, link in links {
-    if bodies[id] is :band(band) {
-      (link.from != junction.node or band.from.are_in(junction.polygon))
-        and (link.to != junction.node or band.to.are_in(junction.polygon))
-    }
-  }
-}
-
-spec fn merged_meets_its_bodies(junction: MergedJunction, links: [Link], bodies: [Body]) -> Bool {
-  bodies.size == links.size and every id, link in links {
-    if bodies[id] is :band(band) {
-      (not junction.nodes.has(link.from) or junction.has_corners(band.from))
-        and (not junction.nodes.has(link.to) or junction.has_corners(band.to))
-    }
-  }
-}
-
-spec fn meets_its_bands(junction: Junction, links: [Link], bands: [Band]) -> Bool {
-  bands.size == links.size and every id, link in links {
-    (link.from != junction.node or bands[id].from.are_in(junction.polygon))
-      and (link.to != junction.node or bands[id].to.are_in(junction.polygon))
-  }
-}
-
-spec fn has_no_gap(node: Int, links: [Link], bands: [Band], junctions: [Junction]) -> Bool {
-  (any junction in junctions { junction.node == node }) or ends_coincide(node, links, bands)
-}
-
-// Unless a band's end at the node is a single point, every other band there ends on its corners.
-spec fn ends_coincide(node: Int, links: [Link], bands: [Band]) -> Bool {
-  bands.size == links.size and every id, link in links {
-    every other_id, other in links {
-      not (network.touches(links, id, node) and network.touches(links, other_id, node))
-        or end_at(node, link, bands[id]).spans(end_at(node, other, bands[other_id]))
-    }
-  }
-}
-
-spec fn end_at(node: Int, link: Link, band: Band) -> Corners {
-  if link.from == node { band.from } else { band.to }
-}
-
-spec fn lists_its_links(junction: Junction, nodes: [Point], links: [Link]) -> Bool {
-  (node, ids) = (junction.node, junction.links)
-  (every id in ids { network.touches(links, id, node) })
-    and (every id in 0..links.size { not network.touches(links, id, node) or ids.has(id) })
-    and every at in 1..ids.size {
-      not (bearing(node, links[ids[at - 1]], nodes) > bearing(node, links[ids[at]], nodes))
-    }
-}
-
-// The angle at which a link leaves one of its nodes, counterclockwise from the x axis.
-spec fn bearing(node: Int, link: Link, nodes: [Point]) -> F64 {
-  forward = network.direction_of(link, nodes)
-  direction = if link.from == node { forward } else { -forward }
-  direction.y.atan2(direction.x)
 }

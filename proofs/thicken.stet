@@ -134,3 +134,28 @@ spec fn has_its_arms(
       or junction.has_corners(frame.corners_of(id))
   }
 }
+
+// Each link ends at the homes of its nodes.
+spec fn ends_at_homes(frame: Frame, homes: [Size], links: [Link]) -> Bool {
+  frame.fans.size == homes.size
+    and frame.ends.size == 2 * links.size
+    and frame.has_fans()
+    and groups.are_names(homes)
+    and (every end in frame.ends { homes[end.arm.node] == end.arm.node })
+    and every id, link in links {
+      homes.get(link.from) == frame.ends[2 * id].arm.node
+        and homes.get(link.to) == frame.ends[2 * id + 1].arm.node
+    }
+}
+
+spec fn is_body_of(body: Body, id: Int, links: [Link], frame: Frame, plan: MergePlan) -> Bool {
+  0 <= id < links.size
+    and id < plan.is_swallowed.size
+    and body.label() == links[id].label
+    and match body {
+      :band(band) =>
+        not plan.is_swallowed[id] and is_whole_band(band) and polygons.has_flanks(band, frame, id)
+      :swallowed(_, name) =>
+        plan.is_swallowed[id] and plan.names.get(links[id].from) is some(some(it)) and it == name
+    }
+}

@@ -1,9 +1,10 @@
-import ./network { Link, arms_of }
+import ./frame { frame_of }
+import ./network { Link }
 import /tests/geometry { is_ring, points, total_area }
 import /tests/networks { link }
 
 fn footprint(part: Part, pairs: [(F64, F64)], links: [Link], miter_limit: F64 = 4.0) -> Region {
-  frame = Frame(pairs.size, arms_of(points(pairs), links), miter_limit)
+  frame = frame_of(points(pairs), links, miter_limit)
   var footprints = Footprints(frame, miter_limit)
   for node in 0..pairs.size { footprints.add_around(frame, node) }
   footprints.of(part)

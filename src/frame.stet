@@ -7,7 +7,7 @@ part proofs/frame
 import ./corners { is_allowed, stops_of }
 import ./cycles { are_below, cycles_of, is_one_to_one }
 import ./fans { Fan, fans_of, has_every_arm, is_clash, is_counterclockwise, is_fan_of, next_in }
-import ./network { Arm, Point, Problem, from_arm, link_of, opposite, to_arm }
+import ./network { Arm, Link, Point, Problem, from_arm, link_of, opposite, to_arm }
 import ./rims { Rim, is_on_border, rims_of, stop_at_rims }
 import ./rings
 import ./trims { End, Flank, bend_of, flank_of, is_too_short }
@@ -44,6 +44,33 @@ pub data Border { node: Size, ring: List<Point>, gates: List<Gate> }
 
 // Where an arm's band meets a border, which then runs through `turns` to the next gate.
 pub data Gate { arm: Size, corners: Corners, turns: List<Point> }
+
+// Checks a network, and returns its frame.
+pub fn frame_of(nodes: [Point], links: [Link], miter_limit: F64) -> Frame fails Problem {
+  claim never panics
+  claim if fails problem {
+    problem is not :bad_miter_limit and network.is_fair(problem, nodes, links)
+  }
+
+  claim if succeeds {
+    (every node in nodes { node.is_finite() })
+      and every link in links { network.is_well_formed(link, nodes.size) }
+  }
+
+  claim if succeeds {
+    result.fans.size == nodes.size and network.are_arms_of(result.arms(), nodes, links)
+  }
+
+  claim if succeeds {
+    result.has_fans() and result.has_loops() and result.keeps_limit(miter_limit)
+  }
+
+  claim if succeeds {
+    every end in result.ends { end.arm.has_length() }
+  }
+
+  Frame(nodes.size, network.arms_of(nodes, links), miter_limit)
+}
 
 pub fn Frame.new(node_count: Size, arms: [Arm], miter_limit: F64) -> Frame fails Problem {
   proved require arms.size % 2 == 0 and every arm in arms { arm.node < node_count }

@@ -1,7 +1,8 @@
 import math { tau }
 import random { Rng }
 import vectors { vec2 }
-import ./network { Link, arms_of }
+import ./frame { frame_of }
+import ./network { Link }
 import /tests/geometry { heading, winding }
 
 fn polar(angle: F64, radius: F64) -> Point { heading(angle) * radius }
@@ -22,7 +23,7 @@ fn random_star(edit rng: Rng) -> Frame {
     Link { from: 0, to: at + 1, left, right }
   })
 
-  Frame(count + 1, arms_of([vec2(0.0, 0.0)] + tips, links), 4.0)
+  frame_of([vec2(0.0, 0.0)] + tips, links, 4.0)
 }
 
 test "the part of a junction around some points covers just what the whole junction does" (
