@@ -9,7 +9,6 @@ part proofs/terms, proofs/thicken
 
 import ./src/fans
 import ./src/frame { Border, Frame, frame_of }
-import ./src/groups
 import ./src/merge_plan { MergePlan }
 import ./src/merged_junctions
 import ./src/network
@@ -17,7 +16,7 @@ import ./src/outlines
 import ./src/polygons
 import ./src/reports { is_reported, reports_short_links, short_links_of }
 import ./src/rings
-import ./src/strays { Tidy }
+import ./src/strays { Shrunk, shrink_strays }
 
 pub type Point = network.Point
 pub type Link = network.Link
@@ -248,9 +247,9 @@ pub fn lay_out_merged(
   // A hole that isn't under the size is as it would be with a size of 0, and so is its junction's
   // polygon. No hole is made.
   claim if succeeds
-      and tidy_of(nodes, links, miter_limit) returns tidy
-      and merge_plan.plan_of(tidy.frame, tidy.homes, miter_limit) returns plan
-      and merged_junctions.build(tidy.frame, plan, 0.0) returns open {
+      and shrink_strays(nodes, links, miter_limit) returns shrunk
+      and merge_plan.plan_of(shrunk, miter_limit) returns plan
+      and merged_junctions.build(shrunk.frame, plan, 0.0) returns open {
     merged_junctions.keeps_large_holes(open.junctions, result.merged_junctions, min_hole_area)
   }
 
@@ -265,14 +264,13 @@ pub fn lay_out_merged(
   }
 
   if not (miter_limit >= 1.0) { fail :bad_miter_limit }
-  var tidy = tidy_of(nodes, links, miter_limit)
-  short_links = reports_of(tidy)
-  var frame = take tidy.frame
-  homes = take tidy.homes
-  plan = merge_plan.plan_of(frame, homes, miter_limit)
-  built = merged_junctions.build(frame, plan, min_hole_area)
-  proof merged_junctions.junctions_keep_large_holes(frame, plan, min_hole_area)
-  spec unmerged = frame
+  shrunk = shrink_strays(nodes, links, miter_limit)
+  short_links = shrunk.short_links()
+  plan = merge_plan.plan_of(shrunk, miter_limit)
+  built = merged_junctions.build(shrunk.frame, plan, min_hole_area)
+  proof merged_junctions.junctions_keep_large_holes(shrunk.frame, plan, min_hole_area)
+  spec unmerged = shrunk
+  var frame = shrunk.frame
   frame.rewire(built.borders, plan.is_swallowed)
 
   var bodies = List<Body>(), junctions = List<Junction>()
@@ -289,7 +287,7 @@ pub fn lay_out_merged(
 
   for node, name in plan.names {
     if name is none and polygons.junction_at(frame, node) is some(junction) {
-      proof unmerged_node_has_its_bands(node, unmerged, homes, links, plan)
+      proof unmerged_node_has_its_bands(node, unmerged, links, plan)
       proof bodies_follow_cuts(junction, frame, links, bodies)
       junctions.push(junction)
     }
@@ -298,8 +296,8 @@ pub fn lay_out_merged(
   prove every _, junction in built.junctions {
     merged_meets_its_bodies(junction, links, bodies)
   } by {
-    arms_follow_gates(junction, built.junctions, built.borders, unmerged, frame, plan)
-    bodies_follow_gates(junction, unmerged, frame, plan, links, bodies)
+    arms_follow_gates(junction, built.junctions, built.borders, unmerged.frame, frame, plan)
+    bodies_follow_gates(junction, unmerged.frame, frame, plan, links, bodies)
   }
 
   MergedLayout {
@@ -309,46 +307,4 @@ pub fn lay_out_merged(
     outlines: outlines.outlines_of(frame) + outlines.bare_outlines_of(built.borders),
     short_links,
   }
-}
-
-fn tidy_of(nodes: [Point], links: [Link], miter_limit: F64) -> Tidy fails Problem {
-  claim never panics
-  claim if fails problem {
-    problem is not :bad_miter_limit and network.is_fair_when_merging(problem, nodes, links)
-  }
-
-  claim if succeeds {
-    (every node in nodes { node.is_finite() })
-      and every link in links { network.is_well_formed(link, nodes.size) }
-  }
-
-  claim if succeeds {
-    result.homes.size == nodes.size and ends_at_homes(result.frame, result.homes, links)
-  }
-
-  claim if succeeds and frame_of(nodes, links, miter_limit) returns plain {
-    network.has_tiny_link(nodes, links)
-      or (identical(result.frame, plain) and result.strays.is_empty())
-  }
-
-  arms = network.arms_of(nodes, links, is_merging: true)
-  prove if not network.has_tiny_link(nodes, links) {
-    every arm in arms { not arm.may_be_stray() }
-  } by {
-    network.only_tiny_links_may_be_stray(arms, nodes, links)
-  }
-
-  strays.tidy_of(nodes.size, arms, miter_limit)
-}
-
-// A stray link is too short in the frame, but has no length left there to report.
-fn reports_of(tidy: Tidy) -> List<ShortLink> {
-  claim never panics
-  claim every short in result { tidy.frame.is_short(short.link) }
-  claim not tidy.strays.is_empty() or identical(result, short_links_of(tidy.frame))
-
-  short_links_of(tidy.frame).map(short => match tidy.strays.get(short.link) {
-    some(stray) => ShortLink { ..short, length: stray.length, needed: stray.needed }
-    none => short
-  })
 }

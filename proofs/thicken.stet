@@ -38,14 +38,10 @@ proof fn bands_follow_cuts(node: Size, frame: Frame, links: [Link], bands: [Band
 
 // A node that has links is its own home. Those that aren't swallowed have a length, and so are in
 // its fan.
-proof fn unmerged_node_has_its_bands(
-  node: Size,
-  frame: Frame,
-  homes: [Size],
-  links: [Link],
-  plan: MergePlan,
-) {
-  require ends_at_homes(frame, homes, links) and plan.fits(frame)
+proof fn unmerged_node_has_its_bands(node: Size, shrunk: Shrunk, links: [Link], plan: MergePlan) {
+  spec frame = shrunk.frame
+
+  require shrunk.has_links(links) and plan.fits(frame)
   require node < frame.fans.size and frame.fans[node].size > 0
   require every id, is_swallowed in plan.is_swallowed {
     is_swallowed or merge_plan.has_room(frame, id)
@@ -133,19 +129,6 @@ spec fn has_its_arms(
       or plan.is_swallowed[id / 2]
       or junction.has_corners(frame.corners_of(id))
   }
-}
-
-// Each link ends at the homes of its nodes.
-spec fn ends_at_homes(frame: Frame, homes: [Size], links: [Link]) -> Bool {
-  frame.fans.size == homes.size
-    and frame.ends.size == 2 * links.size
-    and frame.has_fans()
-    and groups.are_names(homes)
-    and (every end in frame.ends { homes[end.arm.node] == end.arm.node })
-    and every id, link in links {
-      homes.get(link.from) == frame.ends[2 * id].arm.node
-        and homes.get(link.to) == frame.ends[2 * id + 1].arm.node
-    }
 }
 
 spec fn is_body_of(body: Body, id: Int, links: [Link], frame: Frame, plan: MergePlan) -> Bool {

@@ -1,15 +1,18 @@
 // Sorts the links around each node.
 
-import ./network { Arm, Point, Problem, link_of }
+import ./network { Arm, Network, Point, Problem, link_of }
 
 // The arms at one node, counterclockwise, as positions in the list of all arms.
 pub type Fan = List<Size>
 
 // Returns the fan of each node. A link with no length has no direction, and so is in no fan.
-pub fn fans_of(node_count: Size, arms: [Arm]) -> List<Fan> fails Problem {
-  proved require every arm in arms { arm.node < node_count }
+pub fn fans_of(network: Network) -> List<Fan> fails Problem {
+  spec arms = network.arms
 
-  claim if succeeds { result.size == node_count and has_every_arm(result, arms) }
+  claim if succeeds {
+    result.size == network.node_count and has_every_arm(result, arms)
+  }
+
   claim if succeeds {
     every node, fan in result { is_fan_of(fan, node, arms) }
   }
@@ -20,9 +23,9 @@ pub fn fans_of(node_count: Size, arms: [Arm]) -> List<Fan> fails Problem {
 
   claim if fails problem { is_clash(problem, arms) }
 
-  fans = sorted_fans(node_count, arms)
+  fans = sorted_fans(network.node_count, network.arms)
   for node, fan in fans {
-    if clashes_at(fan, arms).first() is some((a, b)) {
+    if clashes_at(fan, network.arms).first() is some((a, b)) {
       fail :same_direction(node, link_of(min(a, b)), link_of(max(a, b)))
     }
   }
@@ -31,13 +34,11 @@ pub fn fans_of(node_count: Size, arms: [Arm]) -> List<Fan> fails Problem {
 }
 
 // Returns every two neighboring arms that leave a node in the same direction.
-pub fn clashes_in(node_count: Size, arms: [Arm]) -> List<(Size, Size)> {
-  proved require every arm in arms { arm.node < node_count }
-
+pub fn clashes_in(network: Network) -> List<(Size, Size)> {
   claim never panics
-  claim every clash in result { clash.0 < arms.size and clash.1 < arms.size }
+  claim every clash in result { clash.0 < network.arms.size and clash.1 < network.arms.size }
 
-  sorted_fans(node_count, arms).flat_map(fan => clashes_at(fan, arms))
+  sorted_fans(network.node_count, network.arms).flat_map(fan => clashes_at(fan, network.arms))
 }
 
 fn sorted_fans(node_count: Size, arms: [Arm]) -> List<Fan> {

@@ -1,11 +1,11 @@
 import vectors { vec2 }
-import ./network { Link, Point, arms_of }
+import ./network { Link, Point, network_of }
 
 // Joins the origin to each tip, and returns the links in their order around it.
 fn order_of(tips: [Point]) -> List<Size> {
   nodes: List<Point> = [vec2(0.0, 0.0)] + tips
   links = List.filled_by(tips.size, tip => Link { from: 0, to: tip + 1, left: 1.0, right: 1.0 })
-  fans_of(nodes.size, arms_of(nodes, links))[0].map(link_of)
+  fans_of(network_of(nodes, links))[0].map(link_of)
 }
 
 test "links are sorted counterclockwise" {

@@ -7,7 +7,7 @@ part proofs/frame
 import ./corners { is_allowed, stops_of }
 import ./cycles { are_below, cycles_of, is_one_to_one }
 import ./fans { Fan, fans_of, has_every_arm, is_clash, is_counterclockwise, is_fan_of, next_in }
-import ./network { Arm, Link, Point, Problem, from_arm, link_of, opposite, to_arm }
+import ./network { Arm, Link, Network, Point, Problem, from_arm, link_of, opposite, to_arm }
 import ./rims { Rim, is_on_border, rims_of, stop_at_rims }
 import ./rings
 import ./trims { End, Flank, bend_of, flank_of, is_too_short }
@@ -69,24 +69,22 @@ pub fn frame_of(nodes: [Point], links: [Link], miter_limit: F64) -> Frame fails 
     every end in result.ends { end.arm.has_length() }
   }
 
-  Frame(nodes.size, network.arms_of(nodes, links), miter_limit)
+  Frame(Network(nodes, links, arm => arm.has_length()), miter_limit)
 }
 
-pub fn Frame.new(node_count: Size, arms: [Arm], miter_limit: F64) -> Frame fails Problem {
-  proved require arms.size % 2 == 0 and every arm in arms { arm.node < node_count }
-  proved require every id, arm in arms { arm.is_as_long_as(arms[opposite(id)]) }
-
+pub fn Frame.new(given: Network, miter_limit: F64) -> Frame fails Problem {
   claim never panics
-  claim if fails problem { is_clash(problem, arms) }
+  claim if fails problem { is_clash(problem, given.arms) }
   claim if succeeds {
-    result.fans.size == node_count and identical(result.arms(), arms)
+    result.fans.size == given.node_count and identical(result.arms(), given.arms)
   }
 
   claim if succeeds {
     result.has_fans() and result.has_loops() and result.keeps_limit(miter_limit)
   }
 
-  arms_at = fans_of(node_count, arms)
+  arms = given.arms
+  arms_at = fans_of(given)
   var stops = stops_of(arms, arms_at, miter_limit)
   rims = arms_at.map(fan => rims_of(fan, arms, miter_limit, :endless))
   for at_node in rims {

@@ -5,10 +5,11 @@
 import ./bounds { Bounds, bounds_of }
 import ./footprints { Footprints, Part }
 import ./frame { Frame }
-import ./groups { Groups, are_names }
+import ./groups { Groups }
 import ./network { from_arm, link_of, opposite, to_arm }
 import ./polygons { junction_ring }
 import ./rings { signed_area }
+import ./strays { Shrunk }
 import ./strips { Span, contact_with }
 import ./trims { is_too_short }
 
@@ -36,25 +37,23 @@ type Planner {
   touched: List<Size>,            // The links that have new contacts.
 }
 
-// Each node counts as its home, which is itself unless stray links join it to a lower one. In the
-// frame, all links end at homes, so a stray one leads from its home back to that.
-pub fn plan_of(frame: Frame, homes: [Size], miter_limit: F64) -> MergePlan {
-  proved require homes.size == frame.fans.size and are_names(homes)
-  proved require every end in frame.ends { homes[end.arm.node] == end.arm.node }
+pub fn plan_of(shrunk: Shrunk, miter_limit: F64) -> MergePlan {
+  proved require shrunk.is_at_homes()
 
   claim never panics
-  claim result.fits(frame)
-  claim every node, home in homes { result.names[node] == result.names[home] }
+  claim result.fits(shrunk.frame)
+  claim every node, home in shrunk.homes { result.names[node] == result.names[home] }
 
   // Every link that's too short is swallowed, and a swallowed link's node is in a merged junction.
   claim every link, is_swallowed in result.is_swallowed {
     if is_swallowed {
-      result.names[frame.arm_along(link).node] is not none
+      result.names[shrunk.frame.arm_along(link).node] is not none
     } else {
-      has_room(frame, link)
+      has_room(shrunk.frame, link)
     }
   }
 
+  Shrunk { frame, homes, .. } = shrunk
   var planner = Planner(frame, miter_limit)
   var swallowed = short_links_in(frame)
   while not swallowed.is_empty() {
@@ -143,7 +142,7 @@ fn MergePlan.widen_flat_junctions(edit self, frame: Frame) {
     for id in fan {
       arm = frame.ends[id].arm
       band_length = arm.length - (@setbacks[id] + @setbacks[opposite(id)])
-      cuts.push((id, min(max(arm.stray_length(), arm.hairline()), band_length / 3.0)))
+      cuts.push((id, min(max(arm.width() / 100.0, arm.hairline()), band_length / 3.0)))
     }
   }
 

@@ -1,9 +1,8 @@
-import ./network { arms_between, arms_of }
+import ./strays { shrink_strays }
 import /tests/networks { Network }
 
 fn plan_for(network: Network) -> MergePlan {
-  frame = Frame(network.nodes.size, arms_of(network.nodes, network.links), 4.0)
-  plan_of(frame, List.filled_by(network.nodes.size, node => Size(node)), 4.0)
+  plan_of(shrink_strays(network.nodes, network.links, 4.0), 4.0)
 }
 
 fn MergePlan.swallowed(self) -> List<Int> {
@@ -38,10 +37,9 @@ test "a link of another junction may cross a band, as a bridge does" {
 test "a stray link merges its nodes, and cuts bands back only if they'd leave it no area" {
   (end, setbacks) =
     each(((0.0, 9.0), [1.0, 1.0]), ((9.0, 0.0), [0.02, 0.02]), ((0.03, 0.0), [0.02, 0.01]))
-  network = Network {}.add(1.0, [(-9, 0), (0, 0), end])
-  home = (Size(1), network.nodes[1])
-  frame = Frame(4, arms_of(network.nodes, network.links) + arms_between(home, home, 1.0, 1.0), 4.0)
-  plan = plan_of(frame, [0, 1, 2, 1], 4.0)
+  var network = Network {}.add(1.0, [(-9, 0), (0, 0), end])
+  _ = network.extend(1, network.nodes[1], 1.0)
+  plan = plan_for(network)
   expect plan.swallowed() == [2] and plan.names == [none, 1, none, 1]
   expect plan.setbacks[1..3] == setbacks
 }

@@ -1,12 +1,11 @@
 import ./merge_plan { plan_of }
-import ./network { arms_of }
+import ./strays { shrink_strays }
 import /tests/geometry { is_ring }
 import /tests/networks { Network }
 
 fn only_junction(network: Network) -> (MergedJunction, List<Border>) {
-  frame = Frame(network.nodes.size, arms_of(network.nodes, network.links), 4.0)
-  homes = List.filled_by(network.nodes.size, node => Size(node))
-  Built { junctions, borders } = build(frame, plan_of(frame, homes, 4.0), 0.0)
+  shrunk = shrink_strays(network.nodes, network.links, 4.0)
+  Built { junctions, borders } = build(shrunk.frame, plan_of(shrunk, 4.0), 0.0)
   [junction] = junctions.values() else panic("there isn't just one merged junction")
   (junction, borders)
 }

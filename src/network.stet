@@ -80,10 +80,10 @@ pub fn Arm.is_negligible(self, length: F64) -> Bool { length <= 10.0 * @toleranc
 
 pub fn Arm.has_length(self) -> Bool { not @is_negligible(@length) }
 
-// A link can only be stray if it's shorter than this.
-pub fn Arm.stray_length(self) -> F64 { @width() / 100.0 }
+// A link is tiny if it's shorter than this. Only a tiny link can be stray.
+pub fn Arm.tiny_length(self) -> F64 { @width() / 100.0 }
 
-pub fn Arm.may_be_stray(self) -> Bool { @length < @stray_length() }
+pub fn Arm.is_tiny(self) -> Bool { @length < @tiny_length() }
 
 // The widest gap that only rounding could have left, since each of its sides may have been moved.
 pub fn Arm.hairline(self) -> F64 { 2.0 * @tolerance }
@@ -101,10 +101,14 @@ pub fn opposite(arm: Size) -> Int {
   if arm % 2 == 0 { arm + 1 } else { arm - 1 }
 }
 
-// Checks a network, and returns the two arms of each link. When merging, a link that may be stray
-// needs no length.
-pub fn arms_of(nodes: [Point], links: [Link], is_merging: Bool = false) -> List<Arm> fails Problem {
-  claim if succeeds { result.size == 2 * links.size }
+// A network that has passed its checks, as the two arms of each link.
+pub type Network { pub readonly node_count: Size, pub readonly arms: List<Arm> }
+  claim @arms.size % 2 == 0 and every arm in @arms { arm.node < @node_count }
+  claim every id, arm in @arms { arm.is_as_long_as(@arms[opposite(id)]) }
+
+// A link that isn't long enough is refused for having no length.
+pub fn Network.new(nodes: [Point], links: [Link], is_long_enough: pure fn(Arm) -> Bool) -> Network
+    fails Problem {
   claim if succeeds {
     every link in links { is_well_formed(link, nodes.size) }
   }
@@ -113,10 +117,13 @@ pub fn arms_of(nodes: [Point], links: [Link], is_merging: Bool = false) -> List<
     every node in nodes { node.is_finite() }
   }
 
-  claim if succeeds { are_arms_of(result, nodes, links) }
-  claim if succeeds { identical(result, all_arms(nodes, links)) }
   claim if succeeds {
-    is_merging or every arm in result { arm.has_length() }
+    result.node_count == nodes.size and are_arms_of(result.arms, nodes, links)
+  }
+
+  claim if succeeds { identical(result.arms, all_arms(nodes, links)) }
+  claim if succeeds {
+    every arm in result.arms { is_long_enough(arm) }
   }
 
   claim if fails problem {
@@ -126,8 +133,54 @@ pub fn arms_of(nodes: [Point], links: [Link], is_merging: Bool = false) -> List<
   if nodes.find_where(node => not is_in_range(node)) is some(node) { fail :bad_position(node) }
 
   var arms = List<Arm>()
-  for id, link in links { arms.extend(checked_arms(nodes, id, link, is_merging)) }
-  arms
+  for id, link in links { arms.extend(checked_arms(nodes, id, link, is_long_enough)) }
+  Network { node_count: nodes.size, arms }
+}
+
+pub fn Network.link_count(self) -> Size { @arms.size / 2 }
+
+// Returns a link as it's seen from its `from` node.
+pub fn Network.arm_along(self, link: Size) -> read Arm {
+  proved require link < @link_count()
+
+  @arms[from_arm(link)]
+}
+
+pub fn Network.arms_of(self, link: Size) -> (Arm, Arm) {
+  proved require link < @link_count()
+
+  (@arms[from_arm(link)], @arms[to_arm(link)])
+}
+
+// Returns the network in which each link ends at the homes of its nodes. A home moves to its place,
+// if it's given one.
+pub fn Network.moved(self, homes: [Size], places: Map<Size, Point>) -> Network {
+  proved require homes.size == @node_count and every home in homes { home < @node_count }
+
+  claim never panics
+  claim result.node_count == @node_count and result.arms.size == @arms.size
+  claim every id, arm in result.arms { arm.node == homes[@arms[id].node] }
+
+  var arms = List<Arm>()
+  arms.reserve(@arms.size)
+  for link in 0..@link_count() {
+    (from, to) = @arms_of(link)
+    (start, end) = (homes[from.node], homes[to.node])
+    arms.extend(
+      arms_between(
+        (start, places.get(start) else from.origin),
+        (end, places.get(end) else to.origin),
+        from.left,
+        from.right,
+      )
+    )
+  }
+
+  Network { node_count: @node_count, arms }
+}
+
+pub spec fn Network.has_links(self, links: [Size]) -> Bool {
+  every link in links { link < @link_count() }
 }
 
 pub spec fn all_arms(nodes: [Point], links: [Link]) -> [Arm] {
@@ -139,15 +192,16 @@ pub spec fn all_arms(nodes: [Point], links: [Link]) -> [Arm] {
 }
 
 // A link's two arms are as long and as wide as it is.
-pub proof fn only_tiny_links_may_be_stray(arms: [Arm], nodes: [Point], links: [Link]) {
-  require are_arms_of(arms, nodes, links) and not has_tiny_link(nodes, links)
+pub proof fn tiny_arms_have_tiny_links(arms: [Arm], nodes: [Point], links: [Link]) {
+  require are_arms_of(arms, nodes, links)
 
-  claim every arm in arms { not arm.may_be_stray() }
+  claim every id, arm in arms { arm.is_tiny() == is_tiny_link(links[id / 2], nodes) }
 
-  prove every id, arm in arms { not arm.may_be_stray() } by {
+  prove every id, arm in arms { arm.is_tiny() == is_tiny_link(links[id / 2], nodes) } by {
     link = links[id / 2]
     prove identical(link.left + link.right, link.right + link.left)
-    prove not arms[2 * (id / 2)].may_be_stray() and not arms[2 * (id / 2) + 1].may_be_stray()
+    prove arms[2 * (id / 2)].is_tiny() == is_tiny_link(link, nodes)
+    prove arms[2 * (id / 2) + 1].is_tiny() == is_tiny_link(link, nodes)
   }
 }
 
@@ -155,13 +209,15 @@ spec fn end_at(node: Int, nodes: [Point]) -> (Size, Point) {
   (Size.of(node) else 0, nodes.get(node) else Point.zero())
 }
 
-// Whether a link is shorter than a hundredth of its total width, and so may be stray.
+// The link is shorter than a hundredth of its total width.
+pub spec fn is_tiny_link(link: Link, nodes: [Point]) -> Bool {
+  nodes.get(link.from) is some(from)
+    and nodes.get(link.to) is some(to)
+    and (to.x - from.x).hypot(to.y - from.y) < (link.left + link.right) / 100.0
+}
+
 pub spec fn has_tiny_link(nodes: [Point], links: [Link]) -> Bool {
-  any link in links {
-    nodes.get(link.from) is some(from)
-      and nodes.get(link.to) is some(to)
-      and (to.x - from.x).hypot(to.y - from.y) < (link.left + link.right) / 100.0
-  }
+  any link in links { is_tiny_link(link, nodes) }
 }
 
 pub spec fn are_arms_of(arms: [Arm], nodes: [Point], links: [Link]) -> Bool {
@@ -235,20 +291,24 @@ fn is_in_range(node: Point) -> Bool {
 
 fn is_width(width: F64) -> Bool { 0.0 <= width <= largest_number }
 
-fn checked_arms(nodes: [Point], id: Int, link: Link, is_merging: Bool) -> [Arm; 2] fails Problem {
+fn checked_arms(
+  nodes: [Point],
+  id: Int,
+  link: Link,
+  is_long_enough: pure fn(Arm) -> Bool,
+) -> [Arm; 2] fails Problem {
   from = nodes.get(link.from) else fail :unknown_node(id, link.from)
   to = nodes.get(link.to) else fail :unknown_node(id, link.to)
   if not (is_width(link.left) and is_width(link.right)) { fail :bad_width(id) }
 
   [arm, back] = arms_between((link.from, from), (link.to, to), link.left, link.right)
-  is_long_enough = arm.has_length() or (is_merging and arm.may_be_stray())
-  if link.from == link.to or not is_long_enough { fail :no_length(id) }
+  if link.from == link.to or not is_long_enough(arm) { fail :no_length(id) }
   if arm.is_negligible(arm.width()) { fail :no_width(id) }
   [arm, back]
 }
 
 // Returns the two arms of a link, given the number and the place of each of its nodes.
-pub fn arms_between(start: (Size, Point), end: (Size, Point), left: F64, right: F64) -> [Arm; 2] {
+fn arms_between(start: (Size, Point), end: (Size, Point), left: F64, right: F64) -> [Arm; 2] {
   (from, to) = (start.1, end.1)
   length = (to.x - from.x).hypot(to.y - from.y)
   direction = (to - from) / length

@@ -1,6 +1,6 @@
 import vectors { vec2 }
 import ./corners { Stop }
-import ./network { Link, arms_of }
+import ./network { Link, network_of }
 
 // How far from its node each end's side stops, on the left and the right of a link that runs east.
 data Reaches { left: (F64, F64) = (0.0, 0.0), right: (F64, F64) = (0.0, 0.0) }
@@ -8,7 +8,7 @@ data Reaches { left: (F64, F64) = (0.0, 0.0), right: (F64, F64) = (0.0, 0.0) }
 // Returns the ends of a link that runs east from the origin, with a left width of 1.
 fn ends(length: F64, reaches: Reaches, right: F64 = 2.0) -> (End, End) {
   link = Link { from: 0, to: 1, left: 1.0, right }
-  arms = arms_of([vec2(0.0, 0.0), vec2(length, 0.0)], [link])
+  arms = network_of([vec2(0.0, 0.0), vec2(length, 0.0)], [link]).arms
   (end(arms[0], reaches.left.0, reaches.right.0), end(arms[1], reaches.right.1, reaches.left.1))
 }
 
