@@ -6,7 +6,7 @@ import ./bounds { Bounds, bounds_of }
 import ./footprints { Footprints, Part }
 import ./frame { Frame }
 import ./groups { Groups }
-import ./network { from_arm, link_of, opposite, to_arm }
+import ./network { Arm, from_arm, link_of, opposite, to_arm }
 import ./polygons { junction_ring }
 import ./rings { signed_area }
 import ./strays { Shrunk }
@@ -30,9 +30,12 @@ data Contact { part: Part, span: Span }
 // A band is compared with a part only when their clusters join, and judged again only if it has a
 // new contact. So a round takes little time if little changes.
 type Planner {
-  plan: MergePlan,
+  is_swallowed: List<Bool>,
+  setbacks: List<F64>,
+  footprints: Footprints,
   groups: Groups,
-  clusters: List<Cluster?>,       // Each is kept by its lowest node, and leaves the others' empty.
+  // Only a merged node has one. A junction's is kept by its lowest node, and the others' are empty.
+  clusters: List<Cluster?>,
   contacts: List<List<Contact>>,  // For each link.
   touched: List<Size>,            // The links that have new contacts.
 }
@@ -53,23 +56,21 @@ pub fn plan_of(shrunk: Shrunk, miter_limit: F64) -> MergePlan {
     }
   }
 
-  Shrunk { frame, homes, .. } = shrunk
+  frame = shrunk.frame
   var planner = Planner(frame, miter_limit)
   var swallowed = short_links_in(frame)
   while not swallowed.is_empty() {
-    invariant every link, is_swallowed in planner.plan.is_swallowed {
+    invariant every link, is_swallowed in planner.is_swallowed {
       is_swallowed or swallowed.has(link) or has_room(frame, link)
     }
 
-    for link in swallowed { planner.plan.is_swallowed[link] = true }
+    for link in swallowed { planner.is_swallowed[link] = true }
     for link in swallowed { planner.join_ends(frame, link) }
     swallowed = planner.judge_touched(frame)
   }
 
-  var plan = planner.finish(frame)
-  plan.widen_flat_junctions(frame)
-  plan.names = List.filled_by(homes.size, node => plan.names[homes[node]])
-  plan
+  planner.give_junctions_area(frame)
+  planner.finish(shrunk)
 }
 
 fn short_links_in(frame: Frame) -> List<Size> {
@@ -91,12 +92,9 @@ fn Planner.new(frame: Frame, miter_limit: F64) -> Planner {
 
   (node_count, link_count) = (frame.fans.size, frame.link_count())
   Planner {
-    plan: MergePlan {
-      names: List.filled(node_count, none),
-      is_swallowed: List.filled(link_count, false),
-      setbacks: frame.ends.map(end => end.setback()),
-      footprints: Footprints(frame, miter_limit),
-    },
+    is_swallowed: List.filled(link_count, false),
+    setbacks: frame.ends.map(end => end.setback()),
+    footprints: Footprints(frame, miter_limit),
     groups: Groups(node_count),
     clusters: List.filled(node_count, none),
     contacts: List.filled(link_count, List<Contact>()),
@@ -104,57 +102,12 @@ fn Planner.new(frame: Frame, miter_limit: F64) -> Planner {
   }
 }
 
-fn Planner.finish(take self, frame: Frame) -> MergePlan {
-  proved require @fits(frame)
-
-  claim never panics
-  claim result.fits(frame) and identical(result.is_swallowed, old @plan.is_swallowed)
-  claim every id, end in frame.ends {
-    not result.is_swallowed[id / 2] or result.names[end.arm.node] is not none
-  }
-
-  var plan = take @plan, groups = take @groups
-  for id, end in frame.ends {
-    if plan.is_swallowed[link_of(id)] { plan.names[end.arm.node] = groups.name_of(end.arm.node) }
-  }
-
-  plan
-}
-
-// A junction that swallows only stray links has no area at a dead end, or where a road runs
-// straight on. It then takes a little of each band, and at least enough to survive rounding.
-fn MergePlan.widen_flat_junctions(edit self, frame: Frame) {
-  proved require @fits(frame)
-
-  claim never panics
-  claim @fits(frame) and identical((@names, @is_swallowed), (old @names, old @is_swallowed))
-
-  var cuts = List<(Size, F64)>()
-  for node, fan in frame.fans {
-    invariant every it in cuts { it.0 < @setbacks.size }
-
-    if @names[node] is none or fan.any(id => @is_swallowed[link_of(id)]) { continue }
-    area = signed_area(junction_ring(frame, node))
-    if not fan.any(id => frame.ends[id].arm.is_negligible(area / frame.ends[id].arm.width())) {
-      continue
-    }
-
-    for id in fan {
-      arm = frame.ends[id].arm
-      band_length = arm.length - (@setbacks[id] + @setbacks[opposite(id)])
-      cuts.push((id, min(max(arm.width() / 100.0, arm.hairline()), band_length / 3.0)))
-    }
-  }
-
-  for (id, cut) in cuts { @setbacks[id] += cut }
-}
-
 // Makes one cluster of those at the two ends of a link.
 fn Planner.join_ends(edit self, frame: Frame, link: Size) {
   proved require @fits(frame) and link < frame.link_count()
 
   claim never panics
-  claim @fits(frame) and identical(@plan.is_swallowed, old @plan.is_swallowed)
+  claim @fits(frame) and identical(@is_swallowed, old @is_swallowed)
 
   (from, to) = @names_at(frame, link)
   if from == to {
@@ -177,7 +130,7 @@ fn Planner.names_at(edit self, frame: Frame, link: Size) -> (Size, Size) {
   proved require @fits(frame) and link < frame.link_count()
 
   claim never panics
-  claim @fits(frame) and identical(@plan.is_swallowed, old @plan.is_swallowed)
+  claim @fits(frame) and identical(@is_swallowed, old @is_swallowed)
   claim result.0 < frame.fans.size and result.1 < frame.fans.size
 
   (from, to) = frame.nodes_of(link)
@@ -190,18 +143,18 @@ fn Planner.take_cluster(edit self, frame: Frame, node: Size) -> Cluster {
   proved require @fits(frame) and node < frame.fans.size
 
   claim never panics
-  claim @fits(frame) and identical(@plan.is_swallowed, old @plan.is_swallowed)
+  claim @fits(frame) and identical(@is_swallowed, old @is_swallowed)
   claim result.fits(frame)
 
   if replace(edit @clusters[node], Cluster {}) is some(cluster) { return cluster }
 
-  @plan.footprints.add_around(frame, node)
+  @footprints.add_around(frame, node)
   var cluster = Cluster {}
   @add_part(edit cluster, :node(node))
   for id in frame.fans[node] {
     link = link_of(id)
     @add_part(edit cluster, :link(link))
-    if @plan.is_swallowed[link] { continue }
+    if @is_swallowed[link] { continue }
 
     (right, left) = frame.sides_of(link)
     corners = [right.start, right.end, left.start, left.end]
@@ -212,9 +165,9 @@ fn Planner.take_cluster(edit self, frame: Frame, node: Size) -> Cluster {
 }
 
 fn Planner.add_part(self, edit cluster: Cluster, part: Part) {
-  proved require @plan.footprints.has(part)
+  proved require @footprints.has(part)
 
-  corners = @plan.footprints.of(part).join([])
+  corners = @footprints.of(part).join([])
   if not corners.is_empty() { cluster.parts.push((part, bounds_of(corners))) }
 }
 
@@ -227,16 +180,16 @@ fn Planner.find_contacts(
   proved require @fits(frame) and are_bands(bands, frame) and are_parts(parts, frame)
 
   claim never panics
-  claim @fits(frame) and identical(@plan.is_swallowed, old @plan.is_swallowed)
+  claim @fits(frame) and identical(@is_swallowed, old @is_swallowed)
   claim are_bands(bands, frame)
 
-  bands.retain(((link, _)) => not @plan.is_swallowed[link])
+  bands.retain(((link, _)) => not @is_swallowed[link])
   for (link, area) in bands {
     for (part, bounds) in parts {
       if not bounds.meets(area) or shares_a_node(frame, part, link) { continue }
 
       arm = frame.arm_along(link)
-      span = contact_with(@plan.footprints.of(part), arm, band_span(frame, link), arm.hairline())
+      span = contact_with(@footprints.of(part), arm, band_span(frame, link), arm.hairline())
         else continue
       @contacts[link].push(Contact { part, span })
       @touched.push(link)
@@ -273,7 +226,7 @@ fn Planner.judge_touched(edit self, frame: Frame) -> List<Size> {
   proved require @fits(frame)
 
   claim never panics
-  claim @fits(frame) and identical(@plan.is_swallowed, old @plan.is_swallowed)
+  claim @fits(frame) and identical(@is_swallowed, old @is_swallowed)
   claim every link in result { link < frame.link_count() }
 
   var links = replace(edit @touched, []), swallowed = List<Size>()
@@ -281,7 +234,7 @@ fn Planner.judge_touched(edit self, frame: Frame) -> List<Size> {
   links.dedup()
   for link in links {
     (near, far) = @setbacks_of(frame, link)
-    (@plan.setbacks[from_arm(link)], @plan.setbacks[to_arm(link)]) = (near, far)
+    (@setbacks[from_arm(link)], @setbacks[to_arm(link)]) = (near, far)
     arm = frame.arm_along(link)
     if arm.is_negligible(arm.length - (near + far)) { swallowed.push(link) }
   }
@@ -294,7 +247,7 @@ fn Planner.setbacks_of(edit self, frame: Frame, link: Size) -> (F64, F64) {
   proved require @fits(frame) and link < frame.link_count()
 
   claim never panics
-  claim @fits(frame) and identical(@plan.is_swallowed, old @plan.is_swallowed)
+  claim @fits(frame) and identical(@is_swallowed, old @is_swallowed)
 
   (from_end, to_end) = frame.ends_of(link)
   (arm, band) = (from_end.arm, band_span(frame, link))
@@ -318,6 +271,64 @@ fn Planner.setbacks_of(edit self, frame: Frame, link: Size) -> (F64, F64) {
   (near, far)
 }
 
+// A junction that swallows only stray links has no area at a dead end, or where a road runs
+// straight on. It then takes a little of each band.
+fn Planner.give_junctions_area(edit self, frame: Frame) {
+  proved require @fits(frame)
+
+  claim never panics
+  claim @fits(frame) and identical(@is_swallowed, old @is_swallowed)
+
+  var cuts = List<(Size, F64)>()
+  for node, fan in frame.fans {
+    invariant every it in cuts { it.0 < @setbacks.size }
+
+    if @clusters[node] is none or fan.any(id => @is_swallowed[link_of(id)]) { continue }
+    area = signed_area(junction_ring(frame, node))
+    if not fan.any(id => frame.ends[id].arm.is_negligible(area / frame.ends[id].arm.width())) {
+      continue
+    }
+
+    for id in fan {
+      arm = frame.ends[id].arm
+      cuts.push((id, cut_depth(arm, arm.length - (@setbacks[id] + @setbacks[opposite(id)]))))
+    }
+  }
+
+  for (id, cut) in cuts { @setbacks[id] += cut }
+}
+
+// Returns how much of a band a flat junction takes. That's enough to survive rounding, unless the
+// band can't spare it.
+fn cut_depth(arm: Arm, band_length: F64) -> F64 {
+  min(max(arm.width() / 100.0, arm.hairline()), band_length / 3.0)
+}
+
+// A node is in the junction that its home is in.
+fn Planner.finish(take self, shrunk: Shrunk) -> MergePlan {
+  proved require @fits(shrunk.frame) and shrunk.is_at_homes()
+
+  claim never panics
+  claim result.fits(shrunk.frame) and identical(result.is_swallowed, old @is_swallowed)
+  claim every node, home in shrunk.homes { result.names[node] == result.names[home] }
+  claim every id, end in shrunk.frame.ends {
+    not result.is_swallowed[id / 2] or result.names[end.arm.node] is not none
+  }
+
+  var is_merged = List.filled(shrunk.homes.size, false)
+  for id, end in shrunk.frame.ends {
+    if @is_swallowed[link_of(id)] { is_merged[end.arm.node] = true }
+  }
+
+  lowest = @groups.names()
+  MergePlan {
+    names: shrunk.homes.map(home => if is_merged[home] { lowest[home] } else { none }),
+    is_swallowed: take @is_swallowed,
+    setbacks: take @setbacks,
+    footprints: take @footprints,
+  }
+}
+
 pub spec fn has_room(frame: Frame, link: Int) -> Bool {
   frame.ends.get(2 * link) is some(end) and end.arm.has_length() and not frame.is_short(link)
 }
@@ -331,7 +342,9 @@ pub spec fn MergePlan.fits(self, frame: Frame) -> Bool {
 }
 
 spec fn Planner.fits(self, frame: Frame) -> Bool {
-  @plan.fits(frame)
+  @is_swallowed.size == frame.link_count()
+    and @setbacks.size == frame.ends.size
+    and @footprints.fits(frame)
     and @groups.parents.size == frame.fans.size
     and @clusters.size == frame.fans.size
     and @contacts.size == frame.link_count()
