@@ -5,12 +5,14 @@
 // that's within rounding of it. So a ring is always still closed, the two sides of a hairline gap
 // become one edge, and every vertex is clearly on one side of each edge that's left.
 
-import ./cycles { are_below }
+import ./directions { quicker_direction, span_of, usual_direction }
 import ./network { Point }
+import ./rows { rows_of }
 
-// Rounding may move a point by this share of its coordinates. That's more than the tolerance at the
-// tip of a long miter.
-const far_precision = 4e-15
+// A few sums and products may move a point by this share of its coordinates. That's more than the
+// tolerance at the tip of a long miter. It's under the 6.25e-15 that a merged junction's union gets
+// as its tolerance, so that it leaves nearer points alone.
+const coordinate_precision = 4e-15
 
 // Vertices are kept this many tolerances apart. It's over the square root of 2, so that bending an
 // edge through a vertex always gives two shorter ones.
@@ -21,18 +23,6 @@ const rounds_per_tolerance = 8
 
 // By then the tolerance is far larger than the whole drawing.
 const max_doublings = 64
-
-// Vertices are usually swept in this direction. A sweep is slow along a line that's square to it,
-// and few drawings have long lines at this angle.
-const usual_direction = Point { x: 0.8910065241883679, y: 0.4539904997395468 }
-
-// A sweep is quick enough if there are this few edges, or it compares each with this many others.
-const few_edges = 128
-const pairs_per_edge = 32.0
-
-// One edge in this many is looked at, to tell how slow a sweep would be. It's a prime, so that it's
-// seldom in step with a pattern.
-const sample_step = 17
 
 pub data Vertex {
   point: Point,
@@ -91,7 +81,11 @@ pub fn Mesh.add_tie(edit self, from: Point, to: Point, tag: Size? = none) {
 pub fn Mesh.settle(edit self) {
   claim never panics
 
-  @choose_direction()
+  if quicker_direction(@edges, edge => @ends_of(edge), @tolerance) is some(direction) {
+    @direction = direction
+    @vertices = @vertices.map(vertex => @vertex_at(vertex.point))
+  }
+
   for _ in 0..max_doublings {
     for _ in 0..rounds_per_tolerance {
       @weld()
@@ -116,7 +110,7 @@ pub fn Mesh.usual_order(self) -> List<Size> {
 
   var ids = List.filled_by(@edges.size, id => Size(id))
   if @direction == usual_direction { return ids }
-  spans = @edges.map(edge => @span_of(edge, usual_direction))
+  spans = @edges.map(edge => span_of(@ends_of(edge), usual_direction))
   ids.sort_by(id => spans[id])
   ids
 }
@@ -125,46 +119,14 @@ fn Mesh.vertex_at(self, point: Point) -> Vertex {
   Vertex {
     point,
     turned: Point { x: @direction.dot(point), y: @direction.cross(point) },
-    tolerance: max(@tolerance, far_precision * point.max_abs_component()),
+    tolerance: max(@tolerance, coordinate_precision * point.max_abs_component()),
   }
 }
 
-// Turns the sweep if it would be slow, and one of a few other directions is much quicker.
-fn Mesh.choose_direction(edit self) {
-  claim never panics
-
-  if @edges.size <= few_edges { return }
-  usual = @pairs_in(usual_direction)
-  if usual <= pairs_per_edge * F64(@edges.size) { return }
-
-  // They're a radian apart, so no regular drawing has lines that are square to many of them.
-  others = List.filled_by(7, at => Point { x: F64(at).cos(), y: F64(at).sin() })
-  best = others.min_by(direction => @pairs_in(direction)) else return
-  if 2.0 * @pairs_in(best) > usual { return }
-  @direction = best
-  @vertices = @vertices.map(vertex => @vertex_at(vertex.point))
-}
-
-// Returns about how many pairs of edges a sweep would compare.
-fn Mesh.pairs_in(self, direction: Point) -> F64 {
-  claim never panics
-
-  var spans = List<(F64, F64)>(), pairs = 0.0
-  for id in 0..@edges.size by sample_step { spans.push(@span_of(@edges[id], direction)) }
-  spans.sort_by(((start, _)) => start)
-  for at, (_, end) in spans {
-    pairs += F64(spans[at + 1..].partition_point(((start, _)) => start <= end + @tolerance))
-  }
-
-  pairs * F64(sample_step * sample_step)
-}
-
-// Returns where a sweep comes to an edge, and where it leaves it.
-fn Mesh.span_of(self, edge: Edge, direction: Point) -> (F64, F64) {
+fn Mesh.ends_of(self, edge: Edge) -> (Point, Point) {
   proved require edge.is_below(@vertices.size)
 
-  (a, b) = (direction.dot(@vertices[edge.from].point), direction.dot(@vertices[edge.to].point))
-  (min(a, b), max(a, b))
+  (@vertices[edge.from].point, @vertices[edge.to].point)
 }
 
 // Merges vertices that are too near each other, and puts the rest in the order of the sweep.
@@ -294,6 +256,11 @@ pub fn Line.offset_of(self, vertex: Vertex) -> F64 { @direction.cross(vertex.tur
 
 fn Line.along(self, vertex: Vertex) -> F64 { @direction.dot(vertex.turned - @anchor) }
 
+// Returns how far the edge reaches across the sweep, with room for rounding.
+fn Line.span_across(self) -> (F64, F64) {
+  (min(@from.y, @to.y) - 2.0 * @margin, max(@from.y, @to.y) + 2.0 * @margin)
+}
+
 // Returns how far all of another edge is to one side of this one's line. It's negative if that
 // isn't so.
 fn Line.clearance_of(self, other: Line) -> F64 {
@@ -307,9 +274,9 @@ fn Mesh.find_splits(edit self) -> List<Split> {
   claim @has_all(result)
 
   lines = @edges.map(edge => @line_of(edge))
-  (rows, first_rows) = rows_of(lines)
+  rows = rows_of(lines, line => line.span_across())
   var splits = List<Split>()
-  for row, ids in rows {
+  for row, ids in rows.edges {
     for at, first in ids {
       line = lines[first]
       for second in ids[at + 1..] {
@@ -319,7 +286,7 @@ fn Mesh.find_splits(edit self) -> List<Split> {
         if max(line.clearance_of(other), other.clearance_of(line)) > margin { continue }
 
         // Two edges may share several rows, and are only split in the first of those.
-        if max(first_rows[first], first_rows[second]) < row { continue }
+        if max(rows.firsts[first], rows.firsts[second]) < row { continue }
         crosses = @passes_through(first, line, @edges[second], edit splits)
         is_crossed = @passes_through(second, other, @edges[first], edit splits)
         if crosses and is_crossed {
@@ -333,42 +300,6 @@ fn Mesh.find_splits(edit self) -> List<Split> {
   }
 
   splits
-}
-
-// Cuts the plane into rows that run along the sweep, and are a few times as tall as most edges. An
-// edge of a fine net is then compared with its neighbors, and not with all that the sweep crosses.
-// Returns the edges that come near each row, and the first row of each edge.
-fn rows_of(lines: [Line]) -> (List<List<Size>>, List<Size>) {
-  claim never panics
-  claim result.1.size == lines.size and are_below(result.0, lines.size)
-
-  if lines.size <= few_edges {
-    return ([List.filled_by(lines.size, id => Size(id))], List.filled(lines.size, Size(0)))
-  }
-
-  spans = lines.map(line => {
-    (
-      min(line.from.y, line.to.y) - 2.0 * line.margin,
-      max(line.from.y, line.to.y) + 2.0 * line.margin,
-    )
-  })
-
-  var bottom = F64.infinity(), top = -F64.infinity(), total = 0.0
-  for (low, high) in spans {
-    (bottom, top, total) = (min(bottom, low), max(top, high), total + (high - low))
-  }
-
-  height = max(4.0 * total, top - bottom) / F64(lines.size)
-  last = ((top - bottom) / height).to_int_clamped(0, lines.size)
-
-  var rows = List.filled(last + 1, List<Size>()), first_rows = List<Size>()
-  for id, (low, high) in spans {
-    first = ((low - bottom) / height).to_int_clamped(0, last)
-    for row in first..=((high - bottom) / height).to_int_clamped(0, last) { rows[row].push(id) }
-    first_rows.push(first)
-  }
-
-  (rows, first_rows)
 }
 
 // Whether the ends of `other` are clearly on opposite sides of an edge's line. If one of them is on
@@ -412,7 +343,7 @@ fn Mesh.crossing(self, edge: Edge, line: Line, other: Edge) -> Point {
   }
 
   // This makes it exact if both edges run along the axes.
-  (from, to) = (@vertices[edge.from].point, @vertices[edge.to].point)
+  (from, to) = @ends_of(edge)
   point.max(from.min(to)).min(from.max(to))
 }
 

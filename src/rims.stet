@@ -18,8 +18,9 @@ import ./skyline { Skyline, Vertex, is_on_any }
 const horizon = 1e20
 
 // Rounding may move a point by this share of its distance from the node. That's more than an arm's
-// tolerance if the point is far beyond the arm's end.
-const far_precision = 1e-14
+// tolerance if the point is far beyond the arm's end. It's coarser than a mesh's precision, since
+// these points are found from angles, and a skyline leaves out slivers of up to 5e-15 radians.
+const angle_precision = 1e-14
 
 // The border between two neighboring arms, where wider links reach out past their own corner. It
 // leaves the left side of `first`, and runs through its points to the right side of `second`.
@@ -278,7 +279,7 @@ fn are_on_path(points: [Point], path: [Point], tolerance: F64) -> Bool {
 }
 
 fn is_rounding(distance: F64, point: Point, tolerance: F64) -> Bool {
-  distance <= max(tolerance, far_precision * point.max_abs_component())
+  distance <= max(tolerance, angle_precision * point.max_abs_component())
 }
 
 pub spec fn Rim.is_below(self, count: Int) -> Bool { @first < count and @second < count }
