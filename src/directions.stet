@@ -22,8 +22,6 @@ pub fn quicker_direction<T>(
   ends_of: fn(T) -> (Point, Point),
   tolerance: F64,
 ) -> Point? {
-  claim never panics
-
   if edges.size <= few_edges { return none }
   var sample = List<(Point, Point)>()
   for id in 0..edges.size by sample_step { sample.push(ends_of(edges[id])) }

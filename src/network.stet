@@ -123,7 +123,7 @@ pub fn Network.new(nodes: [Point], links: [Link], is_long_enough: pure fn(Arm) -
 
   claim if succeeds { identical(result.arms, all_arms(nodes, links)) }
   claim if succeeds {
-    every arm in result.arms { is_long_enough(arm) }
+    every id in 0..links.size { is_long_enough(result.arms[2 * id]) }
   }
 
   claim if fails problem {

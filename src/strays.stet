@@ -104,6 +104,8 @@ fn undrawable_strays(given: Network) -> Knots {
 
   var strays = Knots(given, Set())
   loop {
+    invariant identical(strays.given, given)
+
     remaining = strays.shrunk()
     var found = without_length(remaining, strays.links)
     if found.is_empty() { found = steps_back(given, remaining) }
@@ -144,10 +146,12 @@ fn short_strays(strays: Knots, frame: Frame) -> List<Size> {
   }
 
   whole_runs = crowded_runs.intersection(runs.homes_where(run => run.is_small()))
-  found = runs.links.keys().filter(link => {
+  var found = List<Size>()
+  for link in runs.links {
+    if strays.links.has(link) { continue }
     is_alone = short.has(link) and not adjoining.has(link)
-    not strays.links.has(link) and (is_alone or whole_runs.has(runs.home_of(link)))
-  })
+    if is_alone or whole_runs.has(runs.home_of(link)) { found.push(link) }
+  }
 
   harmless(strays, shrinkable(strays, found))
 }

@@ -37,9 +37,14 @@ pub fn is_covered(point: Point, polygons: [List<Point>]) -> Bool {
 
 pub fn distance_to(from: Point, to: Point, point: Point) -> F64 {
   // Measuring from the tip of a long miter would lose the digits that matter.
-  if (point - to).length() < (point - from).length() { return distance_to(to, from, point) }
-  along = ((point - from).dot(to - from) / (to - from).length_squared()).clamp(0.0, 1.0)
-  (point - from.mix(to, along)).length()
+  (near, far) = if (point - to).length() < (point - from).length() {
+    (to, from)
+  } else {
+    (from, to)
+  }
+
+  along = ((point - near).dot(far - near) / (far - near).length_squared()).clamp(0.0, 1.0)
+  (point - near.mix(far, along)).length()
 }
 
 pub fn distance_from(path: [Point], point: Point) -> F64 {
