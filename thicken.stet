@@ -111,6 +111,7 @@ pub fn lay_out(nodes: [Point], links: [Link], miter_limit: F64 = 4.0) -> Layout 
   // has just its four end corners.
   claim if succeeds and frame_of(nodes, links, miter_limit) returns frame {
     reports_short_links(result.short_links, frame)
+      and identical(result.short_links, short_links_of(frame))
   }
 
   claim if succeeds {
@@ -215,10 +216,11 @@ pub fn lay_out_merged(
     }
   }
 
-  // Unless a link may be stray, short links are reported as they are without merging. Whatever is
-  // reported is swallowed.
+  // Short links are reported just as `lay_out` reports them, unless one of those is tiny. Whatever
+  // is reported is swallowed.
   claim if succeeds and frame_of(nodes, links, miter_limit) returns plain {
-    network.has_tiny_link(nodes, links) or identical(result.short_links, short_links_of(plain))
+    reports_tiny_link(short_links_of(plain), nodes, links)
+      or identical(result.short_links, short_links_of(plain))
   }
 
   claim if succeeds {

@@ -2,6 +2,12 @@
 
 part of thicken
 
+spec fn reports_tiny_link(short_links: [ShortLink], nodes: [Point], links: [Link]) -> Bool {
+  any short in short_links {
+    links.get(short.link) is some(link) and network.is_tiny_link(link, nodes)
+  }
+}
+
 spec fn borders_its_band(edge: Edge, bands: [Band]) -> Bool {
   :link(id, side) = edge.source else return true
   band = bands.get(id) else return false

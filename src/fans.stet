@@ -21,10 +21,13 @@ pub fn fans_of(network: Network) -> List<Fan> fails Problem {
     every fan in result { is_counterclockwise(fan, arms) }
   }
 
+  claim if succeeds { clashes_in(network).is_empty() }
   claim if fails problem { is_clash(problem, arms) }
 
   fans = sorted_fans(network.node_count, network.arms)
   for node, fan in fans {
+    invariant every done in fans[..node] { clashes_at(done, network.arms).is_empty() }
+
     if clashes_at(fan, network.arms).first() is some((a, b)) {
       fail :same_direction(node, link_of(min(a, b)), link_of(max(a, b)))
     }
@@ -37,6 +40,10 @@ pub fn fans_of(network: Network) -> List<Fan> fails Problem {
 pub fn clashes_in(network: Network) -> List<(Size, Size)> {
   claim never panics
   claim every clash in result { clash.0 < network.arms.size and clash.1 < network.arms.size }
+
+  claim result.is_empty() or any fan in sorted_fans(network.node_count, network.arms) {
+    not clashes_at(fan, network.arms).is_empty()
+  }
 
   sorted_fans(network.node_count, network.arms).flat_map(fan => clashes_at(fan, network.arms))
 }

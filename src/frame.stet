@@ -6,7 +6,9 @@ part proofs/frame
 
 import ./corners { is_allowed, stops_of }
 import ./cycles { are_below, cycles_of, is_one_to_one }
-import ./fans { Fan, fans_of, has_every_arm, is_clash, is_counterclockwise, is_fan_of, next_in }
+import ./fans {
+  Fan, clashes_in, fans_of, has_every_arm, is_clash, is_counterclockwise, is_fan_of, next_in,
+}
 import ./network { Arm, Link, Network, Point, Problem, from_arm, link_of, opposite, to_arm }
 import ./rims { Rim, is_on_border, rims_of, stop_at_rims }
 import ./rings
@@ -75,6 +77,7 @@ pub fn frame_of(nodes: [Point], links: [Link], miter_limit: F64) -> Frame fails 
 pub fn Frame.new(given: Network, miter_limit: F64) -> Frame fails Problem {
   claim never panics
   claim if fails problem { is_clash(problem, given.arms) }
+  claim if succeeds { clashes_in(given).is_empty() }
   claim if succeeds {
     result.fans.size == given.node_count and identical(result.arms(), given.arms)
   }

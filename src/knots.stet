@@ -18,6 +18,7 @@ pub type Knots {
 }
   claim every link in @links { link < @given.link_count() }
   claim @homes.size == @given.node_count and are_names(@homes)
+  claim not @links.is_empty() or every node, home in @homes { home == node }
 
 pub fn Knots.new(given: Network, take links: Set<Size>) -> Knots {
   proved require every link in links { link < given.link_count() }
@@ -75,7 +76,9 @@ pub fn Knots.shrunk(self) -> Network {
   claim never panics
   claim result.node_count == @given.node_count and result.arms.size == @given.arms.size
   claim every id, arm in result.arms { arm.node == @homes[@given.arms[id].node] }
+  claim not @links.is_empty() or identical(result, @given)
 
+  if @links.is_empty() { return @given }
   @given.moved(@homes, Map.of_pairs(@by_home.map((home, knot) => (home, knot.middle()))))
 }
 

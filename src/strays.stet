@@ -29,9 +29,9 @@ pub fn shrink_strays(nodes: [Point], links: [Link], miter_limit: F64) -> Shrunk 
 
   claim if succeeds { result.homes.size == nodes.size and result.has_links(links) }
 
-  // A network with no tiny link is laid out just as it's given.
+  // A network that can be drawn is left just as it's given, unless a tiny link is too short.
   claim if succeeds and frame_of(nodes, links, miter_limit) returns plain {
-    network.has_tiny_link(nodes, links)
+    (any id, link in links { plain.is_short(id) and network.is_tiny_link(link, nodes) })
       or (identical(result.frame, plain) and result.strays.is_empty())
   }
 
@@ -67,6 +67,9 @@ fn Shrunk.new(strays: Knots, miter_limit: F64) -> Shrunk fails Problem {
   claim never panics
   claim if succeeds { result.is_made_from(strays.given) }
   claim if fails problem { is_in_range(problem, strays.given) }
+  claim if succeeds and strays.links.is_empty() and Frame(strays.given, miter_limit) returns plain {
+    identical(result.frame, plain) and result.strays.is_empty()
+  }
 
   remaining = strays.shrunk()
   if without_length(remaining, strays.links).first() is some(link) { fail :no_length(link) }
@@ -101,10 +104,11 @@ pub fn Shrunk.short_links(self) -> List<ShortLink> {
 fn undrawable_strays(given: Network) -> Knots {
   claim never panics
   claim identical(result.given, given)
+  claim not is_drawable(given) or result.links.is_empty()
 
   var strays = Knots(given, Set())
   loop {
-    invariant identical(strays.given, given)
+    invariant identical(strays.given, given) and (not is_drawable(given) or strays.links.is_empty())
 
     remaining = strays.shrunk()
     var found = without_length(remaining, strays.links)
@@ -123,9 +127,12 @@ fn short_strays(strays: Knots, frame: Frame) -> List<Size> {
 
   claim never panics
   claim strays.given.has_links(result)
+  claim result.is_empty() or has_short_tiny_link(frame, strays.given)
 
   var tiny = Set<Size>(), short = Set<Size>()
   for link in 0..frame.link_count() {
+    invariant short.is_empty() or has_short_tiny_link(frame, strays.given)
+
     if not strays.given.arm_along(link).is_tiny() { continue }
     tiny.add(link)
     (from, to) = frame.ends_of(link)
@@ -188,7 +195,7 @@ fn shrinkable(strays: Knots, found: [Size]) -> List<Size> {
   proved require strays.given.has_links(found)
 
   claim never panics
-  claim strays.given.has_links(result)
+  claim strays.given.has_links(result) and result.size <= found.size
 
   knots = strays.adding(found)
   homes = knots.homes_where(knot => knot.has_other_link and knot.is_small())
@@ -199,6 +206,7 @@ fn shrinkable(strays: Knots, found: [Size]) -> List<Size> {
 fn without_length(remaining: Network, strays: Set<Size>) -> List<Size> {
   claim never panics
   claim remaining.has_links(result)
+  claim result.is_empty() or any arm in remaining.arms { not arm.has_length() }
 
   var links = List<Size>()
   for link in 0..remaining.link_count() {
@@ -215,6 +223,7 @@ fn steps_back(given: Network, remaining: Network) -> List<Size> {
 
   claim never panics
   claim given.has_links(result)
+  claim result.is_empty() or not clashes_in(remaining).is_empty()
 
   var links = List<Size>()
   for (a, b) in clashes_in(remaining) {
@@ -243,6 +252,14 @@ pub spec fn Shrunk.has_links(self, links: [Link]) -> Bool {
     @homes.get(link.from) == @frame.ends[2 * id].arm.node
       and @homes.get(link.to) == @frame.ends[2 * id + 1].arm.node
   }
+}
+
+spec fn is_drawable(given: Network) -> Bool {
+  (every arm in given.arms { arm.has_length() }) and clashes_in(given).is_empty()
+}
+
+spec fn has_short_tiny_link(frame: Frame, given: Network) -> Bool {
+  any link in 0..given.link_count() { frame.is_short(link) and given.arms[2 * link].is_tiny() }
 }
 
 spec fn Shrunk.is_made_from(self, given: Network) -> Bool {

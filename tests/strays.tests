@@ -177,6 +177,12 @@ test "a link that fits isn't stray, and nor is one that's a hundredth of its wid
   expect road(4.0, [(-50, 0), (0, 0), (0, 0.1), (40, 30)]).merge().has_area(802.73)
 }
 
+test "a tiny link that fits changes nothing in the report of other short links" {
+  network = road(4.0, [(-50, 0), (0, 0), (0.01, 0), (50, 0), (50, 1), (90, 1)])
+  expect network.merge().short_links.map(short => short.link) == [3]
+  expect network.merge().short_links == network.lay_out().short_links
+}
+
 test "a finely sampled ring keeps its shape" {
   angles = List.filled_by(400, at => tau * F64(at) / 400.0)
   var ring = road(2.0, angles.map(angle => (angle.cos(), angle.sin())))
