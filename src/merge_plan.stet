@@ -34,6 +34,7 @@ type Planner {
   setbacks: List<F64>,
   footprints: Footprints,
   groups: Groups,
+
   // Only a merged node has one. A junction's is kept by its lowest node, and the others' are empty.
   clusters: List<Cluster?>,
   contacts: List<List<Contact>>,  // For each link.
@@ -50,7 +51,7 @@ pub fn plan_of(shrunk: Shrunk, miter_limit: F64) -> MergePlan {
   // Every link that's too short is swallowed, and a swallowed link's node is in a merged junction.
   claim every link, is_swallowed in result.is_swallowed {
     if is_swallowed {
-      result.names[shrunk.frame.arm_along(link).node] is not none
+      result.names[shrunk.frame.ends[2 * link].arm.node] is not none
     } else {
       has_room(shrunk.frame, link)
     }

@@ -1,6 +1,6 @@
 // Examples of filling the small holes that merging leaves.
 
-import thicken { Link, MergedLayout, Point, Problem, lay_out, lay_out_merged, signed_area }
+import thicken { Link, MergedLayout, Point, Problem, lay_out_merged, signed_area }
 import ./geometry { is_ring, total_area }
 import ./merged_rules { rings_in }
 import ./merging { expect_area, only_merged, roundabout }
