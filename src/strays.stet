@@ -174,12 +174,12 @@ fn harmless(strays: Knots, take found: List<Size>) -> List<Size> {
   while not found.is_empty() {
     knots = strays.adding(found)
     remaining = knots.shrunk()
-    at_fault = without_length(remaining, knots.links)
-      + clashes_in(remaining).flat_map(((a, b)) => [link_of(a), link_of(b)])
-    homes = Set.of(at_fault.flat_map(link => {
+    var at_fault = without_length(remaining, knots.links), homes = Set<Size>()
+    for (a, b) in clashes_in(remaining) { at_fault.extend([link_of(a), link_of(b)]) }
+    for link in at_fault {
       (from, to) = remaining.arms_of(link)
-      [from.node, to.node]
-    }))
+      homes.extend([from.node, to.node])
+    }
 
     kept = found.filter(link => not homes.has(knots.home_of(link)))
     if kept.size == found.size { break }
