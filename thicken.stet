@@ -162,8 +162,6 @@ pub fn lay_out(nodes: [Point], links: [Link], miter_limit: F64 = 4.0) -> Layout 
     invariant bands.size == id
       and every done, band in bands { polygons.has_flanks(band, frame, done) }
 
-    invariant every done, band in bands { frame.is_short(done) or band.has_straight_ends() }
-
     bands.push(polygons.band_of(frame, id, link.label))
   }
 

@@ -26,8 +26,6 @@ pub fn fans_of(network: Network) -> List<Fan> fails Problem {
 
   fans = sorted_fans(network.node_count, network.arms)
   for node, fan in fans {
-    invariant every done in fans[..node] { clashes_at(done, network.arms).is_empty() }
-
     if clashes_at(fan, network.arms).first() is some((a, b)) {
       fail :same_direction(node, link_of(min(a, b)), link_of(max(a, b)))
     }

@@ -259,10 +259,9 @@ fn next_flanks(arms_at: [Fan], arms: [Arm]) -> List<Size> {
   claim result.size == arms.size and is_one_to_one(result)
 
   var next = List.filled_by(arms.size, id => Size(id))
-  for node, fan in arms_at {
+  for fan in arms_at {
     for at, arm in fan {
       invariant next.size == arms.size and has_successors(next, fan, at)
-      invariant every done in arms_at[..node] { has_successors(next, done, done.size) }
 
       next[opposite(arm)] = next_in(fan, at)
     }

@@ -201,6 +201,8 @@ pub proof fn tiny_arms_have_tiny_links(arms: [Arm], nodes: [Point], links: [Link
     link = links[id / 2]
     prove identical(link.left + link.right, link.right + link.left)
     prove arms[2 * (id / 2)].is_tiny() == is_tiny_link(link, nodes)
+
+    // The other arm has the same widths, but on opposite sides.
     prove arms[2 * (id / 2) + 1].is_tiny() == is_tiny_link(link, nodes)
   }
 }

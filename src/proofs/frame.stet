@@ -21,6 +21,7 @@ proof fn successors_differ(next: [Size], arms_at: [Fan], arms: [Arm]) {
     next[arm] < next.size and every other in 0..arm { next[other] != next[arm] }
   } by {
     if arms[arm].has_length() {
+      // Each of the two arms has the successor that its place in its fan gives it.
       fan = arms_at[arms[opposite(arm)].node]
       at = fan.find(opposite(arm)) else 0
       prove fan[at] == opposite(arm) and next[arm] == next_in(fan, at)
